@@ -1,0 +1,3 @@
+# Wadi flood model ensemble
+
+Tests runoff models against past storms, to forecast floods at road crossings. See SPEC.md.

@@ -1,0 +1,45 @@
+// Reads a CSV file whose first row names its columns, and says where any mistake in it is.
+import csv
+
+// Something in an input file that its author has to mend.
+pub data Mistake { line: Int?, message: Text }
+
+pub type Sheet { pub readonly columns: List<Column>, pub readonly rows: List<Row> }
+pub type Column { pub readonly name: Text, index: Size }
+pub type Row { line: Int, cells: List<Text> }
+
+pub fn read(text: Str) -> Sheet {
+  read_csv(text) catch e { fail Mistake { line: none, message: "{e}" } }
+}
+
+fn read_csv(text: Str) -> Sheet {
+  var reader = csv.named_reader(text, ','), rows = List<Row>()
+  reader.rename_columns(name => name.trim())
+  while reader.next() { rows.push(Row { line: reader.line, cells: reader.row }) }
+
+  columns = List.filled_by(reader.names.size, index => Column { name: reader.names[index], index })
+  Sheet { columns, rows }
+}
+
+pub fn Sheet.column(self, name: Str) -> Column {
+  @columns.first_where(column => column.name == name)
+    else fail Mistake { line: none, message: "there's no column named {name}" }
+}
+
+pub fn Row.mistake(self, message: Str) -> Mistake { Mistake { line: @line, message } }
+
+pub fn Row.text(self, column: Column) -> Str { @cells[column.index].trim() }
+
+pub fn Row.name(self, column: Column) -> Str {
+  name = @text(column)
+  if name.is_empty() { fail @mistake("{column.name} is blank") }
+  name
+}
+
+pub fn Row.number(self, column: Column, low: F64, high: F64) -> F64 {
+  claim if succeeds { @text(column).to_float() == result and low <= result <= high }
+
+  text = @text(column)
+  if text.to_float() is some(number) and low <= number <= high { return number }
+  fail @mistake("{column.name} must be a number from {low} to {high}, not \"{text}\"")
+}

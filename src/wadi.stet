@@ -1,0 +1,101 @@
+// The branches of a wadi, and how they join.
+import ./sheet { Mistake, Row }
+
+// A stretch of channel, with the land that drains directly into it.
+pub data Branch {
+  name: Text,
+  area_km2: F64,
+  length_km: F64,
+  width_m: F64,
+  rain_gauge: Size,              // An index into the wadi's `rain_gauges`.
+  tributaries: List<Size> = [],  // The branches that flow into its head, which all come before it.
+  is_outlet: Bool,
+}
+
+pub type Wadi {
+  pub readonly branches: List<Branch>,  // Upstream first.
+  pub readonly rain_gauges: List<Text>,
+}
+
+pub fn Wadi.find_branch(self, name: Str) -> Size? {
+  @branches.find_where(branch => branch.name == name)
+}
+
+// Reads branches.csv, whose rows may be in any order.
+pub fn read(text: Str) -> Wadi {
+  file = sheet.read(text)
+  name = file.column("name")
+  flows_into = file.column("flows_into")
+  area = file.column("area_km2")
+  length = file.column("length_km")
+  width = file.column("width_m")
+  rain_gauge = file.column("rain_gauge")
+  if file.rows.is_empty() {
+    fail Mistake { line: none, message: "there are no branches" }
+  }
+
+  targets = find_targets(file.rows, name, flows_into)
+  var branches = List<Branch>(), rain_gauges = List<Text>()
+  var tributaries = List<List<Size>>.filled(file.rows.size, [])
+  for index in upstream_first(file.rows, targets) {
+    row = file.rows[index]
+    if targets[index] is some(target) { tributaries[target].push(branches.size) }
+
+    gauge = row.name(rain_gauge)
+    rain_gauges.push_unique(gauge)
+    branches.push(Branch {
+      name: row.name(name),
+      area_km2: row.number(area, 0.0, 1e6),
+      length_km: row.number(length, 0.01, 1000.0),
+      width_m: row.number(width, 0.0, 1e5),
+      rain_gauge: rain_gauges.find(gauge) else panic("the gauge was just added"),
+      tributaries: tributaries[index],
+      is_outlet: targets[index] is none,
+    })
+  }
+
+  Wadi { branches, rain_gauges }
+}
+
+// For each row, finds the row that it flows into, or none if it leaves the wadi.
+fn find_targets(rows: [Row], name: sheet.Column, flows_into: sheet.Column) -> List<Size?> {
+  var by_name = Map<Text, Size>()
+  for index, row in rows {
+    if by_name.has(row.name(name)) { fail row.mistake("{row.name(name)} is listed twice") }
+    by_name[row.name(name)] = index
+  }
+
+  rows.map(row => {
+    target = row.text(flows_into)
+    if target.is_empty() { return none }
+    some(by_name.get(target) else fail row.mistake("there's no branch named {target}"))
+  })
+}
+
+// Orders the rows so that each comes after all those that flow into it.
+fn upstream_first(rows: [Row], targets: [Size?]) -> List<Size> {
+  var waiting_for = List.filled(targets.size, 0), order = List<Size>()
+  for target in targets {
+    if target is some(below) { waiting_for[below] += 1 }
+  }
+
+  for index, count in waiting_for {
+    if count == 0 { order.push(index) }
+  }
+
+  var next = 0
+  while next < order.size {
+    if targets[order[next]] is some(below) {
+      waiting_for[below] -= 1
+      if waiting_for[below] == 0 { order.push(below) }
+    }
+
+    next += 1
+  }
+
+  if waiting_for.find_where(count => count > 0) is some(index) {
+    fail rows[index].mistake("this branch's water flows in a circle")
+  }
+
+  order
+}
