@@ -1,5 +1,6 @@
 // Reads a CSV file whose first row names its columns, and says where any mistake in it is.
 import csv
+import time
 
 // Something in an input file that its author has to mend.
 pub data Mistake { line: Int?, message: Text }
@@ -42,4 +43,22 @@ pub fn Row.number(self, column: Column, low: F64, high: F64) -> F64 {
   text = @text(column)
   if text.to_float() is some(number) and low <= number <= high { return number }
   fail @mistake("{column.name} must be a number from {low} to {high}, not \"{text}\"")
+}
+
+// A time on a whole minute, and the offset from UTC that it was written with.
+pub data LocalTime { moment: Moment, offset: time.Offset }
+
+pub fn Row.time(self, column: Column) -> LocalTime {
+  text = @text(column)
+  (stamp, offset) = time.Timestamp.parse_zoned(text) catch _ {
+    fail @mistake("{column.name} must be a time such as 2027-01-07T14:30:00+04:00, not \"{text}\"")
+  }
+
+  (seconds, nanos) = stamp.to_parts()
+  if seconds % 60 != 0 or nanos != 0 { fail @mistake("{column.name} must be on a whole minute") }
+  LocalTime { moment: stamp.moment(), offset }
+}
+
+pub fn LocalTime.minutes_since(self, earlier: LocalTime) -> Int {
+  (@moment - earlier.moment).seconds() / 60
 }

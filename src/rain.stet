@@ -1,0 +1,69 @@
+// The rain of one storm, past or expected, minute by minute at each rain gauge.
+import ./sheet { LocalTime, Mistake }
+
+// The soil never dries out in the model, so a longer record can only be a mistyped date.
+const max_minutes = 366 * 24 * 60
+const max_depth_mm = 10_000.0
+
+// The millimeters that fall in each minute of an hour.
+pub type Hour = [F32; 60]
+
+pub data Record { hours: List<Hour> = [], total_mm: F64 = 0.0 }
+
+pub type Rain {
+  pub readonly start: LocalTime,
+  pub readonly minutes: Size,
+  pub readonly records: List<Record>,  // One for each of the wadi's rain gauges.
+}
+
+pub fn Rain.hours(self) -> Size { @minutes.ceil_div(60) }
+
+// After the storm's last row, no more rain falls.
+pub fn Rain.during(self, hour: Size, gauge: Size) -> Hour {
+  @records[gauge].hours.get(hour) else [F32(0); 60]
+}
+
+// Reads a rain file. Every minute of every gauge has to be there, since a gap isn't a dry spell.
+pub fn read(text: Str, gauges: [Text]) -> Rain {
+  file = sheet.read(text)
+  start_column = file.column("start")
+  end_column = file.column("end")
+  columns = gauges.map(name => file.column(name))
+  first = file.rows.first() else fail Mistake { line: none, message: "there are no rows" }
+
+  start = first.time(start_column)
+  var records = List.filled(gauges.size, Record {}), minutes: Size = 0
+  for row in file.rows {
+    if row.time(start_column).minutes_since(start) != minutes {
+      fail row.mistake("this row must start when the one above it ends")
+    }
+
+    end = row.time(end_column).minutes_since(start)
+    if end <= minutes { fail row.mistake("this row must end after it starts") }
+    if end > max_minutes { fail row.mistake("a storm can't last more than 366 days") }
+
+    for gauge, column in columns { records[gauge].add(minutes, end, read_depth(row, column)) }
+    minutes = end
+  }
+
+  Rain { start, minutes, records }
+}
+
+fn read_depth(row: sheet.Row, column: sheet.Column) -> F64 {
+  // A depth is only ever a number that was written in the cell.
+  claim if succeeds { row.text(column).to_float() == result }
+
+  if row.text(column).is_empty() {
+    fail row.mistake("the rain at {column.name} is missing: give an estimate, or 0 if it was dry")
+  }
+
+  row.number(column, 0.0, max_depth_mm)
+}
+
+// Spreads the depth evenly over the minutes from `start` up to `end`.
+fn Record.add(edit self, start: Size, end: Size, depth_mm: F64) {
+  @total_mm += depth_mm
+  @hours.grow_to(end.ceil_div(60), [F32(0); 60])
+  each_minute = F32(depth_mm / F64(end - start))
+  for minute in start..end { @hours[minute / 60][minute % 60] = each_minute }
+}
