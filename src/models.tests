@@ -1,0 +1,38 @@
+import ./sheet { Mistake }
+
+fn read_rows(rows: Str) -> Ranges { read_ranges("parameter,low,high\n{rows}") }
+
+expect mirror_digits(123, 10) == 0.321
+
+test "a model doesn't depend on how many are tried" {
+  expect Ranges.defaults().sample(100)[..7] == Ranges.defaults().sample(7)
+}
+
+test "the models cover every corner of the ranges evenly" {
+  var corners = [0; 32]
+  for model in Ranges.defaults().sample(3200) {
+    corner = Int(model.soil_mm > 15.0)
+      + 2 * Int(model.soak_mm_h > 15.0)
+      + 4 * Int(model.hill_minutes > 32.5)
+      + 8 * Int(model.speed_m_s > 2.25)
+      + 16 * Int(model.bed_mm_h > 100.0)
+    corners[corner] += 1
+  }
+
+  expect corners.all(count => 90 <= count <= 110)
+}
+
+test "a given range replaces the default, and may be a single value" {
+  for model in read_rows("speed_m_s,5,6\nbed_mm_h,7,7").sample(50) {
+    expect 5.0 <= model.speed_m_s <= 6.0
+    expect model.bed_mm_h == 7.0
+    expect 0.0 <= model.soil_mm <= 30.0
+  }
+}
+
+test "a bad range is refused" {
+  expect read_rows(
+    each("speed,1,2", "speed_m_s,0,2", "speed_m_s,2,1", "soil_mm,0,")
+  ) fails Mistake { line: 2, .. }
+  expect read_rows("soil_mm,1,2\nsoil_mm,1,2") fails Mistake { line: 3, .. }
+}
