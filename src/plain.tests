@@ -1,0 +1,44 @@
+// The plain version: one model at a time, a minute at a time, with nothing skipped. It's written
+// from README.md's account of the model, and mustn't call the code that it checks.
+import ./models { Model }
+import ./rain { Rain }
+import ./wadi { Wadi }
+
+// For each branch, its flow in m³/s during each of the first `minutes` minutes.
+pub fn flows(valley: Wadi, storm: Rain, model: Model, minutes: Size) -> List<List<F32>> {
+  var volumes = List<List<F32>>()
+  for branch in valley.branches {
+    var count = 1
+    while F64(count) * 0.5 < branch.length_km { count += 1 }
+    cell_m = F32(branch.length_km * 1000.0 / F64(count))
+    bed_loss = max(cell_m * F32(branch.width_m) * model.bed_mm_h / 60_000.0, 0.001)
+    hill_share = 1.0 / (1.0 + model.hill_minutes)
+    cell_share = 1.0 / (1.0 + cell_m / (model.speed_m_s * 60.0))
+
+    var soil_room = model.soil_mm, hill = F32(0), cells = List.filled(count, F32(0))
+    var outflow = List<F32>()
+    for minute in 0..minutes {
+      depth = storm.during(minute / 60, branch.rain_gauge)[minute % 60]
+      wetting = min(depth, soil_room)
+      soil_room -= wetting
+      excess = max(depth - wetting - model.soak_mm_h / 60.0, 0.0)
+      hill += excess * F32(branch.area_km2 * 1000.0)
+      runoff = if hill < 0.001 { hill } else { hill * hill_share }
+      hill -= runoff
+
+      var moving = F32(0)
+      for above in branch.tributaries { moving += volumes[above][minute] }
+      for edit cell in cells {
+        cell = max(cell + runoff / F32(count) + moving - bed_loss, 0.0)
+        moving = cell * cell_share
+        cell -= moving
+      }
+
+      outflow.push(moving)
+    }
+
+    volumes.push(outflow)
+  }
+
+  volumes.map(outflow => outflow.map(volume => volume / 60.0))
+}

@@ -1,0 +1,80 @@
+import ./models { Ranges }
+import ./plain
+import ./samples { any_rain, any_wadi, rain_of, wadi_of }
+
+// Loses nothing but a liter a minute in each cell, and moves 120 m a minute.
+const paved = Model {
+  number: 1,
+  soil_mm: 0.0,
+  soak_mm_h: 0.0,
+  hill_minutes: 0.0,
+  speed_m_s: 2.0,
+  bed_mm_h: 0.0,
+}
+
+// For each branch, its flow in each minute.
+fn run(valley: Wadi, storm: Rain, models: [Model], hours: Size) -> List<List<Row>> {
+  var batch = Batch.new(valley, models), flows = List<List<Row>>.filled(valley.branches.size, [])
+  for _ in 0..hours {
+    batch.run_hour(valley, storm)
+    for branch in 0..flows.size {
+      for minute in 0..60 { flows[branch].push(batch.flow(branch, minute)) }
+    }
+  }
+
+  flows
+}
+
+fn expect_plain_flows(valley: Wadi, storm: Rain, models: [Model], hours: Size) {
+  flows = run(valley, storm, models, hours)
+  for lane, model in models {
+    actual = flows.map(rows => rows.map(row => row[lane]))
+    expect actual == plain.flows(valley, storm, model, hours * 60)
+  }
+}
+
+fn outlet_flow(valley: Wadi, periods: [(Int, F64, F64)], model: Model) -> List<F64> {
+  flows = run(valley, rain_of(valley, periods), [model], 8)
+  flows[flows.size - 1].map(row => F64(row[0]))
+}
+
+test "every lane has the plain version's flows" (count: u8) {
+  valley = any_wadi()
+  expect_plain_flows(valley, any_rain(valley), Ranges.defaults().sample(1 + count % lanes), 4)
+}
+
+test "a branch that dries out is woken by later rain, or by a flood from upstream" {
+  valley = wadi_of("top,mouth,5,1,20,hill\nmouth,,5,1,20,coast")
+  dry_spell = (200, 0.0, 0.0)
+  storm = rain_of(valley, [(9, 20.0, 0.0), dry_spell, (9, 20.0, 0.0), dry_spell, (9, 0.0, 20.0)])
+  model = Model { ..paved, soil_mm: 25.0, bed_mm_h: 50.0 }
+  expect_plain_flows(valley, storm, [each(paved, model)], 10)
+}
+
+test "steady rain gives the flow that's left after the soil and the bed" {
+  // (46 - 10) mm/h on 10 km² is 100 m³/s, and 90 mm/h from 2 km by 40 m of bed is 2 m³/s.
+  model = Model { ..paved, soil_mm: 5.0, soak_mm_h: 10.0, hill_minutes: 15.0, bed_mm_h: 90.0 }
+  flow = outlet_flow(wadi_of("a,,10,2,40,hill"), [(480, 8.0 * 46.0, 0.0)], model)
+  expect (flow[479] - 98.0).abs() < 0.001
+}
+
+test "nothing runs off until the soil is full" {
+  flow =
+    outlet_flow(wadi_of("a,,10,0.5,1,hill"), [(60, 60.0, 0.0)], Model { ..paved, soil_mm: 20.0 })
+  expect flow.find_where(each_minute => each_minute > 0.0) == 20
+}
+
+test "the mean travel time is the hillside's delay, plus the length over the speed" {
+  // The top branch adds 10 m to the 11,990 m below it.
+  valley = wadi_of("top,mouth,100,0.01,1,hill\nmouth,,0,11.99,1,hill")
+  flow = outlet_flow(valley, [(1, 10.0, 0.0)], Model { ..paved, hill_minutes: 20.0 })
+  var weighted = 0.0
+  for minute, each_minute in flow { weighted += F64(minute) * each_minute }
+  expect (weighted / flow.sum() - 120.0).abs() < 0.01
+}
+
+test "a small flood sinks into a long dry bed" {
+  valley = wadi_of("top,mouth,1,1,10,hill\nmouth,,0,10,100,hill")
+  flow = outlet_flow(valley, [(30, 10.0, 0.0)], Model { ..paved, bed_mm_h: 100.0 })
+  expect flow.all(each_minute => each_minute == 0.0)
+}
