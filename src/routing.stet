@@ -6,6 +6,7 @@
 //
 // plain.tests does the same sums for one model, and has to get the same bits. So the order of the
 // arithmetic here matters.
+import ./balance { Ledger }
 import ./models { Model }
 import ./rain { Hour, Rain }
 import ./wadi { Branch, Wadi }
@@ -15,6 +16,9 @@ pub const lanes = 64
 
 // One number for each model.
 pub type Row = [F32; lanes]
+
+// Totals over many hours need more digits than a Row has.
+type Totals = [F64; lanes]
 
 const zeros: Row = [F32(0); lanes]
 const max_cell_km = 0.5
@@ -26,6 +30,7 @@ const liter: F32 = 0.001
 // Up to `lanes` models, partway through a storm that began on a dry wadi.
 pub type Batch {
   pub readonly hours_done: Size = 0,
+  models: List<Model>,
   reaches: List<Reach>,  // One for each branch.
 }
 
@@ -36,6 +41,9 @@ type Reach {
   holds_water: Bool = false,
   outflow: List<Row> = List.filled(60, zeros),  // For each minute of the last hour.
   has_outflow: Bool = false,
+  total_outflow: Totals = [0.0; lanes],
+  total_soil_mm: Totals = [0.0; lanes],
+  total_bed: Totals = [0.0; lanes],
 }
 
 type Hillside {
@@ -55,7 +63,7 @@ type Channel {
 pub fn Batch.new(valley: Wadi, models: [Model]) -> Batch {
   require 1 <= models.size <= lanes
 
-  Batch { reaches: valley.branches.map(branch => Reach.new(branch, models)) }
+  Batch { models, reaches: valley.branches.map(branch => Reach.new(branch, models)) }
 }
 
 // Spare lanes repeat the last model.
@@ -110,6 +118,36 @@ pub fn Batch.run_hour(edit self, valley: Wadi, storm: Rain) {
   @hours_done += 1
 }
 
+// Panics if any model has gained or lost water, since only a bug could make it do so.
+pub fn Batch.check_balance(self, valley: Wadi, storm: Rain) {
+  require @hours_done >= storm.hours()
+
+  rain_m3 = balance.rain_m3(valley, storm)
+  for lane, ledger in @ledgers(valley) {
+    if not ledger.accounts_for(rain_m3, balance.tolerance(valley, @models[lane])) {
+      panic("a model's outflow, losses and stored water don't add up to the rain")
+    }
+  }
+}
+
+fn Batch.ledgers(self, valley: Wadi) -> List<Ledger> {
+  var ledgers = List.filled(@models.size, Ledger { outflow: 0.0, soil: 0.0, bed: 0.0, stored: 0.0 })
+  for index, reach in @reaches {
+    var stored = [0.0; lanes]
+    add_to_totals(edit stored, reach.hillside.water)
+    for cell in reach.channel.cells { add_to_totals(edit stored, cell) }
+
+    for lane, edit ledger in ledgers {
+      if valley.branches[index].is_outlet { ledger.outflow += reach.total_outflow[lane] }
+      ledger.soil += reach.total_soil_mm[lane] * F64(reach.hillside.m3_per_mm)
+      ledger.bed += reach.total_bed[lane]
+      ledger.stored += stored[lane]
+    }
+  }
+
+  ledgers
+}
+
 simd fn run_reach(edit reach: Reach, upstream: [Reach], branch: Branch, depths: Hour) {
   if reach.has_outflow { reach.outflow.fill(zeros) }
   reach.has_outflow = false
@@ -127,24 +165,28 @@ simd fn run_reach(edit reach: Reach, upstream: [Reach], branch: Branch, depths: 
   // Most of a wadi is dry for most of the time, and stays just as it is.
   if not has_inflow and not reach.holds_water and depths.all(depth => depth == 0.0) { return }
 
-  var left = zeros
+  var left = zeros, soaked_mm = zeros, sunk = zeros
   for minute, depth in depths {
-    runoff = reach.hillside.step(depth)
-    reach.channel.step(edit reach.outflow[minute], runoff)
+    runoff = reach.hillside.step(depth, edit soaked_mm)
+    reach.channel.step(edit reach.outflow[minute], runoff, edit sunk)
     add(edit left, reach.outflow[minute])
   }
 
+  add_to_totals(edit reach.total_outflow, left)
+  add_to_totals(edit reach.total_soil_mm, soaked_mm)
+  add_to_totals(edit reach.total_bed, sunk)
   reach.has_outflow = has_water(left)
   reach.holds_water = has_water(reach.hillside.water) or reach.channel.cells.any(has_water)
 }
 
 // Takes a minute's rain, and returns what drains into the channel.
-inline fn Hillside.step(edit self, depth_mm: F32) -> Row {
+inline fn Hillside.step(edit self, depth_mm: F32, edit soaked_mm: Row) -> Row {
   var drained = zeros
   for k in 0..lanes {
     wetting = smaller(depth_mm, @soil_room_mm[k])
     @soil_room_mm[k] -= wetting
     soaking = smaller(depth_mm - wetting, @soak_mm[k])
+    soaked_mm[k] += wetting + soaking
     water = @water[k] + (depth_mm - wetting - soaking) * @m3_per_mm
     drained[k] = if water < liter { water } else { water * @share[k] }
     @water[k] = water - drained[k]
@@ -154,8 +196,8 @@ inline fn Hillside.step(edit self, depth_mm: F32) -> Row {
 }
 
 // Takes a minute's `flow` in at the head, and leaves there what comes out at the foot.
-inline fn Channel.step(edit self, edit flow: Row, runoff: Row) {
-  var moving = flow, side = zeros, bed_loss = zeros, share = zeros
+inline fn Channel.step(edit self, edit flow: Row, runoff: Row, edit sunk: Row) {
+  var moving = flow, side = zeros, bed_loss = zeros, share = zeros, lost = zeros
   for k in 0..lanes {
     side[k] = runoff[k] / F32(@cells.size)
     bed_loss[k] = @bed_loss[k]
@@ -165,13 +207,16 @@ inline fn Channel.step(edit self, edit flow: Row, runoff: Row) {
   for edit cell in @cells {
     for k in 0..lanes {
       water = cell[k] + side[k] + moving[k]
-      kept = water - smaller(water, bed_loss[k])
+      loss = smaller(water, bed_loss[k])
+      lost[k] += loss
+      kept = water - loss
       moving[k] = kept * share[k]
       cell[k] = kept - moving[k]
     }
   }
 
   flow = moving
+  add(edit sunk, lost)
 }
 
 // Unlike `min`, this has no rule for NaN, and so is one instruction.
@@ -181,6 +226,10 @@ inline fn smaller(a: F32, b: F32) -> F32 {
 
 inline fn add(edit total: Row, row: Row) {
   for k in 0..lanes { total[k] += row[k] }
+}
+
+inline fn add_to_totals(edit totals: Totals, row: Row) {
+  for k in 0..lanes { totals[k] += F64(row[k]) }
 }
 
 inline fn has_water(row: Row) -> Bool {

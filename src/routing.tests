@@ -1,3 +1,5 @@
+import sim
+import tasks
 import ./models { Ranges }
 import ./plain
 import ./samples { any_rain, any_wadi, rain_of, wadi_of }
@@ -77,4 +79,47 @@ test "a small flood sinks into a long dry bed" {
   valley = wadi_of("top,mouth,1,1,10,hill\nmouth,,0,10,100,hill")
   flow = outlet_flow(valley, [(30, 10.0, 0.0)], Model { ..paved, bed_mm_h: 100.0 })
   expect flow.all(each_minute => each_minute == 0.0)
+}
+
+fn after_storm(valley: Wadi, storm: Rain, models: [Model]) -> Batch {
+  var batch = Batch.new(valley, models)
+  for _ in 0..storm.hours() { batch.run_hour(valley, storm) }
+  batch
+}
+
+test "rain equals outflow plus losses plus stored water, at every hour until it's gone" (
+  count: u8,
+) {
+  valley = any_wadi()
+  storm = any_rain(valley)
+  var batch = after_storm(valley, storm, Ranges.defaults().sample(1 + count % lanes))
+  loop {
+    // On a wadi this small, the balance is far closer than the tolerance asks.
+    rain_m3 = balance.rain_m3(valley, storm)
+    expect batch.ledgers(valley).all(ledger => ledger.accounts_for(rain_m3, 1e-5))
+    if not batch.holds_water() { break }
+    batch.run_hour(valley, storm)
+  }
+
+  expect batch.ledgers(valley).all(ledger => ledger.stored == 0.0)
+}
+
+test "each loss goes in its own column" {
+  // The soil takes 6 mm and then 12 mm/h of 60 mm/h, and the bed is wet for the last 54 minutes.
+  valley = wadi_of("a,,10,0.5,100,hill")
+  model = Model { ..paved, soil_mm: 6.0, soak_mm_h: 12.0, bed_mm_h: 60.0 }
+  ledger = after_storm(valley, rain_of(valley, [(60, 60.0, 0.0)]), [model]).ledgers(valley)[0]
+  expect (ledger.soil - 168_000.0).abs() < 1.0
+  expect (ledger.bed - 2700.0).abs() < 1.0
+  expect (ledger.stored - 7950.0 * 500.0 / 120.0).abs() < 1.0
+}
+
+test "a leak stops the run" {
+  sim.allow_panics(1)
+  valley = wadi_of("a,,10,2,10,hill")
+  storm = rain_of(valley, [(60, 60.0, 0.0)])
+  var batch = after_storm(valley, storm, [paved, paved])
+  batch.check_balance(valley, storm)
+  batch.reaches[0].channel.cells[1][1] = 0.0
+  expect tasks.isolated(() => batch.check_balance(valley, storm)) fails tasks.StopReport { .. }
 }

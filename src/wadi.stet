@@ -15,6 +15,7 @@ pub data Branch {
 pub type Wadi {
   pub readonly branches: List<Branch>,  // Upstream first.
   pub readonly rain_gauges: List<Text>,
+  pub readonly longest_run_km: F64,  // From any branch's head to its outlet.
 }
 
 pub fn Wadi.find_branch(self, name: Str) -> Size? {
@@ -54,7 +55,18 @@ pub fn read(text: Str) -> Wadi {
     })
   }
 
-  Wadi { branches, rain_gauges }
+  Wadi { branches, rain_gauges, longest_run_km: longest_run_km(branches) }
+}
+
+fn longest_run_km(branches: [Branch]) -> F64 {
+  var runs = List<F64>(), longest = 0.0
+  for branch in branches {
+    run = branch.length_km + (branch.tributaries.map(above => runs[above]).max() else 0.0)
+    runs.push(run)
+    longest = max(longest, run)
+  }
+
+  longest
 }
 
 // For each row, finds the row that it flows into, or none if it leaves the wadi.

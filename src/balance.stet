@@ -1,0 +1,30 @@
+// The water balance: rain equals outflow plus losses plus stored water.
+import ./models { Model }
+import ./rain { Rain }
+import ./wadi { Wadi }
+
+// Where one model's water has gone, in cubic meters. Each part is counted where it happens, and
+// none is worked out from the others.
+pub data Ledger { outflow: F64, soil: F64, bed: F64, stored: F64 }
+
+// This comes from the depths in the rain file, and not from anything that the routing saw.
+pub fn rain_m3(valley: Wadi, storm: Rain) -> F64 {
+  valley.branches.sum(branch => {
+    storm.records[branch.rain_gauge].total_mm * branch.area_km2 * 1000.0
+  })
+}
+
+// The part of the rain that may go unaccounted for. Water is rounded four times for each minute
+// that it's stored, by up to 2^-24 of it, which comes to 0.035% for each day that it travels.
+pub fn tolerance(valley: Wadi, model: Model) -> F64 {
+  channel_minutes = valley.longest_run_km * 1000.0 / (F64(model.speed_m_s) * 60.0)
+  days = (F64(model.hill_minutes) + channel_minutes) / 1440.0
+  0.0002 + 0.0004 * days
+}
+
+pub fn Ledger.total(self) -> F64 { @outflow + @soil + @bed + @stored }
+
+// A milliliter is always allowed, for rain that's too slight for an F32.
+pub fn Ledger.accounts_for(self, rain_m3: F64, tolerance: F64) -> Bool {
+  (@total() - rain_m3).abs() <= rain_m3 * tolerance + 1e-6
+}
