@@ -1,0 +1,71 @@
+// What the flow gauges read during a past storm.
+import ./rain { Rain }
+import ./sheet { Mistake }
+import ./wadi { Wadi }
+
+const max_flow_m3_s = 1e7
+
+// `minute` counts from the start of the storm's rain.
+pub data Reading { minute: Size, flow_m3_s: F64 }
+
+// A gauge at the foot of a branch. Its readings are in order of time. A missing one isn't in the
+// list at all, so nothing that comes later can mistake it for a dry bed.
+pub data Gauge { branch: Size, readings: List<Reading> }
+
+// Reads flow.csv, which has a time and then a column for each branch that has a gauge.
+pub fn read(text: Str, valley: Wadi, storm: Rain) -> List<Gauge> {
+  file = sheet.read(text)
+  minutes = read_minutes(file, storm)
+  file.columns.filter(column => column.name != "time").map(column => {
+    branch = valley.find_branch(column.name)
+      else fail Mistake { line: none, message: "there's no branch named {column.name}" }
+    Gauge { branch, readings: read_column(file.rows, minutes, column) }
+  })
+}
+
+fn read_minutes(file: sheet.Sheet, storm: Rain) -> List<Size> {
+  column = file.column("time")
+  var minutes = List<Size>()
+  for row in file.rows {
+    minute = row.time(column).minutes_since(storm.start)
+    if minute < 0 or minute > storm.minutes {
+      fail row.mistake("rain.csv doesn't cover this time: add rows to it, with 0 for dry weather")
+    }
+
+    if minutes.last() is some(before) and minute <= before {
+      fail row.mistake("this row must be later than the one above it")
+    }
+
+    minutes.push(minute)
+  }
+
+  minutes
+}
+
+fn read_column(rows: [sheet.Row], minutes: [Size], column: sheet.Column) -> List<Reading> {
+  require minutes.size == rows.size
+
+  // Each reading is a number that was written in the file, at that row's time.
+  claim if succeeds {
+    every reading in result {
+      any i in 0..rows.size {
+        minutes[i] == reading.minute and rows[i].text(column).to_float() == reading.flow_m3_s
+      }
+    }
+  }
+
+  // Only the missing ones are left out.
+  claim if succeeds {
+    result.size == rows.count(row => not is_missing(row.text(column)))
+  }
+
+  var readings = List<Reading>()
+  for i, row in rows {
+    if is_missing(row.text(column)) { continue }
+    readings.push(Reading { minute: minutes[i], flow_m3_s: row.number(column, 0.0, max_flow_m3_s) })
+  }
+
+  readings
+}
+
+fn is_missing(cell: Str) -> Bool { cell.is_empty() or cell == "NA" }
