@@ -1,5 +1,6 @@
 // The plain version: one model at a time, a minute at a time, with nothing skipped. It's written
 // from README.md's account of the model, and mustn't call the code that it checks.
+import ./fit { Storm }
 import ./models { Model }
 import ./rain { Rain }
 import ./wadi { Wadi }
@@ -41,4 +42,24 @@ pub fn flows(valley: Wadi, storm: Rain, model: Model, minutes: Size) -> List<Lis
   }
 
   volumes.map(outflow => outflow.map(volume => volume / 60.0))
+}
+
+// The model's fit at the gauge where it does worst.
+pub fn worst_fit(valley: Wadi, storm: Storm, model: Model, gauge_error: F64) -> F64 {
+  modeled = flows(valley, storm.rain, model, storm.rain.minutes)
+  var worst = 1.0
+  for gauge in storm.gauges {
+    var error = 0.0, dry_error = 0.0
+    for reading in gauge.readings {
+      flow = if reading.minute == 0 { 0.0 } else { F64(modeled[gauge.branch][reading.minute - 1]) }
+      miss = max((flow - reading.flow_m3_s).abs() - gauge_error, 0.0)
+      dry_miss = max(reading.flow_m3_s - gauge_error, 0.0)
+      error += miss * miss
+      dry_error += dry_miss * dry_miss
+    }
+
+    if error > 0.0 { worst = min(worst, 1.0 - error / dry_error) }
+  }
+
+  worst
 }

@@ -1,6 +1,10 @@
 // Builds inputs for the tests, by way of the real readers.
 import sim
 import time
+import ./fit { Storm }
+import ./gauges
+import ./models { Model }
+import ./plain
 import ./rain { Rain }
 import ./wadi { Wadi }
 
@@ -43,4 +47,43 @@ pub fn any_rain(valley: Wadi) -> Rain {
   })
 
   rain_of(valley, periods)
+}
+
+// The model that made the sample storms' floods.
+pub const truth = Model {
+  number: 0,
+  soil_mm: 10.0,
+  soak_mm_h: 10.0,
+  hill_minutes: 20.0,
+  speed_m_s: 2.0,
+  bed_mm_h: 50.0,
+}
+
+// A storm with a gauge on every branch, which is read at intervals. `cell` writes the reading for a
+// branch, a minute and the true flow.
+pub fn gauged_storm(
+  valley: Wadi,
+  rainfall: Rain,
+  interval: Int,
+  cell: fn(Int, Int, F64) -> Text,
+) -> Storm {
+  flows = plain.flows(valley, rainfall, truth, rainfall.minutes)
+  var text = "time,{valley.branches.map(branch => branch.name).join(",")}", minute = 0
+  while minute <= rainfall.minutes {
+    text.add("\n{at(minute)}")
+    for branch, flow in flows {
+      text.add(",{cell(branch, minute, if minute == 0 { 0.0 } else { F64(flow[minute - 1]) })}")
+    }
+
+    minute += interval
+  }
+
+  Storm { name: "storm", rain: rainfall, gauges: gauges.read(text, valley, rainfall) }
+}
+
+// A storm whose readings are roughly right, with some missing.
+pub fn any_storm(valley: Wadi) -> Storm {
+  gauged_storm(valley, any_rain(valley), sim.one_of([10, 1, 61]), (_, _, flow) => {
+    if Sim.below(5) == 4 { "" } else { "{flow * sim.one_of([1.0, 0.9, 1.1])}" }
+  })
 }

@@ -1,0 +1,72 @@
+// How well models reproduce one past storm.
+//
+// A model's fit at a gauge is 1 - error / dry error, where the dry error is that of predicting no
+// flow at all. So 1 is perfect, and 0 is no better than saying that the wadi stayed dry.
+import parallel
+import ./gauges { Gauge }
+import ./models { Model }
+import ./rain { Rain }
+import ./routing { Batch, lanes }
+import ./wadi { Wadi }
+
+pub data Storm { name: Text, rain: Rain, gauges: List<Gauge> }
+
+// Returns each model's fit at the gauge where it does worst.
+pub fn measure(valley: Wadi, storm: Storm, models: [Model], gauge_error: F64) -> List<F64> {
+  batches = models.chunks(lanes).list()
+  parallel.map(batches, batch => measure_batch(valley, storm, batch, gauge_error)).flatten()
+}
+
+// Each model's error at one gauge, over the readings before `next`.
+type Errors { totals: [F64; lanes] = [0.0; lanes], next: Size = 0 }
+
+fn measure_batch(valley: Wadi, storm: Storm, models: [Model], gauge_error: F64) -> List<F64> {
+  var batch = Batch.new(valley, models), errors = List.filled(storm.gauges.size, Errors {})
+  for _ in 0..storm.rain.hours() {
+    batch.run_hour(valley, storm.rain)
+    for index, gauge in storm.gauges { errors[index].add_last_hour(batch, gauge, gauge_error) }
+  }
+
+  batch.check_balance(valley, storm.rain)
+
+  var fits = List.filled(models.size, 1.0)
+  for index, gauge in storm.gauges {
+    dry = dry_error(gauge, gauge_error)
+    for lane, edit fit in fits { fit = min(fit, fit_for(errors[index].totals[lane], dry)) }
+  }
+
+  fits
+}
+
+// A reading is compared with the minute that ends at its time.
+simd fn Errors.add_last_hour(edit self, batch: Batch, gauge: Gauge, gauge_error: F64) {
+  hour_start = (batch.hours_done - 1) * 60
+  while gauge.readings.get(@next) is some(reading) and reading.minute <= hour_start + 60 {
+    flow = if reading.minute == 0 {
+      [F32(0); lanes]  // Every model starts dry.
+    } else {
+      batch.flow(gauge.branch, reading.minute - 1 - hour_start)
+    }
+
+    for k in 0..lanes {
+      @totals[k] += squared_miss(F64(flow[k]), reading.flow_m3_s, gauge_error)
+    }
+
+    @next += 1
+  }
+}
+
+// Only the part of a miss that the gauge's own error can't explain counts against a model.
+inline fn squared_miss(flow: F64, reading: F64, gauge_error: F64) -> F64 {
+  miss = (flow - reading).abs() - gauge_error
+  if miss > 0.0 { miss * miss } else { 0.0 }
+}
+
+fn dry_error(gauge: Gauge, gauge_error: F64) -> F64 {
+  gauge.readings.sum(reading => squared_miss(0.0, reading.flow_m3_s, gauge_error))
+}
+
+// Where the gauge stayed dry, a model that didn't has a fit of minus infinity.
+fn fit_for(error: F64, dry_error: F64) -> F64 {
+  if error == 0.0 { 1.0 } else { 1.0 - error / dry_error }
+}
