@@ -1,0 +1,96 @@
+import sim
+import ./models { Ranges }
+import ./plain
+import ./routing { lanes }
+import ./samples { any_storm, any_wadi, gauged_storm, rain_of, truth, wadi_of }
+
+const usual = Standard { min_fit: 0.8, gauge_error: 0.5 }
+
+fn forked_wadi() -> Wadi {
+  wadi_of("a,c,30,1,20,hill\nb,c,9,1,9,coast\nc,,5,2,40,coast")
+}
+
+fn storm_of(depth_mm: F64, cell: fn(F64) -> Text) -> Storm {
+  rainfall = rain_of(forked_wadi(), [(30, depth_mm, 0.9 * depth_mm), (90, 0.0, 0.0)])
+  gauged_storm(forked_wadi(), rainfall, 10, (_, _, flow) => cell(flow))
+}
+
+// Runs every model on every storm, whether or not it has already failed one.
+fn plain_members(
+  valley: Wadi,
+  storms: [Storm],
+  models: [Model],
+  standard: Standard,
+) -> List<Member> {
+  var members = List<Member>()
+  for model in models {
+    fits = storms.map(storm => plain.worst_fit(valley, storm, model, standard.gauge_error))
+    if fits.all(fit => fit >= standard.min_fit) {
+      members.push(Member { model, fit: fits.min() else 1.0 })
+    }
+  }
+
+  members
+}
+
+test "of a thousand models, those kept are the plain version's, whatever the storms' order" {
+  var storms: List<Storm> = [storm_of(60.0, flow => "{flow}"), storm_of(25.0, flow => "{flow}")]
+  models = Ranges.defaults().sample(1000)
+  expected = plain_members(forked_wadi(), storms, models, usual)
+  ensemble = calibrate(forked_wadi(), storms, models, usual)
+  expect ensemble.members == expected
+  expect 1000 > ensemble.kept_after[0] > lanes
+  expect ensemble.kept_after[0] > ensemble.kept_after[1] == expected.size
+
+  storms.reverse()
+  expect calibrate(forked_wadi(), storms, models, usual).members == expected
+}
+
+test "on any wadi, the models kept are the plain version's" (count: u8) {
+  valley = any_wadi()
+  storms = List.filled_by(1 + Sim.below(3), _ => any_storm(valley))
+  var models = Ranges.defaults().sample(1 + count % 140)
+  if Sim.below(2) == 0 { models.insert(Sim.below(models.size), truth) }
+  standard = Standard {
+    min_fit: sim.one_of([0.8, 0.01, 1.0]),
+    gauge_error: sim.one_of([0.5, 30.0]),
+  }
+
+  expected = plain_members(valley, storms, models, standard)
+  ensemble = calibrate(valley, storms, models, standard) catch refusal {
+    match refusal {
+      :no_model_fits(_) => expect expected.is_empty()
+      :no_flood => {
+        sponge = Model { ..truth, soil_mm: 1000.0 }
+        expect plain_members(valley, storms, [sponge], standard).size == 1
+      }
+    }
+
+    return
+  }
+
+  expect ensemble.members == expected
+}
+
+test "a fit that equals the minimum is enough" {
+  exact = Standard { min_fit: 1.0, gauge_error: 0.0 }
+  ensemble = calibrate(forked_wadi(), [storm_of(60.0, flow => "{flow}")], [truth], exact)
+  expect ensemble.members == [Member { model: truth, fit: 1.0 }]
+}
+
+test "one storm that no model fits leaves no ensemble" {
+  odd = Storm { ..storm_of(60.0, flow => "{flow * 10.0}"), name: "odd" }
+  expect calibrate(
+    forked_wadi(),
+    [storm_of(60.0, flow => "{flow}"), odd],
+    [truth],
+    usual,
+  ) fails Refusal.no_model_fits(Rejection { storm: "odd", tried: 1, .. })
+}
+
+test "readings that are all missing, dry or within the gauge's error leave no ensemble" {
+  cell = each("", "0", "0.5")
+  models = Ranges.defaults().sample(10)
+  expect calibrate(forked_wadi(), [storm_of(1.0, _ => cell)], models, usual) fails :no_flood
+  expect calibrate(forked_wadi(), [], models, usual) fails :no_flood
+}
