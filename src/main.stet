@@ -1,32 +1,55 @@
-// The command. This is the only module that reads files or prints.
+// The command line, the output and the exit codes.
 import cli
 import io
 import system
-import ./sheet
-import ./wadi
+import ./ensemble { Ensemble, Refusal, Standard }
+import ./files { BadInput, Survey }
+import ./report
 
 // Tests runoff models against a wadi's past floods.
-data Options { folder: cli.File }
+data Options {
+  command: Command,
+  models: ModelCount = 50_000,  // how many models to try
+  min_fit: ensemble.MinFit = 0.8,  // the fit that a model needs at every gauge, where 1 is perfect
+  gauge_error: ensemble.GaugeError = 0.5,  // how far off a flow gauge may be, in m³/s
+}
 
-Options is cli.Cli { folder as "WADI" }
+type Command =
+  | calibrate(wadi: cli.File)  // list the models that reproduce the past floods, as CSV
 
-// An input file that can't be read, or has a mistake in it.
-data BadInput { message: Text }
+type ModelCount = Int where 1 <= it <= 10_000_000
 
-fn load<T: Owned>(path: Path, parse: fn(Str) -> T fails sheet.Mistake) -> T {
-  text = io.read_text(path) catch e { fail BadInput { message: "{e.unquoted()}" } }
-  parse(text) catch mistake {
-    place = if mistake.line is some(line) { "{path}:{line}" } else { "{path}" }
-    fail BadInput { message: "{place}: {mistake.message}" }
+Options is cli.Cli {
+  command as "COMMAND", min_fit as "--min-fit FIT", gauge_error as "--gauge-error FLOW"
+}
+
+fn calibrate(survey: Survey, options: Options) -> Ensemble {
+  standard = Standard { min_fit: options.min_fit, gauge_error: options.gauge_error }
+  ensemble.calibrate(survey.valley, survey.storms, survey.ranges.sample(options.models), standard)
+}
+
+fn run(options: Options) {
+  match options.command {
+    :calibrate(folder) => {
+      survey = files.read_survey(folder.path())
+      kept = calibrate(survey, options)
+      io.write_stdout(report.members(kept))
+      io.print_error(report.calibration(kept, survey.storms, options.models).trim_end())
+    }
   }
 }
 
 fn main() -> u8 {
   options = cli.read<Options>("wadi") catch e { return cli.report(e) }
-  valley = load("{options.folder.path()}/branches.csv", wadi.read) catch e {
-    return io.report(2, "wadi: {system.unquoted_line(e.message)}")
+  run(options) catch e {
+    (exit_code, message) = match e {
+      Refusal(reason) => (u8(1), report.refusal(reason))
+      BadInput(input) => (u8(2), input.message)
+      io.Error(lost) => (u8(3), "the output is incomplete: {lost}")
+    }
+
+    return io.report(exit_code, "wadi: {system.unquoted_line(message)}")
   }
 
-  Console.print(valley.branches.size.with_noun("branch", "branches"))
   0
 }

@@ -1,16 +1,94 @@
 // These tests run the real main on a simulated machine.
-import server/scenarios { CommandResult, run_command }
+import server/scenarios { CommandResult, run_command, start_command, write_file }
 
-const header = "name,flows_into,area_km2,length_km,width_m,rain_gauge\n"
+// 36 mm/h on 10 km² is 100 m³/s, once the flow is steady.
+const branches = "name,flows_into,area_km2,length_km,width_m,rain_gauge\nmouth,,10,1,10,hill\n"
+const past_rain = "start,end,hill\n2026-03-01T10:00:00+04:00,2026-03-01T12:00:00+04:00,72\n"
+
+// Only the soil's steady rate varies. The first three models have 18, 36 and 6 mm/h.
+const ranges = """
+  parameter,low,high
+  soil_mm,0,0
+  soak_mm_h,0,54
+  hill_minutes,0,0
+  speed_m_s,2,2
+  bed_mm_h,0,0
+  """
+
+fn flow_file(first: Str, second: Str) -> Text {
+  "time,mouth\n2026-03-01T11:30:00+04:00,{first}\n2026-03-01T12:00:00+04:00,{second}\n"
+}
+
+fn with_wadi(scene: fn()) {
+  scenarios.run(main, autostart: false, () => {
+    write_file("w/branches.csv", branches)
+    write_file("w/ranges.csv", ranges)
+    write_file("w/storms/.DS_Store", "")
+    write_file("w/storms/march/rain.csv", past_rain)
+    write_file("w/storms/march/flow.csv", flow_file("65", ""))
+    scene()
+  })
+}
+
+fn refused(exit_code: u8, message: Str) -> CommandResult {
+  CommandResult { exit_code, stderr: "wadi: {message}\n" }
+}
+
+test "calibrate lists the models that fit" with scenarios {
+  stdout = """
+    model,soil_mm,soak_mm_h,hill_minutes,speed_m_s,bed_mm_h,fit
+    1,0,18,0,2,0,0.949
+    3,0,6,0,2,0,0.924
+
+    """
+  stderr = """
+    Past storm  Readings  Models left
+    march              1            2
+
+    Kept 2 of 3 models.
+
+    """
+  with_wadi(() => {
+    expect run_command("calibrate w --models 3") == CommandResult { stdout, stderr }
+    expect run_command("calibrate w --models 3 --min-fit 0.94").stderr.contains("Kept 1 of 3")
+    expect run_command("calibrate w --models 3 --min-fit 1 --gauge-error 20").exit_code == 0
+  })
+}
+
+test "with no model that fits, or no flood to fit, nothing is listed" with scenarios {
+  with_wadi(() => {
+    expect run_command("calibrate w --models 3 --min-fit 0.99")
+      == refused(1, "no model fits: storm march ruled out the last 3, whose best fit was 0.949")
+
+    write_file("w/storms/march/flow.csv", flow_file("", each("", "0")))
+    expect run_command("calibrate w --models 3") == refused(
+      1,
+      "no gauge read a flood in any past storm, so there's nothing to test models against",
+    )
+  })
+}
 
 test "a mistake is reported with its file and line" with scenarios {
-  scenarios.run(
-    main,
-    autostart: false,
-    files: [("w/branches.csv", "{header}a,b,1,1,1,g\n")],
-    () => {
-      stderr = "wadi: w/branches.csv:2: there's no branch named b\n"
-      expect run_command("w") == CommandResult { exit_code: 2, stderr }
-    },
-  )
+  with_wadi(() => {
+    expect run_command("calibrate x") == refused(2, "x/branches.csv: no such file or folder")
+
+    write_file("w/storms/march/flow.csv", flow_file("65", "-999"))
+    expect run_command("calibrate w") == refused(
+      2,
+      "w/storms/march/flow.csv:3: mouth must be a number from 0 to 10000000, not \"-999\"",
+    )
+  })
+}
+
+test "an option that's out of range is refused" with scenarios {
+  option = each("--models 0", "--min-fit 0", "--min-fit 1.1", "--min-fit NaN", "--gauge-error=-1")
+  with_wadi(() => { expect run_command("calibrate w {option}").exit_code == 2 })
+}
+
+test "output that's lost is reported" with scenarios {
+  with_wadi(() => {
+    process = start_command("calibrate w --models 3")
+    process.close_output()
+    expect process.wait_for_exit(1m) == 3
+  })
 }

@@ -1,6 +1,9 @@
 #!/bin/sh
-# Runs the built program, $PROGRAM, in an empty folder.
+# Runs the built program, $PROGRAM, on the example wadi.
 set -e
+example=$(dirname "$0")/../example
 
-printf 'name,flows_into,area_km2,length_km,width_m,rain_gauge\na,,1,1,1,g\n' > branches.csv
-test "$("$PROGRAM" .)" = "1 branch"
+# The kept models don't depend on the number of cores.
+"$PROGRAM" calibrate "$example" > kept.csv
+STET_CORES=1 "$PROGRAM" calibrate "$example" | diff kept.csv -
+test "$(wc -l < kept.csv)" -gt 100
