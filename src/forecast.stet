@@ -1,0 +1,85 @@
+// Runs the kept models on new rain, to see when and how high the water comes at each crossing.
+import parallel
+import ./crossings { Crossing }
+import ./ensemble { Ensemble }
+import ./models { Model }
+import ./rain { Rain }
+import ./routing { Batch, lanes }
+import ./spread { Spread }
+import ./wadi { Wadi }
+
+// What the ensemble expects at one crossing.
+pub data Outlook {
+  reached_in: Size,  // The number of models in which water arrives.
+  arrival: Spread?,  // Among those models, in minutes from the start of the rain's record.
+  peak: Spread,      // Among all the models, in tenths of a cubic meter a second.
+}
+
+// What one model expects at one crossing, in the same units.
+data Flood { arrival: Int?, peak: Int }
+
+// Returns an outlook for each crossing.
+pub fn run(valley: Wadi, roads: [Crossing], kept: Ensemble, storm: Rain) -> List<Outlook> {
+  models = kept.members.map(member => member.model)
+  batches =
+    parallel.map(models.chunks(lanes).list(), batch => run_batch(valley, roads, batch, storm))
+  List.filled_by(roads.size, road => summarize(batches.flat_map(floods => floods[road])))
+}
+
+fn summarize(floods: [Flood]) -> Outlook {
+  require floods.size > 0
+
+  // No model's flood comes earlier, later or higher than the outlook says, or where it says none.
+  claim every flood in floods {
+    if flood.arrival is some(minute) {
+      result.arrival is some(arrival) and arrival.low <= minute <= arrival.high
+    }
+  }
+
+  claim every flood in floods { result.peak.low <= flood.peak <= result.peak.high }
+  claim result.reached_in == floods.count(flood => flood.arrival is not none)
+
+  arrivals = floods.filter_map(flood => flood.arrival)
+  peak = spread.of(floods.map(flood => flood.peak)) else panic("there's at least one model")
+  Outlook { reached_in: arrivals.size, arrival: spread.of(arrivals), peak }
+}
+
+// For each crossing, returns each model's flood.
+fn run_batch(valley: Wadi, roads: [Crossing], models: [Model], storm: Rain) -> List<List<Flood>> {
+  var batch = Batch.new(valley, models), watches = List.filled(roads.size, Watch {})
+
+  // A fixed horizon could end while a flood was still on its way, and so show its road as dry.
+  while batch.hours_done < storm.hours() or batch.holds_water() {
+    batch.run_hour(valley, storm)
+    for index, road in roads { watches[index].add_last_hour(batch, road) }
+  }
+
+  batch.check_balance(valley, storm)
+  watches.map(watch => List.filled_by(models.size, lane => watch.flood(lane)))
+}
+
+const not_yet = Int.max_value()
+
+// What each model has done at one crossing so far.
+type Watch { arrival: [Int; lanes] = [not_yet; lanes], peak: routing.Row = [F32(0); lanes] }
+
+// An arrival is timed at the start of its minute, so that it errs early.
+simd fn Watch.add_last_hour(edit self, batch: Batch, road: Crossing) {
+  if not batch.has_flow(road.branch) { return }
+
+  for minute in 0..60 {
+    now = (batch.hours_done - 1) * 60 + minute
+    flow = batch.flow(road.branch, minute)
+    for k in 0..lanes { @peak[k] = max(@peak[k], flow[k]) }
+    for k in 0..lanes {
+      @arrival[k] = min(@arrival[k], if F64(flow[k]) >= road.arrival_m3_s { now } else { not_yet })
+    }
+  }
+}
+
+fn Watch.flood(self, lane: Size) -> Flood {
+  Flood {
+    arrival: if @arrival[lane] == not_yet { none } else { @arrival[lane] },
+    peak: (F64(@peak[lane]) * 10.0).round().to_int() else panic("rain and areas have limits"),
+  }
+}

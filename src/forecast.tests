@@ -1,0 +1,78 @@
+import sim
+import ./ensemble { Standard }
+import ./models { Ranges }
+import ./plain
+import ./samples { any_rain, any_wadi, gauged_storm, rain_of, truth, wadi_of }
+
+fn plain_floods(
+  valley: Wadi,
+  road: Crossing,
+  models: [Model],
+  storm: Rain,
+  minutes: Size,
+) -> List<Flood> {
+  models.map(model => {
+    flow =
+      plain.flows(valley, storm, model, minutes)[road.branch].map(each_minute => F64(each_minute))
+    Flood {
+      arrival: flow.find_where(each_minute => each_minute >= road.arrival_m3_s),
+      peak: ((flow.max() else 0.0) * 10.0).round().to_int() else panic("a flow is finite"),
+    }
+  })
+}
+
+test "each model's arrival and peak are the plain version's" (count: u8) {
+  valley = any_wadi()
+  storm = any_rain(valley)
+  models = Ranges.defaults().sample(1 + count % lanes)
+  branch = Sim.below(valley.branches.size)
+  road = Crossing { name: "ford", branch, arrival_m3_s: sim.one_of([1.0, 0.1, 100.0]) }
+  expect run_batch(valley, [road], models, storm)
+    == [plain_floods(valley, road, models, storm, 1200)]
+}
+
+test "a flood that arrives days after the rain has ended is still seen" {
+  valley = wadi_of("top,mouth,100,1,10,hill\nmouth,,0,30,10,hill")
+  storm = rain_of(valley, [(10, 60.0, 0.0)])
+  slow = Model { ..truth, speed_m_s: 0.1, bed_mm_h: 0.0 }
+  road = Crossing { name: "ford", branch: 1, arrival_m3_s: 1.0 }
+  floods = run_batch(valley, [road], [slow], storm)[0]
+  expect floods == plain_floods(valley, road, [slow], storm, 7 * 1440)
+  expect floods[0].arrival is some(minute) and minute > 2 * 1440
+}
+
+test "one flood among dry models is still shown" {
+  dry = Flood { arrival: none, peak: 0 }
+  expect summarize([dry, Flood { arrival: 40, peak: 90 }, dry]) == Outlook {
+    reached_in: 1,
+    arrival: Spread { low: 40, median: 40, high: 40 },
+    peak: Spread { low: 0, median: 0, high: 90 },
+  }
+}
+
+test "an outlook covers every kept model, and the true flood" {
+  valley = wadi_of("top,mouth,30,2,20,hill\nmouth,,5,3,40,coast")
+  past = gauged_storm(
+    valley,
+    rain_of(valley, [(30, 50.0, 0.0), (90, 0.0, 0.0)]),
+    10,
+    (_, _, flow) => "{flow}",
+  )
+  standard = Standard { min_fit: 0.8, gauge_error: 0.5 }
+  kept = ensemble.calibrate(valley, [past], Ranges.defaults().sample(1000), standard)
+  expect kept.members.size > lanes
+
+  storm = rain_of(valley, [(20, 5.0, 0.0), (40, 30.0, 25.0)])
+  roads = List.filled_by(2, branch => Crossing { name: "ford", branch, arrival_m3_s: 1.0 })
+  outlooks = run(valley, roads, kept, storm)
+  for index, road in roads {
+    models = kept.members.map(member => member.model)
+    expect outlooks[index] == summarize(plain_floods(valley, road, models, storm, 360))
+
+    real = plain_floods(valley, road, [truth], storm, 360)[0]
+    expect outlooks[index].peak.low < real.peak < outlooks[index].peak.high
+    expect outlooks[index].arrival is some(range)
+      and real.arrival is some(minute)
+      and range.low < minute < range.high
+  }
+}
