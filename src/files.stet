@@ -1,5 +1,6 @@
 // Reads a wadi's folder. This is the only module that touches files.
 import io
+import ./crossings { Crossing }
 import ./fit { Storm }
 import ./gauges
 import ./models { Ranges }
@@ -18,7 +19,11 @@ pub fn read_survey(folder: Path) -> Survey {
   Survey { valley, storms: read_storms(folder, valley), ranges: read_ranges(folder) }
 }
 
-fn read_rain(path: Path, valley: Wadi) -> Rain {
+pub fn read_crossings(folder: Path, valley: Wadi) -> List<Crossing> {
+  load("{folder}/crossings.csv", text => crossings.read(text, valley))
+}
+
+pub fn read_rain(path: Path, valley: Wadi) -> Rain {
   load(path, text => rain.read(text, valley.rain_gauges))
 }
 

@@ -4,9 +4,10 @@ import io
 import system
 import ./ensemble { Ensemble, Refusal, Standard }
 import ./files { BadInput, Survey }
+import ./forecast
 import ./report
 
-// Tests runoff models against a wadi's past floods.
+// Tests runoff models against a wadi's past floods, and forecasts with those that fit.
 data Options {
   command: Command,
   models: ModelCount = 50_000,  // how many models to try
@@ -16,6 +17,7 @@ data Options {
 
 type Command =
   | calibrate(wadi: cli.File)  // list the models that reproduce the past floods, as CSV
+  | forecast(wadi: cli.File, rain: cli.File)  // say when and how high water reaches each crossing
 
 type ModelCount = Int where 1 <= it <= 10_000_000
 
@@ -25,16 +27,30 @@ Options is cli.Cli {
 
 fn calibrate(survey: Survey, options: Options) -> Ensemble {
   standard = Standard { min_fit: options.min_fit, gauge_error: options.gauge_error }
-  ensemble.calibrate(survey.valley, survey.storms, survey.ranges.sample(options.models), standard)
+  models = survey.ranges.sample(options.models)
+  kept = ensemble.calibrate(survey.valley, survey.storms, models, standard)
+  io.print_error(report.calibration(kept, survey.storms, models.size))
+  kept
 }
 
 fn run(options: Options) {
+  // Nothing is written to standard output unless some model has been found to fit.
+  claim before io.write_stdout(_) { ensemble.calibrate returned _ }
+  claim never uses Stdout except [io.write_stdout]
+
   match options.command {
     :calibrate(folder) => {
       survey = files.read_survey(folder.path())
       kept = calibrate(survey, options)
       io.write_stdout(report.members(kept))
-      io.print_error(report.calibration(kept, survey.storms, options.models).trim_end())
+    }
+    :forecast(folder, rain_file) => {
+      survey = files.read_survey(folder.path())
+      roads = files.read_crossings(folder.path(), survey.valley)
+      storm = files.read_rain(rain_file.path(), survey.valley)
+      kept = calibrate(survey, options)
+      outlooks = forecast.run(survey.valley, roads, kept, storm)
+      io.write_stdout(report.outlooks(roads, outlooks, kept, storm))
     }
   }
 }

@@ -4,6 +4,7 @@ import server/scenarios { CommandResult, run_command, start_command, write_file 
 // 36 mm/h on 10 km² is 100 m³/s, once the flow is steady.
 const branches = "name,flows_into,area_km2,length_km,width_m,rain_gauge\nmouth,,10,1,10,hill\n"
 const past_rain = "start,end,hill\n2026-03-01T10:00:00+04:00,2026-03-01T12:00:00+04:00,72\n"
+const new_period = "2027-01-07T23:50:00-03:30,2027-01-08T01:50:00-03:30"
 
 // Only the soil's steady rate varies. The first three models have 18, 36 and 6 mm/h.
 const ranges = """
@@ -26,6 +27,11 @@ fn with_wadi(scene: fn()) {
     write_file("w/storms/.DS_Store", "")
     write_file("w/storms/march/rain.csv", past_rain)
     write_file("w/storms/march/flow.csv", flow_file("65", ""))
+    write_file(
+      "w/crossings.csv",
+      "name,branch,arrival_m3_s\nFord,mouth,1\nBridge,mouth,60\nDam,mouth,99\n",
+    )
+    write_file("new.csv", "start,end,hill\n{new_period},72\n")
     scene()
   })
 }
@@ -55,13 +61,41 @@ test "calibrate lists the models that fit" with scenarios {
   })
 }
 
-test "with no model that fits, or no flood to fit, nothing is listed" with scenarios {
+test "forecast gives ranges at each crossing, in the rain file's local time" with scenarios {
+  // The two models level off at 50 and 83.3 m³/s.
+  stdout = """
+    Rain from 23:50 on 2027-01-07 (UTC-03:30) to 01:50+1d, and none after that.
+
+              Reached in  Arrival                   Peak m³/s
+    Crossing      models  earliest  median  latest     lowest  median  highest
+    Ford          2 of 2  23:50     23:50   23:50        50.0    50.0     83.3
+    Bridge        1 of 2  23:58     23:58   23:58        50.0    50.0     83.3
+    Dam           0 of 2  -         -       -            50.0    50.0     83.3
+
+    So few models fit that these ranges are likely too narrow. Try more with --models.
+
+    """
   with_wadi(() => {
-    expect run_command("calibrate w --models 3 --min-fit 0.99")
+    expect run_command("forecast w new.csv --models 3").stdout == stdout
+  })
+}
+
+test "missing rain gives no forecast" with scenarios {
+  with_wadi(() => {
+    write_file("new.csv", "start,end,hill\n{new_period},\n")
+    expect run_command("forecast w new.csv")
+      == refused(2, "new.csv:2: the rain at hill is missing: give an estimate, or 0 if it was dry")
+  })
+}
+
+test "with no model that fits, or no flood to fit, there's no list and no forecast" with scenarios {
+  command = each("calibrate w", "forecast w new.csv")
+  with_wadi(() => {
+    expect run_command("{command} --models 3 --min-fit 0.99")
       == refused(1, "no model fits: storm march ruled out the last 3, whose best fit was 0.949")
 
     write_file("w/storms/march/flow.csv", flow_file("", each("", "0")))
-    expect run_command("calibrate w --models 3") == refused(
+    expect run_command("{command} --models 3") == refused(
       1,
       "no gauge read a flood in any past storm, so there's nothing to test models against",
     )

@@ -1,8 +1,16 @@
 // Puts results into words and tables.
+import time
 import unicode
+import ./crossings { Crossing }
 import ./ensemble { Ensemble, Refusal }
 import ./fit { Storm }
+import ./forecast { Outlook }
 import ./models { Parameter }
+import ./rain { Rain }
+import ./sheet { LocalTime }
+
+// With fewer models than this, one more would fall outside their range a tenth of the time.
+const enough_models = 20
 
 // The kept models as CSV. Each value has enough digits to be read back exactly.
 pub fn members(kept: Ensemble) -> Text {
@@ -25,7 +33,7 @@ pub fn calibration(kept: Ensemble, storms: [Storm], tried: Size) -> Text {
   }
 
   summary = "Kept {kept.members.size.with_commas()} of {tried.with_commas()} models."
-  "{unicode.format_table(rows, [:left, :right, :right])}\n{summary}\n"
+  "{unicode.format_table(rows, [:left, :right, :right])}\n{summary}"
 }
 
 pub fn refusal(reason: Refusal) -> Text {
@@ -37,4 +45,56 @@ pub fn refusal(reason: Refusal) -> Text {
       "no model fits: storm {last.storm} ruled out the last {last.tried.with_commas()}, whose best fit was {best}"
     }
   }
+}
+
+pub fn outlooks(roads: [Crossing], results: [Outlook], kept: Ensemble, storm: Rain) -> Text {
+  start = storm.start
+  var rows: List<List<Text>> = [
+    ["", "Reached in", "Arrival", "", "", "Peak m³/s"],
+    ["Crossing", "models", "earliest", "median", "latest", "lowest", "median", "highest"],
+  ]
+
+  for index, outlook in results {
+    rows.push([roads[index].name] + outlook_cells(outlook, kept.members.size, start))
+  }
+
+  var text = "Rain from {clock(start, 0)} on {time.date(local(start))} ({zone(start.offset)})"
+  text.add(" to {clock(start, storm.minutes)}, and none after that.\n\n")
+  text.add(unicode.format_table(rows, [:left, :right, :left, :left, :left, :right, :right, :right]))
+  if kept.members.size < enough_models {
+    text.add(
+      "\nSo few models fit that these ranges are likely too narrow. Try more with --models.\n"
+    )
+  }
+
+  text
+}
+
+fn outlook_cells(outlook: Outlook, models: Size, start: LocalTime) -> List<Text> {
+  var cells: List<Text> = ["{outlook.reached_in.with_commas()} of {models.with_commas()}"]
+  if outlook.arrival is some(arrival) {
+    for minute in [arrival.low, arrival.median, arrival.high] { cells.push(clock(start, minute)) }
+  } else {
+    cells.append(["-", "-", "-"])
+  }
+
+  peak = outlook.peak
+  for tenths in [peak.low, peak.median, peak.high] { cells.push("{tenths / 10}.{tenths % 10}") }
+  cells
+}
+
+// A time of day, marked with the number of days since the rain began, as in "01:30+1d".
+fn clock(start: LocalTime, minute: Int) -> Text {
+  first = time.time_of_day(local(start))
+  minutes = first.hour * 60 + first.minute + minute
+  days = if minutes < 1440 { "" } else { "+{minutes / 1440}d" }
+  "{(minutes / 60 % 24).zero_pad(2)}:{(minutes % 60).zero_pad(2)}{days}"
+}
+
+// The moment whose date and time in UTC are the ones that the local clock showed.
+fn local(start: LocalTime) -> Moment { start.moment + 1m * start.offset }
+
+fn zone(offset: time.Offset) -> Text {
+  minutes = offset.abs()
+  "UTC{if offset < 0 { "-" } else { "+" }}{(minutes / 60).zero_pad(2)}:{(minutes % 60).zero_pad(2)}"
 }

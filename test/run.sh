@@ -7,3 +7,12 @@ example=$(dirname "$0")/../example
 "$PROGRAM" calibrate "$example" > kept.csv
 STET_CORES=1 "$PROGRAM" calibrate "$example" | diff kept.csv -
 test "$(wc -l < kept.csv)" -gt 100
+
+"$PROGRAM" forecast "$example" "$example/tonight.csv" > forecast.txt
+grep -q '^Coast highway' forecast.txt
+
+# No model is perfect, so this gives no forecast.
+code=0
+"$PROGRAM" forecast "$example" "$example/tonight.csv" --min-fit 1 > forecast.txt || code=$?
+test "$code" = 1
+test ! -s forecast.txt

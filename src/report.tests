@@ -1,0 +1,18 @@
+import ./spread { Spread }
+
+test "times are local, and count the days since the rain began" {
+  start = LocalTime { moment: Moment.epoch() + 19h, offset: 240 }
+  expect [0, 59, 60, 3000].map(minute => clock(start, minute))
+    == ["23:00", "23:59", "00:00+1d", "01:00+3d"]
+}
+
+test "a flood's row has its range in order" {
+  outlook = Outlook {
+    reached_in: 1200,
+    arrival: Spread { low: 5, median: 6, high: 70 },
+    peak: Spread { low: 4, median: 125, high: 3000 },
+  }
+
+  expect outlook_cells(outlook, 1500, LocalTime { moment: Moment.epoch(), offset: 0 })
+    == ["1,200 of 1,500", "00:05", "00:06", "01:10", "0.4", "12.5", "300.0"]
+}
