@@ -1,0 +1,78 @@
+#!/usr/bin/env python3
+"""Runs the built program on a large invented wadi, and compares its forecast with the true flood."""
+import os
+import random
+import subprocess
+import sys
+import time
+from datetime import datetime
+from pathlib import Path
+
+sys.dont_write_bytecode = True
+from invent import BRANCH_COLUMNS, TRUTH, stamp, true_flows, write_csv, write_rain
+
+START = datetime.fromisoformat("2027-01-07T00:00:00+04:00")
+GAUGES = ["north", "east", "south", "west"]
+draw = random.Random(1)
+
+# 127 branches in a tree, with about 500 km of channel.
+branches = [
+    (f"b{n}", f"b{n // 2}" if n > 1 else "", draw.randint(2, 20), draw.uniform(2, 6), 10 + 120 / n, draw.choice(GAUGES))
+    for n in range(127, 0, -1)
+]
+gauged = ["b1", "b2", "b3", "b5", "b12"]
+crossed = [f"b{n}" for n in range(1, 21)]
+
+
+def storm():
+    """Two hours of rain in 10-minute rows, and then ten dry hours."""
+    return [(10, *(round(draw.uniform(0, 8), 1) for _ in GAUGES)) for _ in range(12)] + [(600, 0, 0, 0, 0)]
+
+
+def reading(flow):
+    return "" if draw.random() < 0.1 else round(flow * draw.uniform(0.9, 1.1), 1)
+
+
+def minutes(clock):
+    hours, minute = clock.split(":")
+    return int(hours) * 60 + int(minute)
+
+
+def forecast(*options):
+    """Returns the earliest and latest arrival, and the lowest and highest peak, by crossing."""
+    began = time.monotonic()
+    command = [os.environ["PROGRAM"], "forecast", "wadi", "new.csv", *options]
+    lines = subprocess.run(command, check=True, stdout=subprocess.PIPE, text=True).stdout.splitlines()
+    print(f"forecast {' '.join(options)} took {time.monotonic() - began:.2f} s")
+    rows = [line.split() for line in lines[4 : 4 + len(crossed)]]
+    return {row[0]: (minutes(row[4]), minutes(row[6]), float(row[7]), float(row[9])) for row in rows}
+
+
+write_csv(Path("wadi/branches.csv"), [BRANCH_COLUMNS, *branches])
+write_csv(Path("wadi/crossings.csv"), [["name", "branch", "arrival_m3_s"], *([name, name, 2] for name in crossed)])
+for number in range(10):
+    periods = storm()
+    flows = true_flows(branches, GAUGES, periods)
+    rows = [[stamp(START, minute), *(reading(flows[name][minute]) for name in gauged)] for minute in range(0, 721, 5)]
+    write_rain(Path(f"wadi/storms/{number}/rain.csv"), START, GAUGES, periods)
+    write_csv(Path(f"wadi/storms/{number}/flow.csv"), [["time", *gauged], *rows])
+
+periods = storm()
+write_rain(Path("new.csv"), START, GAUGES, periods[:-1])
+flows = true_flows(branches, GAUGES, periods)
+arrivals = {name: next(minute for minute, flow in enumerate(flows[name][1:]) if flow >= 2) for name in crossed}
+
+# The ensemble's ranges hold the true flood.
+ranges = forecast("--models", "50000")
+for name in crossed:
+    earliest, latest, lowest, highest = ranges[name]
+    assert earliest <= arrivals[name] <= latest, (name, ranges[name], arrivals[name])
+    assert lowest <= max(flows[name]) <= highest, (name, ranges[name], max(flows[name]))
+
+# The true model alone gives the true flood, to the precision that's printed.
+write_csv(Path("wadi/ranges.csv"), [["parameter", "low", "high"], *([name, value, value] for name, value in TRUTH.items())])
+ranges = forecast("--models", "1")
+for name in crossed:
+    arrival, _, peak, _ = ranges[name]
+    assert arrival == arrivals[name], (name, arrival, arrivals[name])
+    assert abs(peak - max(flows[name])) < 0.06, (name, peak, max(flows[name]))
