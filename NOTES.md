@@ -14,3 +14,15 @@ SPEC.md is a brief, so these were decided without a hydrologist. Each should be 
 3. A missing gauge reading is never treated as dry.
 4. If no model fits, there's no forecast. Nor is there one if the gauges never saw a flood to fit.
 5. No kept model's flood is hidden: the ranges cover every one, and a crossing is only shown as dry if it stays dry in all of them.
+
+## Other rules
+- A past storm with no flow readings rules out no model, and is shown with 0 readings.
+- A negative reading, such as a logger's -999, is refused rather than taken for missing.
+- A flow reading is compared with the model's mean flow in the minute before it. An arrival is timed at the start of the first minute whose mean flow is at least the crossing's `arrival_m3_s`.
+- A crossing that has no gauge near it is still forecast, from the values that fit the gauges elsewhere.
+- Of two middle values, the median is the lower. Peaks are rounded to 0.1 m³/s.
+- With fewer than 20 models kept, the forecast warns that its ranges are likely too narrow.
+- Every cell's bed takes at least a liter a minute, and a hillside gives up its last liter at once, so that every flood ends.
+- A number that no real wadi has is refused as a typing mistake. A branch is 0.01 to 1,000 km long, up to 100 km wide and drains up to a million km². A row has up to 10,000 mm of rain, and a storm lasts up to 366 days. A flow is up to 10 million m³/s, and `arrival_m3_s` is at least 0.1.
+- ranges.csv may ask for up to 1,000 for `soil_mm` and `soak_mm_h`, 1,440 for `hill_minutes` and 10,000 for `bed_mm_h`, and for a `speed_m_s` from 0.1 to 20.
+- Past storms are tried in the order of their names, which doesn't change the models that are kept. A name in storms/ that begins with a dot is ignored.

@@ -1,3 +1,78 @@
 # Wadi flood model ensemble
 
-Tests runoff models against past storms, to forecast floods at road crossings. See SPEC.md.
+`wadi` tests thousands of runoff models against a wadi's past floods, keeps those that reproduce them, and runs those on new rain. It says when water will reach each road crossing, and how high the flow will peak. If no model fits, it gives no forecast.
+
+## Running it
+Build it with `stet build -o tmp/wadi`. The wadi in example/ is invented, and so are its readings.
+
+    $ tmp/wadi forecast example example/tonight.csv
+    Past storm  Readings  Models left
+    2023-04-14        33        4,214
+    2024-02-12        62        1,055
+    2025-08-03        42          334
+
+    Kept 334 of 50,000 models.
+    Rain from 19:00 on 2027-01-07 (UTC+04:00) to 20:30, and none after that.
+
+                     Reached in  Arrival                     Peak m³/s
+    Crossing             models  earliest  median  latest       lowest  median  highest
+    Gorge track      334 of 334  19:22     19:30   19:38         161.4   256.3    355.1
+    Palm Creek ford    0 of 334  -         -       -               0.0     0.0      0.0
+    Market road      334 of 334  20:32     20:57   21:24         141.4   209.1    298.9
+    Coast highway    333 of 334  22:09     23:23   00:43+1d        4.5   117.6    241.5
+
+Each range covers every kept model. Arrivals are among the models in which water arrives, and `+1d` is the next day. The lines up to `Kept` go to standard error.
+
+`tmp/wadi calibrate example` lists the kept models as CSV, with each one's values and worst fit. Both commands take these options:
+
+| Option | Default | Meaning |
+|-|-|-|
+| `--models N` | 50000 | How many models to try, up to 10 million. Model 7 has the same values for any N |
+| `--min-fit FIT` | 0.8 | The fit that a model needs at every gauge in every storm |
+| `--gauge-error FLOW` | 0.5 | How far off a flow gauge may be, in m³/s |
+
+The exit code is 1 if no model fits or no gauge ever read a flood, 2 for a mistake in a file or an option, and 3 if output was lost.
+
+## The files
+A wadi is a folder of CSV files. Times are on whole minutes and have an offset, as in `2027-01-07T19:00:00+04:00`.
+
+| File | Columns | Each row is |
+|-|-|-|
+| branches.csv | `name`, `flows_into`, `area_km2`, `length_km`, `width_m`, `rain_gauge` | A stretch of channel, and the land that drains directly into it. `flows_into` is blank at an outlet |
+| crossings.csv | `name`, `branch`, `arrival_m3_s` | A road at the foot of a branch, and the flow that counts as water arriving |
+| storms/NAME/rain.csv | `start`, `end`, and one for each rain gauge | The millimeters that fell in that period. Each row starts when the last one ends |
+| storms/NAME/flow.csv | `time`, and one for each branch with a gauge at its foot | Flows in m³/s. Leave a missing reading blank, or write `NA`. 0 means dry |
+| ranges.csv, optional | `parameter`, `low`, `high` | A range to try in place of the default below |
+
+New rain has the same form as rain.csv. No rain may be missing, and a past storm's rows have to last until its final flow reading. For a road or a gauge partway along a branch, split the branch there.
+
+## The model
+| Parameter | Default range | Meaning |
+|-|-|-|
+| `soil_mm` | 0 to 30 | The rain that dry soil takes before any runs off |
+| `soak_mm_h` | 0 to 30 | The rate at which it goes on soaking in after that |
+| `hill_minutes` | 5 to 60 | The mean time for runoff to reach the channel |
+| `speed_m_s` | 0.5 to 4 | How fast a flood moves down the channel |
+| `bed_mm_h` | 0 to 200 | The rate at which the bed takes water, across its full width |
+
+Time moves in steps of a minute. Each channel is cut into equal cells of at most 500 m, which its hillsides drain into evenly. Each minute, a cell takes in that water and the water from above, loses some to its bed, and passes on a share of the rest. A hillside or a cell that delays water by T minutes passes on 1 / (1 + T) of it. A forecast runs until the wadi is dry again.
+
+A model's fit at a gauge is 1 − E / D. E is the sum of its squared misses, each less the gauge's error, and D is the same for a prediction of no flow. So 1 is perfect, and 0 is no better than saying that the wadi stayed dry. Where a gauge stayed dry, the model has to be within the gauge's error at every reading.
+
+Models run 64 at a time in SIMD lanes, on every core. With four cores and AVX-512, the example takes 0.1 s. A wadi with 127 branches, 500 km of channel and ten 12-hour storms takes 2.5 s.
+
+## What's proved, checked and tested
+**Proved**
+- Nothing is written to standard output unless at least one model was kept, and some gauge read a flow above its error. Each kept model's listed fit is at least the minimum. Working out the fits is only tested.
+- Each flow reading is a number that was written in its cell, and only blank and `NA` cells are left out. Each depth of rain is a number that was written in its cell. So a missing one is never read as 0. Splitting the CSV into cells, and what's done with the readings afterward, are only tested.
+- A crossing's ranges cover all the arrivals and peaks that were found for it, and it has no arrival only if none was found. Finding them and printing them are only tested.
+
+**Checked on every run**
+- For each model in each storm, rain equals outflow plus losses plus stored water. The tolerance is 0.02% of the rain, plus 0.04% for each day that the model's water takes to run the wadi. If it's broken, the program panics and gives no forecast.
+
+**Only tested**
+- Flows, fits, arrivals, peaks and the list of kept models are exactly those of the plain version in src/plain.tests, on generated wadis and storms.
+- On a large wadi, one model's forecast matches a separate 64-bit model in Python, and the ensemble's ranges hold that flood.
+- The water balances at the ends of the inputs' ranges.
+
+It hasn't been tried on a real wadi's records. NOTES.md lists what a hydrologist should confirm.
