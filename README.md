@@ -63,7 +63,7 @@ Models run 64 at a time in SIMD lanes, on every core. With four cores and AVX-51
 
 ## What's proved, checked and tested
 **Proved**
-- Nothing is written to standard output unless at least one model was kept, and some gauge read a flow above its error. Each kept model's listed fit is at least the minimum. Working out the fits is only tested.
+- No forecast or list of models is printed unless at least one model was kept, and some gauge read a flow above its error. The fit that was worked out for each kept model is at least the minimum. Working out the fits is only tested.
 - Each flow reading is a number that was written in its cell, and only blank and `NA` cells are left out. Each depth of rain is a number that was written in its cell. So a missing one is never read as 0. Splitting the CSV into cells, and what's done with the readings afterward, are only tested.
 - A crossing's ranges cover all the arrivals and peaks that were found for it, and it has no arrival only if none was found. Finding them and printing them are only tested.
 

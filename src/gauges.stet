@@ -56,7 +56,7 @@ fn read_column(rows: [sheet.Row], minutes: [Size], column: sheet.Column) -> List
 
   // Only the missing ones are left out.
   claim if succeeds {
-    result.size == rows.count(row => not is_missing(row.text(column)))
+    result.size == rows.count(row => row.text(column).size > 0 and row.text(column) != "NA")
   }
 
   var readings = List<Reading>()
