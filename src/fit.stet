@@ -6,7 +6,7 @@ import parallel
 import ./gauges { Gauge }
 import ./models { Model }
 import ./rain { Rain }
-import ./routing { Batch, lanes }
+import ./routing { Batch, Row, lanes }
 import ./wadi { Wadi }
 
 pub data Storm { name: Text, rain: Rain, gauges: List<Gauge> }
@@ -22,15 +22,19 @@ type Errors { totals: [F64; lanes] = [0.0; lanes], next: Size = 0 }
 
 fn measure_batch(valley: Wadi, storm: Storm, models: [Model], gauge_error: F64) -> List<F64> {
   var batch = Batch.new(valley, models), errors = List.filled(storm.gauges.size, Errors {})
-  for _ in 0..storm.rain.hours() {
-    batch.run_hour(valley, storm.rain)
-    for index, gauge in storm.gauges { errors[index].add_last_hour(batch, gauge, gauge_error) }
+  for hour in 0..storm.rain.hours() {
+    batch.run_hour(valley, storm.rain, (branch, volumes) => {
+      for index, gauge in storm.gauges {
+        if gauge.branch == branch { errors[index].add_hour(hour, volumes, gauge, gauge_error) }
+      }
+    })
   }
 
   batch.check_balance(valley, storm.rain)
 
   var fits = List.filled(models.size, 1.0)
   for index, gauge in storm.gauges {
+    errors[index].add_dry_spell(storm.rain.minutes, gauge, gauge_error)
     dry = dry_error(gauge, gauge_error)
     for lane, edit fit in fits { fit = min(fit, fit_for(errors[index].totals[lane], dry)) }
   }
@@ -39,19 +43,24 @@ fn measure_batch(valley: Wadi, storm: Storm, models: [Model], gauge_error: F64) 
 }
 
 // A reading is compared with the minute that ends at its time.
-simd fn Errors.add_last_hour(edit self, batch: Batch, gauge: Gauge, gauge_error: F64) {
-  hour_start = (batch.hours_done - 1) * 60
+simd fn Errors.add_hour(edit self, hour: Size, volumes: [Row], gauge: Gauge, gauge_error: F64) {
+  hour_start = hour * 60
+  @add_dry_spell(hour_start, gauge, gauge_error)
   while gauge.readings.get(@next) is some(reading) and reading.minute <= hour_start + 60 {
-    flow = if reading.minute == 0 {
-      [F32(0); lanes]  // Every model starts dry.
-    } else {
-      batch.flow(gauge.branch, reading.minute - 1 - hour_start)
-    }
-
+    flow = routing.per_second(volumes[reading.minute - 1 - hour_start])
     for k in 0..lanes {
       @totals[k] += squared_miss(F64(flow[k]), reading.flow_m3_s, gauge_error)
     }
 
+    @next += 1
+  }
+}
+
+// Counts the readings up to the minute `end`, at which no model had any flow.
+simd fn Errors.add_dry_spell(edit self, end: Size, gauge: Gauge, gauge_error: F64) {
+  while gauge.readings.get(@next) is some(reading) and reading.minute <= end {
+    miss = squared_miss(0.0, reading.flow_m3_s, gauge_error)
+    for k in 0..lanes { @totals[k] += miss }
     @next += 1
   }
 }

@@ -4,7 +4,7 @@ import ./crossings { Crossing }
 import ./ensemble { Ensemble }
 import ./models { Model }
 import ./rain { Rain }
-import ./routing { Batch, lanes }
+import ./routing { Batch, Row, lanes }
 import ./spread { Spread }
 import ./wadi { Wadi }
 
@@ -50,8 +50,12 @@ fn run_batch(valley: Wadi, roads: [Crossing], models: [Model], storm: Rain) -> L
 
   // A fixed horizon could end while a flood was still on its way, and so show its road as dry.
   while batch.hours_done < storm.hours() or batch.holds_water() {
-    batch.run_hour(valley, storm)
-    for index, road in roads { watches[index].add_last_hour(batch, road) }
+    hour = batch.hours_done
+    batch.run_hour(valley, storm, (branch, volumes) => {
+      for index, road in roads {
+        if road.branch == branch { watches[index].add_hour(hour, volumes, road) }
+      }
+    })
   }
 
   batch.check_balance(valley, storm)
@@ -61,15 +65,13 @@ fn run_batch(valley: Wadi, roads: [Crossing], models: [Model], storm: Rain) -> L
 const not_yet = Int.max_value()
 
 // What each model has done at one crossing so far.
-type Watch { arrival: [Int; lanes] = [not_yet; lanes], peak: routing.Row = [F32(0); lanes] }
+type Watch { arrival: [Int; lanes] = [not_yet; lanes], peak: Row = [F32(0); lanes] }
 
 // An arrival is timed at the start of its minute, so that it errs early.
-simd fn Watch.add_last_hour(edit self, batch: Batch, road: Crossing) {
-  if not batch.has_flow(road.branch) { return }
-
-  for minute in 0..60 {
-    now = (batch.hours_done - 1) * 60 + minute
-    flow = batch.flow(road.branch, minute)
+simd fn Watch.add_hour(edit self, hour: Size, volumes: [Row], road: Crossing) {
+  for minute, volume in volumes {
+    now = hour * 60 + minute
+    flow = routing.per_second(volume)
     for k in 0..lanes { @peak[k] = max(@peak[k], flow[k]) }
     for k in 0..lanes {
       @arrival[k] = min(@arrival[k], if F64(flow[k]) >= road.arrival_m3_s { now } else { not_yet })

@@ -7,6 +7,7 @@
 // plain.tests does the same sums for one model, and has to get the same bits. So the order of the
 // arithmetic here matters.
 import ./balance { Ledger }
+import ./course { Stop }
 import ./models { Model }
 import ./rain { Hour, Rain }
 import ./wadi { Branch, Wadi }
@@ -31,16 +32,20 @@ const liter: F32 = 0.001
 pub type Batch {
   pub readonly hours_done: Size = 0,
   models: List<Model>,
+  stops: List<Stop>,
   reaches: List<Reach>,  // One for each branch.
+  stack: List<Flow>,
 }
+
+// The cubic meters that pass some point in each minute of an hour. While it's dry, `minutes` is
+// stale.
+type Flow { minutes: List<Row> = List.filled(60, zeros), is_wet: Bool = false }
 
 // One branch, in every model.
 type Reach {
   hillside: Hillside,
   channel: Channel,
   holds_water: Bool = false,
-  outflow: List<Row> = List.filled(60, zeros),  // For each minute of the last hour.
-  has_outflow: Bool = false,
   total_outflow: Totals = [0.0; lanes],
   total_soil_mm: Totals = [0.0; lanes],
   total_bed: Totals = [0.0; lanes],
@@ -63,7 +68,9 @@ type Channel {
 pub fn Batch.new(valley: Wadi, models: [Model]) -> Batch {
   require 1 <= models.size <= lanes
 
-  Batch { models, reaches: valley.branches.map(branch => Reach.new(branch, models)) }
+  stops = course.through(valley)
+  reaches = valley.branches.map(branch => Reach.new(branch, models))
+  Batch { models, stops, reaches, stack: List.filled(course.height(stops), Flow {}) }
 }
 
 // Spare lanes repeat the last model.
@@ -96,26 +103,37 @@ fn Reach.new(branch: Branch, models: [Model]) -> Reach {
 // never above 1, so the routing is stable however short the cell or fast the flood.
 fn share_for_delay(minutes: F32) -> F32 { 1.0 / (1.0 + minutes) }
 
-// The mean flow out of a branch during a minute of the last hour, in cubic meters a second.
-pub inline fn Batch.flow(self, branch: Size, minute: Size) -> Row {
-  var flow = @reaches[branch].outflow[minute]
+// The mean flow, in cubic meters a second, of what passed in a minute.
+pub inline fn per_second(volume: Row) -> Row {
+  var flow = volume
   for k in 0..lanes { flow[k] /= 60.0 }
   flow
 }
 
-// Whether any model had water leave the branch in the last hour.
-pub fn Batch.has_flow(self, branch: Size) -> Bool { @reaches[branch].has_outflow }
-
 pub fn Batch.holds_water(self) -> Bool { @reaches.any(reach => reach.holds_water) }
 
 // Takes each branch through the whole hour in turn, which keeps its cells in the nearest cache.
-pub fn Batch.run_hour(edit self, valley: Wadi, storm: Rain) {
-  for index, branch in valley.branches {
-    depths = storm.during(@hours_done, branch.rain_gauge)
-    run_reach(edit @reaches[index], @reaches[..index], branch, depths)
+// If any model has water leave a branch, `watch` gets the branch and what left it in each minute.
+pub fn Batch.run_hour(edit self, valley: Wadi, storm: Rain, watch: fn(Size, [Row])) {
+  for stop in @stops {
+    branch = valley.branches[stop.branch]
+    edit flow = @stack[stop.level]
+    if branch.tributaries.is_empty() { flow.is_wet = false }
+    run_reach(edit @reaches[stop.branch], edit flow, storm.during(@hours_done, branch.rain_gauge))
+    if flow.is_wet { watch(stop.branch, flow.minutes) }
+
+    for level in reverse stop.level - stop.joins..stop.level {
+      join(edit @stack[level], edit @stack[level + 1])
+    }
   }
 
   @hours_done += 1
+}
+
+simd fn join(edit flow: Flow, edit tributary: Flow) {
+  if not tributary.is_wet { return }
+  if not flow.is_wet { return swap(edit flow, edit tributary) }
+  for minute, row in tributary.minutes { add(edit flow.minutes[minute], row) }
 }
 
 // Panics if any model has gained or lost water, since only a bug could make it do so.
@@ -148,34 +166,23 @@ fn Batch.ledgers(self, valley: Wadi) -> List<Ledger> {
   ledgers
 }
 
-simd fn run_reach(edit reach: Reach, upstream: [Reach], branch: Branch, depths: Hour) {
-  if reach.has_outflow { reach.outflow.fill(zeros) }
-  reach.has_outflow = false
-
-  // Each minute's row holds the inflow, until the channel replaces it with the outflow.
-  var has_inflow = false
-  for above in branch.tributaries {
-    if not upstream[above].has_outflow { continue }
-    has_inflow = true
-    for minute in 0..60 {
-      add(edit reach.outflow[minute], upstream[above].outflow[minute])
-    }
-  }
-
+// Turns `flow` from the branch's inflow into its outflow.
+simd fn run_reach(edit reach: Reach, edit flow: Flow, depths: Hour) {
   // Most of a wadi is dry for most of the time, and stays just as it is.
-  if not has_inflow and not reach.holds_water and depths.all(depth => depth == 0.0) { return }
+  if not flow.is_wet and not reach.holds_water and depths.all(depth => depth == 0.0) { return }
+  if not flow.is_wet { flow.minutes.fill(zeros) }
 
   var left = zeros, soaked_mm = zeros, sunk = zeros
   for minute, depth in depths {
     runoff = reach.hillside.step(depth, edit soaked_mm)
-    reach.channel.step(edit reach.outflow[minute], runoff, edit sunk)
-    add(edit left, reach.outflow[minute])
+    reach.channel.step(edit flow.minutes[minute], runoff, edit sunk)
+    add(edit left, flow.minutes[minute])
   }
 
   add_to_totals(edit reach.total_outflow, left)
   add_to_totals(edit reach.total_soil_mm, soaked_mm)
   add_to_totals(edit reach.total_bed, sunk)
-  reach.has_outflow = has_water(left)
+  flow.is_wet = has_water(left)
   reach.holds_water = has_water(reach.hillside.water) or reach.channel.cells.any(has_water)
 }
 

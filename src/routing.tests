@@ -16,12 +16,12 @@ const paved = Model {
 
 // For each branch, its flow in each minute.
 fn run(valley: Wadi, storm: Rain, models: [Model], hours: Size) -> List<List<Row>> {
-  var batch = Batch.new(valley, models), flows = List<List<Row>>.filled(valley.branches.size, [])
-  for _ in 0..hours {
-    batch.run_hour(valley, storm)
-    for branch in 0..flows.size {
-      for minute in 0..60 { flows[branch].push(batch.flow(branch, minute)) }
-    }
+  var batch = Batch.new(valley, models)
+  var flows = List.filled(valley.branches.size, List.filled(hours * 60, zeros))
+  for hour in 0..hours {
+    batch.run_hour(valley, storm, (branch, volumes) => {
+      for minute, volume in volumes { flows[branch][hour * 60 + minute] = per_second(volume) }
+    })
   }
 
   flows
@@ -83,7 +83,10 @@ test "a small flood sinks into a long dry bed" {
 
 fn after_storm(valley: Wadi, storm: Rain, models: [Model]) -> Batch {
   var batch = Batch.new(valley, models)
-  for _ in 0..storm.hours() { batch.run_hour(valley, storm) }
+  for _ in 0..storm.hours() {
+    batch.run_hour(valley, storm, (_, _) => {})
+  }
+
   batch
 }
 
@@ -98,7 +101,7 @@ test "rain equals outflow plus losses plus stored water, at every hour until it'
     rain_m3 = balance.rain_m3(valley, storm)
     expect batch.ledgers(valley).all(ledger => ledger.accounts_for(rain_m3, 1e-5))
     if not batch.holds_water() { break }
-    batch.run_hour(valley, storm)
+    batch.run_hour(valley, storm, (_, _) => {})
   }
 
   expect batch.ledgers(valley).all(ledger => ledger.stored == 0.0)
