@@ -1,7 +1,7 @@
 import sim
 import ./models { Ranges }
 import ./plain
-import ./routing { lanes }
+import ./rows { lanes }
 import ./samples { any_storm, any_wadi, gauged_storm, rain_of, truth, wadi_of }
 
 const usual = Standard { min_fit: 0.8, gauge_error: 0.5 }

@@ -6,7 +6,8 @@ import parallel
 import ./gauges { Gauge }
 import ./models { Model }
 import ./rain { Rain }
-import ./routing { Batch, Row, lanes }
+import ./routing { Batch }
+import ./rows { Row, lanes }
 import ./wadi { Wadi }
 
 pub data Storm { name: Text, rain: Rain, gauges: List<Gauge> }
@@ -23,6 +24,7 @@ type Errors { totals: [F64; lanes] = [0.0; lanes], next: Size = 0 }
 fn measure_batch(valley: Wadi, storm: Storm, models: [Model], gauge_error: F64) -> List<F64> {
   var batch = Batch.new(valley, models), errors = List.filled(storm.gauges.size, Errors {})
   for hour in 0..storm.rain.hours() {
+    if batch.is_spent(storm.rain) { break }
     batch.run_hour(valley, storm.rain, (branch, volumes) => {
       for index, gauge in storm.gauges {
         if gauge.branch == branch { errors[index].add_hour(hour, volumes, gauge, gauge_error) }

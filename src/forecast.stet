@@ -4,7 +4,8 @@ import ./crossings { Crossing }
 import ./ensemble { Ensemble }
 import ./models { Model }
 import ./rain { Rain }
-import ./routing { Batch, Row, lanes }
+import ./routing { Batch }
+import ./rows { Row, lanes }
 import ./spread { Spread }
 import ./wadi { Wadi }
 
@@ -49,7 +50,7 @@ fn run_batch(valley: Wadi, roads: [Crossing], models: [Model], storm: Rain) -> L
   var batch = Batch.new(valley, models), watches = List.filled(roads.size, Watch {})
 
   // A fixed horizon could end while a flood was still on its way, and so show its road as dry.
-  while batch.hours_done < storm.hours() or batch.holds_water() {
+  while not batch.is_spent(storm) {
     hour = batch.hours_done
     batch.run_hour(valley, storm, (branch, volumes) => {
       for index, road in roads {

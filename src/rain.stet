@@ -8,11 +8,13 @@ const max_depth_mm = 10_000.0
 // The millimeters that fall in each minute of an hour.
 pub type Hour = [F32; 60]
 
+// `hours` ends with the last hour that has any rain.
 pub data Record { hours: List<Hour> = [], total_mm: F64 = 0.0 }
 
 pub type Rain {
   pub readonly start: LocalTime,
   pub readonly minutes: Size,
+  pub readonly wet_hours: Size,        // No rain falls after this many hours.
   pub readonly records: List<Record>,  // One for each of the wadi's rain gauges.
 }
 
@@ -46,7 +48,8 @@ pub fn read(text: Str, gauges: [Text]) -> Rain {
     minutes = end
   }
 
-  Rain { start, minutes, records }
+  wet_hours = records.map(record => record.hours.size).max() else 0
+  Rain { start, minutes, wet_hours, records }
 }
 
 fn read_depth(row: sheet.Row, column: sheet.Column) -> F64 {
@@ -62,6 +65,8 @@ fn read_depth(row: sheet.Row, column: sheet.Column) -> F64 {
 
 // Spreads the depth evenly over the minutes from `start` up to `end`.
 fn Record.add(edit self, start: Size, end: Size, depth_mm: F64) {
+  if depth_mm == 0.0 { return }
+
   @total_mm += depth_mm
   @hours.grow_to(end.ceil_div(60), [F32(0); 60])
   each_minute = F32(depth_mm / F64(end - start))

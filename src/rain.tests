@@ -12,6 +12,13 @@ test "each row's depth is spread over its minutes" {
   expect storm.during(2, gauge: 1) == [F32(0); 60]
 }
 
+test "the dry hours at the end of a storm aren't counted as wet" {
+  valley = wadi_of("a,,1,1,1,coast\nb,,1,1,1,hill")
+  storm = rain_of(valley, [(30, 0.0, 1.0), (90, 0.0, 0.0), (1, 1.0, 0.0), (200, 0.0, 0.0)])
+  expect (storm.wet_hours, storm.hours()) == (3, 6)
+  expect rain_of(valley, [(30, 0.0, 0.0)]).wet_hours == 0
+}
+
 test "times may have any offset" {
   expect read_rows("2027-01-07T04:00:00+04:00,2027-01-07T00:30:00Z,1").minutes == 30
 }

@@ -6,22 +6,14 @@
 //
 // plain.tests does the same sums for one model, and has to get the same bits. So the order of the
 // arithmetic here matters.
+import cpu/simd512
 import ./balance { Ledger }
 import ./course { Stop }
 import ./models { Model }
 import ./rain { Hour, Rain }
+import ./rows { Row, Totals, above_zero, add, add_to_totals, lanes, larger, row_of, smaller, zeros }
 import ./wadi { Branch, Wadi }
 
-// Each cell waits for the one above it, so it takes four AVX-512 vectors to keep a core busy.
-pub const lanes = 64
-
-// One number for each model.
-pub type Row = [F32; lanes]
-
-// Totals over many hours need more digits than a Row has.
-type Totals = [F64; lanes]
-
-const zeros: Row = [F32(0); lanes]
 const max_cell_km = 0.5
 
 // A bed takes at least a liter a minute, and a hillside gives up its last liter at once. So every
@@ -31,6 +23,7 @@ const liter: F32 = 0.001
 // Up to `lanes` models, partway through a storm that began on a dry wadi.
 pub type Batch {
   pub readonly hours_done: Size = 0,
+  is_flowing: Bool = false,  // Whether any channel kept or passed on water in the last hour.
   models: List<Model>,
   stops: List<Stop>,
   reaches: List<Reach>,  // One for each branch.
@@ -45,7 +38,6 @@ type Flow { minutes: List<Row> = List.filled(60, zeros), is_wet: Bool = false }
 type Reach {
   hillside: Hillside,
   channel: Channel,
-  holds_water: Bool = false,
   total_outflow: Totals = [0.0; lanes],
   total_soil_mm: Totals = [0.0; lanes],
   total_bed: Totals = [0.0; lanes],
@@ -63,6 +55,7 @@ type Channel {
   bed_loss: Row,  // The most that one cell loses in a minute.
   share: Row,
   cells: List<Row>,
+  is_wet: Bool = false,  // Whether any cell holds water.
 }
 
 pub fn Batch.new(valley: Wadi, models: [Model]) -> Batch {
@@ -71,13 +64,6 @@ pub fn Batch.new(valley: Wadi, models: [Model]) -> Batch {
   stops = course.through(valley)
   reaches = valley.branches.map(branch => Reach.new(branch, models))
   Batch { models, stops, reaches, stack: List.filled(course.height(stops), Flow {}) }
-}
-
-// Spare lanes repeat the last model.
-fn row_of(models: [Model], value: fn(Model) -> F32) -> Row {
-  var row = zeros
-  for k in 0..lanes { row[k] = value(models[min(k, models.size - 1)]) }
-  row
 }
 
 fn Reach.new(branch: Branch, models: [Model]) -> Reach {
@@ -110,16 +96,24 @@ pub inline fn per_second(volume: Row) -> Row {
   flow
 }
 
-pub fn Batch.holds_water(self) -> Bool { @reaches.any(reach => reach.holds_water) }
+// Whether no water will ever leave a branch again. Without rain, runoff only dwindles, so a bed
+// that took all of it for an hour will go on doing so.
+pub fn Batch.is_spent(self, storm: Rain) -> Bool {
+  @hours_done > storm.wet_hours and not @is_flowing
+}
 
 // Takes each branch through the whole hour in turn, which keeps its cells in the nearest cache.
 // If any model has water leave a branch, `watch` gets the branch and what left it in each minute.
 pub fn Batch.run_hour(edit self, valley: Wadi, storm: Rain, watch: fn(Size, [Row])) {
+  @is_flowing = false
   for stop in @stops {
     branch = valley.branches[stop.branch]
     edit flow = @stack[stop.level]
     if branch.tributaries.is_empty() { flow.is_wet = false }
-    run_reach(edit @reaches[stop.branch], edit flow, storm.during(@hours_done, branch.rain_gauge))
+    if @reaches[stop.branch].run_hour(edit flow, storm.during(@hours_done, branch.rain_gauge)) {
+      @is_flowing = true
+    }
+
     if flow.is_wet { watch(stop.branch, flow.minutes) }
 
     for level in reverse stop.level - stop.joins..stop.level {
@@ -138,7 +132,7 @@ simd fn join(edit flow: Flow, edit tributary: Flow) {
 
 // Panics if any model has gained or lost water, since only a bug could make it do so.
 pub fn Batch.check_balance(self, valley: Wadi, storm: Rain) {
-  require @hours_done >= storm.hours()
+  require @hours_done >= storm.wet_hours
 
   rain_m3 = balance.rain_m3(valley, storm)
   for lane, ledger in @ledgers(valley) {
@@ -166,84 +160,111 @@ fn Batch.ledgers(self, valley: Wadi) -> List<Ledger> {
   ledgers
 }
 
-// Turns `flow` from the branch's inflow into its outflow.
-simd fn run_reach(edit reach: Reach, edit flow: Flow, depths: Hour) {
-  // Most of a wadi is dry for most of the time, and stays just as it is.
-  if not flow.is_wet and not reach.holds_water and depths.all(depth => depth == 0.0) { return }
+// Turns `flow` from the branch's inflow into its outflow. Returns false if the channel stayed dry.
+simd fn Reach.run_hour(edit self, edit flow: Flow, depths: Hour) -> Bool {
+  simd512.enable()
+  is_dry = not flow.is_wet and not @channel.is_wet
+  if is_dry and above_zero(@hillside.water) == 0 and depths.all(depth => depth == 0.0) {
+    return false
+  }
+
+  var runoff = [zeros; 60]
+  add_to_totals(edit @total_soil_mm, @hillside.run_hour(depths, edit runoff))
+
+  // Most of a wadi is dry for most of the time, and what little runs off sinks where it lands.
+  if is_dry and @channel.can_take(runoff) {
+    add_to_totals(edit @total_bed, sum(runoff))
+    return false
+  }
+
   if not flow.is_wet { flow.minutes.fill(zeros) }
-
-  var left = zeros, soaked_mm = zeros, sunk = zeros
-  for minute, depth in depths {
-    runoff = reach.hillside.step(depth, edit soaked_mm)
-    reach.channel.step(edit flow.minutes[minute], runoff, edit sunk)
-    add(edit left, flow.minutes[minute])
-  }
-
-  add_to_totals(edit reach.total_outflow, left)
-  add_to_totals(edit reach.total_soil_mm, soaked_mm)
-  add_to_totals(edit reach.total_bed, sunk)
-  flow.is_wet = has_water(left)
-  reach.holds_water = has_water(reach.hillside.water) or reach.channel.cells.any(has_water)
+  add_to_totals(edit @total_bed, @channel.run_hour(edit flow.minutes, runoff))
+  left = sum(flow.minutes)
+  add_to_totals(edit @total_outflow, left)
+  flow.is_wet = above_zero(left) != 0
+  true
 }
 
-// Takes a minute's rain, and returns what drains into the channel.
-inline fn Hillside.step(edit self, depth_mm: F32, edit soaked_mm: Row) -> Row {
-  var drained = zeros
-  for k in 0..lanes {
-    wetting = smaller(depth_mm, @soil_room_mm[k])
-    @soil_room_mm[k] -= wetting
-    soaking = smaller(depth_mm - wetting, @soak_mm[k])
-    soaked_mm[k] += wetting + soaking
-    water = @water[k] + (depth_mm - wetting - soaking) * @m3_per_mm
-    drained[k] = if water < liter { water } else { water * @share[k] }
-    @water[k] = water - drained[k]
-  }
+// Sets what drains into the channel in each minute, and returns the millimeters that the soil took.
+inline fn Hillside.run_hour(edit self, depths: Hour, edit runoff: [Row]) -> Row {
+  var room_mm = @soil_room_mm, held = @water, soaked_mm = zeros
+  soak_mm = @soak_mm
+  share = @share
+  m3_per_mm = @m3_per_mm
+  for minute, edit drained in runoff {
+    depth_mm = depths[minute]
+    if depth_mm > 0.0 {
+      for k in 0..lanes {
+        wetting = smaller(depth_mm, room_mm[k])
+        room_mm[k] -= wetting
+        soaking = smaller(depth_mm - wetting, soak_mm[k])
+        soaked_mm[k] += wetting + soaking
+        held[k] += (depth_mm - wetting - soaking) * m3_per_mm
+      }
+    }
 
-  drained
-}
-
-// Takes a minute's `flow` in at the head, and leaves there what comes out at the foot.
-inline fn Channel.step(edit self, edit flow: Row, runoff: Row, edit sunk: Row) {
-  var moving = flow, side = zeros, bed_loss = zeros, share = zeros, lost = zeros
-  for k in 0..lanes {
-    side[k] = runoff[k] / F32(@cells.size)
-    bed_loss[k] = @bed_loss[k]
-    share[k] = @share[k]
-  }
-
-  for edit cell in @cells {
     for k in 0..lanes {
-      water = cell[k] + side[k] + moving[k]
-      loss = smaller(water, bed_loss[k])
-      lost[k] += loss
-      kept = water - loss
-      moving[k] = kept * share[k]
-      cell[k] = kept - moving[k]
+      drained[k] = if held[k] < liter { held[k] } else { held[k] * share[k] }
+      held[k] -= drained[k]
     }
   }
 
-  flow = moving
-  add(edit sunk, lost)
+  @soil_room_mm = room_mm
+  @water = held
+  soaked_mm
 }
 
-// Unlike `min`, this has no rule for NaN, and so is one instruction.
-inline fn smaller(a: F32, b: F32) -> F32 {
-  if a < b { a } else { b }
-}
-
-inline fn add(edit total: Row, row: Row) {
-  for k in 0..lanes { total[k] += row[k] }
-}
-
-inline fn add_to_totals(edit totals: Totals, row: Row) {
-  for k in 0..lanes { totals[k] += F64(row[k]) }
-}
-
-inline fn has_water(row: Row) -> Bool {
-  var wet: u32 = 0
-  for k in 0..lanes {
-    wet |= if row[k] > 0.0 { 1 } else { 0 }
+// Whether a dry bed would take all of this runoff, in every model.
+inline fn Channel.can_take(self, runoff: [Row]) -> Bool {
+  var most = zeros
+  for row in runoff {
+    for k in 0..lanes { most[k] = larger(most[k], row[k]) }
   }
 
-  wet != 0
+  for k in 0..lanes { most[k] = most[k] / F32(@cells.size) - @bed_loss[k] }
+  above_zero(most) == 0
+}
+
+// Takes each minute's `flow` in at the head, and leaves there what comes out at the foot. Returns
+// what the bed took.
+inline fn Channel.run_hour(edit self, edit flow: [Row], runoff: [Row]) -> Row {
+  var sides = [zeros; 60], sunk = zeros
+  bed_loss = @bed_loss
+  share = @share
+  count = @cells.size
+
+  // Each cell is a minute behind the one above it, so that none has to wait for another.
+  for step in 0..count + 59 {
+    if step < 60 {
+      for k in 0..lanes { sides[step][k] = runoff[step][k] / F32(count) }
+    }
+
+    var lost = zeros
+    for index in max(step - 59, 0)..min(step + 1, count) {
+      edit cell = @cells[index]
+      edit moving = flow[step - index]
+      side = sides[step - index]
+      var kept = zeros, passed = zeros
+      for k in 0..lanes {
+        water = cell[k] + side[k] + moving[k]
+        loss = smaller(water, bed_loss[k])
+        lost[k] += loss
+        passed[k] = (water - loss) * share[k]
+        kept[k] = water - loss - passed[k]
+      }
+
+      (cell, moving) = (kept, passed)
+    }
+
+    add(edit sunk, lost)
+  }
+
+  @is_wet = above_zero(sum(@cells)) != 0
+  sunk
+}
+
+inline fn sum(rows: [Row]) -> Row {
+  var total = zeros
+  for row in rows { add(edit total, row) }
+  total
 }

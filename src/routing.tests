@@ -100,11 +100,22 @@ test "rain equals outflow plus losses plus stored water, at every hour until it'
     // On a wadi this small, the balance is far closer than the tolerance asks.
     rain_m3 = balance.rain_m3(valley, storm)
     expect batch.ledgers(valley).all(ledger => ledger.accounts_for(rain_m3, 1e-5))
-    if not batch.holds_water() { break }
+    if batch.ledgers(valley).all(ledger => ledger.stored == 0.0) { break }
+    batch.run_hour(valley, storm, (_, _) => {})
+  }
+}
+
+test "once a batch is spent, nothing leaves a branch again" (count: u8) {
+  valley = any_wadi()
+  storm = any_rain(valley)
+  var batch = Batch.new(valley, Ranges.defaults().sample(1 + count % lanes))
+  while not batch.is_spent(storm) {
     batch.run_hour(valley, storm, (_, _) => {})
   }
 
-  expect batch.ledgers(valley).all(ledger => ledger.stored == 0.0)
+  while batch.ledgers(valley).any(ledger => ledger.stored > 0.0) {
+    batch.run_hour(valley, storm, (_, _) => panic("a branch flowed"))
+  }
 }
 
 test "each loss goes in its own column" {

@@ -1,0 +1,40 @@
+// Numbers for many models at once, with one model in each SIMD lane.
+import masks
+
+// Each step waits for the last, so it takes two AVX-512 vectors to keep a core busy.
+pub const lanes = 32
+
+// One number for each model.
+pub type Row = [F32; lanes]
+
+// Totals over many hours need more digits than a Row has.
+pub type Totals = [F64; lanes]
+
+pub const zeros: Row = [F32(0); lanes]
+
+// Spare lanes repeat the last item.
+pub fn row_of<T>(items: [T], value: fn(T) -> F32) -> Row {
+  var row = zeros
+  for k in 0..lanes { row[k] = value(items[min(k, items.size - 1)]) }
+  row
+}
+
+// Unlike `min` and `max`, these have no rule for NaN, and so are one instruction.
+pub inline fn smaller(a: F32, b: F32) -> F32 {
+  if a < b { a } else { b }
+}
+
+pub inline fn larger(a: F32, b: F32) -> F32 {
+  if a > b { a } else { b }
+}
+
+pub inline fn add(edit total: Row, row: Row) {
+  for k in 0..lanes { total[k] += row[k] }
+}
+
+pub inline fn add_to_totals(edit totals: Totals, row: Row) {
+  for k in 0..lanes { totals[k] += F64(row[k]) }
+}
+
+// A bit for each lane in which the row is above 0.
+pub inline fn above_zero(row: Row) -> u32 { masks.bitmask_x32(k => row[k] > 0.0) }
