@@ -8,17 +8,12 @@
 // arithmetic here matters.
 import cpu/simd512
 import ./balance { Ledger }
+import ./cells { liter }
 import ./course { Stop }
 import ./models { Model }
 import ./rain { Hour, Rain }
 import ./rows { Row, Totals, above_zero, add, add_to_totals, lanes, larger, row_of, smaller, zeros }
 import ./wadi { Branch, Wadi }
-
-const max_cell_km = 0.5
-
-// A bed takes at least a liter a minute, and a hillside gives up its last liter at once. So every
-// flood ends, and never dwindles into the subnormal floats that are slow to compute with.
-const liter: F32 = 0.001
 
 // Up to `lanes` models, partway through a storm that began on a dry wadi.
 pub type Batch {
@@ -67,27 +62,21 @@ pub fn Batch.new(valley: Wadi, models: [Model]) -> Batch {
 }
 
 fn Reach.new(branch: Branch, models: [Model]) -> Reach {
-  count = (branch.length_km / max_cell_km).ceil().to_int() else panic("a length has a limit")
-  cell_m = F32(branch.length_km * 1000.0 / F64(count))
-  bed_m2 = cell_m * F32(branch.width_m)
+  cell = cells.of(branch)
   Reach {
     hillside: Hillside {
       m3_per_mm: F32(branch.area_km2 * 1000.0),
       soak_mm: row_of(models, model => model.soak_mm_h / 60.0),
-      share: row_of(models, model => share_for_delay(model.hill_minutes)),
+      share: row_of(models, model => cells.share_for_delay(model.hill_minutes)),
       soil_room_mm: row_of(models, model => model.soil_mm),
     },
     channel: Channel {
-      bed_loss: row_of(models, model => max(bed_m2 * model.bed_mm_h / 60_000.0, liter)),
-      share: row_of(models, model => share_for_delay(cell_m / (model.speed_m_s * 60.0))),
-      cells: List.filled(count, zeros),
+      bed_loss: row_of(models, model => cell.bed_loss(model.bed_mm_h)),
+      share: row_of(models, model => cell.share(model.speed_m_s)),
+      cells: List.filled(cell.count, zeros),
     },
   }
 }
-
-// A store that lets this share go each minute holds water for `minutes` on average. The share is
-// never above 1, so the routing is stable however short the cell or fast the flood.
-fn share_for_delay(minutes: F32) -> F32 { 1.0 / (1.0 + minutes) }
 
 // The mean flow, in cubic meters a second, of what passed in a minute.
 pub inline fn per_second(volume: Row) -> Row {

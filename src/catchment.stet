@@ -1,0 +1,103 @@
+// All that drains through one branch, laid out for rough.stet to route.
+import ./cells { Cells }
+import ./course { Stop }
+import ./wadi { Wadi }
+
+// As many cells as fit in a core's registers.
+pub const max_piece_cells = 12
+pub type PieceCells = Int where 1 <= it <= max_piece_cells
+
+// Some of a channel's cells. A long channel is cut into several pieces.
+pub data Piece {
+  count: PieceCells,
+  cell: Cells,
+  m3_per_mm: F32,  // What each cell gets from a millimeter of runoff.
+  hillside: Size,  // An index into the catchment's `rain_gauges`.
+  level: Size,     // As in a Stop, but 0 at the catchment's foot.
+  joins: Size,
+  is_source: Bool,  // Whether no channel flows into it.
+  lookout: Size?,   // The lookout at its foot, if there's one.
+}
+
+// A branch whose outflow is wanted, and the facts about its own catchment that limit rounding.
+pub data Lookout {
+  branch: Size,
+  branches: Size,
+  m3_per_mm: List<F64>,  // For each of the catchment's `rain_gauges`.
+  longest_run_m: F64,
+  most_steps: Size,  // The most cells and tributaries that any water passes on its way here.
+}
+
+pub type Catchment {
+  pub readonly pieces: List<Piece>,
+  pub readonly lookouts: List<Lookout>,
+  pub readonly rain_gauges: List<Size>,
+  pub readonly cell_count: Size,
+  pub readonly height: Size,
+}
+
+// `stops` are all those that drain through the last of them.
+pub fn of(valley: Wadi, stops: [Stop], is_watched: fn(Size) -> Bool) -> Catchment {
+  foot = stops.last() else panic("a catchment has a branch")
+  var rain_gauges = List<Size>()
+  for stop in stops {
+    rain_gauges.push_unique(valley.branches[stop.branch].rain_gauge)
+  }
+
+  var pieces = List<Piece>(), lookouts = List<Lookout>()
+  var runs_m = List.filled(valley.branches.size, 0.0), steps = List.filled(valley.branches.size, 0)
+  for at, stop in stops {
+    branch = valley.branches[stop.branch]
+    cell = cells.of(branch)
+    runs_m[stop.branch] =
+      branch.length_km * 1000.0 + (branch.tributaries.map(above => runs_m[above]).max() else 0.0)
+    steps[stop.branch] = cell.count
+      + branch.tributaries.size
+      + (branch.tributaries.map(above => steps[above]).max() else 0)
+
+    var lookout: Size? = none
+    if is_watched(stop.branch) {
+      lookout = lookouts.size
+      own = stops[stop.first - foot.first..=at]
+      lookouts.push(Lookout {
+        branch: stop.branch,
+        branches: own.size,
+        m3_per_mm: areas_by_gauge(valley, own, rain_gauges),
+        longest_run_m: runs_m[stop.branch],
+        most_steps: steps[stop.branch],
+      })
+    }
+
+    parts = cell.count.ceil_div(max_piece_cells)
+    for part in 0..parts {
+      is_last = part == parts - 1
+      pieces.push(Piece {
+        count: (cell.count + part) / parts,
+        cell,
+        m3_per_mm: F32(branch.area_km2 * 1000.0 / F64(cell.count)),
+        hillside: place_of(branch.rain_gauge, rain_gauges),
+        level: stop.level - foot.level,
+        joins: if is_last and at < stops.size - 1 { stop.joins } else { 0 },
+        is_source: part == 0 and branch.tributaries.is_empty(),
+        lookout: if is_last { lookout } else { none },
+      })
+    }
+  }
+
+  cell_count = pieces.sum(piece => piece.count)
+  Catchment { pieces, lookouts, rain_gauges, cell_count, height: course.height(stops) - foot.level }
+}
+
+fn areas_by_gauge(valley: Wadi, stops: [Stop], rain_gauges: [Size]) -> List<F64> {
+  var m3_per_mm = List.filled(valley.rain_gauges.size, 0.0)
+  for stop in stops {
+    branch = valley.branches[stop.branch]
+    m3_per_mm[branch.rain_gauge] += branch.area_km2 * 1000.0
+  }
+
+  rain_gauges.map(gauge => m3_per_mm[gauge])
+}
+
+fn place_of(gauge: Size, rain_gauges: [Size]) -> Size {
+  rain_gauges.find(gauge) else panic("every stop's gauge was listed")
+}

@@ -1,0 +1,289 @@
+// Routes the same water as routing.stet in a third of the arithmetic, but rounds it differently.
+// `Batch.slack` says how far apart the two can be.
+//
+// Branches that share a rain gauge share one hillside, which is counted in millimeters. A cell is
+// counted before it passes its water on, so that its minute is two multiply-adds and a maximum.
+import hint
+import cpu/simd512
+import ./catchment { Catchment, Piece }
+import ./cells { liter }
+import ./models { Model }
+import ./rain { Rain }
+import ./rows { Row, Totals, above_zero, add, add_to_totals, lanes, larger, row_of, smaller, zeros }
+
+// The minutes that each piece is taken through in turn. It has to divide an hour.
+pub const span = 30
+
+// This is a liter on the largest branch. Less is dropped, before it becomes a subnormal float.
+const trace_mm: F32 = 1e-12
+
+// Up to `lanes` models, partway through a storm that began on a dry catchment.
+pub type Batch {
+  pub readonly minutes_done: Size = 0,
+  is_flowing: Bool = false,  // Whether any channel was routed in the last span.
+  soak_mm: Row,
+  hill_minutes: Row,
+  hill_share: Row,
+  speed_m_s: Row,
+  hillsides: List<Hillside>,
+  channels: List<Row>,      // For each piece, its share, its bed loss and then its cells.
+  holds_water: List<Bool>,  // For each piece.
+  flows: List<Row>,         // A span for each level of the stack, and then one that's always dry.
+  is_wet: List<Bool>,       // For each level. While it's false, that level's span is stale.
+}
+
+type Hillside {
+  soil_room_mm: Row,
+  held_mm: [Row; span] = [zeros; span],  // In each minute of the last span, before any drained.
+  most_mm: Row = zeros,                  // The most of those.
+  squares: Totals = [0.0; lanes],        // The sum of their squares, since the storm began.
+}
+
+pub fn Batch.new(land: Catchment, models: [Model]) -> Batch {
+  require 1 <= models.size <= lanes
+
+  speed_m_s = row_of(models, model => model.speed_m_s)
+  hillside = Hillside { soil_room_mm: row_of(models, model => model.soil_mm) }
+  Batch {
+    soak_mm: row_of(models, model => model.soak_mm_h / 60.0),
+    hill_minutes: row_of(models, model => model.hill_minutes),
+    hill_share: row_of(models, model => cells.share_for_delay(model.hill_minutes)),
+    speed_m_s,
+    hillsides: List.filled(land.rain_gauges.size, hillside),
+    channels: dry_channels(land, speed_m_s, row_of(models, model => model.bed_mm_h)),
+    holds_water: List.filled(land.pieces.size, false),
+    flows: List.filled((land.height + 1) * span, zeros),
+    is_wet: List.filled(land.height, false),
+  }
+}
+
+simd fn dry_channels(land: Catchment, speed_m_s: Row, bed_mm_h: Row) -> List<Row> {
+  var channels = List.filled(2 * land.pieces.size + land.cell_count, zeros), at: Size = 0
+  for piece in land.pieces {
+    var share = zeros, bed_loss = zeros
+    for k in 0..lanes {
+      share[k] = piece.cell.share(speed_m_s[k])
+      bed_loss[k] = piece.cell.bed_loss(bed_mm_h[k])
+    }
+
+    (channels[at], channels[at + 1]) = (share, bed_loss)
+    at += 2 + piece.count
+  }
+
+  channels
+}
+
+// Whether no water will ever leave a branch again, as in routing.stet.
+pub fn Batch.is_spent(self, storm: Rain) -> Bool {
+  @minutes_done > storm.wet_hours * 60 and not @is_flowing
+}
+
+// If any model may have water pass a lookout, `watch` gets the lookout's index and the cubic meters
+// that passed in each minute.
+pub simd fn Batch.run_span(edit self, land: Catchment, storm: Rain, watch: fn(Size, [Row])) {
+  simd512.enable()
+  for index, edit hillside in @hillsides {
+    hour = storm.during(@minutes_done / 60, land.rain_gauges[index])
+    hillside.run_span(hour[@minutes_done % 60..][..span], @soak_mm, @hill_share)
+  }
+
+  @is_flowing = false
+  var at: Size = 0
+  for index, piece in land.pieces {
+    if piece.is_source { @is_wet[piece.level] = false }
+
+    // Unless it's watched, a tributary's outflow is added to the flow that it joins as it's made.
+    outlet = if piece.joins > 0 and piece.lookout is none { piece.level - 1 } else { piece.level }
+    @run_piece(piece, index, at, outlet)
+    at += 2 + piece.count
+    if piece.lookout is some(lookout) and @is_wet[outlet] {
+      watch(lookout, @flows[outlet * span..][..span])
+    }
+
+    for level in reverse piece.level - piece.joins..outlet { @join(level) }
+  }
+
+  @minutes_done += span
+}
+
+inline fn Hillside.run_span(edit self, depths: [F32], soak_mm: Row, share: Row) {
+  var room_mm = @soil_room_mm, held = @held_mm[span - 1], most = zeros, squares = zeros
+  for k in 0..lanes {
+    held[k] = if held[k] < trace_mm { 0.0 } else { held[k] }
+  }
+
+  for minute, depth_mm in depths {
+    for k in 0..lanes {
+      wetting = smaller(depth_mm, room_mm[k])
+      room_mm[k] -= wetting
+      held[k] = held[k].mul_add(1.0 - share[k], larger(depth_mm - wetting - soak_mm[k], 0.0))
+      most[k] = larger(most[k], held[k])
+      squares[k] = held[k].mul_add(held[k], squares[k])
+    }
+
+    @held_mm[minute] = held
+  }
+
+  (@soil_room_mm, @most_mm) = (room_mm, most)
+  add_to_totals(edit @squares, squares)
+}
+
+// Where in `flows` a piece's inflow is, what its outflow is added to, and where that sum goes.
+data Plumbing { inflow: Size, joined: Size, outflow: Size }
+
+// `at` is where the piece is in `channels`, and `outlet` is the level that its outflow goes to.
+inline fn Batch.run_piece(edit self, piece: Piece, index: Size, at: Size, outlet: Size) {
+  hillside = @hillsides[piece.hillside]
+  edit channel = @channels[at..at + 2 + piece.count]
+  var m3_per_mm = zeros, best_gain = zeros
+  for k in 0..lanes {
+    m3_per_mm[k] = @hill_share[k] * piece.m3_per_mm
+    best_gain[k] = hillside.most_mm[k].mul_add(m3_per_mm[k], -channel[1][k])
+  }
+
+  has_inflow = @is_wet[piece.level]
+  if not has_inflow and not @holds_water[index] and above_zero(best_gain) == 0 { return }
+
+  dry = @flows.size - span
+  plumbing = Plumbing {
+    inflow: if has_inflow { piece.level * span } else { dry },
+    joined: if outlet != piece.level and @is_wet[outlet] { outlet * span } else { dry },
+    outflow: outlet * span,
+  }
+
+  held_mm = hillside.held_mm
+  @holds_water[index] = match piece.count {
+    1 => route<1>(edit channel, held_mm, m3_per_mm, edit @flows, plumbing)
+    2 => route<2>(edit channel, held_mm, m3_per_mm, edit @flows, plumbing)
+    3 => route<3>(edit channel, held_mm, m3_per_mm, edit @flows, plumbing)
+    4 => route<4>(edit channel, held_mm, m3_per_mm, edit @flows, plumbing)
+    5 => route<5>(edit channel, held_mm, m3_per_mm, edit @flows, plumbing)
+    6 => route<6>(edit channel, held_mm, m3_per_mm, edit @flows, plumbing)
+    7 => route<7>(edit channel, held_mm, m3_per_mm, edit @flows, plumbing)
+    8 => route<8>(edit channel, held_mm, m3_per_mm, edit @flows, plumbing)
+    9 => route<9>(edit channel, held_mm, m3_per_mm, edit @flows, plumbing)
+    10 => route<10>(edit channel, held_mm, m3_per_mm, edit @flows, plumbing)
+    11 => route<11>(edit channel, held_mm, m3_per_mm, edit @flows, plumbing)
+    12 => route<12>(edit channel, held_mm, m3_per_mm, edit @flows, plumbing)
+  }
+
+  @is_wet[outlet] = true
+  @is_flowing = true
+}
+
+// Takes a piece of `n` cells through a span, and returns whether it still holds water.
+simd fn route<n>(
+  edit channel: [Row],
+  held_mm: [Row],
+  m3_per_mm: Row,
+  edit flows: [Row],
+  plumbing: Plumbing,
+) -> Bool {
+  require channel.size == n + 2
+  require plumbing.inflow + held_mm.size <= flows.size
+  require plumbing.joined + held_mm.size <= flows.size
+  require plumbing.outflow + held_mm.size <= flows.size
+
+  hint.no_inline()
+  simd512.enable()
+  var water = [zeros; n], share = zeros, stay = zeros, bed_loss = zeros, scale = zeros
+  for cell in 0..n {
+    for k in 0..lanes { water[cell][k] = channel[cell + 2][k] }
+  }
+
+  for k in 0..lanes {
+    share[k] = channel[0][k]
+    stay[k] = 1.0 - share[k]
+    bed_loss[k] = channel[1][k]
+    scale[k] = m3_per_mm[k]
+  }
+
+  for minute, held in held_mm {
+    var gain = zeros, outflow = zeros
+    for k in 0..lanes {
+      gain[k] = held[k].mul_add(scale[k], -bed_loss[k])
+      inflow = flows[plumbing.inflow + minute][k]
+      water[0][k] = larger(water[0][k].mul_add(stay[k], gain[k]) + inflow, 0.0)
+    }
+
+    for cell in 1..n {
+      for k in 0..lanes {
+        own = water[cell][k].mul_add(stay[k], gain[k])
+        water[cell][k] = larger(water[cell - 1][k].mul_add(share[k], own), 0.0)
+      }
+    }
+
+    for k in 0..lanes {
+      outflow[k] = water[n - 1][k].mul_add(share[k], flows[plumbing.joined + minute][k])
+    }
+
+    flows[plumbing.outflow + minute] = outflow
+  }
+
+  var total = zeros
+  for cell in 0..n {
+    for k in 0..lanes {
+      channel[cell + 2][k] = water[cell][k]
+      total[k] += water[cell][k]
+    }
+  }
+
+  above_zero(total) != 0
+}
+
+// Adds the flow that's above this level to the one that's at it.
+inline fn Batch.join(edit self, level: Size) {
+  if not @is_wet[level + 1] { return }
+  joined = if @is_wet[level] { level * span } else { @flows.size - span }
+  for minute in 0..span {
+    var total = @flows[joined + minute]
+    add(edit total, @flows[(level + 1) * span + minute])
+    @flows[level * span + minute] = total
+  }
+
+  @is_wet[level] = true
+}
+
+// The most that rounding to an F32 changes a number by, as a part of it.
+const rounding = 1.0 / F64(1 << 24)
+
+// Over any `count` minutes that have been routed, the root of the sum of the squared differences
+// between a model's flow here and in routing.stet is at most this, in m³/s. Once the batch is
+// spent, that goes for later minutes too.
+//
+// Both versions are close to what exact arithmetic would give, and a difference from that travels
+// downstream as water does, without growing. A bed can only shrink it. So it's enough to add up:
+//
+// - Rounding. Each minute, a cell's water is rounded four times there and three times here, and a
+//   hillside's less often. A store that delays water by T minutes holds 1 + T minutes of its flow.
+//   So the flow can be off by 7 roundings for each minute of delay, and by under 10 more for each
+//   cell and tributary. No flow is above what the runoff would give with no bed, whose root sum of
+//   squares is at most the sum of the hillsides' own, since routing only averages a flow over time.
+// - A liter a minute for each branch there, where a hillside gives up its last liter at once, and
+//   another here, where it drops a trace.
+//
+// The margin covers the rounding of the errors themselves, and of this sum.
+pub simd fn Batch.slack(self, land: Catchment, lookout: Size, count: Size) -> Totals {
+  simd512.enable()
+  above = land.lookouts[lookout]
+  var runoff = [0.0; lanes]
+  for index, hillside in @hillsides {
+    for k in 0..lanes {
+      // What it still holds will add at most `held² / share` to its squares as it drains.
+      (share, held) = (F64(@hill_share[k]), F64(hillside.held_mm[span - 1][k]))
+      squares = share * (share * hillside.squares[k] + held * held)
+      runoff[k] += above.m3_per_mm[index] * squares.sqrt()
+    }
+  }
+
+  liters = 2.0 * F64(liter) * F64(above.branches) * F64(count).sqrt()
+  var slack = [0.0; lanes]
+  for k in 0..lanes {
+    delay = F64(@hill_minutes[k]) + above.longest_run_m / (F64(@speed_m_s[k]) * 60.0)
+    part = rounding * (7.0 * delay + 10.0 * F64(above.most_steps) + 20.0)
+    margin = if part < 0.25 { 1.01 + 2.0 * part } else { F64.infinity() }
+    slack[k] = (part * runoff[k] + liters) * margin / 60.0
+  }
+
+  slack
+}

@@ -1,0 +1,66 @@
+import sim
+import ./course
+import ./models { Ranges }
+import ./plain
+import ./samples { any_rain, any_wadi, rain_of, wadi_of }
+import ./wadi { Wadi }
+
+// Routes all that drains through the last of `stops` until it's spent. At each watched branch, each
+// model has to be within its slack of the plain version. Returns the largest slack, as a part of
+// that branch's flow.
+fn compare(
+  valley: Wadi,
+  stops: [course.Stop],
+  storm: Rain,
+  models: [Model],
+  is_watched: fn(Size) -> Bool,
+) -> F64 {
+  land = catchment.of(valley, stops, is_watched)
+  var batch = Batch.new(land, models), volumes = List<List<Row>>.filled(land.lookouts.size, [])
+  while not batch.is_spent(storm) {
+    start = batch.minutes_done
+    batch.run_span(land, storm, (lookout, passed) => {
+      volumes[lookout].grow_to(start, zeros)
+      volumes[lookout].extend(passed)
+    })
+  }
+
+  minutes = batch.minutes_done + 120
+  var loosest = 0.0
+  for lane, model in models {
+    flows = plain.flows(valley, storm, model, minutes)
+    for index, lookout in land.lookouts {
+      var misses = 0.0, size = 0.0
+      for minute, flow in flows[lookout.branch] {
+        miss = F64(flow) - F64((volumes[index].get(minute) else zeros)[lane]) / 60.0
+        misses += miss * miss
+        size += F64(flow) * F64(flow)
+      }
+
+      slack = batch.slack(land, index, minutes)[lane]
+      expect misses.sqrt() <= slack
+      loosest = max(loosest, slack / size.sqrt())
+    }
+  }
+
+  loosest
+}
+
+test "in any catchment, every lane is within its slack of the plain version" (count: u8) {
+  valley = any_wadi()
+  stops = course.through(valley)
+  foot = Sim.below(stops.size)
+  watched = valley.branches.map(_ => Sim.below(2) == 0)
+  models = Ranges.defaults().sample(1 + count % lanes)
+  _ = compare(valley, stops[stops[foot].first..=foot], any_rain(valley), models, branch => {
+    watched[branch] or branch == stops[foot].branch
+  })
+}
+
+test "in a real flood, the slack is under a thousandth of the flow, for pieces of every size" {
+  km = 0.5 * F64(each(1..=catchment.max_piece_cells + 1))
+  valley = wadi_of("a,d,30,{km},9,hill\nb,d,9,1,9,coast\nc,d,9,1,9,hill\nd,,5,{km},20,coast")
+  storm = rain_of(valley, [(45, 60.0, 50.0), (50, 0.0, 0.0), (20, 5.0, 30.0)])
+  models = Ranges.defaults().sample(3)
+  expect compare(valley, course.through(valley), storm, models, branch => branch == 3) < 0.001
+}
