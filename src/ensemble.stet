@@ -1,14 +1,7 @@
 // Keeps the models that reproduce every past storm.
-import ./fit { Storm }
+import ./fit { Standard, Storm }
 import ./models { Model }
 import ./wadi { Wadi }
-
-// A model that stays dry scores 0, so that can't be enough.
-pub type MinFit = F64 where 0.0 < it <= 1.0, "must be above 0, and at most 1"
-pub type GaugeError = F64 where it >= 0.0, "can't be negative"
-
-// What a model has to do to be kept.
-pub data Standard { min_fit: MinFit, gauge_error: GaugeError }
 
 // `fit` is the model's worst, at any gauge in any storm.
 pub data Member { model: Model, fit: F64 }

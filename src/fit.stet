@@ -12,6 +12,13 @@ import ./wadi { Wadi }
 
 pub data Storm { name: Text, rain: Rain, gauges: List<Gauge> }
 
+// A model that stays dry scores 0, so that can't be enough.
+pub type MinFit = F64 where 0.0 < it <= 1.0, "must be above 0, and at most 1"
+pub type GaugeError = F64 where it >= 0.0, "can't be negative"
+
+// What a model has to do to be kept.
+pub data Standard { min_fit: MinFit, gauge_error: GaugeError }
+
 // Returns each model's fit at the gauge where it does worst.
 pub fn measure(valley: Wadi, storm: Storm, models: [Model], gauge_error: F64) -> List<F64> {
   batches = models.chunks(lanes).list()
@@ -73,11 +80,11 @@ inline fn squared_miss(flow: F64, reading: F64, gauge_error: F64) -> F64 {
   if miss > 0.0 { miss * miss } else { 0.0 }
 }
 
-fn dry_error(gauge: Gauge, gauge_error: F64) -> F64 {
+pub fn dry_error(gauge: Gauge, gauge_error: F64) -> F64 {
   gauge.readings.sum(reading => squared_miss(0.0, reading.flow_m3_s, gauge_error))
 }
 
 // Where the gauge stayed dry, a model that didn't has a fit of minus infinity.
-fn fit_for(error: F64, dry_error: F64) -> F64 {
+pub inline fn fit_for(error: F64, dry_error: F64) -> F64 {
   if error == 0.0 { 1.0 } else { 1.0 - error / dry_error }
 }

@@ -1,5 +1,5 @@
 import sim
-import ./ensemble { Standard }
+import ./fit { Standard }
 import ./models { Ranges }
 import ./plain
 import ./samples { any_rain, any_wadi, gauged_storm, rain_of, truth, wadi_of }

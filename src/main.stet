@@ -2,8 +2,9 @@
 import cli
 import io
 import system
-import ./ensemble { Ensemble, Refusal, Standard }
+import ./ensemble { Ensemble, Refusal }
 import ./files { BadInput, Survey }
+import ./fit { Standard }
 import ./forecast
 import ./report
 
@@ -11,8 +12,8 @@ import ./report
 data Options {
   command: Command,
   models: ModelCount = 50_000,  // how many models to try
-  min_fit: ensemble.MinFit = 0.8,  // the fit that a model needs at every gauge, where 1 is perfect
-  gauge_error: ensemble.GaugeError = 0.5,  // how far off a flow gauge may be, in m³/s
+  min_fit: fit.MinFit = 0.8,  // the fit that a model needs at every gauge, where 1 is perfect
+  gauge_error: fit.GaugeError = 0.5,  // how far off a flow gauge may be, in m³/s
 }
 
 type Command =

@@ -1,0 +1,155 @@
+// Bounds models' fits at the gauges of one catchment, by routing them roughly.
+//
+// The root of a model's error is its distance from the flows that the readings allow. So if two
+// versions of its flow are within some slack of each other, their roots are too.
+import masks
+import cpu/simd512
+import ./catchment { Catchment }
+import ./course { Stop }
+import ./fit { Standard, Storm, fit_for }
+import ./gauges { Gauge }
+import ./models { Model }
+import ./rough { Batch, span }
+import ./rows { Row, Totals, lanes }
+import ./wadi { Wadi }
+
+// A model's exact fit, at the gauge where it does worst, is in this range.
+pub data Bounds { low: F64, high: F64 }
+
+pub type Screen {
+  pub readonly land: Catchment,
+  targets: List<Target>,  // One for each of the catchment's lookouts.
+  last_minute: Size,      // That of the last reading.
+  standard: Standard,
+}
+
+// `gauge` is an index into the storm's.
+data Target { gauge: Size, dry_error: F64 }
+
+// `stops` are all those that drain through the last of them.
+pub fn Screen.new(valley: Wadi, stops: [Stop], storm: Storm, standard: Standard) -> Screen {
+  var gauge_at = Map<Size, Size>()
+  for index, gauge in storm.gauges {
+    if not gauge.readings.is_empty() { gauge_at[gauge.branch] = index }
+  }
+
+  land = catchment.of(valley, stops, branch => gauge_at.has(branch))
+  var targets = List<Target>(), last_minute: Size = 0
+  for lookout in land.lookouts {
+    index = gauge_at.get(lookout.branch) else panic("only gauges are watched")
+    gauge = storm.gauges[index]
+    targets.push(Target { gauge: index, dry_error: fit.dry_error(gauge, standard.gauge_error) })
+    last_minute = max(last_minute, gauge.readings.last()?.minute else 0)
+  }
+
+  Screen { land, targets, last_minute, standard }
+}
+
+// Each model's misses at one gauge, over the readings before `next`. Each is less the gauge's
+// error.
+type Misses {
+  squares: Totals = [0.0; lanes],  // Of those that are above 0.
+  worst: Totals = [-F64.infinity(); lanes],
+  next: Size = 0,
+}
+
+// Has a lane for each model. An error only grows, so this stops once every model is sure to be
+// below the standard, and a `low` says nothing where the `high` is.
+pub fn Screen.bounds(self, storm: Storm, models: [Model]) -> [Bounds; lanes] {
+  gauge_error = @standard.gauge_error
+  var batch = Batch.new(@land, models), misses = List.filled(@targets.size, Misses {})
+  var bounds = [Bounds { low: 1.0, high: 1.0 }; lanes], hopeful = u32.max_value()
+  while batch.minutes_done < @last_minute and not batch.is_spent(storm.rain) {
+    start = batch.minutes_done
+    batch.run_span(@land, storm.rain, (lookout, volumes) => {
+      misses[lookout].add_span(start, volumes, storm.gauges[@targets[lookout].gauge], gauge_error)
+    })
+
+    for lookout, target in @targets {
+      misses[lookout].add_dry_spell(batch.minutes_done, storm.gauges[target.gauge], gauge_error)
+      allowed = target.dry_error * (1.0 - @standard.min_fit)
+      if (misses[lookout].above(allowed) & hopeful) != 0 {
+        hopeful &= @narrow(edit bounds, batch, lookout, misses[lookout])
+      }
+    }
+
+    if hopeful == 0 { break }
+  }
+
+  for lookout, target in @targets {
+    if hopeful == 0 { break }
+    misses[lookout].add_dry_spell(@last_minute, storm.gauges[target.gauge], gauge_error)
+    hopeful &= @narrow(edit bounds, batch, lookout, misses[lookout])
+  }
+
+  for k, edit range in bounds {
+    if ((hopeful >> k) & 1) == 0 { range.low = -F64.infinity() }
+  }
+
+  bounds
+}
+
+// An F64 sum of a year's readings is off by far less than this part of it.
+const sum_rounding = 1e-9
+
+// Lowers the bounds to what one gauge allows so far, and returns the lanes that could still fit.
+simd fn Screen.narrow(
+  self,
+  edit bounds: [Bounds; lanes],
+  batch: Batch,
+  lookout: Size,
+  misses: Misses,
+) -> u32 {
+  simd512.enable()
+  slack = batch.slack(@land, lookout, misses.next)
+  dry_error = @targets[lookout].dry_error
+  var low = [0.0; lanes], high = [0.0; lanes]
+  for k in 0..lanes {
+    // With no miss at all, the distance is negative: it's how far a flow could move without one.
+    distance = if misses.worst[k] > 0.0 { misses.squares[k].sqrt() } else { misses.worst[k] }
+    margin = slack[k] + distance.abs() * sum_rounding
+    (nearest, furthest) = (distance - margin, distance + margin)
+    low[k] = fit_for(if furthest > 0.0 { furthest * furthest } else { 0.0 }, dry_error)
+    high[k] = fit_for(if nearest > 0.0 { nearest * nearest } else { 0.0 }, dry_error)
+  }
+
+  for k, edit range in bounds {
+    range = Bounds { low: min(range.low, low[k]), high: min(range.high, high[k]) }
+  }
+
+  masks.bitmask_x32(k => high[k] >= @standard.min_fit)
+}
+
+simd fn Misses.above(self, allowed: F64) -> u32 {
+  simd512.enable()
+  masks.bitmask_x32(k => @squares[k] > allowed)
+}
+
+// `volumes` passed the gauge in the minutes from `start` on.
+simd fn Misses.add_span(edit self, start: Size, volumes: [Row], gauge: Gauge, gauge_error: F64) {
+  simd512.enable()
+  @add_dry_spell(start, gauge, gauge_error)
+  while gauge.readings.get(@next) is some(reading) and reading.minute <= start + span {
+    volume = volumes[reading.minute - 1 - start]
+    for k in 0..lanes {
+      @add(k, (F64(volume[k]) * (1.0 / 60.0) - reading.flow_m3_s).abs() - gauge_error)
+    }
+
+    @next += 1
+  }
+}
+
+// Counts the readings up to the minute `end`, at which no model had any flow.
+simd fn Misses.add_dry_spell(edit self, end: Size, gauge: Gauge, gauge_error: F64) {
+  simd512.enable()
+  while gauge.readings.get(@next) is some(reading) and reading.minute <= end {
+    for k in 0..lanes { @add(k, reading.flow_m3_s - gauge_error) }
+    @next += 1
+  }
+}
+
+inline fn Misses.add(edit self, lane: Size, miss: F64) {
+  counted = if miss > 0.0 { miss } else { 0.0 }
+  @squares[lane] = counted.mul_add(counted, @squares[lane])
+  @worst[lane] = if miss > @worst[lane] { miss } else { @worst[lane] }
+}
