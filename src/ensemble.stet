@@ -1,6 +1,7 @@
 // Keeps the models that reproduce every past storm.
 import ./fit { Standard, Storm }
 import ./models { Model }
+import ./sieve
 import ./wadi { Wadi }
 
 // `fit` is the model's worst, at any gauge in any storm.
@@ -8,7 +9,7 @@ pub data Member { model: Model, fit: F64 }
 
 // Only `calibrate` makes an Ensemble, and a forecast can't be made without one.
 pub type Ensemble {
-  pub readonly members: List<Member>,
+  pub readonly members: List<Model>,
   pub readonly kept_after: List<Size>,  // How many models were left after each storm.
 }
   claim @members.size > 0
@@ -20,10 +21,6 @@ pub data Rejection { storm: Text, tried: Size, best_fit: F64 }
 
 pub fn calibrate(valley: Wadi, storms: [Storm], models: [Model], standard: Standard) -> Ensemble {
   require models.size > 0
-
-  claim if succeeds {
-    every member in result.members { member.fit >= standard.min_fit }
-  }
 
   // Some gauge really did read a flood.
   claim if succeeds {
@@ -37,22 +34,63 @@ pub fn calibrate(valley: Wadi, storms: [Storm], models: [Model], standard: Stand
   // With no flood to reproduce, a model that never floods would pass every test.
   if not storms.any(storm => has_flood(storm, standard.gauge_error)) { fail Refusal.no_flood }
 
-  var members = models.map(model => Member { model, fit: 1.0 }), kept_after = List<Size>()
+  var pool = List.filled_by(models.size, index => u32(index)), kept_after = List<Size>()
   for storm in storms {
     // Only the models that are left run, so each storm after the first usually costs far less.
-    fits = fit.measure(valley, storm, members.map(member => member.model), standard.gauge_error)
-    for index, edit member in members { member.fit = min(member.fit, fits[index]) }
-
-    members.retain(member => member.fit >= standard.min_fit)
-    if members.is_empty() {
-      best_fit = fits.max() else panic("some models were tried")
-      fail Refusal.no_model_fits(Rejection { storm: storm.name, tried: fits.size, best_fit })
+    left = sieve.passing(valley, storm, standard, pool, index => models[index])
+    if left.is_empty() {
+      best_fit = best_fit_of(valley, storm, standard.gauge_error, pool, index => models[index])
+      fail Refusal.no_model_fits(Rejection { storm: storm.name, tried: pool.size, best_fit })
     }
 
-    kept_after.push(members.size)
+    kept_after.push(left.size)
+    pool = left
   }
 
-  Ensemble { members, kept_after }
+  Ensemble { members: pool.map(index => models[index]), kept_after }
+}
+
+// Routes the kept models exactly, to find out just how well each fits. `storms` and `standard` have
+// to be the ones that they were kept by.
+pub fn Ensemble.with_fits(self, valley: Wadi, storms: [Storm], standard: Standard) -> List<Member> {
+  claim every member in result { member.fit >= standard.min_fit }
+
+  var members = @members.map(model => Member { model, fit: 1.0 })
+  for storm in storms {
+    fits = fit.measure(valley, storm, @members, standard.gauge_error)
+    for index, edit member in members { member.fit = min(member.fit, fits[index]) }
+  }
+
+  if not members.all(member => member.fit >= standard.min_fit) {
+    panic("a model was kept that doesn't fit")
+  }
+
+  members
+}
+
+// The best of each part of the pool sets a bar that few of the rest pass, and only those are
+// measured.
+fn best_fit_of(
+  valley: Wadi,
+  storm: Storm,
+  gauge_error: fit.GaugeError,
+  pool: [u32],
+  model_at: pure fn(Size) -> Model,
+) -> F64 {
+  var best = -F64.infinity()
+  for part in pool.chunks(2048) {
+    rivals = match fit.MinFit.of(best) {
+      some(min_fit) =>
+        sieve.passing(valley, storm, Standard { min_fit, gauge_error }, part, model_at)
+      none => copy part
+    }
+
+    for exact in fit.measure(valley, storm, rivals.map(index => model_at(index)), gauge_error) {
+      best = max(best, exact)
+    }
+  }
+
+  best
 }
 
 fn has_flood(storm: Storm, gauge_error: F64) -> Bool {

@@ -38,12 +38,12 @@ test "of a thousand models, those kept are the plain version's, whatever the sto
   models = Ranges.defaults().sample(1000)
   expected = plain_members(forked_wadi(), storms, models, usual)
   ensemble = calibrate(forked_wadi(), storms, models, usual)
-  expect ensemble.members == expected
+  expect ensemble.with_fits(forked_wadi(), storms, usual) == expected
   expect 1000 > ensemble.kept_after[0] > lanes
   expect ensemble.kept_after[0] > ensemble.kept_after[1] == expected.size
 
   storms.reverse()
-  expect calibrate(forked_wadi(), storms, models, usual).members == expected
+  expect calibrate(forked_wadi(), storms, models, usual).members == ensemble.members
 }
 
 test "on any wadi, the models kept are the plain version's" (count: u8) {
@@ -69,13 +69,14 @@ test "on any wadi, the models kept are the plain version's" (count: u8) {
     return
   }
 
-  expect ensemble.members == expected
+  expect ensemble.with_fits(valley, storms, standard) == expected
 }
 
 test "a fit that equals the minimum is enough" {
   exact = Standard { min_fit: 1.0, gauge_error: 0.0 }
-  ensemble = calibrate(forked_wadi(), [storm_of(60.0, flow => "{flow}")], [truth], exact)
-  expect ensemble.members == [Member { model: truth, fit: 1.0 }]
+  storm = storm_of(60.0, flow => "{flow}")
+  ensemble = calibrate(forked_wadi(), [storm], [truth], exact)
+  expect ensemble.with_fits(forked_wadi(), [storm], exact) == [Member { model: truth, fit: 1.0 }]
 }
 
 test "one storm that no model fits leaves no ensemble" {
@@ -86,6 +87,18 @@ test "one storm that no model fits leaves no ensemble" {
     [truth],
     usual,
   ) fails Refusal.no_model_fits(Rejection { storm: "odd", tried: 1, .. })
+}
+
+test "a refusal gives the best fit of all the models that were left" {
+  storm = storm_of(60.0, flow => "{flow * 1.5}")
+  models = Ranges.defaults().sample(2500)
+  best_fit = fit.measure(forked_wadi(), storm, models, 0.5).max() else panic("there are models")
+  perfect = Standard { ..usual, min_fit: 1.0 }
+  expect calibrate(forked_wadi(), [storm], models, perfect) fails Refusal.no_model_fits(Rejection {
+    storm: "storm",
+    tried: 2500,
+    best_fit,
+  })
 }
 
 test "readings that are all missing, dry or within the gauge's error leave no ensemble" {

@@ -21,9 +21,8 @@ data Flood { arrival: Int?, peak: Int }
 
 // Returns an outlook for each crossing.
 pub fn run(valley: Wadi, roads: [Crossing], kept: Ensemble, storm: Rain) -> List<Outlook> {
-  models = kept.members.map(member => member.model)
   batches =
-    parallel.map(models.chunks(lanes).list(), batch => run_batch(valley, roads, batch, storm))
+    parallel.map(kept.members.chunks(lanes).list(), batch => run_batch(valley, roads, batch, storm))
   List.filled_by(roads.size, road => summarize(batches.flat_map(floods => floods[road])))
 }
 

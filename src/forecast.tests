@@ -66,8 +66,7 @@ test "an outlook covers every kept model, and the true flood" {
   roads = List.filled_by(2, branch => Crossing { name: "ford", branch, arrival_m3_s: 1.0 })
   outlooks = run(valley, roads, kept, storm)
   for index, road in roads {
-    models = kept.members.map(member => member.model)
-    expect outlooks[index] == summarize(plain_floods(valley, road, models, storm, 360))
+    expect outlooks[index] == summarize(plain_floods(valley, road, kept.members, storm, 360))
 
     real = plain_floods(valley, road, [truth], storm, 360)[0]
     expect outlooks[index].peak.low < real.peak < outlooks[index].peak.high

@@ -26,10 +26,11 @@ Options is cli.Cli {
   command as "COMMAND", min_fit as "--min-fit FIT", gauge_error as "--gauge-error FLOW"
 }
 
+fn Options.standard(self) -> Standard { Standard { min_fit: @min_fit, gauge_error: @gauge_error } }
+
 fn calibrate(survey: Survey, options: Options) -> Ensemble {
-  standard = Standard { min_fit: options.min_fit, gauge_error: options.gauge_error }
   models = survey.ranges.sample(options.models)
-  kept = ensemble.calibrate(survey.valley, survey.storms, models, standard)
+  kept = ensemble.calibrate(survey.valley, survey.storms, models, options.standard())
   io.print_error(report.calibration(kept, survey.storms, models.size))
   kept
 }
@@ -43,7 +44,8 @@ fn run(options: Options) {
     :calibrate(folder) => {
       survey = files.read_survey(folder.path())
       kept = calibrate(survey, options)
-      io.write_stdout(report.members(kept))
+      members = kept.with_fits(survey.valley, survey.storms, options.standard())
+      io.write_stdout(report.members(members))
     }
     :forecast(folder, rain_file) => {
       survey = files.read_survey(folder.path())

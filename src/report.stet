@@ -2,7 +2,7 @@
 import time
 import unicode
 import ./crossings { Crossing }
-import ./ensemble { Ensemble, Refusal }
+import ./ensemble { Ensemble, Member, Refusal }
 import ./fit { Storm }
 import ./forecast { Outlook }
 import ./models { Parameter }
@@ -13,9 +13,9 @@ import ./sheet { LocalTime }
 const enough_models = 20
 
 // The kept models as CSV. Each value has enough digits to be read back exactly.
-pub fn members(kept: Ensemble) -> Text {
+pub fn members(kept: [Member]) -> Text {
   var text = "model,{Parameter.all.map(parameter => parameter.name).join(",")},fit\n"
-  for member in kept.members {
+  for member in kept {
     model = member.model
     text.add("{model.number},{model.soil_mm},{model.soak_mm_h},{model.hill_minutes},")
     text.add("{model.speed_m_s},{model.bed_mm_h},{member.fit.to_fixed(3)}\n")

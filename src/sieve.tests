@@ -1,0 +1,43 @@
+import sim
+import ./models { Ranges }
+import ./plain
+import ./samples { any_storm, any_wadi, truth }
+
+fn expect_plain_answer(valley: Wadi, storm: Storm, standard: Standard, models: [Model]) {
+  pool = List.filled_by(models.size, index => u32(index))
+  expect passing(valley, storm, standard, pool, index => models[index]) == pool.filter(index => {
+    plain.worst_fit(valley, storm, models[index], standard.gauge_error) >= standard.min_fit
+  })
+}
+
+// A storm in which only some of the branches have gauges.
+fn any_sparse_storm(valley: Wadi) -> Storm {
+  var storm = any_storm(valley)
+  storm.gauges.retain(_ => Sim.below(3) > 0)
+  storm
+}
+
+test "with gauges anywhere, the models that pass are the plain version's" (count: u8) {
+  valley = any_wadi()
+  standard = Standard {
+    min_fit: sim.one_of([0.8, 0.01]),
+    gauge_error: sim.one_of([0.5, 0.0, 30.0]),
+  }
+
+  models = Ranges.defaults().sample(count % 70) + [truth]
+  expect_plain_answer(valley, any_sparse_storm(valley), standard, models)
+}
+
+test "a fit that's exactly the minimum passes, and one that's a hair below it doesn't" (count: u8) {
+  valley = any_wadi()
+  storm = any_sparse_storm(valley)
+  models = Ranges.defaults().sample(count % 8) + [truth]
+  gauge_error = sim.one_of([0.5, 0.0])
+  for model in models {
+    exact = plain.worst_fit(valley, storm, model, gauge_error)
+    for bar in [exact, exact + F64.epsilon()] {
+      min_fit = fit.MinFit.of(bar) else continue
+      expect_plain_answer(valley, storm, Standard { min_fit, gauge_error }, models)
+    }
+  }
+}
