@@ -20,7 +20,7 @@ pub type Screen {
   pub readonly land: Catchment,
   targets: List<Target>,  // One for each of the catchment's lookouts.
   last_minute: Size,      // That of the last reading.
-  standard: Standard,
+  pub readonly standard: Standard,
 }
 
 // `gauge` is an index into the storm's.

@@ -3,12 +3,18 @@
 // Only what drains to a gauge is routed, and roughly. The few models whose bounds leave it in doubt
 // are then routed exactly, so the answer is the one that `fit.measure` would give.
 import parallel
+import ./cells
 import ./course { Stop }
 import ./fit { Standard, Storm }
 import ./models { Model }
 import ./rows { lanes }
 import ./screen { Bounds, Screen }
 import ./wadi { Wadi }
+
+const sample_size = 4 * lanes
+
+// Any pass takes about this many cells' time, for its hillsides and readings.
+const setup_cost = 30
 
 type Verdict = fits | misses | unsure
 
@@ -28,25 +34,35 @@ pub fn passing(
   valley: Wadi,
   storm: Storm,
   standard: Standard,
-  take pool: List<u32>,
+  pool: [u32],
   model_at: pure fn(Size) -> Model,
 ) -> List<u32> {
-  var left = pool, doubted = Set<u32>()
-  for stops in outermost_catchments(valley, storm) {
-    screen = Screen.new(valley, stops, storm, standard)
-    tallies = parallel.map(left.chunks(lanes).list(), batch => {
-      tally(screen.bounds(storm, batch.map(index => model_at(index))), standard.min_fit)
-    })
-
-    var kept: Size = 0
-    for place in 0..left.size {
-      (marks, lane) = (tallies[place / lanes], u32(1) << (place % lanes))
-      if (marks.unsure & lane) != 0 { doubted.add(left[place]) }
-      left[kept] = left[place]
-      kept += Int((marks.misses & lane) == 0)
+  stops = course.through(valley)
+  catchments = gauged_catchments(valley, stops, storm)
+  var cost_ahead = catchments.filter(land => land.is_outermost).sum(land => land.cost), sampled = 0
+  var left = copy pool, doubted = Set<u32>()
+  for land in catchments {
+    // A gauge further down will route this catchment again, so it's only worth a pass of its own if
+    // it rules out enough of a sample. The samples are kept to a small part of the work.
+    if not land.is_outermost {
+      if (sampled + land.cost) * sample_size * 25 > cost_ahead * left.size { continue }
+      sampled += land.cost
     }
 
-    left.truncate(kept)
+    screen = Screen.new(valley, stops[land.first..=land.foot], storm, standard)
+    if not land.is_outermost {
+      sample = List.filled_by(sample_size, n => left[n * left.size / sample_size])
+      missed = tallies(screen, storm, sample, model_at).sum(tally => Int(tally.misses.count_ones()))
+      if missed * cost_ahead <= sample_size * land.cost { continue }
+    }
+
+    found = tallies(screen, storm, left, model_at)
+    if land.is_outermost {
+      doubted.extend(marked(left, found, tally => tally.unsure))
+      cost_ahead -= land.cost
+    }
+
+    left = marked(left, found, tally => ~tally.misses)
   }
 
   doubts = left.filter(index => doubted.has(index))
@@ -60,33 +76,64 @@ pub fn passing(
   left
 }
 
-// A bit for each lane that has that verdict.
-data Tally { misses: u32 = 0, unsure: u32 = 0 }
-
-fn tally(bounds: [Bounds; lanes], min_fit: F64) -> Tally {
-  var marks = Tally {}
-  for lane, range in bounds {
-    match verdict(range, min_fit) {
-      :fits => {}
-      :misses => marks.misses |= u32(1) << lane
-      :unsure => marks.unsure |= u32(1) << lane
-    }
-  }
-
-  marks
+// What drains through a gauge, from the stop `first` to the stop `foot`.
+data GaugedCatchment {
+  first: Size,
+  foot: Size,
+  cost: Int,           // About how long it takes to route, in cells.
+  is_outermost: Bool,  // Whether there's no gauge below it.
 }
 
-// The catchment of each gauge that has no other below it, smallest first.
-fn outermost_catchments(valley: Wadi, storm: Storm) -> List<List<Stop>> {
-  gauged =
-    Set.of(storm.gauges.filter(gauge => not gauge.readings.is_empty()).map(gauge => gauge.branch))
-  stops = course.through(valley)
-  var found = List<List<Stop>>(), covered_from = stops.size
-  for foot, stop in reverse stops {
-    if foot >= covered_from or not gauged.has(stop.branch) { continue }
-    found.push(stops[stop.first..=foot])
-    covered_from = stop.first
+// Cheapest first.
+fn gauged_catchments(valley: Wadi, stops: [Stop], storm: Storm) -> List<GaugedCatchment> {
+  var is_gauged = List.filled(valley.branches.size, false), cost_before: List<Int> = [0]
+  for gauge in storm.gauges { is_gauged[gauge.branch] = not gauge.readings.is_empty() }
+  for at, stop in stops {
+    cost_before.push(cost_before[at] + cells.of(valley.branches[stop.branch]).count + 1)
   }
 
-  found.sorted_by(above => above.size)
+  var found = List<GaugedCatchment>(), covered_from = stops.size
+  for foot, stop in reverse stops {
+    if not is_gauged[stop.branch] { continue }
+    cost = setup_cost + cost_before[foot + 1] - cost_before[stop.first]
+    found.push(GaugedCatchment { first: stop.first, foot, cost, is_outermost: foot < covered_from })
+    covered_from = min(covered_from, stop.first)
+  }
+
+  found.sorted_by(land => land.cost)
+}
+
+// For a batch of models, a bit for each that has that verdict.
+data Tally { misses: u32 = 0, unsure: u32 = 0 }
+
+fn tallies(
+  screen: Screen,
+  storm: Storm,
+  pool: [u32],
+  model_at: pure fn(Size) -> Model,
+) -> List<Tally> {
+  parallel.filled_by(pool.size.ceil_div(lanes), batch => {
+    models = pool[batch * lanes..].first_items(lanes).map(index => model_at(index))
+    var tally = Tally {}
+    for lane, bounds in screen.bounds(storm, models) {
+      match verdict(bounds, screen.standard.min_fit) {
+        :fits => {}
+        :misses => tally.misses |= u32(1) << lane
+        :unsure => tally.unsure |= u32(1) << lane
+      }
+    }
+
+    tally
+  })
+}
+
+// Those of the pool whose bit is set.
+fn marked(pool: [u32], found: [Tally], bits: fn(Tally) -> u32) -> List<u32> {
+  var chosen = List<u32>()
+  chosen.reserve(found.sum(tally => Int(bits(tally).count_ones())))
+  for place, index in pool {
+    if ((bits(found[place / lanes]) >> (place % lanes)) & 1) == 1 { chosen.push(index) }
+  }
+
+  chosen
 }

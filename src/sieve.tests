@@ -1,7 +1,7 @@
 import sim
 import ./models { Ranges }
 import ./plain
-import ./samples { any_storm, any_wadi, truth }
+import ./samples { any_storm, any_wadi, gauged_storm, rain_of, truth, wadi_of }
 
 fn expect_plain_answer(valley: Wadi, storm: Storm, standard: Standard, models: [Model]) {
   pool = List.filled_by(models.size, index => u32(index))
@@ -26,6 +26,17 @@ test "with gauges anywhere, the models that pass are the plain version's" (count
 
   models = Ranges.defaults().sample(count % 70) + [truth]
   expect_plain_answer(valley, any_sparse_storm(valley), standard, models)
+}
+
+test "a pool that's large enough to be tried at an upper gauge first gives the same answer" {
+  valley = wadi_of("top,mouth,30,0.5,20,hill\nmouth,,5,40,10,coast")
+  storm = gauged_storm(valley, rain_of(valley, [(20, 40.0, 60.0)]), 5, (_, _, flow) => "{flow}")
+  expect_plain_answer(
+    valley,
+    storm,
+    Standard { min_fit: 0.8, gauge_error: 0.5 },
+    Ranges.defaults().sample(1000),
+  )
 }
 
 test "a fit that's exactly the minimum passes, and one that's a hair below it doesn't" (count: u8) {
