@@ -1,5 +1,4 @@
-import ./models { Ranges }
-import ./samples { rain_of, wadi_of }
+import ./samples { first_models, rain_of, wadi_of }
 
 test "each branch gets its own gauge's rain" {
   valley = wadi_of("a,b,2,1,1,hill\nb,,3,1,1,coast")
@@ -9,7 +8,7 @@ test "each branch gets its own gauge's rain" {
 test "the tolerance grows with the slowest route" {
   // The longer fork and the mouth come to 86.4 km, which takes a day.
   valley = wadi_of("long,mouth,1,80,1,hill\nshort,mouth,1,5,1,hill\nmouth,,1,6.4,1,hill")
-  model = Model { ..Ranges.defaults().sample(1)[0], speed_m_s: 1.0, hill_minutes: 0.0 }
+  model = Model { ..first_models(1)[0], speed_m_s: 1.0, hill_minutes: 0.0 }
   expect (tolerance(valley, model) - 0.0006).abs() < 1e-12
 }
 

@@ -19,8 +19,15 @@ pub type Refusal = no_flood | no_model_fits(Rejection)
 // The storm that ruled out the last models, how many of them there were, and how close they came.
 pub data Rejection { storm: Text, tried: Size, best_fit: F64 }
 
-pub fn calibrate(valley: Wadi, storms: [Storm], models: [Model], standard: Standard) -> Ensemble {
-  require models.size > 0
+// Tries the models that have these numbers, in any order. Those that are kept are put in order.
+pub fn calibrate(
+  valley: Wadi,
+  storms: [Storm],
+  take numbers: List<u32>,
+  model_at: pure fn(Size) -> Model,
+  standard: Standard,
+) -> Ensemble {
+  require numbers.size > 0
 
   // Some gauge really did read a flood.
   claim if succeeds {
@@ -34,12 +41,12 @@ pub fn calibrate(valley: Wadi, storms: [Storm], models: [Model], standard: Stand
   // With no flood to reproduce, a model that never floods would pass every test.
   if not storms.any(storm => has_flood(storm, standard.gauge_error)) { fail Refusal.no_flood }
 
-  var pool = List.filled_by(models.size, index => u32(index)), kept_after = List<Size>()
+  var pool = numbers, kept_after = List<Size>()
   for storm in storms {
     // Only the models that are left run, so each storm after the first usually costs far less.
-    left = sieve.passing(valley, storm, standard, pool, index => models[index])
+    left = sieve.passing(valley, storm, standard, pool, model_at)
     if left.is_empty() {
-      best_fit = best_fit_of(valley, storm, standard.gauge_error, pool, index => models[index])
+      best_fit = best_fit_of(valley, storm, standard.gauge_error, pool, model_at)
       fail Refusal.no_model_fits(Rejection { storm: storm.name, tried: pool.size, best_fit })
     }
 
@@ -47,7 +54,7 @@ pub fn calibrate(valley: Wadi, storms: [Storm], models: [Model], standard: Stand
     pool = left
   }
 
-  Ensemble { members: pool.map(index => models[index]), kept_after }
+  Ensemble { members: pool.sorted().map(number => model_at(number)), kept_after }
 }
 
 // Routes the kept models exactly, to find out just how well each fits. `storms` and `standard` have
@@ -85,7 +92,7 @@ fn best_fit_of(
       none => copy part
     }
 
-    for exact in fit.measure(valley, storm, rivals.map(index => model_at(index)), gauge_error) {
+    for exact in fit.measure(valley, storm, rivals.map(number => model_at(number)), gauge_error) {
       best = max(best, exact)
     }
   }

@@ -1,8 +1,9 @@
 import sim
-import ./models { Ranges }
 import ./plain
 import ./rows { lanes }
-import ./samples { any_storm, any_wadi, gauged_storm, rain_of, truth, wadi_of }
+import ./samples {
+  any_storm, any_wadi, calibrate_among, first_models, gauged_storm, rain_of, truth, wadi_of,
+}
 
 const usual = Standard { min_fit: 0.8, gauge_error: 0.5 }
 
@@ -35,21 +36,21 @@ fn plain_members(
 
 test "of a thousand models, those kept are the plain version's, whatever the storms' order" {
   var storms: List<Storm> = [storm_of(60.0, flow => "{flow}"), storm_of(25.0, flow => "{flow}")]
-  models = Ranges.defaults().sample(1000)
+  models = first_models(1000)
   expected = plain_members(forked_wadi(), storms, models, usual)
-  ensemble = calibrate(forked_wadi(), storms, models, usual)
+  ensemble = calibrate_among(forked_wadi(), storms, models, usual)
   expect ensemble.with_fits(forked_wadi(), storms, usual) == expected
   expect 1000 > ensemble.kept_after[0] > lanes
   expect ensemble.kept_after[0] > ensemble.kept_after[1] == expected.size
 
   storms.reverse()
-  expect calibrate(forked_wadi(), storms, models, usual).members == ensemble.members
+  expect calibrate_among(forked_wadi(), storms, models, usual).members == ensemble.members
 }
 
 test "on any wadi, the models kept are the plain version's" (count: u8) {
   valley = any_wadi()
   storms = List.filled_by(1 + Sim.below(3), _ => any_storm(valley))
-  var models = Ranges.defaults().sample(1 + count % 140)
+  var models = first_models(1 + count % 140)
   if Sim.below(2) == 0 { models.insert(Sim.below(models.size), truth) }
   standard = Standard {
     min_fit: sim.one_of([0.8, 0.01, 1.0]),
@@ -57,7 +58,7 @@ test "on any wadi, the models kept are the plain version's" (count: u8) {
   }
 
   expected = plain_members(valley, storms, models, standard)
-  ensemble = calibrate(valley, storms, models, standard) catch refusal {
+  ensemble = calibrate_among(valley, storms, models, standard) catch refusal {
     match refusal {
       :no_model_fits(_) => expect expected.is_empty()
       :no_flood => {
@@ -75,13 +76,13 @@ test "on any wadi, the models kept are the plain version's" (count: u8) {
 test "a fit that equals the minimum is enough" {
   exact = Standard { min_fit: 1.0, gauge_error: 0.0 }
   storm = storm_of(60.0, flow => "{flow}")
-  ensemble = calibrate(forked_wadi(), [storm], [truth], exact)
+  ensemble = calibrate_among(forked_wadi(), [storm], [truth], exact)
   expect ensemble.with_fits(forked_wadi(), [storm], exact) == [Member { model: truth, fit: 1.0 }]
 }
 
 test "one storm that no model fits leaves no ensemble" {
   odd = Storm { ..storm_of(60.0, flow => "{flow * 10.0}"), name: "odd" }
-  expect calibrate(
+  expect calibrate_among(
     forked_wadi(),
     [storm_of(60.0, flow => "{flow}"), odd],
     [truth],
@@ -91,19 +92,17 @@ test "one storm that no model fits leaves no ensemble" {
 
 test "a refusal gives the best fit of all the models that were left" {
   storm = storm_of(60.0, flow => "{flow * 1.5}")
-  models = Ranges.defaults().sample(2500)
+  models = first_models(2500)
   best_fit = fit.measure(forked_wadi(), storm, models, 0.5).max() else panic("there are models")
   perfect = Standard { ..usual, min_fit: 1.0 }
-  expect calibrate(forked_wadi(), [storm], models, perfect) fails Refusal.no_model_fits(Rejection {
-    storm: "storm",
-    tried: 2500,
-    best_fit,
-  })
+  expect calibrate_among(forked_wadi(), [storm], models, perfect) fails Refusal.no_model_fits(
+    Rejection { storm: "storm", tried: 2500, best_fit }
+  )
 }
 
 test "readings that are all missing, dry or within the gauge's error leave no ensemble" {
   cell = each("", "0", "0.5")
-  models = Ranges.defaults().sample(10)
-  expect calibrate(forked_wadi(), [storm_of(1.0, _ => cell)], models, usual) fails :no_flood
-  expect calibrate(forked_wadi(), [], models, usual) fails :no_flood
+  models = first_models(10)
+  expect calibrate_among(forked_wadi(), [storm_of(1.0, _ => cell)], models, usual) fails :no_flood
+  expect calibrate_among(forked_wadi(), [], models, usual) fails :no_flood
 }

@@ -1,7 +1,6 @@
 import sim
-import ./models { Ranges }
 import ./plain
-import ./samples { any_storm, any_wadi, gauged_storm, rain_of, truth, wadi_of }
+import ./samples { any_storm, any_wadi, first_models, gauged_storm, rain_of, truth, wadi_of }
 
 // Soaks up all of the rain.
 const sponge = Model { ..truth, soil_mm: 1000.0 }
@@ -40,7 +39,7 @@ test "a gauge that stayed dry rules out a model that floods, and one with no rea
 
 test "every fit is the plain version's" (count: u8) {
   valley = any_wadi()
-  models = Ranges.defaults().sample(count % 140)
+  models = first_models(count % 140)
   storm = any_storm(valley)
   gauge_error = sim.one_of([0.5, 0.0, 20.0])
   expect measure(valley, storm, models, gauge_error)

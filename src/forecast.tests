@@ -1,8 +1,9 @@
 import sim
 import ./fit { Standard }
-import ./models { Ranges }
 import ./plain
-import ./samples { any_rain, any_wadi, gauged_storm, rain_of, truth, wadi_of }
+import ./samples {
+  any_rain, any_wadi, calibrate_among, first_models, gauged_storm, rain_of, truth, wadi_of,
+}
 
 fn plain_floods(
   valley: Wadi,
@@ -24,7 +25,7 @@ fn plain_floods(
 test "each model's arrival and peak are the plain version's" (count: u8) {
   valley = any_wadi()
   storm = any_rain(valley)
-  models = Ranges.defaults().sample(1 + count % lanes)
+  models = first_models(1 + count % lanes)
   branch = Sim.below(valley.branches.size)
   road = Crossing { name: "ford", branch, arrival_m3_s: sim.one_of([1.0, 0.1, 100.0]) }
   expect run_batch(valley, [road], models, storm)
@@ -59,7 +60,7 @@ test "an outlook covers every kept model, and the true flood" {
     (_, _, flow) => "{flow}",
   )
   standard = Standard { min_fit: 0.8, gauge_error: 0.5 }
-  kept = ensemble.calibrate(valley, [past], Ranges.defaults().sample(1000), standard)
+  kept = calibrate_among(valley, [past], first_models(1000), standard)
   expect kept.members.size > lanes
 
   storm = rain_of(valley, [(20, 5.0, 0.0), (40, 30.0, 25.0)])

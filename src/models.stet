@@ -20,9 +20,12 @@ pub data Model {
   bed_mm_h: F32,
 }
 
-pub type Ranges { given: Map<Parameter, (F64, F64)> }
+// The low and high ends for each Parameter.
+pub type Ranges { ends: List<(F64, F64)> }
 
-pub fn Ranges.defaults() -> Ranges { Ranges { given: Map() } }
+pub fn Ranges.defaults() -> Ranges {
+  Ranges { ends: Parameter.all.map(parameter => (parameter.low, parameter.high)) }
+}
 
 // Reads ranges.csv. A parameter that it leaves out keeps its default range.
 pub fn read_ranges(text: Str) -> Ranges {
@@ -31,7 +34,7 @@ pub fn read_ranges(text: Str) -> Ranges {
   low_column = file.column("low")
   high_column = file.column("high")
 
-  var given = Map<Parameter, (F64, F64)>()
+  var ranges = Ranges.defaults(), given = Set<Parameter>()
   for row in file.rows {
     name = row.name(name_column)
     parameter = Parameter.from_name(name) else fail row.mistake(
@@ -40,41 +43,91 @@ pub fn read_ranges(text: Str) -> Ranges {
 
     if given.has(parameter) { fail row.mistake("{name} is listed twice") }
     low = row.number(low_column, parameter.least, parameter.most)
-    given[parameter] = (low, row.number(high_column, low, parameter.most))
+    given.add(parameter)
+    ranges.ends[Int(parameter)] = (low, row.number(high_column, low, parameter.most))
   }
 
-  Ranges { given }
+  ranges
 }
 
 // Models are numbered from 1. They follow a Halton sequence, which fills the ranges more evenly
 // than random draws do, and gives each number the same values however many models are tried.
-pub fn Ranges.sample(self, count: Size) -> List<Model> {
-  List.filled_by(count, index => {
-    number = index + 1
-    Model {
-      number,
-      soil_mm: @value(:soil_mm, number),
-      soak_mm_h: @value(:soak_mm_h, number),
-      hill_minutes: @value(:hill_minutes, number),
-      speed_m_s: @value(:speed_m_s, number),
-      bed_mm_h: @value(:bed_mm_h, number),
+pub fn Ranges.model(self, number: Size) -> Model {
+  Model {
+    number,
+    soil_mm: @value(:soil_mm, number),
+    soak_mm_h: @value(:soak_mm_h, number),
+    hill_minutes: @value(:hill_minutes, number),
+    speed_m_s: @value(:speed_m_s, number),
+    bed_mm_h: @value(:bed_mm_h, number),
+  }
+}
+
+// The numbers from 1 to `count`, with like models side by side. Those flood and dry out together,
+// so a batch of them has less to route.
+//
+// A number's last digits in a parameter's base say which slice of its range the model is in. So
+// the models in one box of a grid have the same remainder, and the boxes are visited in a zigzag.
+pub fn like_with_like(count: u32) -> List<u32> {
+  slices: [(Parameter, Int); 5] = [
+    (:speed_m_s, 7),
+    (:soil_mm, 4),
+    (:hill_minutes, 5),
+    (:soak_mm_h, 3),
+    (:bed_mm_h, 11),
+  ]
+  var boxes = 1
+  for (_, across) in slices { boxes *= across }
+
+  var firsts = List.filled_by(min(boxes, count), index => u32(index + 1))
+  firsts.sort_by_int(first => {
+    var place = 0
+    for (parameter, across) in slices {
+      slice = mirror_digits(first % across, parameter.base, across)
+      place = place * across + if place % 2 == 0 { slice } else { across - 1 - slice }
     }
+
+    place
   })
+
+  var numbers = List<u32>()
+  numbers.reserve(count)
+  for first in firsts {
+    for later in 0..=Int(count - first) / boxes { numbers.push(u32(first + later * boxes)) }
+  }
+
+  numbers
 }
 
-fn Ranges.value(self, parameter: Parameter, number: Int) -> F32 {
-  (low, high) = @given.get(parameter) else (parameter.low, parameter.high)
-  F32(low + (high - low) * mirror_digits(number, parameter.base))
-}
-
-// Mirrors a number's digits about the point, so that in base 10, 123 becomes 0.321.
-fn mirror_digits(number: Int, base: Int) -> F64 {
+// Mirrors the number's digits about the point, so that in base 10, 123 would become 0.321.
+inline fn Ranges.value(self, parameter: Parameter, number: Size) -> F32 {
+  blocks = mirrored_blocks[Int(parameter)]
+  block = parameter.base * parameter.base * parameter.base
   var rest = number, mirrored = 0, scale = 1
   while rest > 0 {
+    mirrored = mirrored * block + blocks[rest % block]
+    scale *= block
+    rest /= block
+  }
+
+  (low, high) = @ends[Int(parameter)]
+  F32(low + (high - low) * (F64(mirrored) / F64(scale)))
+}
+
+// For each Parameter, every block of three digits in its base, mirrored.
+const mirrored_blocks: List<List<u16>> = Parameter.all.map(parameter => {
+  block = parameter.base.pow(3)
+  List.filled_by(block, digits => u16(mirror_digits(digits, parameter.base, block)))
+})
+
+// Reverses the digits of a number that's below `limit`, which is a power of the base.
+fn mirror_digits(number: Int, base: Int, limit: Int) -> Int {
+  var rest = number, mirrored = 0, scale = 1
+  while scale < limit {
     mirrored = mirrored * base + rest % base
     scale *= base
     rest /= base
   }
 
-  F64(mirrored) / F64(scale)
+  mirrored
 }

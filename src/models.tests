@@ -2,7 +2,43 @@ import ./sheet { Mistake }
 
 fn read_rows(rows: Str) -> Ranges { read_ranges("parameter,low,high\n{rows}") }
 
-expect mirror_digits(123, 10) == 0.321
+fn Ranges.sample(self, count: Size) -> List<Model> {
+  List.filled_by(count, index => @model(index + 1))
+}
+
+fn plain_mirror(number: Int, base: Int) -> F64 {
+  var rest = number, mirrored = 0, scale = 1
+  while rest > 0 {
+    mirrored = mirrored * base + rest % base
+    scale *= base
+    rest /= base
+  }
+
+  F64(mirrored) / F64(scale)
+}
+
+expect plain_mirror(123, 10) == 0.321
+
+test "each value comes from the number's mirrored digits" (number: u32) {
+  for parameter in Parameter.all {
+    width = parameter.high - parameter.low
+    expect Ranges.defaults().value(parameter, number)
+      == F32(parameter.low + width * plain_mirror(number, parameter.base))
+  }
+}
+
+test "every number is tried once" {
+  count = each(0, 1, 33, 4619, 4620, 4621, 20_000)
+  expect like_with_like(u32(count)).sorted() == List.filled_by(count, index => u32(index + 1))
+}
+
+test "models that are tried one after another are alike" {
+  tried = like_with_like(20_000).map(number => Ranges.defaults().model(number))
+  for next in 1..tried.size {
+    expect (tried[next].bed_mm_h - tried[next - 1].bed_mm_h).abs() <= 2.0 * 200.0 / 11.0
+    expect (tried[next].hill_minutes - tried[next - 1].hill_minutes).abs() <= 2.0 * 55.0 / 5.0
+  }
+}
 
 test "a model doesn't depend on how many are tried" {
   expect Ranges.defaults().sample(100)[..7] == Ranges.defaults().sample(7)

@@ -1,8 +1,7 @@
 import sim
 import ./course
-import ./models { Ranges }
 import ./plain
-import ./samples { any_rain, any_wadi, rain_of, wadi_of }
+import ./samples { any_rain, any_wadi, first_models, rain_of, wadi_of }
 import ./wadi { Wadi }
 
 // Routes all that drains through the last of `stops` until it's spent. At each watched branch, each
@@ -51,7 +50,7 @@ test "in any catchment, every lane is within its slack of the plain version" (co
   stops = course.through(valley)
   foot = Sim.below(stops.size)
   watched = valley.branches.map(_ => Sim.below(2) == 0)
-  models = Ranges.defaults().sample(1 + count % lanes)
+  models = first_models(1 + count % lanes)
   _ = compare(valley, stops[stops[foot].first..=foot], any_rain(valley), models, branch => {
     watched[branch] or branch == stops[foot].branch
   })
@@ -61,6 +60,6 @@ test "in a real flood, the slack is under a thousandth of the flow, for pieces o
   km = 0.5 * F64(each(1..=catchment.max_piece_cells + 1))
   valley = wadi_of("a,d,30,{km},9,hill\nb,d,9,1,9,coast\nc,d,9,1,9,hill\nd,,5,{km},20,coast")
   storm = rain_of(valley, [(45, 60.0, 50.0), (50, 0.0, 0.0), (20, 5.0, 30.0)])
-  models = Ranges.defaults().sample(3)
+  models = first_models(3)
   expect compare(valley, course.through(valley), storm, models, branch => branch == 3) < 0.001
 }

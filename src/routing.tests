@@ -1,8 +1,7 @@
 import sim
 import tasks
-import ./models { Ranges }
 import ./plain
-import ./samples { any_rain, any_wadi, rain_of, wadi_of }
+import ./samples { any_rain, any_wadi, first_models, rain_of, wadi_of }
 
 // Loses nothing but a liter a minute in each cell, and moves 120 m a minute.
 const paved = Model {
@@ -42,7 +41,7 @@ fn outlet_flow(valley: Wadi, periods: [(Int, F64, F64)], model: Model) -> List<F
 
 test "every lane has the plain version's flows" (count: u8) {
   valley = any_wadi()
-  expect_plain_flows(valley, any_rain(valley), Ranges.defaults().sample(1 + count % lanes), 4)
+  expect_plain_flows(valley, any_rain(valley), first_models(1 + count % lanes), 4)
 }
 
 test "a branch that dries out is woken by later rain, or by a flood from upstream" {
@@ -95,7 +94,7 @@ test "rain equals outflow plus losses plus stored water, at every hour until it'
 ) {
   valley = any_wadi()
   storm = any_rain(valley)
-  var batch = after_storm(valley, storm, Ranges.defaults().sample(1 + count % lanes))
+  var batch = after_storm(valley, storm, first_models(1 + count % lanes))
   loop {
     // On a wadi this small, the balance is far closer than the tolerance asks.
     rain_m3 = balance.rain_m3(valley, storm)
@@ -108,7 +107,7 @@ test "rain equals outflow plus losses plus stored water, at every hour until it'
 test "once a batch is spent, nothing leaves a branch again" (count: u8) {
   valley = any_wadi()
   storm = any_rain(valley)
-  var batch = Batch.new(valley, Ranges.defaults().sample(1 + count % lanes))
+  var batch = Batch.new(valley, first_models(1 + count % lanes))
   while not batch.is_spent(storm) {
     batch.run_hour(valley, storm, (_, _) => {})
   }

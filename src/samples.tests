@@ -1,9 +1,10 @@
 // Builds inputs for the tests, by way of the real readers.
 import sim
 import time
-import ./fit { Storm }
+import ./ensemble { Ensemble }
+import ./fit { Standard, Storm }
 import ./gauges
-import ./models { Model }
+import ./models { Model, Ranges }
 import ./plain
 import ./rain { Rain }
 import ./wadi { Wadi }
@@ -47,6 +48,22 @@ pub fn any_rain(valley: Wadi) -> Rain {
   })
 
   rain_of(valley, periods)
+}
+
+pub fn first_models(count: Size) -> List<Model> {
+  ranges = Ranges.defaults()
+  List.filled_by(count, index => ranges.model(index + 1))
+}
+
+// The models are tried out of order, as they are in a real run.
+pub fn calibrate_among(
+  valley: Wadi,
+  storms: [Storm],
+  tried: [Model],
+  standard: Standard,
+) -> Ensemble {
+  numbers = models.like_with_like(u32(tried.size))
+  ensemble.calibrate(valley, storms, numbers, number => tried[number - 1], standard)
 }
 
 // The model that made the sample storms' floods.

@@ -1,8 +1,7 @@
 import sim
 import ./course
-import ./models { Ranges }
 import ./plain
-import ./samples { any_storm, any_wadi, gauged_storm, rain_of, truth, wadi_of }
+import ./samples { any_storm, any_wadi, first_models, gauged_storm, rain_of, truth, wadi_of }
 
 test "the bounds hold the plain version's fit" (count: u8) {
   valley = any_wadi()
@@ -17,7 +16,7 @@ test "the bounds hold the plain version's fit" (count: u8) {
   above = stops[stops[foot].first..=foot]
   gauges = storm.gauges.filter(gauge => above.any(stop => stop.branch == gauge.branch))
 
-  models = Ranges.defaults().sample(count % lanes) + [truth]
+  models = first_models(count % lanes) + [truth]
   bounds = Screen.new(valley, above, storm, standard).bounds(storm, models)
   for lane, model in models {
     exact = plain.worst_fit(valley, Storm { ..storm, gauges }, model, standard.gauge_error)

@@ -29,7 +29,8 @@ fn verdict(bounds: Bounds, min_fit: F64) -> Verdict {
   if bounds.high < min_fit { :misses } else if bounds.low >= min_fit { :fits } else { :unsure }
 }
 
-// Returns those of the `pool` that meet the standard at every gauge, in the same order.
+// `pool` has the models' numbers. Returns those that meet the standard at every gauge, in the same
+// order.
 pub fn passing(
   valley: Wadi,
   storm: Storm,
@@ -65,14 +66,14 @@ pub fn passing(
     left = marked(left, found, tally => ~tally.misses)
   }
 
-  doubts = left.filter(index => doubted.has(index))
-  fits = fit.measure(valley, storm, doubts.map(index => model_at(index)), standard.gauge_error)
+  doubts = left.filter(number => doubted.has(number))
+  fits = fit.measure(valley, storm, doubts.map(number => model_at(number)), standard.gauge_error)
   var failed = Set<u32>()
-  for place, index in doubts {
-    if fits[place] < standard.min_fit { failed.add(index) }
+  for place, number in doubts {
+    if fits[place] < standard.min_fit { failed.add(number) }
   }
 
-  left.retain(index => not failed.has(index))
+  left.retain(number => not failed.has(number))
   left
 }
 
@@ -113,7 +114,7 @@ fn tallies(
   model_at: pure fn(Size) -> Model,
 ) -> List<Tally> {
   parallel.filled_by(pool.size.ceil_div(lanes), batch => {
-    models = pool[batch * lanes..].first_items(lanes).map(index => model_at(index))
+    models = pool[batch * lanes..].first_items(lanes).map(number => model_at(number))
     var tally = Tally {}
     for lane, bounds in screen.bounds(storm, models) {
       match verdict(bounds, screen.standard.min_fit) {
@@ -131,8 +132,8 @@ fn tallies(
 fn marked(pool: [u32], found: [Tally], bits: fn(Tally) -> u32) -> List<u32> {
   var chosen = List<u32>()
   chosen.reserve(found.sum(tally => Int(bits(tally).count_ones())))
-  for place, index in pool {
-    if ((bits(found[place / lanes]) >> (place % lanes)) & 1) == 1 { chosen.push(index) }
+  for place, number in pool {
+    if ((bits(found[place / lanes]) >> (place % lanes)) & 1) == 1 { chosen.push(number) }
   }
 
   chosen

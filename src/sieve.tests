@@ -1,7 +1,6 @@
 import sim
-import ./models { Ranges }
 import ./plain
-import ./samples { any_storm, any_wadi, gauged_storm, rain_of, truth, wadi_of }
+import ./samples { any_storm, any_wadi, first_models, gauged_storm, rain_of, truth, wadi_of }
 
 fn expect_plain_answer(valley: Wadi, storm: Storm, standard: Standard, models: [Model]) {
   pool = List.filled_by(models.size, index => u32(index))
@@ -24,7 +23,7 @@ test "with gauges anywhere, the models that pass are the plain version's" (count
     gauge_error: sim.one_of([0.5, 0.0, 30.0]),
   }
 
-  models = Ranges.defaults().sample(count % 70) + [truth]
+  models = first_models(count % 70) + [truth]
   expect_plain_answer(valley, any_sparse_storm(valley), standard, models)
 }
 
@@ -35,14 +34,14 @@ test "a pool that's large enough to be tried at an upper gauge first gives the s
     valley,
     storm,
     Standard { min_fit: 0.8, gauge_error: 0.5 },
-    Ranges.defaults().sample(1000),
+    first_models(1000),
   )
 }
 
 test "a fit that's exactly the minimum passes, and one that's a hair below it doesn't" (count: u8) {
   valley = any_wadi()
   storm = any_sparse_storm(valley)
-  models = Ranges.defaults().sample(count % 8) + [truth]
+  models = first_models(count % 8) + [truth]
   gauge_error = sim.one_of([0.5, 0.0])
   for model in models {
     exact = plain.worst_fit(valley, storm, model, gauge_error)
