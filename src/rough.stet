@@ -36,7 +36,8 @@ type Hillside {
   soil_room_mm: Row,
   held_mm: [Row; span] = [zeros; span],  // In each minute of the last span, before any drained.
   most_mm: Row = zeros,                  // The most of those.
-  squares: Totals = [0.0; lanes],        // The sum of their squares, since the storm began.
+  least_mm: Row = zeros,
+  squares: Totals = [0.0; lanes],  // The sum of their squares, since the storm began.
 }
 
 pub fn Batch.new(land: Catchment, models: [Model]) -> Batch {
@@ -107,24 +108,34 @@ pub simd fn Batch.run_span(edit self, land: Catchment, storm: Rain, watch: fn(Si
 }
 
 inline fn Hillside.run_span(edit self, depths: [F32], soak_mm: Row, share: Row) {
-  var room_mm = @soil_room_mm, held = @held_mm[span - 1], most = zeros, squares = zeros
+  var room_mm = @soil_room_mm, held = @held_mm[span - 1], stay = zeros
+  var most = zeros, least = [F32.infinity(); lanes], squares = zeros
   for k in 0..lanes {
     held[k] = if held[k] < trace_mm { 0.0 } else { held[k] }
+    stay[k] = 1.0 - share[k]
   }
 
   for minute, depth_mm in depths {
+    var excess = zeros
+    if depth_mm > 0.0 {
+      for k in 0..lanes {
+        wetting = smaller(depth_mm, room_mm[k])
+        room_mm[k] -= wetting
+        excess[k] = larger(depth_mm - wetting - soak_mm[k], 0.0)
+      }
+    }
+
     for k in 0..lanes {
-      wetting = smaller(depth_mm, room_mm[k])
-      room_mm[k] -= wetting
-      held[k] = held[k].mul_add(1.0 - share[k], larger(depth_mm - wetting - soak_mm[k], 0.0))
+      held[k] = held[k].mul_add(stay[k], excess[k])
       most[k] = larger(most[k], held[k])
+      least[k] = smaller(least[k], held[k])
       squares[k] = held[k].mul_add(held[k], squares[k])
     }
 
     @held_mm[minute] = held
   }
 
-  (@soil_room_mm, @most_mm) = (room_mm, most)
+  (@soil_room_mm, @most_mm, @least_mm) = (room_mm, most, least)
   add_to_totals(edit @squares, squares)
 }
 
@@ -151,20 +162,19 @@ inline fn Batch.run_piece(edit self, piece: Piece, index: Size, at: Size, outlet
     outflow: outlet * span,
   }
 
-  held_mm = hillside.held_mm
   @holds_water[index] = match piece.count {
-    1 => route<1>(edit channel, held_mm, m3_per_mm, edit @flows, plumbing)
-    2 => route<2>(edit channel, held_mm, m3_per_mm, edit @flows, plumbing)
-    3 => route<3>(edit channel, held_mm, m3_per_mm, edit @flows, plumbing)
-    4 => route<4>(edit channel, held_mm, m3_per_mm, edit @flows, plumbing)
-    5 => route<5>(edit channel, held_mm, m3_per_mm, edit @flows, plumbing)
-    6 => route<6>(edit channel, held_mm, m3_per_mm, edit @flows, plumbing)
-    7 => route<7>(edit channel, held_mm, m3_per_mm, edit @flows, plumbing)
-    8 => route<8>(edit channel, held_mm, m3_per_mm, edit @flows, plumbing)
-    9 => route<9>(edit channel, held_mm, m3_per_mm, edit @flows, plumbing)
-    10 => route<10>(edit channel, held_mm, m3_per_mm, edit @flows, plumbing)
-    11 => route<11>(edit channel, held_mm, m3_per_mm, edit @flows, plumbing)
-    12 => route<12>(edit channel, held_mm, m3_per_mm, edit @flows, plumbing)
+    1 => route<1>(edit channel, hillside, m3_per_mm, edit @flows, plumbing)
+    2 => route<2>(edit channel, hillside, m3_per_mm, edit @flows, plumbing)
+    3 => route<3>(edit channel, hillside, m3_per_mm, edit @flows, plumbing)
+    4 => route<4>(edit channel, hillside, m3_per_mm, edit @flows, plumbing)
+    5 => route<5>(edit channel, hillside, m3_per_mm, edit @flows, plumbing)
+    6 => route<6>(edit channel, hillside, m3_per_mm, edit @flows, plumbing)
+    7 => route<7>(edit channel, hillside, m3_per_mm, edit @flows, plumbing)
+    8 => route<8>(edit channel, hillside, m3_per_mm, edit @flows, plumbing)
+    9 => route<9>(edit channel, hillside, m3_per_mm, edit @flows, plumbing)
+    10 => route<10>(edit channel, hillside, m3_per_mm, edit @flows, plumbing)
+    11 => route<11>(edit channel, hillside, m3_per_mm, edit @flows, plumbing)
+    12 => route<12>(edit channel, hillside, m3_per_mm, edit @flows, plumbing)
   }
 
   @is_wet[outlet] = true
@@ -174,50 +184,28 @@ inline fn Batch.run_piece(edit self, piece: Piece, index: Size, at: Size, outlet
 // Takes a piece of `n` cells through a span, and returns whether it still holds water.
 simd fn route<n>(
   edit channel: [Row],
-  held_mm: [Row],
+  hillside: Hillside,
   m3_per_mm: Row,
   edit flows: [Row],
   plumbing: Plumbing,
 ) -> Bool {
   require channel.size == n + 2
-  require plumbing.inflow + held_mm.size <= flows.size
-  require plumbing.joined + held_mm.size <= flows.size
-  require plumbing.outflow + held_mm.size <= flows.size
+  require plumbing.inflow + span <= flows.size
+  require plumbing.joined + span <= flows.size
+  require plumbing.outflow + span <= flows.size
 
   hint.no_inline()
   simd512.enable()
-  var water = [zeros; n], share = zeros, stay = zeros, bed_loss = zeros, scale = zeros
+  var water = [zeros; n]
   for cell in 0..n {
     for k in 0..lanes { water[cell][k] = channel[cell + 2][k] }
   }
 
-  for k in 0..lanes {
-    share[k] = channel[0][k]
-    stay[k] = 1.0 - share[k]
-    bed_loss[k] = channel[1][k]
-    scale[k] = m3_per_mm[k]
-  }
-
-  for minute, held in held_mm {
-    var gain = zeros, outflow = zeros
-    for k in 0..lanes {
-      gain[k] = held[k].mul_add(scale[k], -bed_loss[k])
-      inflow = flows[plumbing.inflow + minute][k]
-      water[0][k] = larger(water[0][k].mul_add(stay[k], gain[k]) + inflow, 0.0)
-    }
-
-    for cell in 1..n {
-      for k in 0..lanes {
-        own = water[cell][k].mul_add(stay[k], gain[k])
-        water[cell][k] = larger(water[cell - 1][k].mul_add(share[k], own), 0.0)
-      }
-    }
-
-    for k in 0..lanes {
-      outflow[k] = water[n - 1][k].mul_add(share[k], flows[plumbing.joined + minute][k])
-    }
-
-    flows[plumbing.outflow + minute] = outflow
+  var rates = Rates { share: channel[0], bed_loss: channel[1], m3_per_mm }
+  if stays_wet(water, rates, hillside.least_mm, flows[plumbing.inflow..][..span]) {
+    step(edit water, rates, hillside.held_mm, edit flows, plumbing, left => left)
+  } else {
+    step(edit water, rates, hillside.held_mm, edit flows, plumbing, left => larger(left, 0.0))
   }
 
   var total = zeros
@@ -229,6 +217,77 @@ simd fn route<n>(
   }
 
   above_zero(total) != 0
+}
+
+data Rates { share: Row, bed_loss: Row, m3_per_mm: Row }
+
+// Whether no cell can run dry in this span, in any model. That's so if the runoff always makes up
+// for the bed, or if the inflow and every cell's flow are enough for all the cells' shortfall. One
+// more cell's is asked for, to cover rounding.
+inline fn stays_wet<n>(water: [Row; n], rates: Rates, least_mm: Row, inflow: [Row]) -> Bool {
+  var needed = zeros, lacking = zeros, least = water[0]
+  for k in 0..lanes {
+    needed[k] = least_mm[k].mul_add(-rates.m3_per_mm[k], rates.bed_loss[k]) * F32(n + 1)
+  }
+
+  if above_zero(needed) == 0 { return true }
+
+  for cell in 1..n {
+    for k in 0..lanes { least[k] = smaller(least[k], water[cell][k]) }
+  }
+
+  for k in 0..lanes {
+    least[k] = smaller(least[k] * rates.share[k], inflow[span - 1][k])
+    lacking[k] = needed[k] - least[k]
+  }
+
+  if above_zero(lacking) != 0 { return false }
+
+  for minute in 0..span / 2 {
+    for k in 0..lanes {
+      least[k] = smaller(least[k], smaller(inflow[2 * minute][k], inflow[2 * minute + 1][k]))
+    }
+  }
+
+  for k in 0..lanes { lacking[k] = needed[k] - least[k] }
+  above_zero(lacking) == 0
+}
+
+// `floor` gets what's left in a cell after the bed has taken its fill, which may be less than none.
+inline fn step<n>(
+  edit water: [Row; n],
+  rates: Rates,
+  held_mm: [Row],
+  edit flows: [Row],
+  plumbing: Plumbing,
+  floor: fn(F32) -> F32,
+) {
+  var stay = zeros
+  for k in 0..lanes { stay[k] = 1.0 - rates.share[k] }
+
+  var minute: Size = 0
+  while minute < span {
+    var gain = zeros, outflow = zeros
+    for k in 0..lanes {
+      gain[k] = held_mm[minute][k].mul_add(rates.m3_per_mm[k], -rates.bed_loss[k])
+      inflow = flows[plumbing.inflow + minute][k]
+      water[0][k] = floor(water[0][k].mul_add(stay[k], gain[k]) + inflow)
+    }
+
+    for cell in 1..n {
+      for k in 0..lanes {
+        own = water[cell][k].mul_add(stay[k], gain[k])
+        water[cell][k] = floor(water[cell - 1][k].mul_add(rates.share[k], own))
+      }
+    }
+
+    for k in 0..lanes {
+      outflow[k] = water[n - 1][k].mul_add(rates.share[k], flows[plumbing.joined + minute][k])
+    }
+
+    flows[plumbing.outflow + minute] = outflow
+    minute += 1
+  }
 }
 
 // Adds the flow that's above this level to the one that's at it.
