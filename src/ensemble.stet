@@ -19,15 +19,15 @@ pub type Refusal = no_flood | no_model_fits(Rejection)
 // The storm that ruled out the last models, how many of them there were, and how close they came.
 pub data Rejection { storm: Text, tried: Size, best_fit: F64 }
 
-// Tries the models that have these numbers, in any order. Those that are kept are put in order.
+// Tries the models that are numbered from 1 to `count`.
 pub fn calibrate(
   valley: Wadi,
   storms: [Storm],
-  take numbers: List<u32>,
+  count: u32,
   model_at: pure fn(Size) -> Model,
   standard: Standard,
 ) -> Ensemble {
-  require numbers.size > 0
+  require count > 0
 
   // Some gauge really did read a flood.
   claim if succeeds {
@@ -41,20 +41,18 @@ pub fn calibrate(
   // With no flood to reproduce, a model that never floods would pass every test.
   if not storms.any(storm => has_flood(storm, standard.gauge_error)) { fail Refusal.no_flood }
 
-  var pool = numbers, kept_after = List<Size>()
-  for storm in storms {
-    // Only the models that are left run, so each storm after the first usually costs far less.
-    left = sieve.passing(valley, storm, standard, pool, model_at)
-    if left.is_empty() {
-      best_fit = best_fit_of(valley, storm, standard.gauge_error, pool, model_at)
-      fail Refusal.no_model_fits(Rejection { storm: storm.name, tried: pool.size, best_fit })
-    }
+  kept = sieve.survivors(valley, storms, standard, models.like_with_like(count), model_at)
+  members = kept.numbers.map(number => model_at(number))
+  if members.size > 0 { return Ensemble { members, kept_after: kept.left_after } }
 
-    kept_after.push(left.size)
-    pool = left
-  }
-
-  Ensemble { members: pool.sorted().map(number => model_at(number)), kept_after }
+  last = kept.left_after.find(0) else panic("some storm ruled out the last model")
+  tried = sieve.survivors(valley, storms[..last], standard, models.like_with_like(count), model_at)
+  best_fit = best_fit_of(valley, storms[last], standard.gauge_error, tried.numbers, model_at)
+  fail Refusal.no_model_fits(Rejection {
+    storm: storms[last].name,
+    tried: tried.numbers.size,
+    best_fit,
+  })
 }
 
 // Routes the kept models exactly, to find out just how well each fits. `storms` and `standard` have
@@ -85,10 +83,11 @@ fn best_fit_of(
   model_at: pure fn(Size) -> Model,
 ) -> F64 {
   var best = -F64.infinity()
+  alone = [storm]
   for part in pool.chunks(2048) {
     rivals = match fit.MinFit.of(best) {
       some(min_fit) =>
-        sieve.passing(valley, storm, Standard { min_fit, gauge_error }, part, model_at)
+        sieve.survivors(valley, alone, Standard { min_fit, gauge_error }, part, model_at).numbers
       none => copy part
     }
 

@@ -6,7 +6,6 @@ import ./ensemble { Ensemble, Refusal }
 import ./files { BadInput, Survey }
 import ./fit { Standard }
 import ./forecast
-import ./models
 import ./report
 
 // Tests runoff models against a wadi's past floods, and forecasts with those that fit.
@@ -30,14 +29,14 @@ Options is cli.Cli {
 fn Options.standard(self) -> Standard { Standard { min_fit: @min_fit, gauge_error: @gauge_error } }
 
 fn calibrate(survey: Survey, options: Options) -> Ensemble {
-  numbers = models.like_with_like(u32(options.models))
   kept = ensemble.calibrate(
     survey.valley,
     survey.storms,
-    numbers,
+    u32(options.models),
     number => survey.ranges.model(number),
     options.standard(),
   )
+
   io.print_error(report.calibration(kept, survey.storms, options.models))
   kept
 }

@@ -55,15 +55,13 @@ pub fn first_models(count: Size) -> List<Model> {
   List.filled_by(count, index => ranges.model(index + 1))
 }
 
-// The models are tried out of order, as they are in a real run.
 pub fn calibrate_among(
   valley: Wadi,
   storms: [Storm],
   tried: [Model],
   standard: Standard,
 ) -> Ensemble {
-  numbers = models.like_with_like(u32(tried.size))
-  ensemble.calibrate(valley, storms, numbers, number => tried[number - 1], standard)
+  ensemble.calibrate(valley, storms, u32(tried.size), number => tried[number - 1], standard)
 }
 
 // The model that made the sample storms' floods.

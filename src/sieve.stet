@@ -1,4 +1,4 @@
-// Finds the models that reproduce one past storm, with as little routing as it can.
+// Finds the models that reproduce past storms, with as little routing as it can.
 //
 // Only what drains to a gauge is routed, and roughly. The few models whose bounds leave it in doubt
 // are then routed exactly, so the answer is the one that `fit.measure` would give.
@@ -29,52 +29,90 @@ fn verdict(bounds: Bounds, min_fit: F64) -> Verdict {
   if bounds.high < min_fit { :misses } else if bounds.low >= min_fit { :fits } else { :unsure }
 }
 
-// `pool` has the models' numbers. Returns those that meet the standard at every gauge, in the same
-// order.
-pub fn passing(
+// The numbers of the models that fit every storm, in order, and how many were left after each.
+pub data Survivors { numbers: List<u32>, left_after: List<Size> }
+
+// Tries the models that have these numbers. It's fastest if like models are side by side.
+pub fn survivors(
   valley: Wadi,
+  storms: [Storm],
+  standard: Standard,
+  take numbers: List<u32>,
+  model_at: pure fn(Size) -> Model,
+) -> Survivors {
+  // A storm has too few doubts to keep every core busy. So those models go on to the next storm as
+  // if they had passed, and all the doubts are settled at the end.
+  stops = course.through(valley)
+  var pool = numbers, rounds = List<Round>(), doubted = Set<u32>()
+  for storm in storms {
+    doubts = narrow(edit pool, valley, stops, storm, standard, model_at)
+    doubted.extend(doubts)
+    rounds.push(Round { left: pool.size, doubts, on_trial: pool.filter(n => doubted.has(n)) })
+  }
+
+  fits = parallel.filled_by(storms.size, index => {
+    models = rounds[index].doubts.map(number => model_at(number))
+    fit.measure(valley, storms[index], models, standard.gauge_error)
+  })
+
+  var failed = Set<u32>(), left_after = List<Size>()
+  for index, round in rounds {
+    for place, number in round.doubts {
+      if fits[index][place] < standard.min_fit { failed.add(number) }
+    }
+
+    left_after.push(round.left - round.on_trial.count(number => failed.has(number)))
+  }
+
+  Survivors { numbers: pool.filter(number => not failed.has(number)).sorted(), left_after }
+}
+
+// The models that a storm left, before any doubt is settled.
+data Round {
+  left: Size,
+  doubts: List<u32>,    // Those that are in doubt in this storm.
+  on_trial: List<u32>,  // Those that are in doubt in this storm or an earlier one.
+}
+
+// Removes the models that are sure to miss the standard, and returns those left that are in doubt.
+fn narrow(
+  edit pool: List<u32>,
+  valley: Wadi,
+  stops: [Stop],
   storm: Storm,
   standard: Standard,
-  pool: [u32],
   model_at: pure fn(Size) -> Model,
 ) -> List<u32> {
-  stops = course.through(valley)
   catchments = gauged_catchments(valley, stops, storm)
   var cost_ahead = catchments.filter(land => land.is_outermost).sum(land => land.cost), sampled = 0
-  var left = copy pool, doubted = Set<u32>()
+  var doubted = Set<u32>()
   for land in catchments {
+    if pool.is_empty() { break }
+
     // A gauge further down will route this catchment again, so it's only worth a pass of its own if
     // it rules out enough of a sample. The samples are kept to a small part of the work.
     if not land.is_outermost {
-      if (sampled + land.cost) * sample_size * 25 > cost_ahead * left.size { continue }
+      if (sampled + land.cost) * sample_size * 25 > cost_ahead * pool.size { continue }
       sampled += land.cost
     }
 
     screen = Screen.new(valley, stops[land.first..=land.foot], storm, standard)
     if not land.is_outermost {
-      sample = List.filled_by(sample_size, n => left[n * left.size / sample_size])
+      sample = List.filled_by(sample_size, n => pool[n * pool.size / sample_size])
       missed = tallies(screen, storm, sample, model_at).sum(tally => Int(tally.misses.count_ones()))
       if missed * cost_ahead <= sample_size * land.cost { continue }
     }
 
-    found = tallies(screen, storm, left, model_at)
+    found = tallies(screen, storm, pool, model_at)
     if land.is_outermost {
-      doubted.extend(marked(left, found, tally => tally.unsure))
+      doubted.extend(marked(pool, found, tally => tally.unsure))
       cost_ahead -= land.cost
     }
 
-    left = marked(left, found, tally => ~tally.misses)
+    pool = marked(pool, found, tally => ~tally.misses)
   }
 
-  doubts = left.filter(number => doubted.has(number))
-  fits = fit.measure(valley, storm, doubts.map(number => model_at(number)), standard.gauge_error)
-  var failed = Set<u32>()
-  for place, number in doubts {
-    if fits[place] < standard.min_fit { failed.add(number) }
-  }
-
-  left.retain(number => not failed.has(number))
-  left
+  pool.filter(number => doubted.has(number))
 }
 
 // What drains through a gauge, from the stop `first` to the stop `foot`.

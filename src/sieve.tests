@@ -2,11 +2,19 @@ import sim
 import ./plain
 import ./samples { any_storm, any_wadi, first_models, gauged_storm, rain_of, truth, wadi_of }
 
-fn expect_plain_answer(valley: Wadi, storm: Storm, standard: Standard, models: [Model]) {
-  pool = List.filled_by(models.size, index => u32(index))
-  expect passing(valley, storm, standard, pool, index => models[index]) == pool.filter(index => {
-    plain.worst_fit(valley, storm, models[index], standard.gauge_error) >= standard.min_fit
-  })
+fn expect_plain_answer(valley: Wadi, storms: [Storm], standard: Standard, models: [Model]) {
+  all = List.filled_by(models.size, index => u32(index))
+  var numbers = copy all, left_after = List<Size>()
+  for storm in storms {
+    numbers.retain(index => {
+      plain.worst_fit(valley, storm, models[index], standard.gauge_error) >= standard.min_fit
+    })
+
+    left_after.push(numbers.size)
+  }
+
+  expect survivors(valley, storms, standard, all.reversed(), index => models[index])
+    == Survivors { numbers, left_after }
 }
 
 // A storm in which only some of the branches have gauges.
@@ -23,8 +31,9 @@ test "with gauges anywhere, the models that pass are the plain version's" (count
     gauge_error: sim.one_of([0.5, 0.0, 30.0]),
   }
 
+  storms = List.filled_by(Sim.below(4), _ => any_sparse_storm(valley))
   models = first_models(count % 70) + [truth]
-  expect_plain_answer(valley, any_sparse_storm(valley), standard, models)
+  expect_plain_answer(valley, storms, standard, models)
 }
 
 test "a pool that's large enough to be tried at an upper gauge first gives the same answer" {
@@ -32,7 +41,7 @@ test "a pool that's large enough to be tried at an upper gauge first gives the s
   storm = gauged_storm(valley, rain_of(valley, [(20, 40.0, 60.0)]), 5, (_, _, flow) => "{flow}")
   expect_plain_answer(
     valley,
-    storm,
+    [storm],
     Standard { min_fit: 0.8, gauge_error: 0.5 },
     first_models(1000),
   )
@@ -40,14 +49,28 @@ test "a pool that's large enough to be tried at an upper gauge first gives the s
 
 test "a fit that's exactly the minimum passes, and one that's a hair below it doesn't" (count: u8) {
   valley = any_wadi()
-  storm = any_sparse_storm(valley)
+  storms = List.filled_by(1 + Sim.below(3), _ => any_sparse_storm(valley))
+  storm = storms[Sim.below(storms.size)]
   models = first_models(count % 8) + [truth]
   gauge_error = sim.one_of([0.5, 0.0])
   for model in models {
     exact = plain.worst_fit(valley, storm, model, gauge_error)
     for bar in [exact, exact + F64.epsilon()] {
       min_fit = fit.MinFit.of(bar) else continue
-      expect_plain_answer(valley, storm, Standard { min_fit, gauge_error }, models)
+      expect_plain_answer(valley, storms, Standard { min_fit, gauge_error }, models)
     }
+  }
+}
+
+test "a model whose doubt goes against it isn't counted in the storms that it went on to" {
+  valley = wadi_of("mouth,,30,2,20,hill")
+  rainfall = rain_of(valley, [(30, 40.0, 0.0), (90, 0.0, 0.0)])
+  easy = gauged_storm(valley, rainfall, 10, (_, _, flow) => "{flow}")
+  hard = gauged_storm(valley, rainfall, 10, (_, _, flow) => "{2.0 * flow}")
+  exact = plain.worst_fit(valley, hard, truth, 0.5)
+  for (min_fit, left) in [(exact, 1), (exact + F64.epsilon(), 0)] {
+    standard = Standard { min_fit, gauge_error: 0.5 }
+    found = survivors(valley, [easy, hard, easy, hard], standard, [0], _ => truth)
+    expect found.left_after == [1, left, left, left]
   }
 }
