@@ -25,6 +25,14 @@ pub fn Rain.during(self, hour: Size, gauge: Size) -> Hour {
   @records[gauge].hours.get(hour) else [F32(0); 60]
 }
 
+// The depths in some minutes of one hour, or no depths if none of them has any rain.
+pub inline fn Rain.wet_spell(self, start: Size, minutes: Size, gauge: Size) -> [F32] {
+  hours = @records[gauge].hours
+  if start / 60 >= hours.size { return [] }
+  depths = hours[start / 60][start % 60..][..minutes]
+  if depths.count(depth => depth > 0.0) > 0 { depths } else { [] }
+}
+
 // Reads a rain file. Every minute of every gauge has to be there, since a gap isn't a dry spell.
 pub fn read(text: Str, gauges: [Text]) -> Rain {
   file = sheet.read(text)

@@ -10,6 +10,8 @@ test "each row's depth is spread over its minutes" {
   expect storm.during(0, gauge: 0)[49..51] == [F32(0.5), 0.25]
   expect storm.during(1, gauge: 1)[9..11] == [F32(2), 0.0]
   expect storm.during(2, gauge: 1) == [F32(0); 60]
+  expect storm.wet_spell(49, 2, gauge: 1) == [F32(0), 2.0]
+  expect storm.wet_spell(each(0, 90, 120), 30, gauge: 1).is_empty()
 }
 
 test "the dry hours at the end of a storm aren't counted as wet" {

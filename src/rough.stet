@@ -4,6 +4,7 @@
 // Branches that share a rain gauge share one hillside, which is counted in millimeters. A cell is
 // counted before it passes its water on, so that its minute is two multiply-adds and a maximum.
 import hint
+import masks
 import cpu/simd512
 import ./catchment { Catchment, Piece }
 import ./cells { liter }
@@ -32,12 +33,14 @@ pub type Batch {
   is_wet: List<Bool>,       // For each level. While it's false, that level's span is stale.
 }
 
+// The ground under one rain gauge, as it was in the last span.
 type Hillside {
   soil_room_mm: Row,
-  held_mm: [Row; span] = [zeros; span],  // In each minute of the last span, before any drained.
-  most_mm: Row = zeros,                  // The most of those.
+  held_mm: [Row; span] = [zeros; span],  // In each minute, before any drained.
+  most_mm: Row = zeros,
   least_mm: Row = zeros,
-  squares: Totals = [0.0; lanes],  // The sum of their squares, since the storm began.
+  has_risen: Bool = false,         // Whether any model held more than it did before the span.
+  squares: Totals = [0.0; lanes],  // The sum of the squares of `held_mm`, since the storm began.
 }
 
 pub fn Batch.new(land: Catchment, models: [Model]) -> Batch {
@@ -84,8 +87,8 @@ pub fn Batch.is_spent(self, storm: Rain) -> Bool {
 pub simd fn Batch.run_span(edit self, land: Catchment, storm: Rain, watch: fn(Size, [Row])) {
   simd512.enable()
   for index, edit hillside in @hillsides {
-    hour = storm.during(@minutes_done / 60, land.rain_gauges[index])
-    hillside.run_span(hour[@minutes_done % 60..][..span], @soak_mm, @hill_share)
+    depths = storm.wet_spell(@minutes_done, span, land.rain_gauges[index])
+    hillside.run_span(depths, @soak_mm, @hill_share)
   }
 
   @is_flowing = false
@@ -107,26 +110,35 @@ pub simd fn Batch.run_span(edit self, land: Catchment, storm: Rain, watch: fn(Si
   @minutes_done += span
 }
 
+// `depths` is empty if no rain falls in the span.
 inline fn Hillside.run_span(edit self, depths: [F32], soak_mm: Row, share: Row) {
-  var room_mm = @soil_room_mm, held = @held_mm[span - 1], stay = zeros
-  var most = zeros, least = [F32.infinity(); lanes], squares = zeros
+  before = copy @held_mm[span - 1]
+  var held = zeros, stay = zeros, squares = zeros
   for k in 0..lanes {
-    held[k] = if held[k] < trace_mm { 0.0 } else { held[k] }
+    held[k] = if before[k] < trace_mm { 0.0 } else { before[k] }
     stay[k] = 1.0 - share[k]
   }
 
-  for minute, depth_mm in depths {
-    var excess = zeros
-    if depth_mm > 0.0 {
+  if depths.is_empty() {
+    for minute in 0..span {
       for k in 0..lanes {
-        wetting = smaller(depth_mm, room_mm[k])
-        room_mm[k] -= wetting
-        excess[k] = larger(depth_mm - wetting - soak_mm[k], 0.0)
+        held[k] *= stay[k]
+        squares[k] = held[k].mul_add(held[k], squares[k])
       }
+
+      @held_mm[minute] = held
     }
 
+    (@most_mm, @least_mm, @has_risen) = (@held_mm[0], held, false)
+    return add_to_totals(edit @squares, squares)
+  }
+
+  var room_mm = @soil_room_mm, most = zeros, least = [F32.infinity(); lanes]
+  for minute, depth_mm in depths {
     for k in 0..lanes {
-      held[k] = held[k].mul_add(stay[k], excess[k])
+      wetting = smaller(depth_mm, room_mm[k])
+      room_mm[k] -= wetting
+      held[k] = held[k].mul_add(stay[k], larger(depth_mm - wetting - soak_mm[k], 0.0))
       most[k] = larger(most[k], held[k])
       least[k] = smaller(least[k], held[k])
       squares[k] = held[k].mul_add(held[k], squares[k])
@@ -136,6 +148,7 @@ inline fn Hillside.run_span(edit self, depths: [F32], soak_mm: Row, share: Row) 
   }
 
   (@soil_room_mm, @most_mm, @least_mm) = (room_mm, most, least)
+  @has_risen = masks.bitmask_x32(k => most[k] > before[k]) != 0
   add_to_totals(edit @squares, squares)
 }
 
@@ -145,6 +158,12 @@ data Plumbing { inflow: Size, joined: Size, outflow: Size }
 // `at` is where the piece is in `channels`, and `outlet` is the level that its outflow goes to.
 inline fn Batch.run_piece(edit self, piece: Piece, index: Size, at: Size, outlet: Size) {
   hillside = @hillsides[piece.hillside]
+  has_inflow = @is_wet[piece.level]
+
+  // A dry bed took all of the last minute's runoff, so it stays dry unless there's more than that.
+  is_dry = not has_inflow and not @holds_water[index]
+  if is_dry and not hillside.has_risen { return }
+
   edit channel = @channels[at..at + 2 + piece.count]
   var m3_per_mm = zeros, best_gain = zeros
   for k in 0..lanes {
@@ -152,8 +171,7 @@ inline fn Batch.run_piece(edit self, piece: Piece, index: Size, at: Size, outlet
     best_gain[k] = hillside.most_mm[k].mul_add(m3_per_mm[k], -channel[1][k])
   }
 
-  has_inflow = @is_wet[piece.level]
-  if not has_inflow and not @holds_water[index] and above_zero(best_gain) == 0 { return }
+  if is_dry and above_zero(best_gain) == 0 { return }
 
   dry = @flows.size - span
   plumbing = Plumbing {

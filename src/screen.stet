@@ -13,8 +13,8 @@ import ./rough { Batch, span }
 import ./rows { Row, Totals, lanes }
 import ./wadi { Wadi }
 
-// A model's exact fit, at the gauge where it does worst, is in this range.
-pub data Bounds { low: F64, high: F64 }
+// Each model's exact fit, at the gauge where it does worst, is between these.
+pub data Bounds { low: [F64; lanes], high: [F64; lanes] }
 
 pub type Screen {
   pub readonly land: Catchment,
@@ -53,12 +53,11 @@ type Misses {
   next: Size = 0,
 }
 
-// Has a lane for each model. An error only grows, so this stops once every model is sure to be
-// below the standard, and a `low` says nothing where the `high` is.
-pub fn Screen.bounds(self, storm: Storm, models: [Model]) -> [Bounds; lanes] {
+// An error only grows, so this stops as soon as every model is sure to be below the standard.
+pub fn Screen.bounds(self, storm: Storm, models: [Model]) -> Bounds {
   gauge_error = @standard.gauge_error
   var batch = Batch.new(@land, models), misses = List.filled(@targets.size, Misses {})
-  var bounds = [Bounds { low: 1.0, high: 1.0 }; lanes], hopeful = u32.max_value()
+  var bounds = Bounds { low: [1.0; lanes], high: [1.0; lanes] }, hopeful = u32.max_value()
   while batch.minutes_done < @last_minute and not batch.is_spent(storm.rain) {
     start = batch.minutes_done
     batch.run_span(@land, storm.rain, (lookout, volumes) => {
@@ -82,10 +81,7 @@ pub fn Screen.bounds(self, storm: Storm, models: [Model]) -> [Bounds; lanes] {
     hopeful &= @narrow(edit bounds, batch, lookout, misses[lookout])
   }
 
-  for k, edit range in bounds {
-    if ((hopeful >> k) & 1) == 0 { range.low = -F64.infinity() }
-  }
-
+  if hopeful == 0 { bounds.low = [-F64.infinity(); lanes] }
   bounds
 }
 
@@ -95,7 +91,7 @@ const sum_rounding = 1e-9
 // Lowers the bounds to what one gauge allows so far, and returns the lanes that could still fit.
 simd fn Screen.narrow(
   self,
-  edit bounds: [Bounds; lanes],
+  edit bounds: Bounds,
   batch: Batch,
   lookout: Size,
   misses: Misses,
@@ -113,8 +109,9 @@ simd fn Screen.narrow(
     high[k] = fit_for(if nearest > 0.0 { nearest * nearest } else { 0.0 }, dry_error)
   }
 
-  for k, edit range in bounds {
-    range = Bounds { low: min(range.low, low[k]), high: min(range.high, high[k]) }
+  for k in 0..lanes {
+    bounds.low[k] = if low[k] < bounds.low[k] { low[k] } else { bounds.low[k] }
+    bounds.high[k] = if high[k] < bounds.high[k] { high[k] } else { bounds.high[k] }
   }
 
   masks.bitmask_x32(k => high[k] >= @standard.min_fit)
@@ -132,7 +129,8 @@ simd fn Misses.add_span(edit self, start: Size, volumes: [Row], gauge: Gauge, ga
   while gauge.readings.get(@next) is some(reading) and reading.minute <= start + span {
     volume = volumes[reading.minute - 1 - start]
     for k in 0..lanes {
-      @add(k, (F64(volume[k]) * (1.0 / 60.0) - reading.flow_m3_s).abs() - gauge_error)
+      miss = F64(volume[k]).mul_add(1.0 / 60.0, -reading.flow_m3_s).abs() - gauge_error
+      @add(k, if miss > 0.0 { miss * miss } else { 0.0 }, miss)
     }
 
     @next += 1
@@ -142,14 +140,20 @@ simd fn Misses.add_span(edit self, start: Size, volumes: [Row], gauge: Gauge, ga
 // Counts the readings up to the minute `end`, at which no model had any flow.
 simd fn Misses.add_dry_spell(edit self, end: Size, gauge: Gauge, gauge_error: F64) {
   simd512.enable()
-  while gauge.readings.get(@next) is some(reading) and reading.minute <= end {
-    for k in 0..lanes { @add(k, reading.flow_m3_s - gauge_error) }
-    @next += 1
+  var squares = 0.0, worst = -F64.infinity(), next = @next
+  while gauge.readings.get(next) is some(reading) and reading.minute <= end {
+    miss = reading.flow_m3_s - gauge_error
+    if miss > 0.0 { squares += miss * miss }
+    if miss > worst { worst = miss }
+    next += 1
   }
+
+  if next == @next { return }
+  @next = next
+  for k in 0..lanes { @add(k, squares, worst) }
 }
 
-inline fn Misses.add(edit self, lane: Size, miss: F64) {
-  counted = if miss > 0.0 { miss } else { 0.0 }
-  @squares[lane] = counted.mul_add(counted, @squares[lane])
-  @worst[lane] = if miss > @worst[lane] { miss } else { @worst[lane] }
+inline fn Misses.add(edit self, lane: Size, squares: F64, worst: F64) {
+  @squares[lane] += squares
+  @worst[lane] = if worst > @worst[lane] { worst } else { @worst[lane] }
 }

@@ -20,25 +20,26 @@ test "the bounds hold the plain version's fit" (count: u8) {
   bounds = Screen.new(valley, above, storm, standard).bounds(storm, models)
   for lane, model in models {
     exact = plain.worst_fit(valley, Storm { ..storm, gauges }, model, standard.gauge_error)
-    expect bounds[lane].low <= exact <= bounds[lane].high
+    expect bounds.low[lane] <= exact <= bounds.high[lane]
   }
 }
 
-fn bounds_of(model: Model, cell: fn(F64) -> Text) -> Bounds {
+fn bounds_of(model: Model, cell: fn(F64) -> Text) -> (F64, F64) {
   valley = wadi_of("top,mouth,30,2,20,hill\nmouth,,5,3,40,coast")
   rainfall = rain_of(valley, [(30, 40.0, 0.0), (150, 0.0, 0.0)])
   storm = gauged_storm(valley, rainfall, 10, (_, _, flow) => cell(flow))
   standard = Standard { min_fit: 0.5, gauge_error: 0.5 }
-  Screen.new(valley, course.through(valley), storm, standard).bounds(storm, [model])[0]
+  bounds = Screen.new(valley, course.through(valley), storm, standard).bounds(storm, [model])
+  (bounds.low[0], bounds.high[0])
 }
 
 test "the bounds are close, for a model that fits" {
-  bounds = bounds_of(truth, flow => "{2.0 * flow}")
-  expect 0.75 < bounds.low < bounds.high < bounds.low + 0.001
+  (low, high) = bounds_of(truth, flow => "{2.0 * flow}")
+  expect 0.75 < low < high < low + 0.001
 }
 
 test "there's no doubt at a gauge that stayed dry, or that a model matches" {
-  expect bounds_of(Model { ..truth, soil_mm: 1000.0 }, _ => "0") == Bounds { low: 1.0, high: 1.0 }
-  expect bounds_of(truth, flow => "{flow}") == Bounds { low: 1.0, high: 1.0 }
-  expect bounds_of(truth, _ => "0").high == -F64.infinity()
+  expect bounds_of(Model { ..truth, soil_mm: 1000.0 }, _ => "0") == (1.0, 1.0)
+  expect bounds_of(truth, flow => "{flow}") == (1.0, 1.0)
+  expect bounds_of(truth, _ => "0").1 == -F64.infinity()
 }

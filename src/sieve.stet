@@ -8,7 +8,7 @@ import ./course { Stop }
 import ./fit { Standard, Storm }
 import ./models { Model }
 import ./rows { lanes }
-import ./screen { Bounds, Screen }
+import ./screen { Screen }
 import ./wadi { Wadi }
 
 const sample_size = 4 * lanes
@@ -18,15 +18,15 @@ const setup_cost = 30
 
 type Verdict = fits | misses | unsure
 
-fn verdict(bounds: Bounds, min_fit: F64) -> Verdict {
+fn verdict(low: F64, high: F64, min_fit: F64) -> Verdict {
   // Whatever the fit is within its bounds, a verdict that's sure is right.
   claim every exact: F64 {
-    if bounds.low <= exact <= bounds.high {
+    if low <= exact <= high {
       (result is not :fits or exact >= min_fit) and (result is not :misses or exact < min_fit)
     }
   }
 
-  if bounds.high < min_fit { :misses } else if bounds.low >= min_fit { :fits } else { :unsure }
+  if high < min_fit { :misses } else if low >= min_fit { :fits } else { :unsure }
 }
 
 // The numbers of the models that fit every storm, in order, and how many were left after each.
@@ -154,8 +154,9 @@ fn tallies(
   parallel.filled_by(pool.size.ceil_div(lanes), batch => {
     models = pool[batch * lanes..].first_items(lanes).map(number => model_at(number))
     var tally = Tally {}
-    for lane, bounds in screen.bounds(storm, models) {
-      match verdict(bounds, screen.standard.min_fit) {
+    bounds = screen.bounds(storm, models)
+    for lane in 0..models.size {
+      match verdict(bounds.low[lane], bounds.high[lane], screen.standard.min_fit) {
         :fits => {}
         :misses => tally.misses |= u32(1) << lane
         :unsure => tally.unsure |= u32(1) << lane
