@@ -6,6 +6,7 @@ import parallel
 import ./cells
 import ./course { Stop }
 import ./fit { Standard, Storm }
+import ./likeness
 import ./models { Model }
 import ./rows { lanes }
 import ./screen { Screen }
@@ -15,6 +16,9 @@ const sample_size = 4 * lanes
 
 // Any pass takes about this many cells' time, for its hillsides and readings.
 const setup_cost = 30
+
+// For a pass of this many cells, regrouping the models saves more time than it takes.
+const regrouping_cost = 400
 
 type Verdict = fits | misses | unsure
 
@@ -103,6 +107,7 @@ fn narrow(
       if missed * cost_ahead <= sample_size * land.cost { continue }
     }
 
+    if land.cost >= regrouping_cost { likeness.regroup(edit pool, model_at) }
     found = tallies(screen, storm, pool, model_at)
     if land.is_outermost {
       doubted.extend(marked(pool, found, tally => tally.unsure))

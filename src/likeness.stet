@@ -1,0 +1,54 @@
+// Puts like models in the same batch. They flood and dry out together, and fail together, so the
+// batch has less to route. No answer depends on this.
+import sorted
+import ./models { Model }
+import ./rows { lanes, larger, smaller }
+
+// Enough models to find close company among, and few enough to stay in the cache.
+const part_size = 128 * lanes
+
+// Where a model is on five axes. A step along any of them changes its floods about as much.
+data Point { number: u32, place: [F32; 5] }
+
+// Reorders the models' numbers, which should already be roughly in order.
+pub fn regroup(edit numbers: [u32], model_at: pure fn(Size) -> Model) {
+  numbers.parallel_chunks(part_size, (_, edit part) => {
+    var points = part.map(number => Point { number, place: place_of(model_at(number)) })
+    split(edit points)
+    for index, point in points { part[index] = point.number }
+  })
+}
+
+// A small change matters more to a quick hillside, a slow flood or a bed that takes little.
+fn place_of(model: Model) -> [F32; 5] {
+  [
+    model.soil_mm / 30.0,
+    model.soak_mm_h / 30.0,
+    model.hill_minutes.sqrt() / 4.0,
+    model.speed_m_s.sqrt() / 1.4,
+    model.bed_mm_h.sqrt() / 14.0,
+  ]
+}
+
+// Halves the points across their widest axis, again and again, until each part is one batch.
+fn split(edit points: [Point]) {
+  if points.size <= lanes { return }
+
+  var low = [F32.infinity(); 5], high = [-F32.infinity(); 5]
+  for point in points {
+    for axis in 0..5 {
+      low[axis] = smaller(low[axis], point.place[axis])
+      high[axis] = larger(high[axis], point.place[axis])
+    }
+  }
+
+  var widest = 0
+  for axis in 1..5 {
+    if high[axis] - low[axis] > high[widest] - low[widest] { widest = axis }
+  }
+
+  half = points.size.ceil_div(lanes) / 2 * lanes
+  sorted.select_nth(edit points, half, (a, b) => a.place[widest] < b.place[widest])
+  split(edit points[..half])
+  split(edit points[half..])
+}
