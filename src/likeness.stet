@@ -5,7 +5,7 @@ import ./models { Model }
 import ./rows { lanes, larger, smaller }
 
 // Enough models to find close company among, and few enough to stay in the cache.
-const part_size = 128 * lanes
+const part_size = 256 * lanes
 
 // Where a model is on five axes. A step along any of them changes its floods about as much.
 data Point { number: u32, place: [F32; 5] }

@@ -4,13 +4,14 @@
 // Branches that share a rain gauge share one hillside, which is counted in millimeters. A cell is
 // counted before it passes its water on, so that its minute is two multiply-adds and a maximum.
 import hint
-import masks
 import cpu/simd512
 import ./catchment { Catchment, Piece }
 import ./cells { liter }
 import ./models { Model }
 import ./rain { Rain }
-import ./rows { Row, Totals, above_zero, add, add_to_totals, lanes, larger, row_of, smaller, zeros }
+import ./rows {
+  Row, Totals, above_zero, add, add_to_totals, lanes, lanes_where, larger, row_of, smaller, zeros,
+}
 
 // The minutes that each piece is taken through in turn. It has to divide an hour.
 pub const span = 30
@@ -148,7 +149,7 @@ inline fn Hillside.run_span(edit self, depths: [F32], soak_mm: Row, share: Row) 
   }
 
   (@soil_room_mm, @most_mm, @least_mm) = (room_mm, most, least)
-  @has_risen = masks.bitmask_x32(k => most[k] > before[k]) != 0
+  @has_risen = lanes_where(k => most[k] > before[k]) != 0
   add_to_totals(edit @squares, squares)
 }
 
@@ -219,11 +220,12 @@ simd fn route<n>(
     for k in 0..lanes { water[cell][k] = channel[cell + 2][k] }
   }
 
-  var rates = Rates { share: channel[0], bed_loss: channel[1], m3_per_mm }
+  var rates = Rates { share: channel[0], stay: zeros, bed_loss: channel[1], m3_per_mm }
+  for k in 0..lanes { rates.stay[k] = 1.0 - rates.share[k] }
   if stays_wet(water, rates, hillside.least_mm, flows[plumbing.inflow..][..span]) {
-    step(edit water, rates, hillside.held_mm, edit flows, plumbing, left => left)
+    run_cells(edit water, rates, hillside.held_mm, edit flows, plumbing, left => left)
   } else {
-    step(edit water, rates, hillside.held_mm, edit flows, plumbing, left => larger(left, 0.0))
+    run_cells(edit water, rates, hillside.held_mm, edit flows, plumbing, left => larger(left, 0.0))
   }
 
   var total = zeros
@@ -237,7 +239,7 @@ simd fn route<n>(
   above_zero(total) != 0
 }
 
-data Rates { share: Row, bed_loss: Row, m3_per_mm: Row }
+data Rates { share: Row, stay: Row, bed_loss: Row, m3_per_mm: Row }
 
 // Whether no cell can run dry in this span, in any model. That's so if the runoff always makes up
 // for the bed, or if the inflow and every cell's flow are enough for all the cells' shortfall. One
@@ -271,8 +273,9 @@ inline fn stays_wet<n>(water: [Row; n], rates: Rates, least_mm: Row, inflow: [Ro
   above_zero(lacking) == 0
 }
 
-// `floor` gets what's left in a cell after the bed has taken its fill, which may be less than none.
-inline fn step<n>(
+// Each cell is a minute behind the one above it, so that none has to wait for another. `floor` gets
+// what's left in a cell after the bed has taken its fill, which may be less than none.
+inline fn run_cells<n>(
   edit water: [Row; n],
   rates: Rates,
   held_mm: [Row],
@@ -280,31 +283,74 @@ inline fn step<n>(
   plumbing: Plumbing,
   floor: fn(F32) -> F32,
 ) {
-  var stay = zeros
-  for k in 0..lanes { stay[k] = 1.0 - rates.share[k] }
+  var gains = [zeros; n]
+  for tick in 0..n - 1 {
+    advance(edit water, edit gains, rates, held_mm, edit flows, plumbing, floor, tick, 0, tick)
+  }
 
-  var minute: Size = 0
-  while minute < span {
-    var gain = zeros, outflow = zeros
+  // A `for` would be unrolled.
+  var tick: Size = n - 1
+  while tick < span {
+    advance(edit water, edit gains, rates, held_mm, edit flows, plumbing, floor, tick, 0, n - 1)
+    tick += 1
+  }
+
+  for done in 0..n - 1 {
+    late = span + done
+    advance(
+      edit water,
+      edit gains,
+      rates,
+      held_mm,
+      edit flows,
+      plumbing,
+      floor,
+      late,
+      done + 1,
+      n - 1,
+    )
+  }
+}
+
+// Takes each cell from `first` to `last` through its minute, which is `tick - cell`. Its gain is
+// what it gets from the hillside in that minute, less what the bed can take.
+inline fn advance<n>(
+  edit water: [Row; n],
+  edit gains: [Row; n],
+  rates: Rates,
+  held_mm: [Row],
+  edit flows: [Row],
+  plumbing: Plumbing,
+  floor: fn(F32) -> F32,
+  tick: Size,
+  first: Size,
+  last: Size,
+) {
+  for cell in reverse 1..n {
+    if cell < first or cell > last { continue }
     for k in 0..lanes {
-      gain[k] = held_mm[minute][k].mul_add(rates.m3_per_mm[k], -rates.bed_loss[k])
-      inflow = flows[plumbing.inflow + minute][k]
-      water[0][k] = floor(water[0][k].mul_add(stay[k], gain[k]) + inflow)
+      gains[cell][k] = gains[cell - 1][k]
+      own = water[cell][k].mul_add(rates.stay[k], gains[cell][k])
+      water[cell][k] = floor(water[cell - 1][k].mul_add(rates.share[k], own))
     }
+  }
 
-    for cell in 1..n {
-      for k in 0..lanes {
-        own = water[cell][k].mul_add(stay[k], gain[k])
-        water[cell][k] = floor(water[cell - 1][k].mul_add(rates.share[k], own))
-      }
-    }
-
+  if first == 0 {
+    inflow = flows[plumbing.inflow + tick]
     for k in 0..lanes {
-      outflow[k] = water[n - 1][k].mul_add(rates.share[k], flows[plumbing.joined + minute][k])
+      gains[0][k] = held_mm[tick][k].mul_add(rates.m3_per_mm[k], -rates.bed_loss[k])
+      water[0][k] = floor(water[0][k].mul_add(rates.stay[k], gains[0][k] + inflow[k]))
+    }
+  }
+
+  if last == n - 1 {
+    minute = tick - (n - 1)
+    var outflow = flows[plumbing.joined + minute]
+    for k in 0..lanes {
+      outflow[k] = water[n - 1][k].mul_add(rates.share[k], outflow[k])
     }
 
     flows[plumbing.outflow + minute] = outflow
-    minute += 1
   }
 }
 

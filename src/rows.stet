@@ -1,8 +1,11 @@
 // Numbers for many models at once, with one model in each SIMD lane.
 import masks
 
-// Each step waits for the last, so it takes two AVX-512 vectors to keep a core busy.
-pub const lanes = 32
+// One AVX-512 vector. The fewer models a batch has, the more alike they are.
+pub const lanes = 16
+
+// One bit for each model.
+pub type Mask = u16
 
 // One number for each model.
 pub type Row = [F32; lanes]
@@ -36,5 +39,6 @@ pub inline fn add_to_totals(edit totals: Totals, row: Row) {
   for k in 0..lanes { totals[k] += F64(row[k]) }
 }
 
-// A bit for each lane in which the row is above 0.
-pub inline fn above_zero(row: Row) -> u32 { masks.bitmask_x32(k => row[k] > 0.0) }
+pub inline fn lanes_where(is_set: fn(Size) -> Bool) -> Mask { masks.bitmask_x16(k => is_set(k)) }
+
+pub inline fn above_zero(row: Row) -> Mask { lanes_where(k => row[k] > 0.0) }

@@ -2,7 +2,6 @@
 //
 // The root of a model's error is its distance from the flows that the readings allow. So if two
 // versions of its flow are within some slack of each other, their roots are too.
-import masks
 import cpu/simd512
 import ./catchment { Catchment }
 import ./course { Stop }
@@ -10,7 +9,7 @@ import ./fit { Standard, Storm, fit_for }
 import ./gauges { Gauge }
 import ./models { Model }
 import ./rough { Batch, span }
-import ./rows { Row, Totals, lanes }
+import ./rows { Mask, Row, Totals, lanes, lanes_where }
 import ./wadi { Wadi }
 
 // Each model's exact fit, at the gauge where it does worst, is between these.
@@ -57,7 +56,7 @@ type Misses {
 pub fn Screen.bounds(self, storm: Storm, models: [Model]) -> Bounds {
   gauge_error = @standard.gauge_error
   var batch = Batch.new(@land, models), misses = List.filled(@targets.size, Misses {})
-  var bounds = Bounds { low: [1.0; lanes], high: [1.0; lanes] }, hopeful = u32.max_value()
+  var bounds = Bounds { low: [1.0; lanes], high: [1.0; lanes] }, hopeful = Mask.max_value()
   while batch.minutes_done < @last_minute and not batch.is_spent(storm.rain) {
     start = batch.minutes_done
     batch.run_span(@land, storm.rain, (lookout, volumes) => {
@@ -95,7 +94,7 @@ simd fn Screen.narrow(
   batch: Batch,
   lookout: Size,
   misses: Misses,
-) -> u32 {
+) -> Mask {
   simd512.enable()
   slack = batch.slack(@land, lookout, misses.next)
   dry_error = @targets[lookout].dry_error
@@ -114,12 +113,12 @@ simd fn Screen.narrow(
     bounds.high[k] = if high[k] < bounds.high[k] { high[k] } else { bounds.high[k] }
   }
 
-  masks.bitmask_x32(k => high[k] >= @standard.min_fit)
+  lanes_where(k => high[k] >= @standard.min_fit)
 }
 
-simd fn Misses.above(self, allowed: F64) -> u32 {
+simd fn Misses.above(self, allowed: F64) -> Mask {
   simd512.enable()
-  masks.bitmask_x32(k => @squares[k] > allowed)
+  lanes_where(k => @squares[k] > allowed)
 }
 
 // `volumes` passed the gauge in the minutes from `start` on.

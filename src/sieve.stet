@@ -8,11 +8,11 @@ import ./course { Stop }
 import ./fit { Standard, Storm }
 import ./likeness
 import ./models { Model }
-import ./rows { lanes }
+import ./rows { Mask, lanes }
 import ./screen { Screen }
 import ./wadi { Wadi }
 
-const sample_size = 4 * lanes
+const sample_size = 8 * lanes
 
 // Any pass takes about this many cells' time, for its hillsides and readings.
 const setup_cost = 30
@@ -148,7 +148,7 @@ fn gauged_catchments(valley: Wadi, stops: [Stop], storm: Storm) -> List<GaugedCa
 }
 
 // For a batch of models, a bit for each that has that verdict.
-data Tally { misses: u32 = 0, unsure: u32 = 0 }
+data Tally { misses: Mask = 0, unsure: Mask = 0 }
 
 fn tallies(
   screen: Screen,
@@ -163,8 +163,8 @@ fn tallies(
     for lane in 0..models.size {
       match verdict(bounds.low[lane], bounds.high[lane], screen.standard.min_fit) {
         :fits => {}
-        :misses => tally.misses |= u32(1) << lane
-        :unsure => tally.unsure |= u32(1) << lane
+        :misses => tally.misses |= Mask(1) << lane
+        :unsure => tally.unsure |= Mask(1) << lane
       }
     }
 
@@ -173,7 +173,7 @@ fn tallies(
 }
 
 // Those of the pool whose bit is set.
-fn marked(pool: [u32], found: [Tally], bits: fn(Tally) -> u32) -> List<u32> {
+fn marked(pool: [u32], found: [Tally], bits: fn(Tally) -> Mask) -> List<u32> {
   var chosen = List<u32>()
   chosen.reserve(found.sum(tally => Int(bits(tally).count_ones())))
   for place, number in pool {
