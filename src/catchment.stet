@@ -11,10 +11,10 @@ pub type PieceCells = Int where 1 <= it <= max_piece_cells
 pub data Piece {
   count: PieceCells,
   cell: Cells,
-  m3_per_mm: F32,  // What each cell gets from a millimeter of runoff.
-  hillside: Size,  // An index into the catchment's `rain_gauges`.
-  level: Size,     // As in a Stop, but 0 at the catchment's foot.
-  joins: Size,
+  m3_per_mm: F32,   // What each cell gets from a millimeter of runoff.
+  hillside: Size,   // An index into the catchment's `rain_gauges`.
+  level: Size,      // Where its flow is on a stack, which is 0 at the catchment's foot.
+  joins: Bool,      // Whether its outflow is added to the flow below it on the stack.
   is_source: Bool,  // Whether no channel flows into it.
   lookout: Size?,   // The lookout at its foot, if there's one.
 }
@@ -44,6 +44,9 @@ pub fn of(valley: Wadi, stops: [Stop], is_watched: fn(Size) -> Bool) -> Catchmen
     rain_gauges.push_unique(valley.branches[stop.branch].rain_gauge)
   }
 
+  // The order of a sum doesn't matter here, so each tributary joins the flow as soon as it's
+  // routed.
+  var level: Size = 0, height: Size = 0
   var pieces = List<Piece>(), lookouts = List<Lookout>()
   var runs_m = List.filled(valley.branches.size, 0.0), steps = List.filled(valley.branches.size, 0)
   for at, stop in stops {
@@ -68,6 +71,9 @@ pub fn of(valley: Wadi, stops: [Stop], is_watched: fn(Size) -> Bool) -> Catchmen
       })
     }
 
+    if at > 0 and branch.tributaries.is_empty() { level += 1 }
+    height = max(height, level + 1)
+    joins = stop.is_side_branch and at < stops.size - 1
     parts = cell.count.ceil_div(max_piece_cells)
     for part in 0..parts {
       is_last = part == parts - 1
@@ -76,16 +82,18 @@ pub fn of(valley: Wadi, stops: [Stop], is_watched: fn(Size) -> Bool) -> Catchmen
         cell,
         m3_per_mm: F32(branch.area_km2 * 1000.0 / F64(cell.count)),
         hillside: place_of(branch.rain_gauge, rain_gauges),
-        level: stop.level - foot.level,
-        joins: if is_last and at < stops.size - 1 { stop.joins } else { 0 },
+        level,
+        joins: is_last and joins,
         is_source: part == 0 and branch.tributaries.is_empty(),
         lookout: if is_last { lookout } else { none },
       })
     }
+
+    if joins { level -= 1 }
   }
 
   cell_count = pieces.sum(piece => piece.count)
-  Catchment { pieces, lookouts, rain_gauges, cell_count, height: course.height(stops) - foot.level }
+  Catchment { pieces, lookouts, rain_gauges, cell_count, height }
 }
 
 fn areas_by_gauge(valley: Wadi, stops: [Stop], rain_gauges: [Size]) -> List<F64> {

@@ -9,7 +9,8 @@ test "a catchment has only what drains through its foot, with long channels cut 
 
   expect land.pieces.map(piece => piece.count) == [2, 8, 8, 9, 4]
   expect land.pieces.map(piece => piece.is_source) == [true, true, false, false, false]
-  expect land.pieces.map(piece => piece.joins) == [0, 0, 0, 1, 0]
+  expect land.pieces.map(piece => piece.joins) == [false, false, false, true, false]
+  expect land.pieces.map(piece => piece.level) == [0, 1, 1, 1, 0]
   expect land.rain_gauges.map(gauge => valley.rain_gauges[gauge]) == ["coast", "hill"]
   expect land.lookouts == [
     Lookout {

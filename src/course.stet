@@ -10,6 +10,7 @@ pub data Stop {
   level: Size,  // Where its flow is on the stack, which is 0 at an outlet.
   joins: Size,  // How many times the top two flows are added together once it has been routed.
   // The stops from this one on, up to the branch's own, are all that drain through it.
+  is_side_branch: Bool = false,  // Whether another tributary of the same branch comes before it.
   first: Size,
 }
 
@@ -35,13 +36,14 @@ pub fn through(valley: Wadi) -> List<Stop> {
     stops[stop.first + sizes[stop.branch] - 1] = stop
     tributaries = valley.branches[stop.branch].tributaries
     longest = tributaries.last() else continue
-    pending.push(Stop { ..stop, branch: longest, joins: 0 })
+    pending.push(Stop { ..stop, branch: longest, joins: 0, is_side_branch: false })
 
     var first = stop.first + sizes[longest]
     others = tributaries[..tributaries.size - 1]
     for place, branch in others {
       joins = Int(place > 0) + Int(place == others.size - 1)
-      pending.push(Stop { branch, level: stop.level + 1 + Int(place > 0), joins, first })
+      level = stop.level + 1 + Int(place > 0)
+      pending.push(Stop { branch, level, joins, is_side_branch: true, first })
       first += sizes[branch]
     }
   }

@@ -98,14 +98,14 @@ pub simd fn Batch.run_span(edit self, land: Catchment, storm: Rain, watch: fn(Si
     if piece.is_source { @is_wet[piece.level] = false }
 
     // Unless it's watched, a tributary's outflow is added to the flow that it joins as it's made.
-    outlet = if piece.joins > 0 and piece.lookout is none { piece.level - 1 } else { piece.level }
+    outlet = if piece.joins and piece.lookout is none { piece.level - 1 } else { piece.level }
     @run_piece(piece, index, at, outlet)
     at += 2 + piece.count
     if piece.lookout is some(lookout) and @is_wet[outlet] {
       watch(lookout, @flows[outlet * span..][..span])
     }
 
-    for level in reverse piece.level - piece.joins..outlet { @join(level) }
+    if piece.joins and piece.lookout is not none { @join(piece.level - 1) }
   }
 
   @minutes_done += span
