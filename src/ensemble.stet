@@ -1,6 +1,6 @@
 // Keeps the models that reproduce every past storm.
 import ./fit { Standard, Storm }
-import ./models { Model }
+import ./models { Candidates, Model }
 import ./sieve
 import ./wadi { Wadi }
 
@@ -19,15 +19,14 @@ pub type Refusal = no_flood | no_model_fits(Rejection)
 // The storm that ruled out the last models, how many of them there were, and how close they came.
 pub data Rejection { storm: Text, tried: Size, best_fit: F64 }
 
-// Tries the models that are numbered from 1 to `count`.
+// The models that are kept are in the order of their numbers.
 pub fn calibrate(
   valley: Wadi,
   storms: [Storm],
-  count: u32,
-  model_at: pure fn(Size) -> Model,
+  candidates: Candidates,
   standard: Standard,
 ) -> Ensemble {
-  require count > 0
+  require candidates.size() > 0
 
   // Some gauge really did read a flood.
   claim if succeeds {
@@ -41,18 +40,14 @@ pub fn calibrate(
   // With no flood to reproduce, a model that never floods would pass every test.
   if not storms.any(storm => has_flood(storm, standard.gauge_error)) { fail Refusal.no_flood }
 
-  kept = sieve.survivors(valley, storms, standard, models.like_with_like(count), model_at)
-  members = kept.numbers.map(number => model_at(number))
+  kept = sieve.survivors(valley, storms, candidates, standard)
+  members = kept.indexes.map(index => candidates.at(index)).sorted_by(model => model.number)
   if members.size > 0 { return Ensemble { members, kept_after: kept.left_after } }
 
   last = kept.left_after.find(0) else panic("some storm ruled out the last model")
-  tried = sieve.survivors(valley, storms[..last], standard, models.like_with_like(count), model_at)
-  best_fit = best_fit_of(valley, storms[last], standard.gauge_error, tried.numbers, model_at)
-  fail Refusal.no_model_fits(Rejection {
-    storm: storms[last].name,
-    tried: tried.numbers.size,
-    best_fit,
-  })
+  tried = sieve.survivors(valley, storms[..last], candidates, standard).indexes
+  best_fit = best_fit_of(valley, storms[last], standard.gauge_error, tried, candidates)
+  fail Refusal.no_model_fits(Rejection { storm: storms[last].name, tried: tried.size, best_fit })
 }
 
 // Routes the kept models exactly, to find out just how well each fits. `storms` and `standard` have
@@ -80,20 +75,19 @@ fn best_fit_of(
   storm: Storm,
   gauge_error: fit.GaugeError,
   pool: [u32],
-  model_at: pure fn(Size) -> Model,
+  candidates: Candidates,
 ) -> F64 {
   var best = -F64.infinity()
   alone = [storm]
   for part in pool.chunks(2048) {
-    rivals = match fit.MinFit.of(best) {
-      some(min_fit) =>
-        sieve.survivors(valley, alone, Standard { min_fit, gauge_error }, part, model_at).numbers
-      none => copy part
+    var rivals = part.map(index => candidates.at(index))
+    if fit.MinFit.of(best) is some(min_fit) {
+      passed =
+        sieve.survivors(valley, alone, :given(copy rivals), Standard { min_fit, gauge_error })
+      rivals = passed.indexes.map(index => rivals[index])
     }
 
-    for exact in fit.measure(valley, storm, rivals.map(number => model_at(number)), gauge_error) {
-      best = max(best, exact)
-    }
+    for exact in fit.measure(valley, storm, rivals, gauge_error) { best = max(best, exact) }
   }
 
   best

@@ -1,9 +1,8 @@
 import sim
+import ./models { Ranges }
 import ./plain
 import ./rows { lanes }
-import ./samples {
-  any_storm, any_wadi, calibrate_among, first_models, gauged_storm, rain_of, truth, wadi_of,
-}
+import ./samples { any_storm, any_wadi, first_models, gauged_storm, rain_of, truth, wadi_of }
 
 const usual = Standard { min_fit: 0.8, gauge_error: 0.5 }
 
@@ -31,20 +30,20 @@ fn plain_members(
     }
   }
 
-  members
+  members.sorted_by(member => member.model.number)
 }
 
 test "of a thousand models, those kept are the plain version's, whatever the storms' order" {
   var storms: List<Storm> = [storm_of(60.0, flow => "{flow}"), storm_of(25.0, flow => "{flow}")]
   models = first_models(1000)
   expected = plain_members(forked_wadi(), storms, models, usual)
-  ensemble = calibrate_among(forked_wadi(), storms, models, usual)
+  ensemble = calibrate(forked_wadi(), storms, Ranges.defaults().first(1000), usual)
   expect ensemble.with_fits(forked_wadi(), storms, usual) == expected
   expect 1000 > ensemble.kept_after[0] > lanes
   expect ensemble.kept_after[0] > ensemble.kept_after[1] == expected.size
 
   storms.reverse()
-  expect calibrate_among(forked_wadi(), storms, models, usual).members == ensemble.members
+  expect calibrate(forked_wadi(), storms, :given(models), usual).members == ensemble.members
 }
 
 test "on any wadi, the models kept are the plain version's" (count: u8) {
@@ -58,7 +57,7 @@ test "on any wadi, the models kept are the plain version's" (count: u8) {
   }
 
   expected = plain_members(valley, storms, models, standard)
-  ensemble = calibrate_among(valley, storms, models, standard) catch refusal {
+  ensemble = calibrate(valley, storms, :given(models), standard) catch refusal {
     match refusal {
       :no_model_fits(_) => expect expected.is_empty()
       :no_flood => {
@@ -76,16 +75,16 @@ test "on any wadi, the models kept are the plain version's" (count: u8) {
 test "a fit that equals the minimum is enough" {
   exact = Standard { min_fit: 1.0, gauge_error: 0.0 }
   storm = storm_of(60.0, flow => "{flow}")
-  ensemble = calibrate_among(forked_wadi(), [storm], [truth], exact)
+  ensemble = calibrate(forked_wadi(), [storm], :given([truth]), exact)
   expect ensemble.with_fits(forked_wadi(), [storm], exact) == [Member { model: truth, fit: 1.0 }]
 }
 
 test "one storm that no model fits leaves no ensemble" {
   odd = Storm { ..storm_of(60.0, flow => "{flow * 10.0}"), name: "odd" }
-  expect calibrate_among(
+  expect calibrate(
     forked_wadi(),
     [storm_of(60.0, flow => "{flow}"), odd],
-    [truth],
+    :given([truth]),
     usual,
   ) fails Refusal.no_model_fits(Rejection { storm: "odd", tried: 1, .. })
 }
@@ -95,7 +94,7 @@ test "a refusal gives the best fit of all the models that were left" {
   models = first_models(2500)
   best_fit = fit.measure(forked_wadi(), storm, models, 0.5).max() else panic("there are models")
   perfect = Standard { ..usual, min_fit: 1.0 }
-  expect calibrate_among(forked_wadi(), [storm], models, perfect) fails Refusal.no_model_fits(
+  expect calibrate(forked_wadi(), [storm], :given(models), perfect) fails Refusal.no_model_fits(
     Rejection { storm: "storm", tried: 2500, best_fit }
   )
 }
@@ -103,6 +102,6 @@ test "a refusal gives the best fit of all the models that were left" {
 test "readings that are all missing, dry or within the gauge's error leave no ensemble" {
   cell = each("", "0", "0.5")
   models = first_models(10)
-  expect calibrate_among(forked_wadi(), [storm_of(1.0, _ => cell)], models, usual) fails :no_flood
-  expect calibrate_among(forked_wadi(), [], models, usual) fails :no_flood
+  expect calibrate(forked_wadi(), [storm_of(1.0, _ => cell)], :given(models), usual) fails :no_flood
+  expect calibrate(forked_wadi(), [], :given(models), usual) fails :no_flood
 }

@@ -1,9 +1,7 @@
 import sim
 import ./fit { Standard }
 import ./plain
-import ./samples {
-  any_rain, any_wadi, calibrate_among, first_models, gauged_storm, rain_of, truth, wadi_of,
-}
+import ./samples { any_rain, any_wadi, first_models, gauged_storm, rain_of, truth, wadi_of }
 
 fn plain_floods(
   valley: Wadi,
@@ -60,7 +58,7 @@ test "an outlook covers every kept model, and the true flood" {
     (_, _, flow) => "{flow}",
   )
   standard = Standard { min_fit: 0.8, gauge_error: 0.5 }
-  kept = calibrate_among(valley, [past], first_models(1000), standard)
+  kept = ensemble.calibrate(valley, [past], :given(first_models(1000)), standard)
   expect kept.members.size > lanes
 
   storm = rain_of(valley, [(20, 5.0, 0.0), (40, 30.0, 25.0)])

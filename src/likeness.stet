@@ -1,21 +1,21 @@
 // Puts like models in the same batch. They flood and dry out together, and fail together, so the
 // batch has less to route. No answer depends on this.
 import sorted
-import ./models { Model }
+import ./models { Candidates, Model }
 import ./rows { lanes, larger, smaller }
 
 // Enough models to find close company among, and few enough to stay in the cache.
 const part_size = 256 * lanes
 
 // Where a model is on five axes. A step along any of them changes its floods about as much.
-data Point { number: u32, place: [F32; 5] }
+data Point { index: u32, place: [F32; 5] }
 
-// Reorders the models' numbers, which should already be roughly in order.
-pub fn regroup(edit numbers: [u32], model_at: pure fn(Size) -> Model) {
-  numbers.parallel_chunks(part_size, (_, edit part) => {
-    var points = part.map(number => Point { number, place: place_of(model_at(number)) })
+// Reorders the models' indexes, which should already be roughly in order.
+pub fn regroup(edit indexes: [u32], candidates: Candidates) {
+  indexes.parallel_chunks(part_size, (_, edit part) => {
+    var points = part.map(index => Point { index, place: place_of(candidates.at(index)) })
     split(edit points)
-    for index, point in points { part[index] = point.number }
+    for place, point in points { part[place] = point.index }
   })
 }
 

@@ -29,14 +29,8 @@ Options is cli.Cli {
 fn Options.standard(self) -> Standard { Standard { min_fit: @min_fit, gauge_error: @gauge_error } }
 
 fn calibrate(survey: Survey, options: Options) -> Ensemble {
-  kept = ensemble.calibrate(
-    survey.valley,
-    survey.storms,
-    u32(options.models),
-    number => survey.ranges.model(number),
-    options.standard(),
-  )
-
+  models = survey.ranges.first(u32(options.models))
+  kept = ensemble.calibrate(survey.valley, survey.storms, models, options.standard())
   io.print_error(report.calibration(kept, survey.storms, options.models))
   kept
 }

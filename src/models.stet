@@ -2,13 +2,14 @@
 import ./sheet
 
 // `low` and `high` are the default range, and `least` and `most` limit what ranges.csv may ask for.
-// `base` is a different prime for each, so that their values don't move in step.
-pub table Parameter | low: F64 | high: F64 | least: F64 | most: F64 | base: Int {
-  soil_mm           | 0.0      | 30.0      | 0.0        | 1000.0    | 2  // What the dry soil takes before any runoff.
-  soak_mm_h         | 0.0      | 30.0      | 0.0        | 1000.0    | 3  // What it goes on taking after that.
-  hill_minutes      | 5.0      | 60.0      | 0.0        | 1440.0    | 5  // The mean time for runoff to reach a channel.
-  speed_m_s         | 0.5      | 4.0       | 0.1        | 20.0      | 7  // How fast a flood moves down a channel.
-  bed_mm_h          | 0.0      | 200.0     | 0.0        | 10_000.0  | 11  // What a channel's bed takes while it's wet.
+// `base` is a different prime for each, so that their values don't move in step. `block` is a power
+// of it, so that several digits are mirrored at once.
+pub table Parameter | low: F64 | high: F64 | least: F64 | most: F64 | base: Int | block: Int {
+  soil_mm           | 0.0      | 30.0      | 0.0        | 1000.0    | 2         | 512  // What the dry soil takes before any runoff.
+  soak_mm_h         | 0.0      | 30.0      | 0.0        | 1000.0    | 3         | 729  // What it goes on taking after that.
+  hill_minutes      | 5.0      | 60.0      | 0.0        | 1440.0    | 5         | 625  // The mean time for runoff to reach a channel.
+  speed_m_s         | 0.5      | 4.0       | 0.1        | 20.0      | 7         | 2401  // How fast a flood moves down a channel.
+  bed_mm_h          | 0.0      | 200.0     | 0.0        | 10_000.0  | 11        | 1331  // What a channel's bed takes while it's wet.
 }
 
 pub data Model {
@@ -63,12 +64,37 @@ pub fn Ranges.model(self, number: Size) -> Model {
   }
 }
 
-// The numbers from 1 to `count`, with like models side by side. Those flood and dry out together,
-// so a batch of them has less to route.
+// The models to try. A sample's are made from their numbers as they're needed.
+pub type Candidates = sample(ranges: Ranges, order: Order) | given(List<Model>)
+
+pub fn Ranges.first(self, count: u32) -> Candidates { :sample(self, Order.new(count)) }
+
+pub fn Candidates.size(self) -> Size {
+  match self {
+    :sample(_, order) => order.firsts.size * order.per_box + order.rest.size
+    :given(models) => models.size
+  }
+}
+
+pub fn Candidates.at(self, index: Size) -> Model {
+  match self {
+    :sample(ranges, order) => ranges.model(order.number(index))
+    :given(models) => models[index]
+  }
+}
+
+// The numbers from 1 to some count, with like models side by side. Those flood and dry out
+// together, so a batch of them has less to route.
 //
 // A number's last digits in a parameter's base say which slice of its range the model is in. So
 // the models in one box of a grid have the same remainder, and the boxes are visited in a zigzag.
-pub fn like_with_like(count: u32) -> List<u32> {
+pub type Order {
+  firsts: List<u32>,  // Each box's first number.
+  per_box: u32,
+  rest: List<u32>,  // The numbers that are left over, which come last.
+}
+
+fn Order.new(count: u32) -> Order {
   slices: [(Parameter, Int); 5] = [
     (:speed_m_s, 7),
     (:soil_mm, 4),
@@ -90,19 +116,21 @@ pub fn like_with_like(count: u32) -> List<u32> {
     place
   })
 
-  var numbers = List<u32>()
-  numbers.reserve(count)
-  for first in firsts {
-    for later in 0..=Int(count - first) / boxes { numbers.push(u32(first + later * boxes)) }
-  }
+  (per_box, left_over) = (count / boxes, count % boxes)
+  rest = firsts.filter(first => first <= left_over).map(first => u32(first + per_box * boxes))
+  Order { firsts, per_box: u32(per_box), rest }
+}
 
-  numbers
+fn Order.number(self, place: Size) -> Size {
+  in_boxes = @firsts.size * @per_box
+  if place >= in_boxes { return @rest[place - in_boxes] }
+  @firsts[place / @per_box] + place % @per_box * @firsts.size
 }
 
 // Mirrors the number's digits about the point, so that in base 10, 123 would become 0.321.
 inline fn Ranges.value(self, parameter: Parameter, number: Size) -> F32 {
   blocks = mirrored_blocks[Int(parameter)]
-  block = parameter.base * parameter.base * parameter.base
+  block = parameter.block
   var rest = number, mirrored = 0, scale = 1
   while rest > 0 {
     mirrored = mirrored * block + blocks[rest % block]
@@ -114,10 +142,9 @@ inline fn Ranges.value(self, parameter: Parameter, number: Size) -> F32 {
   F32(low + (high - low) * (F64(mirrored) / F64(scale)))
 }
 
-// For each Parameter, every block of three digits in its base, mirrored.
+// For each Parameter, every number below its `block`, mirrored.
 const mirrored_blocks: List<List<u16>> = Parameter.all.map(parameter => {
-  block = parameter.base.pow(3)
-  List.filled_by(block, digits => u16(mirror_digits(digits, parameter.base, block)))
+  List.filled_by(parameter.block, low => u16(mirror_digits(low, parameter.base, parameter.block)))
 })
 
 // Reverses the digits of a number that's below `limit`, which is a power of the base.

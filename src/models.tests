@@ -27,13 +27,18 @@ test "each value comes from the number's mirrored digits" (number: u32) {
   }
 }
 
+fn in_order(count: Size) -> List<Size> {
+  sample = Ranges.defaults().first(u32(count))
+  List.filled_by(sample.size(), index => sample.at(index).number)
+}
+
 test "every number is tried once" {
   count = each(0, 1, 33, 4619, 4620, 4621, 20_000)
-  expect like_with_like(u32(count)).sorted() == List.filled_by(count, index => u32(index + 1))
+  expect in_order(count).sorted() == List.filled_by(count, index => index + 1)
 }
 
 test "models that are tried one after another are alike" {
-  tried = like_with_like(20_000).map(number => Ranges.defaults().model(number))
+  tried = in_order(4 * 4620).map(number => Ranges.defaults().model(number))
   for next in 1..tried.size {
     expect (tried[next].bed_mm_h - tried[next - 1].bed_mm_h).abs() <= 2.0 * 200.0 / 11.0
     expect (tried[next].hill_minutes - tried[next - 1].hill_minutes).abs() <= 2.0 * 55.0 / 5.0

@@ -1,8 +1,7 @@
 // Builds inputs for the tests, by way of the real readers.
 import sim
 import time
-import ./ensemble { Ensemble }
-import ./fit { Standard, Storm }
+import ./fit { Storm }
 import ./gauges
 import ./models { Model, Ranges }
 import ./plain
@@ -53,15 +52,6 @@ pub fn any_rain(valley: Wadi) -> Rain {
 pub fn first_models(count: Size) -> List<Model> {
   ranges = Ranges.defaults()
   List.filled_by(count, index => ranges.model(index + 1))
-}
-
-pub fn calibrate_among(
-  valley: Wadi,
-  storms: [Storm],
-  tried: [Model],
-  standard: Standard,
-) -> Ensemble {
-  ensemble.calibrate(valley, storms, u32(tried.size), number => tried[number - 1], standard)
 }
 
 // The model that made the sample storms' floods.

@@ -2,12 +2,13 @@
 //
 // Only what drains to a gauge is routed, and roughly. The few models whose bounds leave it in doubt
 // are then routed exactly, so the answer is the one that `fit.measure` would give.
+import masks
 import parallel
 import ./cells
 import ./course { Stop }
 import ./fit { Standard, Storm }
 import ./likeness
-import ./models { Model }
+import ./models { Candidates }
 import ./rows { Mask, lanes }
 import ./screen { Screen }
 import ./wadi { Wadi }
@@ -33,42 +34,62 @@ fn verdict(low: F64, high: F64, min_fit: F64) -> Verdict {
   if high < min_fit { :misses } else if low >= min_fit { :fits } else { :unsure }
 }
 
-// The numbers of the models that fit every storm, in order, and how many were left after each.
-pub data Survivors { numbers: List<u32>, left_after: List<Size> }
+// The indexes of the models that fit every storm, in order, and how many were left after each.
+pub data Survivors { indexes: List<u32>, left_after: List<Size> }
 
-// Tries the models that have these numbers. It's fastest if like models are side by side.
+// It's fastest if like models are side by side.
 pub fn survivors(
   valley: Wadi,
   storms: [Storm],
+  candidates: Candidates,
   standard: Standard,
-  take numbers: List<u32>,
-  model_at: pure fn(Size) -> Model,
 ) -> Survivors {
   // A storm has too few doubts to keep every core busy. So those models go on to the next storm as
   // if they had passed, and all the doubts are settled at the end.
   stops = course.through(valley)
-  var pool = numbers, rounds = List<Round>(), doubted = Set<u32>()
+  var pool = Pool.whole(candidates.size()), rounds = List<Round>(), doubted = Set<u32>()
   for storm in storms {
-    doubts = narrow(edit pool, valley, stops, storm, standard, model_at)
+    doubts = narrow(edit pool, valley, stops, storm, standard, candidates)
     doubted.extend(doubts)
-    rounds.push(Round { left: pool.size, doubts, on_trial: pool.filter(n => doubted.has(n)) })
+    rounds.push(Round { left: pool.size(), doubts, on_trial: pool.among(doubted) })
   }
 
-  fits = parallel.filled_by(storms.size, index => {
-    models = rounds[index].doubts.map(number => model_at(number))
-    fit.measure(valley, storms[index], models, standard.gauge_error)
+  fits = parallel.filled_by(storms.size, storm => {
+    doubts = rounds[storm].doubts.map(index => candidates.at(index))
+    fit.measure(valley, storms[storm], doubts, standard.gauge_error)
   })
 
   var failed = Set<u32>(), left_after = List<Size>()
-  for index, round in rounds {
-    for place, number in round.doubts {
-      if fits[index][place] < standard.min_fit { failed.add(number) }
+  for storm, round in rounds {
+    for place, index in round.doubts {
+      if fits[storm][place] < standard.min_fit { failed.add(index) }
     }
 
-    left_after.push(round.left - round.on_trial.count(number => failed.has(number)))
+    left_after.push(round.left - round.on_trial.count(index => failed.has(index)))
   }
 
-  Survivors { numbers: pool.filter(number => not failed.has(number)).sorted(), left_after }
+  Survivors { indexes: pool.list().filter(index => not failed.has(index)).sorted(), left_after }
+}
+
+// The indexes of the models that are left. Most go in the first pass, so until then there's no
+// list.
+type Pool = whole(count: Size) | listed(List<u32>)
+
+fn Pool.size(self) -> Size {
+  match self {
+    :whole(count) => count
+    :listed(indexes) => indexes.size
+  }
+}
+
+fn Pool.at(self, place: Size) -> u32 {
+  if self is :listed(indexes) { indexes[place] } else { u32(place) }
+}
+
+fn Pool.list(self) -> List<u32> { List.filled_by(@size(), place => @at(place)) }
+
+fn Pool.among(self, wanted: Set<u32>) -> List<u32> {
+  if wanted.is_empty() { [] } else { @list().filter(index => wanted.has(index)) }
 }
 
 // The models that a storm left, before any doubt is settled.
@@ -80,44 +101,50 @@ data Round {
 
 // Removes the models that are sure to miss the standard, and returns those left that are in doubt.
 fn narrow(
-  edit pool: List<u32>,
+  edit pool: Pool,
   valley: Wadi,
   stops: [Stop],
   storm: Storm,
   standard: Standard,
-  model_at: pure fn(Size) -> Model,
+  candidates: Candidates,
 ) -> List<u32> {
   catchments = gauged_catchments(valley, stops, storm)
   var cost_ahead = catchments.filter(land => land.is_outermost).sum(land => land.cost), sampled = 0
   var doubted = Set<u32>()
   for land in catchments {
-    if pool.is_empty() { break }
+    if pool.size() == 0 { break }
 
     // A gauge further down will route this catchment again, so it's only worth a pass of its own if
     // it rules out enough of a sample. The samples are kept to a small part of the work.
     if not land.is_outermost {
-      if (sampled + land.cost) * sample_size * 25 > cost_ahead * pool.size { continue }
+      if (sampled + land.cost) * sample_size * 25 > cost_ahead * pool.size() { continue }
       sampled += land.cost
     }
 
     screen = Screen.new(valley, stops[land.first..=land.foot], storm, standard)
     if not land.is_outermost {
-      sample = List.filled_by(sample_size, n => pool[n * pool.size / sample_size])
-      missed = tallies(screen, storm, sample, model_at).sum(tally => Int(tally.misses.count_ones()))
+      sample = Pool.listed(List.filled_by(sample_size, n => pool.at(n * pool.size() / sample_size)))
+      missed =
+        tallies(screen, storm, sample, candidates).sum(tally => Int(tally.misses.count_ones()))
       if missed * cost_ahead <= sample_size * land.cost { continue }
     }
 
-    if land.cost >= regrouping_cost { likeness.regroup(edit pool, model_at) }
-    found = tallies(screen, storm, pool, model_at)
+    if land.cost >= regrouping_cost {
+      var indexes = pool.list()
+      likeness.regroup(edit indexes, candidates)
+      pool = :listed(indexes)
+    }
+
+    found = tallies(screen, storm, pool, candidates)
     if land.is_outermost {
       doubted.extend(marked(pool, found, tally => tally.unsure))
       cost_ahead -= land.cost
     }
 
-    pool = marked(pool, found, tally => ~tally.misses)
+    pool = :listed(marked(pool, found, tally => ~tally.misses))
   }
 
-  pool.filter(number => doubted.has(number))
+  pool.among(doubted)
 }
 
 // What drains through a gauge, from the stop `first` to the stop `foot`.
@@ -147,25 +174,20 @@ fn gauged_catchments(valley: Wadi, stops: [Stop], storm: Storm) -> List<GaugedCa
   found.sorted_by(land => land.cost)
 }
 
-// For a batch of models, a bit for each that has that verdict.
-data Tally { misses: Mask = 0, unsure: Mask = 0 }
+// For a batch of models, a bit for each that has that verdict. A spare lane counts as a miss.
+data Tally { misses: Mask, unsure: Mask }
 
-fn tallies(
-  screen: Screen,
-  storm: Storm,
-  pool: [u32],
-  model_at: pure fn(Size) -> Model,
-) -> List<Tally> {
-  parallel.filled_by(pool.size.ceil_div(lanes), batch => {
-    models = pool[batch * lanes..].first_items(lanes).map(number => model_at(number))
-    var tally = Tally {}
-    bounds = screen.bounds(storm, models)
-    for lane in 0..models.size {
-      match verdict(bounds.low[lane], bounds.high[lane], screen.standard.min_fit) {
-        :fits => {}
-        :misses => tally.misses |= Mask(1) << lane
-        :unsure => tally.unsure |= Mask(1) << lane
-      }
+fn tallies(screen: Screen, storm: Storm, pool: Pool, candidates: Candidates) -> List<Tally> {
+  parallel.filled_by(pool.size().ceil_div(lanes), batch => {
+    first = batch * lanes
+    tried =
+      List.filled_by(min(lanes, pool.size() - first), lane => candidates.at(pool.at(first + lane)))
+    bounds = screen.bounds(storm, tried)
+    var tally = Tally { misses: Mask.max_value(), unsure: 0 }
+    for lane in 0..tried.size {
+      found = verdict(bounds.low[lane], bounds.high[lane], screen.standard.min_fit)
+      if found is not :misses { tally.misses ^= Mask(1) << lane }
+      if found is :unsure { tally.unsure |= Mask(1) << lane }
     }
 
     tally
@@ -173,11 +195,15 @@ fn tallies(
 }
 
 // Those of the pool whose bit is set.
-fn marked(pool: [u32], found: [Tally], bits: fn(Tally) -> Mask) -> List<u32> {
+fn marked(pool: Pool, found: [Tally], bits: fn(Tally) -> Mask) -> List<u32> {
   var chosen = List<u32>()
   chosen.reserve(found.sum(tally => Int(bits(tally).count_ones())))
-  for place, number in pool {
-    if ((bits(found[place / lanes]) >> (place % lanes)) & 1) == 1 { chosen.push(number) }
+  for batch, tally in found {
+    var left = u64(bits(tally))
+    while left != 0 {
+      chosen.push(pool.at(batch * lanes + masks.first_set_bit(left)))
+      left = masks.clear_first_set_bit(left)
+    }
   }
 
   chosen

@@ -2,19 +2,17 @@ import sim
 import ./plain
 import ./samples { any_storm, any_wadi, first_models, gauged_storm, rain_of, truth, wadi_of }
 
-fn expect_plain_answer(valley: Wadi, storms: [Storm], standard: Standard, models: [Model]) {
-  all = List.filled_by(models.size, index => u32(index))
-  var numbers = copy all, left_after = List<Size>()
+fn expect_plain_answer(valley: Wadi, storms: [Storm], standard: Standard, models: [models.Model]) {
+  var indexes = List.filled_by(models.size, index => u32(index)), left_after = List<Size>()
   for storm in storms {
-    numbers.retain(index => {
+    indexes.retain(index => {
       plain.worst_fit(valley, storm, models[index], standard.gauge_error) >= standard.min_fit
     })
 
-    left_after.push(numbers.size)
+    left_after.push(indexes.size)
   }
 
-  expect survivors(valley, storms, standard, all.reversed(), index => models[index])
-    == Survivors { numbers, left_after }
+  expect survivors(valley, storms, :given(models), standard) == Survivors { indexes, left_after }
 }
 
 // A storm in which only some of the branches have gauges.
@@ -70,7 +68,7 @@ test "a model whose doubt goes against it isn't counted in the storms that it we
   exact = plain.worst_fit(valley, hard, truth, 0.5)
   for (min_fit, left) in [(exact, 1), (exact + F64.epsilon(), 0)] {
     standard = Standard { min_fit, gauge_error: 0.5 }
-    found = survivors(valley, [easy, hard, easy, hard], standard, [0], _ => truth)
+    found = survivors(valley, [easy, hard, easy, hard], :given([truth]), standard)
     expect found.left_after == [1, left, left, left]
   }
 }
