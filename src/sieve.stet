@@ -21,6 +21,10 @@ const setup_cost = 30
 // For a pass of this many cells, regrouping the models saves more time than it takes.
 const regrouping_cost = 400
 
+// Fewer doubts than this wouldn't keep every core busy. So those models go on to the next storm as
+// if they had passed, and the doubts of all such storms are settled together at the end.
+const many_doubts = 16 * lanes
+
 type Verdict = fits | misses | unsure
 
 fn verdict(low: F64, high: F64, min_fit: F64) -> Verdict {
@@ -44,31 +48,48 @@ pub fn survivors(
   candidates: Candidates,
   standard: Standard,
 ) -> Survivors {
-  // A storm has too few doubts to keep every core busy. So those models go on to the next storm as
-  // if they had passed, and all the doubts are settled at the end.
   stops = course.through(valley)
   var pool = Pool.whole(candidates.size()), rounds = List<Round>(), doubted = Set<u32>()
   for storm in storms {
-    doubts = narrow(edit pool, valley, stops, storm, standard, candidates)
+    var doubts = narrow(edit pool, valley, stops, storm, standard, candidates)
+    if doubts.size >= many_doubts {
+      failed = Set.of(failing(valley, storm, doubts, candidates, standard))
+      pool = :listed(pool.filter(index => not failed.has(index)))
+      doubts.clear()
+    }
+
     doubted.extend(doubts)
     rounds.push(Round { left: pool.size(), doubts, on_trial: pool.among(doubted) })
   }
 
-  fits = parallel.filled_by(storms.size, storm => {
-    doubts = rounds[storm].doubts.map(index => candidates.at(index))
-    fit.measure(valley, storms[storm], doubts, standard.gauge_error)
+  failures = parallel.filled_by(storms.size, storm => {
+    failing(valley, storms[storm], rounds[storm].doubts, candidates, standard)
   })
 
   var failed = Set<u32>(), left_after = List<Size>()
   for storm, round in rounds {
-    for place, index in round.doubts {
-      if fits[storm][place] < standard.min_fit { failed.add(index) }
-    }
-
+    failed.extend(failures[storm])
     left_after.push(round.left - round.on_trial.count(index => failed.has(index)))
   }
 
-  Survivors { indexes: pool.list().filter(index => not failed.has(index)).sorted(), left_after }
+  Survivors { indexes: pool.filter(index => not failed.has(index)).sorted(), left_after }
+}
+
+// Routes these models exactly, and returns those that miss the standard.
+fn failing(
+  valley: Wadi,
+  storm: Storm,
+  indexes: [u32],
+  candidates: Candidates,
+  standard: Standard,
+) -> List<u32> {
+  models = indexes.map(index => candidates.at(index))
+  var failed = List<u32>()
+  for place, exact in fit.measure(valley, storm, models, standard.gauge_error) {
+    if exact < standard.min_fit { failed.push(indexes[place]) }
+  }
+
+  failed
 }
 
 // The indexes of the models that are left. Most go in the first pass, so until then there's no
@@ -86,10 +107,17 @@ fn Pool.at(self, place: Size) -> u32 {
   if self is :listed(indexes) { indexes[place] } else { u32(place) }
 }
 
-fn Pool.list(self) -> List<u32> { List.filled_by(@size(), place => @at(place)) }
+fn Pool.filter(self, keep: fn(u32) -> Bool) -> List<u32> {
+  var kept = List<u32>()
+  for place in 0..@size() {
+    if keep(@at(place)) { kept.push(@at(place)) }
+  }
+
+  kept
+}
 
 fn Pool.among(self, wanted: Set<u32>) -> List<u32> {
-  if wanted.is_empty() { [] } else { @list().filter(index => wanted.has(index)) }
+  if wanted.is_empty() { [] } else { @filter(index => wanted.has(index)) }
 }
 
 // The models that a storm left, before any doubt is settled.
@@ -130,9 +158,8 @@ fn narrow(
     }
 
     if land.cost >= regrouping_cost {
-      var indexes = pool.list()
-      likeness.regroup(edit indexes, candidates)
-      pool = :listed(indexes)
+      if pool is :whole(_) { pool = :listed(pool.filter(_ => true)) }
+      if edit pool is :listed(indexes) { likeness.regroup(edit indexes, candidates) }
     }
 
     found = tallies(screen, storm, pool, candidates)

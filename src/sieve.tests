@@ -1,8 +1,9 @@
 import sim
+import ./models { Model }
 import ./plain
 import ./samples { any_storm, any_wadi, first_models, gauged_storm, rain_of, truth, wadi_of }
 
-fn expect_plain_answer(valley: Wadi, storms: [Storm], standard: Standard, models: [models.Model]) {
+fn expect_plain_answer(valley: Wadi, storms: [Storm], standard: Standard, models: [Model]) {
   var indexes = List.filled_by(models.size, index => u32(index)), left_after = List<Size>()
   for storm in storms {
     indexes.retain(index => {
@@ -60,15 +61,16 @@ test "a fit that's exactly the minimum passes, and one that's a hair below it do
   }
 }
 
-test "a model whose doubt goes against it isn't counted in the storms that it went on to" {
+test "a model whose doubt goes against it isn't counted in any later storm" {
   valley = wadi_of("mouth,,30,2,20,hill")
   rainfall = rain_of(valley, [(30, 40.0, 0.0), (90, 0.0, 0.0)])
   easy = gauged_storm(valley, rainfall, 10, (_, _, flow) => "{flow}")
   hard = gauged_storm(valley, rainfall, 10, (_, _, flow) => "{2.0 * flow}")
   exact = plain.worst_fit(valley, hard, truth, 0.5)
-  for (min_fit, left) in [(exact, 1), (exact + F64.epsilon(), 0)] {
+  count = each(1, many_doubts)
+  for (min_fit, left) in [(exact, count), (exact + F64.epsilon(), 0)] {
     standard = Standard { min_fit, gauge_error: 0.5 }
-    found = survivors(valley, [easy, hard, easy, hard], :given([truth]), standard)
-    expect found.left_after == [1, left, left, left]
+    found = survivors(valley, [easy, hard, easy, hard], :given(List.filled(count, truth)), standard)
+    expect found.left_after == [count, left, left, left]
   }
 }
