@@ -21,21 +21,32 @@ pub data Standard { min_fit: MinFit, gauge_error: GaugeError }
 
 // Returns each model's fit at the gauge where it does worst.
 pub fn measure(valley: Wadi, storm: Storm, models: [Model], gauge_error: F64) -> List<F64> {
+  var gauge_at = Map<Size, Size>()
+  for index, gauge in storm.gauges { gauge_at[gauge.branch] = index }
+
   batches = models.chunks(lanes).list()
-  parallel.map(batches, batch => measure_batch(valley, storm, batch, gauge_error)).flatten()
+  parallel
+    .map(batches, batch => measure_batch(valley, storm, gauge_at, batch, gauge_error))
+    .flatten()
 }
 
 // Each model's error at one gauge, over the readings before `next`.
 type Errors { totals: [F64; lanes] = [0.0; lanes], next: Size = 0 }
 
-fn measure_batch(valley: Wadi, storm: Storm, models: [Model], gauge_error: F64) -> List<F64> {
+// `gauge_at` has the index of the gauge on each branch that has one.
+fn measure_batch(
+  valley: Wadi,
+  storm: Storm,
+  gauge_at: Map<Size, Size>,
+  models: [Model],
+  gauge_error: F64,
+) -> List<F64> {
   var batch = Batch.new(valley, models), errors = List.filled(storm.gauges.size, Errors {})
   for hour in 0..storm.rain.hours() {
     if batch.is_spent(storm.rain) { break }
     batch.run_hour(valley, storm.rain, (branch, volumes) => {
-      for index, gauge in storm.gauges {
-        if gauge.branch == branch { errors[index].add_hour(hour, volumes, gauge, gauge_error) }
-      }
+      index = gauge_at.get(branch) else return
+      errors[index].add_hour(hour, volumes, storm.gauges[index], gauge_error)
     })
   }
 

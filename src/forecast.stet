@@ -47,14 +47,14 @@ fn summarize(floods: [Flood]) -> Outlook {
 // For each crossing, returns each model's flood.
 fn run_batch(valley: Wadi, roads: [Crossing], models: [Model], storm: Rain) -> List<List<Flood>> {
   var batch = Batch.new(valley, models), watches = List.filled(roads.size, Watch {})
+  var roads_at = List<List<Size>>.filled(valley.branches.size, [])
+  for index, road in roads { roads_at[road.branch].push(index) }
 
   // A fixed horizon could end while a flood was still on its way, and so show its road as dry.
   while not batch.is_spent(storm) {
     hour = batch.hours_done
     batch.run_hour(valley, storm, (branch, volumes) => {
-      for index, road in roads {
-        if road.branch == branch { watches[index].add_hour(hour, volumes, road) }
-      }
+      for index in roads_at[branch] { watches[index].add_hour(hour, volumes, roads[index]) }
     })
   }
 

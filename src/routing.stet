@@ -11,7 +11,7 @@ import ./balance { Ledger }
 import ./cells { liter }
 import ./course { Stop }
 import ./models { Model }
-import ./rain { Hour, Rain }
+import ./rain { Rain }
 import ./rows { Row, Totals, above_zero, add, add_to_totals, lanes, larger, row_of, smaller, zeros }
 import ./wadi { Branch, Wadi }
 
@@ -23,6 +23,21 @@ pub type Batch {
   stops: List<Stop>,
   reaches: List<Reach>,  // One for each branch.
   stack: List<Flow>,
+  ground: Ground,
+  gone: Gone = Gone {},
+}
+
+// What's the same on every hillside.
+type Ground {
+  soak_mm: Row,  // In a minute.
+  share: Row,    // The part of a hillside's water that leaves in a minute.
+}
+
+// The cubic meters that have gone each way so far.
+type Gone {
+  outflow: Totals = [0.0; lanes],
+  soil: Totals = [0.0; lanes],
+  bed: Totals = [0.0; lanes],
 }
 
 // The cubic meters that pass some point in each minute of an hour. While it's dry, `minutes` is
@@ -30,21 +45,9 @@ pub type Batch {
 type Flow { minutes: List<Row> = List.filled(60, zeros), is_wet: Bool = false }
 
 // One branch, in every model.
-type Reach {
-  hillside: Hillside,
-  channel: Channel,
-  total_outflow: Totals = [0.0; lanes],
-  total_soil_mm: Totals = [0.0; lanes],
-  total_bed: Totals = [0.0; lanes],
-}
+type Reach { hillside: Hillside, channel: Channel }
 
-type Hillside {
-  m3_per_mm: F32,
-  soak_mm: Row,  // In a minute.
-  share: Row,    // The part of its water that leaves in a minute.
-  soil_room_mm: Row,
-  water: Row = zeros,
-}
+type Hillside { m3_per_mm: F32, soil_room_mm: Row, water: Row = zeros }
 
 type Channel {
   bed_loss: Row,  // The most that one cell loses in a minute.
@@ -57,24 +60,32 @@ pub fn Batch.new(valley: Wadi, models: [Model]) -> Batch {
   require 1 <= models.size <= lanes
 
   stops = course.through(valley)
-  reaches = valley.branches.map(branch => Reach.new(branch, models))
-  Batch { models, stops, reaches, stack: List.filled(course.height(stops), Flow {}) }
-}
-
-fn Reach.new(branch: Branch, models: [Model]) -> Reach {
-  cell = cells.of(branch)
-  Reach {
-    hillside: Hillside {
-      m3_per_mm: F32(branch.area_km2 * 1000.0),
+  soil_mm = row_of(models, model => model.soil_mm)
+  speed_m_s = row_of(models, model => model.speed_m_s)
+  bed_mm_h = row_of(models, model => model.bed_mm_h)
+  Batch {
+    models,
+    reaches: valley.branches.map(branch => Reach.new(branch, soil_mm, speed_m_s, bed_mm_h)),
+    stack: List.filled(course.height(stops), Flow {}),
+    stops,
+    ground: Ground {
       soak_mm: row_of(models, model => model.soak_mm_h / 60.0),
       share: row_of(models, model => cells.share_for_delay(model.hill_minutes)),
-      soil_room_mm: row_of(models, model => model.soil_mm),
     },
-    channel: Channel {
-      bed_loss: row_of(models, model => cell.bed_loss(model.bed_mm_h)),
-      share: row_of(models, model => cell.share(model.speed_m_s)),
-      cells: List.filled(cell.count, zeros),
-    },
+  }
+}
+
+simd fn Reach.new(branch: Branch, soil_mm: Row, speed_m_s: Row, bed_mm_h: Row) -> Reach {
+  cell = cells.of(branch)
+  var bed_loss = zeros, share = zeros
+  for k in 0..lanes {
+    bed_loss[k] = cell.bed_loss(bed_mm_h[k])
+    share[k] = cell.share(speed_m_s[k])
+  }
+
+  Reach {
+    hillside: Hillside { m3_per_mm: F32(branch.area_km2 * 1000.0), soil_room_mm: soil_mm },
+    channel: Channel { bed_loss, share, cells: List.filled(cell.count, zeros) },
   }
 }
 
@@ -99,11 +110,13 @@ pub fn Batch.run_hour(edit self, valley: Wadi, storm: Rain, watch: fn(Size, [Row
     branch = valley.branches[stop.branch]
     edit flow = @stack[stop.level]
     if branch.tributaries.is_empty() { flow.is_wet = false }
-    if @reaches[stop.branch].run_hour(edit flow, storm.during(@hours_done, branch.rain_gauge)) {
-      @is_flowing = true
-    }
+    depths = storm.wet_spell(@hours_done * 60, 60, branch.rain_gauge)
+    if @reaches[stop.branch].run_hour(edit flow, depths, @ground, edit @gone) { @is_flowing = true }
 
-    if flow.is_wet { watch(stop.branch, flow.minutes) }
+    if flow.is_wet {
+      watch(stop.branch, flow.minutes)
+      if branch.is_outlet { add_to_totals(edit @gone.outflow, sum(flow.minutes)) }
+    }
 
     for level in reverse stop.level - stop.joins..stop.level {
       join(edit @stack[level], edit @stack[level + 1])
@@ -124,83 +137,85 @@ pub fn Batch.check_balance(self, valley: Wadi, storm: Rain) {
   require @hours_done >= storm.wet_hours
 
   rain_m3 = balance.rain_m3(valley, storm)
-  for lane, ledger in @ledgers(valley) {
+  for lane, ledger in @ledgers() {
     if not ledger.accounts_for(rain_m3, balance.tolerance(valley, @models[lane])) {
       panic("a model's outflow, losses and stored water don't add up to the rain")
     }
   }
 }
 
-fn Batch.ledgers(self, valley: Wadi) -> List<Ledger> {
-  var ledgers = List.filled(@models.size, Ledger { outflow: 0.0, soil: 0.0, bed: 0.0, stored: 0.0 })
-  for index, reach in @reaches {
-    var stored = [0.0; lanes]
+simd fn Batch.ledgers(self) -> List<Ledger> {
+  var stored = [0.0; lanes]
+  for reach in @reaches {
     add_to_totals(edit stored, reach.hillside.water)
     for cell in reach.channel.cells { add_to_totals(edit stored, cell) }
-
-    for lane, edit ledger in ledgers {
-      if valley.branches[index].is_outlet { ledger.outflow += reach.total_outflow[lane] }
-      ledger.soil += reach.total_soil_mm[lane] * F64(reach.hillside.m3_per_mm)
-      ledger.bed += reach.total_bed[lane]
-      ledger.stored += stored[lane]
-    }
   }
 
-  ledgers
+  List.filled_by(@models.size, k => {
+    Ledger { outflow: @gone.outflow[k], soil: @gone.soil[k], bed: @gone.bed[k], stored: stored[k] }
+  })
 }
 
 // Turns `flow` from the branch's inflow into its outflow. Returns false if the channel stayed dry.
-simd fn Reach.run_hour(edit self, edit flow: Flow, depths: Hour) -> Bool {
+// `depths` is empty if no rain falls in the hour.
+simd fn Reach.run_hour(
+  edit self,
+  edit flow: Flow,
+  depths: [F32],
+  ground: Ground,
+  edit gone: Gone,
+) -> Bool {
   simd512.enable()
   is_dry = not flow.is_wet and not @channel.is_wet
-  if is_dry and above_zero(@hillside.water) == 0 and depths.all(depth => depth == 0.0) {
-    return false
-  }
+  if is_dry and depths.is_empty() and above_zero(@hillside.water) == 0 { return false }
 
   var runoff = [zeros; 60]
-  add_to_totals(edit @total_soil_mm, @hillside.run_hour(depths, edit runoff))
+  soaked_mm = @hillside.run_hour(depths, ground, edit runoff)
+  for k in 0..lanes { gone.soil[k] += F64(soaked_mm[k]) * F64(@hillside.m3_per_mm) }
 
   // Most of a wadi is dry for most of the time, and what little runs off sinks where it lands.
   if is_dry and @channel.can_take(runoff) {
-    add_to_totals(edit @total_bed, sum(runoff))
+    add_to_totals(edit gone.bed, sum(runoff))
     return false
   }
 
   if not flow.is_wet { flow.minutes.fill(zeros) }
-  add_to_totals(edit @total_bed, @channel.run_hour(edit flow.minutes, runoff))
-  left = sum(flow.minutes)
-  add_to_totals(edit @total_outflow, left)
-  flow.is_wet = above_zero(left) != 0
+  add_to_totals(edit gone.bed, @channel.run_hour(edit flow.minutes, runoff))
+  flow.is_wet = above_zero(sum(flow.minutes)) != 0
   true
 }
 
 // Sets what drains into the channel in each minute, and returns the millimeters that the soil took.
-inline fn Hillside.run_hour(edit self, depths: Hour, edit runoff: [Row]) -> Row {
+inline fn Hillside.run_hour(edit self, depths: [F32], ground: Ground, edit runoff: [Row]) -> Row {
   var room_mm = @soil_room_mm, held = @water, soaked_mm = zeros
-  soak_mm = @soak_mm
-  share = @share
   m3_per_mm = @m3_per_mm
-  for minute, edit drained in runoff {
-    depth_mm = depths[minute]
-    if depth_mm > 0.0 {
-      for k in 0..lanes {
-        wetting = smaller(depth_mm, room_mm[k])
-        room_mm[k] -= wetting
-        soaking = smaller(depth_mm - wetting, soak_mm[k])
-        soaked_mm[k] += wetting + soaking
-        held[k] += (depth_mm - wetting - soaking) * m3_per_mm
-      }
+  for minute, depth_mm in depths {
+    for k in 0..lanes {
+      wetting = smaller(depth_mm, room_mm[k])
+      room_mm[k] -= wetting
+      soaking = smaller(depth_mm - wetting, ground.soak_mm[k])
+      soaked_mm[k] += wetting + soaking
+      held[k] += (depth_mm - wetting - soaking) * m3_per_mm
     }
 
-    for k in 0..lanes {
-      drained[k] = if held[k] < liter { held[k] } else { held[k] * share[k] }
-      held[k] -= drained[k]
-    }
+    runoff[minute] = drain(edit held, ground)
   }
+
+  for edit drained in runoff[depths.size..] { drained = drain(edit held, ground) }
 
   @soil_room_mm = room_mm
   @water = held
   soaked_mm
+}
+
+inline fn drain(edit held: Row, ground: Ground) -> Row {
+  var drained = zeros
+  for k in 0..lanes {
+    drained[k] = if held[k] < liter { held[k] } else { held[k] * ground.share[k] }
+    held[k] -= drained[k]
+  }
+
+  drained
 }
 
 // Whether a dry bed would take all of this runoff, in every model.

@@ -98,8 +98,8 @@ test "rain equals outflow plus losses plus stored water, at every hour until it'
   loop {
     // On a wadi this small, the balance is far closer than the tolerance asks.
     rain_m3 = balance.rain_m3(valley, storm)
-    expect batch.ledgers(valley).all(ledger => ledger.accounts_for(rain_m3, 1e-5))
-    if batch.ledgers(valley).all(ledger => ledger.stored == 0.0) { break }
+    expect batch.ledgers().all(ledger => ledger.accounts_for(rain_m3, 1e-5))
+    if batch.ledgers().all(ledger => ledger.stored == 0.0) { break }
     batch.run_hour(valley, storm, (_, _) => {})
   }
 }
@@ -112,7 +112,7 @@ test "once a batch is spent, nothing leaves a branch again" (count: u8) {
     batch.run_hour(valley, storm, (_, _) => {})
   }
 
-  while batch.ledgers(valley).any(ledger => ledger.stored > 0.0) {
+  while batch.ledgers().any(ledger => ledger.stored > 0.0) {
     batch.run_hour(valley, storm, (_, _) => panic("a branch flowed"))
   }
 }
@@ -121,7 +121,7 @@ test "each loss goes in its own column" {
   // The soil takes 6 mm and then 12 mm/h of 60 mm/h, and the bed is wet for the last 54 minutes.
   valley = wadi_of("a,,10,0.5,100,hill")
   model = Model { ..paved, soil_mm: 6.0, soak_mm_h: 12.0, bed_mm_h: 60.0 }
-  ledger = after_storm(valley, rain_of(valley, [(60, 60.0, 0.0)]), [model]).ledgers(valley)[0]
+  ledger = after_storm(valley, rain_of(valley, [(60, 60.0, 0.0)]), [model]).ledgers()[0]
   expect (ledger.soil - 168_000.0).abs() < 1.0
   expect (ledger.bed - 2700.0).abs() < 1.0
   expect (ledger.stored - 7950.0 * 500.0 / 120.0).abs() < 1.0
