@@ -370,9 +370,9 @@ inline fn Batch.join(edit self, level: Size) {
 // The most that rounding to an F32 changes a number by, as a part of it.
 const rounding = 1.0 / F64(1 << 24)
 
-// Over any `count` minutes that have been routed, the root of the sum of the squared differences
-// between a model's flow here and in routing.stet is at most this, in m³/s. Once the batch is
-// spent, that goes for later minutes too.
+// Take any `count` minutes that have been routed, at least `gap` apart. Over those, the root of the
+// sum of the squared differences between a model's flow here and in routing.stet is at most this,
+// in m³/s. Once the batch is spent, that goes for later minutes too.
 //
 // Both versions are close to what exact arithmetic would give, and a difference from that travels
 // downstream as water does, without growing. A bed can only shrink it. So it's enough to add up:
@@ -386,7 +386,7 @@ const rounding = 1.0 / F64(1 << 24)
 //   another here, where it drops a trace.
 //
 // The margin covers the rounding of the errors themselves, and of this sum.
-pub simd fn Batch.slack(self, land: Catchment, lookout: Size, count: Size) -> Totals {
+pub simd fn Batch.slack(self, land: Catchment, lookout: Size, count: Size, gap: Int) -> Totals {
   simd512.enable()
   above = land.lookouts[lookout]
   var runoff = [0.0; lanes]
@@ -395,7 +395,11 @@ pub simd fn Batch.slack(self, land: Catchment, lookout: Size, count: Size) -> To
       // What it still holds will add at most `held² / share` to its squares as it drains.
       (share, held) = (F64(@hill_share[k]), F64(hillside.held_mm[span - 1][k]))
       squares = share * (share * hillside.squares[k] + held * held)
-      runoff[k] += above.m3_per_mm[index] * squares.sqrt()
+
+      // Runoff falls no faster than by `share` a minute, so each minute that's taken is followed by
+      // `gap - 1` that are nearly as large, and that aren't.
+      taken = 1.0 / F64(gap) + 2.0 * share
+      runoff[k] += above.m3_per_mm[index] * (squares * if taken < 1.0 { taken } else { 1.0 }).sqrt()
     }
   }
 

@@ -29,16 +29,18 @@ fn compare(
   for lane, model in models {
     flows = plain.flows(valley, storm, model, minutes)
     for index, lookout in land.lookouts {
-      var misses = 0.0, size = 0.0
-      for minute, flow in flows[lookout.branch] {
-        miss = F64(flow) - F64((volumes[index].get(minute) else zeros)[lane]) / 60.0
-        misses += miss * miss
-        size += F64(flow) * F64(flow)
-      }
+      for gap in [1, 5, 60] {
+        var misses = List.filled(gap, 0.0), size = 0.0
+        for minute, flow in flows[lookout.branch] {
+          miss = F64(flow) - F64((volumes[index].get(minute) else zeros)[lane]) / 60.0
+          misses[minute % gap] += miss * miss
+          size += F64(flow) * F64(flow)
+        }
 
-      slack = batch.slack(land, index, minutes)[lane]
-      expect misses.sqrt() <= slack
-      loosest = max(loosest, slack / size.sqrt())
+        slack = batch.slack(land, index, minutes.ceil_div(gap), gap)[lane]
+        expect misses.all(squares => squares.sqrt() <= slack)
+        loosest = max(loosest, slack / size.sqrt())
+      }
     }
   }
 

@@ -22,8 +22,8 @@ pub type Screen {
   pub readonly standard: Standard,
 }
 
-// `gauge` is an index into the storm's.
-data Target { gauge: Size, dry_error: F64 }
+// `gauge` is an index into the storm's, and `gap` is the least time between two of its readings.
+data Target { gauge: Size, dry_error: F64, gap: Int }
 
 // `stops` are all those that drain through the last of them.
 pub fn Screen.new(valley: Wadi, stops: [Stop], storm: Storm, standard: Standard) -> Screen {
@@ -37,11 +37,21 @@ pub fn Screen.new(valley: Wadi, stops: [Stop], storm: Storm, standard: Standard)
   for lookout in land.lookouts {
     index = gauge_at.get(lookout.branch) else panic("only gauges are watched")
     gauge = storm.gauges[index]
-    targets.push(Target { gauge: index, dry_error: fit.dry_error(gauge, standard.gauge_error) })
+    dry_error = fit.dry_error(gauge, standard.gauge_error)
+    targets.push(Target { gauge: index, dry_error, gap: least_gap(gauge) })
     last_minute = max(last_minute, gauge.readings.last()?.minute else 0)
   }
 
   Screen { land, targets, last_minute, standard }
+}
+
+fn least_gap(gauge: Gauge) -> Int {
+  var gap = Int.max_value()
+  for next in 1..gauge.readings.size {
+    gap = min(gap, gauge.readings[next].minute - gauge.readings[next - 1].minute)
+  }
+
+  gap
 }
 
 // Each model's misses at one gauge, over the readings before `next`. Each is less the gauge's
@@ -96,7 +106,7 @@ simd fn Screen.narrow(
   misses: Misses,
 ) -> Mask {
   simd512.enable()
-  slack = batch.slack(@land, lookout, misses.next)
+  slack = batch.slack(@land, lookout, misses.next, @targets[lookout].gap)
   dry_error = @targets[lookout].dry_error
   var low = [0.0; lanes], high = [0.0; lanes]
   for k in 0..lanes {
