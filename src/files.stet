@@ -1,5 +1,6 @@
 // Reads a wadi's folder. This is the only module that touches files.
 import io
+import parallel
 import ./crossings { Crossing }
 import ./fit { Storm }
 import ./gauges
@@ -27,12 +28,21 @@ pub fn read_rain(path: Path, valley: Wadi) -> Rain {
   load(path, text => rain.read(text, valley.rain_gauges))
 }
 
+// Enough storms to parse on several cores, without holding the text of them all.
+const storms_at_once = 4
+
 fn read_storms(folder: Path, valley: Wadi) -> List<Storm> {
   var storms = List<Storm>()
-  for name in list_visible("{folder}/storms") {
-    rainfall = read_rain("{folder}/storms/{name}/rain.csv", valley)
-    readings = load("{folder}/storms/{name}/flow.csv", text => gauges.read(text, valley, rainfall))
-    storms.push(Storm { name, rain: rainfall, gauges: readings })
+  for names in list_visible("{folder}/storms").chunks(storms_at_once) {
+    fetched = names.map(name => {
+      (name, fetch("{folder}/storms/{name}/rain.csv"), fetch("{folder}/storms/{name}/flow.csv"))
+    })
+
+    storms.append(parallel.map(fetched, ((name, rain_file, flow_file)) => {
+      rainfall = rain_file.parse(text => rain.read(text, valley.rain_gauges))
+      readings = flow_file.parse(text => gauges.read(text, valley, rainfall))
+      Storm { name, rain: rainfall, gauges: readings }
+    }))
   }
 
   storms
@@ -48,10 +58,23 @@ fn list_visible(folder: Path) -> List<Text> {
   names.filter(name => not name.starts_with("."))
 }
 
-fn load<T: Owned>(path: Path, parse: fn(Str) -> T fails Mistake) -> T {
-  text = io.read_text(path) catch e { fail BadInput { message: "{e.unquoted()}" } }
-  parse(text) catch mistake {
-    place = if mistake.line is some(line) { "{path}:{line}" } else { "{path}" }
-    fail BadInput { message: "{place}: {mistake.message}" }
+fn load<T: Owned>(path: Path, parse: fn(Str) -> T fails Mistake) -> T { fetch(path).parse(parse) }
+
+// A file that can't be read isn't reported until it's parsed, so the first mistake is the one
+// shown.
+type File = readable(path: Text, text: Text) | unreadable(BadInput)
+
+fn fetch(path: Path) -> File {
+  text = io.read_text(path) catch e { return :unreadable(BadInput { message: "{e.unquoted()}" }) }
+  :readable("{path}", text)
+}
+
+fn File.parse<T: Owned>(self, parse: fn(Str) -> T fails Mistake) -> T {
+  match self {
+    :unreadable(problem) => fail problem
+    :readable(path, text) => parse(text) catch mistake {
+      place = if mistake.line is some(line) { "{path}:{line}" } else { "{path}" }
+      fail BadInput { message: "{place}: {mistake.message}" }
+    }
   }
 }

@@ -60,6 +60,7 @@ fn read_column(rows: [sheet.Row], minutes: [Size], column: sheet.Column) -> List
   }
 
   var readings = List<Reading>()
+  readings.reserve(rows.size)
   for i, row in rows {
     if is_missing(row.text(column)) { continue }
     readings.push(Reading { minute: minutes[i], flow_m3_s: row.number(column, 0.0, max_flow_m3_s) })

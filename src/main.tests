@@ -114,6 +114,17 @@ test "a mistake is reported with its file and line" with scenarios {
   })
 }
 
+test "of several mistakes in the storms, the first is reported" with scenarios {
+  with_wadi(() => {
+    write_file("w/storms/may/flow.csv", "")
+    expect run_command("calibrate w") == refused(2, "w/storms/may/rain.csv: no such file or folder")
+
+    write_file("w/storms/march/flow.csv", "mouth\n")
+    expect run_command("calibrate w")
+      == refused(2, "w/storms/march/flow.csv: there's no column named time")
+  })
+}
+
 test "an option that's out of range is refused" with scenarios {
   option = each("--models 0", "--min-fit 0", "--min-fit 1.1", "--min-fit NaN", "--gauge-error=-1")
   with_wadi(() => { expect run_command("calibrate w {option}").exit_code == 2 })

@@ -7,7 +7,9 @@ pub data Mistake { line: Int?, message: Text }
 
 pub type Sheet { pub readonly columns: List<Column>, pub readonly rows: List<Row> }
 pub type Column { pub readonly name: Text, index: Size }
-pub type Row { line: Int, cells: List<Text> }
+
+// `cells` has them all run together, and `ends` says where each one stops.
+pub type Row { line: Int, cells: Text, ends: List<Size> }
 
 pub fn read(text: Str) -> Sheet {
   read_csv(text) catch e { fail Mistake { line: none, message: "{e}" } }
@@ -16,7 +18,7 @@ pub fn read(text: Str) -> Sheet {
 fn read_csv(text: Str) -> Sheet {
   var reader = csv.named_reader(text, ','), rows = List<Row>()
   reader.rename_columns(name => name.trim())
-  while reader.next() { rows.push(Row { line: reader.line, cells: reader.row }) }
+  while reader.next() { rows.push(Row.new(reader.line, reader.row)) }
 
   columns = List.filled_by(reader.names.size, index => Column { name: reader.names[index], index })
   Sheet { columns, rows }
@@ -27,9 +29,22 @@ pub fn Sheet.column(self, name: Str) -> Column {
     else fail Mistake { line: none, message: "there's no column named {name}" }
 }
 
+fn Row.new(line: Int, cells: [Text]) -> Row {
+  var ends = List.filled(cells.size, Size(0)), end: Size = 0
+  for index, cell in cells {
+    end += cell.size
+    ends[index] = end
+  }
+
+  Row { line, cells: cells.join(""), ends }
+}
+
 pub fn Row.mistake(self, message: Str) -> Mistake { Mistake { line: @line, message } }
 
-pub fn Row.text(self, column: Column) -> Str { @cells[column.index].trim() }
+pub fn Row.text(self, column: Column) -> Str {
+  start = if column.index == 0 { 0 } else { @ends[column.index - 1] }
+  @cells[start..@ends[column.index]].trim()
+}
 
 pub fn Row.name(self, column: Column) -> Str {
   name = @text(column)
