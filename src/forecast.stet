@@ -23,7 +23,11 @@ data Flood { arrival: Int?, peak: Int }
 pub fn run(valley: Wadi, roads: [Crossing], kept: Ensemble, storm: Rain) -> List<Outlook> {
   batches =
     parallel.map(kept.members.chunks(lanes).list(), batch => run_batch(valley, roads, batch, storm))
-  List.filled_by(roads.size, road => summarize(batches.flat_map(floods => floods[road])))
+  List.filled_by(roads.size, road => {
+    summarize(List.filled_by(kept.members.size, model => {
+      batches[model / lanes][road].flood(model % lanes)
+    }))
+  })
 }
 
 fn summarize(floods: [Flood]) -> Outlook {
@@ -44,8 +48,8 @@ fn summarize(floods: [Flood]) -> Outlook {
   Outlook { reached_in: arrivals.size, arrival: spread.of(arrivals), peak }
 }
 
-// For each crossing, returns each model's flood.
-fn run_batch(valley: Wadi, roads: [Crossing], models: [Model], storm: Rain) -> List<List<Flood>> {
+// Returns a watch for each crossing.
+fn run_batch(valley: Wadi, roads: [Crossing], models: [Model], storm: Rain) -> List<Watch> {
   var batch = Batch.new(valley, models), watches = List.filled(roads.size, Watch {})
   var roads_at = List<List<Size>>.filled(valley.branches.size, [])
   for index, road in roads { roads_at[road.branch].push(index) }
@@ -59,7 +63,7 @@ fn run_batch(valley: Wadi, roads: [Crossing], models: [Model], storm: Rain) -> L
   }
 
   batch.check_balance(valley, storm)
-  watches.map(watch => List.filled_by(models.size, lane => watch.flood(lane)))
+  watches
 }
 
 const not_yet = Int.max_value()

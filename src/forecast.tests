@@ -20,14 +20,19 @@ fn plain_floods(
   })
 }
 
+fn batch_floods(valley: Wadi, road: Crossing, models: [Model], storm: Rain) -> List<Flood> {
+  watches = run_batch(valley, [road], models, storm)
+  List.filled_by(models.size, lane => watches[0].flood(lane))
+}
+
 test "each model's arrival and peak are the plain version's" (count: u8) {
   valley = any_wadi()
   storm = any_rain(valley)
   models = first_models(1 + count % lanes)
   branch = Sim.below(valley.branches.size)
   road = Crossing { name: "ford", branch, arrival_m3_s: sim.one_of([1.0, 0.1, 100.0]) }
-  expect run_batch(valley, [road], models, storm)
-    == [plain_floods(valley, road, models, storm, 1200)]
+  expect batch_floods(valley, road, models, storm)
+    == plain_floods(valley, road, models, storm, 1200)
 }
 
 test "a flood that arrives days after the rain has ended is still seen" {
@@ -35,7 +40,7 @@ test "a flood that arrives days after the rain has ended is still seen" {
   storm = rain_of(valley, [(10, 60.0, 0.0)])
   slow = Model { ..truth, speed_m_s: 0.1, bed_mm_h: 0.0 }
   road = Crossing { name: "ford", branch: 1, arrival_m3_s: 1.0 }
-  floods = run_batch(valley, [road], [slow], storm)[0]
+  floods = batch_floods(valley, road, [slow], storm)
   expect floods == plain_floods(valley, road, [slow], storm, 7 * 1440)
   expect floods[0].arrival is some(minute) and minute > 2 * 1440
 }

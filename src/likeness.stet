@@ -5,7 +5,7 @@ import ./models { Candidates, Model }
 import ./rows { lanes, larger, smaller }
 
 // Enough models to find close company among, and few enough to stay in the cache.
-const part_size = 256 * lanes
+const part_size = 128 * lanes
 
 // Where a model is on five axes. A step along any of them changes its floods about as much.
 data Point { index: u32, place: [F32; 5] }

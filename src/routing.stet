@@ -22,6 +22,7 @@ pub type Batch {
   models: List<Model>,
   stops: List<Stop>,
   reaches: List<Reach>,  // One for each branch.
+  cells: List<Row>,      // The water in every channel's cells, in the order of `stops`.
   stack: List<Flow>,
   ground: Ground,
   gone: Gone = Gone {},
@@ -52,7 +53,7 @@ type Hillside { m3_per_mm: F32, soil_room_mm: Row, water: Row = zeros }
 type Channel {
   bed_loss: Row,  // The most that one cell loses in a minute.
   share: Row,
-  cells: List<Row>,
+  cell_count: Size,
   is_wet: Bool = false,  // Whether any cell holds water.
 }
 
@@ -63,9 +64,11 @@ pub fn Batch.new(valley: Wadi, models: [Model]) -> Batch {
   soil_mm = row_of(models, model => model.soil_mm)
   speed_m_s = row_of(models, model => model.speed_m_s)
   bed_mm_h = row_of(models, model => model.bed_mm_h)
+  reaches = valley.branches.map(branch => Reach.new(branch, soil_mm, speed_m_s, bed_mm_h))
   Batch {
     models,
-    reaches: valley.branches.map(branch => Reach.new(branch, soil_mm, speed_m_s, bed_mm_h)),
+    cells: List.filled(reaches.sum(reach => reach.channel.cell_count), zeros),
+    reaches,
     stack: List.filled(course.height(stops), Flow {}),
     stops,
     ground: Ground {
@@ -85,7 +88,7 @@ simd fn Reach.new(branch: Branch, soil_mm: Row, speed_m_s: Row, bed_mm_h: Row) -
 
   Reach {
     hillside: Hillside { m3_per_mm: F32(branch.area_km2 * 1000.0), soil_room_mm: soil_mm },
-    channel: Channel { bed_loss, share, cells: List.filled(cell.count, zeros) },
+    channel: Channel { bed_loss, share, cell_count: cell.count },
   }
 }
 
@@ -106,12 +109,16 @@ pub fn Batch.is_spent(self, storm: Rain) -> Bool {
 // If any model has water leave a branch, `watch` gets the branch and what left it in each minute.
 pub fn Batch.run_hour(edit self, valley: Wadi, storm: Rain, watch: fn(Size, [Row])) {
   @is_flowing = false
+  var first_cell: Size = 0
   for stop in @stops {
     branch = valley.branches[stop.branch]
     edit flow = @stack[stop.level]
     if branch.tributaries.is_empty() { flow.is_wet = false }
     depths = storm.wet_spell(@hours_done * 60, 60, branch.rain_gauge)
-    if @reaches[stop.branch].run_hour(edit flow, depths, @ground, edit @gone) { @is_flowing = true }
+    edit reach = @reaches[stop.branch]
+    edit water = @cells[first_cell..first_cell + reach.channel.cell_count]
+    if reach.run_hour(edit water, edit flow, depths, @ground, edit @gone) { @is_flowing = true }
+    first_cell += water.size
 
     if flow.is_wet {
       watch(stop.branch, flow.minutes)
@@ -146,10 +153,8 @@ pub fn Batch.check_balance(self, valley: Wadi, storm: Rain) {
 
 simd fn Batch.ledgers(self) -> List<Ledger> {
   var stored = [0.0; lanes]
-  for reach in @reaches {
-    add_to_totals(edit stored, reach.hillside.water)
-    for cell in reach.channel.cells { add_to_totals(edit stored, cell) }
-  }
+  for reach in @reaches { add_to_totals(edit stored, reach.hillside.water) }
+  for cell in @cells { add_to_totals(edit stored, cell) }
 
   List.filled_by(@models.size, k => {
     Ledger { outflow: @gone.outflow[k], soil: @gone.soil[k], bed: @gone.bed[k], stored: stored[k] }
@@ -157,9 +162,10 @@ simd fn Batch.ledgers(self) -> List<Ledger> {
 }
 
 // Turns `flow` from the branch's inflow into its outflow. Returns false if the channel stayed dry.
-// `depths` is empty if no rain falls in the hour.
+// `water` is what its cells hold, and `depths` is empty if no rain falls in the hour.
 simd fn Reach.run_hour(
   edit self,
+  edit water: [Row],
   edit flow: Flow,
   depths: [F32],
   ground: Ground,
@@ -180,7 +186,7 @@ simd fn Reach.run_hour(
   }
 
   if not flow.is_wet { flow.minutes.fill(zeros) }
-  add_to_totals(edit gone.bed, @channel.run_hour(edit flow.minutes, runoff))
+  add_to_totals(edit gone.bed, @channel.run_hour(edit water, edit flow.minutes, runoff))
   flow.is_wet = above_zero(sum(flow.minutes)) != 0
   true
 }
@@ -225,17 +231,17 @@ inline fn Channel.can_take(self, runoff: [Row]) -> Bool {
     for k in 0..lanes { most[k] = larger(most[k], row[k]) }
   }
 
-  for k in 0..lanes { most[k] = most[k] / F32(@cells.size) - @bed_loss[k] }
+  for k in 0..lanes { most[k] = most[k] / F32(@cell_count) - @bed_loss[k] }
   above_zero(most) == 0
 }
 
 // Takes each minute's `flow` in at the head, and leaves there what comes out at the foot. Returns
 // what the bed took.
-inline fn Channel.run_hour(edit self, edit flow: [Row], runoff: [Row]) -> Row {
+inline fn Channel.run_hour(edit self, edit held: [Row], edit flow: [Row], runoff: [Row]) -> Row {
   var sides = [zeros; 60], sunk = zeros
   bed_loss = @bed_loss
   share = @share
-  count = @cells.size
+  count = held.size
 
   // Each cell is a minute behind the one above it, so that none has to wait for another.
   for step in 0..count + 59 {
@@ -245,7 +251,7 @@ inline fn Channel.run_hour(edit self, edit flow: [Row], runoff: [Row]) -> Row {
 
     var lost = zeros
     for index in max(step - 59, 0)..min(step + 1, count) {
-      edit cell = @cells[index]
+      edit cell = held[index]
       edit moving = flow[step - index]
       side = sides[step - index]
       var kept = zeros, passed = zeros
@@ -263,7 +269,7 @@ inline fn Channel.run_hour(edit self, edit flow: [Row], runoff: [Row]) -> Row {
     add(edit sunk, lost)
   }
 
-  @is_wet = above_zero(sum(@cells)) != 0
+  @is_wet = above_zero(sum(held)) != 0
   sunk
 }
 

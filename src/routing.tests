@@ -133,6 +133,6 @@ test "a leak stops the run" {
   storm = rain_of(valley, [(60, 60.0, 0.0)])
   var batch = after_storm(valley, storm, [paved, paved])
   batch.check_balance(valley, storm)
-  batch.reaches[0].channel.cells[1][1] = 0.0
+  batch.cells[1][1] = 0.0
   expect tasks.isolated(() => batch.check_balance(valley, storm)) fails tasks.StopReport { .. }
 }
