@@ -58,6 +58,28 @@ test "in any catchment, every lane is within its slack of the plain version" (co
   })
 }
 
+test "at the ends of the inputs' ranges, every lane is within its slack" (_seed: u8) {
+  var text = ""
+  for (name, below) in [("a", "c"), ("b", "c"), ("c", "")] {
+    text.add("{name},{below},{sim.one_of([1e6, 1e-42, 0.001, 7.0])},{sim.one_of([0.01, 1.1])},")
+    text.add("{sim.one_of([0.0, 1e5, 3.0])},{sim.one_of(["hill", "coast"])}\n")
+  }
+
+  valley = wadi_of(text)
+  depths = [10_000.0, 1e-42, 1e-9, 0.0, 3.0]
+  periods = List.filled_by(3, _ => (sim.one_of([1, 70]), sim.one_of(depths), sim.one_of(depths)))
+  models = List.filled_by(3, number => Model {
+    number,
+    soil_mm: sim.one_of([F32(0), 1000.0]),
+    soak_mm_h: sim.one_of([F32(0), 1000.0]),
+    hill_minutes: sim.one_of([F32(0), 1e-6, 90.0]),
+    speed_m_s: sim.one_of([F32(20), 0.1]),
+    bed_mm_h: sim.one_of([F32(0), 10_000.0]),
+  })
+
+  _ = compare(valley, course.through(valley), rain_of(valley, periods), models, _ => true)
+}
+
 test "in a real flood, the slack is under a thousandth of the flow, for pieces of every size" {
   km = 0.5 * F64(each(1..=catchment.max_piece_cells + 1))
   valley = wadi_of("a,d,30,{km},9,hill\nb,d,9,1,9,coast\nc,d,9,1,9,hill\nd,,5,{km},20,coast")

@@ -16,3 +16,7 @@ code=0
 "$PROGRAM" forecast "$example" "$example/tonight.csv" --min-fit 1 > forecast.txt || code=$?
 test "$code" = 1
 test ! -s forecast.txt
+
+# A forecast keeps as many models as routing every one of them exactly does.
+"$PROGRAM" forecast "$example" "$example/tonight.csv" 2>&1 | grep -q '^Kept 334 of 50,000'
+test "$(wc -l < kept.csv)" = 335
