@@ -19,7 +19,8 @@ pub fn flows(valley: Wadi, storm: Rain, model: Model, minutes: Size) -> List<Lis
     var soil_room = model.soil_mm, hill = F32(0), cells = List.filled(count, F32(0))
     var outflow = List<F32>()
     for minute in 0..minutes {
-      depth = storm.during(minute / 60, branch.rain_gauge)[minute % 60]
+      hours = storm.records[branch.rain_gauge].hours
+      depth = if minute / 60 < hours.size { hours[minute / 60][minute % 60] } else { 0.0 }
       wetting = min(depth, soil_room)
       soil_room -= wetting
       excess = max(depth - wetting - model.soak_mm_h / 60.0, 0.0)

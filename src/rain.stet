@@ -20,12 +20,8 @@ pub type Rain {
 
 pub fn Rain.hours(self) -> Size { @minutes.ceil_div(60) }
 
-// After the storm's last row, no more rain falls.
-pub fn Rain.during(self, hour: Size, gauge: Size) -> Hour {
-  @records[gauge].hours.get(hour) else [F32(0); 60]
-}
-
-// The depths in some minutes of one hour, or no depths if none of them has any rain.
+// The depths in some minutes of one hour, or no depths if none of them has any rain. After the
+// storm's last row, no more rain falls.
 pub inline fn Rain.wet_spell(self, start: Size, minutes: Size, gauge: Size) -> [F32] {
   hours = @records[gauge].hours
   if start / 60 >= hours.size { return [] }

@@ -2,6 +2,10 @@ import ./samples { at, rain_of, wadi_of }
 
 fn read_rows(rows: Str) -> Rain { read("start,end,hill\n{rows}", ["hill"]) }
 
+fn Rain.during(self, hour: Size, gauge: Size) -> Hour {
+  @records[gauge].hours.get(hour) else [F32(0); 60]
+}
+
 test "each row's depth is spread over its minutes" {
   valley = wadi_of("a,,1,1,1,coast\nb,,1,1,1,hill")
   storm = rain_of(valley, [(50, 0.0, 25.0), (20, 40.0, 5.0)])

@@ -1,9 +1,8 @@
-// Routes the same water as routing.stet in a third of the arithmetic, but rounds it differently.
+// Routes the same water as routing.stet in under half the arithmetic, but rounds it differently.
 // `Batch.slack` says how far apart the two can be.
 //
 // Branches that share a rain gauge share one hillside, which is counted in millimeters. A cell is
 // counted before it passes its water on, so that its minute is two multiply-adds and a maximum.
-import hint
 import cpu/simd512
 import ./catchment { Catchment, Piece }
 import ./cells { liter }
@@ -213,7 +212,6 @@ simd fn route<n>(
   require plumbing.joined + span <= flows.size
   require plumbing.outflow + span <= flows.size
 
-  hint.no_inline()
   simd512.enable()
   var water = [zeros; n]
   for cell in 0..n {
