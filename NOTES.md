@@ -7,6 +7,7 @@ SPEC.md is a brief, so these were decided without a hydrologist. Each should be 
 - **Is one set of values enough for a whole wadi?** Each model uses the same soil, speed and bed in every branch, and large floods travel no faster than small ones. So a forecast for rain far heavier than any past storm may be late.
 - **What about ground that's already wet?** Every storm starts on dry soil and a dry bed, and the soil doesn't dry out during one. Rain that has already fallen belongs at the top of the rain file.
 - **Does "gauge" cover rain gauges?** It's taken to. A missing flow reading is left out of the fit. Missing rain can't be left out, so the file is refused.
+- **Does the water have to be accounted for in runs that only keep or drop a model?** It's taken not to, since that would cost much of their speed. It's accounted for in every run that a printed fit, arrival or peak comes from.
 
 ## Rules that must always hold
 1. No water appears or vanishes: rain equals outflow plus losses plus stored water, within tolerance.

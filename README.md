@@ -55,23 +55,33 @@ New rain has the same form as rain.csv. No rain may be missing, and a past storm
 | `speed_m_s` | 0.5 to 4 | How fast a flood moves down the channel |
 | `bed_mm_h` | 0 to 200 | The rate at which the bed takes water, across its full width |
 
-Time moves in steps of a minute. Each channel is cut into equal cells of at most 500 m, which its hillsides drain into evenly. Each minute, a cell takes in that water and the water from above, loses some to its bed, and passes on a share of the rest. A hillside or a cell that delays water by T minutes passes on 1 / (1 + T) of it. A forecast runs until the wadi is dry again.
+Time moves in steps of a minute. Each channel is cut into equal cells of at most 500 m, which its hillsides drain into evenly. Each minute, a cell takes in that water and the water from above, loses some to its bed, and passes on a share of the rest. A hillside or a cell that delays water by T minutes passes on 1 / (1 + T) of it. A forecast runs until no water can leave a branch again.
 
 A model's fit at a gauge is 1 − E / D. E is the sum of its squared misses, each less the gauge's error, and D is the same for a prediction of no flow. So 1 is perfect, and 0 is no better than saying that the wadi stayed dry. Where a gauge stayed dry, the model has to be within the gauge's error at every reading.
 
-Models run 64 at a time in SIMD lanes, on every core. With four cores and AVX-512, the example takes 0.1 s. A wadi with 127 branches, 500 km of channel and ten 12-hour storms takes 2.5 s.
+## How it's made fast
+Models run 16 at a time in SIMD lanes, on every core, with like models side by side. The kept models are the same as if every one had been routed exactly through every storm, but few are.
+
+1. **Rough routing** (src/rough.stet) takes under half the arithmetic, and rounds differently. It comes with a limit on how far its flows can be from the exact ones, which puts each model's fit between two bounds (src/screen.stet).
+2. **Bounds decide most models** (src/sieve.stet). Small gauged catchments are tried first, and a batch stops once all its models are sure to fail.
+3. **Exact routing** (src/routing.stet) decides the few whose bounds lie on both sides of the minimum. It also gives every fit, arrival and peak that's printed.
+
+With four cores and AVX-512, the example takes 0.01 s. slow/load.py times a forecast with 200,000 models, for a wadi of 200 branches and 20 past storms. That takes 0.2 to 0.7 s, by the wadi's shape, and about 7 MB. With only AVX2 it takes a little over twice as long.
 
 ## What's proved, checked and tested
 **Proved**
-- No forecast or list of models is printed unless at least one model was kept, and some gauge read a flow above its error. The fit that was worked out for each kept model is at least the minimum. Working out the fits is only tested.
+- No forecast or list of models is printed unless at least one model was kept, and some gauge read a flow above its error.
+- A pair of bounds is only judged to fit, or to miss, if every fit between them would be judged the same way. Working out the bounds and the fits, and keeping the models by those verdicts, are only tested.
 - Each flow reading is a number that was written in its cell, and only blank and `NA` cells are left out. Each depth of rain is a number that was written in its cell. So a missing one is never read as 0. Splitting the CSV into cells, and what's done with the readings afterward, are only tested.
 - A crossing's ranges cover all the arrivals and peaks that were found for it, and it has no arrival only if none was found. Finding them and printing them are only tested.
 
 **Checked on every run**
-- For each model in each storm, rain equals outflow plus losses plus stored water. The tolerance is 0.02% of the rain, plus 0.04% for each day that the model's water takes to run the wadi. If it's broken, the program panics and gives no forecast.
+- For each model that's routed exactly, rain equals outflow plus losses plus stored water. The tolerance is 0.02% of the rain, plus 0.04% for each day that the model's water takes to run the wadi. If it's broken, the program panics and gives no forecast. This covers every kept model in the new rain, and for `calibrate` in every past storm. Rough routing keeps no such account, so a model that's judged by its bounds alone isn't checked in that storm.
+- The exact fit of each model that `calibrate` lists is at least the minimum. `forecast` doesn't work those fits out.
 
 **Only tested**
 - Flows, fits, arrivals, peaks and the list of kept models are exactly those of the plain version in src/plain.tests, on generated wadis and storms.
+- Rough flows are within their limit of the plain version's, and the bounds hold its fit, on generated wadis and storms. The limit is derived in a comment on `Batch.slack`, and isn't proved.
 - On a large wadi, one model's forecast matches a separate 64-bit model in Python, and the ensemble's ranges hold that flood.
 - The water balances at the ends of the inputs' ranges.
 
