@@ -1,5 +1,7 @@
 // Keeps the models that reproduce every past storm.
+import parallel
 import ./fit { Standard, Storm }
+import ./likeness
 import ./models { Candidates, Model }
 import ./sieve
 import ./wadi { Wadi }
@@ -9,17 +11,18 @@ pub data Member { model: Model, fit: F64 }
 
 // Only `calibrate` makes an Ensemble, and a forecast can't be made without one.
 pub type Ensemble {
-  pub readonly members: List<Model>,
+  pub readonly members: List<Model>,    // With like models side by side.
+  pub readonly fits: List<F64>,         // Each member's worst, at any gauge in any storm.
   pub readonly kept_after: List<Size>,  // How many models were left after each storm.
 }
   claim @members.size > 0
+  claim @fits.size == @members.size
 
 pub type Refusal = no_flood | no_model_fits(Rejection)
 
 // The storm that ruled out the last models, how many of them there were, and how close they came.
 pub data Rejection { storm: Text, tried: Size, best_fit: F64 }
 
-// The models that are kept are in the order of their numbers.
 pub fn calibrate(
   valley: Wadi,
   storms: [Storm],
@@ -37,12 +40,30 @@ pub fn calibrate(
     }
   }
 
+  // Every kept model reaches the minimum in every storm when it's routed exactly, whatever the
+  // sieve made of it.
+  claim if succeeds {
+    every storm in storms {
+      every exact in fit.measure(valley, storm, result.members, standard.gauge_error) {
+        exact >= standard.min_fit
+      }
+    }
+  }
+
+  claim if succeeds {
+    every worst in result.fits { worst >= standard.min_fit }
+  }
+
   // With no flood to reproduce, a model that never floods would pass every test.
   if not storms.any(storm => has_flood(storm, standard.gauge_error)) { fail Refusal.no_flood }
 
-  kept = sieve.survivors(valley, storms, candidates, standard)
-  members = kept.indexes.map(index => candidates.at(index)).sorted_by(model => model.number)
-  if members.size > 0 { return Ensemble { members, kept_after: kept.left_after } }
+  var kept = sieve.survivors(valley, storms, candidates, standard)
+  if kept.indexes.size > 0 {
+    likeness.regroup(edit kept.indexes, candidates)
+    members = kept.indexes.map(index => candidates.at(index))
+    fits = confirm(valley, storms, members, standard)
+    return Ensemble { members, fits, kept_after: kept.left_after }
+  }
 
   last = kept.left_after.find(0) else panic("some storm ruled out the last model")
   tried = sieve.survivors(valley, storms[..last], candidates, standard).indexes
@@ -50,22 +71,37 @@ pub fn calibrate(
   fail Refusal.no_model_fits(Rejection { storm: storms[last].name, tried: tried.size, best_fit })
 }
 
-// Routes the kept models exactly, to find out just how well each fits. `storms` and `standard` have
-// to be the ones that they were kept by.
-pub fn Ensemble.with_fits(self, valley: Wadi, storms: [Storm], standard: Standard) -> List<Member> {
-  claim every member in result { member.fit >= standard.min_fit }
-
-  var members = @members.map(model => Member { model, fit: 1.0 })
-  for storm in storms {
-    fits = fit.measure(valley, storm, @members, standard.gauge_error)
-    for index, edit member in members { member.fit = min(member.fit, fits[index]) }
+// Routes these models exactly through every storm, and returns each one's worst fit. It panics if
+// one is below the minimum, since only a bug in the sieve could have kept that model.
+fn confirm(valley: Wadi, storms: [Storm], models: [Model], standard: Standard) -> List<F64> {
+  claim result.size == models.size
+  claim every worst in result { worst >= standard.min_fit }
+  claim every storm in storms {
+    every exact in fit.measure(valley, storm, models, standard.gauge_error) {
+      exact >= standard.min_fit
+    }
   }
 
-  if not members.all(member => member.fit >= standard.min_fit) {
+  by_storm = parallel.map(storms, storm => fit.measure(valley, storm, models, standard.gauge_error))
+  if not by_storm.all(fits => fits.all(exact => exact >= standard.min_fit)) {
     panic("a model was kept that doesn't fit")
   }
 
-  members
+  var worst = List.filled(models.size, 1.0)
+  for fits in by_storm {
+    for index, edit least in worst {
+      if fits[index] < least { least = fits[index] }
+    }
+  }
+
+  worst
+}
+
+// The members in the order of their numbers.
+pub fn Ensemble.with_fits(self) -> List<Member> {
+  List
+    .filled_by(@members.size, index => Member { model: @members[index], fit: @fits[index] })
+    .sorted_by(member => member.model.number)
 }
 
 // The best of each part of the pool sets a bar that few of the rest pass, and only those are

@@ -1,4 +1,5 @@
 import sim
+import tasks
 import ./models { Ranges }
 import ./plain
 import ./rows { lanes }
@@ -38,12 +39,12 @@ test "of a thousand models, those kept are the plain version's, whatever the sto
   models = first_models(1000)
   expected = plain_members(forked_wadi(), storms, models, usual)
   ensemble = calibrate(forked_wadi(), storms, Ranges.defaults().first(1000), usual)
-  expect ensemble.with_fits(forked_wadi(), storms, usual) == expected
+  expect ensemble.with_fits() == expected
   expect 1000 > ensemble.kept_after[0] > lanes
   expect ensemble.kept_after[0] > ensemble.kept_after[1] == expected.size
 
   storms.reverse()
-  expect calibrate(forked_wadi(), storms, :given(models), usual).members == ensemble.members
+  expect calibrate(forked_wadi(), storms, :given(models), usual).with_fits() == expected
 }
 
 test "on any wadi, the models kept are the plain version's" (count: u8) {
@@ -69,14 +70,26 @@ test "on any wadi, the models kept are the plain version's" (count: u8) {
     return
   }
 
-  expect ensemble.with_fits(valley, storms, standard) == expected
+  expect ensemble.with_fits() == expected
 }
 
 test "a fit that equals the minimum is enough" {
   exact = Standard { min_fit: 1.0, gauge_error: 0.0 }
   storm = storm_of(60.0, flow => "{flow}")
   ensemble = calibrate(forked_wadi(), [storm], :given([truth]), exact)
-  expect ensemble.with_fits(forked_wadi(), [storm], exact) == [Member { model: truth, fit: 1.0 }]
+  expect ensemble.with_fits() == [Member { model: truth, fit: 1.0 }]
+}
+
+test "a kept model that misses in any storm stops the run" {
+  sim.allow_panics(1)
+  var storms = List.filled(3, storm_of(60.0, flow => "{flow}"))
+  models = List.filled(lanes + 1, truth)
+  expect confirm(forked_wadi(), storms, models, usual) == List.filled(lanes + 1, 1.0)
+
+  storms[each(0..3)] = storm_of(60.0, flow => "{2.0 * flow}")
+  expect tasks.isolated(
+    () => confirm(forked_wadi(), storms, models, usual)
+  ) fails tasks.StopReport { .. }
 }
 
 test "one storm that no model fits leaves no ensemble" {

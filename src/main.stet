@@ -44,8 +44,7 @@ fn run(options: Options) {
     :calibrate(folder) => {
       survey = files.read_survey(folder.path())
       kept = calibrate(survey, options)
-      members = kept.with_fits(survey.valley, survey.storms, options.standard())
-      io.write_stdout(report.members(members))
+      io.write_stdout(report.members(kept.with_fits()))
     }
     :forecast(folder, rain_file) => {
       survey = files.read_survey(folder.path())
