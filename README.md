@@ -76,7 +76,7 @@ With four cores and AVX-512, the example takes 0.01 s. slow/load.py times a fore
 - A crossing's ranges cover all the arrivals and peaks that were found for it, and it has no arrival only if none was found. Finding them and printing them are only tested.
 
 **Checked on every run**
-- For each model that's routed exactly, rain equals outflow plus losses plus stored water. The tolerance is 0.02% of the rain, plus 0.04% for each day that the model's water takes to run the wadi. If it's broken, the program panics and gives no forecast. This covers every kept model in the new rain, and for `calibrate` in every past storm. Rough routing keeps no such account, so a model that's judged by its bounds alone isn't checked in that storm.
+- For each model that's routed exactly, rain equals outflow plus losses plus stored water. The tolerance is 0.02% of the rain, plus 0.04% for each day that the model's water takes to run the wadi. If water can pass more than 800 cells and tributaries, the 0.02% grows in proportion. If it's broken, the program panics and gives no forecast. This covers every kept model in the new rain, and for `calibrate` in every past storm. Rough routing keeps no such account, so a model that's judged by its bounds alone isn't checked in that storm.
 - The exact fit of each model that `calibrate` lists is at least the minimum. `forecast` doesn't work those fits out.
 
 **Only tested**

@@ -1,7 +1,7 @@
 // The water balance: rain equals outflow plus losses plus stored water.
 import ./models { Model }
 import ./rain { Rain }
-import ./wadi { Wadi }
+import ./wadi { Run, Wadi }
 
 // Where one model's water has gone, in cubic meters. Each part is counted where it happens, and
 // none is worked out from the others.
@@ -16,10 +16,12 @@ pub fn rain_m3(valley: Wadi, storm: Rain) -> F64 {
 
 // The part of the rain that may go unaccounted for. Water is rounded four times for each minute
 // that it's stored, by up to 2^-24 of it, which comes to 0.035% for each day that it travels.
-pub fn tolerance(valley: Wadi, model: Model) -> F64 {
-  channel_minutes = valley.longest_run_km * 1000.0 / (F64(model.speed_m_s) * 60.0)
+// It's also rounded as often for each cell or tributary that it passes, however quickly. The least
+// tolerance covers 800 of those.
+pub fn tolerance(run: Run, model: Model) -> F64 {
+  channel_minutes = run.km * 1000.0 / (F64(model.speed_m_s) * 60.0)
   days = (F64(model.hill_minutes) + channel_minutes) / 1440.0
-  0.0002 + 0.0004 * days
+  max(0.0002, 2.5e-7 * F64(run.steps)) + 0.0004 * days
 }
 
 pub fn Ledger.total(self) -> F64 { @outflow + @soil + @bed + @stored }

@@ -9,7 +9,16 @@ test "the tolerance grows with the slowest route" {
   // The longer fork and the mouth come to 86.4 km, which takes a day.
   valley = wadi_of("long,mouth,1,80,1,hill\nshort,mouth,1,5,1,hill\nmouth,,1,6.4,1,hill")
   model = Model { ..first_models(1)[0], speed_m_s: 1.0, hill_minutes: 0.0 }
-  expect (tolerance(valley, model) - 0.0006).abs() < 1e-12
+  expect (tolerance(valley.longest_run, model) - 0.0006).abs() < 1e-12
+}
+
+test "past 800 cells and tributaries, the tolerance grows with those too" {
+  valley = wadi_of("long,mouth,1,998.5,1,hill\nshort,mouth,1,5,1,hill\nmouth,,1,0.5,1,hill")
+  expect valley.longest_run == Run { km: 999.0, steps: 1997 + 2 + 1 }
+
+  model = Model { ..first_models(1)[0], hill_minutes: 0.0 }
+  expect tolerance(Run { steps: 799 }, model) == 0.0002
+  expect (tolerance(Run { steps: 2000 }, model) - 0.0005).abs() < 1e-12
 }
 
 test "water that appears or vanishes is noticed" {

@@ -145,7 +145,7 @@ pub fn Batch.check_balance(self, valley: Wadi, storm: Rain) {
 
   rain_m3 = balance.rain_m3(valley, storm)
   for lane, ledger in @ledgers() {
-    if not ledger.accounts_for(rain_m3, balance.tolerance(valley, @models[lane])) {
+    if not ledger.accounts_for(rain_m3, balance.tolerance(valley.longest_run, @models[lane])) {
       panic("a model's outflow, losses and stored water don't add up to the rain")
     }
   }

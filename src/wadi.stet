@@ -1,4 +1,5 @@
 // The branches of a wadi, and how they join.
+import ./cells
 import ./sheet { Mistake, Row }
 
 // A stretch of channel, with the land that drains directly into it.
@@ -15,8 +16,11 @@ pub data Branch {
 pub type Wadi {
   pub readonly branches: List<Branch>,  // Upstream first.
   pub readonly rain_gauges: List<Text>,
-  pub readonly longest_run_km: F64,  // From any branch's head to its outlet.
+  pub readonly longest_run: Run,
 }
+
+// The most kilometers, and the most cells and tributaries, from any branch's head to its outlet.
+pub data Run { km: F64 = 0.0, steps: Size = 0 }
 
 pub fn Wadi.find_branch(self, name: Str) -> Size? {
   @branches.find_where(branch => branch.name == name)
@@ -55,18 +59,22 @@ pub fn read(text: Str) -> Wadi {
     })
   }
 
-  Wadi { branches, rain_gauges, longest_run_km: longest_run_km(branches) }
+  Wadi { branches, rain_gauges, longest_run: longest_run(branches) }
 }
 
-fn longest_run_km(branches: [Branch]) -> F64 {
-  var runs = List<F64>(), longest = 0.0
+fn longest_run(branches: [Branch]) -> Run {
+  var runs = List<Run>()
   for branch in branches {
-    run = branch.length_km + (branch.tributaries.map(above => runs[above]).max() else 0.0)
-    runs.push(run)
-    longest = max(longest, run)
+    above = longest(branch.tributaries.map(index => runs[index]))
+    steps = cells.of(branch).count + branch.tributaries.size
+    runs.push(Run { km: branch.length_km + above.km, steps: steps + above.steps })
   }
 
-  longest
+  longest(runs)
+}
+
+fn longest(runs: [Run]) -> Run {
+  Run { km: runs.map(run => run.km).max() else 0.0, steps: runs.map(run => run.steps).max() else 0 }
 }
 
 // For each row, finds the row that it flows into, or none if it leaves the wadi.

@@ -52,3 +52,8 @@ forecast("deep-chain", chain(5000, 1e6, 0.01, 1), FAST, [(1, 10_000)] * 600)
 forecast("wide-fan", fan(5000, 7, 0.01, 1), FAST, [(600, 77)])
 forecast("slightest-rain", chain(2, 1e6, 1, 0), SLOW, [(60, 1e-300), (60, 1e-42), (60, 1e-12)])
 forecast("smallest-area", chain(2, 1e-42, 1, 0), FAST, [(60, 10_000)])
+
+# Here every cell's loss, or every tributary's flow, is too small to change the flood that it meets.
+source = ("source", "b4999", 66, 0.01, 1, "g")
+forecast("unfelt-losses", [*chain(5000, 0, 0.01, 1), source], dict(FAST, bed_mm_h=(10, 30)), [(600, 600)])
+forecast("unfelt-tributaries", [("source", "b0", 66, 0.01, 0, "g"), *fan(8000, 4.9e-6, 0.01, 0)], FAST, [(600, 600)])
