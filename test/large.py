@@ -48,6 +48,13 @@ def forecast(*options):
     return {row[0]: (minutes(row[4]), minutes(row[6]), float(row[7]), float(row[9])) for row in rows}
 
 
+def calibrate(min_fit):
+    """Returns each kept model's fit, to three places."""
+    command = [os.environ["PROGRAM"], "calibrate", "wadi", "--models", "5000", "--min-fit", str(min_fit)]
+    lines = subprocess.run(command, check=True, capture_output=True, text=True).stdout.splitlines()
+    return {line.split(",")[0]: float(line.split(",")[-1]) for line in lines[1:]}
+
+
 write_csv(Path("wadi/branches.csv"), [BRANCH_COLUMNS, *branches])
 write_csv(Path("wadi/crossings.csv"), [["name", "branch", "arrival_m3_s"], *([name, name, 2] for name in crossed)])
 for number in range(10):
@@ -68,6 +75,15 @@ for name in crossed:
     earliest, latest, lowest, highest = ranges[name]
     assert earliest <= arrivals[name] <= latest, (name, ranges[name], arrivals[name])
     assert lowest <= max(flows[name]) <= highest, (name, ranges[name], max(flows[name]))
+
+# Near the usual minimums, the models that are kept are those whose exact fits reach them. Those
+# fits come from a run whose minimum is so low that no bound near them decides anything.
+fits = calibrate(0.01)
+for min_fit in (0.5, 0.8, 0.9):
+    kept = calibrate(min_fit).keys()
+    sure = {model for model, fit in fits.items() if fit > min_fit}
+    rounded = {model for model, fit in fits.items() if fit == min_fit}
+    assert sure and sure <= kept <= sure | rounded, (min_fit, sure - kept, kept - sure)
 
 # The true model alone gives the true flood, to the precision that's printed.
 write_csv(Path("wadi/ranges.csv"), [["parameter", "low", "high"], *([name, value, value] for name, value in TRUTH.items())])
