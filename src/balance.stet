@@ -1,11 +1,23 @@
 // The water balance: rain equals outflow plus losses plus stored water.
 import ./models { Model }
 import ./rain { Rain }
+import ./rows { Totals, lanes }
 import ./wadi { Run, Wadi }
 
 // Where one model's water has gone, in cubic meters. Each part is counted where it happens, and
 // none is worked out from the others.
 pub data Ledger { outflow: F64, soil: F64, bed: F64, stored: F64 }
+
+// The cubic meters that have gone each way so far, in a batch of models.
+pub data Gone {
+  outflow: Totals = [0.0; lanes],
+  soil: Totals = [0.0; lanes],
+  bed: Totals = [0.0; lanes],
+}
+
+pub fn Gone.ledger(self, lane: Size, stored: Totals) -> Ledger {
+  Ledger { outflow: @outflow[lane], soil: @soil[lane], bed: @bed[lane], stored: stored[lane] }
+}
 
 // This comes from the depths in the rain file, and not from anything that the routing saw.
 pub fn rain_m3(valley: Wadi, storm: Rain) -> F64 {
@@ -27,6 +39,6 @@ pub fn tolerance(run: Run, model: Model) -> F64 {
 pub fn Ledger.total(self) -> F64 { @outflow + @soil + @bed + @stored }
 
 // A milliliter is always allowed, for rain that's too slight for an F32.
-pub fn Ledger.accounts_for(self, rain_m3: F64, tolerance: F64) -> Bool {
-  (@total() - rain_m3).abs() <= rain_m3 * tolerance + 1e-6
+pub fn Ledger.accounts_for(self, rain_m3: F64, tolerance: F64, unseen_m3: F64 = 0.0) -> Bool {
+  (@total() - rain_m3).abs() <= rain_m3 * tolerance + unseen_m3 + 1e-6
 }

@@ -1,7 +1,7 @@
 // All that drains through one branch, laid out for rough.stet to route.
 import ./cells { Cells }
 import ./course { Stop }
-import ./wadi { Wadi }
+import ./wadi { Run, Wadi }
 
 // As many cells as fit in a core's registers.
 pub const max_piece_cells = 12
@@ -32,6 +32,8 @@ pub type Catchment {
   pub readonly pieces: List<Piece>,
   pub readonly lookouts: List<Lookout>,
   pub readonly rain_gauges: List<Size>,
+  pub readonly m3_per_mm: List<F64>,  // For each of those.
+  pub readonly longest_run: Run,      // The whole wadi's.
   pub readonly cell_count: Size,
   pub readonly height: Size,
 }
@@ -93,7 +95,9 @@ pub fn of(valley: Wadi, stops: [Stop], is_watched: fn(Size) -> Bool) -> Catchmen
   }
 
   cell_count = pieces.sum(piece => piece.count)
-  Catchment { pieces, lookouts, rain_gauges, cell_count, height }
+  m3_per_mm = areas_by_gauge(valley, stops, rain_gauges)
+  longest_run = valley.longest_run
+  Catchment { pieces, lookouts, rain_gauges, m3_per_mm, longest_run, cell_count, height }
 }
 
 fn areas_by_gauge(valley: Wadi, stops: [Stop], rain_gauges: [Size]) -> List<F64> {

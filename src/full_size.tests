@@ -85,14 +85,19 @@ test "exact flows are the plain version's, and rough ones are within their slack
 
   is_watched = valley.branches.map(branch => branch.is_outlet or Sim.below(8) == 7)
   land = catchment.of(valley, course.through(valley), branch => is_watched[branch])
-  var batch = rough.Batch.new(land, models)
+  var batch = rough.Batch.new(land, models, false), audited = rough.Batch.new(land, models, true)
   var volumes = List.filled(land.lookouts.size, List.filled(day, zeros))
   for start in 0..day by rough.span {
     batch.run_span(land, storm, (lookout, passed) => {
       volumes[lookout][start..][..rough.span].copy_from(passed)
     })
+
+    audited.run_span(land, storm, (lookout, passed) => {
+      expect passed == volumes[lookout][start..][..rough.span]
+    })
   }
 
+  audited.check_balance(land, storm, models)
   for index, lookout in land.lookouts {
     gap = sim.one_of([1, 5, 60])
     slack = batch.slack(land, index, day / gap, gap)
@@ -120,7 +125,7 @@ test "the bounds hold each exact fit, and the sieve keeps one that's just the mi
 
   passing = fits.filter_map(exact => fit.MinFit.of(exact))
   standard = Standard { min_fit: sim.one_of(passing + [0.8]), gauge_error }
-  bounds = Screen.new(valley, course.through(valley), storm, standard).bounds(storm, models)
+  bounds = Screen.new(valley, course.through(valley), storm, standard).bounds(storm, models, false)
   for lane, exact in fits { expect bounds.low[lane] <= exact <= bounds.high[lane] }
 
   indexes = List.filled_by(lanes, lane => u32(lane)).filter(lane => fits[lane] >= standard.min_fit)

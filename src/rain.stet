@@ -29,6 +29,14 @@ pub inline fn Rain.wet_spell(self, start: Size, minutes: Size, gauge: Size) -> [
   if depths.count(depth => depth > 0.0) > 0 { depths } else { [] }
 }
 
+// All that fell at a gauge in the storm's first `minutes`.
+pub fn Rain.depth_mm(self, gauge: Size, minutes: Size) -> F64 {
+  hours = @records[gauge].hours
+  var total = 0.0
+  for minute in 0..min(minutes, hours.size * 60) { total += F64(hours[minute / 60][minute % 60]) }
+  total
+}
+
 // Reads a rain file. Every minute of every gauge has to be there, since a gap isn't a dry spell.
 pub fn read(text: Str, gauges: [Text]) -> Rain {
   file = sheet.read(text)

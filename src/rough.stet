@@ -4,6 +4,7 @@
 // Branches that share a rain gauge share one hillside, which is counted in millimeters. A cell is
 // counted before it passes its water on, so that its minute is two multiply-adds and a maximum.
 import cpu/simd512
+import ./audit { Audit }
 import ./catchment { Catchment, Piece }
 import ./cells { liter }
 import ./models { Model }
@@ -31,6 +32,7 @@ pub type Batch {
   holds_water: List<Bool>,  // For each piece.
   flows: List<Row>,         // A span for each level of the stack, and then one that's always dry.
   is_wet: List<Bool>,       // For each level. While it's false, that level's span is stale.
+  audit: Audit?,
 }
 
 // The ground under one rain gauge, as it was in the last span.
@@ -43,7 +45,8 @@ type Hillside {
   squares: Totals = [0.0; lanes],  // The sum of the squares of `held_mm`, since the storm began.
 }
 
-pub fn Batch.new(land: Catchment, models: [Model]) -> Batch {
+// An audited batch has the same flows, and also keeps an account of its water, which is slower.
+pub fn Batch.new(land: Catchment, models: [Model], is_audited: Bool) -> Batch {
   require 1 <= models.size <= lanes
 
   speed_m_s = row_of(models, model => model.speed_m_s)
@@ -58,6 +61,7 @@ pub fn Batch.new(land: Catchment, models: [Model]) -> Batch {
     holds_water: List.filled(land.pieces.size, false),
     flows: List.filled((land.height + 1) * span, zeros),
     is_wet: List.filled(land.height, false),
+    audit: if is_audited { Audit.new() } else { none },
   }
 }
 
@@ -88,6 +92,11 @@ pub simd fn Batch.run_span(edit self, land: Catchment, storm: Rain, watch: fn(Si
   simd512.enable()
   for index, edit hillside in @hillsides {
     depths = storm.wet_spell(@minutes_done, span, land.rain_gauges[index])
+    if edit @audit is some(account) {
+      account.add_soil(depths, hillside.soil_room_mm, @soak_mm, land.m3_per_mm[index])
+      account.allow(F64(trace_mm) * land.m3_per_mm[index])
+    }
+
     hillside.run_span(depths, @soak_mm, @hill_share)
   }
 
@@ -107,7 +116,35 @@ pub simd fn Batch.run_span(edit self, land: Catchment, storm: Rain, watch: fn(Si
     if piece.joins and piece.lookout is not none { @join(piece.level - 1) }
   }
 
+  if @is_wet[0] and edit @audit is some(account) { account.add_outflow(@flows[..span]) }
   @minutes_done += span
+}
+
+// If the batch is audited, this panics unless each model's water adds up to the rain so far.
+pub fn Batch.check_balance(self, land: Catchment, storm: Rain, models: [Model]) {
+  account = @audit else return
+  account.check(land, storm, @minutes_done, models, @stored(land))
+}
+
+// What the hillsides and the cells will hold once they've passed on this minute's water.
+simd fn Batch.stored(self, land: Catchment) -> Totals {
+  var stored = [0.0; lanes], at: Size = 0
+  for index, hillside in @hillsides {
+    for k in 0..lanes {
+      held_m3 = F64(hillside.held_mm[span - 1][k]) * land.m3_per_mm[index]
+      stored[k] += held_m3 * (1.0 - F64(@hill_share[k]))
+    }
+  }
+
+  for piece in land.pieces {
+    for cell in @channels[at + 2..][..piece.count] {
+      for k in 0..lanes { stored[k] += F64(cell[k]) * (1.0 - F64(@channels[at][k])) }
+    }
+
+    at += 2 + piece.count
+  }
+
+  stored
 }
 
 // `depths` is empty if no rain falls in the span.
@@ -162,7 +199,7 @@ inline fn Batch.run_piece(edit self, piece: Piece, index: Size, at: Size, outlet
 
   // A dry bed took all of the last minute's runoff, so it stays dry unless there's more than that.
   is_dry = not has_inflow and not @holds_water[index]
-  if is_dry and not hillside.has_risen { return }
+  if is_dry and not hillside.has_risen { return @skip_piece(piece, at) }
 
   edit channel = @channels[at..at + 2 + piece.count]
   var m3_per_mm = zeros, best_gain = zeros
@@ -171,7 +208,7 @@ inline fn Batch.run_piece(edit self, piece: Piece, index: Size, at: Size, outlet
     best_gain[k] = hillside.most_mm[k].mul_add(m3_per_mm[k], -channel[1][k])
   }
 
-  if is_dry and above_zero(best_gain) == 0 { return }
+  if is_dry and above_zero(best_gain) == 0 { return @skip_piece(piece, at) }
 
   dry = @flows.size - span
   plumbing = Plumbing {
@@ -181,22 +218,29 @@ inline fn Batch.run_piece(edit self, piece: Piece, index: Size, at: Size, outlet
   }
 
   @holds_water[index] = match piece.count {
-    1 => route<1>(edit channel, hillside, m3_per_mm, edit @flows, plumbing)
-    2 => route<2>(edit channel, hillside, m3_per_mm, edit @flows, plumbing)
-    3 => route<3>(edit channel, hillside, m3_per_mm, edit @flows, plumbing)
-    4 => route<4>(edit channel, hillside, m3_per_mm, edit @flows, plumbing)
-    5 => route<5>(edit channel, hillside, m3_per_mm, edit @flows, plumbing)
-    6 => route<6>(edit channel, hillside, m3_per_mm, edit @flows, plumbing)
-    7 => route<7>(edit channel, hillside, m3_per_mm, edit @flows, plumbing)
-    8 => route<8>(edit channel, hillside, m3_per_mm, edit @flows, plumbing)
-    9 => route<9>(edit channel, hillside, m3_per_mm, edit @flows, plumbing)
-    10 => route<10>(edit channel, hillside, m3_per_mm, edit @flows, plumbing)
-    11 => route<11>(edit channel, hillside, m3_per_mm, edit @flows, plumbing)
-    12 => route<12>(edit channel, hillside, m3_per_mm, edit @flows, plumbing)
+    1 => route<1>(edit channel, hillside, m3_per_mm, edit @flows, plumbing, edit @audit)
+    2 => route<2>(edit channel, hillside, m3_per_mm, edit @flows, plumbing, edit @audit)
+    3 => route<3>(edit channel, hillside, m3_per_mm, edit @flows, plumbing, edit @audit)
+    4 => route<4>(edit channel, hillside, m3_per_mm, edit @flows, plumbing, edit @audit)
+    5 => route<5>(edit channel, hillside, m3_per_mm, edit @flows, plumbing, edit @audit)
+    6 => route<6>(edit channel, hillside, m3_per_mm, edit @flows, plumbing, edit @audit)
+    7 => route<7>(edit channel, hillside, m3_per_mm, edit @flows, plumbing, edit @audit)
+    8 => route<8>(edit channel, hillside, m3_per_mm, edit @flows, plumbing, edit @audit)
+    9 => route<9>(edit channel, hillside, m3_per_mm, edit @flows, plumbing, edit @audit)
+    10 => route<10>(edit channel, hillside, m3_per_mm, edit @flows, plumbing, edit @audit)
+    11 => route<11>(edit channel, hillside, m3_per_mm, edit @flows, plumbing, edit @audit)
+    12 => route<12>(edit channel, hillside, m3_per_mm, edit @flows, plumbing, edit @audit)
   }
 
   @is_wet[outlet] = true
   @is_flowing = true
+}
+
+inline fn Batch.skip_piece(edit self, piece: Piece, at: Size) {
+  edit account = @audit else return
+  var m3_per_mm = zeros
+  for k in 0..lanes { m3_per_mm[k] = @hill_share[k] * piece.m3_per_mm }
+  account.add_dry_bed(@hillsides[piece.hillside].held_mm, m3_per_mm, @channels[at + 1], piece.count)
 }
 
 // Takes a piece of `n` cells through a span, and returns whether it still holds water.
@@ -206,6 +250,7 @@ simd fn route<n>(
   m3_per_mm: Row,
   edit flows: [Row],
   plumbing: Plumbing,
+  edit audit: Audit?,
 ) -> Bool {
   require channel.size == n + 2
   require plumbing.inflow + span <= flows.size
@@ -220,10 +265,27 @@ simd fn route<n>(
 
   var rates = Rates { share: channel[0], stay: zeros, bed_loss: channel[1], m3_per_mm }
   for k in 0..lanes { rates.stay[k] = 1.0 - rates.share[k] }
-  if stays_wet(water, rates, hillside.least_mm, flows[plumbing.inflow..][..span]) {
-    run_cells(edit water, rates, hillside.held_mm, edit flows, plumbing, left => left)
+  is_ample = stays_wet(water, rates, hillside.least_mm, flows[plumbing.inflow..][..span])
+  if edit audit is some(account) {
+    var unmet = zeros
+    run_cells(edit water, rates, hillside.held_mm, edit flows, plumbing, (k, left) => {
+      unmet[k] -= smaller(left, 0.0)
+      larger(left, 0.0)
+    })
+
+    if is_ample and above_zero(unmet) != 0 { panic("a cell ran dry that was sure to stay wet") }
+    account.add_wet_bed(rates.bed_loss, n * span, unmet)
+  } else if is_ample {
+    run_cells(edit water, rates, hillside.held_mm, edit flows, plumbing, (_, left) => left)
   } else {
-    run_cells(edit water, rates, hillside.held_mm, edit flows, plumbing, left => larger(left, 0.0))
+    run_cells(
+      edit water,
+      rates,
+      hillside.held_mm,
+      edit flows,
+      plumbing,
+      (_, left) => larger(left, 0.0),
+    )
   }
 
   var total = zeros
@@ -272,14 +334,14 @@ inline fn stays_wet<n>(water: [Row; n], rates: Rates, least_mm: Row, inflow: [Ro
 }
 
 // Each cell is a minute behind the one above it, so that none has to wait for another. `floor` gets
-// what's left in a cell after the bed has taken its fill, which may be less than none.
+// a lane and what's left in a cell after the bed has taken its fill, which may be less than none.
 inline fn run_cells<n>(
   edit water: [Row; n],
   rates: Rates,
   held_mm: [Row],
   edit flows: [Row],
   plumbing: Plumbing,
-  floor: fn(F32) -> F32,
+  floor: fn(Size, F32) -> F32,
 ) {
   var gains = [zeros; n]
   for tick in 0..n - 1 {
@@ -319,7 +381,7 @@ inline fn advance<n>(
   held_mm: [Row],
   edit flows: [Row],
   plumbing: Plumbing,
-  floor: fn(F32) -> F32,
+  floor: fn(Size, F32) -> F32,
   tick: Size,
   first: Size,
   last: Size,
@@ -329,7 +391,7 @@ inline fn advance<n>(
     for k in 0..lanes {
       gains[cell][k] = gains[cell - 1][k]
       own = water[cell][k].mul_add(rates.stay[k], gains[cell][k])
-      water[cell][k] = floor(water[cell - 1][k].mul_add(rates.share[k], own))
+      water[cell][k] = floor(k, water[cell - 1][k].mul_add(rates.share[k], own))
     }
   }
 
@@ -337,7 +399,7 @@ inline fn advance<n>(
     inflow = flows[plumbing.inflow + tick]
     for k in 0..lanes {
       gains[0][k] = held_mm[tick][k].mul_add(rates.m3_per_mm[k], -rates.bed_loss[k])
-      water[0][k] = floor(water[0][k].mul_add(rates.stay[k], gains[0][k] + inflow[k]))
+      water[0][k] = floor(k, water[0][k].mul_add(rates.stay[k], gains[0][k] + inflow[k]))
     }
   }
 

@@ -1,8 +1,26 @@
 import sim
+import tasks
 import ./course
 import ./plain
-import ./samples { any_rain, any_wadi, first_models, rain_of, wadi_of }
+import ./samples { any_rain, any_wadi, first_models, rain_of, truth, wadi_of }
 import ./wadi { Wadi }
+
+// What passes each lookout in an audited batch, whose water has to balance after every span.
+fn audited_volumes(land: Catchment, storm: Rain, models: [Model]) -> List<List<Row>> {
+  var batch = Batch.new(land, models, true)
+  var volumes = List<List<Row>>.filled(land.lookouts.size, [])
+  while not batch.is_spent(storm) {
+    start = batch.minutes_done
+    batch.run_span(land, storm, (lookout, passed) => {
+      volumes[lookout].grow_to(start, zeros)
+      volumes[lookout].extend(passed)
+    })
+
+    batch.check_balance(land, storm, models)
+  }
+
+  volumes
+}
 
 // Routes all that drains through the last of `stops` until it's spent. At each watched branch, each
 // model has to be within its slack of the plain version. Returns the largest slack, as a part of
@@ -15,7 +33,8 @@ fn compare(
   is_watched: fn(Size) -> Bool,
 ) -> F64 {
   land = catchment.of(valley, stops, is_watched)
-  var batch = Batch.new(land, models), volumes = List<List<Row>>.filled(land.lookouts.size, [])
+  var batch = Batch.new(land, models, false)
+  var volumes = List<List<Row>>.filled(land.lookouts.size, [])
   while not batch.is_spent(storm) {
     start = batch.minutes_done
     batch.run_span(land, storm, (lookout, passed) => {
@@ -23,6 +42,8 @@ fn compare(
       volumes[lookout].extend(passed)
     })
   }
+
+  expect audited_volumes(land, storm, models) == volumes
 
   minutes = batch.minutes_done + 120
   var loosest = 0.0
@@ -86,4 +107,26 @@ test "in a real flood, the slack is under a thousandth of the flow, for pieces o
   storm = rain_of(valley, [(45, 60.0, 50.0), (50, 0.0, 0.0), (20, 5.0, 30.0)])
   models = first_models(3)
   expect compare(valley, course.through(valley), storm, models, branch => branch == 3) < 0.001
+}
+
+type Fault = leak | spring | wrong_skip
+
+test "an audit stops the run if water vanishes or appears, or a wet channel is skipped" {
+  sim.allow_panics(1)
+  valley = wadi_of("a,,10,2,10,hill")
+  land = catchment.of(valley, course.through(valley), _ => true)
+  storm = rain_of(valley, [(30, 60.0, 0.0)])
+  models = [truth, truth]
+  var batch = Batch.new(land, models, true)
+  batch.run_span(land, storm, (_, _) => {})
+  match each(Fault.all) {
+    :leak => batch.channels[3][1] *= 0.99
+    :spring => batch.hillsides[0].held_mm[span - 1][1] *= 1.01
+    :wrong_skip => batch.holds_water[0] = false
+  }
+
+  batch.run_span(land, storm, (_, _) => {})
+  expect tasks.isolated(() => batch.check_balance(land, storm, models)) fails tasks.StopReport {
+    ..,
+  }
 }

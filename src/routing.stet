@@ -7,12 +7,12 @@
 // plain.tests does the same sums for one model, and has to get the same bits. So the order of the
 // arithmetic here matters.
 import cpu/simd512
-import ./balance { Ledger }
+import ./balance { Gone, Ledger }
 import ./cells { liter }
 import ./course { Stop }
 import ./models { Model }
 import ./rain { Rain }
-import ./rows { Row, Totals, above_zero, add, add_to_totals, lanes, larger, row_of, smaller, zeros }
+import ./rows { Row, above_zero, add, add_to_totals, lanes, larger, row_of, smaller, zeros }
 import ./wadi { Branch, Wadi }
 
 // Up to `lanes` models, partway through a storm that began on a dry wadi.
@@ -32,13 +32,6 @@ pub type Batch {
 type Ground {
   soak_mm: Row,  // In a minute.
   share: Row,    // The part of a hillside's water that leaves in a minute.
-}
-
-// The cubic meters that have gone each way so far.
-type Gone {
-  outflow: Totals = [0.0; lanes],
-  soil: Totals = [0.0; lanes],
-  bed: Totals = [0.0; lanes],
 }
 
 // The cubic meters that pass some point in each minute of an hour. While it's dry, `minutes` is
@@ -156,9 +149,7 @@ simd fn Batch.ledgers(self) -> List<Ledger> {
   for reach in @reaches { add_to_totals(edit stored, reach.hillside.water) }
   for cell in @cells { add_to_totals(edit stored, cell) }
 
-  List.filled_by(@models.size, k => {
-    Ledger { outflow: @gone.outflow[k], soil: @gone.soil[k], bed: @gone.bed[k], stored: stored[k] }
-  })
+  List.filled_by(@models.size, lane => @gone.ledger(lane, stored))
 }
 
 // Turns `flow` from the branch's inflow into its outflow. Returns false if the channel stayed dry.

@@ -63,9 +63,9 @@ type Misses {
 }
 
 // An error only grows, so this stops as soon as every model is sure to be below the standard.
-pub fn Screen.bounds(self, storm: Storm, models: [Model]) -> Bounds {
+pub fn Screen.bounds(self, storm: Storm, models: [Model], is_audited: Bool) -> Bounds {
   gauge_error = @standard.gauge_error
-  var batch = Batch.new(@land, models), misses = List.filled(@targets.size, Misses {})
+  var batch = Batch.new(@land, models, is_audited), misses = List.filled(@targets.size, Misses {})
   var bounds = Bounds { low: [1.0; lanes], high: [1.0; lanes] }, hopeful = Mask.max_value()
   while batch.minutes_done < @last_minute and not batch.is_spent(storm.rain) {
     start = batch.minutes_done
@@ -84,6 +84,7 @@ pub fn Screen.bounds(self, storm: Storm, models: [Model]) -> Bounds {
     if hopeful == 0 { break }
   }
 
+  batch.check_balance(@land, storm.rain, models)
   for lookout, target in @targets {
     if hopeful == 0 { break }
     misses[lookout].add_dry_spell(@last_minute, storm.gauges[target.gauge], gauge_error)

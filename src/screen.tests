@@ -17,7 +17,7 @@ test "the bounds hold the plain version's fit" (count: u8) {
   gauges = storm.gauges.filter(gauge => above.any(stop => stop.branch == gauge.branch))
 
   models = first_models(count % lanes) + [truth]
-  bounds = Screen.new(valley, above, storm, standard).bounds(storm, models)
+  bounds = Screen.new(valley, above, storm, standard).bounds(storm, models, false)
   for lane, model in models {
     exact = plain.worst_fit(valley, Storm { ..storm, gauges }, model, standard.gauge_error)
     expect bounds.low[lane] <= exact <= bounds.high[lane]
@@ -29,7 +29,7 @@ fn bounds_of(model: Model, cell: fn(F64) -> Text) -> (F64, F64) {
   rainfall = rain_of(valley, [(30, 40.0, 0.0), (150, 0.0, 0.0)])
   storm = gauged_storm(valley, rainfall, 10, (_, _, flow) => cell(flow))
   standard = Standard { min_fit: 0.5, gauge_error: 0.5 }
-  bounds = Screen.new(valley, course.through(valley), storm, standard).bounds(storm, [model])
+  bounds = Screen.new(valley, course.through(valley), storm, standard).bounds(storm, [model], false)
   (bounds.low[0], bounds.high[0])
 }
 

@@ -25,6 +25,9 @@ const regrouping_cost = 400
 // if they had passed, and the doubts of all such storms are settled together at the end.
 const many_doubts = 16 * lanes
 
+// The first batch of each pass accounts for its water, and so does one in this many after it.
+const audit_interval = 64
+
 type Verdict = fits | misses | unsure
 
 fn verdict(low: F64, high: F64, min_fit: F64) -> Verdict {
@@ -209,7 +212,7 @@ fn tallies(screen: Screen, storm: Storm, pool: Pool, candidates: Candidates) -> 
     first = batch * lanes
     tried =
       List.filled_by(min(lanes, pool.size() - first), lane => candidates.at(pool.at(first + lane)))
-    bounds = screen.bounds(storm, tried)
+    bounds = screen.bounds(storm, tried, is_audited: batch % audit_interval == 0)
     var tally = Tally { misses: Mask.max_value(), unsure: 0 }
     for lane in 0..tried.size {
       found = verdict(bounds.low[lane], bounds.high[lane], screen.standard.min_fit)
