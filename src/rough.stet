@@ -12,6 +12,7 @@ import ./rain { Rain }
 import ./rows {
   Row, Totals, above_zero, add, add_to_totals, lanes, lanes_where, larger, row_of, smaller, zeros,
 }
+import ./stores
 
 // The minutes that each piece is taken through in turn. It has to divide an hour.
 pub const span = 30
@@ -159,7 +160,7 @@ inline fn Hillside.run_span(edit self, depths: [F32], soak_mm: Row, share: Row) 
   if depths.is_empty() {
     for minute in 0..span {
       for k in 0..lanes {
-        held[k] *= stay[k]
+        held[k] = stores.rough_hillside(held[k], stay[k], 0.0)
         squares[k] = held[k].mul_add(held[k], squares[k])
       }
 
@@ -173,9 +174,9 @@ inline fn Hillside.run_span(edit self, depths: [F32], soak_mm: Row, share: Row) 
   var room_mm = @soil_room_mm, most = zeros, least = [F32.infinity(); lanes]
   for minute, depth_mm in depths {
     for k in 0..lanes {
-      wetting = smaller(depth_mm, room_mm[k])
-      room_mm[k] -= wetting
-      held[k] = held[k].mul_add(stay[k], larger(depth_mm - wetting - soak_mm[k], 0.0))
+      soaking = stores.soak(depth_mm, room_mm[k], soak_mm[k])
+      room_mm[k] = soaking.room
+      held[k] = stores.rough_hillside(held[k], stay[k], soaking.excess)
       most[k] = larger(most[k], held[k])
       least[k] = smaller(least[k], held[k])
       squares[k] = held[k].mul_add(held[k], squares[k])
@@ -205,7 +206,7 @@ inline fn Batch.run_piece(edit self, piece: Piece, index: Size, at: Size, outlet
   var m3_per_mm = zeros, best_gain = zeros
   for k in 0..lanes {
     m3_per_mm[k] = @hill_share[k] * piece.m3_per_mm
-    best_gain[k] = hillside.most_mm[k].mul_add(m3_per_mm[k], -channel[1][k])
+    best_gain[k] = stores.rough_gain(hillside.most_mm[k], m3_per_mm[k], channel[1][k])
   }
 
   if is_dry and above_zero(best_gain) == 0 { return @skip_piece(piece, at) }
@@ -307,7 +308,7 @@ data Rates { share: Row, stay: Row, bed_loss: Row, m3_per_mm: Row }
 inline fn stays_wet<n>(water: [Row; n], rates: Rates, least_mm: Row, inflow: [Row]) -> Bool {
   var needed = zeros, lacking = zeros, least = water[0]
   for k in 0..lanes {
-    needed[k] = least_mm[k].mul_add(-rates.m3_per_mm[k], rates.bed_loss[k]) * F32(n + 1)
+    needed[k] = -stores.rough_gain(least_mm[k], rates.m3_per_mm[k], rates.bed_loss[k]) * F32(n + 1)
   }
 
   if above_zero(needed) == 0 { return true }
@@ -390,16 +391,17 @@ inline fn advance<n>(
     if cell < first or cell > last { continue }
     for k in 0..lanes {
       gains[cell][k] = gains[cell - 1][k]
-      own = water[cell][k].mul_add(rates.stay[k], gains[cell][k])
-      water[cell][k] = floor(k, water[cell - 1][k].mul_add(rates.share[k], own))
+      (held, above) = (water[cell][k], water[cell - 1][k])
+      water[cell][k] =
+        floor(k, stores.rough_cell(held, above, gains[cell][k], rates.share[k], rates.stay[k]))
     }
   }
 
   if first == 0 {
     inflow = flows[plumbing.inflow + tick]
     for k in 0..lanes {
-      gains[0][k] = held_mm[tick][k].mul_add(rates.m3_per_mm[k], -rates.bed_loss[k])
-      water[0][k] = floor(k, water[0][k].mul_add(rates.stay[k], gains[0][k] + inflow[k]))
+      gains[0][k] = stores.rough_gain(held_mm[tick][k], rates.m3_per_mm[k], rates.bed_loss[k])
+      water[0][k] = floor(k, stores.rough_head(water[0][k], inflow[k], gains[0][k], rates.stay[k]))
     }
   }
 

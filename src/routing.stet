@@ -8,11 +8,12 @@
 // arithmetic here matters.
 import cpu/simd512
 import ./balance { Gone, Ledger }
-import ./cells { liter }
+import ./cells
 import ./course { Stop }
 import ./models { Model }
 import ./rain { Rain }
-import ./rows { Row, above_zero, add, add_to_totals, lanes, larger, row_of, smaller, zeros }
+import ./rows { Row, above_zero, add, add_to_totals, lanes, larger, row_of, zeros }
+import ./stores
 import ./wadi { Branch, Wadi }
 
 // Up to `lanes` models, partway through a storm that began on a dry wadi.
@@ -188,11 +189,10 @@ inline fn Hillside.run_hour(edit self, depths: [F32], ground: Ground, edit runof
   m3_per_mm = @m3_per_mm
   for minute, depth_mm in depths {
     for k in 0..lanes {
-      wetting = smaller(depth_mm, room_mm[k])
-      room_mm[k] -= wetting
-      soaking = smaller(depth_mm - wetting, ground.soak_mm[k])
-      soaked_mm[k] += wetting + soaking
-      held[k] += (depth_mm - wetting - soaking) * m3_per_mm
+      soaking = stores.soak(depth_mm, room_mm[k], ground.soak_mm[k])
+      room_mm[k] = soaking.room
+      soaked_mm[k] += soaking.soaked
+      held[k] = stores.collect(held[k], soaking.excess, m3_per_mm)
     }
 
     runoff[minute] = drain(edit held, ground)
@@ -208,8 +208,9 @@ inline fn Hillside.run_hour(edit self, depths: [F32], ground: Ground, edit runof
 inline fn drain(edit held: Row, ground: Ground) -> Row {
   var drained = zeros
   for k in 0..lanes {
-    drained[k] = if held[k] < liter { held[k] } else { held[k] * ground.share[k] }
-    held[k] -= drained[k]
+    parting = stores.drain(held[k], ground.share[k])
+    drained[k] = parting.passed
+    held[k] = parting.kept
   }
 
   drained
@@ -247,11 +248,10 @@ inline fn Channel.run_hour(edit self, edit held: [Row], edit flow: [Row], runoff
       side = sides[step - index]
       var kept = zeros, passed = zeros
       for k in 0..lanes {
-        water = cell[k] + side[k] + moving[k]
-        loss = smaller(water, bed_loss[k])
-        lost[k] += loss
-        passed[k] = (water - loss) * share[k]
-        kept[k] = water - loss - passed[k]
+        parting = stores.flow(cell[k], side[k], moving[k], bed_loss[k], share[k])
+        lost[k] += parting.lost
+        passed[k] = parting.passed
+        kept[k] = parting.kept
       }
 
       (cell, moving) = (kept, passed)
