@@ -54,6 +54,18 @@ pub fn calibrate(
     every worst in result.fits { worst >= standard.min_fit }
   }
 
+  // A model is only left out if some storm has ruled it out, and a refusal means that they all
+  // were.
+  claim every index: u32 {
+    if index < candidates.size()
+        and not (any storm in storms {
+          sieve.is_ruled_out(valley, storm, candidates, standard, index)
+        }) {
+      fails :no_flood
+        or (succeeds and any member in result.members { identical(member, candidates.at(index)) })
+    }
+  }
+
   // With no flood to reproduce, a model that never floods would pass every test.
   if not storms.any(storm => has_flood(storm, standard.gauge_error)) { fail Refusal.no_flood }
 

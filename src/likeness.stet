@@ -1,6 +1,5 @@
 // Puts like models in the same batch. They flood and dry out together, and fail together, so the
 // batch has less to route. No answer depends on this.
-import sorted
 import ./models { Candidates, Model }
 import ./rows { lanes, larger, smaller }
 
@@ -12,11 +11,17 @@ data Point { index: u32, place: [F32; 5] }
 
 // Reorders the models' indexes, which should already be roughly in order.
 pub fn regroup(edit indexes: [u32], candidates: Candidates) {
-  indexes.parallel_chunks(part_size, (_, edit part) => {
-    var points = part.map(index => Point { index, place: place_of(candidates.at(index)) })
-    split(edit points)
-    for place, point in points { part[place] = point.index }
-  })
+  claim every index in old indexes { indexes.has(index) }
+
+  indexes.parallel_chunks(part_size, (_, edit part) => regroup_part(edit part, candidates))
+}
+
+fn regroup_part(edit part: [u32], candidates: Candidates) {
+  claim every index in old part { part.has(index) }
+
+  var points = part.map(index => Point { index, place: place_of(candidates.at(index)) })
+  split(edit points)
+  for place, point in points { part[place] = point.index }
 }
 
 // A small change matters more to a quick hillside, a slow flood or a bed that takes little.
@@ -32,6 +37,8 @@ fn place_of(model: Model) -> [F32; 5] {
 
 // Halves the points across their widest axis, again and again, until each part is one batch.
 fn split(edit points: [Point]) {
+  claim is_permutation(points, old points)
+
   if points.size <= lanes { return }
 
   var low = [F32.infinity(); 5], high = [-F32.infinity(); 5]
@@ -48,7 +55,9 @@ fn split(edit points: [Point]) {
   }
 
   half = points.size.ceil_div(lanes) / 2 * lanes
-  sorted.select_nth(edit points, half, (a, b) => a.place[widest] < b.place[widest])
+
+  // No place is negative, so its top bits are in the same order.
+  points.sort_by_int(point => Int(point.place[widest].bits() >> 16))
   split(edit points[..half])
   split(edit points[half..])
 }

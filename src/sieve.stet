@@ -8,8 +8,8 @@ import ./cells
 import ./course { Stop }
 import ./fit { Standard, Storm }
 import ./likeness
-import ./models { Candidates }
-import ./rows { Mask, lanes }
+import ./models { Candidates, Model }
+import ./rows { Mask, lanes, lanes_where }
 import ./screen { Screen }
 import ./wadi { Wadi }
 
@@ -41,6 +41,69 @@ fn verdict(low: F64, high: F64, min_fit: F64) -> Verdict {
   if high < min_fit { :misses } else if low >= min_fit { :fits } else { :unsure }
 }
 
+// Whether the model at `index` is shown to miss the standard in this storm: by its exact fit, or by
+// its upper bound at the gauges of all that drains through some branch.
+pub spec fn is_ruled_out(
+  valley: Wadi,
+  storm: Storm,
+  candidates: Candidates,
+  standard: Standard,
+  index: u32,
+) -> Bool {
+  opaque
+  candidates.at(index) returns _
+    and (is_measured_out(valley, storm, standard, candidates.at(index))
+      or course.through(valley) returns _ and any foot in 0..course.through(valley).size {
+        is_screened_out_at(
+          valley,
+          course.through(valley),
+          foot,
+          storm,
+          standard,
+          candidates.at(index),
+        )
+      })
+}
+
+spec fn is_measured_out(valley: Wadi, storm: Storm, standard: Standard, model: Model) -> Bool {
+  any batch: List<Model> {
+    fit.measure(valley, storm, batch, standard.gauge_error) returns _
+      and any place, exact in fit.measure(valley, storm, batch, standard.gauge_error) {
+        place < batch.size and identical(batch[place], model) and exact < standard.min_fit
+      }
+  }
+}
+
+spec fn is_screened_out_at(
+  valley: Wadi,
+  stops: [Stop],
+  foot: Int,
+  storm: Storm,
+  standard: Standard,
+  model: Model,
+) -> Bool {
+  0 <= foot < stops.size
+    and stops[foot].first <= foot + 1
+    and Screen.new(valley, stops[stops[foot].first..=foot], storm, standard) returns _
+    and is_screened_out(
+      Screen.new(valley, stops[stops[foot].first..=foot], storm, standard),
+      storm,
+      model,
+    )
+}
+
+spec fn is_screened_out(screen: Screen, storm: Storm, model: Model) -> Bool {
+  opaque
+  any batch: List<Model> {
+    any is_audited: Bool {
+      screen.bounds(storm, batch, is_audited) returns _ and any lane in 0..min(batch.size, lanes) {
+        identical(batch[lane], model)
+          and screen.bounds(storm, batch, is_audited).high[lane] < screen.standard.min_fit
+      }
+    }
+  }
+}
+
 // The indexes of the models that fit every storm, in order, and how many were left after each.
 pub data Survivors { indexes: List<u32>, left_after: List<Size> }
 
@@ -51,9 +114,24 @@ pub fn survivors(
   candidates: Candidates,
   standard: Standard,
 ) -> Survivors {
+  // No model is dropped unless some storm has ruled it out.
+  claim every index: u32 {
+    if index < candidates.size() {
+      result.indexes.has(index)
+        or any storm in storms { is_ruled_out(valley, storm, candidates, standard, index) }
+    }
+  }
+
   stops = course.through(valley)
   var pool = Pool.whole(candidates.size()), rounds = List<Round>(), doubted = Set<u32>()
   for storm in storms {
+    invariant every index: u32 {
+      if index < candidates.size() {
+        pool.has(index)
+          or any past in storms { is_ruled_out(valley, past, candidates, standard, index) }
+      }
+    }
+
     var doubts = narrow(edit pool, valley, stops, storm, standard, candidates)
     if doubts.size >= many_doubts {
       failed = Set.of(failing(valley, storm, doubts, candidates, standard))
@@ -71,6 +149,10 @@ pub fn survivors(
 
   var failed = Set<u32>(), left_after = List<Size>()
   for storm, round in rounds {
+    invariant every index in failed {
+      any past in storms { is_ruled_out(valley, past, candidates, standard, index) }
+    }
+
     failed.extend(failures[storm])
     left_after.push(round.left - round.on_trial.count(index => failed.has(index)))
   }
@@ -86,6 +168,8 @@ fn failing(
   candidates: Candidates,
   standard: Standard,
 ) -> List<u32> {
+  claim every index in result { is_ruled_out(valley, storm, candidates, standard, index) }
+
   models = indexes.map(index => candidates.at(index))
   var failed = List<u32>()
   for place, exact in fit.measure(valley, storm, models, standard.gauge_error) {
@@ -99,6 +183,13 @@ fn failing(
 // list.
 type Pool = whole(count: Size) | listed(List<u32>)
 
+spec fn Pool.has(self, index: u32) -> Bool {
+  match self {
+    :whole(count) => index < count
+    :listed(indexes) => indexes.has(index)
+  }
+}
+
 fn Pool.size(self) -> Size {
   match self {
     :whole(count) => count
@@ -111,8 +202,16 @@ fn Pool.at(self, place: Size) -> u32 {
 }
 
 fn Pool.filter(self, keep: fn(u32) -> Bool) -> List<u32> {
+  claim every index: u32 {
+    if @has(index) and keep(index) { result.has(index) }
+  }
+
   var kept = List<u32>()
   for place in 0..@size() {
+    invariant every done in 0..place {
+      if keep(@at(done)) { kept.has(@at(done)) }
+    }
+
     if keep(@at(place)) { kept.push(@at(place)) }
   }
 
@@ -139,10 +238,23 @@ fn narrow(
   standard: Standard,
   candidates: Candidates,
 ) -> List<u32> {
+  proved require course.through(valley) returns _ and course.through(valley) == stops
+  claim every index: u32 {
+    if (old pool).has(index) {
+      pool.has(index) or is_ruled_out(valley, storm, candidates, standard, index)
+    }
+  }
+
   catchments = gauged_catchments(valley, stops, storm)
   var cost_ahead = catchments.filter(land => land.is_outermost).sum(land => land.cost), sampled = 0
   var doubted = Set<u32>()
   for land in catchments {
+    invariant every index: u32 {
+      if (old pool).has(index) {
+        pool.has(index) or is_ruled_out(valley, storm, candidates, standard, index)
+      }
+    }
+
     if pool.size() == 0 { break }
 
     // A gauge further down will route this catchment again, so it's only worth a pass of its own if
@@ -160,9 +272,14 @@ fn narrow(
       if missed * cost_ahead <= sample_size * land.cost { continue }
     }
 
+    spec before = pool
     if land.cost >= regrouping_cost {
       if pool is :whole(_) { pool = :listed(pool.filter(_ => true)) }
       if edit pool is :listed(indexes) { likeness.regroup(edit indexes, candidates) }
+    }
+
+    prove every index: u32 {
+      if before.has(index) { pool.has(index) }
     }
 
     found = tallies(screen, storm, pool, candidates)
@@ -171,7 +288,30 @@ fn narrow(
       cost_ahead -= land.cost
     }
 
-    pool = :listed(marked(pool, found, tally => ~tally.misses))
+    left = marked(pool, found, tally => ~tally.misses)
+    prove every place in 0..pool.size() {
+      left.has(pool.at(place)) or is_index_screened_out(screen, storm, candidates, pool.at(place))
+    }
+
+    prove every index: u32 {
+      if pool.has(index) {
+        left.has(index) or is_index_screened_out(screen, storm, candidates, index)
+      }
+    }
+
+    prove every index: u32 {
+      if is_index_screened_out(screen, storm, candidates, index) {
+        is_screened_out_at(valley, stops, land.foot, storm, standard, candidates.at(index))
+      }
+    }
+
+    prove every index: u32 {
+      if is_index_screened_out(screen, storm, candidates, index) {
+        is_ruled_out(valley, storm, candidates, standard, index)
+      }
+    }
+
+    pool = :listed(left)
   }
 
   pool.among(doubted)
@@ -187,6 +327,10 @@ data GaugedCatchment {
 
 // Cheapest first.
 fn gauged_catchments(valley: Wadi, stops: [Stop], storm: Storm) -> List<GaugedCatchment> {
+  claim every land in result {
+    land.foot < stops.size and land.first == stops[land.foot].first
+  }
+
   var is_gauged = List.filled(valley.branches.size, false), cost_before: List<Int> = [0]
   for gauge in storm.gauges { is_gauged[gauge.branch] = not gauge.readings.is_empty() }
   for at, stop in stops {
@@ -207,30 +351,76 @@ fn gauged_catchments(valley: Wadi, stops: [Stop], storm: Storm) -> List<GaugedCa
 // For a batch of models, a bit for each that has that verdict. A spare lane counts as a miss.
 data Tally { misses: Mask, unsure: Mask }
 
+spec fn is_set(mask: Mask, lane: Int) -> Bool { has_bit(u64(mask), lane) }
+
+spec fn is_index_screened_out(
+  screen: Screen,
+  storm: Storm,
+  candidates: Candidates,
+  index: u32,
+) -> Bool {
+  candidates.at(index) returns _ and is_screened_out(screen, storm, candidates.at(index))
+}
+
 fn tallies(screen: Screen, storm: Storm, pool: Pool, candidates: Candidates) -> List<Tally> {
+  claim result.size * lanes >= pool.size()
+  claim every place in 0..pool.size() {
+    if is_set(result[place / lanes].misses, place % lanes) {
+      is_index_screened_out(screen, storm, candidates, pool.at(place))
+    }
+  }
+
   parallel.filled_by(pool.size().ceil_div(lanes), batch => {
     first = batch * lanes
     tried =
       List.filled_by(min(lanes, pool.size() - first), lane => candidates.at(pool.at(first + lane)))
-    bounds = screen.bounds(storm, tried, is_audited: batch % audit_interval == 0)
-    var tally = Tally { misses: Mask.max_value(), unsure: 0 }
-    for lane in 0..tried.size {
-      found = verdict(bounds.low[lane], bounds.high[lane], screen.standard.min_fit)
-      if found is not :misses { tally.misses ^= Mask(1) << lane }
-      if found is :unsure { tally.unsure |= Mask(1) << lane }
-    }
-
-    tally
+    tally_of(screen, storm, tried, is_audited: batch % audit_interval == 0)
   })
+}
+
+fn tally_of(screen: Screen, storm: Storm, tried: [Model], is_audited: Bool) -> Tally {
+  require tried.size <= lanes
+  claim every lane, model in tried {
+    if is_set(result.misses, lane) { is_screened_out(screen, storm, model) }
+  }
+
+  bounds = screen.bounds(storm, tried, is_audited)
+  found = List.filled_by(
+    tried.size,
+    lane => verdict(bounds.low[lane], bounds.high[lane], screen.standard.min_fit),
+  )
+  Tally {
+    misses: lanes_where(lane => lane >= tried.size or found[lane] is :misses),
+    unsure: lanes_where(lane => lane < tried.size and found[lane] is :unsure),
+  }
+}
+
+spec fn has_marked(chosen: [u32], pool: Pool, marks: [Mask]) -> Bool {
+  every place in 0..min(pool.size(), marks.size * lanes) {
+    if is_set(marks[place / lanes], place % lanes) { chosen.has(pool.at(place)) }
+  }
 }
 
 // Those of the pool whose bit is set.
 fn marked(pool: Pool, found: [Tally], bits: fn(Tally) -> Mask) -> List<u32> {
+  claim has_marked(result, pool, found.map(tally => bits(tally)))
+
   var chosen = List<u32>()
   chosen.reserve(found.sum(tally => Int(bits(tally).count_ones())))
   for batch, tally in found {
+    invariant has_marked(chosen, pool, found[..batch].map(done => bits(done)))
+
     var left = u64(bits(tally))
     while left != 0 {
+      invariant has_marked(chosen, pool, found[..batch].map(done => bits(done)))
+      invariant every lane in 0..lanes {
+        if batch * lanes + lane < pool.size()
+            and is_set(bits(tally), lane)
+            and not has_bit(left, lane) {
+          chosen.has(pool.at(batch * lanes + lane))
+        }
+      }
+
       chosen.push(pool.at(batch * lanes + masks.first_set_bit(left)))
       left = masks.clear_first_set_bit(left)
     }
