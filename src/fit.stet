@@ -7,7 +7,7 @@ import ./gauges { Gauge }
 import ./models { Model }
 import ./rain { Rain }
 import ./routing { Batch }
-import ./rows { Row, lanes }
+import ./rows { Row, lanes, zeros }
 import ./wadi { Wadi }
 
 pub data Storm { name: Text, rain: Rain, gauges: List<Gauge> }
@@ -21,6 +21,11 @@ pub data Standard { min_fit: MinFit, gauge_error: GaugeError }
 
 // Returns each model's fit at the gauge where it does worst.
 pub fn measure(valley: Wadi, storm: Storm, models: [Model], gauge_error: F64) -> List<F64> {
+  // If every reading is missing, nothing counts against any model.
+  claim if storm.gauges.all(gauge => gauge.readings.is_empty()) {
+    every fit in result { fit == 1.0 }
+  }
+
   var gauge_at = Map<Size, Size>()
   for index, gauge in storm.gauges { gauge_at[gauge.branch] = index }
 
@@ -41,10 +46,27 @@ fn measure_batch(
   models: [Model],
   gauge_error: F64,
 ) -> List<F64> {
+  spec is_unread = storm.gauges.all(gauge => gauge.readings.is_empty())
+  claim if is_unread {
+    every fit in result { fit == 1.0 }
+  }
+
   var batch = Batch.new(valley, models), errors = List.filled(storm.gauges.size, Errors {})
   for hour in 0..storm.rain.hours() {
+    invariant if is_unread {
+      every gauge in errors {
+        every total in gauge.totals { total == 0.0 }
+      }
+    }
+
     if batch.is_spent(storm.rain) { break }
     batch.run_hour(valley, storm.rain, (branch, volumes) => {
+      invariant if is_unread {
+        every gauge in errors {
+          every total in gauge.totals { total == 0.0 }
+        }
+      }
+
       index = gauge_at.get(branch) else return
       errors[index].add_hour(hour, volumes, storm.gauges[index], gauge_error)
     })
@@ -54,6 +76,16 @@ fn measure_batch(
 
   var fits = List.filled(models.size, 1.0)
   for index, gauge in storm.gauges {
+    invariant if is_unread {
+      every gauge in errors {
+        every total in gauge.totals { total == 0.0 }
+      }
+    }
+
+    invariant if is_unread {
+      every fit in fits { fit == 1.0 }
+    }
+
     errors[index].add_dry_spell(storm.rain.minutes, gauge, gauge_error)
     dry = dry_error(gauge, gauge_error)
     for lane, edit fit in fits { fit = min(fit, fit_for(errors[index].totals[lane], dry)) }
@@ -62,12 +94,56 @@ fn measure_batch(
   fits
 }
 
+// Adds a model's miss at each of the readings from `first` up to `next`, and at no other time.
+// `volumes` passed in the minutes from `start` on, and nothing passed before those.
+spec fn with_misses(
+  total: F64,
+  gauge: Gauge,
+  first: Int,
+  next: Int,
+  start: Int,
+  volumes: [Row],
+  lane: Int,
+  gauge_error: F64,
+) -> F64 {
+  decreases next - first
+
+  if next <= first or not 0 < next <= gauge.readings.size or not 0 <= lane < lanes { return total }
+  reading = gauge.readings[next - 1]
+  minute = reading.minute - 1 - start
+  flow = if 0 <= minute < volumes.size { F64(volumes[minute][lane] / 60.0) } else { 0.0 }
+  miss = (flow - reading.flow_m3_s).abs() - gauge_error
+  with_misses(total, gauge, first, next - 1, start, volumes, lane, gauge_error)
+    + if miss > 0.0 { miss * miss } else { 0.0 }
+}
+
 // A reading is compared with the minute that ends at its time.
 simd fn Errors.add_hour(edit self, hour: Size, volumes: [Row], gauge: Gauge, gauge_error: F64) {
+  // Each reading counts once. A minute that has none adds nothing, whatever flowed in it.
+  claim gauge.is_counted_to(hour * 60 + 60, old @next, @next)
+  claim every k in 0..lanes {
+    identical(
+      @totals[k],
+      with_misses((old @totals)[k], gauge, old @next, @next, hour * 60, volumes, k, gauge_error),
+    )
+  }
+
   hour_start = hour * 60
-  @add_dry_spell(hour_start, gauge, gauge_error)
   while gauge.readings.get(@next) is some(reading) and reading.minute <= hour_start + 60 {
-    flow = routing.per_second(volumes[reading.minute - 1 - hour_start])
+    invariant every k in 0..lanes {
+      identical(
+        @totals[k],
+        with_misses((old @totals)[k], gauge, old @next, @next, hour * 60, volumes, k, gauge_error),
+      )
+    }
+
+    // The hours before this one that weren't counted were dry.
+    flow = if reading.minute <= hour_start {
+      zeros
+    } else {
+      routing.per_second(volumes[reading.minute - 1 - hour_start])
+    }
+
     for k in 0..lanes {
       @totals[k] += squared_miss(F64(flow[k]), reading.flow_m3_s, gauge_error)
     }
@@ -78,7 +154,22 @@ simd fn Errors.add_hour(edit self, hour: Size, volumes: [Row], gauge: Gauge, gau
 
 // Counts the readings up to the minute `end`, at which no model had any flow.
 simd fn Errors.add_dry_spell(edit self, end: Size, gauge: Gauge, gauge_error: F64) {
+  claim gauge.is_counted_to(end, old @next, @next)
+  claim every k in 0..lanes {
+    identical(
+      @totals[k],
+      with_misses((old @totals)[k], gauge, old @next, @next, end, [], k, gauge_error),
+    )
+  }
+
   while gauge.readings.get(@next) is some(reading) and reading.minute <= end {
+    invariant every k in 0..lanes {
+      identical(
+        @totals[k],
+        with_misses((old @totals)[k], gauge, old @next, @next, end, [], k, gauge_error),
+      )
+    }
+
     miss = squared_miss(0.0, reading.flow_m3_s, gauge_error)
     for k in 0..lanes { @totals[k] += miss }
     @next += 1

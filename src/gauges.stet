@@ -12,6 +12,14 @@ pub data Reading { minute: Size, flow_m3_s: F64 }
 // list at all, so nothing that comes later can mistake it for a dry bed.
 pub data Gauge { branch: Size, readings: List<Reading> }
 
+// Whether counting went on from the reading `first` through all those up to the minute `end`, and
+// stopped at `next`.
+pub spec fn Gauge.is_counted_to(self, end: Int, first: Int, next: Int) -> Bool {
+  first <= next
+    and (every at in first..next { 0 <= at < @readings.size and @readings[at].minute <= end })
+    and (next >= @readings.size or next >= 0 and @readings[next].minute > end)
+}
+
 // Reads flow.csv, which has a time and then a column for each branch that has a gauge.
 pub fn read(text: Str, valley: Wadi, storm: Rain) -> List<Gauge> {
   file = sheet.read(text)

@@ -133,10 +133,77 @@ simd fn Misses.above(self, allowed: F64) -> Mask {
 }
 
 // `volumes` passed the gauge in the minutes from `start` on.
-simd fn Misses.add_span(edit self, start: Size, volumes: [Row], gauge: Gauge, gauge_error: F64) {
-  simd512.enable()
+fn Misses.add_span(edit self, start: Size, volumes: [Row], gauge: Gauge, gauge_error: F64) {
+  claim gauge.is_counted_to(start + span, old @next, @next)
+
+  // A span that has no reading changes nothing, whatever flowed in it.
+  claim if @next == old @next { identical(self, old self) }
+
   @add_dry_spell(start, gauge, gauge_error)
+  @add_flows(start, volumes, gauge, gauge_error)
+}
+
+// One model's squares and its worst miss.
+data Sum { squares: F64, worst: F64 }
+
+// Adds a model's miss at each of the readings from `first` up to `next`, and at no other time.
+// `volumes` passed in the minutes from `start` on, and nothing passed before those.
+spec fn with_misses(
+  sum: Sum,
+  gauge: Gauge,
+  first: Int,
+  next: Int,
+  start: Int,
+  volumes: [Row],
+  lane: Int,
+  gauge_error: F64,
+) -> Sum {
+  decreases next - first
+
+  if next <= first or not 0 < next <= gauge.readings.size or not 0 <= lane < lanes { return sum }
+  reading = gauge.readings[next - 1]
+  minute = reading.minute - 1 - start
+  distance = if 0 <= minute < volumes.size {
+    F64(volumes[minute][lane]).mul_add(1.0 / 60.0, -reading.flow_m3_s).abs()
+  } else {
+    reading.flow_m3_s
+  }
+
+  miss = distance - gauge_error
+  before = with_misses(sum, gauge, first, next - 1, start, volumes, lane, gauge_error)
+  Sum {
+    squares: before.squares + if miss > 0.0 { miss * miss } else { 0.0 },
+    worst: if miss > before.worst { miss } else { before.worst },
+  }
+}
+
+spec fn Misses.sum(self, lane: Int) -> Sum {
+  require 0 <= lane < lanes
+
+  Sum { squares: @squares[lane], worst: @worst[lane] }
+}
+
+simd fn Misses.add_flows(edit self, start: Size, volumes: [Row], gauge: Gauge, gauge_error: F64) {
+  // Each reading counts once. A minute that has none adds nothing, whatever flowed in it.
+  claim gauge.is_counted_to(start + span, old @next, @next)
+  claim if @next == old @next { identical(self, old self) }
+  claim every k in 0..lanes {
+    identical(
+      @sum(k),
+      with_misses((old self).sum(k), gauge, old @next, @next, start, volumes, k, gauge_error),
+    )
+  }
+
+  simd512.enable()
   while gauge.readings.get(@next) is some(reading) and reading.minute <= start + span {
+    invariant if @next == old @next { identical(self, old self) }
+    invariant every k in 0..lanes {
+      identical(
+        @sum(k),
+        with_misses((old self).sum(k), gauge, old @next, @next, start, volumes, k, gauge_error),
+      )
+    }
+
     volume = volumes[reading.minute - 1 - start]
     for k in 0..lanes {
       miss = F64(volume[k]).mul_add(1.0 / 60.0, -reading.flow_m3_s).abs() - gauge_error
@@ -149,11 +216,31 @@ simd fn Misses.add_span(edit self, start: Size, volumes: [Row], gauge: Gauge, ga
 
 // Counts the readings up to the minute `end`, at which no model had any flow.
 simd fn Misses.add_dry_spell(edit self, end: Size, gauge: Gauge, gauge_error: F64) {
+  // Only the readings that were taken count, and they're added up once for all the models.
+  claim gauge.is_counted_to(end, old @next, @next)
+  claim if @next == old @next { identical(self, old self) }
+  spec none_yet = Sum { squares: 0.0, worst: -F64.infinity() }
+  claim if @next > old @next {
+    every k in 0..lanes {
+      dry = with_misses(none_yet, gauge, old @next, @next, end, [], 0, gauge_error)
+      identical(@squares[k], (old @squares)[k] + dry.squares)
+        and identical(
+          @worst[k],
+          if dry.worst > (old @worst)[k] { dry.worst } else { (old @worst)[k] },
+        )
+    }
+  }
+
   simd512.enable()
   var squares = 0.0, worst = -F64.infinity(), next = @next
   while gauge.readings.get(next) is some(reading) and reading.minute <= end {
+    invariant identical(
+      Sum { squares, worst },
+      with_misses(none_yet, gauge, @next, next, end, [], 0, gauge_error),
+    )
+
     miss = reading.flow_m3_s - gauge_error
-    if miss > 0.0 { squares += miss * miss }
+    squares += if miss > 0.0 { miss * miss } else { 0.0 }
     if miss > worst { worst = miss }
     next += 1
   }

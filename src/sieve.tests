@@ -1,7 +1,9 @@
 import sim
 import ./models { Model }
 import ./plain
-import ./samples { any_storm, any_wadi, first_models, gauged_storm, rain_of, truth, wadi_of }
+import ./samples {
+  any_rain, any_storm, any_wadi, first_models, gauged_storm, rain_of, truth, wadi_of,
+}
 
 fn expect_plain_answer(valley: Wadi, storms: [Storm], standard: Standard, models: [Model]) {
   var indexes = List.filled_by(models.size, index => u32(index)), left_after = List<Size>()
@@ -72,5 +74,24 @@ test "a model whose doubt goes against it isn't counted in any later storm" {
     standard = Standard { min_fit, gauge_error: 0.5 }
     found = survivors(valley, [easy, hard, easy, hard], :given(List.filled(count, truth)), standard)
     expect found.left_after == [count, left, left, left]
+  }
+}
+
+test "whichever readings are missing, the true model is kept, and both fits are perfect" (
+  missing: u8,
+) {
+  valley = any_wadi()
+  storm = gauged_storm(valley, any_rain(valley), sim.one_of([10, 1, 61]), (_, _, flow) => {
+    if Sim.below(255) < missing { sim.one_of(["", "NA"]) } else { "{flow}" }
+  })
+
+  perfect = Standard { min_fit: 1.0, gauge_error: sim.one_of([0.5, 0.0]) }
+  expect fit.measure(valley, storm, [truth], perfect.gauge_error) == [1.0]
+  expect survivors(valley, [storm], :given([truth]), perfect).indexes == [0]
+
+  stops = course.through(valley)
+  for foot, stop in stops {
+    screen = Screen.new(valley, stops[stop.first..=foot], storm, perfect)
+    expect screen.bounds(storm, [truth], false).high[0] == 1.0
   }
 }
