@@ -186,6 +186,12 @@ pub fn dry_error(gauge: Gauge, gauge_error: F64) -> F64 {
   gauge.readings.sum(reading => squared_miss(0.0, reading.flow_m3_s, gauge_error))
 }
 
+// A larger error never gives a better fit.
+pub proof fn fit_falls(less: F64, more: F64, dry_error: F64) {
+  require 0.0 <= less <= more <= 1e55, 0.0 < dry_error <= 1e50 or identical(dry_error, 0.0)
+  claim fit_for(less, dry_error) >= fit_for(more, dry_error)
+}
+
 // Where the gauge stayed dry, a model that didn't has a fit of minus infinity.
 pub inline fn fit_for(error: F64, dry_error: F64) -> F64 {
   if error == 0.0 { 1.0 } else { 1.0 - error / dry_error }

@@ -113,10 +113,9 @@ simd fn Screen.narrow(
   for k in 0..lanes {
     // With no miss at all, the distance is negative: it's how far a flow could move without one.
     distance = if misses.worst[k] > 0.0 { misses.squares[k].sqrt() } else { misses.worst[k] }
-    margin = slack[k] + distance.abs() * sum_rounding
-    (nearest, furthest) = (distance - margin, distance + margin)
-    low[k] = fit_for(if furthest > 0.0 { furthest * furthest } else { 0.0 }, dry_error)
-    high[k] = fit_for(if nearest > 0.0 { nearest * nearest } else { 0.0 }, dry_error)
+    (least, most) = fits_near(distance, slack[k], dry_error)
+    low[k] = least
+    high[k] = most
   }
 
   for k in 0..lanes {
@@ -125,6 +124,42 @@ simd fn Screen.narrow(
   }
 
   lanes_where(k => high[k] >= @standard.min_fit)
+}
+
+// The lowest and the highest fit of a model whose error has a root within `slack` of `distance`.
+inline fn fits_near(distance: F64, slack: F64, dry_error: F64) -> (F64, F64) {
+  spec least = max(distance - slack, 0.0)
+  spec most = max(distance + slack, 0.0)
+  spec is_valid = distance.abs() <= 1e25
+    and 0.0 <= slack <= 1e25
+    and (0.0 < dry_error <= 1e50 or identical(dry_error, 0.0))
+  claim every error: F64 {
+    if is_valid and least * least <= error <= most * most {
+      result.0 <= fit_for(error, dry_error) <= result.1
+    }
+  }
+
+  margin = slack + distance.abs() * sum_rounding
+  (nearest, furthest) = (distance - margin, distance + margin)
+  least_error = if nearest > 0.0 { nearest * nearest } else { 0.0 }
+  most_error = if furthest > 0.0 { furthest * furthest } else { 0.0 }
+  prove if is_valid { slack <= margin <= 2e25 }
+  prove if is_valid {
+    nearest <= distance - slack and distance + slack <= furthest <= 4e25
+  }
+
+  prove if is_valid { 0.0 <= least_error <= least * least }
+  prove if is_valid { most * most <= most_error <= 1e55 }
+  prove every error: F64 {
+    if is_valid and least * least <= error <= most * most {
+      fit_for(most_error, dry_error) <= fit_for(error, dry_error) <= fit_for(least_error, dry_error)
+    }
+  } by {
+    fit.fit_falls(least_error, error, dry_error)
+    fit.fit_falls(error, most_error, dry_error)
+  }
+
+  (fit_for(most_error, dry_error), fit_for(least_error, dry_error))
 }
 
 simd fn Misses.above(self, allowed: F64) -> Mask {
