@@ -12,7 +12,7 @@ import ./rain { Rain }
 import ./rows {
   Row, Totals, above_zero, add, add_to_totals, lanes, lanes_where, larger, row_of, smaller, zeros,
 }
-import ./stores
+import ./stores { is_amount, is_share }
 
 // The minutes that each piece is taken through in turn. It has to divide an hour.
 pub const span = 30
@@ -148,8 +148,25 @@ simd fn Batch.stored(self, land: Catchment) -> Totals {
   stored
 }
 
+spec fn are_amounts(minutes: [Row], lane: Int) -> Bool {
+  0 <= lane < lanes and every row in minutes { is_amount(row[lane]) }
+}
+
 // `depths` is empty if no rain falls in the span.
 inline fn Hillside.run_span(edit self, depths: [F32], soak_mm: Row, share: Row) {
+  // The shortcuts can go by these in place of every minute.
+  claim every k in 0..lanes {
+    if is_share(share[k])
+        and is_amount((old @held_mm)[span - 1][k])
+        and are_amounts(@held_mm, k)
+        and (depths.is_empty() or depths.size == span) {
+      every held in @held_mm {
+        @least_mm[k] <= held[k] <= @most_mm[k]
+          and (@has_risen or held[k] <= (old @held_mm)[span - 1][k])
+      }
+    }
+  }
+
   before = copy @held_mm[span - 1]
   var held = zeros, stay = zeros, squares = zeros
   for k in 0..lanes {
@@ -157,11 +174,28 @@ inline fn Hillside.run_span(edit self, depths: [F32], soak_mm: Row, share: Row) 
     stay[k] = 1.0 - share[k]
   }
 
+  prove every k in 0..lanes {
+    if is_share(share[k]) { is_share(stay[k]) }
+  }
+
   if depths.is_empty() {
     for minute in 0..span {
+      invariant every k in 0..lanes {
+        if is_share(share[k]) and is_amount(before[k]) {
+          0.0 <= held[k] <= before[k] and every done in 0..minute {
+            held[k] <= @held_mm[done][k] <= @held_mm[0][k] <= before[k]
+          }
+        }
+      }
+
+      spec last = held
       for k in 0..lanes {
         held[k] = stores.rough_hillside(held[k], stay[k], 0.0)
         squares[k] = held[k].mul_add(held[k], squares[k])
+      }
+
+      prove every k in 0..lanes {
+        if is_share(share[k]) and is_amount(before[k]) { 0.0 <= held[k] <= last[k] }
       }
 
       @held_mm[minute] = held
@@ -173,6 +207,14 @@ inline fn Hillside.run_span(edit self, depths: [F32], soak_mm: Row, share: Row) 
 
   var room_mm = @soil_room_mm, most = zeros, least = [F32.infinity(); lanes]
   for minute, depth_mm in depths {
+    invariant every k in 0..lanes {
+      if every done in 0..minute { is_amount(@held_mm[done][k]) } {
+        is_amount(most[k])
+          and least[k] >= 0.0
+          and every done in 0..minute { least[k] <= @held_mm[done][k] <= most[k] }
+      }
+    }
+
     for k in 0..lanes {
       soaking = stores.soak(depth_mm, room_mm[k], soak_mm[k])
       room_mm[k] = soaking.room
@@ -306,32 +348,51 @@ data Rates { share: Row, stay: Row, bed_loss: Row, m3_per_mm: Row }
 // for the bed, or if the inflow and every cell's flow are enough for all the cells' shortfall. One
 // more cell's is asked for, to cover rounding.
 inline fn stays_wet<n>(water: [Row; n], rates: Rates, least_mm: Row, inflow: [Row]) -> Bool {
-  var needed = zeros, lacking = zeros, least = water[0]
+  // So `stores.wet_cell_stays_wet` applies to each cell, with a level that's lower than the last's.
+  claim every k in 0..lanes {
+    enough = -stores.rough_gain(least_mm[k], rates.m3_per_mm[k], rates.bed_loss[k]) * F32(n + 1)
+    if result
+        and enough > 0.0
+        and is_amount(enough)
+        and is_share(rates.share[k])
+        and are_amounts(water, k)
+        and are_amounts(inflow, k) {
+      (every cell in water { cell[k] * rates.share[k] >= enough })
+        and every volume in inflow { volume[k] >= enough }
+    }
+  }
+
+  var needed = zeros
   for k in 0..lanes {
     needed[k] = -stores.rough_gain(least_mm[k], rates.m3_per_mm[k], rates.bed_loss[k]) * F32(n + 1)
   }
 
-  if above_zero(needed) == 0 { return true }
+  above_zero(needed) == 0
+    or (lanes_where(k => inflow[span - 1][k] < needed[k]) == 0
+      and all_pass_on(water, rates.share, needed)
+      and all_pass_on(inflow, [F32(1); lanes], needed))
+}
 
-  for cell in 1..n {
-    for k in 0..lanes { least[k] = smaller(least[k], water[cell][k]) }
-  }
-
-  for k in 0..lanes {
-    least[k] = smaller(least[k] * rates.share[k], inflow[span - 1][k])
-    lacking[k] = needed[k] - least[k]
-  }
-
-  if above_zero(lacking) != 0 { return false }
-
-  for minute in 0..span / 2 {
-    for k in 0..lanes {
-      least[k] = smaller(least[k], smaller(inflow[2 * minute][k], inflow[2 * minute + 1][k]))
+// Whether `share` of each row is at least what's needed, in every model.
+inline fn all_pass_on(amounts: [Row], share: Row, needed: Row) -> Bool {
+  claim every k in 0..lanes {
+    if result and is_share(share[k]) and is_amount(needed[k]) and are_amounts(amounts, k) {
+      every amount in amounts { amount[k] * share[k] >= needed[k] }
     }
   }
 
-  for k in 0..lanes { lacking[k] = needed[k] - least[k] }
-  above_zero(lacking) == 0
+  var least = [F32(1e30); lanes]
+  for at, amount in amounts {
+    invariant every k in 0..lanes {
+      if are_amounts(amounts, k) {
+        is_amount(least[k]) and every done in 0..at { least[k] <= amounts[done][k] }
+      }
+    }
+
+    for k in 0..lanes { least[k] = smaller(least[k], amount[k]) }
+  }
+
+  lanes_where(k => least[k] * share[k] < needed[k]) == 0
 }
 
 // Each cell is a minute behind the one above it, so that none has to wait for another. `floor` gets

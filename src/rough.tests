@@ -130,3 +130,40 @@ test "an audit stops the run if water vanishes or appears, or a wet channel is s
     ..,
   }
 }
+
+// Gives `n` cells with no runoff just enough to be sure of staying wet, until their flow is steady.
+fn run_on_the_brink<n>(take water: [Row; n], share: F32, bed_loss: F32) {
+  rates = Rates {
+    share: [share; lanes],
+    stay: [1.0 - share; lanes],
+    bed_loss: [bed_loss; lanes],
+    m3_per_mm: zeros,
+  }
+
+  enough = bed_loss * F32(n + 1)
+  water.fill([enough / share * 1.000001; lanes])
+  var flows = List.filled(span, [enough; lanes]) + List.filled(2 * span, zeros)
+  expect stays_wet(water, rates, zeros, flows[..span])
+
+  // One lane of one cell or of one minute is enough to rule it out.
+  var low_water = copy water, low_inflow = copy flows[..span]
+  low_water[Sim.below(n)][Sim.below(lanes)] *= 0.999
+  low_inflow[Sim.below(span)][Sim.below(lanes)] *= 0.999
+  expect not stays_wet(low_water, rates, zeros, flows[..span])
+  expect not stays_wet(water, rates, zeros, low_inflow)
+
+  plumbing = Plumbing { inflow: 0, joined: span, outflow: 2 * span }
+  for _ in 0..100 {
+    run_cells(edit water, rates, [zeros; span], edit flows, plumbing, (_, left) => {
+      expect left > 0.0
+      left
+    })
+  }
+}
+
+test "no cell runs dry when there's only just enough for it to stay wet" (_seed: u8) {
+  share = sim.one_of([F32(0.0118), 0.992, 0.2, 0.5])
+  bed_loss = sim.one_of([liter, 8e6, 1.0]) * (1.0 + F32(Sim.below(100)) / 100.0)
+  run_on_the_brink([zeros; 1], share, bed_loss)
+  run_on_the_brink([zeros; catchment.max_piece_cells], share, bed_loss)
+}

@@ -12,8 +12,8 @@ import ./cells
 import ./course { Stop }
 import ./models { Model }
 import ./rain { Rain }
-import ./rows { Row, above_zero, add, add_to_totals, lanes, larger, row_of, zeros }
-import ./stores
+import ./rows { Row, above_zero, add, add_to_totals, lanes, lanes_where, larger, row_of, zeros }
+import ./stores { is_amount }
 import ./wadi { Branch, Wadi }
 
 // Up to `lanes` models, partway through a storm that began on a dry wadi.
@@ -218,13 +218,27 @@ inline fn drain(edit held: Row, ground: Ground) -> Row {
 
 // Whether a dry bed would take all of this runoff, in every model.
 inline fn Channel.can_take(self, runoff: [Row]) -> Bool {
+  claim every k in 0..lanes {
+    if result
+        and 1 <= @cell_count <= 2000
+        and is_amount(@bed_loss[k])
+        and every row in runoff { is_amount(row[k]) } {
+      every row in runoff { row[k] / F32(@cell_count) <= @bed_loss[k] }
+    }
+  }
+
   var most = zeros
-  for row in runoff {
+  for minute, row in runoff {
+    invariant every k in 0..lanes {
+      if every any_row in runoff { is_amount(any_row[k]) } {
+        is_amount(most[k]) and every done in runoff[..minute] { done[k] <= most[k] }
+      }
+    }
+
     for k in 0..lanes { most[k] = larger(most[k], row[k]) }
   }
 
-  for k in 0..lanes { most[k] = most[k] / F32(@cell_count) - @bed_loss[k] }
-  above_zero(most) == 0
+  lanes_where(k => most[k] / F32(@cell_count) > @bed_loss[k]) == 0
 }
 
 // Takes each minute's `flow` in at the head, and leaves there what comes out at the foot. Returns

@@ -116,6 +116,9 @@ pub inline fn rough_hillside(held: F32, stay: F32, excess: F32) -> F32 {
     }
   }
 
+  // Without rain, it only dwindles.
+  claim if is_amount(held) and is_share(stay) and excess == 0.0 { 0.0 <= result <= held }
+
   held.mul_add(stay, excess)
 }
 
@@ -153,4 +156,87 @@ pub inline fn rough_head(held: F32, inflow: F32, gain: F32, stay: F32) -> F32 {
   }
 
   held.mul_add(stay, gain + inflow)
+}
+
+// Why a dry channel can be skipped. If the most that a hillside holds gives a cell no gain, then
+// nothing less does, and a cell that's dry and has no inflow stays dry.
+pub proof fn dry_cell_stays_dry(
+  held_mm: F32,
+  most_mm: F32,
+  m3_per_mm: F32,
+  bed_loss: F32,
+  share: F32,
+) {
+  require 0.0 <= held_mm <= most_mm <= 1e15,
+    0.0 <= m3_per_mm <= 1e15,
+    is_amount(bed_loss),
+    is_share(share)
+  require rough_gain(most_mm, m3_per_mm, bed_loss) <= 0.0
+
+  spec gain = rough_gain(held_mm, m3_per_mm, bed_loss)
+  claim rough_head(0.0, 0.0, gain, 1.0 - share) <= 0.0
+  claim rough_cell(0.0, 0.0, gain, share, 1.0 - share) <= 0.0
+
+  prove gain <= rough_gain(most_mm, m3_per_mm, bed_loss)
+  prove -2e30 <= gain <= 0.0
+  prove 0.0 <= 1.0 - share <= 1.0
+  prove -2e30 <= gain + 0.0 <= 0.0
+  prove F32(0).mul_add(1.0 - share, gain) <= 0.0
+}
+
+// Why a cell's maximum can be left out. Say that no gain is below `-shortfall`. A cell that passes
+// on at least `level` goes on doing so, as long as what comes in is a little over one shortfall
+// more. The limits on a cell's length and the speed keep `share` in this range.
+pub proof fn wet_cell_stays_wet(
+  held: F32,
+  above: F32,
+  gain: F32,
+  share: F32,
+  shortfall: F64,
+  level: F64,
+) {
+  require is_amount(held), is_amount(above), is_amount(gain.abs()), 0.01 <= share <= 0.999
+  require 1e-25 <= shortfall <= 1e30, F64(gain) >= -shortfall
+  require 0.0 <= level <= 13.0 * shortfall, F64(held) * F64(share) >= level
+  claim if F64(above) * F64(share) >= level + 1.01 * shortfall {
+    F64(rough_cell(held, above, gain, share, 1.0 - share)) * F64(share) >= level
+  }
+
+  claim if F64(above) >= level + 1.01 * shortfall {
+    F64(rough_head(held, above, gain, 1.0 - share)) * F64(share) >= level
+  }
+
+  cell = F64(rough_cell(held, above, gain, share, 1.0 - share))
+  head = F64(rough_head(held, above, gain, 1.0 - share))
+  (h, s, g) = (F64(held), F64(share), F64(gain))
+  prove cell >= h * (1.0 - s - 5e-7) + F64(above) * s * (1.0 - 5e-7) - 1.00001 * shortfall by {
+    cases g >= 0.0
+  }
+
+  prove head >= h * (1.0 - s - 5e-7) + F64(above) * (1.0 - 5e-7) - 1.00001 * shortfall by {
+    cases g >= 0.0
+  }
+
+  if F64(above) * s >= level + 1.01 * shortfall {
+    level_holds(cell, h, F64(above) * s, s, shortfall, level)
+  }
+
+  if F64(above) >= level + 1.01 * shortfall {
+    level_holds(head, h, F64(above), s, shortfall, level)
+  }
+}
+
+proof fn level_holds(next: F64, held: F64, inflow: F64, share: F64, shortfall: F64, level: F64) {
+  require 0.0 <= held <= 2e30, 0.0 <= inflow <= 2e30, next.abs() <= 1e39, 0.009 <= share <= 0.9991
+  require 1e-25 <= shortfall <= 1e30, 0.0 <= level <= 13.0 * shortfall
+  require held * share >= level, inflow >= level + 1.01 * shortfall
+  require next >= held * (1.0 - share - 5e-7) + inflow * (1.0 - 5e-7) - 1.00001 * shortfall
+  claim next * share >= level
+
+  kept = held * (1.0 - share - 6e-7)
+  prove 0.0 <= kept <= 2e30
+  prove next >= kept + level + 0.009 * shortfall
+  prove kept * share >= level * (1.0 - share - 7e-7) - 1e-40
+  prove next * share >= kept * share * (1.0 - 1e-12) + (level + 0.008 * shortfall) * share
+  prove 0.008 * shortfall * share >= 7e-5 * shortfall
 }
