@@ -47,6 +47,7 @@ fn measure_batch(
   gauge_error: F64,
 ) -> List<F64> {
   spec is_unread = storm.gauges.all(gauge => gauge.readings.is_empty())
+  claim Batch.check_balance returned _
   claim if is_unread {
     every fit in result { fit == 1.0 }
   }

@@ -50,6 +50,9 @@ fn summarize(floods: [Flood]) -> Outlook {
 
 // Returns a watch for each crossing.
 fn run_batch(valley: Wadi, roads: [Crossing], models: [Model], storm: Rain) -> List<Watch> {
+  claim last Batch.is_dry_for_good returned true
+  claim Batch.check_balance returned _
+
   var batch = Batch.new(valley, models), watches = List.filled(roads.size, Watch {})
   var roads_at = List<List<Size>>.filled(valley.branches.size, [])
   for index, road in roads { roads_at[road.branch].push(index) }
@@ -62,6 +65,7 @@ fn run_batch(valley: Wadi, roads: [Crossing], models: [Model], storm: Rain) -> L
     })
   }
 
+  if not batch.is_dry_for_good(storm) { panic("a forecast ended while water could still flow") }
   batch.check_balance(valley, storm)
   watches
 }

@@ -17,6 +17,7 @@ pub type Rain {
   pub readonly wet_hours: Size,        // No rain falls after this many hours.
   pub readonly records: List<Record>,  // One for each of the wadi's rain gauges.
 }
+  claim every record in @records { record.hours.size <= @wet_hours }
 
 pub fn Rain.hours(self) -> Size { @minutes.ceil_div(60) }
 

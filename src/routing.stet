@@ -8,12 +8,12 @@
 // arithmetic here matters.
 import cpu/simd512
 import ./balance { Gone, Ledger }
-import ./cells
+import ./cells { liter }
 import ./course { Stop }
 import ./models { Model }
 import ./rain { Rain }
 import ./rows { Row, above_zero, add, add_to_totals, lanes, lanes_where, larger, row_of, zeros }
-import ./stores { is_amount }
+import ./stores { is_amount, is_share }
 import ./wadi { Branch, Wadi }
 
 // Up to `lanes` models, partway through a storm that began on a dry wadi.
@@ -99,12 +99,37 @@ pub fn Batch.is_spent(self, storm: Rain) -> Bool {
   @hours_done > storm.wet_hours and not @is_flowing
 }
 
+// The same, but found from the water that's left, and proved by the claim on `run_hour`.
+pub fn Batch.is_dry_for_good(self, storm: Rain) -> Bool {
+  @hours_done >= storm.wet_hours
+    and @cells.all(cell => cell.all(water => water == 0.0))
+    and @stack.all(flow => not flow.is_wet)
+    and @reaches.all(reach => reach.is_settled(@ground))
+}
+
+// Whether the channel is dry, and its bed can take all that the hillside will give it next.
+fn Reach.is_settled(self, ground: Ground) -> Bool {
+  not @channel.is_wet and 1 <= @channel.cell_count <= 2000 and every k in 0..lanes {
+    0.0 <= @hillside.water[k] <= 1e30
+      and 0.0 <= ground.share[k] <= 1.0
+      and liter <= @channel.bed_loss[k] <= 1e30
+      and @hillside.water[k] * ground.share[k] / F32(@channel.cell_count) <= @channel.bed_loss[k]
+  }
+}
+
 // Takes each branch through the whole hour in turn, which keeps its cells in the nearest cache.
 // If any model has water leave a branch, `watch` gets the branch and what left it in each minute.
 pub fn Batch.run_hour(edit self, valley: Wadi, storm: Rain, watch: fn(Size, [Row])) {
+  // Once it's dry for good, no water leaves any branch in the next hour, or in any after that.
+  spec was_dry = (old self).is_dry_for_good(storm)
+  claim if was_dry { show never called }
+  claim if was_dry { @is_dry_for_good(storm) }
+
   @is_flowing = false
   var first_cell: Size = 0
   for stop in @stops {
+    invariant if was_dry { show never called and @is_dry_for_good(storm) }
+
     branch = valley.branches[stop.branch]
     edit flow = @stack[stop.level]
     if branch.tributaries.is_empty() { flow.is_wet = false }
@@ -115,17 +140,22 @@ pub fn Batch.run_hour(edit self, valley: Wadi, storm: Rain, watch: fn(Size, [Row
     first_cell += water.size
 
     if flow.is_wet {
-      watch(stop.branch, flow.minutes)
+      show(watch, stop.branch, flow.minutes)
       if branch.is_outlet { add_to_totals(edit @gone.outflow, sum(flow.minutes)) }
     }
 
     for level in reverse stop.level - stop.joins..stop.level {
+      invariant if was_dry { @is_dry_for_good(storm) }
+
       join(edit @stack[level], edit @stack[level + 1])
     }
   }
 
   @hours_done += 1
 }
+
+// A claim can name this, and not `watch` itself.
+fn show(watch: fn(Size, [Row]), branch: Size, volumes: [Row]) { watch(branch, volumes) }
 
 simd fn join(edit flow: Flow, edit tributary: Flow) {
   if not tributary.is_wet { return }
@@ -163,12 +193,26 @@ simd fn Reach.run_hour(
   ground: Ground,
   edit gone: Gone,
 ) -> Bool {
+  claim if (old self).is_settled(ground) and not (old flow).is_wet and depths.is_empty() {
+    not result and @is_settled(ground) and not flow.is_wet and identical(water, old water)
+  }
+
   simd512.enable()
   is_dry = not flow.is_wet and not @channel.is_wet
   if is_dry and depths.is_empty() and above_zero(@hillside.water) == 0 { return false }
 
   var runoff = [zeros; 60]
   soaked_mm = @hillside.run_hour(depths, ground, edit runoff)
+  prove if (old self).is_settled(ground) and depths.is_empty() {
+    every k in 0..lanes {
+      every row in runoff {
+        is_amount(row[k]) and row[k] / F32(@channel.cell_count) <= @channel.bed_loss[k]
+      }
+    }
+  }
+
+  prove if (old self).is_settled(ground) and depths.is_empty() { @is_settled(ground) }
+
   for k in 0..lanes { gone.soil[k] += F64(soaked_mm[k]) * F64(@hillside.m3_per_mm) }
 
   // Most of a wadi is dry for most of the time, and what little runs off sinks where it lands.
@@ -183,11 +227,26 @@ simd fn Reach.run_hour(
   true
 }
 
+// Whether a hillside that holds `held` could give this in some later minute, with no more rain.
+spec fn is_runoff_of(runoff: F32, held: F32, share: F32) -> Bool {
+  runoff >= 0.0 and (runoff < liter or runoff <= held * share)
+}
+
 // Sets what drains into the channel in each minute, and returns the millimeters that the soil took.
 inline fn Hillside.run_hour(edit self, depths: [F32], ground: Ground, edit runoff: [Row]) -> Row {
+  claim every k in 0..lanes {
+    before = (old @water)[k]
+    if depths.is_empty() and is_amount(before) and is_share(ground.share[k]) {
+      0.0 <= @water[k] <= before
+        and every row in runoff { is_runoff_of(row[k], before, ground.share[k]) }
+    }
+  }
+
   var room_mm = @soil_room_mm, held = @water, soaked_mm = zeros
   m3_per_mm = @m3_per_mm
   for minute, depth_mm in depths {
+    invariant if depths.is_empty() { identical(held, @water) }
+
     for k in 0..lanes {
       soaking = stores.soak(depth_mm, room_mm[k], ground.soak_mm[k])
       room_mm[k] = soaking.room
@@ -198,7 +257,25 @@ inline fn Hillside.run_hour(edit self, depths: [F32], ground: Ground, edit runof
     runoff[minute] = drain(edit held, ground)
   }
 
-  for edit drained in runoff[depths.size..] { drained = drain(edit held, ground) }
+  for minute in depths.size..runoff.size {
+    invariant every k in 0..lanes {
+      if depths.is_empty() and is_amount(@water[k]) and is_share(ground.share[k]) {
+        0.0 <= held[k] <= @water[k]
+          and every done in 0..minute { is_runoff_of(runoff[done][k], @water[k], ground.share[k]) }
+      }
+    }
+
+    spec last = held
+    drained = drain(edit held, ground)
+    prove every k in 0..lanes {
+      if depths.is_empty() and is_amount(@water[k]) and is_share(ground.share[k]) {
+        last[k] * ground.share[k] <= @water[k] * ground.share[k]
+          and is_runoff_of(drained[k], @water[k], ground.share[k])
+      }
+    }
+
+    runoff[minute] = drained
+  }
 
   @soil_room_mm = room_mm
   @water = held
@@ -206,6 +283,12 @@ inline fn Hillside.run_hour(edit self, depths: [F32], ground: Ground, edit runof
 }
 
 inline fn drain(edit held: Row, ground: Ground) -> Row {
+  claim every k in 0..lanes {
+    if is_amount((old held)[k]) and is_share(ground.share[k]) {
+      0.0 <= held[k] <= (old held)[k] and is_runoff_of(result[k], (old held)[k], ground.share[k])
+    }
+  }
+
   var drained = zeros
   for k in 0..lanes {
     parting = stores.drain(held[k], ground.share[k])
@@ -227,12 +310,24 @@ inline fn Channel.can_take(self, runoff: [Row]) -> Bool {
     }
   }
 
+  claim if 1 <= @cell_count <= 2000 and every k in 0..lanes {
+    is_amount(@bed_loss[k]) and every row in runoff {
+      is_amount(row[k]) and row[k] / F32(@cell_count) <= @bed_loss[k]
+    }
+  } {
+    result
+  }
+
   var most = zeros
   for minute, row in runoff {
     invariant every k in 0..lanes {
       if every any_row in runoff { is_amount(any_row[k]) } {
         is_amount(most[k]) and every done in runoff[..minute] { done[k] <= most[k] }
       }
+    }
+
+    invariant every k in 0..lanes {
+      identical(most[k], F32(0)) or any done in 0..minute { identical(most[k], runoff[done][k]) }
     }
 
     for k in 0..lanes { most[k] = larger(most[k], row[k]) }

@@ -112,9 +112,21 @@ test "once a batch is spent, nothing leaves a branch again" (count: u8) {
     batch.run_hour(valley, storm, (_, _) => {})
   }
 
+  expect batch.is_dry_for_good(storm)
   while batch.ledgers().any(ledger => ledger.stored > 0.0) {
     batch.run_hour(valley, storm, (_, _) => panic("a branch flowed"))
   }
+}
+
+test "a wadi isn't dry for good before its rain, or while its hillside or its channel can flood" {
+  valley = wadi_of("a,,10,20,10,hill")
+  storm = rain_of(valley, [(60, 60.0, 0.0)])
+  expect not Batch.new(valley, [paved]).is_dry_for_good(storm)
+
+  var batch = after_storm(valley, storm, [Model { ..paved, soil_mm: 1000.0 }])
+  expect batch.is_dry_for_good(storm)
+  if each(true, false) { batch.reaches[0].hillside.water[9] = 1.0 } else { batch.cells[7][9] = 1.0 }
+  expect not batch.is_dry_for_good(storm)
 }
 
 test "each loss goes in its own column" {
