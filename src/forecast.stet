@@ -3,9 +3,10 @@ import parallel
 import ./crossings { Crossing }
 import ./ensemble { Ensemble }
 import ./models { Model }
+import ./patrol { Flood, Patrol }
 import ./rain { Rain }
 import ./routing { Batch }
-import ./rows { Row, lanes }
+import ./rows { lanes }
 import ./spread { Spread }
 import ./wadi { Wadi }
 
@@ -16,18 +17,40 @@ pub data Outlook {
   peak: Spread,      // Among all the models, in tenths of a cubic meter a second.
 }
 
-// What one model expects at one crossing, in the same units.
-data Flood { arrival: Int?, peak: Int }
+// Whether the outlook's ranges hold this flood, and so don't show a crossing that it reaches as
+// dry.
+spec fn Outlook.covers(self, flood: Flood) -> Bool {
+  @peak.low <= flood.peak <= @peak.high
+    and (flood.arrival is not some(minute)
+      or @arrival is some(range) and range.low <= minute <= range.high)
+}
 
 // Returns an outlook for each crossing.
 pub fn run(valley: Wadi, roads: [Crossing], kept: Ensemble, storm: Rain) -> List<Outlook> {
-  batches =
-    parallel.map(kept.members.chunks(lanes).list(), batch => run_batch(valley, roads, batch, storm))
+  // No kept model is left out at any crossing.
+  claim result.size == roads.size
+  claim every road, outlook in result {
+    every model in 0..kept.members.size {
+      outlook.covers(
+        run_batch(valley, roads, batch_of(kept.members, model / lanes), storm).watches[road]
+          .flood(model % lanes)
+      )
+    }
+  }
+
+  batches = parallel.filled_by(kept.members.size.ceil_div(lanes), batch => {
+    run_batch(valley, roads, batch_of(kept.members, batch), storm)
+  })
+
   List.filled_by(roads.size, road => {
     summarize(List.filled_by(kept.members.size, model => {
-      batches[model / lanes][road].flood(model % lanes)
+      batches[model / lanes].watches[road].flood(model % lanes)
     }))
   })
+}
+
+fn batch_of(models: [Model], batch: Size) -> [Model] {
+  models[batch * lanes..min((batch + 1) * lanes, models.size)]
 }
 
 fn summarize(floods: [Flood]) -> Outlook {
@@ -48,48 +71,23 @@ fn summarize(floods: [Flood]) -> Outlook {
   Outlook { reached_in: arrivals.size, arrival: spread.of(arrivals), peak }
 }
 
-// Returns a watch for each crossing.
-fn run_batch(valley: Wadi, roads: [Crossing], models: [Model], storm: Rain) -> List<Watch> {
+fn run_batch(valley: Wadi, roads: [Crossing], models: [Model], storm: Rain) -> Patrol {
+  claim identical(result.roads, roads)
+  claim result.seen.size == routing.show.calls.size
   claim last Batch.is_dry_for_good returned true
   claim Batch.check_balance returned _
 
-  var batch = Batch.new(valley, models), watches = List.filled(roads.size, Watch {})
-  var roads_at = List<List<Size>>.filled(valley.branches.size, [])
-  for index, road in roads { roads_at[road.branch].push(index) }
+  var batch = Batch.new(valley, models), found = Patrol.new(valley, roads)
 
   // A fixed horizon could end while a flood was still on its way, and so show its road as dry.
   while not batch.is_spent(storm) {
+    invariant found.seen.size == routing.show.calls.size
+
     hour = batch.hours_done
-    batch.run_hour(valley, storm, (branch, volumes) => {
-      for index in roads_at[branch] { watches[index].add_hour(hour, volumes, roads[index]) }
-    })
+    batch.run_hour(valley, storm, (branch, volumes) => found.add_hour(hour, branch, volumes))
   }
 
   if not batch.is_dry_for_good(storm) { panic("a forecast ended while water could still flow") }
   batch.check_balance(valley, storm)
-  watches
-}
-
-const not_yet = Int.max_value()
-
-// What each model has done at one crossing so far.
-type Watch { arrival: [Int; lanes] = [not_yet; lanes], peak: Row = [F32(0); lanes] }
-
-// An arrival is timed at the start of its minute, so that it errs early.
-simd fn Watch.add_hour(edit self, hour: Size, volumes: [Row], road: Crossing) {
-  for minute, volume in volumes {
-    now = hour * 60 + minute
-    flow = routing.per_second(volume)
-    for k in 0..lanes { @peak[k] = max(@peak[k], flow[k]) }
-    for k in 0..lanes {
-      @arrival[k] = min(@arrival[k], if F64(flow[k]) >= road.arrival_m3_s { now } else { not_yet })
-    }
-  }
-}
-
-fn Watch.flood(self, lane: Size) -> Flood {
-  Flood {
-    arrival: if @arrival[lane] == not_yet { none } else { @arrival[lane] },
-    peak: (F64(@peak[lane]) * 10.0).round().to_int() else panic("rain and areas have limits"),
-  }
+  found
 }

@@ -21,7 +21,7 @@ fn plain_floods(
 }
 
 fn batch_floods(valley: Wadi, road: Crossing, models: [Model], storm: Rain) -> List<Flood> {
-  watches = run_batch(valley, [road], models, storm)
+  watches = run_batch(valley, [road], models, storm).watches
   List.filled_by(models.size, lane => watches[0].flood(lane))
 }
 

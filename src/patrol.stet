@@ -1,0 +1,139 @@
+// Finds when water arrives at each crossing, and how high it peaks, for a batch of models.
+import ./crossings { Crossing }
+import ./routing
+import ./rows { Row, lanes, larger }
+import ./wadi { Wadi }
+
+// What one model expects at one crossing. The arrival is in minutes from the start of the rain's
+// record, and the peak is in tenths of a cubic meter a second.
+pub data Flood { arrival: Int?, peak: Int }
+
+// What left a branch in each minute of an hour.
+pub spec data Outflow { hour: Int, branch: Int, volumes: List<Row> }
+
+// A watch on each crossing.
+pub type Patrol {
+  pub readonly roads: List<Crossing>,
+  roads_at: List<List<Size>>,  // For each branch.
+  pub readonly watches: List<Watch>,
+  pub readonly seen: ProofOnly<List<Outflow>> = proof_only([]),
+}
+  claim @watches.size == @roads.size
+  claim every index, road in @roads {
+    road.branch < @roads_at.size and @roads_at[road.branch].has(index)
+  }
+  // Each watch covers all that has ever been seen to leave its crossing's branch.
+  claim every outflow in @seen {
+    every index, road in @roads {
+      if road.branch == outflow.branch {
+        @watches[index].covers(outflow.hour, outflow.volumes, road)
+      }
+    }
+  }
+
+pub fn Patrol.new(valley: Wadi, roads: [Crossing]) -> Patrol {
+  claim identical(result.roads, roads)
+
+  var roads_at = List<List<Size>>.filled(valley.branches.size, [])
+  for index, road in roads {
+    invariant every done in 0..index {
+      roads[done].branch < roads_at.size and roads_at[roads[done].branch].has(done)
+    }
+
+    roads_at[road.branch].push(index)
+  }
+
+  Patrol { roads, roads_at, watches: List.filled(roads.size, Watch {}) }
+}
+
+pub fn Patrol.add_hour(edit self, hour: Size, branch: Size, volumes: [Row]) {
+  claim identical(@seen, old @seen + [Outflow { hour, branch, volumes }])
+  claim identical(@roads, old @roads)
+
+  here = @roads_at[branch]
+  for at, index in here {
+    invariant @watches.size == @roads.size
+    invariant every any_index, watch in @watches { watch.includes((old @watches)[any_index]) }
+    invariant every done in here[..at] {
+      done < @roads.size and @watches[done].covers(hour, volumes, @roads[done])
+    }
+
+    @watches[index].add_hour(hour, volumes, @roads[index])
+  }
+
+  @seen = proof_only(@seen + [Outflow { hour, branch, volumes }])
+}
+
+const not_yet = Int.max_value()
+
+// What each model has done at one crossing so far.
+pub type Watch { arrival: [Int; lanes] = [not_yet; lanes], peak: Row = [F32(0); lanes] }
+
+// Whether no model's flow in this hour is above its peak, or floods the road before its arrival.
+spec fn Watch.covers(self, hour: Int, volumes: [Row], road: Crossing) -> Bool {
+  every minute, volume in volumes {
+    every k in 0..lanes {
+      not volume[k] / 60.0 > @peak[k]
+        and (not F64(volume[k] / 60.0) >= road.arrival_m3_s or @arrival[k] <= hour * 60 + minute)
+    }
+  }
+}
+
+spec fn Watch.includes(self, earlier: Watch) -> Bool {
+  every k in 0..lanes {
+    @arrival[k] <= earlier.arrival[k]
+      and (@peak[k] >= earlier.peak[k] or earlier.peak[k].is_nan() and @peak[k].is_nan())
+  }
+}
+
+// An arrival is timed at the start of its minute, so that it errs early.
+simd fn Watch.add_hour(edit self, hour: Size, volumes: [Row], road: Crossing) {
+  claim @covers(hour, volumes, road) and @includes(old self)
+
+  // Nor is a flood made up: a new peak or arrival is that of some minute.
+  claim every k in 0..lanes {
+    identical(@peak[k], (old @peak)[k]) or any volume in volumes { @peak[k] == volume[k] / 60.0 }
+  }
+
+  claim every k in 0..lanes {
+    @arrival[k] == (old @arrival)[k] or any minute, volume in volumes {
+      @arrival[k] == hour * 60 + minute and F64(volume[k] / 60.0) >= road.arrival_m3_s
+    }
+  }
+
+  for minute, volume in volumes {
+    invariant @covers(hour, volumes[..minute], road) and @includes(old self)
+    invariant every k in 0..lanes {
+      identical(@peak[k], (old @peak)[k]) or any past in volumes { @peak[k] == past[k] / 60.0 }
+    }
+
+    invariant every k in 0..lanes {
+      @arrival[k] == (old @arrival)[k] or any then, past in volumes {
+        @arrival[k] == hour * 60 + then and F64(past[k] / 60.0) >= road.arrival_m3_s
+      }
+    }
+
+    now = hour * 60 + minute
+    flow = routing.per_second(volume)
+    for k in 0..lanes { @peak[k] = larger(flow[k], @peak[k]) }
+    for k in 0..lanes {
+      @arrival[k] = min(@arrival[k], if F64(flow[k]) >= road.arrival_m3_s { now } else { not_yet })
+    }
+  }
+}
+
+pub fn Watch.flood(self, lane: Size) -> Flood {
+  require lane < lanes
+  claim if @arrival[lane] < not_yet {
+    result.arrival == @arrival[lane]
+  } else {
+    result.arrival is none
+  }
+
+  claim if 0.0 <= @peak[lane] <= 1e12 { (F64(result.peak) - F64(@peak[lane]) * 10.0).abs() <= 0.51 }
+
+  Flood {
+    arrival: if @arrival[lane] == not_yet { none } else { @arrival[lane] },
+    peak: (F64(@peak[lane]) * 10.0).round().to_int() else panic("rain and areas have limits"),
+  }
+}
