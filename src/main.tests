@@ -1,5 +1,9 @@
 // These tests run the real main on a simulated machine.
+import sim
 import server/scenarios { CommandResult, run_command, start_command, write_file }
+import ./plain
+import ./samples { any_wadi, at }
+import ./wadi
 
 // 36 mm/h on 10 km² is 100 m³/s, once the flow is steady.
 const branches = "name,flows_into,area_km2,length_km,width_m,rain_gauge\nmouth,,10,1,10,hill\n"
@@ -135,5 +139,69 @@ test "output that's lost is reported" with scenarios {
     process = start_command("calibrate w --models 3")
     process.close_output()
     expect process.wait_for_exit(1m) == 3
+  })
+}
+
+// Reads a time such as "01:30+1d" as the minutes since the first midnight.
+fn minutes_in(clock: Str) -> Int {
+  (time_of_day, days) = clock.trim_suffix("d").cut('+')
+  [hour, minute] = time_of_day.split(':').filter_map(part => part.to_int()) else panic("not a time")
+  (days?.to_int() else 0) * 1440 + hour * 60 + minute
+}
+
+// Writes the wadi to g/, with a crossing on every branch and one more branch that's gauged. Its one
+// reading is so large that any flow at all is a fit above 0.
+fn write_wadi(valley: wadi.Wadi, arrival_m3_s: F64) {
+  var text = "name,flows_into,area_km2,length_km,width_m,rain_gauge\ngauged,,100,0.01,0,hill\n"
+  var roads = "name,branch,arrival_m3_s\n"
+  for index, branch in valley.branches {
+    below = valley.branches.first_where(other => other.tributaries.has(index))?.name else ""
+    text.add("{branch.name},{below},{branch.area_km2},{branch.length_km},{branch.width_m},")
+    text.add("{valley.rain_gauges[branch.rain_gauge]}\n")
+    roads.add("{branch.name},{branch.name},{arrival_m3_s}\n")
+  }
+
+  write_file("g/branches.csv", text)
+  write_file("g/crossings.csv", roads)
+  write_file("g/storms/past/rain.csv", "start,end,hill,coast\n{at(0)},{at(60)},1000,0\n")
+  write_file("g/storms/past/flow.csv", "time,gauged\n{at(60)},10000000\n")
+}
+
+test "on any wadi, the printed ranges are those of the plain version's floods" (count: u8)
+    with scenarios {
+  valley = any_wadi()
+  (hill_mm, coast_mm) = (sim.one_of([45.0, 0.0, 17.0]), sim.one_of([30.0, 0.0, 90.0]))
+  begins = sim.one_of([0, 1430])
+  arrival_m3_s = sim.one_of([1.0, 0.1, 100.0])
+  tried = samples.first_models(1 + count % 40)
+  storm = samples.rain_of(valley, [(25, hill_mm, coast_mm)])
+  flows = tried.map(model => plain.flows(valley, storm, model, 1200))
+  scenarios.run(main, autostart: false, () => {
+    write_wadi(valley, arrival_m3_s)
+    write_file(
+      "new.csv",
+      "start,end,hill,coast\n{at(begins)},{at(begins + 25)},{hill_mm},{coast_mm}",
+    )
+    lines = run_command("forecast g new.csv --models {tried.size} --min-fit 1e-9").stdout.lines()
+    for index, branch in valley.branches {
+      [name, reached, "of", kept, earliest, _, latest, lowest, _, highest] =
+        lines[4 + index].words().list() else panic("not a crossing's row")
+      arrivals = flows.filter_map(all => all[index].find_where(flow => F64(flow) >= arrival_m3_s))
+      expect (name, reached.to_int(), kept.to_int()) == (branch.name, arrivals.size, tried.size)
+      for (shown, arrival) in [(earliest, arrivals.min()), (latest, arrivals.max())] {
+        expect if arrival is some(minute) {
+          minutes_in(shown) == begins + minute
+        } else {
+          shown == "-"
+        }
+      }
+
+      peaks = flows.map(all => F64(all[index].max() else 0.0))
+      for (shown, peak) in [(lowest, peaks.min()), (highest, peaks.max())] {
+        expect shown.to_float() is some(number)
+          and peak is some(flow)
+          and (number - flow).abs() < 0.0501
+      }
+    }
   })
 }

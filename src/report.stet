@@ -49,15 +49,12 @@ pub fn refusal(reason: Refusal) -> Text {
 
 pub fn outlooks(roads: [Crossing], results: [Outlook], kept: Ensemble, storm: Rain) -> Text {
   start = storm.start
-  var rows: List<List<Text>> = [
+  headings: List<List<Text>> = [
     ["", "Reached in", "Arrival", "", "", "Peak m³/s"],
     ["Crossing", "models", "earliest", "median", "latest", "lowest", "median", "highest"],
   ]
 
-  for index, outlook in results {
-    rows.push([roads[index].name] + outlook_cells(outlook, kept.members.size, start))
-  }
-
+  rows = headings + crossing_rows(roads, results, kept.members.size, start)
   var text = "Rain from {clock(start, 0)} on {time.date(local(start))} ({zone(start.offset)})"
   text.add(" to {clock(start, storm.minutes)}, and none after that.\n\n")
   text.add(unicode.format_table(rows, [:left, :right, :left, :left, :left, :right, :right, :right]))
@@ -70,7 +67,41 @@ pub fn outlooks(roads: [Crossing], results: [Outlook], kept: Ensemble, storm: Ra
   text
 }
 
+fn crossing_rows(
+  roads: [Crossing],
+  results: [Outlook],
+  models: Size,
+  start: LocalTime,
+) -> List<List<Text>> {
+  require roads.size == results.size
+
+  // Each crossing has a row, which shows its own outlook.
+  claim result.size == roads.size
+  claim every index, row in result {
+    row.size == 8
+      and row[0] == roads[index].name
+      and row[1..] == outlook_cells(results[index], models, start)
+  }
+
+  List.filled_by(
+    roads.size,
+    index => [roads[index].name] + outlook_cells(results[index], models, start),
+  )
+}
+
 fn outlook_cells(outlook: Outlook, models: Size, start: LocalTime) -> List<Text> {
+  claim result.size == 7
+
+  // A crossing is only shown as dry if water arrives in no model.
+  claim (result[1] == "-") == (outlook.arrival is none)
+
+  // The ends of both ranges are shown, each under its own heading.
+  claim if outlook.arrival is some(arrival) {
+    result[1] == clock(start, arrival.low) and result[3] == clock(start, arrival.high)
+  }
+
+  claim result[4] == in_tenths(outlook.peak.low) and result[6] == in_tenths(outlook.peak.high)
+
   var cells: List<Text> = ["{outlook.reached_in.with_commas()} of {models.with_commas()}"]
   if outlook.arrival is some(arrival) {
     for minute in [arrival.low, arrival.median, arrival.high] { cells.push(clock(start, minute)) }
@@ -79,12 +110,16 @@ fn outlook_cells(outlook: Outlook, models: Size, start: LocalTime) -> List<Text>
   }
 
   peak = outlook.peak
-  for tenths in [peak.low, peak.median, peak.high] { cells.push("{tenths / 10}.{tenths % 10}") }
+  for tenths in [peak.low, peak.median, peak.high] { cells.push(in_tenths(tenths)) }
   cells
 }
 
+fn in_tenths(tenths: Int) -> Text { "{tenths / 10}.{tenths % 10}" }
+
 // A time of day, marked with the number of days since the rain began, as in "01:30+1d".
 fn clock(start: LocalTime, minute: Int) -> Text {
+  claim result != "-"
+
   first = time.time_of_day(local(start))
   minutes = first.hour * 60 + first.minute + minute
   days = if minutes < 1440 { "" } else { "+{minutes / 1440}d" }
