@@ -64,6 +64,8 @@ type Misses {
 
 // An error only grows, so this stops as soon as every model is sure to be below the standard.
 pub fn Screen.bounds(self, storm: Storm, models: [Model], is_audited: Bool) -> Bounds {
+  claim Batch.check_balance returned _
+
   gauge_error = @standard.gauge_error
   var batch = Batch.new(@land, models, is_audited), misses = List.filled(@targets.size, Misses {})
   var bounds = Bounds { low: [1.0; lanes], high: [1.0; lanes] }, hopeful = Mask.max_value()

@@ -1,7 +1,7 @@
 #!/usr/bin/env python3
 """Runs the built program at the ends of its inputs' ranges, where rounding is at its worst.
 
-The program panics if any model's water doesn't balance, so each run only has to give a forecast.
+The program panics if any model's water doesn't balance, so each run only has to give an answer.
 """
 import os
 import subprocess
@@ -43,6 +43,15 @@ def forecast(name, branches, ranges, periods):
     run = subprocess.run(command, capture_output=True, text=True)
     print(f"{name} took {time.monotonic() - began:.2f} s")
     assert run.returncode == 0 and "Kept 64 of 64" in run.stderr, run.stderr
+
+    # As a past storm, it's routed roughly too, with an audit. Every model has to reach the one reading
+    # at its end, which it may fit or miss.
+    end = sum(minutes for minutes, _ in periods)
+    write_rain(wadi / "storms/wild/rain.csv", START, ["g", "past"], [(*period, 0) for period in periods])
+    write_csv(wadi / "storms/wild/flow.csv", [["time", "b0"], [stamp(START, end), 1e7]])
+    command = [os.environ["PROGRAM"], "calibrate", wadi, "--models", "16", "--min-fit", "1e-9"]
+    run = subprocess.run(command, capture_output=True, text=True)
+    assert run.returncode == 0 or "no model fits: storm wild ruled out the last 16" in run.stderr, run.stderr
 
 
 forecast("longest-branch", chain(1, 1e6, 1000, 0), SLOW, [(1, 10_000)])
