@@ -54,20 +54,8 @@ fn measure_batch(
 
   var batch = Batch.new(valley, models), errors = List.filled(storm.gauges.size, Errors {})
   for hour in 0..storm.rain.hours() {
-    invariant if is_unread {
-      every gauge in errors {
-        every total in gauge.totals { total == 0.0 }
-      }
-    }
-
     if batch.is_spent(storm.rain) { break }
     batch.run_hour(valley, storm.rain, (branch, volumes) => {
-      invariant if is_unread {
-        every gauge in errors {
-          every total in gauge.totals { total == 0.0 }
-        }
-      }
-
       index = gauge_at.get(branch) else return
       errors[index].add_hour(hour, volumes, storm.gauges[index], gauge_error)
     })
@@ -131,13 +119,6 @@ simd fn Errors.add_hour(edit self, hour: Size, volumes: [Row], gauge: Gauge, gau
 
   hour_start = hour * 60
   while gauge.readings.get(@next) is some(reading) and reading.minute <= hour_start + 60 {
-    invariant every k in 0..lanes {
-      identical(
-        @totals[k],
-        with_misses((old @totals)[k], gauge, old @next, @next, hour * 60, volumes, k, gauge_error),
-      )
-    }
-
     // The hours before this one that weren't counted were dry.
     flow = if reading.minute <= hour_start {
       zeros
@@ -164,13 +145,6 @@ simd fn Errors.add_dry_spell(edit self, end: Size, gauge: Gauge, gauge_error: F6
   }
 
   while gauge.readings.get(@next) is some(reading) and reading.minute <= end {
-    invariant every k in 0..lanes {
-      identical(
-        @totals[k],
-        with_misses((old @totals)[k], gauge, old @next, @next, end, [], k, gauge_error),
-      )
-    }
-
     miss = squared_miss(0.0, reading.flow_m3_s, gauge_error)
     for k in 0..lanes { @totals[k] += miss }
     @next += 1

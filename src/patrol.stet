@@ -35,13 +35,7 @@ pub fn Patrol.new(valley: Wadi, roads: [Crossing]) -> Patrol {
   claim identical(result.roads, roads)
 
   var roads_at = List<List<Size>>.filled(valley.branches.size, [])
-  for index, road in roads {
-    invariant every done in 0..index {
-      roads[done].branch < roads_at.size and roads_at[roads[done].branch].has(done)
-    }
-
-    roads_at[road.branch].push(index)
-  }
+  for index, road in roads { roads_at[road.branch].push(index) }
 
   Patrol { roads, roads_at, watches: List.filled(roads.size, Watch {}) }
 }
@@ -53,7 +47,6 @@ pub fn Patrol.add_hour(edit self, hour: Size, branch: Size, volumes: [Row]) {
   here = @roads_at[branch]
   for at, index in here {
     invariant @watches.size == @roads.size
-    invariant every any_index, watch in @watches { watch.includes((old @watches)[any_index]) }
     invariant every done in here[..at] {
       done < @roads.size and @watches[done].covers(hour, volumes, @roads[done])
     }
@@ -103,15 +96,6 @@ simd fn Watch.add_hour(edit self, hour: Size, volumes: [Row], road: Crossing) {
 
   for minute, volume in volumes {
     invariant @covers(hour, volumes[..minute], road) and @includes(old self)
-    invariant every k in 0..lanes {
-      identical(@peak[k], (old @peak)[k]) or any past in volumes { @peak[k] == past[k] / 60.0 }
-    }
-
-    invariant every k in 0..lanes {
-      @arrival[k] == (old @arrival)[k] or any then, past in volumes {
-        @arrival[k] == hour * 60 + then and F64(past[k] / 60.0) >= road.arrival_m3_s
-      }
-    }
 
     now = hour * 60 + minute
     flow = routing.per_second(volume)

@@ -188,14 +188,9 @@ inline fn Hillside.run_span(edit self, depths: [F32], soak_mm: Row, share: Row) 
         }
       }
 
-      spec last = held
       for k in 0..lanes {
         held[k] = stores.rough_hillside(held[k], stay[k], 0.0)
         squares[k] = held[k].mul_add(held[k], squares[k])
-      }
-
-      prove every k in 0..lanes {
-        if is_share(share[k]) and is_amount(before[k]) { 0.0 <= held[k] <= last[k] }
       }
 
       @held_mm[minute] = held

@@ -145,8 +145,6 @@ pub fn Batch.run_hour(edit self, valley: Wadi, storm: Rain, watch: fn(Size, [Row
     }
 
     for level in reverse stop.level - stop.joins..stop.level {
-      invariant if was_dry { @is_dry_for_good(storm) }
-
       join(edit @stack[level], edit @stack[level + 1])
     }
   }

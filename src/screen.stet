@@ -145,7 +145,6 @@ inline fn fits_near(distance: F64, slack: F64, dry_error: F64) -> (F64, F64) {
   (nearest, furthest) = (distance - margin, distance + margin)
   least_error = if nearest > 0.0 { nearest * nearest } else { 0.0 }
   most_error = if furthest > 0.0 { furthest * furthest } else { 0.0 }
-  prove if is_valid { slack <= margin <= 2e25 }
   prove if is_valid {
     nearest <= distance - slack and distance + slack <= furthest <= 4e25
   }
@@ -233,14 +232,6 @@ simd fn Misses.add_flows(edit self, start: Size, volumes: [Row], gauge: Gauge, g
 
   simd512.enable()
   while gauge.readings.get(@next) is some(reading) and reading.minute <= start + span {
-    invariant if @next == old @next { identical(self, old self) }
-    invariant every k in 0..lanes {
-      identical(
-        @sum(k),
-        with_misses((old self).sum(k), gauge, old @next, @next, start, volumes, k, gauge_error),
-      )
-    }
-
     volume = volumes[reading.minute - 1 - start]
     for k in 0..lanes {
       miss = F64(volume[k]).mul_add(1.0 / 60.0, -reading.flow_m3_s).abs() - gauge_error

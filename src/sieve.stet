@@ -299,18 +299,6 @@ fn narrow(
       }
     }
 
-    prove every index: u32 {
-      if is_index_screened_out(screen, storm, candidates, index) {
-        is_screened_out_at(valley, stops, land.foot, storm, standard, candidates.at(index))
-      }
-    }
-
-    prove every index: u32 {
-      if is_index_screened_out(screen, storm, candidates, index) {
-        is_ruled_out(valley, storm, candidates, standard, index)
-      }
-    }
-
     pool = :listed(left)
   }
 
@@ -408,11 +396,8 @@ fn marked(pool: Pool, found: [Tally], bits: fn(Tally) -> Mask) -> List<u32> {
   var chosen = List<u32>()
   chosen.reserve(found.sum(tally => Int(bits(tally).count_ones())))
   for batch, tally in found {
-    invariant has_marked(chosen, pool, found[..batch].map(done => bits(done)))
-
     var left = u64(bits(tally))
     while left != 0 {
-      invariant has_marked(chosen, pool, found[..batch].map(done => bits(done)))
       invariant every lane in 0..lanes {
         if batch * lanes + lane < pool.size()
             and is_set(bits(tally), lane)

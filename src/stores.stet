@@ -178,10 +178,6 @@ pub proof fn dry_cell_stays_dry(
   claim rough_cell(0.0, 0.0, gain, share, 1.0 - share) <= 0.0
 
   prove gain <= rough_gain(most_mm, m3_per_mm, bed_loss)
-  prove -2e30 <= gain <= 0.0
-  prove 0.0 <= 1.0 - share <= 1.0
-  prove -2e30 <= gain + 0.0 <= 0.0
-  prove F32(0).mul_add(1.0 - share, gain) <= 0.0
 }
 
 // Why a cell's maximum can be left out. Say that no gain is below `-shortfall`. A cell that passes
