@@ -40,6 +40,14 @@ pub fn calibrate(
     }
   }
 
+  claim if fails :no_flood {
+    every storm in storms {
+      every gauge in storm.gauges {
+        every reading in gauge.readings { not reading.flow_m3_s > standard.gauge_error }
+      }
+    }
+  }
+
   // Every kept model reaches the minimum in every storm when it's routed exactly, whatever the
   // sieve made of it.
   claim if succeeds {

@@ -7,7 +7,7 @@ import ./gauges { Gauge }
 import ./models { Model }
 import ./rain { Rain }
 import ./routing { Batch }
-import ./rows { Row, lanes, zeros }
+import ./rows { Row, batch_of, lanes, zeros }
 import ./wadi { Wadi }
 
 pub data Storm { name: Text, rain: Rain, gauges: List<Gauge> }
@@ -21,6 +21,8 @@ pub data Standard { min_fit: MinFit, gauge_error: GaugeError }
 
 // Returns each model's fit at the gauge where it does worst.
 pub fn measure(valley: Wadi, storm: Storm, models: [Model], gauge_error: F64) -> List<F64> {
+  claim result.size == models.size
+
   // If every reading is missing, nothing counts against any model.
   claim if storm.gauges.all(gauge => gauge.readings.is_empty()) {
     every fit in result { fit == 1.0 }
@@ -29,10 +31,11 @@ pub fn measure(valley: Wadi, storm: Storm, models: [Model], gauge_error: F64) ->
   var gauge_at = Map<Size, Size>()
   for index, gauge in storm.gauges { gauge_at[gauge.branch] = index }
 
-  batches = models.chunks(lanes).list()
-  parallel
-    .map(batches, batch => measure_batch(valley, storm, gauge_at, batch, gauge_error))
-    .flatten()
+  batches = parallel.filled_by(models.size.ceil_div(lanes), batch => {
+    measure_batch(valley, storm, gauge_at, batch_of(models, batch), gauge_error)
+  })
+
+  List.filled_by(models.size, index => batches[index / lanes][index % lanes])
 }
 
 // Each model's error at one gauge, over the readings before `next`.
@@ -47,6 +50,7 @@ fn measure_batch(
   gauge_error: F64,
 ) -> List<F64> {
   spec is_unread = storm.gauges.all(gauge => gauge.readings.is_empty())
+  claim result.size == models.size
   claim Batch.check_balance returned _
   claim if is_unread {
     every fit in result { fit == 1.0 }

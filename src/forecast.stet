@@ -6,7 +6,7 @@ import ./models { Model }
 import ./patrol { Flood, Patrol }
 import ./rain { Rain }
 import ./routing { Batch }
-import ./rows { lanes }
+import ./rows { batch_of, lanes }
 import ./spread { Spread }
 import ./wadi { Wadi }
 
@@ -47,10 +47,6 @@ pub fn run(valley: Wadi, roads: [Crossing], kept: Ensemble, storm: Rain) -> List
       batches[model / lanes].watches[road].flood(model % lanes)
     }))
   })
-}
-
-fn batch_of(models: [Model], batch: Size) -> [Model] {
-  models[batch * lanes..min((batch + 1) * lanes, models.size)]
 }
 
 fn summarize(floods: [Flood]) -> Outlook {

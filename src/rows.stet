@@ -15,6 +15,11 @@ pub type Totals = [F64; lanes]
 
 pub const zeros: Row = [F32(0); lanes]
 
+// Only the last batch may have fewer than `lanes` items.
+pub fn batch_of<T>(items: [T], batch: Size) -> [T] {
+  items[batch * lanes..min((batch + 1) * lanes, items.size)]
+}
+
 // Spare lanes repeat the last item.
 pub fn row_of<T>(items: [T], value: fn(T) -> F32) -> Row {
   var row = zeros
