@@ -1,17 +1,18 @@
 # Notes
 
 ## Open questions
-SPEC.md is a brief, so these were decided without a hydrologist. Each should be confirmed by one.
+SPEC.md is a brief, so these were decided without a hydrologist. Each should be confirmed by one, but for the last two, which are for the owner.
 
 - **What counts as reproducing a flood?** A model has to fit every gauge in every storm. Its fit is measured against a prediction of no flow at all, and not against the mean reading as Nash-Sutcliffe's is, so that it still works for a gauge that caught only the crest.
 - **Is one set of values enough for a whole wadi?** Each model uses the same soil, speed and bed in every branch, and large floods travel no faster than small ones. So a forecast for rain far heavier than any past storm may be late.
 - **What about ground that's already wet?** Every storm starts on dry soil and a dry bed, and the soil doesn't dry out during one. Rain that has already fallen belongs at the top of the rain file.
 - **Does "gauge" cover rain gauges?** It's taken to. A missing flow reading is left out of the fit. Missing rain can't be left out, so the file is refused.
-- **Does the water have to be accounted for in runs that only keep or drop a model?** It's taken not to, since that would cost much of their speed. It's accounted for in every run that a printed fit, arrival or peak comes from.
+- **Is it enough that a sample of the roughly routed models account for their water?** It's taken to be, since having them all do so makes a forecast half as long again. Every kept model accounts for its water in every storm.
+- **Is it worth routing each kept model exactly through every past storm before a forecast?** It's taken to be, since nothing else guarantees their fits. It makes a large forecast take 50 to 70% longer.
 
 ## Rules that must always hold
 1. No water appears or vanishes: rain equals outflow plus losses plus stored water, within tolerance.
-2. The models that are kept are exactly those that a plain version, run one model at a time, would keep.
+2. The models that are kept are exactly those that a plain version, run one model at a time, would keep. So each one's fit is at least the minimum.
 3. A missing gauge reading is never treated as dry.
 4. If no model fits, there's no forecast. Nor is there one if the gauges never saw a flood to fit.
 5. No kept model's flood is hidden: the ranges cover every one, and a crossing is only shown as dry if it stays dry in all of them.

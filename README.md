@@ -64,25 +64,40 @@ Models run 16 at a time in SIMD lanes, on every core, with like models side by s
 
 1. **Rough routing** (src/rough.stet) takes under half the arithmetic, and rounds differently. It comes with a limit on how far its flows can be from the exact ones, which puts each model's fit between two bounds (src/screen.stet).
 2. **Bounds decide most models** (src/sieve.stet). Small gauged catchments are tried first, and a batch stops once all its models are sure to fail.
-3. **Exact routing** (src/routing.stet) decides the few whose bounds lie on both sides of the minimum. It also gives every fit, arrival and peak that's printed.
+3. **Exact routing** (src/routing.stet) decides the few whose bounds lie on both sides of the minimum. It then takes every kept model through every past storm, to confirm its fit, and gives every fit, arrival and peak that's printed.
 
-With four cores and AVX-512, the example takes 0.01 s. slow/load.py times a forecast with 200,000 models, for a wadi of 200 branches and 20 past storms. That takes 0.2 to 0.7 s, by the wadi's shape, and about 7 MB. With only AVX2 it takes a little over twice as long.
+With four cores and AVX-512, the example takes 0.01 s. slow/load.py times a forecast with 200,000 models, for a wadi of 200 branches and 20 past storms. That takes 0.2 to 0.9 s, by the wadi's shape, and about 9 MB. Over a third of the time goes on confirming the kept models, so it takes longer if more are kept. With only AVX2 it takes a little over twice as long.
 
 ## What's proved, checked and tested
-**Proved**
-- No forecast or list of models is printed unless at least one model was kept, and some gauge read a flow above its error.
-- A pair of bounds is only judged to fit, or to miss, if every fit between them would be judged the same way. Working out the bounds and the fits, and keeping the models by those verdicts, are only tested.
-- Each flow reading is a number that was written in its cell, and only blank and `NA` cells are left out. Each depth of rain is a number that was written in its cell. So a missing one is never read as 0. Splitting the CSV into cells, and what's done with the readings afterward, are only tested.
-- A crossing's ranges cover all the arrivals and peaks that were found for it, and it has no arrival only if none was found. Finding them and printing them are only tested.
+The proofs about floats are for amounts that are finite, not negative and far above any real flood's. That the routing only makes such amounts is tested, and isn't proved.
 
-**Checked on every run**
-- For each model that's routed exactly, rain equals outflow plus losses plus stored water. The tolerance is 0.02% of the rain, plus 0.04% for each day that the model's water takes to run the wadi. If water can pass more than 800 cells and tributaries, the 0.02% grows in proportion. If it's broken, the program panics and gives no forecast. This covers every kept model in the new rain, and for `calibrate` in every past storm. Rough routing keeps no such account, so a model that's judged by its bounds alone isn't checked in that storm.
-- The exact fit of each model that `calibrate` lists is at least the minimum. `forecast` doesn't work those fits out.
+### No water appears or vanishes
+- **Proved:** Each step of either routing conserves its water to within 4 parts in 10 million: a minute's soaking, a hillside's minute and a cell's minute (src/stores.stet). For a rough cell, that's a part of its water and of what its bed could take. The proof stops at one step, and doesn't cover passing water between cells and branches.
+- **Checked on every run:** Rain equals outflow plus losses plus stored water, for every model that's routed exactly. That includes every kept model, in every past storm and in the new rain. The tolerance is 0.02% of the rain, plus 0.04% for each day that the model's water takes to run the wadi. If water can pass more than 800 cells and tributaries, the 0.02% grows in proportion. If the balance is broken, the program panics and gives no forecast.
+- **Checked on a sample:** The first batch of each rough pass, and every 64th after it, keeps the same account (src/audit.stet). It may also be off by 0.002% of what its wet beds could have taken. A model that's dropped in any other rough batch isn't checked.
+- **Only tested:** An audited batch has the same flows as any other, and both routings balance at the ends of the inputs' ranges.
 
-**Only tested**
-- Flows, fits, arrivals, peaks and the list of kept models are exactly those of the plain version in src/plain.tests, on generated wadis and storms.
-- Rough flows are within their limit of the plain version's, and the bounds hold its fit, on generated wadis and storms. The limit is derived in a comment on `Batch.slack`, and isn't proved.
-- On a large wadi, one model's forecast matches a separate 64-bit model in Python, and the ensemble's ranges hold that flood.
-- The water balances at the ends of the inputs' ranges.
+### The kept models are the plain version's
+- **Checked on every run:** Each kept model's exact fit is at least the minimum in every storm, for `forecast` as for `calibrate`. It's proved that neither gets a model that hasn't passed this check.
+- **Proved:** A model is only dropped if, in some storm, its exact fit or its upper bound was below the minimum. So a model that fits is kept, as long as its bounds hold its fit.
+- **Proved, in parts:** A gauge's bounds hold the fit of every error that the slack allows, and a sure verdict is right for every fit between them. Each shortcut is safe for one cell in one minute: a dry cell that's skipped would have stayed dry, and one with as much water as `stays_wet` asks for stays wet. The tests that choose those shortcuts do cover every minute and model. Joining these parts up over a whole storm isn't proved.
+- **Only tested:** Rough flows are within their slack of the plain version's, and so the bounds hold its fit. The slack is derived in a comment on `Batch.slack`. If it were too small, a model that fits could be dropped, and no check would notice.
+- **Only tested:** Exact flows and fits are the plain version's (src/plain.tests) to the bit, whichever models share a batch. Each model's number is tried once, and the counts of models left are right.
+
+The routings, the bounds and the sieve are tested on small generated wadis, and on ones of 200 to 300 branches with day-long storms (src/full_size.tests).
+
+### A missing reading is never treated as dry
+- **Proved:** Each flow reading is a number that was written in its cell, and only blank and `NA` cells are left out. Each depth of rain is a number that was written in its cell.
+- **Proved:** In both versions of the fit, a spell of time adds one miss for each reading in it, and nothing for any other minute, whatever flowed then. If all of a storm's readings are missing, every exact fit is 1.
+- **Only tested:** Splitting the CSV into cells, and giving each gauge its own branch's flows for each spell in turn.
+
+### If no model fits, there's no forecast
+- **Proved:** No forecast or list of models is printed unless at least one model was kept, and some gauge read a flow above its error.
+
+### No kept model's flood is hidden
+- **Proved:** Every outflow that the routing reports is taken in, and no flow at a crossing's branch is above that model's peak or floods the road before its arrival. A crossing's ranges cover every kept model's arrival and rounded peak.
+- **Checked on every run:** A forecast only ends once the rain is over, every channel is dry and each bed can take all the runoff that's left. It's proved that no water then leaves a branch again.
+- **Proved:** Each crossing gets a row with the ends of its own ranges, and `-` for an arrival only if it has none.
+- **Only tested:** The routing reports every outflow at its right hour. Times, peaks and the table are written out correctly. One test reads the printed ranges back and compares them with the plain version's, on generated wadis. On a large wadi, one model's forecast matches a separate 64-bit model in Python, and the ensemble's ranges hold that flood.
 
 It hasn't been tried on a real wadi's records. NOTES.md lists what a hydrologist should confirm.

@@ -1,5 +1,5 @@
-// What happens to one model's water in one minute, on a hillside or in a cell. Both routings do all
-// of their sums on stored water here, and the claims say that no step makes or loses any.
+// What happens to one model's water in one minute, on a hillside or in a cell. Both routings are
+// made of these steps, and the claims say that none makes or loses any, beyond rounding.
 import ./cells { liter }
 import ./rows { larger, smaller }
 
