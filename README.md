@@ -74,13 +74,13 @@ The proofs about floats are for amounts that are finite, not negative and far ab
 ### No water appears or vanishes
 - **Proved:** Each step of either routing conserves its water to within 4 parts in 10 million: a minute's soaking, a hillside's minute and a cell's minute (src/stores.stet). For a rough cell, that's a part of its water and of what its bed could take. The proof stops at one step, and doesn't cover passing water between cells and branches.
 - **Checked on every run:** Rain equals outflow plus losses plus stored water, for every model that's routed exactly. That includes every kept model, in every past storm and in the new rain. The tolerance is 0.02% of the rain, plus 0.04% for each day that the model's water takes to run the wadi. If water can pass more than 800 cells and tributaries, the 0.02% grows in proportion. If the balance is broken, the program panics and gives no forecast.
-- **Checked on a sample:** The first batch of each rough pass, and every 64th after it, keeps the same account (src/audit.stet). It may also be off by 0.002% of what its wet beds could have taken. A model that's dropped in any other rough batch isn't checked.
+- **Checked on a sample:** The first batch of each rough pass, and every 64th after it, keeps the same account (src/audit.stet). It may also be off by about 0.002% of what its wet beds could have taken. A model that's dropped in any other rough batch isn't checked.
 - **Only tested:** An audited batch has the same flows as any other, and both routings balance at the ends of the inputs' ranges.
 
 ### The kept models are the plain version's
 - **Checked on every run:** Each kept model's exact fit is at least the minimum in every storm, for `forecast` as for `calibrate`. It's proved that neither gets a model that hasn't passed this check.
-- **Proved:** A model is only dropped if, in some storm, its exact fit or its upper bound was below the minimum. So a model that fits is kept, as long as its bounds hold its fit.
-- **Proved, in parts:** A gauge's bounds hold the fit of every error that the slack allows, and a sure verdict is right for every fit between them. Each shortcut is safe for one cell in one minute: a dry cell that's skipped would have stayed dry, and one with as much water as `stays_wet` asks for stays wet. The tests that choose those shortcuts do cover every minute and model. Joining these parts up over a whole storm isn't proved.
+- **Proved:** A model is only dropped if, in some storm, its exact fit or its upper bound was below the minimum. So a model that fits is kept, as long as its bounds hold its fit, and the others in its batch don't change it.
+- **Proved, in parts:** A gauge's bounds hold the fit of every error that the slack allows, and a sure verdict is right for every fit between them. Each shortcut is safe for one cell in one minute: a dry cell that's skipped would have stayed dry, and one that holds and gets as much water as `stays_wet` asks for stays wet. The conditions for those shortcuts cover every minute of a span, and every model in the batch. Joining these parts up over a whole storm isn't proved.
 - **Only tested:** Rough flows are within their slack of the plain version's, and so the bounds hold its fit. The slack is derived in a comment on `Batch.slack`. If it were too small, a model that fits could be dropped, and no check would notice.
 - **Only tested:** Exact flows and fits are the plain version's (src/plain.tests) to the bit, whichever models share a batch. Each model's number is tried once, and the counts of models left are right.
 
