@@ -1,4 +1,5 @@
 import sim
+import tasks
 import ./fit { Standard }
 import ./plain
 import ./samples { any_rain, any_wadi, first_models, gauged_storm, rain_of, truth, wadi_of }
@@ -78,4 +79,25 @@ test "an outlook covers every kept model, and the true flood" {
       and real.arrival is some(minute)
       and range.low < minute < range.high
   }
+}
+
+// An ensemble that has the true model so many times.
+fn ensemble_of(count: Size) -> Ensemble {
+  valley = wadi_of("mouth,,30,0.5,20,hill")
+  past = gauged_storm(valley, rain_of(valley, [(30, 50.0, 0.0)]), 10, (_, _, flow) => "{flow}")
+  standard = Standard { min_fit: 0.8, gauge_error: 0.5 }
+  ensemble.calibrate(valley, [past], :given(List.filled(count, truth)), standard)
+}
+
+fn wadi_of_outlets(count: Size) -> Wadi {
+  wadi_of(List.filled_by(count, index => "b{index},,1,0.5,10,hill").join("\n"))
+}
+
+test "8,000 kept models are run on 1,000 branches in 4 MB" {
+  valley = wadi_of_outlets(1000)
+  storm = rain_of(valley, [(30, 0.0, 0.0)])
+  roads = [Crossing { name: "ford", branch: 0, arrival_m3_s: 1.0 }]
+  kept = ensemble_of(8000)
+  limits = tasks.Limits { memory: 4 << 20 }
+  expect tasks.isolated(limits: limits, () => run(valley, roads, kept, storm)) succeeds
 }
