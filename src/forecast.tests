@@ -101,3 +101,33 @@ test "8,000 kept models are run on 1,000 branches in 4 MB" {
   limits = tasks.Limits { memory: 4 << 20 }
   expect tasks.isolated(limits: limits, () => run(valley, roads, kept, storm)) succeeds
 }
+
+// The ways in which a wadi's files can be large.
+type Plenty = branches | crossings | storms | letters
+
+test "however large the files, a kept model only takes room for its values and its floods" {
+  plenty = each(Plenty.all)
+  many = 300
+  valley = wadi_of_outlets(if plenty is :branches { many } else { 1 })
+  rainfall = rain_of(valley, [(30, 50.0, 0.0)])
+  past =
+    gauged_storm(valley, rainfall, 30, (branch, _, flow) => if branch == 0 { "{flow}" } else { "" })
+  storms = List.filled(if plenty is :storms { many } else { 1 }, past)
+  name = "ford".repeat(if plenty is :letters { 10 * many } else { 1 })
+  road = Crossing { name, branch: 0, arrival_m3_s: 1.0 }
+  roads = List.filled(if plenty is :crossings { many } else { 1 }, road)
+  models = List.filled(2000, truth)
+
+  one_batch = 100_000 + 1000 * (valley.branches.size + roads.size + storms.size)
+  limits = tasks.Limits { memory: one_batch + models.size * (200 + 13 * roads.size) }
+  outlooks = tasks.isolated(limits: limits, () => {
+    kept = ensemble.calibrate(valley, storms, :given(models), Standard {
+      min_fit: 0.8,
+      gauge_error: 0.5,
+    })
+
+    run(valley, roads, kept, rainfall)
+  })
+
+  expect outlooks.all(outlook => outlook.reached_in == models.size)
+}
