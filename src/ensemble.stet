@@ -91,6 +91,9 @@ pub fn calibrate(
   fail Refusal.no_model_fits(Rejection { storm: storms[last].name, tried: tried.size, best_fit })
 }
 
+// Enough storms to keep the cores busy with a few models, without holding the fits in them all.
+const storms_at_once = 8
+
 // Routes these models exactly through every storm, and returns each one's worst fit. It panics if
 // one is below the minimum, since only a bug in the sieve could have kept that model.
 fn confirm(valley: Wadi, storms: [Storm], models: [Model], standard: Standard) -> List<F64> {
@@ -102,15 +105,19 @@ fn confirm(valley: Wadi, storms: [Storm], models: [Model], standard: Standard) -
     }
   }
 
-  by_storm = parallel.map(storms, storm => fit.measure(valley, storm, models, standard.gauge_error))
-  if not by_storm.all(fits => fits.all(exact => exact >= standard.min_fit)) {
-    panic("a model was kept that doesn't fit")
-  }
-
   var worst = List.filled(models.size, 1.0)
-  for fits in by_storm {
-    for index, edit least in worst {
-      if fits[index] < least { least = fits[index] }
+  for first in 0..storms.size by storms_at_once {
+    group = storms[first..min(first + storms_at_once, storms.size)]
+    by_storm =
+      parallel.map(group, storm => fit.measure(valley, storm, models, standard.gauge_error))
+    if not by_storm.all(fits => fits.all(exact => exact >= standard.min_fit)) {
+      panic("a model was kept that doesn't fit")
+    }
+
+    for fits in by_storm {
+      for index, edit least in worst {
+        if fits[index] < least { least = fits[index] }
+      }
     }
   }
 

@@ -38,13 +38,14 @@ pub fn run(valley: Wadi, roads: [Crossing], kept: Ensemble, storm: Rain) -> List
     }
   }
 
-  batches = parallel.filled_by(kept.members.size.ceil_div(lanes), batch => {
-    run_batch(valley, roads, batch_of(kept.members, batch), storm)
+  // The rest of a patrol is as large as the wadi, so only its watches are kept.
+  watches = parallel.filled_by(kept.members.size.ceil_div(lanes), batch => {
+    run_batch(valley, roads, batch_of(kept.members, batch), storm).watches
   })
 
   List.filled_by(roads.size, road => {
     summarize(List.filled_by(kept.members.size, model => {
-      batches[model / lanes].watches[road].flood(model % lanes)
+      watches[model / lanes][road].flood(model % lanes)
     }))
   })
 }
