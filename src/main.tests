@@ -106,6 +106,14 @@ test "with no model that fits, or no flood to fit, there's no list and no foreca
   })
 }
 
+test "a best fit that only just misses the minimum isn't shown as reaching it" with scenarios {
+  // The first model is 15 m³/s below the reading, which is a fit of 0.9999.
+  with_wadi(() => {
+    expect run_command("calibrate w --models 3 --min-fit 1 --gauge-error 14.5")
+      == refused(1, "no model fits: storm march ruled out the last 3, whose best fit was 0.999")
+  })
+}
+
 test "a mistake is reported with its file and line" with scenarios {
   with_wadi(() => {
     expect run_command("calibrate x") == refused(2, "x/branches.csv: no such file or folder")
