@@ -1,3 +1,4 @@
+import ./ensemble
 import ./spread { Spread }
 
 test "times are local, and count the days since the rain began" {
@@ -15,4 +16,17 @@ test "a flood's row has its range in order" {
 
   expect outlook_cells(outlook, 1500, LocalTime { moment: Moment.epoch(), offset: 0 })
     == ["1,200 of 1,500", "00:05", "00:06", "01:10", "0.4", "12.5", "300.0"]
+}
+
+test "a refusal shows the highest minimum, to three places, that the best model would reach" (
+  drawn: u16,
+) {
+  // These are on a thousandth, a hair to either side of it, and well away from it.
+  near = F64(drawn % 1000) / 1000.0
+  best_fit =
+    near * each(1.0, 1.0 - F64.epsilon() / 2.0, 1.0 + F64.epsilon()) + each(0.0, 0.0004, 0.0006)
+  message = refusal(:no_model_fits(ensemble.Rejection { storm: "march", tried: 1, best_fit }))
+  shown = message.words().last()?.to_float() else panic("the message ends with the fit")
+  expect shown <= best_fit
+  expect ((shown * 1000.0).round() + 1.0) / 1000.0 > best_fit
 }
