@@ -41,10 +41,17 @@ pub fn refusal(reason: Refusal) -> Text {
     :no_flood =>
       "no gauge read a flood in any past storm, so there's nothing to test models against"
     :no_model_fits(last) => {
-      best = if last.best_fit < 0.0 { "below 0" } else { last.best_fit.to_fixed(3) }
+      best = if last.best_fit < 0.0 { "below 0" } else { rounded_down(last.best_fit).to_fixed(3) }
       "no model fits: storm {last.storm} ruled out the last {last.tried.with_commas()}, whose best fit was {best}"
     }
   }
+}
+
+// To three places, so that a fit that missed the minimum isn't shown as reaching it.
+fn rounded_down(best_fit: F64) -> F64 {
+  // The product may itself round up to a whole number, so its floor won't do.
+  nearest = (best_fit * 1000.0).round()
+  if nearest / 1000.0 <= best_fit { nearest / 1000.0 } else { (nearest - 1.0) / 1000.0 }
 }
 
 pub fn outlooks(roads: [Crossing], results: [Outlook], kept: Ensemble, storm: Rain) -> Text {
