@@ -87,17 +87,17 @@ The proofs about floats are for amounts that are finite, not negative and far ab
 The routings, the bounds and the sieve are tested on small generated wadis, and on ones of 200 to 300 branches with day-long storms (src/full_size.tests).
 
 ### A missing reading is never treated as dry
-- **Proved:** Each flow reading is a number that was written in its cell, and only blank and `NA` cells are left out. Each depth of rain is a number that was written in its cell.
+- **Proved:** Each flow reading is a number that was written in its cell, and only blank and `NA` cells are left out. A cell of rain is refused unless it has a number.
 - **Proved:** In both versions of the fit, a spell of time adds one miss for each reading in it, and nothing for any other minute, whatever flowed then. If all of a storm's readings are missing, every exact fit is 1.
-- **Only tested:** Splitting the CSV into cells, and giving each gauge its own branch's flows for each spell in turn.
+- **Only tested:** Splitting the CSV into cells, reading the rain for every gauge and minute with no gaps, and giving each gauge its own branch's flows for each spell in turn.
 
 ### If no model fits, there's no forecast
 - **Proved:** No forecast or list of models is printed unless at least one model was kept, and some gauge read a flow above its error.
 
 ### No kept model's flood is hidden
-- **Proved:** Every outflow that the routing reports is taken in, and no flow at a crossing's branch is above that model's peak or floods the road before its arrival. A crossing's ranges cover every kept model's arrival and rounded peak.
+- **Proved:** Every kept model is handed to the routing. Every outflow that the routing reports is taken in whole, at its own branch, and none at a crossing's branch is above that model's peak or floods the road before its arrival. A crossing's ranges cover every kept model's arrival and rounded peak.
 - **Checked on every run:** A forecast only ends once the rain is over, every channel is dry and each bed can take all the runoff that's left. It's proved that no water then leaves a branch again.
 - **Proved:** Each crossing gets a row with the ends of its own ranges, and `-` for an arrival only if it has none.
-- **Only tested:** The routing reports every outflow at its right hour. Times, peaks and the table are written out correctly. One test reads the printed ranges back and compares them with the plain version's, on generated wadis. On a large wadi, one model's forecast matches a separate 64-bit model in Python, and the ensemble's ranges hold that flood.
+- **Only tested:** The routing gives each lane its own model's values, and reports every outflow at its right hour. Times, peaks and the table are written out correctly. One test reads the printed ranges back and compares them with the plain version's, on generated wadis. On a large wadi, one model's forecast matches a separate 64-bit model in Python, and the ensemble's ranges hold that flood.
 
 It hasn't been tried on a real wadi's records. NOTES.md lists what a hydrologist should confirm.

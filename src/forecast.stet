@@ -68,9 +68,19 @@ fn summarize(floods: [Flood]) -> Outlook {
   Outlook { reached_in: arrivals.size, arrival: spread.of(arrivals), peak }
 }
 
+// Whether the patrol has seen the whole of each outflow that the routing showed, at its own branch.
+spec fn has_all_shown(found: Patrol) -> Bool {
+  every routing.show(_, branch, volumes) returned _ {
+    any outflow in found.seen {
+      outflow.branch == branch and identical(outflow.volumes[..], volumes)
+    }
+  }
+}
+
 fn run_batch(valley: Wadi, roads: [Crossing], models: [Model], storm: Rain) -> Patrol {
   claim identical(result.roads, roads)
   claim result.seen.size == routing.show.calls.size
+  claim has_all_shown(result)
   claim last Batch.is_dry_for_good returned true
   claim Batch.check_balance returned _
 
@@ -79,6 +89,7 @@ fn run_batch(valley: Wadi, roads: [Crossing], models: [Model], storm: Rain) -> P
   // A fixed horizon could end while a flood was still on its way, and so show its road as dry.
   while not batch.is_spent(storm) {
     invariant found.seen.size == routing.show.calls.size
+    invariant has_all_shown(found)
 
     hour = batch.hours_done
     batch.run_hour(valley, storm, (branch, volumes) => found.add_hour(hour, branch, volumes))

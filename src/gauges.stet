@@ -64,6 +64,17 @@ fn read_column(rows: [sheet.Row], minutes: [Size], column: sheet.Column) -> List
 
   // Only the missing ones are left out.
   claim if succeeds {
+    every i, row in rows {
+      if row.text(column).size > 0 and row.text(column) != "NA" {
+        any reading in result {
+          minutes[i] == reading.minute and row.text(column).to_float() == reading.flow_m3_s
+        }
+      }
+    }
+  }
+
+  // And none counts twice.
+  claim if succeeds {
     result.size == rows.count(row => row.text(column).size > 0 and row.text(column) != "NA")
   }
 

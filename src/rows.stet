@@ -17,6 +17,13 @@ pub const zeros: Row = [F32(0); lanes]
 
 // Only the last batch may have fewer than `lanes` items.
 pub fn batch_of<T>(items: [T], batch: Size) -> [T] {
+  // Every item is in its own lane of its own batch.
+  claim every index, item in items {
+    if index / lanes == batch {
+      index % lanes < result.size and identical(result[index % lanes], item)
+    }
+  }
+
   items[batch * lanes..min((batch + 1) * lanes, items.size)]
 }
 
