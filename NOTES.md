@@ -3,6 +3,9 @@
 ## Open questions
 SPEC.md is a brief, so these were decided without a hydrologist. Each should be confirmed by one, but for the last two, which are for the owner.
 
+- **Should a gauge that's lost as a flood rises make the test stricter?** Today it does, since a miss is measured against only the flow that was read. If all that was read is dry, the gauge counts as having stayed dry, and any model whose water comes early is dropped. In the example, blanking 2023-04-14's `plain` from 17:00 drops 134 of the 334 models. The Coast highway's earliest arrival then moves from 22:09 to 23:04, and its highest peak from 241.5 to 174.6 m³/s. The alternative is to measure misses against some least size of flood for each gauge, which would have to be supplied.
+- **Should a second flood get its own arrival?** Only each model's first arrival is shown, and its highest peak. So if the rain file begins with a storm that flooded a road this morning, the table gives this morning's time and not tonight's. The alternative is an option for the time from which to report.
+- **How long may a row of rain be?** Any length is accepted, and its depth is spread evenly, which can hide a cloudburst. The example's new rain, given as one row of six hours, shows every crossing as dry. The alternative is to warn of a long wet row, or refuse it.
 - **What counts as reproducing a flood?** A model has to fit every gauge in every storm. Its fit is measured against a prediction of no flow at all, and not against the mean reading as Nash-Sutcliffe's is, so that it still works for a gauge that caught only the crest.
 - **Is one set of values enough for a whole wadi?** Each model uses the same soil, speed and bed in every branch, and large floods travel no faster than small ones. So a forecast for rain far heavier than any past storm may be late.
 - **What about ground that's already wet?** Every storm starts on dry soil and a dry bed, and the soil doesn't dry out during one. Rain that has already fallen belongs at the top of the rain file.
@@ -22,9 +25,10 @@ SPEC.md is a brief, so these were decided without a hydrologist. Each should be 
 - A negative reading, such as a logger's -999, is refused rather than taken for missing.
 - A flow reading is compared with the model's mean flow in the minute before it. An arrival is timed at the start of the first minute whose mean flow is at least the crossing's `arrival_m3_s`.
 - A crossing that has no gauge near it is still forecast, from the values that fit the gauges elsewhere.
-- Of two middle values, the median is the lower. Peaks are rounded to 0.1 m³/s.
+- Of two middle values, the median is the lower. Peaks are rounded to 0.1 m³/s. The best fit that's given when no model fits is rounded down.
 - With fewer than 20 models kept, the forecast warns that its ranges are likely too narrow.
 - Every cell's bed takes at least a liter a minute, and a hillside gives up its last liter at once, so that every flood ends.
 - A number that no real wadi has is refused as a typing mistake. A branch is 0.01 to 1,000 km long, up to 100 km wide and drains up to a million km². A row has up to 10,000 mm of rain, and a storm lasts up to 366 days. A flow is up to 10 million m³/s, and `arrival_m3_s` is at least 0.1.
 - ranges.csv may ask for up to 1,000 for `soil_mm` and `soak_mm_h`, 1,440 for `hill_minutes` and 10,000 for `bed_mm_h`, and for a `speed_m_s` from 0.1 to 20.
 - Past storms are tried in the order of their names, which doesn't change the models that are kept. A name in storms/ that begins with a dot is ignored.
+- A link that leads out of the wadi's folder is refused.

@@ -21,7 +21,7 @@ Build it with `stet build -o tmp/wadi`. The wadi in example/ is invented, and so
     Market road      334 of 334  20:32     20:57   21:24         141.4   209.1    298.9
     Coast highway    333 of 334  22:09     23:23   00:43+1d        4.5   117.6    241.5
 
-Each range covers every kept model. Arrivals are among the models in which water arrives, and `+1d` is the next day. The lines up to `Kept` go to standard error.
+Each range covers every kept model. Arrivals are among the models in which water arrives, and `+1d` is the next day. If a road floods twice, only the first arrival is shown. The lines up to `Kept` go to standard error.
 
 `tmp/wadi calibrate example` lists the kept models as CSV, with each one's values and worst fit. Both commands take these options:
 
@@ -44,7 +44,7 @@ A wadi is a folder of CSV files. Times are on whole minutes and have an offset, 
 | storms/NAME/flow.csv | `time`, and one for each branch with a gauge at its foot | Flows in m³/s. Leave a missing reading blank, or write `NA`. 0 means dry |
 | ranges.csv, optional | `parameter`, `low`, `high` | A range to try in place of the default below |
 
-New rain has the same form as rain.csv. No rain may be missing, and a past storm's rows have to last until its final flow reading. For a road or a gauge partway along a branch, split the branch there.
+New rain has the same form as rain.csv. No rain may be missing, and a past storm's rows have to last until its final flow reading. Each row's rain is spread evenly over its period, so a long row can hide a cloudburst and its flood. For a road or a gauge partway along a branch, split the branch there.
 
 ## The model
 | Parameter | Default range | Meaning |
@@ -57,7 +57,7 @@ New rain has the same form as rain.csv. No rain may be missing, and a past storm
 
 Time moves in steps of a minute. Each channel is cut into equal cells of at most 500 m, which its hillsides drain into evenly. Each minute, a cell takes in that water and the water from above, loses some to its bed, and passes on a share of the rest. A hillside or a cell that delays water by T minutes passes on 1 / (1 + T) of it. A forecast runs until no water can leave a branch again.
 
-A model's fit at a gauge is 1 − E / D. E is the sum of its squared misses, each less the gauge's error, and D is the same for a prediction of no flow. So 1 is perfect, and 0 is no better than saying that the wadi stayed dry. Where a gauge stayed dry, the model has to be within the gauge's error at every reading.
+A model's fit at a gauge is 1 − E / D. E is the sum of its squared misses, each less the gauge's error, and D is the same for a prediction of no flow. So 1 is perfect, and 0 is no better than saying that the wadi stayed dry. Where all of a gauge's readings are dry, the model has to be within the gauge's error at every one.
 
 ## How it's made fast
 Models run 16 at a time in SIMD lanes, on every core, with like models side by side. The kept models are the same as if every one had been routed exactly through every storm, but few are.
@@ -66,7 +66,7 @@ Models run 16 at a time in SIMD lanes, on every core, with like models side by s
 2. **Bounds decide most models** (src/sieve.stet). Small gauged catchments are tried first, and a batch stops once all its models are sure to fail.
 3. **Exact routing** (src/routing.stet) decides the few whose bounds lie on both sides of the minimum. It then takes every kept model through every past storm, to confirm its fit, and gives every fit, arrival and peak that's printed.
 
-With four cores and AVX-512, the example takes 0.01 s. slow/load.py times a forecast with 200,000 models, for a wadi of 200 branches and 20 past storms. That takes 0.2 to 0.9 s, by the wadi's shape, and about 9 MB. Over a third of the time goes on confirming the kept models, so it takes longer if more are kept. With only AVX2 it takes a little over twice as long.
+With four cores and AVX-512, the example takes 0.01 s. slow/load.py times a forecast with 200,000 models, for a wadi of 200 branches and 20 past storms. That takes 0.2 to 0.9 s, by the wadi's shape, and about 9 MB. Over a third of the time goes on confirming the kept models, so it takes longer if more are kept. Each kept model also takes under 200 bytes, and 12 more for each crossing. With only AVX2 it takes a little over twice as long.
 
 ## What's proved, checked and tested
 The proofs about floats are for amounts that are finite, not negative and far above any real flood's. That the routing only makes such amounts is tested, and isn't proved.
@@ -90,6 +90,7 @@ The routings, the bounds and the sieve are tested on small generated wadis, and 
 - **Proved:** Each flow reading is a number that was written in its cell, and only blank and `NA` cells are left out. A cell of rain is refused unless it has a number.
 - **Proved:** In both versions of the fit, a spell of time adds one miss for each reading in it, and nothing for any other minute, whatever flowed then. If all of a storm's readings are missing, every exact fit is 1.
 - **Only tested:** Splitting the CSV into cells, reading the rain for every gauge and minute with no gaps, and giving each gauge its own branch's flows for each spell in turn.
+- **Not guaranteed:** That losing readings only widens the ranges. A missing reading adds nothing to D either, so a gauge that's lost as a flood rises judges models more strictly. That can make the earliest arrival later and the highest peak lower (NOTES.md).
 
 ### If no model fits, there's no forecast
 - **Proved:** No forecast or list of models is printed unless at least one model was kept, and some gauge read a flow above its error.
