@@ -213,3 +213,111 @@ test "on any wadi, the printed ranges are those of the plain version's floods" (
     }
   })
 }
+
+const upper_flows = "0,22,88,81,42,18,7,2"
+const lower_flows = "0,0,15,62,70,41,16,4"
+
+// Each gauge has eight cells, which are 20 minutes apart.
+fn write_flows(upper: Str, lower: Str) {
+  var text = "time,upper,lower\n"
+  lower_cells = lower.split(',').list()
+  for row, cell in upper.split(',').list() {
+    text.add("2024-03-01T{12 + row / 3}:{row % 3 * 2}0:00+04:00,{cell},{lower_cells[row]}\n")
+  }
+
+  write_file("w/storms/march/flow.csv", text)
+}
+
+const two_branches = """
+  name,flows_into,area_km2,length_km,width_m,rain_gauge
+  upper,lower,20,3,15,hill
+  lower,,0,3,40,hill
+  """
+
+fn with_two_branches(scene: fn()) {
+  march_rain = """
+    start,end,hill
+    2024-03-01T12:00:00+04:00,2024-03-01T12:30:00+04:00,30
+    2024-03-01T12:30:00+04:00,2024-03-01T14:20:00+04:00,0
+    """
+  scenarios.run(main, autostart: false, () => {
+    write_file("w/branches.csv", two_branches)
+    write_file("w/crossings.csv", "name,branch,arrival_m3_s\nFord,upper,2\nHighway,lower,5\n")
+    write_file("w/storms/march/rain.csv", march_rain)
+    write_flows(upper_flows, lower_flows)
+    write_file("new.csv", "start,end,hill\n2027-01-07T19:00:00+04:00,2027-01-07T19:30:00+04:00,26")
+    scene()
+  })
+}
+
+fn left_out(gauge: Str, storm: Str) -> Text {
+  "Left out {gauge} in {storm}: it was lost before its flow fell.\n"
+}
+
+test "a gauge that's lost as the flood rises doesn't narrow the forecast" with scenarios {
+  stdout = """
+    Rain from 19:00 on 2027-01-07 (UTC+04:00) to 19:30, and none after that.
+
+              Reached in  Arrival                   Peak m³/s
+    Crossing      models  earliest  median  latest     lowest  median  highest
+    Ford      160 of 160  19:03     19:13   19:26        36.0    62.5    111.6
+    Highway   160 of 160  19:17     19:34   20:12        25.0    50.7    100.5
+
+    """
+  stderr = """
+    Left out lower in march: it was lost before its flow fell.
+    Past storm  Readings  Models left
+    march              8          160
+
+    Kept 160 of 500 models.
+
+    """
+  with_two_branches(() => {
+    write_flows(upper_flows, each("0,0,15,,,,,", "0,0,NA,NA,NA,NA,NA,NA"))
+    expect run_command("forecast w new.csv --models 500") == CommandResult { stdout, stderr }
+  })
+}
+
+test "a lone crest still counts, and so does a gauge that stops after its flow fell"
+    with scenarios {
+  stdout = """
+    Rain from 19:00 on 2027-01-07 (UTC+04:00) to 19:30, and none after that.
+
+              Reached in  Arrival                   Peak m³/s
+    Crossing      models  earliest  median  latest     lowest  median  highest
+    Ford      105 of 105  19:04     19:13   19:26        32.7    54.9     98.5
+    Highway   105 of 105  19:22     19:35   19:50        27.9    46.8     75.7
+
+    """
+  stderr = """
+    Past storm  Readings  Models left
+    march              7          105
+
+    Kept 105 of 500 models.
+
+    """
+  with_two_branches(() => {
+    write_flows(",,88,,,,,", "0,0,15,62,70,41,,")
+    expect run_command("forecast w new.csv --models 500") == CommandResult { stdout, stderr }
+  })
+}
+
+test "a lost gauge's readings aren't a flood to fit" with scenarios {
+  command = each("calibrate w", "forecast w new.csv")
+  stderr = left_out("upper", "march")
+    + "wadi: no gauge read a flood in any past storm, so there's nothing to test models against\n"
+  with_two_branches(() => {
+    write_flows("0,22,88,88,,,,", ",,,,,,,")
+    expect run_command("{command} --models 500") == CommandResult { exit_code: 1, stderr }
+  })
+}
+
+test "a lost gauge's bad cell is still refused" with scenarios {
+  with_two_branches(() => {
+    write_flows(upper_flows, "0,-999,15,,,,,")
+    expect run_command("calibrate w") == refused(
+      2,
+      "w/storms/march/flow.csv:3: lower must be a number from 0 to 10000000, not \"-999\"",
+    )
+  })
+}
