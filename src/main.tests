@@ -1,6 +1,7 @@
 // These tests run the real main on a simulated machine.
 import sim
 import server/scenarios { CommandResult, run_command, start_command, write_file }
+import ./gauges { Gauge, Reading }
 import ./plain
 import ./samples { any_wadi, at }
 import ./wadi
@@ -217,15 +218,21 @@ test "on any wadi, the printed ranges are those of the plain version's floods" (
 const upper_flows = "0,22,88,81,42,18,7,2"
 const lower_flows = "0,0,15,62,70,41,16,4"
 
-// Each gauge has eight cells, which are 20 minutes apart.
-fn write_flows(upper: Str, lower: Str) {
-  var text = "time,upper,lower\n"
+// 30 mm falls in half an hour. Each gauge has eight cells, which are 20 minutes apart.
+fn write_storm(name: Str, upper: Str, lower: Str) {
+  rainfall = """
+    start,end,hill
+    2024-03-01T12:00:00+04:00,2024-03-01T12:30:00+04:00,30
+    2024-03-01T12:30:00+04:00,2024-03-01T14:20:00+04:00,0
+    """
+  var text = "time,lower,upper\n"
   lower_cells = lower.split(',').list()
   for row, cell in upper.split(',').list() {
-    text.add("2024-03-01T{12 + row / 3}:{row % 3 * 2}0:00+04:00,{cell},{lower_cells[row]}\n")
+    text.add("2024-03-01T{12 + row / 3}:{row % 3 * 2}0:00+04:00,{lower_cells[row]},{cell}\n")
   }
 
-  write_file("w/storms/march/flow.csv", text)
+  write_file("w/storms/{name}/rain.csv", rainfall)
+  write_file("w/storms/{name}/flow.csv", text)
 }
 
 const two_branches = """
@@ -235,16 +242,10 @@ const two_branches = """
   """
 
 fn with_two_branches(scene: fn()) {
-  march_rain = """
-    start,end,hill
-    2024-03-01T12:00:00+04:00,2024-03-01T12:30:00+04:00,30
-    2024-03-01T12:30:00+04:00,2024-03-01T14:20:00+04:00,0
-    """
   scenarios.run(main, autostart: false, () => {
     write_file("w/branches.csv", two_branches)
     write_file("w/crossings.csv", "name,branch,arrival_m3_s\nFord,upper,2\nHighway,lower,5\n")
-    write_file("w/storms/march/rain.csv", march_rain)
-    write_flows(upper_flows, lower_flows)
+    write_storm("march", upper_flows, lower_flows)
     write_file("new.csv", "start,end,hill\n2027-01-07T19:00:00+04:00,2027-01-07T19:30:00+04:00,26")
     scene()
   })
@@ -273,7 +274,7 @@ test "a gauge that's lost as the flood rises doesn't narrow the forecast" with s
 
     """
   with_two_branches(() => {
-    write_flows(upper_flows, each("0,0,15,,,,,", "0,0,NA,NA,NA,NA,NA,NA"))
+    write_storm("march", upper_flows, each("0,0,15,,,,,", "0,0,NA,NA,NA,NA,NA,NA"))
     expect run_command("forecast w new.csv --models 500") == CommandResult { stdout, stderr }
   })
 }
@@ -297,7 +298,7 @@ test "a lone crest still counts, and so does a gauge that stops after its flow f
 
     """
   with_two_branches(() => {
-    write_flows(",,88,,,,,", "0,0,15,62,70,41,,")
+    write_storm("march", ",,88,,,,,", "0,0,15,62,70,41,,")
     expect run_command("forecast w new.csv --models 500") == CommandResult { stdout, stderr }
   })
 }
@@ -307,17 +308,83 @@ test "a lost gauge's readings aren't a flood to fit" with scenarios {
   stderr = left_out("upper", "march")
     + "wadi: no gauge read a flood in any past storm, so there's nothing to test models against\n"
   with_two_branches(() => {
-    write_flows("0,22,88,88,,,,", ",,,,,,,")
+    write_storm("march", "0,22,88,88,,,,", ",,,,,,,")
     expect run_command("{command} --models 500") == CommandResult { exit_code: 1, stderr }
   })
 }
 
 test "a lost gauge's bad cell is still refused" with scenarios {
   with_two_branches(() => {
-    write_flows(upper_flows, "0,-999,15,,,,,")
+    write_storm("march", upper_flows, "0,-999,15,,,,,")
     expect run_command("calibrate w") == refused(
       2,
       "w/storms/march/flow.csv:3: lower must be a number from 0 to 10000000, not \"-999\"",
     )
+  })
+}
+
+// A gauge that read these flows, or stuck at some level, with any gaps at its start, middle and
+// end.
+fn any_cells(flows: Str) -> List<F64?> {
+  most = sim.one_of([100.0, 100.0, 100.0, 60.0, 0.5, 0.0])
+  (first, end) = (sim.one_of([0, 0, 1, 2]), sim.one_of([8, 7, 5, 4, 3, 3, 2, 1]))
+  var cells = List<F64?>()
+  for row, flow in flows.split(',').filter_map(cell => cell.to_float()) {
+    cells.push(if first <= row < end and Sim.below(6) < 5 { min(flow, most) } else { none })
+  }
+
+  cells
+}
+
+fn written(cells: [F64?]) -> Text {
+  cells.map(cell => if cell is some(flow) { "{flow}" } else { sim.one_of(["", "NA"]) }).join(",")
+}
+
+fn gauge_of(branch: Size, cells: [F64?]) -> Gauge {
+  var readings = List<Reading>()
+  for row, cell in cells {
+    if cell is some(flow_m3_s) { readings.push(Reading { minute: 20 * row, flow_m3_s }) }
+  }
+
+  Gauge { branch, readings }
+}
+
+test "whatever the gaps, each lost gauge is named, and only the others rule models out" (_seed: u32)
+    with scenarios {
+  valley = wadi.read(two_branches)
+  rainfall = samples.rain_of(valley, [(30, 30.0, 0.0), (110, 0.0, 0.0)])
+  gauge_error = sim.one_of([0.5, 15.0, 22.0, 0.0])
+  with_two_branches(() => {
+    var kept = samples.first_models(40), notices = "", rows = List<Text>(), has_flood = false
+    for name in ["april", "march"] {
+      (upper, lower) = (any_cells(upper_flows), any_cells(lower_flows))
+      write_storm(name, written(upper), written(lower))
+
+      var storm = fit.Storm { name, rain: rainfall, gauges: [] }
+      for (branch, cells) in [(1, lower), (0, upper)] {
+        if plain.is_lost(cells, gauge_error) {
+          notices.add(left_out(valley.branches[branch].name, name))
+        } else {
+          storm.gauges.push(gauge_of(branch, cells))
+        }
+      }
+
+      readings = storm.gauges.flat_map(gauge => gauge.readings)
+      if readings.any(reading => reading.flow_m3_s > gauge_error) { has_flood = true }
+      kept.retain(model => plain.worst_fit(valley, storm, model, gauge_error) >= 0.8)
+      rows.push("{name} {readings.size} {kept.size}")
+    }
+
+    ran = run_command("calibrate w --models 40 --gauge-error {gauge_error}")
+    expect ran.stderr.starts_with(notices)
+    rest = ran.stderr.trim_prefix(notices).lines().map(line => line.words().list().join(" "))
+    if has_flood and kept.size > 0 {
+      expect rest[..3] == ["Past storm Readings Models left", rows[0], rows[1]]
+      expect ran.stdout.lines()[1..].map(line => "{line.cut(',').0}")
+        == kept.map(model => "{model.number}")
+    } else {
+      expect (ran.exit_code, ran.stdout) == (1, "")
+      expect rest[0].starts_with(if has_flood { "wadi: no model fits" } else { "wadi: no gauge" })
+    }
   })
 }

@@ -45,6 +45,14 @@ pub fn flows(valley: Wadi, storm: Rain, model: Model, minutes: Size) -> List<Lis
   volumes.map(outflow => outflow.map(volume => volume / 60.0))
 }
 
+// Whether a gauge is lost, from all the cells of its column. A missing one is none.
+pub fn is_lost(cells: [F64?], gauge_error: F64) -> Bool {
+  read = cells.filter_map(cell => cell)
+  if read.is_empty() or cells[cells.size - 1] is not none { return false }
+  if read.size == 1 and read[0] > gauge_error { return false }
+  read.last() == read.max()
+}
+
 // The model's fit at the gauge where it does worst.
 pub fn worst_fit(valley: Wadi, storm: Storm, model: Model, gauge_error: F64) -> F64 {
   modeled = flows(valley, storm.rain, model, storm.rain.minutes)
