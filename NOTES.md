@@ -1,14 +1,13 @@
 # Notes
 
 ## Open questions
-- **Should a gauge that's lost as a flood rises make the test stricter?** Today it does, since a miss is measured against only the flow that was read. If all that was read is dry, the gauge counts as having stayed dry, and any model whose water comes early is dropped. In the example, blanking 2023-04-14's `plain` from 17:00 drops 134 of the 334 models. The Coast highway's earliest arrival then moves from 22:09 to 23:04, and its highest peak from 241.5 to 174.6 m³/s. The alternative is to measure misses against some least size of flood for each gauge, which would have to be supplied.
 - **Should a second flood get its own arrival?** Only each model's first arrival is shown, and its highest peak. So if the rain file begins with a storm that flooded a road this morning, the table gives this morning's time and not tonight's. The alternative is an option for the time from which to report.
 - **How long may a row of rain be?** Any length is accepted, and its depth is spread evenly, which can hide a cloudburst. The example's new rain, given as one row of six hours, shows every crossing as dry. The alternative is to warn of a long wet row, or refuse it.
 
 ## Rules that must always hold
 1. No water appears or vanishes: rain equals outflow plus losses plus stored water, within tolerance.
 2. The models that are kept are exactly those that a plain version, run one model at a time, would keep. So each one's fit is at least the minimum.
-3. A missing gauge reading is never treated as dry.
+3. A missing gauge reading is never treated as dry, and a lost gauge rules out no model in that storm.
 4. If no model fits, there's no forecast. Nor is there one if the gauges never saw a flood to fit.
 5. No kept model's flood is hidden: the ranges cover every one, and a crossing is only shown as dry if it stays dry in all of them.
 
@@ -16,6 +15,7 @@
 - Each model uses the same soil, speed and bed in every branch, and large floods travel no faster than small ones. So a forecast for rain far heavier than any past storm may be late.
 - Every storm starts on dry soil and a dry bed, and the soil doesn't dry out during one. Rain that has already fallen belongs at the top of the rain file.
 - A past storm with no flow readings rules out no model, and is shown with 0 readings.
+- Lost gauges aren't named when a file or an option is refused.
 - A negative reading, such as a logger's -999, is refused rather than taken for missing.
 - A flow reading is compared with the model's mean flow in the minute before it. An arrival is timed at the start of the first minute whose mean flow is at least the crossing's `arrival_m3_s`.
 - A crossing that has no gauge near it is still forecast, from the values that fit the gauges elsewhere.

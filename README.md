@@ -6,20 +6,21 @@
 Build it with `stet build -o tmp/wadi`. The wadi in example/ is invented, and so are its readings.
 
     $ tmp/wadi forecast example example/tonight.csv
+    Left out gorge in 2023-04-14: it was lost before its flow fell.
     Past storm  Readings  Models left
-    2023-04-14        33        4,214
-    2024-02-12        62        1,055
-    2025-08-03        42          334
+    2023-04-14        25        4,770
+    2024-02-12        62        1,241
+    2025-08-03        42          339
 
-    Kept 334 of 50,000 models.
+    Kept 339 of 50,000 models.
     Rain from 19:00 on 2027-01-07 (UTC+04:00) to 20:30, and none after that.
 
                      Reached in  Arrival                     Peak m³/s
     Crossing             models  earliest  median  latest       lowest  median  highest
-    Gorge track      334 of 334  19:22     19:30   19:38         161.4   256.3    355.1
-    Palm Creek ford    0 of 334  -         -       -               0.0     0.0      0.0
-    Market road      334 of 334  20:32     20:57   21:24         141.4   209.1    298.9
-    Coast highway    333 of 334  22:09     23:23   00:43+1d        4.5   117.6    241.5
+    Gorge track      339 of 339  19:22     19:30   19:38         161.4   257.2    355.1
+    Palm Creek ford    0 of 339  -         -       -               0.0     0.0      0.0
+    Market road      339 of 339  20:32     20:57   21:24         141.4   209.3    298.9
+    Coast highway    338 of 339  22:09     23:23   00:43+1d        4.5   118.4    241.5
 
 Each range covers every kept model. Arrivals are among the models in which water arrives, and `+1d` is the next day. If a road floods twice, only the first arrival is shown. The lines up to `Kept` go to standard error.
 
@@ -45,6 +46,13 @@ A wadi is a folder of CSV files. Times are on whole minutes and have an offset, 
 | ranges.csv, optional | `parameter`, `low`, `high` | A range to try in place of the default below |
 
 New rain has the same form as rain.csv. No rain may be missing, and a past storm's rows have to last until its final flow reading. Each row's rain is spread evenly over its period, so a long row can hide a cloudburst and its flood. For a road or a gauge partway along a branch, split the branch there.
+
+### A gauge that's lost
+Floods often take gauges away. The mere start of a flood would rule out models that the whole of it would keep, so both commands leave a lost gauge out of that storm, and say so. A gauge is *lost* if its cell in flow.csv's last row is missing, and its last reading is at least as high as all its earlier ones, even if they're all 0. A gauge with no readings isn't lost. Nor is one whose only reading is above `--gauge-error`, which is taken for a crest.
+
+The rule has limits:
+- **Other gaps can still narrow the ranges,** and make the earliest arrival later. A gauge still counts if it missed the peak and came back, or if it stopped below an earlier reading, as on a second rise.
+- **A record that simply stops isn't seen as lost.** Add a later row with the gauge's cell blank, to mark the loss. rain.csv has to last until that row.
 
 ## The model
 | Parameter | Default range | Meaning |
@@ -87,10 +95,11 @@ The proofs about floats are for amounts that are finite, not negative and far ab
 The routings, the bounds and the sieve are tested on small generated wadis, and on ones of 200 to 300 branches with day-long storms (src/full_size.tests).
 
 ### A missing reading is never treated as dry
-- **Proved:** Each flow reading is a number that was written in its cell, and only blank and `NA` cells are left out. A cell of rain is refused unless it has a number.
+- **Proved:** Each flow reading is a number that was written in its cell, and only blank and `NA` cells are left out as a column is read. A gauge that's found to be lost keeps no readings. A cell of rain is refused unless it has a number.
 - **Proved:** In both versions of the fit, a spell of time adds one miss for each reading in it, and nothing for any other minute, whatever flowed then. If all of a storm's readings are missing, every exact fit is 1.
+- **Only tested:** Which gauges are lost, and that the others keep all their readings. On drawn gaps, the kept models are the plain version's with the lost gauges left out.
 - **Only tested:** Splitting the CSV into cells, reading the rain for every gauge and minute with no gaps, and giving each gauge its own branch's flows for each spell in turn.
-- **Not guaranteed:** That losing readings only widens the ranges. A missing reading adds nothing to D either, so a gauge that's lost as a flood rises judges models more strictly. That can make the earliest arrival later and the highest peak lower (NOTES.md).
+- **Not guaranteed:** That losing readings only widens the ranges. A missing reading adds nothing to D either, so a gauge that has gaps but isn't lost can judge models more strictly. That can make the earliest arrival later and the highest peak lower.
 
 ### If no model fits, there's no forecast
 - **Proved:** No forecast or list of models is printed unless at least one model was kept, and some gauge read a flow above its error.

@@ -15,9 +15,9 @@ pub data BadInput { message: Text }
 // All that's known of a wadi and its past.
 pub data Survey { valley: Wadi, storms: List<Storm>, ranges: Ranges }
 
-pub fn read_survey(folder: Path) -> Survey {
+pub fn read_survey(folder: Path, gauge_error: F64) -> Survey {
   valley = load("{folder}/branches.csv", wadi.read)
-  Survey { valley, storms: read_storms(folder, valley), ranges: read_ranges(folder) }
+  Survey { valley, storms: read_storms(folder, valley, gauge_error), ranges: read_ranges(folder) }
 }
 
 pub fn read_crossings(folder: Path, valley: Wadi) -> List<Crossing> {
@@ -31,7 +31,7 @@ pub fn read_rain(path: Path, valley: Wadi) -> Rain {
 // Enough storms to parse on several cores, without holding the text of them all.
 const storms_at_once = 4
 
-fn read_storms(folder: Path, valley: Wadi) -> List<Storm> {
+fn read_storms(folder: Path, valley: Wadi, gauge_error: F64) -> List<Storm> {
   var storms = List<Storm>()
   for names in list_visible("{folder}/storms").chunks(storms_at_once) {
     fetched = names.map(name => {
@@ -40,7 +40,7 @@ fn read_storms(folder: Path, valley: Wadi) -> List<Storm> {
 
     storms.append(parallel.map(fetched, ((name, rain_file, flow_file)) => {
       rainfall = rain_file.parse(text => rain.read(text, valley.rain_gauges))
-      readings = flow_file.parse(text => gauges.read(text, valley, rainfall))
+      readings = flow_file.parse(text => gauges.read(text, valley, rainfall, gauge_error))
       Storm { name, rain: rainfall, gauges: readings }
     }))
   }

@@ -27,7 +27,7 @@ test "the worst gauge decides" {
   expect (fit - 0.75).abs() < 0.01
 }
 
-test "a gauge that's lost in the flood isn't held against the true model, as zeros would be" {
+test "a record that stops in the flood isn't held against the true model, as zeros would be" {
   expect fits((_, minute, flow) => if minute <= 30 { "{flow}" } else { "" }) == [1.0, 0.0]
   expect fits((_, minute, flow) => if minute <= 30 { "{flow}" } else { "0" })[0] < 0.0
 }

@@ -10,7 +10,10 @@ pub data Reading { minute: Size, flow_m3_s: F64 }
 
 // A gauge at the foot of a branch. Its readings are in order of time. A missing one isn't in the
 // list at all, so nothing that comes later can mistake it for a dry bed.
-pub data Gauge { branch: Size, readings: List<Reading> }
+//
+// A gauge that was lost before its flow fell keeps none. Misses are measured against the flow that
+// was read, so the mere start of a flood would rule out models that the whole of it would keep.
+pub data Gauge { branch: Size, readings: List<Reading>, is_lost: Bool = false }
 
 // Whether counting went on from the reading `first` through all those up to the minute `end`, and
 // stopped at `next`.
@@ -21,14 +24,30 @@ pub spec fn Gauge.is_counted_to(self, end: Int, first: Int, next: Int) -> Bool {
 }
 
 // Reads flow.csv, which has a time and then a column for each branch that has a gauge.
-pub fn read(text: Str, valley: Wadi, storm: Rain) -> List<Gauge> {
+pub fn read(text: Str, valley: Wadi, storm: Rain, gauge_error: F64) -> List<Gauge> {
+  claim if succeeds {
+    every gauge in result {
+      if gauge.is_lost { gauge.readings.is_empty() }
+    }
+  }
+
   file = sheet.read(text)
   minutes = read_minutes(file, storm)
   file.columns.filter(column => column.name != "time").map(column => {
     branch = valley.find_branch(column.name)
       else fail Mistake { line: none, message: "there's no branch named {column.name}" }
-    Gauge { branch, readings: read_column(file.rows, minutes, column) }
+    readings = read_column(file.rows, minutes, column)
+    ends_missing = file.rows.last() is some(row) and is_missing(row.text(column))
+    is_lost = ends_missing and may_be_rising(readings, gauge_error)
+    Gauge { branch, readings: if is_lost { [] } else { readings }, is_lost }
   })
+}
+
+// Whether the flood may not have peaked by the last of these readings.
+fn may_be_rising(readings: [Reading], gauge_error: F64) -> Bool {
+  last = readings.last() else return false
+  is_crest = readings.size == 1 and last.flow_m3_s > gauge_error
+  not is_crest and readings.all(reading => reading.flow_m3_s <= last.flow_m3_s)
 }
 
 fn read_minutes(file: sheet.Sheet, storm: Rain) -> List<Size> {

@@ -29,6 +29,8 @@ Options is cli.Cli {
 fn Options.standard(self) -> Standard { Standard { min_fit: @min_fit, gauge_error: @gauge_error } }
 
 fn calibrate(survey: Survey, options: Options) -> Ensemble {
+  for notice in report.lost_gauges(survey.valley, survey.storms) { io.print_error(notice) }
+
   models = survey.ranges.first(u32(options.models))
   kept = ensemble.calibrate(survey.valley, survey.storms, models, options.standard())
   io.print_error(report.calibration(kept, survey.storms, options.models))
@@ -42,12 +44,12 @@ fn run(options: Options) {
 
   match options.command {
     :calibrate(folder) => {
-      survey = files.read_survey(folder.path())
+      survey = files.read_survey(folder.path(), options.gauge_error)
       kept = calibrate(survey, options)
       io.write_stdout(report.members(kept.with_fits()))
     }
     :forecast(folder, rain_file) => {
-      survey = files.read_survey(folder.path())
+      survey = files.read_survey(folder.path(), options.gauge_error)
       roads = files.read_crossings(folder.path(), survey.valley)
       storm = files.read_rain(rain_file.path(), survey.valley)
       kept = calibrate(survey, options)

@@ -8,6 +8,7 @@ import ./forecast { Outlook }
 import ./models { Parameter }
 import ./rain { Rain }
 import ./sheet { LocalTime }
+import ./wadi { Wadi }
 
 // With fewer models than this, one more would fall outside their range a tenth of the time.
 const enough_models = 20
@@ -22,6 +23,15 @@ pub fn members(kept: [Member]) -> Text {
   }
 
   text
+}
+
+// A line for each gauge that's left out of a storm.
+pub fn lost_gauges(valley: Wadi, storms: [Storm]) -> List<Text> {
+  storms.flat_map(storm => storm.gauges.filter_map(gauge => {
+    if not gauge.is_lost { return none }
+    name = valley.branches[gauge.branch].name
+    some("Left out {name} in {storm.name}: it was lost before its flow fell.")
+  }))
 }
 
 // How many models each storm left.

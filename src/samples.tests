@@ -73,17 +73,21 @@ pub fn gauged_storm(
   cell: fn(Int, Int, F64) -> Text,
 ) -> Storm {
   flows = plain.flows(valley, rainfall, truth, rainfall.minutes)
-  var text = "time,{valley.branches.map(branch => branch.name).join(",")}", minute = 0
-  while minute <= rainfall.minutes {
-    text.add("\n{at(minute)}")
-    for branch, flow in flows {
-      text.add(",{cell(branch, minute, if minute == 0 { 0.0 } else { F64(flow[minute - 1]) })}")
+  var storm = Storm { name: "storm", rain: rainfall, gauges: [] }
+  for branch, flow in flows {
+    var rows: List<Text> = ["time,{valley.branches[branch].name}"], minute = 0
+    while minute <= rainfall.minutes {
+      true_flow = if minute == 0 { 0.0 } else { F64(flow[minute - 1]) }
+      rows.push("{at(minute)},{cell(branch, minute, true_flow)}")
+      minute += interval
     }
 
-    minute += interval
+    // Each record stops at its last reading, so that no gauge is left out as lost.
+    while rows[rows.size - 1].ends_with(",") { _ = rows.pop() }
+    storm.gauges.append(gauges.read(rows.join("\n"), valley, rainfall, 0.5))
   }
 
-  Storm { name: "storm", rain: rainfall, gauges: gauges.read(text, valley, rainfall) }
+  storm
 }
 
 // A storm whose readings are roughly right, with some missing.

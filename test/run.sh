@@ -18,5 +18,13 @@ test "$code" = 1
 test ! -s forecast.txt
 
 # A forecast keeps as many models as routing every one of them exactly does.
-"$PROGRAM" forecast "$example" "$example/tonight.csv" 2>&1 | grep -q '^Kept 334 of 50,000'
-test "$(wc -l < kept.csv)" = 335
+"$PROGRAM" forecast "$example" "$example/tonight.csv" 2>&1 | grep -q '^Kept 339 of 50,000'
+test "$(wc -l < kept.csv)" = 340
+
+# Losing a second gauge as its flood rises doesn't make the highway's earliest arrival later.
+cp -R "$example" blanked
+sed '10,$s/,[^,]*$/,/' "$example/storms/2023-04-14/flow.csv" > blanked/storms/2023-04-14/flow.csv
+earliest() {
+  "$PROGRAM" forecast "$1" "$example/tonight.csv" | awk '/^Coast highway/ { print $6 }' | tr -d :
+}
+test "$(earliest blanked)" -le "$(earliest "$example")"
