@@ -388,3 +388,47 @@ test "whatever the gaps, each lost gauge is named, and only the others rule mode
     }
   })
 }
+
+test "--from gives tonight's arrival, on the ground that this morning's flood left wet"
+    with scenarios {
+  rainfall = """
+    start,end,hill
+    2027-01-07T07:00:00+04:00,2027-01-07T07:30:00+04:00,34
+    2027-01-07T07:30:00+04:00,2027-01-07T19:00:00+04:00,0
+    2027-01-07T19:00:00+04:00,2027-01-07T19:30:00+04:00,14
+    """
+  stdout = """
+    Rain from 07:00 on 2027-01-07 (UTC+04:00) to 19:30, and none after that.
+    Arrivals and peaks from 18:00 on.
+
+              Reached in  Arrival                   Peak m³/s
+    Crossing      models  earliest  median  latest     lowest  median  highest
+    Ford        87 of 94  19:02     19:06   19:28         0.0    32.1    102.7
+    Highway     75 of 94  19:17     19:31   20:05         0.0    25.7     88.3
+
+    """
+  with_two_branches(() => {
+    write_file("new.csv", rainfall)
+    expect run_command("forecast w new.csv --models 500 --from 2027-01-07T14:00:00+00:00").stdout
+      == stdout
+  })
+}
+
+test "a road that's still flooded at --from, after the rain, has that as its arrival"
+    with scenarios {
+  stdout = """
+    Rain from 23:00 on 2027-01-07 (UTC+04:00) to 23:30, and none after that.
+    Arrivals and peaks from 00:20+1d on.
+
+              Reached in  Arrival                       Peak m³/s
+    Crossing      models  earliest  median    latest       lowest  median  highest
+    Ford        94 of 94  00:20+1d  00:20+1d  00:20+1d        6.7    24.9     48.8
+    Highway     94 of 94  00:20+1d  00:20+1d  00:20+1d       19.8    39.3     78.5
+
+    """
+  with_two_branches(() => {
+    write_file("new.csv", "start,end,hill\n2027-01-07T23:00:00+04:00,2027-01-07T23:30:00+04:00,26")
+    expect run_command("forecast w new.csv --models 500 --from 2027-01-08T00:20:00+04:00").stdout
+      == stdout
+  })
+}
