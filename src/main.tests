@@ -176,6 +176,36 @@ fn write_wadi(valley: wadi.Wadi, arrival_m3_s: F64) {
   write_file("g/storms/past/flow.csv", "time,gauged\n{at(60)},10000000\n")
 }
 
+// `flows` has each model's flow at each branch, in each minute from `begins` on.
+fn expect_ranges(
+  rows: [Str],
+  valley: wadi.Wadi,
+  flows: [List<List<F32>>],
+  arrival_m3_s: F64,
+  begins: Int,
+) {
+  for index, branch in valley.branches {
+    [name, reached, "of", kept, earliest, _, latest, lowest, _, highest] =
+      rows[index].words().list() else panic("not a crossing's row")
+    arrivals = flows.filter_map(all => all[index].find_where(flow => F64(flow) >= arrival_m3_s))
+    expect (name, reached.to_int(), kept.to_int()) == (branch.name, arrivals.size, flows.size)
+    for (shown, arrival) in [(earliest, arrivals.min()), (latest, arrivals.max())] {
+      expect if arrival is some(minute) {
+        minutes_in(shown) == begins + minute
+      } else {
+        shown == "-"
+      }
+    }
+
+    peaks = flows.map(all => F64(all[index].max() else 0.0))
+    for (shown, peak) in [(lowest, peaks.min()), (highest, peaks.max())] {
+      expect shown.to_float() is some(number)
+        and peak is some(flow)
+        and (number - flow).abs() < 0.0501
+    }
+  }
+}
+
 test "on any wadi, the printed ranges are those of the plain version's floods" (count: u8)
     with scenarios {
   valley = any_wadi()
@@ -192,26 +222,40 @@ test "on any wadi, the printed ranges are those of the plain version's floods" (
       "start,end,hill,coast\n{at(begins)},{at(begins + 25)},{hill_mm},{coast_mm}",
     )
     lines = run_command("forecast g new.csv --models {tried.size} --min-fit 1e-9").stdout.lines()
-    for index, branch in valley.branches {
-      [name, reached, "of", kept, earliest, _, latest, lowest, _, highest] =
-        lines[4 + index].words().list() else panic("not a crossing's row")
-      arrivals = flows.filter_map(all => all[index].find_where(flow => F64(flow) >= arrival_m3_s))
-      expect (name, reached.to_int(), kept.to_int()) == (branch.name, arrivals.size, tried.size)
-      for (shown, arrival) in [(earliest, arrivals.min()), (latest, arrivals.max())] {
-        expect if arrival is some(minute) {
-          minutes_in(shown) == begins + minute
-        } else {
-          shown == "-"
-        }
-      }
+    expect_ranges(lines[4..], valley, flows, arrival_m3_s, begins)
+  })
+}
 
-      peaks = flows.map(all => F64(all[index].max() else 0.0))
-      for (shown, peak) in [(lowest, peaks.min()), (highest, peaks.max())] {
-        expect shown.to_float() is some(number)
-          and peak is some(flow)
-          and (number - flow).abs() < 0.0501
-      }
-    }
+test "from any minute on, the printed ranges are those of the plain version's floods" (count: u8)
+    with scenarios {
+  valley = any_wadi()
+  (first_mm, second_mm) = (sim.one_of([45.0, 17.0, 0.0]), sim.one_of([17.0, 45.0, 0.0]))
+  second = sim.one_of([300, 26, 90])
+  arrival_m3_s = sim.one_of([1.0, 0.1, 100.0])
+  tried = samples.first_models(1 + count % 20)
+  storm =
+    samples.rain_of(valley, [(25, first_mm, 30.0), (second - 25, 0.0, 0.0), (25, second_mm, 9.0)])
+  flows = tried.map(model => plain.flows(valley, storm, model, 1500))
+
+  // Some of these are the first or the last minute of a flood, or are next to it.
+  rises = flows[0][0].find_where(flow => F64(flow) >= arrival_m3_s) else 0
+  falls = flows[0][0].find_last_where(flow => F64(flow) >= arrival_m3_s) else 0
+  from = sim.one_of([Sim.below(500), rises, falls, 0, 59, 1440]) + Sim.below(2)
+  later = flows.map(all => all.map(flow => copy flow[from..]))
+  scenarios.run(main, autostart: false, () => {
+    write_wadi(valley, arrival_m3_s)
+    write_file(
+      "new.csv",
+      """
+        start,end,hill,coast
+        {at(0)},{at(25)},{first_mm},30
+        {at(25)},{at(second)},0,0
+        {at(second)},{at(second + 25)},{second_mm},9
+        """,
+    )
+    ran = run_command("forecast g new.csv --models {tried.size} --min-fit 1e-9 --from {at(from)}")
+    expect ran.exit_code == 0
+    expect_ranges(ran.stdout.lines()[5..], valley, later, arrival_m3_s, from)
   })
 }
 
