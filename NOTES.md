@@ -1,7 +1,6 @@
 # Notes
 
 ## Open questions
-- **Should a second flood get its own arrival?** Only each model's first arrival is shown, and its highest peak. So if the rain file begins with a storm that flooded a road this morning, the table gives this morning's time and not tonight's. The alternative is an option for the time from which to report.
 - **How long may a row of rain be?** Any length is accepted, and its depth is spread evenly, which can hide a cloudburst. The example's new rain, given as one row of six hours, shows every crossing as dry. The alternative is to warn of a long wet row, or refuse it.
 
 ## Rules that must always hold
@@ -9,7 +8,7 @@
 2. The models that are kept are exactly those that a plain version, run one model at a time, would keep. So each one's fit is at least the minimum.
 3. A missing gauge reading is never treated as dry, and a lost gauge rules out no model in that storm.
 4. If no model fits, there's no forecast. Nor is there one if the gauges never saw a flood to fit.
-5. No kept model's flood is hidden: the ranges cover every one, and a crossing is only shown as dry if it stays dry in all of them.
+5. No kept model's flood is hidden: the ranges cover every one, and a crossing is only shown as dry if it stays dry in all of them. With `--from`, that's every flood at or after that time, whenever its rain fell.
 
 ## Other rules
 - Each model uses the same soil, speed and bed in every branch, and large floods travel no faster than small ones. So a forecast for rain far heavier than any past storm may be late.

@@ -22,7 +22,9 @@ Build it with `stet build -o tmp/wadi`. The wadi in example/ is invented, and so
     Market road      339 of 339  20:32     20:57   21:24         141.4   209.3    298.9
     Coast highway    338 of 339  22:09     23:23   00:43+1d        4.5   118.4    241.5
 
-Each range covers every kept model. Arrivals are among the models in which water arrives, and `+1d` is the next day. If a road floods twice, only the first arrival is shown. The lines up to `Kept` go to standard error.
+Each range covers every kept model. Arrivals are among the models in which water arrives, and `+1d` is the next day. The lines up to `Kept` go to standard error.
+
+If a road floods twice, only the first arrival is shown. To see a later one, give `forecast` a time, as in `--from 2027-01-07T18:00:00+04:00`. All the rain is still routed, but arrivals, peaks and "Reached in" count only the minutes that start then or later. So a road that's already flooded has that time as its arrival. The time may have any offset, and may be after the rain ends, but not before the rain file starts.
 
 `tmp/wadi calibrate example` lists the kept models as CSV, with each one's values and worst fit. Both commands take these options:
 
@@ -105,9 +107,11 @@ The routings, the bounds and the sieve are tested on small generated wadis, and 
 - **Proved:** No forecast or list of models is printed unless at least one model was kept, and some gauge read a flow above its error.
 
 ### No kept model's flood is hidden
+With `--from`, this is about the flows at or after that time, whenever their rain fell.
+
 - **Proved:** Every kept model is handed to the routing. Every outflow that the routing reports is taken in whole, at its own branch, and none at a crossing's branch is above that model's peak or floods the road before its arrival. A crossing's ranges cover every kept model's arrival and rounded peak.
 - **Checked on every run:** A forecast only ends once the rain is over, every channel is dry and each bed can take all the runoff that's left. It's proved that no water then leaves a branch again.
 - **Proved:** Each crossing gets a row with the ends of its own ranges, and `-` for an arrival only if it has none.
-- **Only tested:** The routing gives each lane its own model's values, and reports every outflow at its right hour. Times, peaks and the table are written out correctly. One test reads the printed ranges back and compares them with the plain version's, on generated wadis. On a large wadi, one model's forecast matches a separate 64-bit model in Python, and the ensemble's ranges hold that flood.
+- **Only tested:** The routing gives each lane its own model's values, and reports every outflow at its right hour. Times, peaks and the table are written out correctly. `--from` is turned into the right minute. Tests read the printed ranges back and compare them with the plain version's, on generated wadis, with and without `--from`. On a large wadi, one model's forecast matches a separate 64-bit model in Python, and the ensemble's ranges hold that flood.
 
 It hasn't been tried on a real wadi's records. NOTES.md lists what a hydrologist should confirm.

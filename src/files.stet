@@ -9,7 +9,7 @@ import ./rain { Rain }
 import ./sheet { Mistake }
 import ./wadi { Wadi }
 
-// A file that can't be read, or has a mistake in it.
+// A file that can't be read, has a mistake in it or is at odds with an option.
 pub data BadInput { message: Text }
 
 // All that's known of a wadi and its past.

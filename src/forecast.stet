@@ -25,14 +25,21 @@ spec fn Outlook.covers(self, flood: Flood) -> Bool {
       or @arrival is some(range) and range.low <= minute <= range.high)
 }
 
-// Returns an outlook for each crossing.
-pub fn run(valley: Wadi, roads: [Crossing], kept: Ensemble, storm: Rain) -> List<Outlook> {
+// Returns an outlook for each crossing. All of the rain is routed, but flows only count from the
+// minute `from` of its record on.
+pub fn run(
+  valley: Wadi,
+  roads: [Crossing],
+  kept: Ensemble,
+  storm: Rain,
+  from: Size,
+) -> List<Outlook> {
   // No kept model is left out at any crossing.
   claim result.size == roads.size
   claim every road, outlook in result {
     every model in 0..kept.members.size {
       outlook.covers(
-        run_batch(valley, roads, batch_of(kept.members, model / lanes), storm).watches[road]
+        run_batch(valley, roads, batch_of(kept.members, model / lanes), storm, from).watches[road]
           .flood(model % lanes)
       )
     }
@@ -40,7 +47,7 @@ pub fn run(valley: Wadi, roads: [Crossing], kept: Ensemble, storm: Rain) -> List
 
   // The rest of a patrol is as large as the wadi, so only its watches are kept.
   watches = parallel.filled_by(kept.members.size.ceil_div(lanes), batch => {
-    run_batch(valley, roads, batch_of(kept.members, batch), storm).watches
+    run_batch(valley, roads, batch_of(kept.members, batch), storm, from).watches
   })
 
   List.filled_by(roads.size, road => {
@@ -77,14 +84,14 @@ spec fn has_all_shown(found: Patrol) -> Bool {
   }
 }
 
-fn run_batch(valley: Wadi, roads: [Crossing], models: [Model], storm: Rain) -> Patrol {
-  claim identical(result.roads, roads)
+fn run_batch(valley: Wadi, roads: [Crossing], models: [Model], storm: Rain, from: Size) -> Patrol {
+  claim identical(result.roads, roads) and result.from == from
   claim result.seen.size == routing.show.calls.size
   claim has_all_shown(result)
   claim last Batch.is_dry_for_good returned true
   claim Batch.check_balance returned _
 
-  var batch = Batch.new(valley, models), found = Patrol.new(valley, roads)
+  var batch = Batch.new(valley, models), found = Patrol.new(valley, roads, from)
 
   // A fixed horizon could end while a flood was still on its way, and so show its road as dry.
   while not batch.is_spent(storm) {

@@ -22,7 +22,7 @@ fn plain_floods(
 }
 
 fn batch_floods(valley: Wadi, road: Crossing, models: [Model], storm: Rain) -> List<Flood> {
-  watches = run_batch(valley, [road], models, storm).watches
+  watches = run_batch(valley, [road], models, storm, from: 0).watches
   List.filled_by(models.size, lane => watches[0].flood(lane))
 }
 
@@ -69,7 +69,7 @@ test "an outlook covers every kept model, and the true flood" {
 
   storm = rain_of(valley, [(20, 5.0, 0.0), (40, 30.0, 25.0)])
   roads = List.filled_by(2, branch => Crossing { name: "ford", branch, arrival_m3_s: 1.0 })
-  outlooks = run(valley, roads, kept, storm)
+  outlooks = run(valley, roads, kept, storm, from: 0)
   for index, road in roads {
     expect outlooks[index] == summarize(plain_floods(valley, road, kept.members, storm, 360))
 
@@ -99,7 +99,7 @@ test "8,000 kept models are run on 1,000 branches in 4 MB" {
   roads = [Crossing { name: "ford", branch: 0, arrival_m3_s: 1.0 }]
   kept = ensemble_of(8000)
   limits = tasks.Limits { memory: 4 << 20 }
-  expect tasks.isolated(limits: limits, () => run(valley, roads, kept, storm)) succeeds
+  expect tasks.isolated(limits: limits, () => run(valley, roads, kept, storm, from: 0)) succeeds
 }
 
 // The ways in which a wadi's files can be large.
@@ -126,7 +126,7 @@ test "however large the files, a kept model only takes room for its values and i
       gauge_error: 0.5,
     })
 
-    run(valley, roads, kept, rainfall)
+    run(valley, roads, kept, rainfall, from: 0)
   })
 
   expect outlooks.all(outlook => outlook.reached_in == models.size)

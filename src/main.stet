@@ -6,7 +6,9 @@ import ./ensemble { Ensemble, Refusal }
 import ./files { BadInput, Survey }
 import ./fit { Standard }
 import ./forecast
+import ./rain { Rain }
 import ./report
+import ./sheet { LocalTime }
 
 // Tests runoff models against a wadi's past floods, and forecasts with those that fit.
 data Options {
@@ -14,7 +16,8 @@ data Options {
   models: ModelCount = 50_000,  // how many models to try
   min_fit: fit.MinFit = 0.8,  // the fit that a model needs at every gauge, where 1 is perfect
   gauge_error: fit.GaugeError = 0.5,  // how far off a flow gauge may be, in m³/s
-}
+  from: LocalTime?,  // in a forecast, count arrivals and peaks only from this time on
+} where from is none or command is :forecast(_, _), "--from is only for forecast"
 
 type Command =
   | calibrate(wadi: cli.File)  // list the models that reproduce the past floods, as CSV
@@ -23,10 +26,23 @@ type Command =
 type ModelCount = Int where 1 <= it <= 10_000_000
 
 Options is cli.Cli {
-  command as "COMMAND", min_fit as "--min-fit FIT", gauge_error as "--gauge-error FLOW"
+  command as "COMMAND",
+  min_fit as "--min-fit FIT",
+  gauge_error as "--gauge-error FLOW",
+  from as "--from TIME"
 }
 
 fn Options.standard(self) -> Standard { Standard { min_fit: @min_fit, gauge_error: @gauge_error } }
+
+// The minutes from the start of the rain's record to `--from`, if that was given.
+fn Options.from_minute(self, storm: Rain) -> Size? {
+  minute = (try @from).minutes_since(storm.start)
+  if minute < 0 {
+    fail BadInput { message: "--from is before the rain file starts, at {storm.start}" }
+  }
+
+  minute
+}
 
 fn calibrate(survey: Survey, options: Options) -> Ensemble {
   for notice in report.lost_gauges(survey.valley, survey.storms) { io.print_error(notice) }
@@ -52,9 +68,10 @@ fn run(options: Options) {
       survey = files.read_survey(folder.path(), options.gauge_error)
       roads = files.read_crossings(folder.path(), survey.valley)
       storm = files.read_rain(rain_file.path(), survey.valley)
+      from = options.from_minute(storm)
       kept = calibrate(survey, options)
-      outlooks = forecast.run(survey.valley, roads, kept, storm)
-      io.write_stdout(report.outlooks(roads, outlooks, kept, storm))
+      outlooks = forecast.run(survey.valley, roads, kept, storm, from else 0)
+      io.write_stdout(report.outlooks(roads, outlooks, kept, storm, from))
     }
   }
 }

@@ -476,3 +476,38 @@ test "a road that's still flooded at --from, after the rain, has that as its arr
       == stdout
   })
 }
+
+test "--from may be as early as the rain file's start, or any time later" with scenarios {
+  command = "forecast w new.csv --models 200"
+  with_two_branches(() => {
+    expect run_command("{command} --from 2027-01-07T15:00:00Z").stdout
+      == run_command(command).stdout
+        .replace("that.\n", "that.\nArrivals and peaks from 19:00 on.\n")
+
+    lines = run_command("{command} --from 9999-12-31T23:59:00+04:00").stdout.lines()
+    expect lines[1] == "Arrivals and peaks from 23:59+2912071d on."
+    expect lines[6].words().list().join(" ") == "Highway 0 of 41 - - - 0.0 0.0 0.0"
+  })
+}
+
+test "a --from that's too early or given to calibrate is refused, before any model is tried"
+    with scenarios {
+  with_two_branches(() => {
+    write_storm("march", "0,22,,,,,,", ",,,,,,,")
+    expect run_command("forecast w new.csv --models 500 --from 2027-01-07T18:59:00+04:00")
+      == refused(2, "--from is before the rain file starts, at 2027-01-07T19:00:00+04:00")
+    expect run_command("calibrate w --from 2027-01-07T19:00:00+04:00")
+      == refused(2, "--from is only for forecast (see --help)")
+  })
+}
+
+test "a --from that's badly written is refused" with scenarios {
+  from =
+    each("", "19:00", "2027-01-07T19:00:00", "2027-01-07T19:00:30Z", "2027-01-07T19:00:00.0001Z")
+  with_two_branches(() => {
+    expect run_command("forecast w new.csv --from={from}") == refused(
+      2,
+      "--from must be a time on a whole minute, such as 2027-01-07T14:30:00+04:00 (see --help)",
+    )
+  })
+}

@@ -14,6 +14,7 @@ pub spec data Outflow { hour: Int, branch: Int, volumes: List<Row> }
 // A watch on each crossing.
 pub type Patrol {
   pub readonly roads: List<Crossing>,
+  pub readonly from: Size,     // The first minute that counts.
   roads_at: List<List<Size>>,  // For each branch.
   pub readonly watches: List<Watch>,
   pub readonly seen: ProofOnly<List<Outflow>> = proof_only([]),
@@ -22,36 +23,36 @@ pub type Patrol {
   claim every index, road in @roads {
     road.branch < @roads_at.size and @roads_at[road.branch].has(index)
   }
-  // Each watch covers all that has ever been seen to leave its crossing's branch.
+  // Each watch covers all that has been seen to leave its crossing's branch, from that minute on.
   claim every outflow in @seen {
     every index, road in @roads {
       if road.branch == outflow.branch {
-        @watches[index].covers(outflow.hour, outflow.volumes, road)
+        @watches[index].covers(outflow.hour, outflow.volumes, road, @from)
       }
     }
   }
 
-pub fn Patrol.new(valley: Wadi, roads: [Crossing]) -> Patrol {
-  claim identical(result.roads, roads)
+pub fn Patrol.new(valley: Wadi, roads: [Crossing], from: Size) -> Patrol {
+  claim identical(result.roads, roads) and result.from == from
 
   var roads_at = List<List<Size>>.filled(valley.branches.size, [])
   for index, road in roads { roads_at[road.branch].push(index) }
 
-  Patrol { roads, roads_at, watches: List.filled(roads.size, Watch {}) }
+  Patrol { roads, from, roads_at, watches: List.filled(roads.size, Watch {}) }
 }
 
 pub fn Patrol.add_hour(edit self, hour: Size, branch: Size, volumes: [Row]) {
   claim identical(@seen, old @seen + [Outflow { hour, branch, volumes }])
-  claim identical(@roads, old @roads)
+  claim identical(@roads, old @roads) and @from == old @from
 
   here = @roads_at[branch]
   for at, index in here {
     invariant @watches.size == @roads.size
     invariant every done in here[..at] {
-      done < @roads.size and @watches[done].covers(hour, volumes, @roads[done])
+      done < @roads.size and @watches[done].covers(hour, volumes, @roads[done], @from)
     }
 
-    @watches[index].add_hour(hour, volumes, @roads[index])
+    @watches[index].add_hour(hour, volumes, @roads[index], @from)
   }
 
   @seen = proof_only(@seen + [Outflow { hour, branch, volumes }])
@@ -63,11 +64,14 @@ const not_yet = Int.max_value()
 pub type Watch { arrival: [Int; lanes] = [not_yet; lanes], peak: Row = [F32(0); lanes] }
 
 // Whether no model's flow in this hour is above its peak, or floods the road before its arrival.
-spec fn Watch.covers(self, hour: Int, volumes: [Row], road: Crossing) -> Bool {
+// Only the minutes before `from` are let off.
+spec fn Watch.covers(self, hour: Int, volumes: [Row], road: Crossing, from: Int) -> Bool {
   every minute, volume in volumes {
     every k in 0..lanes {
-      not volume[k] / 60.0 > @peak[k]
-        and (not F64(volume[k] / 60.0) >= road.arrival_m3_s or @arrival[k] <= hour * 60 + minute)
+      if hour * 60 + minute >= from {
+        not volume[k] / 60.0 > @peak[k]
+          and (not F64(volume[k] / 60.0) >= road.arrival_m3_s or @arrival[k] <= hour * 60 + minute)
+      }
     }
   }
 }
@@ -80,24 +84,28 @@ spec fn Watch.includes(self, earlier: Watch) -> Bool {
 }
 
 // An arrival is timed at the start of its minute, so that it errs early.
-simd fn Watch.add_hour(edit self, hour: Size, volumes: [Row], road: Crossing) {
-  claim @covers(hour, volumes, road) and @includes(old self)
+simd fn Watch.add_hour(edit self, hour: Size, volumes: [Row], road: Crossing, from: Size) {
+  claim @covers(hour, volumes, road, from) and @includes(old self)
 
-  // Nor is a flood made up: a new peak or arrival is that of some minute.
+  // Nor is a flood made up: a new peak or arrival is that of some minute that counts.
   claim every k in 0..lanes {
-    identical(@peak[k], (old @peak)[k]) or any volume in volumes { @peak[k] == volume[k] / 60.0 }
+    identical(@peak[k], (old @peak)[k]) or any minute, volume in volumes {
+      hour * 60 + minute >= from and @peak[k] == volume[k] / 60.0
+    }
   }
 
   claim every k in 0..lanes {
     @arrival[k] == (old @arrival)[k] or any minute, volume in volumes {
-      @arrival[k] == hour * 60 + minute and F64(volume[k] / 60.0) >= road.arrival_m3_s
+      from <= @arrival[k] == hour * 60 + minute and F64(volume[k] / 60.0) >= road.arrival_m3_s
     }
   }
 
   for minute, volume in volumes {
-    invariant @covers(hour, volumes[..minute], road) and @includes(old self)
+    invariant @covers(hour, volumes[..minute], road, from) and @includes(old self)
 
     now = hour * 60 + minute
+    if now < from { continue }
+
     flow = routing.per_second(volume)
     for k in 0..lanes { @peak[k] = larger(flow[k], @peak[k]) }
     for k in 0..lanes {

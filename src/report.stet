@@ -64,7 +64,13 @@ fn rounded_down(best_fit: F64) -> F64 {
   if nearest / 1000.0 <= best_fit { nearest / 1000.0 } else { (nearest - 1.0) / 1000.0 }
 }
 
-pub fn outlooks(roads: [Crossing], results: [Outlook], kept: Ensemble, storm: Rain) -> Text {
+pub fn outlooks(
+  roads: [Crossing],
+  results: [Outlook],
+  kept: Ensemble,
+  storm: Rain,
+  from: Size?,
+) -> Text {
   start = storm.start
   headings: List<List<Text>> = [
     ["", "Reached in", "Arrival", "", "", "Peak m³/s"],
@@ -73,7 +79,12 @@ pub fn outlooks(roads: [Crossing], results: [Outlook], kept: Ensemble, storm: Ra
 
   rows = headings + crossing_rows(roads, results, kept.members.size, start)
   var text = "Rain from {clock(start, 0)} on {time.date(local(start))} ({zone(start.offset)})"
-  text.add(" to {clock(start, storm.minutes)}, and none after that.\n\n")
+  text.add(" to {clock(start, storm.minutes)}, and none after that.\n")
+  if from is some(minute) {
+    text.add("Arrivals and peaks from {clock(start, minute)} on.\n")
+  }
+
+  text.add("\n")
   text.add(unicode.format_table(rows, [:left, :right, :left, :left, :left, :right, :right, :right]))
   if kept.members.size < enough_models {
     text.add(

@@ -63,14 +63,35 @@ pub fn Row.number(self, column: Column, low: F64, high: F64) -> F64 {
 // A time on a whole minute, and the offset from UTC that it was written with.
 pub data LocalTime { moment: Moment, offset: time.Offset }
 
+// An option's time is written just as a file's is.
+pub LocalTime is FromText {
+  misfit = "must be a time on a whole minute, such as 2027-01-07T14:30:00+04:00"
+
+  fn read(text: Str) -> LocalTime? {
+    some(parse_time(text)) catch _ { none }
+  }
+}
+
+pub LocalTime is Shown {
+  fn text(self) -> Text { time.Timestamp.of(@moment).format_with_offset(@offset) }
+}
+
 pub fn Row.time(self, column: Column) -> LocalTime {
   text = @text(column)
-  (stamp, offset) = time.Timestamp.parse_zoned(text) catch _ {
-    fail @mistake("{column.name} must be a time such as 2027-01-07T14:30:00+04:00, not \"{text}\"")
+  parse_time(text) catch e {
+    fail @mistake(match e {
+      :malformed => "{column.name} must be a time such as 2027-01-07T14:30:00+04:00, not \"{text}\""
+      :has_seconds => "{column.name} must be on a whole minute"
+    })
   }
+}
 
+type BadTime = malformed | has_seconds
+
+fn parse_time(text: Str) -> LocalTime {
+  (stamp, offset) = time.Timestamp.parse_zoned(text) catch _ { fail BadTime.malformed }
   (seconds, nanos) = stamp.to_parts()
-  if seconds % 60 != 0 or nanos != 0 { fail @mistake("{column.name} must be on a whole minute") }
+  if seconds % 60 != 0 or nanos != 0 { fail BadTime.has_seconds }
   LocalTime { moment: stamp.moment(), offset }
 }
 
