@@ -79,6 +79,8 @@ test "forecast gives ranges at each crossing, in the rain file's local time" wit
 
     So few models fit that these ranges are likely too narrow. Try more with --models.
 
+    The rain from 23:50 to 01:50+1d is spread evenly, which can hide a flood. Give it in rows of an hour or less.
+
     """
   with_wadi(() => {
     expect run_command("forecast w new.csv --models 3").stdout == stdout
@@ -509,5 +511,30 @@ test "a --from that's badly written is refused" with scenarios {
       2,
       "--from must be a time on a whole minute, such as 2027-01-07T14:30:00+04:00 (see --help)",
     )
+  })
+}
+
+test "the first row of new rain that lasts over an hour gets a warning" with scenarios {
+  rainfall = """
+    start,end,hill
+    2027-01-07T22:00:00+04:00,2027-01-07T23:00:00+04:00,30
+    2027-01-07T23:00:00+04:00,2027-01-08T00:01:00+04:00,12
+    2027-01-08T00:01:00+04:00,2027-01-08T02:01:00+04:00,2
+    """
+  stdout = """
+    Rain from 22:00 on 2027-01-07 (UTC+04:00) to 02:01+1d, and none after that.
+
+              Reached in  Arrival                   Peak m³/s
+    Crossing      models  earliest  median  latest     lowest  median  highest
+    Ford        41 of 41  22:08     22:27   22:44        10.8    45.1    105.5
+    Highway     41 of 41  22:32     22:52   23:19         5.7    37.2     95.7
+
+    The rain from 23:00 to 00:01+1d is spread evenly, which can hide a flood. Give it in rows of an hour or less.
+
+    """
+  with_two_branches(() => {
+    write_file("new.csv", rainfall)
+    ran = run_command("forecast w new.csv --models 200")
+    expect (ran.exit_code, ran.stdout) == (0, stdout)
   })
 }
