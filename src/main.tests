@@ -538,3 +538,39 @@ test "the first row of new rain that lasts over an hour gets a warning" with sce
     expect (ran.exit_code, ran.stdout) == (0, stdout)
   })
 }
+
+test "whatever its rows, new rain is never spread over more than an hour without a warning" (
+  _seed: u32,
+) with scenarios {
+  // No branch uses the gauge named "coast".
+  var text = "start,end,coast,hill,plain\n", start = 1380, long_rows = List<(Int, Int)>()
+  for _ in 0..1 + Sim.below(4) {
+    end = start + sim.one_of([61, 60, 1, 360])
+    depths = List.filled_by(3, _ => sim.one_of([0.0, 0.0, 26.0, 1e-50]))
+    text.add("{at(start)},{at(end)},{depths[0]},{depths[1]},{depths[2]}\n")
+    if end - start > 60 and depths[1] + depths[2] > 0.0 { long_rows.push((start, end)) }
+    start = end
+  }
+
+  option = if Sim.below(2) == 0 { "" } else { " --from {at(start)}" }
+  with_wadi(() => {
+    write_file("w/branches.csv", "{branches}side,,1,1,10,plain\n")
+    write_file(
+      "w/storms/march/rain.csv",
+      past_rain.replace("hill", "hill,plain").replace("72", "72,72"),
+    )
+    write_file("new.csv", text)
+    ran = run_command("forecast w new.csv --models 3{option}")
+    warnings = ran.stdout.lines().filter(line => line.contains("spread evenly"))
+    named = warnings.map(line => {
+      [_, _, "from", first, "to", last, ..] = line.words().list() else panic("no row is named")
+      (minutes_in(first), minutes_in(last))
+    })
+
+    expect ran.exit_code == 0
+    expect named == long_rows.first_items(1)
+
+    // The past storm's one row lasts two hours.
+    expect not ran.stderr.contains("spread evenly")
+  })
+}
