@@ -1,7 +1,7 @@
 # Notes
 
 ## Open questions
-- **How long may a row of rain be?** Any length is accepted, and its depth is spread evenly, which can hide a cloudburst. The example's new rain, given as one row of six hours, shows every crossing as dry. The alternative is to warn of a long wet row, or refuse it.
+None.
 
 ## Rules that must always hold
 1. No water appears or vanishes: rain equals outflow plus losses plus stored water, within tolerance.
@@ -20,6 +20,7 @@
 - A crossing that has no gauge near it is still forecast, from the values that fit the gauges elsewhere.
 - Of two middle values, the median is the lower. Peaks are rounded to 0.1 m³/s. The best fit that's given when no model fits is rounded down.
 - With fewer than 20 models kept, the forecast warns that its ranges are likely too narrow.
+- The warning of a long row of rain comes last, and is given even if the row is before `--from`.
 - Every cell's bed takes at least a liter a minute, and a hillside gives up its last liter at once, so that every flood ends.
 - A number that no real wadi has is refused as a typing mistake. A branch is 0.01 to 1,000 km long, up to 100 km wide and drains up to a million km². A row has up to 10,000 mm of rain, and a storm lasts up to 366 days. A flow is up to 10 million m³/s, and `arrival_m3_s` is at least 0.1.
 - ranges.csv may ask for up to 1,000 for `soil_mm` and `soak_mm_h`, 1,440 for `hill_minutes` and 10,000 for `bed_mm_h`, and for a `speed_m_s` from 0.1 to 20.

@@ -47,7 +47,7 @@ A wadi is a folder of CSV files. Times are on whole minutes and have an offset, 
 | storms/NAME/flow.csv | `time`, and one for each branch with a gauge at its foot | Flows in m³/s. Leave a missing reading blank, or write `NA`. 0 means dry |
 | ranges.csv, optional | `parameter`, `low`, `high` | A range to try in place of the default below |
 
-New rain has the same form as rain.csv. No rain may be missing, and a past storm's rows have to last until its final flow reading. Each row's rain is spread evenly over its period, so a long row can hide a cloudburst and its flood. For a road or a gauge partway along a branch, split the branch there.
+New rain has the same form as rain.csv. No rain may be missing, and a past storm's rows have to last until its final flow reading. Each row's rain is spread evenly over its period, so a long row can hide a cloudburst and its flood. A forecast ends with a warning that names the first row of new rain that lasts over 60 minutes, and has rain at a gauge that some branch uses. Past storms get no such warning. For a road or a gauge partway along a branch, split the branch there.
 
 ### A gauge that's lost
 Floods often take gauges away. The mere start of a flood would rule out models that the whole of it would keep, so both commands leave a lost gauge out of that storm, and say so. A gauge is *lost* if its cell in flow.csv's last row is missing, and its last reading is at least as high as all its earlier ones, even if they're all 0. A gauge with no readings isn't lost. Nor is one whose only reading is above `--gauge-error`, which is taken for a crest.
@@ -113,5 +113,6 @@ With `--from`, this is about the flows at or after that time, whenever their rai
 - **Checked on every run:** A forecast only ends once the rain is over, every channel is dry and each bed can take all the runoff that's left. It's proved that no water then leaves a branch again.
 - **Proved:** Each crossing gets a row with the ends of its own ranges, and `-` for an arrival only if it has none.
 - **Only tested:** The routing gives each lane its own model's values, and reports every outflow at its right hour. Times, peaks and the table are written out correctly. `--from` is turned into the right minute. Tests read the printed ranges back and compare them with the plain version's, on generated wadis, with and without `--from`. On a large wadi, one model's forecast matches a separate 64-bit model in Python, and the ensemble's ranges hold that flood.
+- **Only tested:** A long row of new rain gets its warning.
 
-It hasn't been tried on a real wadi's records. NOTES.md lists what a hydrologist should confirm.
+It hasn't been tried on a real wadi's records.

@@ -11,11 +11,15 @@ pub type Hour = [F32; 60]
 // `hours` ends with the last hour that has any rain.
 pub data Record { hours: List<Hour> = [], total_mm: F64 = 0.0 }
 
+// From `start` up to `end`, in minutes from the start of the rain's record.
+pub data Period { start: Size, end: Size }
+
 pub type Rain {
   pub readonly start: LocalTime,
   pub readonly minutes: Size,
   pub readonly wet_hours: Size,        // No rain falls after this many hours.
   pub readonly records: List<Record>,  // One for each of the wadi's rain gauges.
+  pub readonly long_row: Period?,      // The first row with rain that lasts over an hour.
 }
   claim every record in @records { record.hours.size <= @wet_hours }
 
@@ -47,7 +51,7 @@ pub fn read(text: Str, gauges: [Text]) -> Rain {
   first = file.rows.first() else fail Mistake { line: none, message: "there are no rows" }
 
   start = first.time(start_column)
-  var records = List.filled(gauges.size, Record {}), minutes: Size = 0
+  var records = List.filled(gauges.size, Record {}), minutes: Size = 0, long_row: Period? = none
   for row in file.rows {
     if row.time(start_column).minutes_since(start) != minutes {
       fail row.mistake("this row must start when the one above it ends")
@@ -57,12 +61,19 @@ pub fn read(text: Str, gauges: [Text]) -> Rain {
     if end <= minutes { fail row.mistake("this row must end after it starts") }
     if end > max_minutes { fail row.mistake("a storm can't last more than 366 days") }
 
-    for gauge, column in columns { records[gauge].add(minutes, end, read_depth(row, column)) }
+    for gauge, column in columns {
+      depth_mm = read_depth(row, column)
+      records[gauge].add(minutes, end, depth_mm)
+      if long_row is none and end - minutes > 60 and depth_mm > 0.0 {
+        long_row = Period { start: minutes, end }
+      }
+    }
+
     minutes = end
   }
 
   wet_hours = records.map(record => record.hours.size).max() else 0
-  Rain { start, minutes, wet_hours, records }
+  Rain { start, minutes, wet_hours, records, long_row }
 }
 
 fn read_depth(row: sheet.Row, column: sheet.Column) -> F64 {

@@ -92,6 +92,13 @@ pub fn outlooks(
     )
   }
 
+  if storm.long_row is some(row) {
+    text.add(
+      "\nThe rain from {clock(start, row.start)} to {clock(start, row.end)} is spread evenly,"
+    )
+    text.add(" which can hide a flood. Give it in rows of an hour or less.\n")
+  }
+
   text
 }
 
