@@ -153,6 +153,19 @@ test "output that's lost is reported" with scenarios {
   })
 }
 
+test "help is printed, or else reported as lost" with scenarios {
+  command = each("--help", "-h", "help", "help forecast", "calibrate --help")
+  with_wadi(() => {
+    ran = run_command(command)
+    expect (ran.exit_code, ran.stderr) == (0, "")
+    expect ran.stdout.starts_with("usage: wadi ") and ran.stdout.ends_with("\n  -h, --help\n")
+
+    process = start_command(command)
+    process.close_output()
+    expect process.wait_for_exit(1m) == 3
+  })
+}
+
 // Reads a time such as "01:30+1d" as the minutes since the first midnight.
 fn minutes_in(clock: Str) -> Int {
   (time_of_day, days) = clock.trim_suffix("d").cut('+')

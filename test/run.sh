@@ -28,3 +28,10 @@ earliest() {
   "$PROGRAM" forecast "$1" "$example/tonight.csv" | awk '/^Coast highway/ { print $6 }' | tr -d :
 }
 test "$(earliest blanked)" -le "$(earliest "$example")"
+
+# Help that's sent to a full disk is lost output.
+if [ -c /dev/full ]; then
+  code=0
+  "$PROGRAM" --help > /dev/full || code=$?
+  test "$code" = 3
+fi
