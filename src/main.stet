@@ -77,6 +77,10 @@ fn run(options: Options) {
 }
 
 fn main() -> u8 {
+  // All output goes through the one call that fails if it's lost.
+  claim never uses Stdout except [io.write_stdout, cli.read]
+  claim before cli.read(prints_help: prints) { not prints }
+
   options = cli.read<Options>("wadi") catch e { return cli.report(e) }
   run(options) catch e {
     (exit_code, message) = match e {
