@@ -76,15 +76,24 @@ fn run(options: Options) {
   }
 }
 
+fn run_or_help() {
+  options = cli.read<Options>("wadi", prints_help: false) catch e {
+    if e.reason is not :help { fail e }
+    return io.write_stdout(e.help.map(line => "{line.unquoted()}\n").join(""))
+  }
+
+  run(options)
+}
+
 fn main() -> u8 {
   // All output goes through the one call that fails if it's lost.
   claim never uses Stdout except [io.write_stdout, cli.read]
   claim before cli.read(prints_help: prints) { not prints }
 
-  options = cli.read<Options>("wadi") catch e { return cli.report(e) }
-  run(options) catch e {
+  run_or_help() catch e {
     (exit_code, message) = match e {
       Refusal(reason) => (u8(1), report.refusal(reason))
+      cli.Error(usage) => return io.report(2, "wadi: {usage.text()} (see --help)")
       BadInput(input) => (u8(2), input.message)
       io.Error(lost) => (u8(3), "the output is incomplete: {lost}")
     }
