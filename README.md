@@ -97,9 +97,10 @@ The proofs about floats are for amounts that are finite, not negative and far ab
 The routings, the bounds and the sieve are tested on small generated wadis, and on ones of 200 to 300 branches with day-long storms (src/full_size.tests).
 
 ### A missing reading is never treated as dry
-- **Proved:** Each flow reading is a number that was written in its cell, and only blank and `NA` cells are left out as a column is read. A gauge that's found to be lost keeps no readings. A cell of rain is refused unless it has a number.
+- **Proved:** Each flow reading is a number that was written in its cell, and only blank and `NA` cells are left out as a column is read. A cell of rain is refused unless it has a number.
+- **Proved:** A gauge that's found to be lost then keeps no readings, and any other keeps them all. One whose last cell is missing only keeps them if its flow was seen to fall, or it read just a crest.
 - **Proved:** In both versions of the fit, a spell of time adds one miss for each reading in it, and nothing for any other minute, whatever flowed then. If all of a storm's readings are missing, every exact fit is 1.
-- **Only tested:** Which gauges are lost, and that the others keep all their readings. On drawn gaps, the kept models are the plain version's with the lost gauges left out.
+- **Only tested:** No other gauge is taken for lost, and each lost one is named. On drawn gaps, the kept models are the plain version's with the lost gauges left out.
 - **Only tested:** Splitting the CSV into cells, reading the rain for every gauge and minute with no gaps, and giving each gauge its own branch's flows for each spell in turn.
 - **Not guaranteed:** That losing readings only widens the ranges. A missing reading adds nothing to D either, so a gauge that has gaps but isn't lost can judge models more strictly. That can make the earliest arrival later and the highest peak lower.
 

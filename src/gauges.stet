@@ -25,22 +25,39 @@ pub spec fn Gauge.is_counted_to(self, end: Int, first: Int, next: Int) -> Bool {
 
 // Reads flow.csv, which has a time and then a column for each branch that has a gauge.
 pub fn read(text: Str, valley: Wadi, storm: Rain, gauge_error: F64) -> List<Gauge> {
-  claim if succeeds {
-    every gauge in result {
-      if gauge.is_lost { gauge.readings.is_empty() }
-    }
-  }
-
   file = sheet.read(text)
   minutes = read_minutes(file, storm)
   file.columns.filter(column => column.name != "time").map(column => {
     branch = valley.find_branch(column.name)
       else fail Mistake { line: none, message: "there's no branch named {column.name}" }
-    readings = read_column(file.rows, minutes, column)
-    ends_missing = file.rows.last() is some(row) and is_missing(row.text(column))
-    is_lost = ends_missing and may_be_rising(readings, gauge_error)
-    Gauge { branch, readings: if is_lost { [] } else { readings }, is_lost }
+    read_gauge(file.rows, minutes, column, branch, gauge_error)
   })
+}
+
+fn read_gauge(
+  rows: [sheet.Row],
+  minutes: [Size],
+  column: sheet.Column,
+  branch: Size,
+  gauge_error: F64,
+) -> Gauge {
+  // A lost gauge keeps no readings, and any other keeps them all.
+  claim if succeeds and result.is_lost { result.readings.is_empty() }
+  claim if succeeds and not result.is_lost {
+    identical(result.readings, read_column(rows, minutes, column))
+  }
+
+  // One that stopped early only counts if its flow was seen to fall, or it read just a crest.
+  claim if succeeds and result.readings.last() is some(last) {
+    rows.last() is some(row) and row.text(column).size > 0 and row.text(column) != "NA"
+      or (any reading in result.readings { reading.flow_m3_s > last.flow_m3_s })
+      or result.readings.size == 1 and last.flow_m3_s > gauge_error
+  }
+
+  readings = read_column(rows, minutes, column)
+  ends_missing = rows.last() is some(row) and is_missing(row.text(column))
+  is_lost = ends_missing and may_be_rising(readings, gauge_error)
+  Gauge { branch, readings: if is_lost { [] } else { readings }, is_lost }
 }
 
 // Whether the flood may not have peaked by the last of these readings.
