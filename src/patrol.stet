@@ -47,7 +47,6 @@ pub fn Patrol.add_hour(edit self, hour: Size, branch: Size, volumes: [Row]) {
 
   here = @roads_at[branch]
   for at, index in here {
-    invariant @watches.size == @roads.size
     invariant every done in here[..at] {
       done < @roads.size and @watches[done].covers(hour, volumes, @roads[done], @from)
     }
