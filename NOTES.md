@@ -4,14 +4,18 @@
 None.
 
 ## Rules that must always hold
-1. No water appears or vanishes: rain equals outflow plus losses plus stored water, within tolerance.
-2. The models that are kept are exactly those that a plain version, run one model at a time, would keep. So each one's fit is at least the minimum.
+1. No water appears or vanishes: rain equals outflow plus losses plus stored water, within tolerance. That goes for any depth and any `speed_power`.
+2. The models that are kept are exactly those that a plain version, run one model at a time, would keep, whether or not speed goes by depth. So each one's fit is at least the minimum.
 3. A missing gauge reading is never treated as dry, and a lost gauge rules out no model in that storm.
 4. If no model fits, there's no forecast. Nor is there one if the gauges never saw a flood to fit.
-5. No kept model's flood is hidden: the ranges cover every one, and a crossing is only shown as dry if it stays dry in all of them. With `--from`, that's every flood at or after that time, whenever its rain fell.
+5. No kept model's flood is hidden: the ranges cover every one, and a crossing is only shown as dry if it stays dry in all of them. With `--from`, that's every flood at or after that time, whenever its rain fell. Every flood ends, and a forecast waits for it, however slowly it creeps.
+6. With `speed_power` fixed at 0, the kept models, their fits, and every arrival and peak are exactly those of a run that doesn't go by depth.
 
 ## Other rules
-- Each model uses the same soil, speed and bed in every branch, and large floods travel no faster than small ones. So a forecast for rain far heavier than any past storm may be late.
+- Each model uses the same soil, speed and bed in every branch. Unless speed goes by depth, large floods travel no faster than small ones, so a forecast for rain far heavier than any past storm may be late.
+- Any `speed_power` row in ranges.csv makes speed go by depth, even one from 0 to 0. So it also adds the column and the line, and has a branch of width 0 refused.
+- Of several branches of width 0, the first in the file is named. A mistake in a past storm or in ranges.csv is reported before it.
+- When speed goes by depth, the water balance allows for the time that a model's water really spent in the channels, and never for more than it would take at a depth of 0.01 m.
 - Every storm starts on dry soil and a dry bed, and the soil doesn't dry out during one. Rain that has already fallen belongs at the top of the rain file.
 - A past storm with no flow readings rules out no model, and is shown with 0 readings.
 - Lost gauges aren't named when a file or an option is refused.
