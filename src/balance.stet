@@ -1,4 +1,5 @@
 // The water balance: rain equals outflow plus losses plus stored water.
+import ./depth
 import ./models { Model }
 import ./rain { Rain }
 import ./rows { Totals, lanes }
@@ -30,8 +31,13 @@ pub fn rain_m3(valley: Wadi, storm: Rain) -> F64 {
 // that it's stored, by up to 2^-24 of it, which comes to 0.035% for each day that it travels.
 // It's also rounded as often for each cell or tributary that it passes, however quickly. The least
 // tolerance covers 800 of those.
-pub fn tolerance(run: Run, model: Model) -> F64 {
-  channel_minutes = run.km * 1000.0 / (F64(model.speed_m_s) * 60.0)
+//
+// Water that's shallower than a meter may be slower than `speed_m_s`. That only counts as far as it
+// was seen: `seen_minutes` is a limit on the mean time that the rain spent in the channels.
+pub fn tolerance(run: Run, model: Model, seen_minutes: F64 = 0.0) -> F64 {
+  at_one_meter = run.km * 1000.0 / (F64(model.speed_m_s) * 60.0)
+  at_least_depth = at_one_meter / F64(depth.least_m).pow(F64(model.speed_power))
+  channel_minutes = max(at_one_meter, min(seen_minutes, at_least_depth))
   days = (F64(model.hill_minutes) + channel_minutes) / 1440.0
   max(0.0002, 2.5e-7 * F64(run.steps)) + 0.0004 * days
 }

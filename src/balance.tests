@@ -12,6 +12,17 @@ test "the tolerance grows with the slowest route" {
   expect (tolerance(valley.longest_run, model) - 0.0006).abs() < 1e-12
 }
 
+test "by depth, the tolerance grows with the time that was seen, up to the shallowest water's" {
+  // This takes a day at a depth of a meter, and ten days at a centimeter.
+  run = Run { km: 86.4 }
+  model = Model { ..first_models(1)[0], speed_m_s: 1.0, hill_minutes: 0.0, speed_power: 0.5 }
+  (seen_days, days) = each((0.0, 1.0), (3.0, 3.0), (99.0, 10.0))
+  expect (tolerance(run, model, 1440.0 * seen_days) - 0.0002 - 0.0004 * days).abs() < 1e-9
+
+  steady = Model { ..model, speed_power: 0.0 }
+  expect tolerance(run, steady, 1440.0 * seen_days) == tolerance(run, steady)
+}
+
 test "past 800 cells and tributaries, the tolerance grows with those too" {
   valley = wadi_of("long,mouth,1,998.5,1,hill\nshort,mouth,1,5,1,hill\nmouth,,1,0.5,1,hill")
   expect valley.longest_run == Run { km: 999.0, steps: 1997 + 2 + 1 }

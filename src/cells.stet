@@ -22,10 +22,11 @@ pub inline fn Cells.bed_loss(self, bed_mm_h: F32) -> F32 {
   if loss > liter { loss } else { liter }
 }
 
+// The minutes that water takes to pass a cell.
+pub inline fn Cells.delay(self, speed_m_s: F32) -> F32 { @length_m / (speed_m_s * 60.0) }
+
 // The part of a cell's water that leaves in a minute.
-pub inline fn Cells.share(self, speed_m_s: F32) -> F32 {
-  share_for_delay(@length_m / (speed_m_s * 60.0))
-}
+pub inline fn Cells.share(self, speed_m_s: F32) -> F32 { share_for_delay(@delay(speed_m_s)) }
 
 // A store that lets this share go each minute holds water for `minutes` on average. The share is
 // never above 1, so the routing is stable however short the cell or fast the flood.

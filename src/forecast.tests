@@ -2,7 +2,10 @@ import sim
 import tasks
 import ./fit { Standard }
 import ./plain
-import ./samples { any_rain, any_wadi, first_models, gauged_storm, rain_of, truth, wadi_of }
+import ./samples {
+  any_models_by_depth, any_rain, any_wadi, any_wadi_with_widths, first_models, gauged_storm,
+  rain_of, truth, wadi_of,
+}
 
 fn plain_floods(
   valley: Wadi,
@@ -44,6 +47,26 @@ test "a flood that arrives days after the rain has ended is still seen" {
   floods = batch_floods(valley, road, [slow], storm)
   expect floods == plain_floods(valley, road, [slow], storm, 7 * 1440)
   expect floods[0].arrival is some(minute) and minute > 2 * 1440
+}
+
+test "by depth, each model's arrival and peak are the plain version's" (count: u8) {
+  valley = any_wadi_with_widths()
+  storm = any_rain(valley)
+  models = any_models_by_depth(1 + count % lanes)
+  branch = Sim.below(valley.branches.size)
+  road = Crossing { name: "ford", branch, arrival_m3_s: sim.one_of([1.0, 0.1, 100.0]) }
+  expect batch_floods(valley, road, models, storm)
+    == plain_floods(valley, road, models, storm, 1800)
+}
+
+test "a shallow flood that creeps for weeks is still seen" {
+  valley = wadi_of("top,mouth,100,0.01,10,hill\nmouth,,0,3,90000,hill")
+  storm = rain_of(valley, [(10, 20.0, 0.0)])
+  slow = Model { ..truth, speed_m_s: 0.1, bed_mm_h: 0.0, speed_power: 1.0 }
+  road = Crossing { name: "ford", branch: 1, arrival_m3_s: 0.2 }
+  floods = batch_floods(valley, road, [slow], storm)
+  expect floods == plain_floods(valley, road, [slow], storm, 60 * 1440)
+  expect floods[0].arrival is some(minute) and minute > 14 * 1440
 }
 
 test "one flood among dry models is still shown" {

@@ -19,7 +19,10 @@ pub data Model {
   hill_minutes: F32,
   speed_m_s: F32,
   bed_mm_h: F32,
+  speed_power: F32 = 0.0,  // At 0, its speed is the same at any depth.
 }
+
+pub fn any_goes_by_depth(models: [Model]) -> Bool { models.any(model => model.speed_power > 0.0) }
 
 // The low and high ends for each Parameter.
 pub type Ranges { ends: List<(F64, F64)> }

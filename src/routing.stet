@@ -2,7 +2,8 @@
 //
 // Time moves in steps of a minute, and water is counted in cubic meters. Rain that the soil doesn't
 // take collects on a branch's hillsides, and drains evenly into the cells of its channel. Each
-// cell loses some water to its bed, and passes a share of the rest to the next.
+// cell loses some water to its bed, and passes a share of the rest to the next. If speed goes by
+// depth, that share is worked out again for every cell in every minute.
 //
 // plain.tests does the same sums for one model, and has to get the same bits. So the order of the
 // arithmetic here matters.
@@ -10,9 +11,12 @@ import cpu/simd512
 import ./balance { Gone, Ledger }
 import ./cells { liter }
 import ./course { Stop }
-import ./models { Model }
+import ./depth
+import ./models { Model, any_goes_by_depth }
 import ./rain { Rain }
-import ./rows { Row, above_zero, add, add_to_totals, lanes, lanes_where, larger, row_of, zeros }
+import ./rows {
+  Row, Totals, above_zero, add, add_to_totals, lanes, lanes_where, larger, row_of, zeros,
+}
 import ./stores { is_amount, is_share }
 import ./wadi { Branch, Wadi }
 
@@ -27,6 +31,7 @@ pub type Batch {
   stack: List<Flow>,
   ground: Ground,
   gone: Gone = Gone {},
+  lingering: Totals?,  // If speed goes by depth, the sum of the channels' water at each hour's end.
 }
 
 // What's the same on every hillside.
@@ -46,10 +51,16 @@ type Hillside { m3_per_mm: F32, soil_room_mm: Row, water: Row = zeros }
 
 type Channel {
   bed_loss: Row,  // The most that one cell loses in a minute.
-  share: Row,
+  pace: Pace,
   cell_count: Size,
   is_wet: Bool = false,  // Whether any cell holds water.
 }
+
+// A lane whose power is 0 gets the same share either way.
+type Pace = steady(share: Row) | by_depth(Rating)
+
+// `delay` is a cell's at a depth of one meter, and `per_m2` is 1 over the area of its bed.
+data Rating { delay: Row, power: Row, per_m2: F32 }
 
 pub fn Batch.new(valley: Wadi, models: [Model]) -> Batch {
   require 1 <= models.size <= lanes
@@ -58,7 +69,13 @@ pub fn Batch.new(valley: Wadi, models: [Model]) -> Batch {
   soil_mm = row_of(models, model => model.soil_mm)
   speed_m_s = row_of(models, model => model.speed_m_s)
   bed_mm_h = row_of(models, model => model.bed_mm_h)
-  reaches = valley.branches.map(branch => Reach.new(branch, soil_mm, speed_m_s, bed_mm_h))
+  power: Row? = if any_goes_by_depth(models) {
+    row_of(models, model => model.speed_power)
+  } else {
+    none
+  }
+
+  reaches = valley.branches.map(branch => Reach.new(branch, soil_mm, speed_m_s, bed_mm_h, power))
   Batch {
     models,
     cells: List.filled(reaches.sum(reach => reach.channel.cell_count), zeros),
@@ -69,20 +86,33 @@ pub fn Batch.new(valley: Wadi, models: [Model]) -> Batch {
       soak_mm: row_of(models, model => model.soak_mm_h / 60.0),
       share: row_of(models, model => cells.share_for_delay(model.hill_minutes)),
     },
+    lingering: power.map(_ => [0.0; lanes]),
   }
 }
 
-simd fn Reach.new(branch: Branch, soil_mm: Row, speed_m_s: Row, bed_mm_h: Row) -> Reach {
+simd fn Reach.new(
+  branch: Branch,
+  soil_mm: Row,
+  speed_m_s: Row,
+  bed_mm_h: Row,
+  speed_power: Row?,
+) -> Reach {
   cell = cells.of(branch)
-  var bed_loss = zeros, share = zeros
+  var bed_loss = zeros, delay = zeros, share = zeros
   for k in 0..lanes {
     bed_loss[k] = cell.bed_loss(bed_mm_h[k])
+    delay[k] = cell.delay(speed_m_s[k])
     share[k] = cell.share(speed_m_s[k])
+  }
+
+  pace: Pace = match speed_power {
+    some(power) => :by_depth(Rating { delay, power, per_m2: 1.0 / cell.bed_m2 })
+    none => :steady(share)
   }
 
   Reach {
     hillside: Hillside { m3_per_mm: F32(branch.area_km2 * 1000.0), soil_room_mm: soil_mm },
-    channel: Channel { bed_loss, share, cell_count: cell.count },
+    channel: Channel { bed_loss, pace, cell_count: cell.count },
   }
 }
 
@@ -149,8 +179,11 @@ pub fn Batch.run_hour(edit self, valley: Wadi, storm: Rain, watch: fn(Size, [Row
     }
   }
 
+  if edit @lingering is some(total) { add_all(edit total, @cells) }
   @hours_done += 1
 }
+
+simd fn add_all(edit totals: Totals, rows: [Row]) { add_to_totals(edit totals, sum(rows)) }
 
 // A claim can name this, and not `watch` itself.
 fn show(watch: fn(Size, [Row]), branch: Size, volumes: [Row]) { watch(branch, volumes) }
@@ -167,10 +200,18 @@ pub fn Batch.check_balance(self, valley: Wadi, storm: Rain) {
 
   rain_m3 = balance.rain_m3(valley, storm)
   for lane, ledger in @ledgers() {
-    if not ledger.accounts_for(rain_m3, balance.tolerance(valley.longest_run, @models[lane])) {
+    tolerance = balance.tolerance(valley.longest_run, @models[lane], @seen_minutes(lane, rain_m3))
+    if not ledger.accounts_for(rain_m3, tolerance) {
       panic("a model's outflow, losses and stored water don't add up to the rain")
     }
   }
+}
+
+// A limit on the mean time that the rain has spent in the channels. In any minute, they hold no
+// more than they did as that hour began, plus that hour's runoff.
+fn Batch.seen_minutes(self, lane: Size, rain_m3: F64) -> F64 {
+  total = @lingering else return 0.0
+  if rain_m3 > 0.0 { 60.0 * (total[lane] / rain_m3 + 1.0) } else { 0.0 }
 }
 
 simd fn Batch.ledgers(self) -> List<Ledger> {
@@ -337,9 +378,23 @@ inline fn Channel.can_take(self, runoff: [Row]) -> Bool {
 // Takes each minute's `flow` in at the head, and leaves there what comes out at the foot. Returns
 // what the bed took.
 inline fn Channel.run_hour(edit self, edit held: [Row], edit flow: [Row], runoff: [Row]) -> Row {
+  sunk = match @pace {
+    :steady(share) => run_steadily(edit held, edit flow, runoff, @bed_loss, share)
+    :by_depth(rating) => run_by_depth(edit held, edit flow, runoff, @bed_loss, rating)
+  }
+
+  @is_wet = above_zero(sum(held)) != 0
+  sunk
+}
+
+inline fn run_steadily(
+  edit held: [Row],
+  edit flow: [Row],
+  runoff: [Row],
+  bed_loss: Row,
+  share: Row,
+) -> Row {
   var sides = [zeros; 60], sunk = zeros
-  bed_loss = @bed_loss
-  share = @share
   count = held.size
 
   // Each cell is a minute behind the one above it, so that none has to wait for another.
@@ -350,25 +405,99 @@ inline fn Channel.run_hour(edit self, edit held: [Row], edit flow: [Row], runoff
 
     var lost = zeros
     for index in max(step - 59, 0)..min(step + 1, count) {
-      edit cell = held[index]
-      edit moving = flow[step - index]
-      side = sides[step - index]
-      var kept = zeros, passed = zeros
-      for k in 0..lanes {
-        parting = stores.flow(cell[k], side[k], moving[k], bed_loss[k], share[k])
-        lost[k] += parting.lost
-        passed[k] = parting.passed
-        kept[k] = parting.kept
-      }
-
-      (cell, moving) = (kept, passed)
+      minute = step - index
+      run_cell(edit held[index], edit flow[minute], edit lost, sides[minute], bed_loss, share)
     }
 
     add(edit sunk, lost)
   }
 
-  @is_wet = above_zero(sum(held)) != 0
   sunk
+}
+
+// The cells go in the same order. But a share takes a long chain of arithmetic, and a core only
+// overlaps short ones. So each part of the chain is done for all of a step's cells before the next.
+simd fn run_by_depth(
+  edit held: [Row],
+  edit flow: [Row],
+  runoff: [Row],
+  bed_loss: Row,
+  rating: Rating,
+) -> Row {
+  require flow.size == 60, runoff.size == 60
+
+  simd512.enable()
+  var sides = [zeros; 60]
+  var depths = [zeros; 60]
+  var logs = [zeros; 60]
+  var slowings = [zeros; 60]
+  var sunk = zeros
+  count = held.size
+  for step in 0..count + 59 {
+    if step < 60 {
+      for k in 0..lanes { sides[step][k] = runoff[step][k] / F32(count) }
+    }
+
+    (first, end) = (max(step + 1 - count, 0), min(step + 1, 60))
+    for minute in first..end {
+      (cell, moving) = (held[step - minute], flow[minute])
+      for k in 0..lanes {
+        left = stores.after_loss(cell[k], sides[minute][k], moving[k], bed_loss[k])
+        depths[minute][k] = depth.of(left, rating.per_m2)
+      }
+    }
+
+    for minute in first..end {
+      for k in 0..lanes { logs[minute][k] = depth.log2(depths[minute][k]) }
+    }
+
+    for minute in first..end {
+      for k in 0..lanes {
+        slowings[minute][k] = depth.slowing(logs[minute][k], rating.power[k])
+      }
+    }
+
+    var lost = zeros
+    for minute in first..end {
+      var share = zeros
+      for k in 0..lanes {
+        share[k] = cells.share_for_delay(rating.delay[k] * slowings[minute][k])
+      }
+
+      run_cell(
+        edit held[step - minute],
+        edit flow[minute],
+        edit lost,
+        sides[minute],
+        bed_loss,
+        share,
+      )
+    }
+
+    add(edit sunk, lost)
+  }
+
+  sunk
+}
+
+// Turns `moving` from what comes into a cell in a minute into what leaves it.
+inline fn run_cell(
+  edit cell: Row,
+  edit moving: Row,
+  edit lost: Row,
+  side: Row,
+  bed_loss: Row,
+  share: Row,
+) {
+  var kept = zeros, passed = zeros
+  for k in 0..lanes {
+    parting = stores.flow(cell[k], side[k], moving[k], bed_loss[k], share[k])
+    lost[k] += parting.lost
+    passed[k] = parting.passed
+    kept[k] = parting.kept
+  }
+
+  (cell, moving) = (kept, passed)
 }
 
 inline fn sum(rows: [Row]) -> Row {

@@ -1,7 +1,9 @@
 import sim
 import tasks
 import ./plain
-import ./samples { any_rain, any_wadi, first_models, rain_of, wadi_of }
+import ./samples {
+  any_models_by_depth, any_rain, any_wadi, any_wadi_with_widths, first_models, rain_of, wadi_of,
+}
 
 // Loses nothing but a liter a minute in each cell, and moves 120 m a minute.
 const paved = Model {
@@ -147,4 +149,75 @@ test "a leak stops the run" {
   batch.check_balance(valley, storm)
   batch.cells[1][1] = 0.0
   expect tasks.isolated(() => batch.check_balance(valley, storm)) fails tasks.StopReport { .. }
+}
+
+test "by depth, every lane has the plain version's flows" (count: u8) {
+  valley = any_wadi_with_widths()
+  expect_plain_flows(valley, any_rain(valley), any_models_by_depth(1 + count % lanes), 4)
+}
+
+test "by depth, a channel of over 60 cells has the plain version's flows" {
+  valley = wadi_of("top,mouth,90,1,10,hill\nmouth,,5,33,10,coast")
+  model = Model { ..paved, speed_power: 0.67 }
+  expect_plain_flows(valley, rain_of(valley, [(70, 90.0, 9.0)]), [paved, model], 4)
+}
+
+test "a power of 0 gives the steady flows, whichever models share its batch" (count: u8) {
+  valley = any_wadi_with_widths()
+  storm = any_rain(valley)
+  models = first_models(1 + count % (lanes - 1))
+  steady = run(valley, storm, models, 4)
+  for branch, flows in run(valley, storm, models + [Model { ..paved, speed_power: 1.0 }], 4) {
+    for minute, row in flows {
+      expect row[..models.size] == steady[branch][minute][..models.size]
+    }
+  }
+}
+
+test "a cell passes on the share that its depth gives, once its bed has had its fill" {
+  // One cell of 5,000 m² gets all the rain in its first minute, and its bed takes 5 m³ of that.
+  (rain_mm, depth_m) = each((0.01, 0.01), (1.255, 0.25), (5.005, 1.0), (20.005, 4.0), (99.0, 10.0))
+  model = Model { ..paved, bed_mm_h: 60.0, speed_power: each(F32(0.5), 1.0) }
+  speed_m_s = 2.0 * depth_m.pow(F64(model.speed_power))
+  passed_m3 = (rain_mm * 1000.0 - 5.0) / (1.0 + 500.0 / speed_m_s / 60.0)
+  flow = outlet_flow(wadi_of("a,,1,0.5,10,hill"), [(1, rain_mm, 0.0)], model)
+  expect (flow[0] * 60.0 / passed_m3 - 1.0).abs() < 2e-6
+}
+
+test "by depth, the water balances at every hour, and every flood ends for good" (count: u8) {
+  valley = any_wadi_with_widths()
+  storm = any_rain(valley)
+  rain_m3 = balance.rain_m3(valley, storm)
+  var batch = after_storm(valley, storm, any_models_by_depth(1 + count % lanes))
+  while not batch.is_spent(storm) {
+    batch.run_hour(valley, storm, (_, _) => {})
+    expect batch.ledgers().all(ledger => ledger.accounts_for(rain_m3, 1e-5))
+  }
+
+  expect batch.is_dry_for_good(storm)
+  batch.check_balance(valley, storm)
+}
+
+test "a small leak stops the run, though the shallowest water would take years" {
+  sim.allow_panics(1)
+  valley = wadi_of("a,,1000,200,10,hill")
+  storm = rain_of(valley, [(60, 60.0, 0.0)])
+  var batch = after_storm(valley, storm, [Model { ..paved, speed_m_s: 0.5, speed_power: 1.0 }])
+  batch.check_balance(valley, storm)
+
+  // This is one of 400 cells.
+  batch.cells[200][0] = 0.0
+  expect tasks.isolated(() => batch.check_balance(valley, storm)) fails tasks.StopReport { .. }
+}
+
+test "the time that water is seen to linger is at most two hours over its real time" {
+  // It's never a centimeter deep, so it takes 5,000 minutes to run these 6 km.
+  valley = wadi_of("top,mouth,100,0.01,100000,hill\nmouth,,0,5.99,100000,hill")
+  storm = rain_of(valley, [(1, 1.0, 0.0)])
+  var batch = Batch.new(valley, [Model { ..paved, speed_power: 1.0 }])
+  while not batch.is_spent(storm) {
+    batch.run_hour(valley, storm, (_, _) => {})
+  }
+
+  expect 5000.0 <= batch.seen_minutes(0, 100_000.0) <= 5120.0
 }

@@ -27,13 +27,13 @@ pub fn rain_of(valley: Wadi, periods: [(Int, F64, F64)]) -> Rain {
 }
 
 // Up to five branches, named b0 onward, with forks, several outlets, bare channels and lined ones.
-pub fn any_wadi() -> Wadi {
+pub fn any_wadi(least_width_m: F64 = 0.0) -> Wadi {
   var rows = ""
   for index in 0..1 + Sim.below(5) {
     target = Sim.below(index + 1)
     rows.add("b{index},{if target == index { "" } else { "b{target}" }},")
     rows.add("{sim.one_of([12.0, 0.0, 0.3, 150.0])},{sim.one_of([1.3, 0.01, 0.5, 3.0])},")
-    rows.add("{sim.one_of([20.0, 0.0, 300.0])},{sim.one_of(["hill", "coast"])}\n")
+    rows.add("{sim.one_of([20.0, least_width_m, 300.0])},{sim.one_of(["hill", "coast"])}\n")
   }
 
   wadi_of(rows)
@@ -52,6 +52,15 @@ pub fn any_rain(valley: Wadi) -> Rain {
 pub fn first_models(count: Size) -> List<Model> {
   ranges = Ranges.defaults()
   List.filled_by(count, index => ranges.model(index + 1))
+}
+
+// A wadi in which speed can go by depth. Its narrowest channels may be too narrow for an F32.
+pub fn any_wadi_with_widths() -> Wadi { any_wadi(sim.one_of([0.5, 1e-50])) }
+
+// The first models, with powers that include both ends of what's allowed.
+pub fn any_models_by_depth(count: Size) -> List<Model> {
+  first_models(count)
+    .map(model => Model { ..model, speed_power: sim.one_of([F32(0.67), 0.0, 1.0, 0.05]) })
 }
 
 // The model that made the sample storms' floods.

@@ -103,6 +103,12 @@ pub inline fn flow(held: F32, side: F32, above: F32, bed_loss: F32, share: F32) 
   Parting { passed, kept, lost }
 }
 
+// What's left in that cell once its bed has had its fill, and before any is passed on.
+pub inline fn after_loss(held: F32, side: F32, above: F32, bed_loss: F32) -> F32 {
+  total = held + side + above
+  total - smaller(total, bed_loss)
+}
+
 // The rough versions count a store before it passes its water on. So each begins by giving up
 // `share` of what it held, and keeping `stay`.
 spec fn is_rest_of(stay: F32, share: F32) -> Bool { is_share(share) and stay == 1.0 - share }
