@@ -27,6 +27,14 @@ pub fn rain_m3(valley: Wadi, storm: Rain) -> F64 {
   })
 }
 
+// The rain of the storm's first `hours`. Only once it's over can that come from the file's totals.
+pub fn rain_m3_by(valley: Wadi, storm: Rain, hours: Size) -> F64 {
+  if hours >= storm.wet_hours { return rain_m3(valley, storm) }
+  valley.branches.sum(
+    branch => storm.depth_mm(branch.rain_gauge, hours * 60) * branch.area_km2 * 1000.0
+  )
+}
+
 // The part of the rain that may go unaccounted for. Water is rounded four times for each minute
 // that it's stored, by up to 2^-24 of it, which comes to 0.035% for each day that it travels.
 // It's also rounded as often for each cell or tributary that it passes, however quickly. The least

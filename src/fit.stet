@@ -39,7 +39,9 @@ pub fn measure(valley: Wadi, storm: Storm, models: [Model], gauge_error: F64) ->
 }
 
 // Each model's error at one gauge, over the readings before `next`.
-type Errors { totals: [F64; lanes] = [0.0; lanes], next: Size = 0 }
+pub type Errors { pub readonly totals: [F64; lanes] = [0.0; lanes], next: Size = 0 }
+
+pub fn Errors.new() -> Errors { Errors {} }
 
 // `gauge_at` has the index of the gauge on each branch that has one.
 fn measure_batch(
@@ -111,7 +113,7 @@ spec fn with_misses(
 }
 
 // A reading is compared with the minute that ends at its time.
-simd fn Errors.add_hour(edit self, hour: Size, volumes: [Row], gauge: Gauge, gauge_error: F64) {
+pub simd fn Errors.add_hour(edit self, hour: Size, volumes: [Row], gauge: Gauge, gauge_error: F64) {
   // Each reading counts once. A minute that has none adds nothing, whatever flowed in it.
   claim gauge.is_counted_to(hour * 60 + 60, old @next, @next)
   claim every k in 0..lanes {
@@ -139,7 +141,7 @@ simd fn Errors.add_hour(edit self, hour: Size, volumes: [Row], gauge: Gauge, gau
 }
 
 // Counts the readings up to the minute `end`, at which no model had any flow.
-simd fn Errors.add_dry_spell(edit self, end: Size, gauge: Gauge, gauge_error: F64) {
+pub simd fn Errors.add_dry_spell(edit self, end: Size, gauge: Gauge, gauge_error: F64) {
   claim gauge.is_counted_to(end, old @next, @next)
   claim every k in 0..lanes {
     identical(

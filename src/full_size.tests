@@ -18,14 +18,14 @@ const day = 1440
 
 // 200 to 300 branches of up to 13 km, all draining through b0. Each flows into one of the `reach`
 // before it, so the wadi is anything from one long channel to a bush.
-fn any_large_wadi() -> Wadi {
+fn any_large_wadi(least_width_m: F64 = 0.0) -> Wadi {
   reach = sim.one_of([20, 1, 3, 300])
   var text = ""
   for index in 0..200 + Sim.below(101) {
     target = if index == 0 { "" } else { "b{index - 1 - Sim.below(min(reach, index))}" }
     length_km = 0.01 * F64(1 + Sim.below(sim.one_of([200, 200, 200, 1300])))
     text.add("b{index},{target},{0.1 * F64(Sim.below(200))},{length_km},")
-    text.add("{sim.one_of([8.0, 0.0, 25.0, 90.0])},{sim.one_of(["hill", "coast"])}\n")
+    text.add("{sim.one_of([8.0, least_width_m, 25.0, 90.0])},{sim.one_of(["hill", "coast"])}\n")
   }
 
   wadi_of(text)
@@ -128,6 +128,27 @@ test "the bounds hold each exact fit, and the sieve keeps one that's just the mi
   bounds = Screen.new(valley, course.through(valley), storm, standard).bounds(storm, models, false)
   for lane, exact in fits { expect bounds.low[lane] <= exact <= bounds.high[lane] }
 
+  indexes = List.filled_by(lanes, lane => u32(lane)).filter(lane => fits[lane] >= standard.min_fit)
+  expect sieve.survivors(valley, [storm], :given(models), standard)
+    == Survivors { indexes, left_after: [indexes.size] }
+}
+
+test "by depth, exact flows are the plain version's, and the sieve keeps a fit that's just the minimum" (
+  _seed: u8,
+) {
+  set_time_limit(120s)
+  valley = any_large_wadi(least_width_m: 0.5)
+  storm = any_day_long_storm(valley)
+  models = any_models()
+    .map(model => Model { ..model, speed_power: sim.one_of([F32(0.05), 0.0, 0.67, 1.0]) })
+  chosen = Sim.below(lanes)
+  expect exact_volumes(valley, storm.rain, models)
+      .map(volumes => volumes.map(volume => volume[chosen] / 60.0))
+    == plain.flows(valley, storm.rain, models[chosen], day)
+
+  fits = fit.measure(valley, storm, models, 0.5)
+  passing = fits.filter_map(exact => fit.MinFit.of(exact))
+  standard = Standard { min_fit: sim.one_of(passing + [0.8]), gauge_error: 0.5 }
   indexes = List.filled_by(lanes, lane => u32(lane)).filter(lane => fits[lane] >= standard.min_fit)
   expect sieve.survivors(valley, [storm], :given(models), standard)
     == Survivors { indexes, left_after: [indexes.size] }

@@ -196,9 +196,7 @@ simd fn join(edit flow: Flow, edit tributary: Flow) {
 
 // Panics if any model has gained or lost water, since only a bug could make it do so.
 pub fn Batch.check_balance(self, valley: Wadi, storm: Rain) {
-  require @hours_done >= storm.wet_hours
-
-  rain_m3 = balance.rain_m3(valley, storm)
+  rain_m3 = balance.rain_m3_by(valley, storm, @hours_done)
   for lane, ledger in @ledgers() {
     tolerance = balance.tolerance(valley.longest_run, @models[lane], @seen_minutes(lane, rain_m3))
     if not ledger.accounts_for(rain_m3, tolerance) {

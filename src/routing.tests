@@ -198,6 +198,20 @@ test "by depth, the water balances at every hour, and every flood ends for good"
   batch.check_balance(valley, storm)
 }
 
+test "while it's still raining, the water balances against the rain so far" {
+  sim.allow_panics(1)
+  valley = wadi_of("top,mouth,30,2,20,hill\nmouth,,5,3,40,coast")
+  storm = rain_of(valley, [(100, 60.0, 0.0), (100, 9.0, 50.0)])
+  var batch = Batch.new(valley, [Model { ..paved, speed_power: 0.5 }])
+  for _ in 0..each(1, 2, 3) {
+    batch.run_hour(valley, storm, (_, _) => {})
+  }
+
+  batch.check_balance(valley, storm)
+  batch.cells[1][0] = 0.0
+  expect tasks.isolated(() => batch.check_balance(valley, storm)) fails tasks.StopReport { .. }
+}
+
 test "a small leak stops the run, though the shallowest water would take years" {
   sim.allow_panics(1)
   valley = wadi_of("a,,1000,200,10,hill")

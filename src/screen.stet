@@ -2,13 +2,17 @@
 //
 // The root of a model's error is its distance from the flows that the readings allow. So if two
 // versions of its flow are within some slack of each other, their roots are too.
+//
+// There's no slack for a speed that goes by depth, so such models are routed exactly. Then the
+// saving comes from leaving out the rest of the wadi, and from stopping early.
 import cpu/simd512
 import ./catchment { Catchment }
 import ./course { Stop }
-import ./fit { Standard, Storm, fit_for }
+import ./fit { Errors, Standard, Storm, fit_for }
 import ./gauges { Gauge }
-import ./models { Model }
+import ./models { Model, any_goes_by_depth }
 import ./rough { Batch, span }
+import ./routing
 import ./rows { Mask, Row, Totals, lanes, lanes_where }
 import ./wadi { Wadi }
 
@@ -17,8 +21,10 @@ pub data Bounds { low: [F64; lanes], high: [F64; lanes] }
 
 pub type Screen {
   pub readonly land: Catchment,
-  targets: List<Target>,  // One for each of the catchment's lookouts.
-  last_minute: Size,      // That of the last reading.
+  part: Wadi,                  // The same land, for exact routing.
+  target_at: Map<Size, Size>,  // For each of the part's branches that has a lookout.
+  targets: List<Target>,       // One for each of the catchment's lookouts.
+  last_minute: Size,           // That of the last reading.
   pub readonly standard: Standard,
 }
 
@@ -42,7 +48,13 @@ pub fn Screen.new(valley: Wadi, stops: [Stop], storm: Storm, standard: Standard)
     last_minute = max(last_minute, gauge.readings.last()?.minute else 0)
   }
 
-  Screen { land, targets, last_minute, standard }
+  var target_at = Map<Size, Size>()
+  for place, stop in stops {
+    if gauge_at.has(stop.branch) { target_at.put(place, target_at.size) }
+  }
+
+  part = valley.part(stops.map(stop => stop.branch))
+  Screen { land, part, target_at, targets, last_minute, standard }
 }
 
 fn least_gap(gauge: Gauge) -> Int {
@@ -64,7 +76,9 @@ type Misses {
 
 // An error only grows, so this stops as soon as every model is sure to be below the standard.
 pub fn Screen.bounds(self, storm: Storm, models: [Model], is_audited: Bool) -> Bounds {
-  claim Batch.check_balance returned _
+  claim Batch.check_balance returned _ or routing.Batch.check_balance returned _
+
+  if any_goes_by_depth(models) { return @exact_bounds(storm, models) }
 
   gauge_error = @standard.gauge_error
   var batch = Batch.new(@land, models, is_audited), misses = List.filled(@targets.size, Misses {})
@@ -95,6 +109,34 @@ pub fn Screen.bounds(self, storm: Storm, models: [Model], is_audited: Bool) -> B
 
   if hopeful == 0 { bounds.low = [-F64.infinity(); lanes] }
   bounds
+}
+
+// Both bounds are the exact fit, unless it stops early.
+fn Screen.exact_bounds(self, storm: Storm, models: [Model]) -> Bounds {
+  gauge_error = @standard.gauge_error
+  var batch = routing.Batch.new(@part, models), errors = List.filled(@targets.size, Errors.new())
+  var fits = [1.0; lanes], is_hopeless = false
+  for hour in 0..storm.rain.hours() {
+    if not batch.is_spent(storm.rain) {
+      batch.run_hour(@part, storm.rain, (branch, volumes) => {
+        index = @target_at.get(branch) else return
+        errors[index].add_hour(hour, volumes, storm.gauges[@targets[index].gauge], gauge_error)
+      })
+    }
+
+    for index, target in @targets {
+      errors[index].add_dry_spell(hour * 60 + 60, storm.gauges[target.gauge], gauge_error)
+      for k in 0..lanes {
+        fits[k] = min(fits[k], fit_for(errors[index].totals[k], target.dry_error))
+      }
+    }
+
+    is_hopeless = fits.all(best => best < @standard.min_fit)
+    if is_hopeless or hour * 60 + 60 >= @last_minute { break }
+  }
+
+  batch.check_balance(@part, storm.rain)
+  Bounds { low: if is_hopeless { [-F64.infinity(); lanes] } else { fits }, high: fits }
 }
 
 // An F64 sum of a year's readings is off by far less than this part of it.

@@ -1,7 +1,10 @@
 import sim
 import ./course
 import ./plain
-import ./samples { any_storm, any_wadi, first_models, gauged_storm, rain_of, truth, wadi_of }
+import ./samples {
+  any_models_by_depth, any_storm, any_wadi, any_wadi_with_widths, first_models, gauged_storm,
+  rain_of, truth, wadi_of,
+}
 
 test "the bounds hold the plain version's fit" (count: u8) {
   valley = any_wadi()
@@ -21,6 +24,33 @@ test "the bounds hold the plain version's fit" (count: u8) {
   for lane, model in models {
     exact = plain.worst_fit(valley, Storm { ..storm, gauges }, model, standard.gauge_error)
     expect bounds.low[lane] <= exact <= bounds.high[lane]
+  }
+}
+
+test "by depth, the bounds are the plain version's fit, unless every model misses" (count: u8) {
+  valley = any_wadi_with_widths()
+  storm = any_storm(valley)
+  standard = Standard {
+    min_fit: sim.one_of([0.8, 0.01, 1.0]),
+    gauge_error: sim.one_of([0.5, 0.0, 20.0]),
+  }
+
+  stops = course.through(valley)
+  foot = Sim.below(stops.size)
+  above = stops[stops[foot].first..=foot]
+  gauges = storm.gauges.filter(gauge => above.any(stop => stop.branch == gauge.branch))
+
+  models = any_models_by_depth(count % lanes) + [Model { ..truth, speed_power: 0.05 }]
+  bounds = Screen.new(valley, above, storm, standard).bounds(storm, models, false)
+  fits = models.map(
+    model => plain.worst_fit(valley, Storm { ..storm, gauges }, model, standard.gauge_error)
+  )
+  for lane, exact in fits {
+    if fits.all(other => other < standard.min_fit) {
+      expect bounds.low[lane] <= exact <= bounds.high[lane] < standard.min_fit
+    } else {
+      expect bounds.low[lane] == exact == bounds.high[lane]
+    }
   }
 }
 

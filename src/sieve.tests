@@ -3,7 +3,8 @@ import tasks
 import ./models { Model }
 import ./plain
 import ./samples {
-  any_rain, any_storm, any_wadi, first_models, gauged_storm, rain_of, truth, wadi_of,
+  any_models_by_depth, any_rain, any_storm, any_wadi, any_wadi_with_widths, first_models,
+  gauged_storm, rain_of, truth, wadi_of,
 }
 
 fn expect_plain_answer(valley: Wadi, storms: [Storm], standard: Standard, models: [Model]) {
@@ -36,6 +37,21 @@ test "with gauges anywhere, the models that pass are the plain version's" (count
   storms = List.filled_by(Sim.below(4), _ => any_sparse_storm(valley))
   models = first_models(count % 70) + [truth]
   expect_plain_answer(valley, storms, standard, models)
+}
+
+test "by depth, the models that pass are the plain version's, even at just the minimum" (
+  count: u8,
+) {
+  valley = any_wadi_with_widths()
+  storms = List.filled_by(1 + Sim.below(3), _ => any_sparse_storm(valley))
+  near = Model { ..truth, speed_power: 0.05 }
+  models = any_models_by_depth(count % 50) + [near, truth]
+  gauge_error = sim.one_of([0.5, 0.0, 30.0])
+  exact = plain.worst_fit(valley, storms[0], near, gauge_error)
+  for bar in [0.01, exact, exact + F64.epsilon()] {
+    min_fit = fit.MinFit.of(bar) else continue
+    expect_plain_answer(valley, storms, Standard { min_fit, gauge_error }, models)
+  }
 }
 
 test "a pool that's large enough to be tried at an upper gauge first gives the same answer" {

@@ -26,6 +26,22 @@ pub fn Wadi.find_branch(self, name: Str) -> Size? {
   @branches.find_where(branch => branch.name == name)
 }
 
+// The wadi that some branches make by themselves. They have to be upstream first, and be all those
+// that drain through the last of them.
+pub fn Wadi.part(self, indexes: [Size]) -> Wadi {
+  var branches = List<Branch>(), places = Map<Size, Size>()
+  for place, index in indexes {
+    branch = @branches[index]
+    tributaries = branch.tributaries.map(
+      above => places.get(above) else panic("a part has all that's upstream")
+    )
+    branches.push(Branch { ..branch, tributaries, is_outlet: place == indexes.size - 1 })
+    places[index] = place
+  }
+
+  Wadi { branches, rain_gauges: @rain_gauges, longest_run: longest_run(branches) }
+}
+
 // Reads branches.csv, whose rows may be in any order.
 pub fn read(text: Str) -> Wadi {
   file = sheet.read(text)
