@@ -15,9 +15,14 @@ pub data BadInput { message: Text }
 // All that's known of a wadi and its past.
 pub data Survey { valley: Wadi, storms: List<Storm>, ranges: Ranges }
 
-pub fn read_survey(folder: Path, gauge_error: F64) -> Survey {
-  valley = load("{folder}/branches.csv", wadi.read)
-  Survey { valley, storms: read_storms(folder, valley, gauge_error), ranges: read_ranges(folder) }
+pub fn read_survey(folder: Path, gauge_error: F64, by_depth: Bool) -> Survey {
+  branches = fetch("{folder}/branches.csv")
+  valley = branches.parse(wadi.read)
+  storms = read_storms(folder, valley, gauge_error)
+  var ranges = read_ranges(folder)
+  if by_depth { ranges.is_by_depth = true }
+  if ranges.is_by_depth { branches.parse(wadi.check_widths) }
+  Survey { valley, storms, ranges }
 }
 
 pub fn read_crossings(folder: Path, valley: Wadi) -> List<Crossing> {

@@ -16,6 +16,7 @@ data Options {
   models: ModelCount = 50_000,  // how many models to try
   min_fit: fit.MinFit = 0.8,  // the fit that a model needs at every gauge, where 1 is perfect
   gauge_error: fit.GaugeError = 0.5,  // how far off a flow gauge may be, in m³/s
+  by_depth: Bool = false,  // let deep floods travel faster than shallow ones
   from: LocalTime?,  // in a forecast, count arrivals and peaks only from this time on
 } where from is none or command is :forecast(_, _), "--from is only for forecast"
 
@@ -60,18 +61,20 @@ fn run(options: Options) {
 
   match options.command {
     :calibrate(folder) => {
-      survey = files.read_survey(folder.path(), options.gauge_error)
+      survey = files.read_survey(folder.path(), options.gauge_error, options.by_depth)
       kept = calibrate(survey, options)
-      io.write_stdout(report.members(kept.with_fits()))
+      io.write_stdout(report.members(kept.with_fits(), survey.ranges.is_by_depth))
     }
     :forecast(folder, rain_file) => {
-      survey = files.read_survey(folder.path(), options.gauge_error)
+      survey = files.read_survey(folder.path(), options.gauge_error, options.by_depth)
       roads = files.read_crossings(folder.path(), survey.valley)
       storm = files.read_rain(rain_file.path(), survey.valley)
       from = options.from_minute(storm)
       kept = calibrate(survey, options)
       outlooks = forecast.run(survey.valley, roads, kept, storm, from else 0)
-      io.write_stdout(report.outlooks(roads, outlooks, kept, storm, from))
+      io.write_stdout(
+        report.outlooks(roads, outlooks, kept, storm, from, survey.ranges.is_by_depth)
+      )
     }
   }
 }

@@ -2,6 +2,7 @@
 import sim
 import server/scenarios { CommandResult, run_command, start_command, write_file }
 import ./gauges { Gauge, Reading }
+import ./models
 import ./plain
 import ./samples { any_wadi, at }
 import ./wadi
@@ -175,8 +176,8 @@ fn minutes_in(clock: Str) -> Int {
 
 // Writes the wadi to g/, with a crossing on every branch and one more branch that's gauged. Its one
 // reading is so large that any flow at all is a fit above 0.
-fn write_wadi(valley: wadi.Wadi, arrival_m3_s: F64) {
-  var text = "name,flows_into,area_km2,length_km,width_m,rain_gauge\ngauged,,100,0.01,0,hill\n"
+fn write_wadi(valley: wadi.Wadi, arrival_m3_s: F64, gauged_width_m: Int = 0) {
+  var text = "name,flows_into,area_km2,length_km,width_m,rain_gauge\ngauged,,100,0.01,{gauged_width_m},hill\n"
   var roads = "name,branch,arrival_m3_s\n"
   for index, branch in valley.branches {
     below = valley.branches.first_where(other => other.tributaries.has(index))?.name else ""
@@ -585,5 +586,219 @@ test "whatever its rows, new rain is never spread over more than an hour without
 
     // The past storm's one row lasts two hours.
     expect not ran.stderr.contains("spread evenly")
+  })
+}
+
+// April's storm has 14 mm in half an hour, and May's has 40. Each gauge has twelve cells, which are
+// 15 minutes apart.
+fn write_season(month: Str, upper: Str, lower: Str) {
+  depth_mm = if month == "april" { 14 } else { 40 }
+  var text = "time,upper,lower\n"
+  lower_cells = lower.split(',').list()
+  for row, cell in upper.split(',').list() {
+    text.add("{at(15 * row + 15)},{cell},{lower_cells[row]}\n")
+  }
+
+  write_file(
+    "w/storms/{month}/rain.csv",
+    "start,end,hill\n{at(0)},{at(30)},{depth_mm}\n{at(30)},{at(180)},0",
+  )
+  write_file("w/storms/{month}/flow.csv", text)
+}
+
+fn write_widths(upper_m: Int, lower_m: Int) {
+  write_file(
+    "w/branches.csv",
+    """
+      name,flows_into,area_km2,length_km,width_m,rain_gauge
+      upper,lower,20,3,{upper_m},hill
+      lower,,0,5,{lower_m},hill
+      """,
+  )
+}
+
+const hill_ranges = "parameter,low,high\nsoil_mm,6,10\nsoak_mm_h,4,8\nhill_minutes,10,25\n"
+const tonight = "start,end,hill\n2027-01-07T19:00:00+04:00,2027-01-07T19:30:00+04:00"
+
+// No one speed fits both of these floods.
+fn with_small_and_large_floods(scene: fn()) {
+  scenarios.run(main, autostart: false, () => {
+    write_widths(15, 40)
+    write_file("w/crossings.csv", "name,branch,arrival_m3_s\nFord,upper,2\nHighway,lower,5\n")
+    write_file("w/ranges.csv", hill_ranges)
+    write_season("april", "0,14,36,22,12,6,4,2,1,1,0,0", "0,0,0,0,0,3,13,13,10,8,5,4")
+    write_season("may", "39,283,175,79,37,18,9,5,3,2,1,1", "0,0,56,197,122,74,46,30,20,14,10,7")
+    write_file("new.csv", "{tonight},60")
+    scene()
+  })
+}
+
+test "--by-depth fits both a small flood and a large one" with scenarios {
+  stdout = """
+    Rain from 19:00 on 2027-01-07 (UTC+04:00) to 19:30, and none after that.
+    Speed goes by depth, with a power of 0.26 to 0.77.
+
+              Reached in  Arrival                   Peak m³/s
+    Crossing      models  earliest  median  latest     lowest  median  highest
+    Ford        31 of 31  19:05     19:06   19:07       341.1   436.7    541.5
+    Highway     31 of 31  19:31     19:35   19:40       280.1   367.3    451.4
+
+    """
+  with_small_and_large_floods(() => {
+    ran = run_command("forecast w new.csv --models 1000 --by-depth")
+    expect (ran.exit_code, ran.stdout) == (0, stdout)
+  })
+}
+
+test "by depth, calibrate lists each model's power" with scenarios {
+  stdout = """
+    model,soil_mm,soak_mm_h,hill_minutes,speed_m_s,bed_mm_h,speed_power,fit
+    58,7.4375,5.876543,19.84,1.5816326,62.809917,0.38816568,0.890
+    114,7.21875,4.9547324,23.68,1.6632653,89.256195,0.65325445,0.966
+    190,7.953125,5.415638,12.064,1.4591837,64.613075,0.49740556,0.976
+    199,9.546875,5.563786,24.664,2.0408163,29.902328,0.25598544,0.807
+
+    """
+  with_small_and_large_floods(() => {
+    ran = run_command("calibrate w --models 200 --by-depth")
+    expect (ran.exit_code, ran.stdout) == (0, stdout)
+  })
+}
+
+test "a range for speed_power makes speed go by depth, without the option" with scenarios {
+  stdout = """
+    Rain from 19:00 on 2027-01-07 (UTC+04:00) to 19:30, and none after that.
+    Speed goes by depth, with a power of 1.00 to 1.00.
+
+              Reached in  Arrival                   Peak m³/s
+    Crossing      models  earliest  median  latest     lowest  median  highest
+    Ford          1 of 1  19:06     19:06   19:06       462.5   462.5    462.5
+    Highway       1 of 1  20:14     20:14   20:14       159.2   159.2    159.2
+
+    So few models fit that these ranges are likely too narrow. Try more with --models.
+
+    """
+  with_small_and_large_floods(() => {
+    write_widths(2, 150)
+    write_season("april", "0,35,35,16,8,4,2,1,1,1,0,0", "0,0,0,0,0,0,0,0,0,0,0,0")
+    write_season("may", "90,279,181,64,26,12,6,3,2,1,1,1", "0,0,0,0,0,0,5,40,57,52,43,35")
+    write_file(
+      "w/ranges.csv",
+      """
+        parameter,low,high
+        soil_mm,8,8
+        soak_mm_h,6,6
+        hill_minutes,15,15
+        speed_m_s,0.5,0.5
+        bed_mm_h,40,40
+        speed_power,1,1
+        """,
+    )
+    ran = run_command("forecast w new.csv --models 1")
+    expect (ran.exit_code, ran.stdout) == (0, stdout)
+  })
+}
+
+test "with a power of 0, the answers are those of a run that doesn't go by depth" with scenarios {
+  stdout = """
+    Rain from 19:00 on 2027-01-07 (UTC+04:00) to 19:30, and none after that.
+    Speed goes by depth, with a power of 0.00 to 0.00.
+
+              Reached in  Arrival                   Peak m³/s
+    Crossing      models  earliest  median  latest     lowest  median  highest
+    Ford        37 of 37  19:04     19:05   19:06       251.2   298.9    351.1
+    Highway     37 of 37  19:33     19:38   19:50       186.2   219.2    246.7
+
+    """
+  with_small_and_large_floods(() => {
+    write_season("april", "0,16,31,27,16,7,3,1,0,0,0,0", "0,0,0,1,8,16,20,17,11,6,2,0")
+    write_season("may", "29,144,193,146,81,38,16,6,2,0,0,0", "0,0,4,31,82,127,135,109,72,40,19,7")
+    write_file("new.csv", "{tonight},58")
+    steady = run_command("forecast w new.csv --models 300")
+    listed = run_command("calibrate w --models 300").stdout.lines()
+
+    write_file("w/ranges.csv", "{hill_ranges}speed_power,0,0")
+    ran = run_command("forecast w new.csv --models 300 --by-depth")
+    expect (ran.exit_code, ran.stdout) == (0, stdout)
+    expect ran.stderr == steady.stderr
+    expect stdout.lines()[2..] == steady.stdout.lines()[1..]
+    expect run_command("calibrate w --models 300").stdout.lines()[1..].map(line => "{line}")
+      == listed[1..].map(line => {
+        (values, worst_fit) = line.cut_last(',')
+        "{values},0,{worst_fit else ""}"
+      })
+  })
+}
+
+test "by depth, --from, a lost gauge and a long row of rain work as before" with scenarios {
+  stdout = """
+    Rain from 07:00 on 2027-01-07 (UTC+04:00) to 20:30, and none after that.
+    Arrivals and peaks from 18:00 on.
+    Speed goes by depth, with a power of 0.10 to 0.79.
+
+              Reached in  Arrival                   Peak m³/s
+    Crossing      models  earliest  median  latest     lowest  median  highest
+    Ford        29 of 29  19:06     19:10   19:13        42.4    54.5     64.0
+    Highway     29 of 29  19:59     20:17   20:29        34.3    47.1     60.7
+
+    The rain from 19:00 to 20:30 is spread evenly, which can hide a flood. Give it in rows of an hour or less.
+
+    """
+  with_small_and_large_floods(() => {
+    write_season("may", "39,283,175,79,37,18,9,5,3,2,1,1", "0,0,,,,,,,,,,")
+    write_file(
+      "new.csv",
+      """
+        start,end,hill
+        2027-01-07T07:00:00+04:00,2027-01-07T07:30:00+04:00,50
+        2027-01-07T07:30:00+04:00,2027-01-07T19:00:00+04:00,0
+        2027-01-07T19:00:00+04:00,2027-01-07T20:30:00+04:00,24
+        """,
+    )
+    ran = run_command("forecast w new.csv --models 500 --by-depth --from 2027-01-07T18:00:00+04:00")
+    expect (ran.exit_code, ran.stdout) == (0, stdout)
+    expect ran.stderr.starts_with(left_out("lower", "may"))
+  })
+}
+
+test "a branch with no width is refused, but only when speed goes by depth" with scenarios {
+  command = each("calibrate w --models 200", "forecast w new.csv --models 200")
+  refusal = refused(2, "w/branches.csv:3: width_m must be above 0 when speed goes by depth")
+  with_small_and_large_floods(() => {
+    write_widths(15, 0)
+    expect run_command("{command} --min-fit 0.1").exit_code == 0
+    expect run_command("{command} --by-depth") == refusal
+
+    write_file("w/ranges.csv", "{hill_ranges}speed_power,0,{each(0, 1)}")
+    expect run_command(command) == refusal
+  })
+}
+
+test "a power above 1 is refused" with scenarios {
+  with_small_and_large_floods(() => {
+    write_file("w/ranges.csv", "parameter,low,high\nspeed_power,0.5,1.1\n")
+    expect run_command("calibrate w --models 200")
+      == refused(2, "w/ranges.csv:2: high must be a number from 0.5 to 1, not \"1.1\"")
+  })
+}
+
+test "by depth, the printed ranges on any wadi are those of the plain version's floods" (count: u8)
+    with scenarios {
+  valley = samples.any_wadi_with_widths()
+  (hill_mm, coast_mm) = (sim.one_of([45.0, 0.0, 17.0]), sim.one_of([30.0, 0.0, 90.0]))
+  arrival_m3_s = sim.one_of([1.0, 0.1, 100.0])
+  from = sim.one_of([0, Sim.below(200)])
+  deep = models.read_ranges("parameter,low,high\nspeed_power,0,0.8")
+  tried = List.filled_by(1 + count % 20, index => deep.model(index + 1))
+  storm = samples.rain_of(valley, [(25, hill_mm, coast_mm)])
+  flows = tried.map(model => plain.flows(valley, storm, model, 1500).map(flow => copy flow[from..]))
+  scenarios.run(main, autostart: false, () => {
+    write_wadi(valley, arrival_m3_s, gauged_width_m: 1)
+    write_file("new.csv", "start,end,hill,coast\n{at(0)},{at(25)},{hill_mm},{coast_mm}")
+    ran = run_command(
+      "forecast g new.csv --by-depth --models {tried.size} --min-fit 1e-9 --from {at(from)}"
+    )
+    expect ran.exit_code == 0
+    expect_ranges(ran.stdout.lines()[6..], valley, flows, arrival_m3_s, from)
   })
 }

@@ -10,6 +10,7 @@ pub table Parameter | low: F64 | high: F64 | least: F64 | most: F64 | base: Int 
   hill_minutes      | 5.0      | 60.0      | 0.0        | 1440.0    | 5         | 625  // The mean time for runoff to reach a channel.
   speed_m_s         | 0.5      | 4.0       | 0.1        | 20.0      | 7         | 2401  // How fast a flood moves down a channel.
   bed_mm_h          | 0.0      | 200.0     | 0.0        | 10_000.0  | 11        | 1331  // What a channel's bed takes while it's wet.
+  speed_power       | 0.0      | 0.8       | 0.0        | 1.0       | 13        | 2197  // The power of the depth that the speed goes by.
 }
 
 pub data Model {
@@ -24,8 +25,8 @@ pub data Model {
 
 pub fn any_goes_by_depth(models: [Model]) -> Bool { models.any(model => model.speed_power > 0.0) }
 
-// The low and high ends for each Parameter.
-pub type Ranges { ends: List<(F64, F64)> }
+// The low and high ends for each Parameter. `speed_power`'s are only used if speed goes by depth.
+pub type Ranges { ends: List<(F64, F64)>, pub is_by_depth: Bool = false }
 
 pub fn Ranges.defaults() -> Ranges {
   Ranges { ends: Parameter.all.map(parameter => (parameter.low, parameter.high)) }
@@ -51,6 +52,7 @@ pub fn read_ranges(text: Str) -> Ranges {
     ranges.ends[Int(parameter)] = (low, row.number(high_column, low, parameter.most))
   }
 
+  ranges.is_by_depth = given.has(:speed_power)
   ranges
 }
 
@@ -64,6 +66,7 @@ pub fn Ranges.model(self, number: Size) -> Model {
     hill_minutes: @value(:hill_minutes, number),
     speed_m_s: @value(:speed_m_s, number),
     bed_mm_h: @value(:bed_mm_h, number),
+    speed_power: if @is_by_depth { @value(:speed_power, number) } else { 0.0 },
   }
 }
 

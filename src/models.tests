@@ -71,7 +71,22 @@ test "a given range replaces the default, and may be a single value" {
   }
 }
 
+test "only a row for speed_power makes speed go by depth, and it changes no other value" {
+  expect not read_rows("speed_m_s,0.5,4").is_by_depth
+  expect read_rows("speed_power,0,0").is_by_depth
+
+  deep = read_rows("speed_power,0.25,1").sample(50)
+  expect deep.all(model => 0.25 < model.speed_power < 1.0)
+  expect deep.map(model => Model { ..model, speed_power: 0.0 }) == Ranges.defaults().sample(50)
+}
+
+test "by default, the powers are spread from 0 to 0.8, in base 13" (number: u32) {
+  expect Ranges { ..Ranges.defaults(), is_by_depth: true }.model(number).speed_power
+    == F32(0.8 * plain_mirror(number, 13))
+}
+
 test "a bad range is refused" {
+  expect read_rows(each("speed_power,-0.1,1", "speed_power,0.5,1.1")) fails Mistake { line: 2, .. }
   expect read_rows(
     each("speed,1,2", "speed_m_s,0,2", "speed_m_s,2,1", "soil_mm,0,")
   ) fails Mistake { line: 2, .. }

@@ -14,12 +14,15 @@ import ./wadi { Wadi }
 const enough_models = 20
 
 // The kept models as CSV. Each value has enough digits to be read back exactly.
-pub fn members(kept: [Member]) -> Text {
-  var text = "model,{Parameter.all.map(parameter => parameter.name).join(",")},fit\n"
+pub fn members(kept: [Member], is_by_depth: Bool) -> Text {
+  shown = Parameter.all.filter(parameter => is_by_depth or parameter is not :speed_power)
+  var text = "model,{shown.map(parameter => parameter.name).join(",")},fit\n"
   for member in kept {
     model = member.model
     text.add("{model.number},{model.soil_mm},{model.soak_mm_h},{model.hill_minutes},")
-    text.add("{model.speed_m_s},{model.bed_mm_h},{member.fit.to_fixed(3)}\n")
+    text.add("{model.speed_m_s},{model.bed_mm_h},")
+    if is_by_depth { text.add("{model.speed_power},") }
+    text.add("{member.fit.to_fixed(3)}\n")
   }
 
   text
@@ -70,6 +73,7 @@ pub fn outlooks(
   kept: Ensemble,
   storm: Rain,
   from: Size?,
+  is_by_depth: Bool,
 ) -> Text {
   start = storm.start
   headings: List<List<Text>> = [
@@ -84,6 +88,7 @@ pub fn outlooks(
     text.add("Arrivals and peaks from {clock(start, minute)} on.\n")
   }
 
+  if is_by_depth { text.add(power_range(kept)) }
   text.add("\n")
   text.add(unicode.format_table(rows, [:left, :right, :left, :left, :left, :right, :right, :right]))
   if kept.members.size < enough_models {
@@ -100,6 +105,12 @@ pub fn outlooks(
   }
 
   text
+}
+
+fn power_range(kept: Ensemble) -> Text {
+  powers = kept.members.map(model => model.speed_power)
+  (some(low), some(high)) = (powers.min(), powers.max()) else panic("an ensemble has a member")
+  "Speed goes by depth, with a power of {low.to_fixed(2)} to {high.to_fixed(2)}.\n"
 }
 
 fn crossing_rows(

@@ -78,6 +78,17 @@ pub fn read(text: Str) -> Wadi {
   Wadi { branches, rain_gauges, longest_run: longest_run(branches) }
 }
 
+// Refuses a branches.csv in which some channel has no width, and so no depth.
+pub fn check_widths(text: Str) {
+  file = sheet.read(text)
+  width = file.column("width_m")
+  for row in file.rows {
+    if row.text(width).to_float() == 0.0 {
+      fail row.mistake("width_m must be above 0 when speed goes by depth")
+    }
+  }
+}
+
 fn longest_run(branches: [Branch]) -> Run {
   var runs = List<Run>()
   for branch in branches {

@@ -49,3 +49,13 @@ test "mistakes are refused with their line" {
   expect read_rows("a,,1,1,1,") fails Mistake { line: 2, message: "rain_gauge is blank" }
   expect read_rows(each("a,,-1,1,1,g", "a,,1,0,1,g", "a,,1,1,,g")) fails Mistake { line: 2, .. }
 }
+
+test "of the branches that have no width, the first in the file is refused" {
+  header = "name,flows_into,area_km2,length_km,width_m,rain_gauge\n"
+  expect check_widths("{header}a,,1,1,1e-50,g") succeeds
+  width = each("0", " 0.0", "-0", "1e-999")
+  expect check_widths("{header}a,,1,1,1,g\nb,a,1,1,{width},g\nc,b,1,1,0,g") fails Mistake {
+    line: 3,
+    ..,
+  }
+}
