@@ -2,7 +2,7 @@
 import cli
 import io
 import system
-import ./ensemble { Ensemble, Refusal }
+import ./ensemble { Ensemble }
 import ./files { BadInput, Survey }
 import ./fit { Standard }
 import ./forecast
@@ -45,11 +45,20 @@ fn Options.from_minute(self, storm: Rain) -> Size? {
   minute
 }
 
+// Why no model is kept, and a line to print after that.
+data Refused { message: Text, advice: Text? }
+
 fn calibrate(survey: Survey, options: Options) -> Ensemble {
   for notice in report.lost_gauges(survey.valley, survey.storms) { io.print_error(notice) }
 
   models = survey.ranges.first(u32(options.models))
-  kept = ensemble.calibrate(survey.valley, survey.storms, models, options.standard())
+  kept = ensemble.calibrate(survey.valley, survey.storms, models, options.standard()) catch reason {
+    fail Refused {
+      message: report.refusal(reason),
+      advice: report.advice(reason, survey.ranges.is_by_depth),
+    }
+  }
+
   io.print_error(report.calibration(kept, survey.storms, options.models))
   kept
 }
@@ -88,20 +97,26 @@ fn run_or_help() {
   run(options)
 }
 
+fn report_failure(exit_code: u8, message: Str) -> u8 {
+  io.report(exit_code, "wadi: {system.unquoted_line(message)}")
+}
+
 fn main() -> u8 {
   // All output goes through the one call that fails if it's lost.
   claim never uses Stdout except [io.write_stdout, cli.read]
   claim before cli.read(prints_help: prints) { not prints }
 
   run_or_help() catch e {
-    (exit_code, message) = match e {
-      Refusal(reason) => (u8(1), report.refusal(reason))
-      cli.Error(usage) => return io.report(2, "wadi: {usage.text()} (see --help)")
-      BadInput(input) => (u8(2), input.message)
-      io.Error(lost) => (u8(3), "the output is incomplete: {lost}")
+    return match e {
+      Refused(refused) => {
+        exit_code = report_failure(1, refused.message)
+        if refused.advice is some(line) { io.print_error(line) }
+        exit_code
+      }
+      cli.Error(usage) => io.report(2, "wadi: {usage.text()} (see --help)")
+      BadInput(input) => report_failure(2, input.message)
+      io.Error(lost) => report_failure(3, "the output is incomplete: {lost}")
     }
-
-    return io.report(exit_code, "wadi: {system.unquoted_line(message)}")
   }
 
   0

@@ -60,6 +60,12 @@ pub fn refusal(reason: Refusal) -> Text {
   }
 }
 
+// What to try after a refusal, if there's anything.
+pub fn advice(reason: Refusal, is_by_depth: Bool) -> Text? {
+  if reason is :no_flood or is_by_depth { return none }
+  some("If large floods travel faster than small ones here, try --by-depth.")
+}
+
 // To three places, so that a fit that missed the minimum isn't shown as reaching it.
 fn rounded_down(best_fit: F64) -> F64 {
   // The product may itself round up to a whole number, so its floor won't do.
