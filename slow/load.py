@@ -5,7 +5,10 @@ The wadi has 200 branches, 12 rain gauges, 8 flow gauges, 40 crossings and 20 pa
 each. How much can be skipped depends on its shape, so there are three. Each is written to a folder
 of its name in the working folder, unless that's there already.
 
-    PROGRAM=path/to/wadi slow/load.py [SHAPE...]
+With --by-depth, the invented floods follow Manning's equation, and 50,000 models have to take under
+a minute.
+
+    PROGRAM=path/to/wadi slow/load.py [--by-depth] [SHAPE...]
 """
 import os
 import random
@@ -21,6 +24,7 @@ from invent import BRANCH_COLUMNS, stamp, true_flows, write_csv, write_rain
 
 START = datetime.fromisoformat("2027-01-07T00:00:00+04:00")
 GAUGES = [f"g{n}" for n in range(12)]
+BY_DEPTH = "--by-depth" in sys.argv
 
 # Each shape picks the branch that branch n flows into, and gives the number of branches that drain
 # through each flow gauge. Last is the strength of its weakest storms, which rule out the most models.
@@ -52,8 +56,8 @@ def storm(draw, wet_hours, hours, strength):
     return wet + [(5, *[0] * len(GAUGES))] * ((hours - wet_hours) * 12)
 
 
-def invent(shape):
-    draw, wadi = random.Random(1), Path(shape)
+def invent(shape, wadi):
+    draw = random.Random(1)
     pick_target, catchments, weakest = SHAPES[shape]
     targets = [None] + [pick_target(draw, n) for n in range(1, 200)]
     drained = [1] * 200
@@ -74,7 +78,7 @@ def invent(shape):
     write_csv(wadi / "crossings.csv", [["name", "branch", "arrival_m3_s"], *([f"road{n}", f"b{n}", 2] for n in range(0, 200, 5))])
     for number in range(20):
         periods = storm(draw, 4, 24, draw.uniform(weakest, 0.9) if number else 0.85)
-        flows = true_flows(branches, GAUGES, periods)
+        flows = true_flows(branches, GAUGES, periods, 2 / 3 if BY_DEPTH else 0)
         reading = lambda flow: "" if draw.random() < 0.1 else round(flow * draw.uniform(0.9, 1.1), 1)
         rows = [[stamp(START, minute), *(reading(flows[name][minute]) for name in gauged)] for minute in range(0, 1441, 5)]
         write_rain(wadi / f"storms/{number:02}/rain.csv", START, GAUGES, periods)
@@ -82,11 +86,14 @@ def invent(shape):
     write_rain(wadi / "new.csv", START, GAUGES, storm(draw, 6, 6, 1))
 
 
-for shape in sys.argv[1:] or SHAPES:
-    if not Path(shape).exists():
-        invent(shape)
+for shape in [word for word in sys.argv[1:] if word != "--by-depth"] or SHAPES:
+    wadi = Path(f"{shape}-by-depth" if BY_DEPTH else shape)
+    if not wadi.exists():
+        invent(shape, wadi)
     began = time.monotonic()
-    command = [os.environ["PROGRAM"], "forecast", shape, f"{shape}/new.csv", "--models", "200000"]
+    command = [os.environ["PROGRAM"], "forecast", wadi, wadi / "new.csv", "--by-depth" if BY_DEPTH else "--models=200000"]
     run = subprocess.run(command, check=True, capture_output=True, text=True)
+    seconds = time.monotonic() - began
     left = [line.split()[-1] for line in run.stderr.splitlines()[1:21]]
-    print(f"{shape} took {time.monotonic() - began:.3f} s, and the storms left {' '.join(left)}")
+    print(f"{wadi} took {seconds:.3f} s, and the storms left {' '.join(left)}")
+    assert seconds < 60

@@ -26,7 +26,7 @@ def write_rain(path, start, gauges, periods):
     write_csv(path, rows)
 
 
-def true_flows(branches, gauges, periods):
+def true_flows(branches, gauges, periods, speed_power=0):
     """Each branch's flow in m³/s at each minute, from minute 0. Branches come upstream first."""
     rain = [[depth / length for depth in depths] for length, *depths in periods for _ in range(length)]
     inflows = {branch[0]: [0.0] * len(rain) for branch in branches}
@@ -47,7 +47,8 @@ def true_flows(branches, gauges, periods):
             moving = inflows[name][minute]
             for index, cell in enumerate(cells):
                 water = max(cell + runoff / len(cells) + moving - bed_loss, 0)
-                moving = water / (1 + cell_minutes)
+                depth_m = min(max(water / (cell_m * width_m), 0.01), 10) if speed_power else 1
+                moving = water / (1 + cell_minutes / depth_m**speed_power)
                 cells[index] = water - moving
             flows[name].append(moving / 60)
             if flows_into:

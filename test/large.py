@@ -44,51 +44,59 @@ def forecast(*options):
     command = [os.environ["PROGRAM"], "forecast", "wadi", "new.csv", *options]
     lines = subprocess.run(command, check=True, stdout=subprocess.PIPE, text=True).stdout.splitlines()
     print(f"forecast {' '.join(options)} took {time.monotonic() - began:.2f} s")
-    rows = [line.split() for line in lines[4 : 4 + len(crossed)]]
+    rows = [line.split() for line in lines[lines.index("") + 3 :][: len(crossed)]]
     return {row[0]: (minutes(row[4]), minutes(row[6]), float(row[7]), float(row[9])) for row in rows}
 
 
-def calibrate(min_fit):
+def calibrate(models, min_fit, *options):
     """Returns each kept model's fit, to three places."""
-    command = [os.environ["PROGRAM"], "calibrate", "wadi", "--models", "5000", "--min-fit", str(min_fit)]
+    command = [os.environ["PROGRAM"], "calibrate", "wadi", "--models", str(models), "--min-fit", str(min_fit), *options]
     lines = subprocess.run(command, check=True, capture_output=True, text=True).stdout.splitlines()
     return {line.split(",")[0]: float(line.split(",")[-1]) for line in lines[1:]}
 
 
-write_csv(Path("wadi/branches.csv"), [BRANCH_COLUMNS, *branches])
-write_csv(Path("wadi/crossings.csv"), [["name", "branch", "arrival_m3_s"], *([name, name, 2] for name in crossed)])
-for number in range(10):
+def check(power, models, *options):
+    """Invents floods whose speed goes by this power of their depth, and forecasts another."""
+    Path("wadi/ranges.csv").unlink(missing_ok=True)
+    write_csv(Path("wadi/branches.csv"), [BRANCH_COLUMNS, *branches])
+    write_csv(Path("wadi/crossings.csv"), [["name", "branch", "arrival_m3_s"], *([name, name, 2] for name in crossed)])
+    for number in range(10):
+        periods = storm()
+        flows = true_flows(branches, GAUGES, periods, power)
+        rows = [[stamp(START, minute), *(reading(flows[name][minute]) for name in gauged)] for minute in range(0, 721, 5)]
+        write_rain(Path(f"wadi/storms/{number}/rain.csv"), START, GAUGES, periods)
+        write_csv(Path(f"wadi/storms/{number}/flow.csv"), [["time", *gauged], *rows])
+
     periods = storm()
-    flows = true_flows(branches, GAUGES, periods)
-    rows = [[stamp(START, minute), *(reading(flows[name][minute]) for name in gauged)] for minute in range(0, 721, 5)]
-    write_rain(Path(f"wadi/storms/{number}/rain.csv"), START, GAUGES, periods)
-    write_csv(Path(f"wadi/storms/{number}/flow.csv"), [["time", *gauged], *rows])
+    write_rain(Path("new.csv"), START, GAUGES, periods[:-1])
+    flows = true_flows(branches, GAUGES, periods, power)
+    arrivals = {name: next(minute for minute, flow in enumerate(flows[name][1:]) if flow >= 2) for name in crossed}
 
-periods = storm()
-write_rain(Path("new.csv"), START, GAUGES, periods[:-1])
-flows = true_flows(branches, GAUGES, periods)
-arrivals = {name: next(minute for minute, flow in enumerate(flows[name][1:]) if flow >= 2) for name in crossed}
+    # The ensemble's ranges hold the true flood.
+    ranges = forecast("--models", str(models), *options)
+    for name in crossed:
+        earliest, latest, lowest, highest = ranges[name]
+        assert earliest <= arrivals[name] <= latest, (name, ranges[name], arrivals[name])
+        assert lowest <= max(flows[name]) <= highest, (name, ranges[name], max(flows[name]))
 
-# The ensemble's ranges hold the true flood.
-ranges = forecast("--models", "50000")
-for name in crossed:
-    earliest, latest, lowest, highest = ranges[name]
-    assert earliest <= arrivals[name] <= latest, (name, ranges[name], arrivals[name])
-    assert lowest <= max(flows[name]) <= highest, (name, ranges[name], max(flows[name]))
+    # Near the usual minimums, the models that are kept are those whose exact fits reach them. Those
+    # fits come from a run whose minimum is so low that no bound near them decides anything.
+    fits = calibrate(models // 10, 0.01, *options)
+    for min_fit in (0.5, 0.8, 0.9):
+        kept = calibrate(models // 10, min_fit, *options).keys()
+        sure = {model for model, fit in fits.items() if fit > min_fit}
+        rounded = {model for model, fit in fits.items() if fit == min_fit}
+        assert sure and sure <= kept <= sure | rounded, (min_fit, sure - kept, kept - sure)
 
-# Near the usual minimums, the models that are kept are those whose exact fits reach them. Those
-# fits come from a run whose minimum is so low that no bound near them decides anything.
-fits = calibrate(0.01)
-for min_fit in (0.5, 0.8, 0.9):
-    kept = calibrate(min_fit).keys()
-    sure = {model for model, fit in fits.items() if fit > min_fit}
-    rounded = {model for model, fit in fits.items() if fit == min_fit}
-    assert sure and sure <= kept <= sure | rounded, (min_fit, sure - kept, kept - sure)
+    # The true model alone gives the true flood, to the precision that's printed.
+    truth = dict(TRUTH, speed_power=power) if power else TRUTH
+    write_csv(Path("wadi/ranges.csv"), [["parameter", "low", "high"], *([name, value, value] for name, value in truth.items())])
+    ranges = forecast("--models", "1")
+    for name in crossed:
+        arrival, _, peak, _ = ranges[name]
+        assert arrival == arrivals[name], (name, arrival, arrivals[name])
+        assert abs(peak - max(flows[name])) < 0.06, (name, peak, max(flows[name]))
 
-# The true model alone gives the true flood, to the precision that's printed.
-write_csv(Path("wadi/ranges.csv"), [["parameter", "low", "high"], *([name, value, value] for name, value in TRUTH.items())])
-ranges = forecast("--models", "1")
-for name in crossed:
-    arrival, _, peak, _ = ranges[name]
-    assert arrival == arrivals[name], (name, arrival, arrivals[name])
-    assert abs(peak - max(flows[name])) < 0.06, (name, peak, max(flows[name]))
+
+check(0, 50_000)
+check(2 / 3, 10_000, "--by-depth")

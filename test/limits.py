@@ -30,8 +30,8 @@ def fan(count, area_km2, length_km, width_m):
 
 def forecast(name, branches, ranges, periods):
     # The only gauge is on a branch of its own, where any flow at all is a fit above 0.
-    wadi = Path(name)
-    write_csv(wadi / "branches.csv", [BRANCH_COLUMNS, *branches, ("gauged", "", 100, 0.01, 0, "past")])
+    wadi, width_m = Path(name), 1 if "speed_power" in ranges else 0
+    write_csv(wadi / "branches.csv", [BRANCH_COLUMNS, *branches, ("gauged", "", 100, 0.01, width_m, "past")])
     write_csv(wadi / "crossings.csv", [["name", "branch", "arrival_m3_s"], ["ford", "b0", 0.1]])
     write_csv(wadi / "ranges.csv", [["parameter", "low", "high"], *([key, *ends] for key, ends in ranges.items())])
     write_rain(wadi / "storms/past/rain.csv", START, ["g", "past"], [(60, 0, 10_000)])
@@ -66,3 +66,12 @@ forecast("smallest-area", chain(2, 1e-42, 1, 0), FAST, [(60, 10_000)])
 source = ("source", "b4999", 66, 0.01, 1, "g")
 forecast("unfelt-losses", [*chain(5000, 0, 0.01, 1), source], dict(FAST, bed_mm_h=(10, 30)), [(600, 600)])
 forecast("unfelt-tributaries", [("source", "b0", 66, 0.01, 0, "g"), *fan(8000, 4.9e-6, 0.01, 0)], FAST, [(600, 600)])
+
+# By depth, water may be a hundred times as slow, or ten times as fast.
+POWERS = dict(speed_power=(0, 1))
+forecast("creeping", chain(1, 1e4, 20, 1e5), dict(SLOW, speed_power=(1, 1)), [(1, 2)])
+forecast("deep-long-branch", chain(1, 1e6, 300, 1), SLOW | POWERS, [(1, 10_000)])
+forecast("deep-widest-bed", chain(1, 1e6, 1000, 1e5), dict(THIRSTY, bed_mm_h=(1000, 10_000)) | POWERS, [(600, 10_000)])
+forecast("deep-steady-year", chain(2, 300, 50, 1), SLOW | POWERS, [(YEAR, 10_000)])
+forecast("deep-short-cells", chain(5000, 1e6, 0.01, 1), FAST | POWERS, [(1, 10_000)] * 600)
+forecast("narrowest-bed", chain(2, 1e6, 1, 1e-300), FAST | POWERS, [(60, 1e-42), (60, 10_000)])
