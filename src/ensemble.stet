@@ -77,6 +77,18 @@ pub fn calibrate(
   // With no flood to reproduce, a model that never floods would pass every test.
   if not storms.any(storm => has_flood(storm, standard.gauge_error)) { fail Refusal.no_flood }
 
+  if candidates.is_by_depth() {
+    measured = sieve.measure_in_turn(valley, storms, candidates, standard)
+    members = measured.worst_fits.keys().map(index => candidates.at(index))
+    if members.is_empty() {
+      fail Refusal.no_model_fits(
+        rejection(valley, storms, candidates, standard, measured.left_after)
+      )
+    }
+
+    return Ensemble { members, fits: measured.worst_fits.values(), kept_after: measured.left_after }
+  }
+
   var kept = sieve.survivors(valley, storms, candidates, standard)
   if kept.indexes.size > 0 {
     likeness.regroup(edit kept.indexes, candidates)
@@ -85,10 +97,20 @@ pub fn calibrate(
     return Ensemble { members, fits, kept_after: kept.left_after }
   }
 
-  last = kept.left_after.find(0) else panic("some storm ruled out the last model")
+  fail Refusal.no_model_fits(rejection(valley, storms, candidates, standard, kept.left_after))
+}
+
+fn rejection(
+  valley: Wadi,
+  storms: [Storm],
+  candidates: Candidates,
+  standard: Standard,
+  left_after: [Size],
+) -> Rejection {
+  last = left_after.find(0) else panic("some storm ruled out the last model")
   tried = sieve.survivors(valley, storms[..last], candidates, standard).indexes
   best_fit = best_fit_of(valley, storms[last], standard.gauge_error, tried, candidates)
-  fail Refusal.no_model_fits(Rejection { storm: storms[last].name, tried: tried.size, best_fit })
+  Rejection { storm: storms[last].name, tried: tried.size, best_fit }
 }
 
 // Enough storms to keep the cores busy with a few models, without holding the fits in them all.

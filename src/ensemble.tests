@@ -3,7 +3,10 @@ import tasks
 import ./models { Ranges }
 import ./plain
 import ./rows { lanes }
-import ./samples { any_storm, any_wadi, first_models, gauged_storm, rain_of, truth, wadi_of }
+import ./samples {
+  any_models_by_depth, any_storm, any_wadi, any_wadi_with_widths, first_models, gauged_storm,
+  rain_of, truth, wadi_of,
+}
 
 const usual = Standard { min_fit: 0.8, gauge_error: 0.5 }
 
@@ -71,6 +74,70 @@ test "on any wadi, the models kept are the plain version's" (count: u8) {
   }
 
   expect ensemble.with_fits() == expected
+}
+
+// Both the members and how many each storm left.
+fn expect_plain_ensemble(valley: Wadi, storms: [Storm], models: [Model], standard: Standard) {
+  var members = models.map(model => Member { model, fit: 1.0 }), kept_after = List<Size>()
+  for storm in storms {
+    for edit member in members {
+      member.fit =
+        min(member.fit, plain.worst_fit(valley, storm, member.model, standard.gauge_error))
+    }
+
+    members.retain(member => member.fit >= standard.min_fit)
+    kept_after.push(members.size)
+  }
+
+  ensemble = calibrate(valley, storms, :given(models), standard) catch refusal {
+    match refusal {
+      :no_model_fits(last) => expect kept_after.find(0) is some(storm)
+        and last.tried == ([models.size] + kept_after)[storm]
+      :no_flood => expect storms.all(
+        storm => storm.gauges.all(gauge => fit.dry_error(gauge, standard.gauge_error) == 0.0)
+      )
+    }
+
+    return
+  }
+
+  expect ensemble.with_fits() == members.sorted_by(member => member.model.number)
+  expect ensemble.kept_after == kept_after
+}
+
+test "by depth, on any wadi, the models kept are the plain version's" (count: u8) {
+  valley = any_wadi_with_widths()
+  storms = List.filled_by(1 + Sim.below(3), _ => any_storm(valley))
+  near = Model { ..truth, speed_power: 0.05 }
+  models = any_models_by_depth(count % 40) + [near]
+  exact = plain.worst_fit(valley, storms[0], near, usual.gauge_error)
+  min_fit = fit.MinFit.of(sim.one_of([0.01, exact, exact + F64.epsilon()])) else 0.8
+  expect_plain_ensemble(valley, storms, models, Standard { ..usual, min_fit })
+}
+
+test "by depth, a pool that's large enough to be screened gives the plain version's models" {
+  // The first storm rules out no model, and the next rules out most.
+  storms = [
+    storm_of(9.0, _ => ""),
+    storm_of(25.0, flow => "{flow}"),
+    storm_of(60.0, flow => "{flow}"),
+  ]
+  ranges = models.read_ranges("parameter,low,high\nspeed_power,0,0.8")
+  expect_plain_ensemble(
+    forked_wadi(),
+    storms,
+    List.filled_by(1500, index => ranges.model(index + 1)),
+    usual,
+  )
+}
+
+test "with a power of 0, going by depth gives the same ensemble" {
+  storms = [storm_of(60.0, flow => "{flow}"), storm_of(25.0, flow => "{flow}")]
+  count = each(u32(300), 3000)
+  ranges = models.read_ranges("parameter,low,high\nspeed_power,0,0")
+  by_depth = calibrate(forked_wadi(), storms, ranges.first(count), usual)
+  steady = calibrate(forked_wadi(), storms, Ranges.defaults().first(count), usual)
+  expect (by_depth.with_fits(), by_depth.kept_after) == (steady.with_fits(), steady.kept_after)
 }
 
 test "a fit that equals the minimum is enough" {

@@ -82,6 +82,13 @@ pub fn Candidates.size(self) -> Size {
   }
 }
 
+pub fn Candidates.is_by_depth(self) -> Bool {
+  match self {
+    :sample(ranges, _) => ranges.is_by_depth
+    :given(models) => any_goes_by_depth(models)
+  }
+}
+
 pub fn Candidates.at(self, index: Size) -> Model {
   match self {
     :sample(ranges, order) => ranges.model(order.number(index))

@@ -160,6 +160,90 @@ pub fn survivors(
   Survivors { indexes: pool.filter(index => not failed.has(index)).sorted(), left_after }
 }
 
+// Whether the model was routed exactly through the whole storm, and reached the standard.
+pub spec fn is_measured_in(valley: Wadi, storm: Storm, standard: Standard, model: Model) -> Bool {
+  opaque
+  any batch: List<Model> {
+    fit.measure(valley, storm, batch, standard.gauge_error) returns _
+      and any place, exact in fit.measure(valley, storm, batch, standard.gauge_error) {
+        place < batch.size and identical(batch[place], model) and exact >= standard.min_fit
+      }
+  }
+}
+
+// The worst fit of each model that fits every storm, by its index, with like models side by side.
+pub data Measured { worst_fits: Map<u32, F64>, left_after: List<Size> }
+
+// Finds the same models as `survivors`, and their exact fits too, so they needn't be confirmed.
+// When speed goes by depth, a screen takes as long as a measurement for each model that passes it.
+pub fn measure_in_turn(
+  valley: Wadi,
+  storms: [Storm],
+  candidates: Candidates,
+  standard: Standard,
+) -> Measured {
+  require storms.size > 0
+
+  stops = course.through(valley)
+  var pool = Pool.whole(candidates.size()), worst_fits = Map<u32, F64>(), left_after = List<Size>()
+  for round, storm in storms {
+    if most_would_miss(valley, storm, pool, candidates, standard) {
+      _ = narrow(edit pool, valley, stops, storm, standard, candidates)
+    }
+
+    var indexes = pool.filter(_ => true)
+    likeness.regroup(edit indexes, candidates)
+    var passed = passing(valley, storm, indexes, candidates, standard)
+    if round > 0 { lower(edit passed, worst_fits) }
+
+    worst_fits = passed
+    pool = :listed(worst_fits.keys())
+    left_after.push(pool.size())
+  }
+
+  Measured { worst_fits, left_after }
+}
+
+// Going by a sample. A small pool isn't worth one.
+fn most_would_miss(
+  valley: Wadi,
+  storm: Storm,
+  pool: Pool,
+  candidates: Candidates,
+  standard: Standard,
+) -> Bool {
+  size = sample_size / 2
+  if pool.size() < 16 * size { return false }
+  sample = List.filled_by(size, n => pool.at(n * pool.size() / size))
+  2 * failing(valley, storm, sample, candidates, standard).size > size
+}
+
+// Routes these models exactly, and returns the fit of each that reaches the standard.
+fn passing(
+  valley: Wadi,
+  storm: Storm,
+  indexes: [u32],
+  candidates: Candidates,
+  standard: Standard,
+) -> Map<u32, F64> {
+  models = indexes.map(index => candidates.at(index))
+  var passed = Map<u32, F64>()
+  for place, exact in fit.measure(valley, storm, models, standard.gauge_error) {
+    if exact.is_nan() { panic("a fit isn't a number") }
+    if exact >= standard.min_fit { passed[indexes[place]] = exact }
+  }
+
+  passed
+}
+
+// Lowers each model's fit to its worst in the earlier storms, which it has to have passed.
+fn lower(edit fits: Map<u32, F64>, earlier: Map<u32, F64>) {
+  for index, edit least in fits {
+    worst = earlier.get(index) else panic("a model came back after it was ruled out")
+    if worst < least { least = worst }
+  }
+}
+
 // Routes these models exactly, and returns those that miss the standard.
 fn failing(
   valley: Wadi,
