@@ -30,4 +30,8 @@ pub inline fn Cells.share(self, speed_m_s: F32) -> F32 { share_for_delay(@delay(
 
 // A store that lets this share go each minute holds water for `minutes` on average. The share is
 // never above 1, so the routing is stable however short the cell or fast the flood.
-pub inline fn share_for_delay(minutes: F32) -> F32 { 1.0 / (1.0 + minutes) }
+pub inline fn share_for_delay(minutes: F32) -> F32 {
+  claim if minutes >= 0.0 { 0.0 <= result <= 1.0 }
+
+  1.0 / (1.0 + minutes)
+}

@@ -11,6 +11,8 @@ const most_m: F32 = 10.0
 
 // The depth that counts, for some cubic meters of water. `per_m2` is 1 over the area of the bed.
 pub inline fn of(water: F32, per_m2: F32) -> F32 {
+  claim least_m <= result <= most_m
+
   // A bed that's too narrow for an F32 makes a dry cell's depth NaN, which `larger` passes over.
   smaller(larger(water * per_m2, least_m), most_m)
 }
@@ -19,6 +21,9 @@ pub inline fn of(water: F32, per_m2: F32) -> F32 {
 const root_half: u32 = 0x3f35_04f3
 
 pub inline fn log2(depth_m: F32) -> F32 {
+  // The prover can't follow a float that's built from its bits.
+  tested claim if least_m <= depth_m <= most_m { result.abs() <= 7.0 }
+
   // The depth is 2^whole times 1 + rest, which is within a factor of root 2 of 1.
   bits = depth_m.bits() -% root_half
   whole = F32(i32.wrap(bits) >> 23)
@@ -37,6 +42,9 @@ pub inline fn log2(depth_m: F32) -> F32 {
 // How many times as long water takes to pass as it would at a depth of one meter. That's 1 over the
 // depth to this power.
 pub inline fn slowing(log2_depth: F32, power: F32) -> F32 {
+  claim if log2_depth.abs() <= 7.0 and 0.0 <= power <= 1.0 { 0.0 <= result <= 1000.0 }
+  claim if log2_depth.abs() <= 7.0 and power == 0.0 { result == 1.0 }
+
   exponent = log2_depth * -power
   fourth_root = exponent
     .mul_add(1.211421e-9, 3.734243e-8)

@@ -49,8 +49,14 @@ pub fn calibrate(
   }
 
   // Every kept model reaches the minimum in every storm when it's routed exactly, whatever the
-  // sieve made of it.
-  claim if succeeds {
+  // sieve made of it. By depth, that's done a storm at a time, among the models that were left.
+  claim if succeeds and candidates.is_by_depth() {
+    every storm in storms {
+      every member in result.members { sieve.is_measured_in(valley, storm, standard, member) }
+    }
+  }
+
+  claim if succeeds and not candidates.is_by_depth() {
     every storm in storms {
       every exact in fit.measure(valley, storm, result.members, standard.gauge_error) {
         exact >= standard.min_fit

@@ -76,7 +76,11 @@ type Misses {
 
 // An error only grows, so this stops as soon as every model is sure to be below the standard.
 pub fn Screen.bounds(self, storm: Storm, models: [Model], is_audited: Bool) -> Bounds {
-  claim Batch.check_balance returned _ or routing.Batch.check_balance returned _
+  claim if any_goes_by_depth(models) {
+    routing.Batch.check_balance returned _
+  } else {
+    Batch.check_balance returned _
+  }
 
   if any_goes_by_depth(models) { return @exact_bounds(storm, models) }
 

@@ -171,6 +171,16 @@ pub spec fn is_measured_in(valley: Wadi, storm: Storm, standard: Standard, model
   }
 }
 
+pub spec fn has_passed(
+  valley: Wadi,
+  storm: Storm,
+  candidates: Candidates,
+  standard: Standard,
+  index: u32,
+) -> Bool {
+  candidates.at(index) returns _ and is_measured_in(valley, storm, standard, candidates.at(index))
+}
+
 // The worst fit of each model that fits every storm, by its index, with like models side by side.
 pub data Measured { worst_fits: Map<u32, F64>, left_after: List<Size> }
 
@@ -183,10 +193,38 @@ pub fn measure_in_turn(
   standard: Standard,
 ) -> Measured {
   require storms.size > 0
+  claim every index: u32 {
+    if index < candidates.size() {
+      result.worst_fits.has(index)
+        or any storm in storms { is_ruled_out(valley, storm, candidates, standard, index) }
+    }
+  }
+
+  claim every index, worst in result.worst_fits {
+    worst >= standard.min_fit
+      and every storm in storms { has_passed(valley, storm, candidates, standard, index) }
+  }
 
   stops = course.through(valley)
   var pool = Pool.whole(candidates.size()), worst_fits = Map<u32, F64>(), left_after = List<Size>()
   for round, storm in storms {
+    invariant every index: u32 {
+      if index < candidates.size() {
+        pool.has(index)
+          or any past in storms { is_ruled_out(valley, past, candidates, standard, index) }
+      }
+    }
+
+    invariant every index: u32 {
+      if round > 0 and pool.has(index) { worst_fits.has(index) }
+    }
+
+    invariant every index, worst in worst_fits {
+      worst >= standard.min_fit and every past in 0..round {
+        has_passed(valley, storms[past], candidates, standard, index)
+      }
+    }
+
     if most_would_miss(valley, storm, pool, candidates, standard) {
       _ = narrow(edit pool, valley, stops, storm, standard, candidates)
     }
@@ -226,6 +264,14 @@ fn passing(
   candidates: Candidates,
   standard: Standard,
 ) -> Map<u32, F64> {
+  claim every index in indexes {
+    result.has(index) or is_ruled_out(valley, storm, candidates, standard, index)
+  }
+
+  claim every index, exact in result {
+    exact >= standard.min_fit and has_passed(valley, storm, candidates, standard, index)
+  }
+
   models = indexes.map(index => candidates.at(index))
   var passed = Map<u32, F64>()
   for place, exact in fit.measure(valley, storm, models, standard.gauge_error) {
@@ -238,6 +284,13 @@ fn passing(
 
 // Lowers each model's fit to its worst in the earlier storms, which it has to have passed.
 fn lower(edit fits: Map<u32, F64>, earlier: Map<u32, F64>) {
+  claim every index: u32 { fits.has(index) == (old fits).has(index) }
+  claim every index, least in fits {
+    earlier.has(index)
+      and (identical(earlier.get(index), some(least))
+        or identical((old fits).get(index), some(least)))
+  }
+
   for index, edit least in fits {
     worst = earlier.get(index) else panic("a model came back after it was ruled out")
     if worst < least { least = worst }

@@ -1,6 +1,7 @@
 // What happens to one model's water in one minute, on a hillside or in a cell. Both routings are
 // made of these steps, and the claims say that none makes or loses any, beyond rounding.
 import ./cells { liter }
+import ./depth { slowing }
 import ./rows { larger, smaller }
 
 // The limits on the inputs keep every depth, area and volume far below this.
@@ -107,6 +108,26 @@ pub inline fn flow(held: F32, side: F32, above: F32, bed_loss: F32, share: F32) 
 pub inline fn after_loss(held: F32, side: F32, above: F32, bed_loss: F32) -> F32 {
   total = held + side + above
   total - smaller(total, bed_loss)
+}
+
+// Why a cell conserves its water at any depth and power. `delay` is the cell's at one meter.
+pub proof fn flow_by_depth(
+  held: F32,
+  side: F32,
+  above: F32,
+  bed_loss: F32,
+  delay: F32,
+  log2_depth: F32,
+  power: F32,
+) {
+  require is_amount(held), is_amount(side), is_amount(above), is_amount(bed_loss)
+  require is_amount(delay), log2_depth.abs() <= 7.0, 0.0 <= power <= 1.0
+
+  spec share = cells.share_for_delay(delay * slowing(log2_depth, power))
+  claim is_parting_of(flow(held, side, above, bed_loss, share), F64(held) + F64(side) + F64(above))
+
+  prove delay * slowing(log2_depth, power) >= 0.0
+  prove is_share(share)
 }
 
 // The rough versions count a store before it passes its water on. So each begins by giving up
