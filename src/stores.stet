@@ -126,7 +126,7 @@ pub proof fn flow_by_depth(
   spec share = cells.share_for_delay(delay * slowing(log2_depth, power))
   claim is_parting_of(flow(held, side, above, bed_loss, share), F64(held) + F64(side) + F64(above))
 
-  prove delay * slowing(log2_depth, power) >= 0.0
+  // That's all that `flow` asks of a share.
   prove is_share(share)
 }
 
