@@ -20,10 +20,8 @@ pub inline fn of(water: F32, per_m2: F32) -> F32 {
 // The bits of the root of a half.
 const root_half: u32 = 0x3f35_04f3
 
+// The prover can't follow a float that's built from its bits, so this is only tested.
 pub inline fn log2(depth_m: F32) -> F32 {
-  // The prover can't follow a float that's built from its bits.
-  tested claim if least_m <= depth_m <= most_m { result.abs() <= 7.0 }
-
   // The depth is 2^whole times 1 + rest, which is within a factor of root 2 of 1.
   bits = depth_m.bits() -% root_half
   whole = F32(i32.wrap(bits) >> 23)

@@ -19,3 +19,10 @@ test "a depth counts as at least a centimeter, and at most ten meters" {
   expect [F32(0), 0.03, 2.0, 41.0].map(water => of(water, 0.25)) == [0.01, 0.01, 0.5, 10.0]
   expect [F32(0), 1e-9].map(water => of(water, F32.infinity())) == [0.01, 10.0]
 }
+
+test "the logarithm of any depth is in the range that the proofs ask for" (drawn: u32) {
+  (first, last) = (least_m.bits(), most_m.bits())
+  depth_m = F32.from_bits(each(first, last, first + drawn % (last - first)))
+  expect log2(depth_m).abs() <= 7.0
+  expect (F64(log2(depth_m)) - F64(depth_m).log2()).abs() < 1e-6
+}
