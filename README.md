@@ -33,6 +33,7 @@ If a road floods twice, only the first arrival is shown. To see a later one, giv
 | `--models N` | 50000 | How many models to try, up to 10 million. Model 7 has the same values for any N |
 | `--min-fit FIT` | 0.8 | The fit that a model needs at every gauge in every storm |
 | `--gauge-error FLOW` | 0.5 | How far off a flow gauge may be, in m³/s |
+| `--by-depth` | off | Let deep floods travel faster than shallow ones, as below |
 
 The exit code is 1 if no model fits or no gauge ever read a flood, 2 for a mistake in a file or an option, and 3 if output was lost.
 
@@ -62,12 +63,35 @@ The rule has limits:
 | `soil_mm` | 0 to 30 | The rain that dry soil takes before any runs off |
 | `soak_mm_h` | 0 to 30 | The rate at which it goes on soaking in after that |
 | `hill_minutes` | 5 to 60 | The mean time for runoff to reach the channel |
-| `speed_m_s` | 0.5 to 4 | How fast a flood moves down the channel |
+| `speed_m_s` | 0.5 to 4 | How fast a flood moves down the channel. If speed goes by depth, this is at a depth of one meter |
 | `bed_mm_h` | 0 to 200 | The rate at which the bed takes water, across its full width |
+| `speed_power` | 0 to 0.8 | The power of the depth that the speed goes by. It's only used if speed goes by depth |
 
 Time moves in steps of a minute. Each channel is cut into equal cells of at most 500 m, which its hillsides drain into evenly. Each minute, a cell takes in that water and the water from above, loses some to its bed, and passes on a share of the rest. A hillside or a cell that delays water by T minutes passes on 1 / (1 + T) of it. A forecast runs until no water can leave a branch again.
 
 A model's fit at a gauge is 1 − E / D. E is the sum of its squared misses, each less the gauge's error, and D is the same for a prediction of no flow. So 1 is perfect, and 0 is no better than saying that the wadi stayed dry. Where all of a gauge's readings are dry, the model has to be within the gauge's error at every one.
+
+### Speed that goes by depth
+A real flood runs faster the deeper it is, but by default each model has one speed. Use `--by-depth` if large floods reach your gauges sooner than small ones, if no model fits them both, or if the new rain is much heavier than the past storms'. When no model fits without it, the command suggests it. A `speed_power` row in ranges.csv, within 0 to 1, turns it on too, so that nobody has to remember it on the night.
+
+Each minute, once a cell has lost water to its bed, its depth is what's left over its length times its width. That counts as at least 0.01 m and at most 10 m. The cell's speed is `speed_m_s` times the depth to the power `speed_power`, which would be 2/3 by Manning's equation. A branch of width 0 has no depth, and is refused. `calibrate` gains a `speed_power` column, and a forecast gives the kept models' lowest and highest power. With a sixth value to fit, fewer models are usually kept, so you may want more `--models`.
+
+It has limits:
+- **Every channel is taken as a rectangle,** with no banks to spill over and no floodplain.
+- **Cutting a branch into shorter cells changes its depths a little,** and so its speeds. Splitting a branch for a road or a gauge can do that.
+- **Peaks far beyond any past flood may still be too low.**
+
+It's much slower. These times are for a forecast with 50,000 models, on four cores with AVX-512. All but the first are for 200 branches, 800 km of channel and 20 day-long storms.
+
+| Load | Models kept | Time |
+|-|-|-|
+| The example | 54 | 0.4 s |
+| `slow/load.py --by-depth`, with four hours of showers in each storm | 6 to 24 | 2 to 12 s |
+| Two hours of heavy rain in each storm | 2,500 | 31 s |
+| Showers all day | 160 to 710 | 20 to 48 s |
+| Showers all day, and only one flow gauge | 1,900 | 97 s |
+
+The time goes on the models that outlast each storm, at up to 0.6 ms for a model and a storm. So it can pass a minute if the readings rule few out, and then a higher `--min-fit`, narrower ranges or fewer models will shorten it. A forecast also waits for its last shallow water, which can take minutes in a channel that's hundreds of kilometers long and loses nothing to its bed.
 
 ## How it's made fast
 Models run 16 at a time in SIMD lanes, on every core, with like models side by side. The kept models are the same as if every one had been routed exactly through every storm, but few are.
@@ -78,12 +102,15 @@ Models run 16 at a time in SIMD lanes, on every core, with like models side by s
 
 With four cores and AVX-512, the example takes 0.01 s. slow/load.py times a forecast with 200,000 models, for a wadi of 200 branches and 20 past storms. That takes 0.2 to 0.9 s, by the wadi's shape, and about 9 MB. Over a third of the time goes on confirming the kept models, so it takes longer if more are kept. Each kept model also takes under 200 bytes, and 12 more for each crossing. With only AVX2 it takes a little over twice as long.
 
+Speed that goes by depth has no rough routing. If a storm rules out most of a sample, its gauged catchments are routed exactly, smallest first, and a batch stops once all its models have failed. The models that are left then go through the whole storm, which gives their fits. Depths are raised to their power by two polynomials (src/depth.stet), to within 2 parts in a million.
+
 ## What's proved, checked and tested
-The proofs about floats are for amounts that are finite, not negative and far above any real flood's. That the routing only makes such amounts is tested, and isn't proved.
+The proofs about floats are for amounts that are finite, not negative and far above any real flood's. That the routing only makes such amounts is tested, and isn't proved. All that follows holds when speed goes by depth too, except where it says otherwise.
 
 ### No water appears or vanishes
 - **Proved:** Each step of either routing conserves its water to within 4 parts in 10 million: a minute's soaking, a hillside's minute and a cell's minute (src/stores.stet). For a rough cell, that's a part of its water and of what its bed could take. The proof stops at one step, and doesn't cover passing water between cells and branches.
-- **Checked on every run:** Rain equals outflow plus losses plus stored water, for every model that's routed exactly. That includes every kept model, in every past storm and in the new rain. The tolerance is 0.02% of the rain, plus 0.04% for each day that the model's water takes to run the wadi. If water can pass more than 800 cells and tributaries, the 0.02% grows in proportion. If the balance is broken, the program panics and gives no forecast.
+- **Proved, by depth:** A cell's minute conserves its water just as closely at any power, as long as the logarithm of its depth is within 7 of 0. The depth that counts is proved to be from 0.01 to 10 m, but its logarithm is only tested.
+- **Checked on every run:** Rain equals outflow plus losses plus stored water, for every model that's routed exactly. That includes every kept model, in every past storm and in the new rain. The tolerance is 0.02% of the rain, plus 0.04% for each day that the model's water takes to run the wadi. If water can pass more than 800 cells and tributaries, the 0.02% grows in proportion. By depth, water may take longer than `speed_m_s` says. Then the days are those that it was seen to spend in the channels, to within two hours, and never more than it would take at a depth of 0.01 m. If the balance is broken, the program panics and gives no forecast.
 - **Checked on a sample:** The first batch of each rough pass, and every 64th after it, keeps the same account (src/audit.stet). It may also be off by about 0.002% of what its wet beds could have taken. A model that's dropped in any other rough batch isn't checked.
 - **Only tested:** An audited batch has the same flows as any other, and both routings balance at the ends of the inputs' ranges.
 
@@ -93,6 +120,8 @@ The proofs about floats are for amounts that are finite, not negative and far ab
 - **Proved, in parts:** A gauge's bounds hold the fit of every error that the slack allows, and a sure verdict is right for every fit between them. Each shortcut is safe for one cell in one minute: a dry cell that's skipped would have stayed dry, and one that holds and gets as much water as `stays_wet` asks for stays wet. The conditions for those shortcuts cover every minute of a span, and every model in the batch. Joining these parts up over a whole storm isn't proved.
 - **Only tested:** Rough flows are within their slack of the plain version's, and so the bounds hold its fit. The slack is derived in a comment on `Batch.slack`. If it were too small, a model that fits could be dropped, and no check would notice.
 - **Only tested:** Exact flows and fits are the plain version's (src/plain.tests) to the bit, whichever models share a batch. Each model's number is tried once, and the counts of models left are right.
+- **Only tested, by depth:** A model's upper bound is its exact fit over the readings so far, and needs no slack. The plain version has its own copy of the two polynomials, and both copies are compared with the true power.
+- **Only tested:** With `speed_power` fixed at 0, the kept models, their fits, and every arrival and peak are exactly those of a run that doesn't go by depth.
 
 The routings, the bounds and the sieve are tested on small generated wadis, and on ones of 200 to 300 branches with day-long storms (src/full_size.tests).
 
@@ -111,9 +140,9 @@ The routings, the bounds and the sieve are tested on small generated wadis, and 
 With `--from`, this is about the flows at or after that time, whenever their rain fell.
 
 - **Proved:** Every kept model is handed to the routing. Every outflow that the routing reports is taken in whole, at its own branch, and none at a crossing's branch is above that model's peak or floods the road before its arrival. A crossing's ranges cover every kept model's arrival and rounded peak.
-- **Checked on every run:** A forecast only ends once the rain is over, every channel is dry and each bed can take all the runoff that's left. It's proved that no water then leaves a branch again.
+- **Checked on every run:** A forecast only ends once the rain is over, every channel is dry and each bed can take all the runoff that's left. It's proved that no water then leaves a branch again. That every flood does end is only tested.
 - **Proved:** Each crossing gets a row with the ends of its own ranges, and `-` for an arrival only if it has none.
-- **Only tested:** The routing gives each lane its own model's values, and reports every outflow at its right hour. Times, peaks and the table are written out correctly. `--from` is turned into the right minute. Tests read the printed ranges back and compare them with the plain version's, on generated wadis, with and without `--from`. On a large wadi, one model's forecast matches a separate 64-bit model in Python, and the ensemble's ranges hold that flood.
+- **Only tested:** The routing gives each lane its own model's values, and reports every outflow at its right hour. Times, peaks and the table are written out correctly. `--from` is turned into the right minute. Tests read the printed ranges back and compare them with the plain version's, on generated wadis, with and without `--from`. On a large wadi, one model's forecast matches a separate 64-bit model in Python, and the ensemble's ranges hold that flood. Both are tried with and without `--by-depth`.
 - **Only tested:** A long row of new rain gets its warning.
 
 It hasn't been tried on a real wadi's records.
