@@ -1,15 +1,17 @@
 # Notes
 
 ## Open questions
-None.
+- **When is a road clear if it floods again after its peak?** The ticket for `--clear` has it clear once the peak has passed and the flow drops below `arrival_m3_s`. If a smaller flood follows, that would open the road ahead of a flood that the table shows nowhere, against rule 5. So the clear time is the end of the model's last flood, and a dry spell between two floods isn't shown. The two readings agree whenever no flood follows the one with the peak. Should such a spell be shown as well?
 
 ## Rules that must always hold
 1. No water appears or vanishes: rain equals outflow plus losses plus stored water, within tolerance. That goes for any depth and any `speed_power`.
 2. The models that are kept are exactly those that a plain version, run one model at a time, would keep, whether or not speed goes by depth. So each one's fit is at least the minimum.
 3. A missing gauge reading is never treated as dry, and a lost gauge rules out no model in that storm.
 4. If no model fits, there's no forecast. Nor is there one if the gauges never saw a flood to fit.
-5. No kept model's flood is hidden: the ranges cover every one, and a crossing is only shown as dry if it stays dry in all of them. With `--from`, that's every flood at or after that time, whenever its rain fell. Every flood ends, and a forecast waits for it, however slowly it creeps.
-6. With `speed_power` fixed at 0, the kept models, their fits, and every arrival and peak are exactly those of a run that doesn't go by depth.
+5. No kept model's flood is hidden: the ranges cover every one, and a crossing is only shown as dry if it stays dry in all of them. With `--from`, that's every flood at or after that time, whenever its rain fell. Every flood ends, and a forecast waits for it, however slowly it creeps. No model has a road clear while it still has a flood to come there.
+6. With `speed_power` fixed at 0, the kept models, their fits, and every arrival, clear time and peak are exactly those of a run that doesn't go by depth.
+7. Each model in which water arrives has a clear time, and it's later than that arrival.
+8. `--clear` only adds its three columns. Every other column and line has the same values as without it.
 
 ## Other rules
 - Each model uses the same soil, speed and bed in every branch. Unless speed goes by depth, large floods travel no faster than small ones, so a forecast for rain far heavier than any past storm may be late.
