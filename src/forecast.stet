@@ -14,6 +14,7 @@ import ./wadi { Wadi }
 pub data Outlook {
   reached_in: Size,  // The number of models in which water arrives.
   arrival: Spread?,  // Among those models, in minutes from the start of the rain's record.
+  clear: Spread?,    // The same, for when the last flood has left the road.
   peak: Spread,      // Among all the models, in tenths of a cubic meter a second.
 }
 
@@ -71,8 +72,9 @@ fn summarize(floods: [Flood]) -> Outlook {
   claim result.reached_in == floods.count(flood => flood.arrival is not none)
 
   arrivals = floods.filter_map(flood => flood.arrival)
+  clear = spread.of(floods.filter_map(flood => flood.clear))
   peak = spread.of(floods.map(flood => flood.peak)) else panic("there's at least one model")
-  Outlook { reached_in: arrivals.size, arrival: spread.of(arrivals), peak }
+  Outlook { reached_in: arrivals.size, arrival: spread.of(arrivals), clear, peak }
 }
 
 // Whether the patrol has seen the whole of each outflow that the routing showed, at its own branch.

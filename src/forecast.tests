@@ -15,10 +15,11 @@ fn plain_floods(
   minutes: Size,
 ) -> List<Flood> {
   models.map(model => {
-    flow =
-      plain.flows(valley, storm, model, minutes)[road.branch].map(each_minute => F64(each_minute))
+    flows = plain.flows(valley, storm, model, minutes)
+    flow = flows[road.branch].map(each_minute => F64(each_minute))
     Flood {
       arrival: flow.find_where(each_minute => each_minute >= road.arrival_m3_s),
+      clear: plain.clear_minute(flows[road.branch], road.arrival_m3_s),
       peak: ((flow.max() else 0.0) * 10.0).round().to_int() else panic("a flow is finite"),
     }
   })
@@ -29,7 +30,7 @@ fn batch_floods(valley: Wadi, road: Crossing, models: [Model], storm: Rain) -> L
   List.filled_by(models.size, lane => watches[0].flood(lane))
 }
 
-test "each model's arrival and peak are the plain version's" (count: u8) {
+test "each model's arrival, clear time and peak are the plain version's" (count: u8) {
   valley = any_wadi()
   storm = any_rain(valley)
   models = first_models(1 + count % lanes)
@@ -49,7 +50,7 @@ test "a flood that arrives days after the rain has ended is still seen" {
   expect floods[0].arrival is some(minute) and minute > 2 * 1440
 }
 
-test "by depth, each model's arrival and peak are the plain version's" (count: u8) {
+test "by depth, each model's arrival, clear time and peak are the plain version's" (count: u8) {
   valley = any_wadi_with_widths()
   storm = any_rain(valley)
   models = any_models_by_depth(1 + count % lanes)
@@ -69,11 +70,45 @@ test "a shallow flood that creeps for weeks is still seen" {
   expect floods[0].arrival is some(minute) and minute > 14 * 1440
 }
 
+test "a road that floods twice is only clear after the second flood, whichever is higher" {
+  valley = wadi_of("mouth,,20,3,15,hill")
+  storm = rain_of(valley, [(30, 50.0, 0.0), (690, 0.0, 0.0), (30, each(12.0, 90.0), 0.0)])
+  road = Crossing { name: "ford", branch: 0, arrival_m3_s: 2.0 }
+  expect plain.flows(valley, storm, truth, 720)[0][719] == 0.0
+
+  floods = batch_floods(valley, road, [truth], storm)
+  expect floods == plain_floods(valley, road, [truth], storm, 1440)
+  expect floods[0].arrival is some(arrival) and arrival < 30
+  expect floods[0].clear is some(clear) and clear > 750
+}
+
+test "a flood that stops dead is clear in the next minute, even if that's in a dry hour" {
+  valley = wadi_of("mouth,,1,0.01,1000,hill")
+  minutes = each(1, 59, 60, 61)
+  storm = rain_of(valley, [(minutes, F64(minutes), 0.0)])
+  sudden = Model { ..truth, soil_mm: 0.0, hill_minutes: 0.0, speed_m_s: 20.0, bed_mm_h: 200.0 }
+  road = Crossing { name: "ford", branch: 0, arrival_m3_s: 1.0 }
+  expect plain.flows(valley, storm, sudden, 120)[0][minutes] == 0.0
+
+  flood = batch_floods(valley, road, [sudden], storm)[0]
+  expect flood.arrival == 0 and flood.clear == minutes
+}
+
+test "a flow that only just reaches the crossing's own is clear a minute later" {
+  valley = wadi_of("mouth,,20,3,15,hill")
+  storm = rain_of(valley, [(30, 50.0, 0.0)])
+  peak = plain.flows(valley, storm, truth, 120)[0].max() else panic("there are flows")
+  road = Crossing { name: "ford", branch: 0, arrival_m3_s: F64(peak) }
+  flood = batch_floods(valley, road, [truth], storm)[0]
+  expect flood.arrival is some(minute) and flood.clear == minute + 1
+}
+
 test "one flood among dry models is still shown" {
-  dry = Flood { arrival: none, peak: 0 }
-  expect summarize([dry, Flood { arrival: 40, peak: 90 }, dry]) == Outlook {
+  dry = Flood { arrival: none, clear: none, peak: 0 }
+  expect summarize([dry, Flood { arrival: 40, clear: 75, peak: 90 }, dry]) == Outlook {
     reached_in: 1,
     arrival: Spread { low: 40, median: 40, high: 40 },
+    clear: Spread { low: 75, median: 75, high: 75 },
     peak: Spread { low: 0, median: 0, high: 90 },
   }
 }
@@ -94,9 +129,9 @@ test "an outlook covers every kept model, and the true flood" {
   roads = List.filled_by(2, branch => Crossing { name: "ford", branch, arrival_m3_s: 1.0 })
   outlooks = run(valley, roads, kept, storm, from: 0)
   for index, road in roads {
-    expect outlooks[index] == summarize(plain_floods(valley, road, kept.members, storm, 360))
+    expect outlooks[index] == summarize(plain_floods(valley, road, kept.members, storm, 1200))
 
-    real = plain_floods(valley, road, [truth], storm, 360)[0]
+    real = plain_floods(valley, road, [truth], storm, 1200)[0]
     expect outlooks[index].peak.low < real.peak < outlooks[index].peak.high
     expect outlooks[index].arrival is some(range)
       and real.arrival is some(minute)

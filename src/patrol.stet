@@ -1,12 +1,12 @@
-// Finds when water arrives at each crossing, and how high it peaks, for a batch of models.
+// Finds when each crossing floods and clears, and how high it peaks, for a batch of models.
 import ./crossings { Crossing }
 import ./routing
 import ./rows { Row, lanes, larger }
 import ./wadi { Wadi }
 
-// What one model expects at one crossing. The arrival is in minutes from the start of the rain's
+// What one model expects at one crossing. The times are in minutes from the start of the rain's
 // record, and the peak is in tenths of a cubic meter a second.
-pub data Flood { arrival: Int?, peak: Int }
+pub data Flood { arrival: Int?, clear: Int?, peak: Int }
 
 // What left a branch in each minute of an hour.
 pub spec data Outflow { hour: Int, branch: Int, volumes: List<Row> }
@@ -57,10 +57,15 @@ pub fn Patrol.add_hour(edit self, hour: Size, branch: Size, volumes: [Row]) {
   @seen = proof_only(@seen + [Outflow { hour, branch, volumes }])
 }
 
-const not_yet = Int.max_value()
+const not_yet = u32.max_value()
 
-// What each model has done at one crossing so far.
-pub type Watch { arrival: [Int; lanes] = [not_yet; lanes], peak: Row = [F32(0); lanes] }
+// What each model has done at one crossing so far. A forecast holds every batch's watches at once,
+// so a minute takes only a u32, which is enough for 8,000 years.
+pub type Watch {
+  arrival: [u32; lanes] = [not_yet; lanes],
+  clear: [u32; lanes] = [u32(0); lanes],  // The minute after the last in which the road flooded.
+  peak: Row = [F32(0); lanes],
+}
 
 // Whether no model's flow in this hour is above its peak, or floods the road before its arrival.
 // Only the minutes before `from` are let off.
@@ -82,7 +87,9 @@ spec fn Watch.includes(self, earlier: Watch) -> Bool {
   }
 }
 
-// An arrival is timed at the start of its minute, so that it errs early.
+// An arrival is timed at the start of its minute, so that it errs early. A road is only clear
+// after its last flood, which may not be its highest. That's timed from the last flooded minute,
+// since the next may be in an hour with no flow, which the routing doesn't show.
 simd fn Watch.add_hour(edit self, hour: Size, volumes: [Row], road: Crossing, from: Size) {
   claim @covers(hour, volumes, road, from) and @includes(old self)
 
@@ -107,8 +114,12 @@ simd fn Watch.add_hour(edit self, hour: Size, volumes: [Row], road: Crossing, fr
 
     flow = routing.per_second(volume)
     for k in 0..lanes { @peak[k] = larger(flow[k], @peak[k]) }
+
+    (start, end) = (u32(now), u32(now + 1))
     for k in 0..lanes {
-      @arrival[k] = min(@arrival[k], if F64(flow[k]) >= road.arrival_m3_s { now } else { not_yet })
+      is_flooded = F64(flow[k]) >= road.arrival_m3_s
+      @arrival[k] = min(@arrival[k], if is_flooded { start } else { not_yet })
+      @clear[k] = max(@clear[k], if is_flooded { end } else { 0 })
     }
   }
 }
@@ -123,8 +134,10 @@ pub fn Watch.flood(self, lane: Size) -> Flood {
 
   claim if 0.0 <= @peak[lane] <= 1e12 { (F64(result.peak) - F64(@peak[lane]) * 10.0).abs() <= 0.51 }
 
+  is_reached = @arrival[lane] != not_yet
   Flood {
-    arrival: if @arrival[lane] == not_yet { none } else { @arrival[lane] },
+    arrival: if is_reached { Int(@arrival[lane]) } else { none },
+    clear: if is_reached { Int(@clear[lane]) } else { none },
     peak: (F64(@peak[lane]) * 10.0).round().to_int() else panic("rain and areas have limits"),
   }
 }

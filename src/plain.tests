@@ -83,6 +83,15 @@ test "a power is within 2 millionths of the true one" (along: u16, drawn: u8) {
   expect (F64(raise(depth_m, power)) / F64(depth_m).pow(F64(power)) - 1.0).abs() < 2e-6
 }
 
+// The first minute from which a road's flow stays below `arrival_m3_s`, if it ever reached that.
+pub fn clear_minute(flow: [F32], arrival_m3_s: F64) -> Int? {
+  var minute = flow.size
+  while minute > 0 and F64(flow[minute - 1]) < arrival_m3_s { minute -= 1 }
+  if minute == 0 { return none }
+  if minute == flow.size { panic("the flows end while the road is still flooded") }
+  minute
+}
+
 // Whether a gauge is lost, from all the cells of its column. A missing one is none.
 pub fn is_lost(cells: [F64?], gauge_error: F64) -> Bool {
   read = cells.filter_map(cell => cell)

@@ -11,6 +11,7 @@ test "a flood's row has its range in order" {
   outlook = Outlook {
     reached_in: 1200,
     arrival: Spread { low: 5, median: 6, high: 70 },
+    clear: Spread { low: 65, median: 600, high: 1500 },
     peak: Spread { low: 4, median: 125, high: 3000 },
   }
 
