@@ -18,7 +18,10 @@ data Options {
   gauge_error: fit.GaugeError = 0.5,  // how far off a flow gauge may be, in m³/s
   by_depth: Bool = false,  // let deep floods travel faster than shallow ones
   from: LocalTime?,  // in a forecast, count arrivals and peaks only from this time on
-} where from is none or command is :forecast(_, _), "--from is only for forecast"
+  clear: Bool = false,  // in a forecast, also say when each road is clear of water again
+}
+  where from is none or command is :forecast(_, _), "--from is only for forecast",
+    not clear or command is :forecast(_, _), "--clear is only for forecast"
 
 type Command =
   | calibrate(wadi: cli.File)  // list the models that reproduce the past floods, as CSV
@@ -82,7 +85,9 @@ fn run(options: Options) {
       kept = calibrate(survey, options)
       outlooks = forecast.run(survey.valley, roads, kept, storm, from else 0)
       io.write_stdout(
-        report.outlooks(roads, outlooks, kept, storm, from, survey.ranges.is_by_depth)
+        report.outlooks(
+          roads, outlooks, kept, storm, from, survey.ranges.is_by_depth, options.clear,
+        )
       )
     }
   }

@@ -8,6 +8,7 @@ import ./forecast { Outlook }
 import ./models { Parameter }
 import ./rain { Rain }
 import ./sheet { LocalTime }
+import ./spread { Spread }
 import ./wadi { Wadi }
 
 // With fewer models than this, one more would fall outside their range a tenth of the time.
@@ -80,14 +81,10 @@ pub fn outlooks(
   storm: Rain,
   from: Size?,
   is_by_depth: Bool,
+  shows_clear: Bool,
 ) -> Text {
   start = storm.start
-  headings: List<List<Text>> = [
-    ["", "Reached in", "Arrival", "", "", "Peak m³/s"],
-    ["Crossing", "models", "earliest", "median", "latest", "lowest", "median", "highest"],
-  ]
-
-  rows = headings + crossing_rows(roads, results, kept.members.size, start)
+  rows = crossing_rows(roads, results, kept.members.size, start, shows_clear)
   var text = "Rain from {clock(start, 0)} on {time.date(local(start))} ({zone(start.offset)})"
   text.add(" to {clock(start, storm.minutes)}, and none after that.\n")
   if from is some(minute) {
@@ -96,7 +93,7 @@ pub fn outlooks(
 
   if is_by_depth { text.add(power_range(kept)) }
   text.add("\n")
-  text.add(unicode.format_table(rows, [:left, :right, :left, :left, :left, :right, :right, :right]))
+  text.add(under_headings(rows, shows_clear))
   if kept.members.size < enough_models {
     text.add(
       "\nSo few models fit that these ranges are likely too narrow. Try more with --models.\n"
@@ -119,30 +116,52 @@ fn power_range(kept: Ensemble) -> Text {
   "Speed goes by depth, with a power of {low.to_fixed(2)} to {high.to_fixed(2)}.\n"
 }
 
+fn under_headings(rows: [List<Text>], shows_clear: Bool) -> Text {
+  var titles: List<Text> = ["", "Reached in"], names: List<Text> = ["Crossing", "models"]
+  var sides: List<unicode.Align> = [:left, :right]
+  times: List<Text> = if shows_clear { ["Arrival", "Clear"] } else { ["Arrival"] }
+  for title in times {
+    titles.append([title, "", ""])
+    names.append(["earliest", "median", "latest"])
+    sides.append([:left, :left, :left])
+  }
+
+  titles.push("Peak m³/s")
+  names.append(["lowest", "median", "highest"])
+  sides.append([:right, :right, :right])
+  unicode.format_table([titles, names] + rows, sides)
+}
+
 fn crossing_rows(
   roads: [Crossing],
   results: [Outlook],
   models: Size,
   start: LocalTime,
+  shows_clear: Bool,
 ) -> List<List<Text>> {
   require roads.size == results.size
 
   // Each crossing has a row, which shows its own outlook.
   claim result.size == roads.size
   claim every index, row in result {
-    row.size == 8
+    row.size == (if shows_clear { 11 } else { 8 })
       and row[0] == roads[index].name
-      and row[1..] == outlook_cells(results[index], models, start)
+      and row[1..] == outlook_cells(results[index], models, start, shows_clear)
   }
 
   List.filled_by(
     roads.size,
-    index => [roads[index].name] + outlook_cells(results[index], models, start),
+    index => [roads[index].name] + outlook_cells(results[index], models, start, shows_clear),
   )
 }
 
-fn outlook_cells(outlook: Outlook, models: Size, start: LocalTime) -> List<Text> {
-  claim result.size == 7
+fn outlook_cells(
+  outlook: Outlook,
+  models: Size,
+  start: LocalTime,
+  shows_clear: Bool,
+) -> List<Text> {
+  claim result.size == if shows_clear { 10 } else { 7 }
 
   // A crossing is only shown as dry if water arrives in no model.
   claim (result[1] == "-") == (outlook.arrival is none)
@@ -152,18 +171,21 @@ fn outlook_cells(outlook: Outlook, models: Size, start: LocalTime) -> List<Text>
     result[1] == clock(start, arrival.low) and result[3] == clock(start, arrival.high)
   }
 
-  claim result[4] == in_tenths(outlook.peak.low) and result[6] == in_tenths(outlook.peak.high)
+  claim result[result.size - 3] == in_tenths(outlook.peak.low)
+  claim result[result.size - 1] == in_tenths(outlook.peak.high)
 
   var cells: List<Text> = ["{outlook.reached_in.with_commas()} of {models.with_commas()}"]
-  if outlook.arrival is some(arrival) {
-    for minute in [arrival.low, arrival.median, arrival.high] { cells.push(clock(start, minute)) }
-  } else {
-    cells.append(["-", "-", "-"])
-  }
+  cells.append(time_cells(outlook.arrival, start))
+  if shows_clear { cells.append(time_cells(outlook.clear, start)) }
 
   peak = outlook.peak
   for tenths in [peak.low, peak.median, peak.high] { cells.push(in_tenths(tenths)) }
   cells
+}
+
+fn time_cells(minutes: Spread?, start: LocalTime) -> List<Text> {
+  range = minutes else return ["-", "-", "-"]
+  [clock(start, range.low), clock(start, range.median), clock(start, range.high)]
 }
 
 fn in_tenths(tenths: Int) -> Text { "{tenths / 10}.{tenths % 10}" }

@@ -15,8 +15,11 @@ test "a flood's row has its range in order" {
     peak: Spread { low: 4, median: 125, high: 3000 },
   }
 
-  expect outlook_cells(outlook, 1500, LocalTime { moment: Moment.epoch(), offset: 0 })
+  start = LocalTime { moment: Moment.epoch(), offset: 0 }
+  expect outlook_cells(outlook, 1500, start, shows_clear: false)
     == ["1,200 of 1,500", "00:05", "00:06", "01:10", "0.4", "12.5", "300.0"]
+  expect outlook_cells(outlook, 1500, start, shows_clear: true)[3..8]
+    == ["01:10", "01:05", "10:00", "01:00+1d", "0.4"]
 }
 
 test "a refusal shows the highest minimum, to three places, that the best model would reach" (
