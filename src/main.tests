@@ -228,6 +228,36 @@ fn expect_ranges(
   }
 }
 
+// Runs `command` with --clear. `rows` are those that it printed without, and the rest is as above.
+fn expect_clear_times(
+  command: Str,
+  rows: [Str],
+  flows: [List<List<F32>>],
+  arrival_m3_s: F64,
+  begins: Int,
+) {
+  lines = run_command("{command} --clear").stdout.lines()
+  for branch in 0..flows[0].size {
+    cells = lines.last_items(rows.size)[branch].words().list()
+    expect cells[..7] + cells[10..] == rows[branch].words().list()
+
+    clears = flows.filter_map(all => plain.clear_minute(all[branch], arrival_m3_s)).sorted()
+    if clears.is_empty() {
+      expect cells[7..10] == ["-", "-", "-"]
+      continue
+    }
+
+    shown = cells[7..10].map(cell => minutes_in(cell) - begins)
+    expect shown == [clears[0], clears[(clears.size - 1) / 2], clears[clears.size - 1]]
+    for column in 4..7 {
+      expect minutes_in(cells[column]) < minutes_in(cells[column + 3])
+    }
+
+    // Whoever waits for the latest time meets no model's flood.
+    expect flows.all(all => all[branch][shown[2]..].all(flow => F64(flow) < arrival_m3_s))
+  }
+}
+
 test "on any wadi, the printed ranges are those of the plain version's floods" (count: u8)
     with scenarios {
   valley = any_wadi()
@@ -243,8 +273,10 @@ test "on any wadi, the printed ranges are those of the plain version's floods" (
       "new.csv",
       "start,end,hill,coast\n{at(begins)},{at(begins + 25)},{hill_mm},{coast_mm}",
     )
-    lines = run_command("forecast g new.csv --models {tried.size} --min-fit 1e-9").stdout.lines()
+    command = "forecast g new.csv --models {tried.size} --min-fit 1e-9"
+    lines = run_command(command).stdout.lines()
     expect_ranges(lines[4..], valley, flows, arrival_m3_s, begins)
+    expect_clear_times(command, lines[4..], flows, arrival_m3_s, begins)
   })
 }
 
@@ -275,9 +307,11 @@ test "from any minute on, the printed ranges are those of the plain version's fl
         {at(second)},{at(second + 25)},{second_mm},9
         """,
     )
-    ran = run_command("forecast g new.csv --models {tried.size} --min-fit 1e-9 --from {at(from)}")
+    command = "forecast g new.csv --models {tried.size} --min-fit 1e-9 --from {at(from)}"
+    ran = run_command(command)
     expect ran.exit_code == 0
     expect_ranges(ran.stdout.lines()[5..], valley, later, arrival_m3_s, from)
+    expect_clear_times(command, ran.stdout.lines()[5..], later, arrival_m3_s, from)
   })
 }
 
@@ -727,6 +761,7 @@ test "with a power of 0, the answers are those of a run that doesn't go by depth
   with_floods_of_one_speed(() => {
     write_file("new.csv", "{tonight},58")
     steady = run_command("forecast w new.csv --models 300")
+    cleared = run_command("forecast w new.csv --models 300 --clear").stdout.lines()
     listed = run_command("calibrate w --models 300").stdout.lines()
 
     write_file("w/ranges.csv", "{hill_ranges}speed_power,0,0")
@@ -734,6 +769,8 @@ test "with a power of 0, the answers are those of a run that doesn't go by depth
     expect (ran.exit_code, ran.stdout) == (0, stdout)
     expect ran.stderr == steady.stderr
     expect stdout.lines()[2..] == steady.stdout.lines()[1..]
+    expect run_command("forecast w new.csv --models 300 --clear").stdout.lines()[2..]
+      == cleared[1..]
     expect run_command("calibrate w --models 300").stdout.lines()[1..].map(line => "{line}")
       == listed[1..].map(line => {
         (values, worst_fit) = line.cut_last(',')
@@ -822,11 +859,11 @@ test "by depth, the printed ranges on any wadi are those of the plain version's 
   scenarios.run(main, autostart: false, () => {
     write_wadi(valley, arrival_m3_s, gauged_width_m: 1)
     write_file("new.csv", "start,end,hill,coast\n{at(0)},{at(25)},{hill_mm},{coast_mm}")
-    ran = run_command(
-      "forecast g new.csv --by-depth --models {tried.size} --min-fit 1e-9 --from {at(from)}"
-    )
+    command = "forecast g new.csv --by-depth --models {tried.size} --min-fit 1e-9 --from {at(from)}"
+    ran = run_command(command)
     expect ran.exit_code == 0
     expect_ranges(ran.stdout.lines()[6..], valley, flows, arrival_m3_s, from)
+    expect_clear_times(command, ran.stdout.lines()[6..], flows, arrival_m3_s, from)
   })
 }
 

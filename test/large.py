@@ -34,18 +34,19 @@ def reading(flow):
 
 
 def minutes(clock):
-    hours, minute = clock.split(":")
-    return int(hours) * 60 + int(minute)
+    time_of_day, _, days = clock.removesuffix("d").partition("+")
+    hours, minute = time_of_day.split(":")
+    return int(days or 0) * 1440 + int(hours) * 60 + int(minute)
 
 
 def forecast(*options):
-    """Returns the earliest and latest arrival, and the lowest and highest peak, by crossing."""
+    """Returns the earliest and latest arrival and clear time, and the lowest and highest peak, by crossing."""
     began = time.monotonic()
-    command = [os.environ["PROGRAM"], "forecast", "wadi", "new.csv", *options]
+    command = [os.environ["PROGRAM"], "forecast", "wadi", "new.csv", "--clear", *options]
     lines = subprocess.run(command, check=True, stdout=subprocess.PIPE, text=True).stdout.splitlines()
     print(f"forecast {' '.join(options)} took {time.monotonic() - began:.2f} s")
     rows = [line.split() for line in lines[lines.index("") + 3 :][: len(crossed)]]
-    return {row[0]: (minutes(row[4]), minutes(row[6]), float(row[7]), float(row[9])) for row in rows}
+    return {row[0]: (*(minutes(row[at]) for at in (4, 6, 7, 9)), float(row[10]), float(row[12])) for row in rows}
 
 
 def calibrate(models, min_fit, *options):
@@ -69,14 +70,16 @@ def check(power, models, *options):
 
     periods = storm()
     write_rain(Path("new.csv"), START, GAUGES, periods[:-1])
-    flows = true_flows(branches, GAUGES, periods, power)
+    flows = true_flows(branches, GAUGES, [*periods, (720, 0, 0, 0, 0)], power)
     arrivals = {name: next(minute for minute, flow in enumerate(flows[name][1:]) if flow >= 2) for name in crossed}
+    clears = {name: 1 + max(minute for minute, flow in enumerate(flows[name][1:]) if flow >= 2) for name in crossed}
 
     # The ensemble's ranges hold the true flood.
     ranges = forecast("--models", str(models), *options)
     for name in crossed:
-        earliest, latest, lowest, highest = ranges[name]
+        earliest, latest, first_clear, last_clear, lowest, highest = ranges[name]
         assert earliest <= arrivals[name] <= latest, (name, ranges[name], arrivals[name])
+        assert first_clear <= clears[name] <= last_clear, (name, ranges[name], clears[name])
         assert lowest <= max(flows[name]) <= highest, (name, ranges[name], max(flows[name]))
 
     # Near the usual minimums, the models that are kept are those whose exact fits reach them. Those
@@ -93,8 +96,9 @@ def check(power, models, *options):
     write_csv(Path("wadi/ranges.csv"), [["parameter", "low", "high"], *([name, value, value] for name, value in truth.items())])
     ranges = forecast("--models", "1")
     for name in crossed:
-        arrival, _, peak, _ = ranges[name]
+        arrival, _, clear, _, peak, _ = ranges[name]
         assert arrival == arrivals[name], (name, arrival, arrivals[name])
+        assert clear == clears[name], (name, clear, clears[name])
         assert abs(peak - max(flows[name])) < 0.06, (name, peak, max(flows[name]))
 
 
