@@ -19,11 +19,12 @@ pub data Outlook {
 }
 
 // Whether the outlook's ranges hold this flood, and so don't show a crossing that it reaches as
-// dry.
+// dry, or as clear too soon.
 spec fn Outlook.covers(self, flood: Flood) -> Bool {
   @peak.low <= flood.peak <= @peak.high
     and (flood.arrival is not some(minute)
       or @arrival is some(range) and range.low <= minute <= range.high)
+    and (flood.clear is not some(end) or @clear is some(ends) and ends.low <= end <= ends.high)
 }
 
 // Returns an outlook for each crossing. All of the rain is routed, but flows only count from the
@@ -61,10 +62,16 @@ pub fn run(
 fn summarize(floods: [Flood]) -> Outlook {
   require floods.size > 0
 
-  // No model's flood comes earlier, later or higher than the outlook says, or where it says none.
+  // No model's flood comes, clears or peaks outside the outlook's ranges, or where it says none.
   claim every flood in floods {
     if flood.arrival is some(minute) {
       result.arrival is some(arrival) and arrival.low <= minute <= arrival.high
+    }
+  }
+
+  claim every flood in floods {
+    if flood.clear is some(minute) {
+      result.clear is some(range) and range.low <= minute <= range.high
     }
   }
 

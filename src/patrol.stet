@@ -66,15 +66,17 @@ pub type Watch {
   clear: [u32; lanes] = [u32(0); lanes],  // The minute after the last in which the road flooded.
   peak: Row = [F32(0); lanes],
 }
+  claim every k in 0..lanes { @arrival[k] == not_yet or @arrival[k] < @clear[k] }
 
-// Whether no model's flow in this hour is above its peak, or floods the road before its arrival.
-// Only the minutes before `from` are let off.
+// Whether no model's flow in this hour is above its peak, or floods the road before its arrival or
+// once it's clear. Only the minutes before `from` are let off.
 spec fn Watch.covers(self, hour: Int, volumes: [Row], road: Crossing, from: Int) -> Bool {
   every minute, volume in volumes {
     every k in 0..lanes {
       if hour * 60 + minute >= from {
         not volume[k] / 60.0 > @peak[k]
-          and (not F64(volume[k] / 60.0) >= road.arrival_m3_s or @arrival[k] <= hour * 60 + minute)
+          and (not F64(volume[k] / 60.0) >= road.arrival_m3_s
+            or @arrival[k] <= hour * 60 + minute < @clear[k])
       }
     }
   }
@@ -83,6 +85,7 @@ spec fn Watch.covers(self, hour: Int, volumes: [Row], road: Crossing, from: Int)
 spec fn Watch.includes(self, earlier: Watch) -> Bool {
   every k in 0..lanes {
     @arrival[k] <= earlier.arrival[k]
+      and @clear[k] >= earlier.clear[k]
       and (@peak[k] >= earlier.peak[k] or earlier.peak[k].is_nan() and @peak[k].is_nan())
   }
 }
@@ -93,7 +96,7 @@ spec fn Watch.includes(self, earlier: Watch) -> Bool {
 simd fn Watch.add_hour(edit self, hour: Size, volumes: [Row], road: Crossing, from: Size) {
   claim @covers(hour, volumes, road, from) and @includes(old self)
 
-  // Nor is a flood made up: a new peak or arrival is that of some minute that counts.
+  // Nor is a flood made up: a new peak, arrival or clear time is that of some minute that counts.
   claim every k in 0..lanes {
     identical(@peak[k], (old @peak)[k]) or any minute, volume in volumes {
       hour * 60 + minute >= from and @peak[k] == volume[k] / 60.0
@@ -103,6 +106,12 @@ simd fn Watch.add_hour(edit self, hour: Size, volumes: [Row], road: Crossing, fr
   claim every k in 0..lanes {
     @arrival[k] == (old @arrival)[k] or any minute, volume in volumes {
       from <= @arrival[k] == hour * 60 + minute and F64(volume[k] / 60.0) >= road.arrival_m3_s
+    }
+  }
+
+  claim every k in 0..lanes {
+    @clear[k] == (old @clear)[k] or any minute, volume in volumes {
+      from < @clear[k] == hour * 60 + minute + 1 and F64(volume[k] / 60.0) >= road.arrival_m3_s
     }
   }
 
@@ -127,10 +136,13 @@ simd fn Watch.add_hour(edit self, hour: Size, volumes: [Row], road: Crossing, fr
 pub fn Watch.flood(self, lane: Size) -> Flood {
   require lane < lanes
   claim if @arrival[lane] < not_yet {
-    result.arrival == @arrival[lane]
+    result.arrival == Int(@arrival[lane]) and result.clear == Int(@clear[lane])
   } else {
-    result.arrival is none
+    result.arrival is none and result.clear is none
   }
+
+  // Wherever water arrives, it clears later.
+  claim if result.arrival is some(arrival) { result.clear is some(clear) and arrival < clear }
 
   claim if 0.0 <= @peak[lane] <= 1e12 { (F64(result.peak) - F64(@peak[lane]) * 10.0).abs() <= 0.51 }
 

@@ -165,10 +165,15 @@ fn outlook_cells(
 
   // A crossing is only shown as dry if water arrives in no model.
   claim (result[1] == "-") == (outlook.arrival is none)
+  claim if shows_clear { (result[4] == "-") == (outlook.clear is none) }
 
-  // The ends of both ranges are shown, each under its own heading.
+  // The ends of the ranges are shown, each under its own heading.
   claim if outlook.arrival is some(arrival) {
     result[1] == clock(start, arrival.low) and result[3] == clock(start, arrival.high)
+  }
+
+  claim if shows_clear and outlook.clear is some(clear) {
+    result[4] == clock(start, clear.low) and result[6] == clock(start, clear.high)
   }
 
   claim result[result.size - 3] == in_tenths(outlook.peak.low)
