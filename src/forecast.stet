@@ -105,7 +105,7 @@ fn run_batch(valley: Wadi, roads: [Crossing], models: [Model], storm: Rain, from
   // A fixed horizon could end while a flood was still on its way, and so show its road as dry.
   while not batch.is_spent(storm) {
     invariant found.seen.size == routing.show.calls.size
-    invariant has_all_shown(found)
+    invariant has_all_shown(found)  // No outflow so far has slipped past the patrol.
 
     hour = batch.hours_done
     batch.run_hour(valley, storm, (branch, volumes) => found.add_hour(hour, branch, volumes))
