@@ -1,6 +1,6 @@
 # Wadi flood model ensemble
 
-`wadi` tests thousands of runoff models against a wadi's past floods, keeps those that reproduce them, and runs those on new rain. It says when water will reach each road crossing, and how high the flow will peak. If no model fits, it gives no forecast.
+`wadi` tests thousands of runoff models against a wadi's past floods, keeps those that reproduce them, and runs those on new rain. It says when water will reach each road crossing, how high the flow will peak and, if asked, when the road will be clear again. If no model fits, it gives no forecast.
 
 ## Running it
 Build it with `stet build -o tmp/wadi`. The wadi in example/ is invented, and so are its readings.
@@ -36,6 +36,22 @@ If a road floods twice, only the first arrival is shown. To see a later one, giv
 | `--by-depth` | off | Let deep floods travel faster than shallow ones, as below |
 
 The exit code is 1 if no model fits or no gauge ever read a flood, 2 for a mistake in a file or an option, and 3 if output was lost.
+
+### When a road is clear again
+Give `forecast` the option `--clear`, and its table gains three columns:
+
+    $ tmp/wadi forecast example example/tonight.csv --clear
+    ...
+                     Reached in  Arrival                     Clear                         Peak m³/s
+    Crossing             models  earliest  median  latest    earliest  median    latest       lowest  median  highest
+    Gorge track      339 of 339  19:22     19:30   19:38     22:49     23:53     02:29+1d      161.4   257.2    355.1
+    Palm Creek ford    0 of 339  -         -       -         -         -         -               0.0     0.0      0.0
+    Market road      339 of 339  20:32     20:57   21:24     00:01+1d  00:50+1d  03:25+1d      141.4   209.3    298.9
+    Coast highway    338 of 339  22:09     23:23   00:43+1d  00:33+1d  01:50+1d  04:34+1d        4.5   118.4    241.5
+
+**The times are for the water alone, with no more rain. Mud or damage may keep a road shut for longer.**
+
+In one model, a road is clear from the start of the minute in which its mean flow drops below the crossing's `arrival_m3_s` for the last time. So a road that floods twice is only clear after the second flood, even if the first was higher, and a dry spell between them isn't shown. The three times are among the models that "Reached in" counts, with or without `--from`. The option works when speed goes by depth too.
 
 ## The files
 A wadi is a folder of CSV files. Times are on whole minutes and have an offset, as in `2027-01-07T19:00:00+04:00`.
@@ -98,7 +114,7 @@ Models run 16 at a time in SIMD lanes, on every core, with like models side by s
 
 1. **Rough routing** (src/rough.stet) takes under half the arithmetic, and rounds differently. It comes with a limit on how far its flows can be from the exact ones, which puts each model's fit between two bounds (src/screen.stet).
 2. **Bounds decide most models** (src/sieve.stet). Small gauged catchments are tried first, and a batch stops once all its models are sure to fail.
-3. **Exact routing** (src/routing.stet) decides the few whose bounds lie on both sides of the minimum. It then takes every kept model through every past storm, to confirm its fit, and gives every fit, arrival and peak that's printed.
+3. **Exact routing** (src/routing.stet) decides the few whose bounds lie on both sides of the minimum. It then takes every kept model through every past storm, to confirm its fit, and gives every fit, time and peak that's printed.
 
 With four cores and AVX-512, the example takes 0.01 s. slow/load.py times a forecast with 200,000 models, for a wadi of 200 branches and 20 past storms. That takes 0.2 to 0.9 s, by the wadi's shape, and about 9 MB. Over a third of the time goes on confirming the kept models, so it takes longer if more are kept. Each kept model also takes under 200 bytes, and 12 more for each crossing. With only AVX2 it takes a little over twice as long.
 
@@ -121,7 +137,7 @@ The proofs about floats are for amounts that are finite, not negative and far ab
 - **Only tested:** Rough flows are within their slack of the plain version's, and so the bounds hold its fit. The slack is derived in a comment on `Batch.slack`. If it were too small, a model that fits could be dropped, and no check would notice.
 - **Only tested:** Exact flows and fits are the plain version's (src/plain.tests) to the bit, whichever models share a batch. Each model's number is tried once, and the counts of models left are right.
 - **Only tested, by depth:** A model's upper bound is its exact fit over the readings so far, and needs no slack. The plain version has its own copy of the two polynomials, and both copies are compared with the true power.
-- **Only tested:** With `speed_power` fixed at 0, the kept models, their fits, and every arrival and peak are exactly those of a run that doesn't go by depth.
+- **Only tested:** With `speed_power` fixed at 0, the kept models, their fits, and every arrival, clear time and peak are exactly those of a run that doesn't go by depth.
 
 The routings, the bounds and the sieve are tested on small generated wadis, and on ones of 200 to 300 branches with day-long storms (src/full_size.tests).
 
@@ -139,10 +155,12 @@ The routings, the bounds and the sieve are tested on small generated wadis, and 
 ### No kept model's flood is hidden
 With `--from`, this is about the flows at or after that time, whenever their rain fell.
 
-- **Proved:** Every kept model is handed to the routing. Every outflow that the routing reports is taken in whole, at its own branch, and none at a crossing's branch is above that model's peak or floods the road before its arrival. A crossing's ranges cover every kept model's arrival and rounded peak.
+- **Proved:** Every kept model is handed to the routing. Every outflow that the routing reports is taken in whole, at its own branch, and none at a crossing's branch is above that model's peak or floods the road before its arrival or from its clear time on. A crossing's ranges cover every kept model's arrival, clear time and rounded peak.
+- **Proved:** A model has a clear time just if water arrives in it, and that's later than its arrival. A clear time is only ever moved to the end of a minute in which the road was flooded.
 - **Checked on every run:** A forecast only ends once the rain is over, every channel is dry and each bed can take all the runoff that's left. It's proved that no water then leaves a branch again. That every flood does end is only tested.
-- **Proved:** Each crossing gets a row with the ends of its own ranges, and `-` for an arrival only if it has none.
+- **Proved:** Each crossing gets a row with the ends of its own ranges, and `-` for an arrival or a clear time only if it has none.
 - **Only tested:** The routing gives each lane its own model's values, and reports every outflow at its right hour. Times, peaks and the table are written out correctly. `--from` is turned into the right minute. Tests read the printed ranges back and compare them with the plain version's, on generated wadis, with and without `--from`. On a large wadi, one model's forecast matches a separate 64-bit model in Python, and the ensemble's ranges hold that flood. Both are tried with and without `--by-depth`.
+- **Only tested:** `--clear` changes no other column or line, and its median is the lower of two middle values.
 - **Only tested:** A long row of new rain gets its warning.
 
 It hasn't been tried on a real wadi's records.
