@@ -121,7 +121,7 @@ With four cores and AVX-512, the example takes 0.01 s. slow/load.py times a fore
 Speed that goes by depth has no rough routing. If a storm rules out most of a sample, its gauged catchments are routed exactly, smallest first, and a batch stops once all its models have failed. The models that are left then go through the whole storm, which gives their fits. Depths are raised to their power by two polynomials (src/depth.stet), to within 2 parts in a million.
 
 ## What's proved, checked and tested
-The proofs about floats are for amounts that are finite, not negative and far above any real flood's. That the routing only makes such amounts is tested, and isn't proved. All that follows holds when speed goes by depth too, except where it says otherwise.
+The proofs assume that each amount of water is between 0 and a limit far above any real flood's. That the routing stays in that range is only tested. All that follows holds when speed goes by depth too, except where it says otherwise. The *plain version* (src/plain.tests) is a separate, slow one that routes one model at a time.
 
 ### No water appears or vanishes
 - **Proved:** Each step of either routing conserves its water to within 4 parts in 10 million: a minute's soaking, a hillside's minute and a cell's minute (src/stores.stet). For a rough cell, that's a part of its water and of what its bed could take. The proof stops at one step, and doesn't cover passing water between cells and branches.
@@ -133,9 +133,9 @@ The proofs about floats are for amounts that are finite, not negative and far ab
 ### The kept models are the plain version's
 - **Checked on every run:** Each kept model's exact fit is at least the minimum in every storm, for `forecast` as for `calibrate`. It's proved that neither gets a model that hasn't passed this check.
 - **Proved:** A model is only dropped if, in some storm, its exact fit or its upper bound was below the minimum. So a model that fits is kept, as long as its bounds hold its fit, and the others in its batch don't change it.
-- **Proved, in parts:** A gauge's bounds hold the fit of every error that the slack allows, and a sure verdict is right for every fit between them. Each shortcut is safe for one cell in one minute: a dry cell that's skipped would have stayed dry, and one that holds and gets as much water as `stays_wet` asks for stays wet. The conditions for those shortcuts cover every minute of a span, and every model in the batch. Joining these parts up over a whole storm isn't proved.
-- **Only tested:** Rough flows are within their slack of the plain version's, and so the bounds hold its fit. The slack is derived in a comment on `Batch.slack`. If it were too small, a model that fits could be dropped, and no check would notice.
-- **Only tested:** Exact flows and fits are the plain version's (src/plain.tests) to the bit, whichever models share a batch. Each model's number is tried once, and the counts of models left are right.
+- **Only tested:** The bounds do hold each model's fit. They rest on the *slack*, a limit on how far rough flows can be from the plain version's, which is derived in a comment on `Batch.slack`. If it were too small, a model that fits could be dropped, and no check would notice.
+- **Proved, in parts:** A gauge's bounds allow for the whole slack, and they only decide a model if both are on the same side of the minimum. Each shortcut is safe for one cell in one minute: a dry cell that's skipped would have stayed dry, and a cell with ample water doesn't run dry. The test for taking a shortcut covers every minute and model that it's taken for. Joining these parts up over a whole storm isn't proved.
+- **Only tested:** Exact flows and fits are the plain version's to the bit, whichever models share a batch. Each model's number is tried once, and the counts of models left are right.
 - **Only tested, by depth:** A model's upper bound is its exact fit over the readings so far, and needs no slack. The plain version has its own copy of the two polynomials, and both copies are compared with the true power.
 - **Only tested:** With `speed_power` fixed at 0, the kept models, their fits, and every arrival, clear time and peak are exactly those of a run that doesn't go by depth.
 
@@ -143,24 +143,26 @@ The routings, the bounds and the sieve are tested on small generated wadis, and 
 
 ### A missing reading is never treated as dry
 - **Proved:** Each flow reading is a number that was written in its cell, and only blank and `NA` cells are left out as a column is read. A cell of rain is refused unless it has a number.
-- **Proved:** A gauge that's found to be lost then keeps no readings, and any other keeps them all. One whose last cell is missing only keeps them if its flow was seen to fall, or it read just a crest.
-- **Proved:** In both versions of the fit, a spell of time adds one miss for each reading in it, and nothing for any other minute, whatever flowed then. If all of a storm's readings are missing, every exact fit is 1.
+- **Proved:** A gauge that's found to be lost then keeps no readings, and any other keeps them all. One whose last cell is missing only keeps them if its last reading is below an earlier one, or its only reading is above `--gauge-error`. Neither shows that it saw the peak, since any dip counts, however small.
+- **Proved:** Within each spell of time, both the exact fit and the rough one count each reading once. A minute with no reading counts for nothing, whatever flowed then. If all of a storm's readings are missing, every exact fit is 1.
 - **Only tested:** No other gauge is taken for lost, and each lost one is named. On drawn gaps, the kept models are the plain version's with the lost gauges left out.
 - **Only tested:** Splitting the CSV into cells, reading the rain for every gauge and minute with no gaps, and giving each gauge its own branch's flows for each spell in turn.
-- **Not guaranteed:** That losing readings only widens the ranges. A missing reading adds nothing to D either, so a gauge that has gaps but isn't lost can judge models more strictly. That can make the earliest arrival later and the highest peak lower.
+- **Not guaranteed:** That losing readings only widens the ranges. A missing reading adds nothing to D either, so a gauge that has gaps but isn't lost can judge models more strictly. That can make the earliest arrival later, the latest clear time earlier and the highest peak lower.
 
 ### If no model fits, there's no forecast
 - **Proved:** No forecast or list of models is printed unless at least one model was kept, and some gauge read a flow above its error.
 
 ### No kept model's flood is hidden
-With `--from`, this is about the flows at or after that time, whenever their rain fell.
+This is about the kept models' floods. A real flood may fall outside the ranges, and trying more models can widen them. With `--from`, only the flows at or after that time count, whenever their rain fell.
 
-- **Proved:** Every kept model is handed to the routing. Every outflow that the routing reports is taken in whole, at its own branch, and none at a crossing's branch is above that model's peak or floods the road before its arrival or from its clear time on. A crossing's ranges cover every kept model's arrival, clear time and rounded peak.
-- **Proved:** A model has a clear time just if water arrives in it, and that's later than its arrival. A clear time is only ever moved to the end of a minute in which the road was flooded.
+- **Proved:** No flow that the routing reports at a crossing is above that model's peak. None floods the road before the model's arrival, or from its clear time on. A crossing's ranges cover every kept model's arrival, clear time and rounded peak.
+- **Only tested:** The routing runs each kept model with its own values on the new rain, and reports every flow at the right time. The proof above relies on that.
+- **Proved:** Each model in which water arrives has a clear time, which is later than its arrival. No other model has one.
 - **Checked on every run:** A forecast only ends once the rain is over, every channel is dry and each bed can take all the runoff that's left. It's proved that no water then leaves a branch again. That every flood does end is only tested.
 - **Proved:** Each crossing gets a row with the ends of its own ranges, and `-` for an arrival or a clear time only if it has none.
-- **Only tested:** The routing gives each lane its own model's values, and reports every outflow at its right hour. Times, peaks and the table are written out correctly. `--from` is turned into the right minute. Tests read the printed ranges back and compare them with the plain version's, on generated wadis, with and without `--from`. On a large wadi, one model's forecast matches a separate 64-bit model in Python, and the ensemble's ranges hold that flood. Both are tried with and without `--by-depth`.
-- **Only tested:** `--clear` changes no other column or line, and its median is the lower of two middle values.
-- **Only tested:** A long row of new rain gets its warning.
+- **Only tested:** The ranges are no wider than the kept models' floods, and the medians and "Reached in" are right. Times, peaks and the table are written out correctly. `--from` is turned into the right minute.
+- **Only tested:** `--clear` changes no other column or line, and a long row of new rain gets its warning.
+
+Tests read the printed ranges back and compare them with the plain version's, on generated wadis, with and without `--from`. On a large wadi, one model's forecast matches a separate 64-bit model in Python, and the ensemble's ranges hold that flood. Both are tried with and without `--by-depth`.
 
 It hasn't been tried on a real wadi's records.
