@@ -42,3 +42,37 @@ These aren't counted as bugs. Each was tried on the example, with `--clear`, and
 4. **The latest clear time depends on how many models are tried,** even with 339 kept. With 10 million, the highway's times are 21:55 and 05:19+1d. Should the forecast say so?
 5. **A rain file that's cut inside a row's last number is accepted.** With `summit` as the last column and the file ending at the second row, cutting its 15 to 1 takes the highway from 159 of 339 models to 9. The "Rain from" line does show where the record ends. Should a missing final newline get a warning?
 6. **A dry spell between two floods isn't shown,** which is NOTES.md's open question. Add 8 mm at `summit` and `plateau` from 19:00 to 19:15 the next day, and the Gorge track reads as shut until at least 22:04+1d. Every model has its first flood over by 02:29+1d. This errs on the safe side.
+
+## 2027-01-08, a second look, at a2c29e3
+The code is the same as above. One more bug was found, and it too is of speed. No wrong answer or panic was found.
+
+### What was tried
+- **Exact ties, against a separate 32-bit model that rounds as the plain version does.** That was 8,801 runs of `calibrate` on 1,425 generated wadis, 280 of them by depth. `--min-fit` was 0.8, 1, exactly some model's fit, or the next number above that. Many had ranges so narrow that all the models nearly tied. Every kept model, printed fit, count of models left and refusal matched.
+- **Other shapes of record:** 1,002 past storms, a rain gauge for each of 200 branches, shuffled branches, a dry month before each storm, storms with one gauge or none, a year of new rain, and 2 million models that are all kept. The last took 290 MB, which is within README.md's figure.
+- **Names and surroundings:** odd names for storms, including one that isn't UTF-8, branches named `NA` or `0`, paths with `..`, dates back to the year 1, closed standard streams, one core, and files replaced during a run.
+- **The model's limits** in README.md and NOTES.md that the first review didn't list.
+
+### Bug: by depth, past storms with no readings can add minutes to a forecast
+**Input:** Have `slow/load.py --by-depth long` write its wadi. In the flow.csv of storms 00 to 09, blank every reading, as if the flow gauges were put in later than the rain gauges. Run `wadi forecast long-by-depth long-by-depth/new.csv --by-depth`.
+
+**The right answer:** A forecast in about 2 s, as when those ten storms are deleted. NOTES.md allows a storm with no readings, and says that it rules out no model, so there's nothing to decide in it. The ticket for `--by-depth` (b3df2bd) asks for under a minute at just this size. README.md does warn that a run can pass a minute "if the readings rule few out", but these readings leave only 22 of 50,000.
+
+**What it did:** It gave the right forecast after 96 s, and after 99 s in a second run. Each such storm at the start adds about 10 s, and so does one whose gauges were all lost.
+
+| On four cores | As named | With those storms renamed to come last |
+|-|-|-|
+| Storm 00 blank | 12 s | 2.5 s |
+| Storm 00 blank, and 500,000 models | 113 s | 21 s |
+| Storms 00 to 04 blank | 53 s | 2.4 s |
+| Storms 00 to 09 blank | 96 s | 2.0 s |
+| The same, with `slow/load.py long` and no `--by-depth` | 0.3 s | 0.3 s |
+
+### More gaps that could hurt, for the owner to decide
+These aren't counted as bugs, and are numbered on from the six above. Each was tried on the example, and exits with 0 and no warning.
+
+7. **Earlier rain in one past storm's file can halve the forecast.** The soil never dries out, so the models that are kept have a deeper soil, which then swallows the new rain. Begin 2025-08-03's rain.csv 30 days sooner, with 10 mm at every gauge in six hours, and then one dry row. 232 models are still kept. The Market road's earliest arrival goes from 20:32 to 20:47, and its highest peak from 298.9 to 143.5. The highway is reached in 116 of 232 models, against 338 of 339. README.md doesn't say that the soil stays wet, and a storm may last 366 days. Should a long dry spell between rains get a warning?
+8. **Leaving out the morning's rain hides a flood.** With 8 mm at every gauge from 19:00 to 19:15, the Market road is reached in 5 of 339 models, from 19:36, and peaks at up to 18.3. Put 2 mm an hour from 07:00 to 15:00 above that row, and it's reached in all 339, from 19:02, at up to 119.5. Only NOTES.md says that rain that has already fallen belongs in the file. Should README.md and the forecast say that it starts on dry soil?
+9. **A `flows_into` that's left blank by mistake shows a road as dry.** Blank `plain`'s, and the same 339 models are kept, but the highway is reached in 0 of them, since no gauge lies below the break. Should the command name the outlets when there's more than one?
+10. **A mistyped `--from` shows every road as dry.** With the day and the month swapped, as `--from 2027-07-01T19:00:00+04:00`, every crossing is reached in 0 of 339. The only sign is `+175d` in the line above the table. Should the forecast say when every flood ended before that time?
+
+Two smaller things were seen. `Ranges.csv` and `ranges.csv.txt` are ignored without a word, so a `speed_power` row in them does nothing. And a link that leads out of storms/ is refused with "access is denied" even if it stays in the wadi's folder, which is stricter than NOTES.md says.
