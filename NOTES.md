@@ -1,7 +1,7 @@
 # Notes
 
 ## Open questions
-- **When is a road clear if it floods again after its peak?** The ticket for `--clear` has it clear once the peak has passed and the flow drops below `arrival_m3_s`. If a smaller flood follows, that would open the road ahead of a flood that the table shows nowhere, against rule 5. So the clear time is the end of the model's last flood, and a dry spell between two floods isn't shown. The two readings agree whenever no flood follows the one with the peak. Should such a spell be shown as well?
+None.
 
 ## Rules that must always hold
 1. No water appears or vanishes: rain equals outflow plus losses plus stored water, within tolerance. That goes for any depth and any `speed_power`.
@@ -12,15 +12,20 @@
 6. With `speed_power` fixed at 0, the kept models, their fits, and every arrival, clear time and peak are exactly those of a run that doesn't go by depth.
 7. Each model in which water arrives has a clear time, and it's later than that arrival.
 8. `--clear` only adds its three columns. Every other column and line has the same values as without it.
+9. If any kept model floods a road, at any time, the forecast gives that road an arrival or names it under the table. So a road that's only flooded before `--from` is named.
+10. A past storm with no readings rules out no model.
 
 ## Other rules
 - Each model uses the same soil, speed and bed in every branch. Unless speed goes by depth, large floods travel no faster than small ones, so a forecast for rain far heavier than any past storm may be late.
 - Any `speed_power` row in ranges.csv makes speed go by depth, even one from 0 to 0. So it also adds the column and the line, and has a branch of width 0 refused.
 - Of several branches of width 0, the first in the file is named. A mistake in a past storm or in ranges.csv is reported before it.
 - When speed goes by depth, the water balance allows for the time that a model's water really spent in the channels, and never for more than it would take at a depth of 0.01 m.
-- Every storm starts on dry soil and a dry bed, and the soil doesn't dry out during one. Rain that has already fallen belongs at the top of the rain file.
-- A past storm with no flow readings rules out no model, and is shown with 0 readings.
-- Lost gauges aren't named when a file or an option is refused.
+- Every storm starts on a dry bed, as well as dry soil. A forecast's second line says when the soil is taken as dry, which is when its rain file starts, even with `--from`.
+- A past storm gets one warning if over 48 hours ever pass from the end of one wet row to the start of the next, even if it has no readings. A row is wet if it has any rain at a gauge that some branch uses.
+- A wadi with more than one outlet gets a warning, which names them all in the order of branches.csv.
+- Both commands begin standard error with the outlets, then the lost gauges, then the storms with over 48 hours between rains. They do so even when there's no flood to fit or no model fits, but not when a file or an option is refused.
+- The line that names the roads that are only flooded before `--from` comes first of the warnings under the table, and has them in the table's order.
+- A past storm with no flow readings is shown with 0 readings, and leaves as many models as the storm before it.
 - A negative reading, such as a logger's -999, is refused rather than taken for missing.
 - A flow reading is compared with the model's mean flow in the minute before it. An arrival is timed at the start of the first minute whose mean flow is at least the crossing's `arrival_m3_s`.
 - A crossing that has no gauge near it is still forecast, from the values that fit the gauges elsewhere.
