@@ -14,6 +14,7 @@ Build it with `stet build -o tmp/wadi`. The wadi in example/ is invented, and so
 
     Kept 339 of 50,000 models.
     Rain from 19:00 on 2027-01-07 (UTC+04:00) to 20:30, and none after that.
+    The soil is taken as dry at 19:00. Any earlier rain belongs in the file.
 
                      Reached in  Arrival                     Peak m³/s
     Crossing             models  earliest  median  latest       lowest  median  highest
@@ -23,6 +24,8 @@ Build it with `stet build -o tmp/wadi`. The wadi in example/ is invented, and so
     Coast highway    338 of 339  22:09     23:23   00:43+1d        4.5   118.4    241.5
 
 Each range covers every kept model. Arrivals are among the models in which water arrives, and `+1d` is the next day. The lines up to `Kept` go to standard error.
+
+**The soil starts dry, and never dries again.** So put any rain that has already fallen at the top of the rain file. Leaving out the morning's drizzle can hide the evening's flood.
 
 If a road floods twice, only the first arrival is shown. To see a later one, give `forecast` a time, as in `--from 2027-01-07T18:00:00+04:00`. All the rain is still routed, but arrivals, peaks and "Reached in" count only the minutes that start then or later. So a road that's already flooded has that time as its arrival. The time may have any offset, and may be after the rain ends, but not before the rain file starts.
 

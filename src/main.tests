@@ -73,6 +73,7 @@ test "forecast gives ranges at each crossing, in the rain file's local time" wit
   // The two models level off at 50 and 83.3 m³/s.
   stdout = """
     Rain from 23:50 on 2027-01-07 (UTC-03:30) to 01:50+1d, and none after that.
+    The soil is taken as dry at 23:50. Any earlier rain belongs in the file.
 
               Reached in  Arrival                   Peak m³/s
     Crossing      models  earliest  median  latest     lowest  median  highest
@@ -275,8 +276,8 @@ test "on any wadi, the printed ranges are those of the plain version's floods" (
     )
     command = "forecast g new.csv --models {tried.size} --min-fit 1e-9"
     lines = run_command(command).stdout.lines()
-    expect_ranges(lines[4..], valley, flows, arrival_m3_s, begins)
-    expect_clear_times(command, lines[4..], flows, arrival_m3_s, begins)
+    expect_ranges(lines[5..], valley, flows, arrival_m3_s, begins)
+    expect_clear_times(command, lines[5..], flows, arrival_m3_s, begins)
   })
 }
 
@@ -310,8 +311,8 @@ test "from any minute on, the printed ranges are those of the plain version's fl
     command = "forecast g new.csv --models {tried.size} --min-fit 1e-9 --from {at(from)}"
     ran = run_command(command)
     expect ran.exit_code == 0
-    expect_ranges(ran.stdout.lines()[5..], valley, later, arrival_m3_s, from)
-    expect_clear_times(command, ran.stdout.lines()[5..], later, arrival_m3_s, from)
+    expect_ranges(ran.stdout.lines()[6..], valley, later, arrival_m3_s, from)
+    expect_clear_times(command, ran.stdout.lines()[6..], later, arrival_m3_s, from)
   })
 }
 
@@ -358,6 +359,7 @@ fn left_out(gauge: Str, storm: Str) -> Text {
 test "a gauge that's lost as the flood rises doesn't narrow the forecast" with scenarios {
   stdout = """
     Rain from 19:00 on 2027-01-07 (UTC+04:00) to 19:30, and none after that.
+    The soil is taken as dry at 19:00. Any earlier rain belongs in the file.
 
               Reached in  Arrival                   Peak m³/s
     Crossing      models  earliest  median  latest     lowest  median  highest
@@ -383,6 +385,7 @@ test "a lone crest still counts, and so does a gauge that stops after its flow f
     with scenarios {
   stdout = """
     Rain from 19:00 on 2027-01-07 (UTC+04:00) to 19:30, and none after that.
+    The soil is taken as dry at 19:00. Any earlier rain belongs in the file.
 
               Reached in  Arrival                   Peak m³/s
     Crossing      models  earliest  median  latest     lowest  median  highest
@@ -499,6 +502,7 @@ test "--from gives tonight's arrival, on the ground that this morning's flood le
     """
   stdout = """
     Rain from 07:00 on 2027-01-07 (UTC+04:00) to 19:30, and none after that.
+    The soil is taken as dry at 07:00. Any earlier rain belongs in the file.
     Arrivals and peaks from 18:00 on.
 
               Reached in  Arrival                   Peak m³/s
@@ -518,6 +522,7 @@ test "a road that's still flooded at --from, after the rain, has that as its arr
     with scenarios {
   stdout = """
     Rain from 23:00 on 2027-01-07 (UTC+04:00) to 23:30, and none after that.
+    The soil is taken as dry at 23:00. Any earlier rain belongs in the file.
     Arrivals and peaks from 00:20+1d on.
 
               Reached in  Arrival                       Peak m³/s
@@ -538,11 +543,11 @@ test "--from may be as early as the rain file's start, or any time later" with s
   with_two_branches(() => {
     expect run_command("{command} --from 2027-01-07T15:00:00Z").stdout
       == run_command(command).stdout
-        .replace("that.\n", "that.\nArrivals and peaks from 19:00 on.\n")
+        .replace("file.\n", "file.\nArrivals and peaks from 19:00 on.\n")
 
     lines = run_command("{command} --from 9999-12-31T23:59:00+04:00").stdout.lines()
-    expect lines[1] == "Arrivals and peaks from 23:59+2912071d on."
-    expect lines[6].words().list().join(" ") == "Highway 0 of 41 - - - 0.0 0.0 0.0"
+    expect lines[2] == "Arrivals and peaks from 23:59+2912071d on."
+    expect lines[7].words().list().join(" ") == "Highway 0 of 41 - - - 0.0 0.0 0.0"
   })
 }
 
@@ -577,6 +582,7 @@ test "the first row of new rain that lasts over an hour gets a warning" with sce
     """
   stdout = """
     Rain from 22:00 on 2027-01-07 (UTC+04:00) to 02:01+1d, and none after that.
+    The soil is taken as dry at 22:00. Any earlier rain belongs in the file.
 
               Reached in  Arrival                   Peak m³/s
     Crossing      models  earliest  median  latest     lowest  median  highest
@@ -684,6 +690,7 @@ fn with_floods_of_one_speed(scene: fn()) {
 test "--by-depth fits both a small flood and a large one" with scenarios {
   stdout = """
     Rain from 19:00 on 2027-01-07 (UTC+04:00) to 19:30, and none after that.
+    The soil is taken as dry at 19:00. Any earlier rain belongs in the file.
     Speed goes by depth, with a power of 0.26 to 0.77.
 
               Reached in  Arrival                   Peak m³/s
@@ -716,6 +723,7 @@ test "by depth, calibrate lists each model's power" with scenarios {
 test "a range for speed_power makes speed go by depth, without the option" with scenarios {
   stdout = """
     Rain from 19:00 on 2027-01-07 (UTC+04:00) to 19:30, and none after that.
+    The soil is taken as dry at 19:00. Any earlier rain belongs in the file.
     Speed goes by depth, with a power of 1.00 to 1.00.
 
               Reached in  Arrival                   Peak m³/s
@@ -750,6 +758,7 @@ test "a range for speed_power makes speed go by depth, without the option" with 
 test "with a power of 0, the answers are those of a run that doesn't go by depth" with scenarios {
   stdout = """
     Rain from 19:00 on 2027-01-07 (UTC+04:00) to 19:30, and none after that.
+    The soil is taken as dry at 19:00. Any earlier rain belongs in the file.
     Speed goes by depth, with a power of 0.00 to 0.00.
 
               Reached in  Arrival                   Peak m³/s
@@ -768,9 +777,9 @@ test "with a power of 0, the answers are those of a run that doesn't go by depth
     ran = run_command("forecast w new.csv --models 300 --by-depth")
     expect (ran.exit_code, ran.stdout) == (0, stdout)
     expect ran.stderr == steady.stderr
-    expect stdout.lines()[2..] == steady.stdout.lines()[1..]
-    expect run_command("forecast w new.csv --models 300 --clear").stdout.lines()[2..]
-      == cleared[1..]
+    expect stdout.lines()[3..] == steady.stdout.lines()[2..]
+    expect run_command("forecast w new.csv --models 300 --clear").stdout.lines()[3..]
+      == cleared[2..]
     expect run_command("calibrate w --models 300").stdout.lines()[1..].map(line => "{line}")
       == listed[1..].map(line => {
         (values, worst_fit) = line.cut_last(',')
@@ -782,6 +791,7 @@ test "with a power of 0, the answers are those of a run that doesn't go by depth
 test "by depth, --from, a lost gauge and a long row of rain work as before" with scenarios {
   stdout = """
     Rain from 07:00 on 2027-01-07 (UTC+04:00) to 20:30, and none after that.
+    The soil is taken as dry at 07:00. Any earlier rain belongs in the file.
     Arrivals and peaks from 18:00 on.
     Speed goes by depth, with a power of 0.10 to 0.79.
 
@@ -862,14 +872,15 @@ test "by depth, the printed ranges on any wadi are those of the plain version's 
     command = "forecast g new.csv --by-depth --models {tried.size} --min-fit 1e-9 --from {at(from)}"
     ran = run_command(command)
     expect ran.exit_code == 0
-    expect_ranges(ran.stdout.lines()[6..], valley, flows, arrival_m3_s, from)
-    expect_clear_times(command, ran.stdout.lines()[6..], flows, arrival_m3_s, from)
+    expect_ranges(ran.stdout.lines()[7..], valley, flows, arrival_m3_s, from)
+    expect_clear_times(command, ran.stdout.lines()[7..], flows, arrival_m3_s, from)
   })
 }
 
 test "--clear adds three columns, and changes nothing else" with scenarios {
   stdout = """
     Rain from 19:00 on 2027-01-07 (UTC+04:00) to 19:30, and none after that.
+    The soil is taken as dry at 19:00. Any earlier rain belongs in the file.
 
               Reached in  Arrival                   Clear                     Peak m³/s
     Crossing      models  earliest  median  latest  earliest  median  latest     lowest  median  highest
@@ -879,6 +890,7 @@ test "--clear adds three columns, and changes nothing else" with scenarios {
     """
   without = """
     Rain from 19:00 on 2027-01-07 (UTC+04:00) to 19:30, and none after that.
+    The soil is taken as dry at 19:00. Any earlier rain belongs in the file.
 
               Reached in  Arrival                   Peak m³/s
     Crossing      models  earliest  median  latest     lowest  median  highest
@@ -898,6 +910,7 @@ test "--clear adds three columns, and changes nothing else" with scenarios {
 test "clear times are among the models in which water arrives" with scenarios {
   stdout = """
     Rain from 19:00 on 2027-01-07 (UTC+04:00) to 19:30, and none after that.
+    The soil is taken as dry at 19:00. Any earlier rain belongs in the file.
 
               Reached in  Arrival                   Clear                     Peak m³/s
     Crossing      models  earliest  median  latest  earliest  median  latest     lowest  median  highest
@@ -915,6 +928,7 @@ test "clear times are among the models in which water arrives" with scenarios {
 test "--clear works by depth, and marks the next day" with scenarios {
   stdout = """
     Rain from 21:30 on 2027-01-07 (UTC+04:00) to 22:00, and none after that.
+    The soil is taken as dry at 21:30. Any earlier rain belongs in the file.
     Speed goes by depth, with a power of 0.26 to 0.77.
 
               Reached in  Arrival                   Clear                         Peak m³/s
@@ -933,6 +947,7 @@ test "--clear works by depth, and marks the next day" with scenarios {
 test "with --from, a model whose road is already clear has no clear time" with scenarios {
   stdout = """
     Rain from 19:00 on 2027-01-07 (UTC+04:00) to 19:30, and none after that.
+    The soil is taken as dry at 19:00. Any earlier rain belongs in the file.
     Arrivals and peaks from 21:52 on.
 
               Reached in  Arrival                   Clear                     Peak m³/s
@@ -951,6 +966,7 @@ test "with --from, a model whose road is already clear has no clear time" with s
 test "--clear leaves the warnings below the table" with scenarios {
   stdout = """
     Rain from 19:00 on 2027-01-07 (UTC+04:00) to 20:30, and none after that.
+    The soil is taken as dry at 19:00. Any earlier rain belongs in the file.
 
               Reached in  Arrival                   Clear                     Peak m³/s
     Crossing      models  earliest  median  latest  earliest  median  latest     lowest  median  highest
@@ -984,5 +1000,58 @@ test "calibrate refuses --clear" with scenarios {
   with_floods_of_one_speed(() => {
     expect run_command("calibrate w --models 300 --clear")
       == refused(2, "--clear is only for forecast (see --help)")
+  })
+}
+
+test "the soil is taken as dry when the rain file starts, so the morning's rain counts"
+    with scenarios {
+  rainfall = """
+    start,end,hill
+    2027-01-07T07:00:00+04:00,2027-01-07T08:00:00+04:00,2
+    2027-01-07T08:00:00+04:00,2027-01-07T09:00:00+04:00,2
+    2027-01-07T09:00:00+04:00,2027-01-07T10:00:00+04:00,2
+    2027-01-07T10:00:00+04:00,2027-01-07T11:00:00+04:00,2
+    2027-01-07T11:00:00+04:00,2027-01-07T19:00:00+04:00,0
+    2027-01-07T19:00:00+04:00,2027-01-07T19:15:00+04:00,9
+    """
+  stdout = """
+    Rain from 07:00 on 2027-01-07 (UTC+04:00) to 19:15, and none after that.
+    The soil is taken as dry at 07:00. Any earlier rain belongs in the file.
+
+              Reached in  Arrival                   Peak m³/s
+    Crossing      models  earliest  median  latest     lowest  median  highest
+    Ford        37 of 37  19:02     19:03   19:06        36.6    47.2     57.7
+    Highway     37 of 37  19:39     19:46   20:06        20.9    31.3     38.7
+
+    """
+  with_floods_of_one_speed(() => {
+    write_file("new.csv", rainfall)
+    ran = run_command("forecast w new.csv --models 300")
+    expect (ran.exit_code, ran.stdout) == (0, stdout)
+  })
+}
+
+test "with two floods, --clear gives the end of the second, and no dry spell" with scenarios {
+  rainfall = """
+    {tonight},50
+    2027-01-07T19:30:00+04:00,2027-01-08T05:30:00+04:00,0
+    2027-01-08T05:30:00+04:00,2027-01-08T06:00:00+04:00,14
+    """
+  stdout = """
+    Rain from 19:00 on 2027-01-07 (UTC+04:00) to 06:00+1d, and none after that.
+    The soil is taken as dry at 19:00. Any earlier rain belongs in the file.
+
+              Reached in  Arrival                   Clear                         Peak m³/s
+    Crossing      models  earliest  median  latest  earliest  median    latest       lowest  median  highest
+    Ford        13 of 13  19:05     19:06   19:07   07:15+1d  07:29+1d  07:47+1d      220.6   254.6    294.8
+    Highway     13 of 13  19:35     19:40   19:49   07:52+1d  08:11+1d  08:38+1d      158.8   183.1    203.3
+
+    So few models fit that these ranges are likely too narrow. Try more with --models.
+
+    """
+  with_floods_of_one_speed(() => {
+    write_file("new.csv", rainfall)
+    ran = run_command("forecast w new.csv --models 100 --clear")
+    expect (ran.exit_code, ran.stdout) == (0, stdout)
   })
 }

@@ -87,6 +87,7 @@ pub fn outlooks(
   rows = crossing_rows(roads, results, kept.members.size, start, shows_clear)
   var text = "Rain from {clock(start, 0)} on {time.date(local(start))} ({zone(start.offset)})"
   text.add(" to {clock(start, storm.minutes)}, and none after that.\n")
+  text.add("The soil is taken as dry at {clock(start, 0)}. Any earlier rain belongs in the file.\n")
   if from is some(minute) {
     text.add("Arrivals and peaks from {clock(start, minute)} on.\n")
   }
