@@ -69,6 +69,8 @@ A wadi is a folder of CSV files. Times are on whole minutes and have an offset, 
 
 New rain has the same form as rain.csv. No rain may be missing, and a past storm's rows have to last until its final flow reading. Each row's rain is spread evenly over its period, so a long row can hide a cloudburst and its flood. A forecast ends with a warning that names the first row of new rain that lasts over 60 minutes, and has rain at a gauge that some branch uses. Past storms get no such warning. For a road or a gauge partway along a branch, split the branch there.
 
+A `flows_into` that's left blank by mistake cuts the wadi in two, and can show the roads below it as dry. So if there's more than one outlet, both commands name them all on standard error.
+
 ### A gauge that's lost
 Floods often take gauges away. The mere start of a flood would rule out models that the whole of it would keep, so both commands leave a lost gauge out of that storm, and say so. A gauge is *lost* if its cell in flow.csv's last row is missing, and its last reading is at least as high as all its earlier ones, even if they're all 0. A gauge with no readings isn't lost. Nor is one whose only reading is above `--gauge-error`, which is taken for a crest.
 

@@ -52,7 +52,7 @@ fn Options.from_minute(self, storm: Rain) -> Size? {
 data Refused { message: Text, advice: Text? }
 
 fn calibrate(survey: Survey, options: Options) -> Ensemble {
-  for notice in report.lost_gauges(survey.valley, survey.storms) { io.print_error(notice) }
+  for notice in report.notices(survey.valley, survey.storms) { io.print_error(notice) }
 
   models = survey.ranges.first(u32(options.models))
   kept = ensemble.calibrate(survey.valley, survey.storms, models, options.standard()) catch reason {

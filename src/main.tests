@@ -652,6 +652,8 @@ fn write_season(month: Str, upper: Str, lower: Str) {
   write_file("w/storms/{month}/flow.csv", text)
 }
 
+const unread = ",,,,,,,,,,,"
+
 fn write_widths(upper_m: Int, lower_m: Int) {
   write_file(
     "w/branches.csv",
@@ -1053,5 +1055,74 @@ test "with two floods, --clear gives the end of the second, and no dry spell" wi
     write_file("new.csv", rainfall)
     ran = run_command("forecast w new.csv --models 100 --clear")
     expect (ran.exit_code, ran.stdout) == (0, stdout)
+  })
+}
+
+fn outlets_notice(names: Str) -> Text {
+  "The wadi has more than one outlet: {names}. If that's wrong, fill in flows_into.\n"
+}
+
+test "a blank flows_into that shows the highway as dry has the outlets named" with scenarios {
+  stdout = """
+    Rain from 19:00 on 2027-01-07 (UTC+04:00) to 19:30, and none after that.
+    The soil is taken as dry at 19:00. Any earlier rain belongs in the file.
+
+              Reached in  Arrival                   Peak m³/s
+    Crossing      models  earliest  median  latest     lowest  median  highest
+    Ford      201 of 201  19:05     19:06   19:07       165.4   270.9    350.2
+    Highway     0 of 201  -         -       -             0.0     0.0      0.0
+
+    """
+  with_floods_of_one_speed(() => {
+    write_file(
+      "w/branches.csv",
+      "name,flows_into,area_km2,length_km,width_m,rain_gauge\nupper,,20,3,15,hill\nlower,,0,5,40,hill",
+    )
+    write_season("april", "0,16,31,27,16,7,3,1,0,0,0,0", unread)
+    write_season("may", "29,144,193,146,81,38,16,6,2,0,0,0", unread)
+    write_file("new.csv", "{tonight},50")
+    ran = run_command("forecast w new.csv --models 300")
+    expect (ran.exit_code, ran.stdout) == (0, stdout)
+    expect ran.stderr.starts_with("{outlets_notice("upper, lower")}Past storm")
+  })
+}
+
+// Upstream first, the outlets would be side and then lower.
+const two_outlets = "{two_branches}\nside, ,1,1,0,hill"
+
+test "outlets are named before lost gauges, even if no model fits or there's no flood"
+    with scenarios {
+  command = each("calibrate w", "forecast w new.csv")
+  (upper, min_fit, exit_code, next) = each(
+    (upper_flows, 0.8, 0, "Past storm"),
+    (upper_flows, 1.0, 1, "wadi: no model fits"),
+    (",,,,,,,", 0.8, 1, "wadi: no gauge read a flood"),
+  )
+  with_two_branches(() => {
+    write_file("w/branches.csv", two_outlets)
+    write_storm("march", upper, "0,0,15,,,,,")
+    ran = run_command("{command} --models 50 --min-fit {min_fit}")
+    expect Int(ran.exit_code) == exit_code
+    expect ran.stderr.starts_with(outlets_notice("lower, side") + left_out("lower", "march") + next)
+  })
+}
+
+test "a file or an option that's refused gets its one line, and no warnings" with scenarios {
+  (command, broken) = each(
+    ("calibrate w", "w/ranges.csv"),
+    ("calibrate w", "w/storms/may/rain.csv"),
+    ("calibrate w --by-depth", "unused.csv"),
+    ("calibrate w --clear", "unused.csv"),
+    ("forecast w new.csv", "w/crossings.csv"),
+    ("forecast w new.csv", "new.csv"),
+    ("forecast w new.csv --from 2027-01-07T18:59:00+04:00", "unused.csv"),
+  )
+  with_two_branches(() => {
+    write_file("w/branches.csv", two_outlets)
+    write_storm("march", upper_flows, "0,0,15,,,,,")
+    write_file(broken, "nonsense\n")
+    ran = run_command(command)
+    expect (ran.exit_code, ran.stdout) == (2, "")
+    expect ran.stderr.starts_with("wadi: ") and ran.stderr.lines().size == 1
   })
 }

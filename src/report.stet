@@ -29,8 +29,20 @@ pub fn members(kept: [Member], is_by_depth: Bool) -> Text {
   text
 }
 
+// What may be wrong in a wadi's files, though they can still be used.
+pub fn notices(valley: Wadi, storms: [Storm]) -> List<Text> {
+  several_outlets(valley) + lost_gauges(valley, storms)
+}
+
+// A `flows_into` that's left blank by mistake would show every road below it as dry.
+fn several_outlets(valley: Wadi) -> List<Text> {
+  if valley.outlets.size < 2 { return [] }
+  names = valley.outlets.join(", ")
+  ["The wadi has more than one outlet: {names}. If that's wrong, fill in flows_into."]
+}
+
 // A line for each gauge that's left out of a storm.
-pub fn lost_gauges(valley: Wadi, storms: [Storm]) -> List<Text> {
+fn lost_gauges(valley: Wadi, storms: [Storm]) -> List<Text> {
   storms.flat_map(storm => storm.gauges.filter_map(gauge => {
     if not gauge.is_lost { return none }
     name = valley.branches[gauge.branch].name

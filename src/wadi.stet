@@ -15,6 +15,7 @@ pub data Branch {
 
 pub type Wadi {
   pub readonly branches: List<Branch>,  // Upstream first.
+  pub readonly outlets: List<Text>,     // Their names, in the file's order.
   pub readonly rain_gauges: List<Text>,
   pub readonly longest_run: Run,
 }
@@ -39,7 +40,8 @@ pub fn Wadi.part(self, indexes: [Size]) -> Wadi {
     places[index] = place
   }
 
-  Wadi { branches, rain_gauges: @rain_gauges, longest_run: longest_run(branches) }
+  outlets = branches.last_items(1).map(branch => branch.name)
+  Wadi { branches, outlets, rain_gauges: @rain_gauges, longest_run: longest_run(branches) }
 }
 
 // Reads branches.csv, whose rows may be in any order.
@@ -75,7 +77,8 @@ pub fn read(text: Str) -> Wadi {
     })
   }
 
-  Wadi { branches, rain_gauges, longest_run: longest_run(branches) }
+  outlets = file.rows.filter(row => row.text(flows_into).is_empty()).map(row => "{row.name(name)}")
+  Wadi { branches, outlets, rain_gauges, longest_run: longest_run(branches) }
 }
 
 // Refuses a branches.csv in which some channel has no width, and so no depth.

@@ -33,6 +33,7 @@ test "any four branches either form a circle or are each drained once, from down
   }
 
   wadi = read_rows(rows)
+  expect wadi.outlets == [0, 1, 2, 3].filter(index => targets[index] == 4).map(index => "{index}")
   for index, target in targets {
     at = wadi.find_branch("{index}") else panic("a branch was lost")
     drains = wadi.branches.filter(branch => branch.tributaries.has(at))
