@@ -71,6 +71,11 @@ New rain has the same form as rain.csv. No rain may be missing, and a past storm
 
 A `flows_into` that's left blank by mistake cuts the wadi in two, and can show the roads below it as dry. So if there's more than one outlet, both commands name them all on standard error.
 
+### A past storm with a long dry spell
+In a past storm too, the soil starts dry and never dries again. So a shower from weeks before leaves it wet for the flood. The models that then fit tend to have too deep a soil, and their forecasts may be too low. Both commands warn of each past storm in which over 48 hours pass from the end of one wet row to the start of the next. A row is wet if it has any rain at a gauge that some branch uses. Split such a storm in two, or delete the early rain.
+
+**A shorter spell isn't caught, and nor is one that's broken by drizzle.** Dry time at either end of a file gets no warning, and nor does new rain.
+
 ### A gauge that's lost
 Floods often take gauges away. The mere start of a flood would rule out models that the whole of it would keep, so both commands leave a lost gauge out of that storm, and say so. A gauge is *lost* if its cell in flow.csv's last row is missing, and its last reading is at least as high as all its earlier ones, even if they're all 0. A gauge with no readings isn't lost. Nor is one whose only reading is above `--gauge-error`, which is taken for a crest.
 

@@ -20,6 +20,7 @@ pub type Rain {
   pub readonly wet_hours: Size,        // No rain falls after this many hours.
   pub readonly records: List<Record>,  // One for each of the wadi's rain gauges.
   pub readonly long_row: Period?,      // The first row with rain that lasts over an hour.
+  pub readonly longest_lull: Size,     // The most minutes between one wet row and the next.
 }
   claim every record in @records { record.hours.size <= @wet_hours }
 
@@ -52,6 +53,7 @@ pub fn read(text: Str, gauges: [Text]) -> Rain {
 
   start = first.time(start_column)
   var records = List.filled(gauges.size, Record {}), minutes: Size = 0, long_row: Period? = none
+  var wet_until: Size? = none, longest_lull: Size = 0
   for row in file.rows {
     if row.time(start_column).minutes_since(start) != minutes {
       fail row.mistake("this row must start when the one above it ends")
@@ -61,19 +63,24 @@ pub fn read(text: Str, gauges: [Text]) -> Rain {
     if end <= minutes { fail row.mistake("this row must end after it starts") }
     if end > max_minutes { fail row.mistake("a storm can't last more than 366 days") }
 
+    var is_wet = false
     for gauge, column in columns {
       depth_mm = read_depth(row, column)
       records[gauge].add(minutes, end, depth_mm)
-      if long_row is none and end - minutes > 60 and depth_mm > 0.0 {
-        long_row = Period { start: minutes, end }
-      }
+      if depth_mm > 0.0 { is_wet = true }
+    }
+
+    if is_wet {
+      if long_row is none and end - minutes > 60 { long_row = Period { start: minutes, end } }
+      if wet_until is some(stopped) { longest_lull = max(longest_lull, minutes - stopped) }
+      wet_until = end
     }
 
     minutes = end
   }
 
   wet_hours = records.map(record => record.hours.size).max() else 0
-  Rain { start, minutes, wet_hours, records, long_row }
+  Rain { start, minutes, wet_hours, records, long_row, longest_lull }
 }
 
 fn read_depth(row: sheet.Row, column: sheet.Column) -> F64 {

@@ -50,3 +50,14 @@ test "a bad time is refused" {
   end = each(at(0), at(-5), at(max_minutes + 1), "1970-01-01T00:05:30Z", "1970-01-01T00:05:00", "")
   expect read_rows("{at(0)},{end},1") fails Mistake { line: 2, .. }
 }
+
+test "a lull runs from the end of one wet row to the start of the next, at the gauges in use" {
+  valley = wadi_of("a,,1,1,1,hill")
+  wet = (500, each(1.0, 1e-50), 0.0)
+  dry = (100, 0.0, 0.0)
+  elsewhere = (7, 0.0, 9.0)
+  expect rain_of(valley, [wet, dry, elsewhere, dry, wet, dry, wet]).longest_lull == 207
+  expect rain_of(valley, [wet, dry, wet, dry, dry, wet]).longest_lull == 200
+  expect rain_of(valley, [dry, wet, wet, dry]).longest_lull == 0
+  expect rain_of(valley, [elsewhere, dry, elsewhere]).longest_lull == 0
+}

@@ -14,6 +14,9 @@ import ./wadi { Wadi }
 // With fewer models than this, one more would fall outside their range a tenth of the time.
 const enough_models = 20
 
+// A past storm with longer than this between rains gets a warning.
+const max_lull_hours = 48
+
 // The kept models as CSV. Each value has enough digits to be read back exactly.
 pub fn members(kept: [Member], is_by_depth: Bool) -> Text {
   shown = Parameter.all.filter(parameter => is_by_depth or parameter is not :speed_power)
@@ -31,7 +34,7 @@ pub fn members(kept: [Member], is_by_depth: Bool) -> Text {
 
 // What may be wrong in a wadi's files, though they can still be used.
 pub fn notices(valley: Wadi, storms: [Storm]) -> List<Text> {
-  several_outlets(valley) + lost_gauges(valley, storms)
+  several_outlets(valley) + lost_gauges(valley, storms) + long_lulls(storms)
 }
 
 // A `flows_into` that's left blank by mistake would show every road below it as dry.
@@ -48,6 +51,17 @@ fn lost_gauges(valley: Wadi, storms: [Storm]) -> List<Text> {
     name = valley.branches[gauge.branch].name
     some("Left out {name} in {storm.name}: it was lost before its flow fell.")
   }))
+}
+
+// Real soil would have dried, so such a storm favors models whose soil is too deep.
+fn long_lulls(storms: [Storm]) -> List<Text> {
+  storms.filter_map(storm => {
+    if storm.rain.longest_lull <= max_lull_hours * 60 { return none }
+    some(
+      "Storm {storm.name} has over {max_lull_hours} hours between rains, but the soil never dries."
+        + " Split it, or forecasts may be too low."
+    )
+  })
 }
 
 // How many models each storm left.
