@@ -29,6 +29,10 @@ Each range covers every kept model. Arrivals are among the models in which water
 
 If a road floods twice, only the first arrival is shown. To see a later one, give `forecast` a time, as in `--from 2027-01-07T18:00:00+04:00`. All the rain is still routed, but arrivals, peaks and "Reached in" count only the minutes that start then or later. So a road that's already flooded has that time as its arrival. The time may have any offset, and may be after the rain ends, but not before the rain file starts.
 
+A mistyped time can show every road as dry. So a crossing is named under the table if some kept model floods it before that time, and none does from then on:
+
+    Flooded only before 19:00+175d: Gorge track, Market road, Coast highway.
+
 `tmp/wadi calibrate example` lists the kept models as CSV, with each one's values and worst fit. Both commands take these options:
 
 | Option | Default | Meaning |

@@ -12,10 +12,11 @@ import ./wadi { Wadi }
 
 // What the ensemble expects at one crossing.
 pub data Outlook {
-  reached_in: Size,  // The number of models in which water arrives.
-  arrival: Spread?,  // Among those models, in minutes from the start of the rain's record.
-  clear: Spread?,    // The same, for when the last flood has left the road.
-  peak: Spread,      // Among all the models, in tenths of a cubic meter a second.
+  reached_in: Size,       // The number of models in which water arrives.
+  arrival: Spread?,       // Among those models, in minutes from the start of the rain's record.
+  clear: Spread?,         // The same, for when the last flood has left the road.
+  peak: Spread,           // Among all the models, in tenths of a cubic meter a second.
+  is_ever_flooded: Bool,  // In any model, even before the first minute that counts.
 }
 
 // Whether the outlook's ranges hold this flood, and so don't show a crossing that it reaches as
@@ -25,10 +26,11 @@ spec fn Outlook.covers(self, flood: Flood) -> Bool {
     and (flood.arrival is not some(minute)
       or @arrival is some(range) and range.low <= minute <= range.high)
     and (flood.clear is not some(end) or @clear is some(ends) and ends.low <= end <= ends.high)
+    and (not flood.is_ever_flooded or @is_ever_flooded)
 }
 
-// Returns an outlook for each crossing. All of the rain is routed, but flows only count from the
-// minute `from` of its record on.
+// Returns an outlook for each crossing. All of the rain is routed, but flows only count toward
+// the ranges from the minute `from` of its record on.
 pub fn run(
   valley: Wadi,
   roads: [Crossing],
@@ -77,11 +79,13 @@ fn summarize(floods: [Flood]) -> Outlook {
 
   claim every flood in floods { result.peak.low <= flood.peak <= result.peak.high }
   claim result.reached_in == floods.count(flood => flood.arrival is not none)
+  claim result.is_ever_flooded == any flood in floods { flood.is_ever_flooded }
 
   arrivals = floods.filter_map(flood => flood.arrival)
   clear = spread.of(floods.filter_map(flood => flood.clear))
   peak = spread.of(floods.map(flood => flood.peak)) else panic("there's at least one model")
-  Outlook { reached_in: arrivals.size, arrival: spread.of(arrivals), clear, peak }
+  is_ever_flooded = floods.any(flood => flood.is_ever_flooded)
+  Outlook { reached_in: arrivals.size, arrival: spread.of(arrivals), clear, peak, is_ever_flooded }
 }
 
 // Whether the patrol has seen the whole of each outflow that the routing showed, at its own branch.

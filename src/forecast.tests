@@ -21,6 +21,7 @@ fn plain_floods(
       arrival: flow.find_where(each_minute => each_minute >= road.arrival_m3_s),
       clear: plain.clear_minute(flows[road.branch], road.arrival_m3_s),
       peak: ((flow.max() else 0.0) * 10.0).round().to_int() else panic("a flow is finite"),
+      is_ever_flooded: flow.any(each_minute => each_minute >= road.arrival_m3_s),
     }
   })
 }
@@ -104,12 +105,14 @@ test "a flow that only just reaches the crossing's own is clear a minute later" 
 }
 
 test "one flood among dry models is still shown" {
-  dry = Flood { arrival: none, clear: none, peak: 0 }
-  expect summarize([dry, Flood { arrival: 40, clear: 75, peak: 90 }, dry]) == Outlook {
+  dry = Flood { arrival: none, clear: none, peak: 0, is_ever_flooded: false }
+  wet = Flood { arrival: 40, clear: 75, peak: 90, is_ever_flooded: true }
+  expect summarize([dry, wet, dry]) == Outlook {
     reached_in: 1,
     arrival: Spread { low: 40, median: 40, high: 40 },
     clear: Spread { low: 75, median: 75, high: 75 },
     peak: Spread { low: 0, median: 0, high: 90 },
+    is_ever_flooded: true,
   }
 }
 

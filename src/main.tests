@@ -259,6 +259,35 @@ fn expect_clear_times(
   }
 }
 
+// `rows` are a forecast's lines from its first crossing's on, and `flows` start with its rain.
+fn expect_earlier_floods(
+  rows: [Str],
+  valley: wadi.Wadi,
+  flows: [List<List<F32>>],
+  arrival_m3_s: F64,
+  from: Int,
+) {
+  var expected = List<Str>(), named = List<Str>()
+  under = rows[valley.branches.size..]
+  if under.get(1)?.strip_prefix("Flooded only before ") is some(rest) {
+    (time, names) = rest.trim_suffix(".").cut_text(": ")
+    expect (under[0], minutes_in(time)) == ("", from)
+    named = (names else "").split_text(", ").list()
+  }
+
+  for index, branch in valley.branches {
+    floods = flows.filter_map(all => all[index].find_last_where(flow => F64(flow) >= arrival_m3_s))
+    if floods.max() is some(last) and last < from { expected.push(branch.name) }
+
+    // Nobody is left to think that a road stays dry if any model floods it.
+    if floods.size > 0 {
+      expect rows[index].words().get(4) != "-" or named.has(branch.name)
+    }
+  }
+
+  expect named == expected
+}
+
 test "on any wadi, the printed ranges are those of the plain version's floods" (count: u8)
     with scenarios {
   valley = any_wadi()
@@ -278,6 +307,7 @@ test "on any wadi, the printed ranges are those of the plain version's floods" (
     lines = run_command(command).stdout.lines()
     expect_ranges(lines[5..], valley, flows, arrival_m3_s, begins)
     expect_clear_times(command, lines[5..], flows, arrival_m3_s, begins)
+    expect_earlier_floods(lines[5..], valley, flows, arrival_m3_s, from: 0)
   })
 }
 
@@ -313,6 +343,7 @@ test "from any minute on, the printed ranges are those of the plain version's fl
     expect ran.exit_code == 0
     expect_ranges(ran.stdout.lines()[6..], valley, later, arrival_m3_s, from)
     expect_clear_times(command, ran.stdout.lines()[6..], later, arrival_m3_s, from)
+    expect_earlier_floods(ran.stdout.lines()[6..], valley, flows, arrival_m3_s, from)
   })
 }
 
@@ -867,15 +898,17 @@ test "by depth, the printed ranges on any wadi are those of the plain version's 
   deep = models.read_ranges("parameter,low,high\nspeed_power,0,0.8")
   tried = List.filled_by(1 + count % 20, index => deep.model(index + 1))
   storm = samples.rain_of(valley, [(25, hill_mm, coast_mm)])
-  flows = tried.map(model => plain.flows(valley, storm, model, 1500).map(flow => copy flow[from..]))
+  flows = tried.map(model => plain.flows(valley, storm, model, 1500))
+  later = flows.map(all => all.map(flow => copy flow[from..]))
   scenarios.run(main, autostart: false, () => {
     write_wadi(valley, arrival_m3_s, gauged_width_m: 1)
     write_file("new.csv", "start,end,hill,coast\n{at(0)},{at(25)},{hill_mm},{coast_mm}")
     command = "forecast g new.csv --by-depth --models {tried.size} --min-fit 1e-9 --from {at(from)}"
     ran = run_command(command)
     expect ran.exit_code == 0
-    expect_ranges(ran.stdout.lines()[7..], valley, flows, arrival_m3_s, from)
-    expect_clear_times(command, ran.stdout.lines()[7..], flows, arrival_m3_s, from)
+    expect_ranges(ran.stdout.lines()[7..], valley, later, arrival_m3_s, from)
+    expect_clear_times(command, ran.stdout.lines()[7..], later, arrival_m3_s, from)
+    expect_earlier_floods(ran.stdout.lines()[7..], valley, flows, arrival_m3_s, from)
   })
 }
 
@@ -956,6 +989,8 @@ test "with --from, a model whose road is already clear has no clear time" with s
     Crossing      models  earliest  median  latest  earliest  median  latest     lowest  median  highest
     Ford         0 of 37  -         -       -       -         -       -             0.0     0.0      2.0
     Highway     31 of 37  21:52     21:52   21:52   21:53     22:11   22:39         0.3    12.7     45.8
+
+    Flooded only before 21:52: Ford.
 
     """
   with_floods_of_one_speed(() => {
@@ -1239,5 +1274,56 @@ test "a file or an option that's refused gets its one line, and no warnings" wit
     ran = run_command(command)
     expect (ran.exit_code, ran.stdout) == (2, "")
     expect ran.stderr.starts_with("wadi: ") and ran.stderr.lines().size == 1
+  })
+}
+
+test "a --from with its day and month swapped has the flooded roads named" with scenarios {
+  stdout = """
+    Rain from 19:00 on 2027-01-07 (UTC+04:00) to 19:30, and none after that.
+    The soil is taken as dry at 19:00. Any earlier rain belongs in the file.
+    Arrivals and peaks from 19:00+175d on.
+
+              Reached in  Arrival                   Peak m³/s
+    Crossing      models  earliest  median  latest     lowest  median  highest
+    Ford         0 of 37  -         -       -             0.0     0.0      0.0
+    Highway      0 of 37  -         -       -             0.0     0.0      0.0
+
+    Flooded only before 19:00+175d: Ford, Highway.
+
+    """
+  command = "forecast w new.csv --models 300 --from 2027-07-01T19:00:00+04:00"
+  with_floods_of_one_speed(() => {
+    write_file("new.csv", "{tonight},50")
+    ran = run_command(command)
+    expect (ran.exit_code, ran.stdout) == (0, stdout)
+
+    // Each has the name that the table shows, in the table's order.
+    write_file("w/crossings.csv", "name,branch,arrival_m3_s\n\"Z\nZ\",lower,5\nA\tA,upper,2\n")
+    expect run_command(command).stdout.ends_with("+175d: Z�Z, A�A.\n")
+  })
+}
+
+test "roads that flood only before --from come ahead of the other warnings" with scenarios {
+  stdout = """
+    Rain from 19:00 on 2027-01-07 (UTC+04:00) to 20:30, and none after that.
+    The soil is taken as dry at 19:00. Any earlier rain belongs in the file.
+    Arrivals and peaks from 23:00 on.
+
+              Reached in  Arrival                   Peak m³/s
+    Crossing      models  earliest  median  latest     lowest  median  highest
+    Ford         0 of 13  -         -       -             0.0     0.0      0.0
+    Highway      0 of 13  -         -       -             0.0     0.0      0.0
+
+    Flooded only before 23:00: Ford.
+
+    So few models fit that these ranges are likely too narrow. Try more with --models.
+
+    The rain from 19:00 to 20:30 is spread evenly, which can hide a flood. Give it in rows of an hour or less.
+
+    """
+  with_floods_of_one_speed(() => {
+    write_file("new.csv", "start,end,hill\n2027-01-07T19:00:00+04:00,2027-01-07T20:30:00+04:00,10")
+    ran = run_command("forecast w new.csv --models 100 --from 2027-01-07T23:00:00+04:00")
+    expect (ran.exit_code, ran.stdout) == (0, stdout)
   })
 }

@@ -6,7 +6,12 @@ import ./wadi { Wadi }
 
 // What one model expects at one crossing. The times are in minutes from the start of the rain's
 // record, and the peak is in tenths of a cubic meter a second.
-pub data Flood { arrival: Int?, clear: Int?, peak: Int }
+pub data Flood {
+  arrival: Int?,
+  clear: Int?,
+  peak: Int,
+  is_ever_flooded: Bool,  // Even before the first minute that counts.
+}
 
 // What left a branch in each minute of an hour.
 pub spec data Outflow { hour: Int, branch: Int, volumes: List<Row> }
@@ -14,7 +19,7 @@ pub spec data Outflow { hour: Int, branch: Int, volumes: List<Row> }
 // A watch on each crossing.
 pub type Patrol {
   pub readonly roads: List<Crossing>,
-  pub readonly from: Size,     // The first minute that counts.
+  pub readonly from: Size,     // The first minute that counts for an arrival or a peak.
   roads_at: List<List<Size>>,  // For each branch.
   pub readonly watches: List<Watch>,
   pub readonly seen: ProofOnly<List<Outflow>> = proof_only([]),
@@ -23,7 +28,7 @@ pub type Patrol {
   claim every index, road in @roads {
     road.branch < @roads_at.size and @roads_at[road.branch].has(index)
   }
-  // Each watch covers all that has been seen to leave its crossing's branch, from that minute on.
+  // Each watch covers all that has been seen to leave its crossing's branch.
   claim every outflow in @seen {
     every index, road in @roads {
       if road.branch == outflow.branch {
@@ -63,21 +68,22 @@ const not_yet = u32.max_value()
 // so a minute takes only a u32, which is enough for 8,000 years.
 pub type Watch {
   arrival: [u32; lanes] = [not_yet; lanes],
-  clear: [u32; lanes] = [u32(0); lanes],  // The minute after the last in which the road flooded.
+  // The minute after the last flooded one, even before `from`.
+  clear: [u32; lanes] = [u32(0); lanes],
   peak: Row = [F32(0); lanes],
 }
   claim every k in 0..lanes { @arrival[k] == not_yet or @arrival[k] < @clear[k] }
 
 // Whether no model's flow in this hour is above its peak, or floods the road before its arrival or
-// once it's clear. Only the minutes before `from` are let off.
+// once it's clear. The minutes before `from` are let off the first two.
 spec fn Watch.covers(self, hour: Int, volumes: [Row], road: Crossing, from: Int) -> Bool {
   every minute, volume in volumes {
     every k in 0..lanes {
-      if hour * 60 + minute >= from {
-        not volume[k] / 60.0 > @peak[k]
-          and (not F64(volume[k] / 60.0) >= road.arrival_m3_s
-            or @arrival[k] <= hour * 60 + minute < @clear[k])
-      }
+      now = hour * 60 + minute
+      is_flooded = F64(volume[k] / 60.0) >= road.arrival_m3_s
+      (not is_flooded or now < @clear[k])
+        and (now < from
+          or not volume[k] / 60.0 > @peak[k] and (not is_flooded or @arrival[k] <= now))
     }
   }
 }
@@ -96,7 +102,8 @@ spec fn Watch.includes(self, earlier: Watch) -> Bool {
 simd fn Watch.add_hour(edit self, hour: Size, volumes: [Row], road: Crossing, from: Size) {
   claim @covers(hour, volumes, road, from) and @includes(old self)
 
-  // Nor is a flood made up: a new peak, arrival or clear time is that of some minute that counts.
+  // Nor is a flood made up: a new peak or arrival is that of some minute that counts, and a new
+  // clear time follows a flooded one.
   claim every k in 0..lanes {
     identical(@peak[k], (old @peak)[k]) or any minute, volume in volumes {
       hour * 60 + minute >= from and @peak[k] == volume[k] / 60.0
@@ -111,7 +118,7 @@ simd fn Watch.add_hour(edit self, hour: Size, volumes: [Row], road: Crossing, fr
 
   claim every k in 0..lanes {
     @clear[k] == (old @clear)[k] or any minute, volume in volumes {
-      from < @clear[k] == hour * 60 + minute + 1 and F64(volume[k] / 60.0) >= road.arrival_m3_s
+      @clear[k] == hour * 60 + minute + 1 and F64(volume[k] / 60.0) >= road.arrival_m3_s
     }
   }
 
@@ -119,12 +126,12 @@ simd fn Watch.add_hour(edit self, hour: Size, volumes: [Row], road: Crossing, fr
     invariant @covers(hour, volumes[..minute], road, from) and @includes(old self)
 
     now = hour * 60 + minute
-    if now < from { continue }
-
     flow = routing.per_second(volume)
-    for k in 0..lanes { @peak[k] = larger(flow[k], @peak[k]) }
+    if now >= from {
+      for k in 0..lanes { @peak[k] = larger(flow[k], @peak[k]) }
+    }
 
-    (start, end) = (u32(now), u32(now + 1))
+    (start, end) = (if now >= from { u32(now) } else { not_yet }, u32(now + 1))
     for k in 0..lanes {
       is_flooded = F64(flow[k]) >= road.arrival_m3_s
       @arrival[k] = min(@arrival[k], if is_flooded { start } else { not_yet })
@@ -141,6 +148,8 @@ pub fn Watch.flood(self, lane: Size) -> Flood {
     result.arrival is none and result.clear is none
   }
 
+  claim result.is_ever_flooded == (@clear[lane] > 0)
+
   // Wherever water arrives, it clears later.
   claim if result.arrival is some(arrival) { result.clear is some(clear) and arrival < clear }
 
@@ -151,5 +160,6 @@ pub fn Watch.flood(self, lane: Size) -> Flood {
     arrival: if is_reached { Int(@arrival[lane]) } else { none },
     clear: if is_reached { Int(@clear[lane]) } else { none },
     peak: (F64(@peak[lane]) * 10.0).round().to_int() else panic("rain and areas have limits"),
+    is_ever_flooded: @clear[lane] > 0,
   }
 }

@@ -121,6 +121,14 @@ pub fn outlooks(
   if is_by_depth { text.add(power_range(kept)) }
   text.add("\n")
   text.add(under_headings(rows, shows_clear))
+  missed = flooded_without_arrival(roads, results)
+  if not missed.is_empty() {
+    line = "Flooded only before {clock(start, from else 0)}: {missed.join(", ")}."
+
+    // As a table of one cell, so that a name's control characters are replaced as they are above.
+    text.add("\n{unicode.format_table([[line]], [:left])}")
+  }
+
   if kept.members.size < enough_models {
     text.add(
       "\nSo few models fit that these ranges are likely too narrow. Try more with --models.\n"
@@ -135,6 +143,23 @@ pub fn outlooks(
   }
 
   text
+}
+
+// The names of the crossings that the table shows as dry, though some model floods them.
+fn flooded_without_arrival(roads: [Crossing], results: [Outlook]) -> List<Text> {
+  require roads.size == results.size
+
+  // A road that's ever flooded has an arrival, or else is named.
+  claim every index, outlook in results {
+    if outlook.is_ever_flooded { outlook.arrival is not none or result.has(roads[index].name) }
+  }
+
+  var names = List<Text>()
+  for index, outlook in results {
+    if outlook.is_ever_flooded and outlook.arrival is none { names.push(roads[index].name) }
+  }
+
+  names
 }
 
 fn power_range(kept: Ensemble) -> Text {

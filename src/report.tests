@@ -13,6 +13,7 @@ test "a flood's row has its range in order" {
     arrival: Spread { low: 5, median: 6, high: 70 },
     clear: Spread { low: 65, median: 600, high: 1500 },
     peak: Spread { low: 4, median: 125, high: 3000 },
+    is_ever_flooded: true,
   }
 
   start = LocalTime { moment: Moment.epoch(), offset: 0 }
