@@ -12,6 +12,9 @@ import ./wadi { Wadi }
 
 pub data Storm { name: Text, rain: Rain, gauges: List<Gauge> }
 
+// A gauge that was lost has none.
+pub fn Storm.has_readings(self) -> Bool { @gauges.any(gauge => not gauge.readings.is_empty()) }
+
 // A model that stays dry scores 0, so that can't be enough.
 pub type MinFit = F64 where 0.0 < it <= 1.0, "must be above 0, and at most 1"
 pub type GaugeError = F64 where it >= 0.0, "can't be negative"

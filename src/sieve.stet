@@ -205,6 +205,16 @@ pub fn measure_in_turn(
       and every storm in storms { has_passed(valley, storm, candidates, standard, index) }
   }
 
+  // A storm with no readings can't thin the pool, so it's never routed for a model that another
+  // storm would rule out.
+  claim before fit.measure(_, routed, batch, _) {
+    routed.has_readings() or every model in batch {
+      every storm in storms {
+        if storm.has_readings() { is_measured_in(valley, storm, standard, model) }
+      }
+    }
+  }
+
   stops = course.through(valley)
   var pool = Pool.whole(candidates.size()), worst_fits = Map<u32, F64>(), left_after = List<Size>()
   for round, storm in storms {
