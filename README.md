@@ -132,7 +132,7 @@ Models run 16 at a time in SIMD lanes, on every core, with like models side by s
 
 With four cores and AVX-512, the example takes 0.01 s. slow/load.py times a forecast with 200,000 models, for a wadi of 200 branches and 20 past storms. That takes 0.2 to 0.9 s, by the wadi's shape, and about 9 MB. Over a third of the time goes on confirming the kept models, so it takes longer if more are kept. Each kept model also takes under 200 bytes, and 12 more for each crossing. With only AVX2 it takes a little over twice as long.
 
-Speed that goes by depth has no rough routing. If a storm rules out most of a sample, its gauged catchments are routed exactly, smallest first, and a batch stops once all its models have failed. The models that are left then go through the whole storm, which gives their fits. Depths are raised to their power by two polynomials (src/depth.stet), to within 2 parts in a million.
+Speed that goes by depth has no rough routing. If a storm rules out most of a sample, its gauged catchments are routed exactly, smallest first, and a batch stops once all its models have failed. The models that are left then go through the whole storm, which gives their fits. Storms with no readings go last whatever their names, so only the kept models are routed through them. Depths are raised to their power by two polynomials (src/depth.stet), to within 2 parts in a million.
 
 ## What's proved, checked and tested
 The proofs assume that each amount of water is between 0 and a limit far above any real flood's. That the routing stays in that range is only tested. All that follows holds when speed goes by depth too, except where it says otherwise. The *plain version* (src/plain.tests) is a separate, slow one that routes one model at a time.

@@ -115,6 +115,27 @@ test "by depth, on any wadi, the models kept are the plain version's" (count: u8
   expect_plain_ensemble(valley, storms, models, Standard { ..usual, min_fit })
 }
 
+test "wherever storms with no readings come, each leaves as many models as reached it" (count: u8) {
+  valley = any_wadi_with_widths()
+  storms = List.filled_by(1 + Sim.below(5), _ => {
+    var storm = any_storm(valley)
+    match Sim.below(4) {
+      0 => storm.gauges.clear()
+      1 => for edit gauge in storm.gauges { gauge.readings.clear() }
+      else => {}
+    }
+
+    storm
+  })
+
+  others = if Sim.below(3) > 0 { any_models_by_depth(count % 40) } else { first_models(count % 40) }
+  models = others + [Model { ..truth, soil_mm: sim.one_of([F32(10), 1000.0]) }]
+  expect_plain_ensemble(valley, storms, models, Standard {
+    ..usual,
+    min_fit: sim.one_of([0.01, 0.8]),
+  })
+}
+
 test "by depth, a pool that's large enough to be screened gives the plain version's models" {
   // The first storm rules out no model, and the next rules out most.
   storms = [

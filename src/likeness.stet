@@ -12,12 +12,14 @@ data Point { index: u32, place: [F32; 5] }
 // Reorders the models' indexes, which should already be roughly in order.
 pub fn regroup(edit indexes: [u32], candidates: Candidates) {
   claim every index in old indexes { indexes.has(index) }
+  claim every index in indexes { (old indexes).has(index) }
 
   indexes.parallel_chunks(part_size, (_, edit part) => regroup_part(edit part, candidates))
 }
 
 fn regroup_part(edit part: [u32], candidates: Candidates) {
   claim every index in old part { part.has(index) }
+  claim every index in part { (old part).has(index) }
 
   var points = part.map(index => Point { index, place: place_of(candidates.at(index)) })
   split(edit points)

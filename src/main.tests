@@ -1327,3 +1327,32 @@ test "roads that flood only before --from come ahead of the other warnings" with
     expect (ran.exit_code, ran.stdout) == (0, stdout)
   })
 }
+
+test "by depth, a first storm with no readings keeps its row, and every model" with scenarios {
+  stdout = """
+    Rain from 19:00 on 2027-01-07 (UTC+04:00) to 19:30, and none after that.
+    The soil is taken as dry at 19:00. Any earlier rain belongs in the file.
+    Speed goes by depth, with a power of 0.00 to 0.79.
+
+              Reached in  Arrival                   Peak m³/s
+    Crossing      models  earliest  median  latest     lowest  median  highest
+    Ford        90 of 90  19:05     19:07   19:10       232.0   282.4    381.3
+    Highway     90 of 90  19:23     19:36   19:47       187.8   224.4    281.5
+
+    """
+  counts = """
+    Past storm  Readings  Models left
+    april              0          300
+    may               24           90
+
+    Kept 90 of 300 models.
+
+    """
+  (upper, notice) = each((unread, ""), ("0,14,,,,,,,,,,", left_out("upper", "april")))
+  with_small_and_large_floods(() => {
+    write_season("april", upper, unread)
+    write_file("new.csv", "{tonight},45")
+    expect run_command("forecast w new.csv --models 300 --by-depth")
+      == CommandResult { stdout, stderr: notice + counts }
+  })
+}

@@ -215,9 +215,14 @@ pub fn measure_in_turn(
     }
   }
 
+  // So those storms go last, where they only check the kept models' water balance.
+  places = List.filled_by(storms.size, place => place)
+  turns = places.sorted_by(place => not storms[place].has_readings())
+
   stops = course.through(valley)
-  var pool = Pool.whole(candidates.size()), worst_fits = Map<u32, F64>(), left_after = List<Size>()
-  for round, storm in storms {
+  var pool = Pool.whole(candidates.size()), worst_fits = Map<u32, F64>()
+  var left_after = List.filled(storms.size, Size(0))
+  for round, place in turns {
     invariant every index: u32 {
       if index < candidates.size() {
         pool.has(index)
@@ -231,22 +236,45 @@ pub fn measure_in_turn(
 
     invariant every index, worst in worst_fits {
       worst >= standard.min_fit and every past in 0..round {
-        has_passed(valley, storms[past], candidates, standard, index)
+        has_passed(valley, storms[turns[past]], candidates, standard, index)
       }
     }
 
-    if most_would_miss(valley, storm, pool, candidates, standard) {
+    storm = storms[place]
+    if storm.has_readings() and most_would_miss(valley, storm, pool, candidates, standard) {
       _ = narrow(edit pool, valley, stops, storm, standard, candidates)
     }
 
     var indexes = pool.filter(_ => true)
     likeness.regroup(edit indexes, candidates)
+    prove if not storm.has_readings() {
+      every other in 0..storms.size {
+        if storms[other].has_readings() {
+          any past in 0..round { turns[past] == other }
+        }
+      }
+    }
+
+    prove if not storm.has_readings() {
+      every index in indexes {
+        every other in storms {
+          if other.has_readings() { has_passed(valley, other, candidates, standard, index) }
+        }
+      }
+    }
+
     var passed = passing(valley, storm, indexes, candidates, standard)
     if round > 0 { lower(edit passed, worst_fits) }
 
     worst_fits = passed
     pool = :listed(worst_fits.keys())
-    left_after.push(pool.size())
+    left_after[place] = pool.size()
+  }
+
+  // In its own place, a storm with no readings leaves every model that reached it.
+  for place, storm in storms {
+    if storm.has_readings() { continue }
+    left_after[place] = if place == 0 { candidates.size() } else { left_after[place - 1] }
   }
 
   Measured { worst_fits, left_after }
@@ -352,6 +380,8 @@ fn Pool.filter(self, keep: fn(u32) -> Bool) -> List<u32> {
   claim every index: u32 {
     if @has(index) and keep(index) { result.has(index) }
   }
+
+  claim every index in result { @has(index) }
 
   var kept = List<u32>()
   for place in 0..@size() {
