@@ -42,7 +42,8 @@ fn verdict(low: F64, high: F64, min_fit: F64) -> Verdict {
 }
 
 // Whether the model at `index` is shown to miss the standard in this storm: by its exact fit, or by
-// its upper bound at the gauges of all that drains through some branch.
+// its upper bound at the gauges of all that drains through some branch. Only a storm that has
+// readings can show that.
 pub spec fn is_ruled_out(
   valley: Wadi,
   storm: Storm,
@@ -51,7 +52,8 @@ pub spec fn is_ruled_out(
   index: u32,
 ) -> Bool {
   opaque
-  candidates.at(index) returns _
+  storm.has_readings()
+    and candidates.at(index) returns _
     and (is_measured_out(valley, storm, standard, candidates.at(index))
       or course.through(valley) returns _ and any foot in 0..course.through(valley).size {
         is_screened_out_at(
@@ -495,6 +497,8 @@ fn gauged_catchments(valley: Wadi, stops: [Stop], storm: Storm) -> List<GaugedCa
   claim every land in result {
     land.foot < stops.size and land.first == stops[land.foot].first
   }
+
+  claim storm.has_readings() or result.is_empty()
 
   var is_gauged = List.filled(valley.branches.size, false), cost_before: List<Int> = [0]
   for gauge in storm.gauges { is_gauged[gauge.branch] = not gauge.readings.is_empty() }
