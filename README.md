@@ -159,6 +159,7 @@ The routings, the bounds and the sieve are tested on small generated wadis, and 
 - **Proved:** Each flow reading is a number that was written in its cell, and only blank and `NA` cells are left out as a column is read. A cell of rain is refused unless it has a number.
 - **Proved:** A gauge that's found to be lost then keeps no readings, and any other keeps them all. One whose last cell is missing only keeps them if its last reading is below an earlier one, or its only reading is above `--gauge-error`. Neither shows that it saw the peak, since any dip counts, however small.
 - **Proved:** Within each spell of time, both the exact fit and the rough one count each reading once. A minute with no reading counts for nothing, whatever flowed then. If all of a storm's readings are missing, every exact fit is 1.
+- **Proved:** A model is only ever dropped for a storm that has readings. By depth, a storm with none is only routed for models that fit all the storms that have some. Its count of models left, and the time that it takes, are only tested.
 - **Only tested:** No other gauge is taken for lost, and each lost one is named. On drawn gaps, the kept models are the plain version's with the lost gauges left out.
 - **Only tested:** Splitting the CSV into cells, reading the rain for every gauge and minute with no gaps, and giving each gauge its own branch's flows for each spell in turn.
 - **Not guaranteed:** That losing readings only widens the ranges. A missing reading adds nothing to D either, so a gauge that has gaps but isn't lost can judge models more strictly. That can make the earliest arrival later, the latest clear time earlier and the highest peak lower.
@@ -167,15 +168,16 @@ The routings, the bounds and the sieve are tested on small generated wadis, and 
 - **Proved:** No forecast or list of models is printed unless at least one model was kept, and some gauge read a flow above its error.
 
 ### No kept model's flood is hidden
-This is about the kept models' floods. A real flood may fall outside the ranges, and trying more models can widen them. With `--from`, only the flows at or after that time count, whenever their rain fell.
+This is about the kept models' floods. A real flood may fall outside the ranges, and trying more models can widen them. With `--from`, only the flows at or after that time count toward the ranges, whenever their rain fell.
 
 - **Proved:** No flow that the routing reports at a crossing is above that model's peak. None floods the road before the model's arrival, or from its clear time on. A crossing's ranges cover every kept model's arrival, clear time and rounded peak.
-- **Only tested:** The routing runs each kept model with its own values on the new rain, and reports every flow at the right time. The proof above relies on that.
+- **Proved:** If any flow that the routing reports floods a road, even before `--from`, that road has an arrival or is in the list of those to name under the table. Printing that list, in order and with no other road in it, is only tested.
+- **Only tested:** The routing runs each kept model with its own values on the new rain, and reports every flow at the right time. The proofs above rely on that.
 - **Proved:** Each model in which water arrives has a clear time, which is later than its arrival. No other model has one.
 - **Checked on every run:** A forecast only ends once the rain is over, every channel is dry and each bed can take all the runoff that's left. It's proved that no water then leaves a branch again. That every flood does end is only tested.
 - **Proved:** Each crossing gets a row with the ends of its own ranges, and `-` for an arrival or a clear time only if it has none.
 - **Only tested:** The ranges are no wider than the kept models' floods, and the medians and "Reached in" are right. Times, peaks and the table are written out correctly. `--from` is turned into the right minute.
-- **Only tested:** `--clear` changes no other column or line, and a long row of new rain gets its warning.
+- **Only tested:** `--clear` changes no other column or line. The line about dry soil is right, and so are the warnings of a long row of new rain, of several outlets and of a past storm's long dry spell.
 
 Tests read the printed ranges back and compare them with the plain version's, on generated wadis, with and without `--from`. On a large wadi, one model's forecast matches a separate 64-bit model in Python, and the ensemble's ranges hold that flood. Both are tried with and without `--by-depth`.
 
