@@ -123,6 +123,7 @@ simd fn Watch.add_hour(edit self, hour: Size, volumes: [Row], road: Crossing, fr
   }
 
   for minute, volume in volumes {
+    // No minute so far is missed, and no earlier hour's flood is forgotten.
     invariant @covers(hour, volumes[..minute], road, from) and @includes(old self)
 
     now = hour * 60 + minute

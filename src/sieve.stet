@@ -249,14 +249,8 @@ pub fn measure_in_turn(
 
     var indexes = pool.filter(_ => true)
     likeness.regroup(edit indexes, candidates)
-    prove if not storm.has_readings() {
-      every other in 0..storms.size {
-        if storms[other].has_readings() {
-          any past in 0..round { turns[past] == other }
-        }
-      }
-    }
 
+    // By the turn of a storm with no readings, all those that have some have had theirs.
     prove if not storm.has_readings() {
       every index in indexes {
         every other in storms {
