@@ -350,21 +350,26 @@ test "from any minute on, the printed ranges are those of the plain version's fl
 const upper_flows = "0,22,88,81,42,18,7,2"
 const lower_flows = "0,0,15,62,70,41,16,4"
 
-// 30 mm falls in half an hour. Each gauge has eight cells, which are 20 minutes apart.
-fn write_storm(name: Str, upper: Str, lower: Str) {
-  rainfall = """
-    start,end,hill
-    2024-03-01T12:00:00+04:00,2024-03-01T12:30:00+04:00,30
-    2024-03-01T12:30:00+04:00,2024-03-01T14:20:00+04:00,0
-    """
-  var text = "time,lower,upper\n"
+// A past storm whose rain all falls in its first half hour. Its gauges are read every `interval`
+// minutes, from `first_minute` on.
+data Shower { name: Text, depth_mm: Int, first_minute: Int, interval: Int }
+
+const march = Shower { name: "march", depth_mm: 30, first_minute: 0, interval: 20 }
+const april = Shower { name: "april", depth_mm: 14, first_minute: 15, interval: 15 }
+const may = Shower { ..april, name: "may", depth_mm: 40 }
+
+// `upper` and `lower` are each gauge's cells. The columns aren't in the order of the branches.
+fn write_storm(shower: Shower, upper: Str, lower: Str) {
+  var flows = "time,lower,upper\n", minute = 0
   lower_cells = lower.split(',').list()
   for row, cell in upper.split(',').list() {
-    text.add("2024-03-01T{12 + row / 3}:{row % 3 * 2}0:00+04:00,{lower_cells[row]},{cell}\n")
+    minute = shower.first_minute + row * shower.interval
+    flows.add("{at(minute)},{lower_cells[row]},{cell}\n")
   }
 
-  write_file("w/storms/{name}/rain.csv", rainfall)
-  write_file("w/storms/{name}/flow.csv", text)
+  depths = "start,end,hill\n{at(0)},{at(30)},{shower.depth_mm}\n{at(30)},{at(minute)},0"
+  write_file("w/storms/{shower.name}/rain.csv", depths)
+  write_file("w/storms/{shower.name}/flow.csv", flows)
 }
 
 const two_branches = """
@@ -377,7 +382,7 @@ fn with_two_branches(scene: fn()) {
   scenarios.run(main, autostart: false, () => {
     write_file("w/branches.csv", two_branches)
     write_file("w/crossings.csv", "name,branch,arrival_m3_s\nFord,upper,2\nHighway,lower,5\n")
-    write_storm("march", upper_flows, lower_flows)
+    write_storm(march, upper_flows, lower_flows)
     write_file("new.csv", "start,end,hill\n2027-01-07T19:00:00+04:00,2027-01-07T19:30:00+04:00,26")
     scene()
   })
@@ -407,7 +412,7 @@ test "a gauge that's lost as the flood rises doesn't narrow the forecast" with s
 
     """
   with_two_branches(() => {
-    write_storm("march", upper_flows, each("0,0,15,,,,,", "0,0,NA,NA,NA,NA,NA,NA"))
+    write_storm(march, upper_flows, each("0,0,15,,,,,", "0,0,NA,NA,NA,NA,NA,NA"))
     expect run_command("forecast w new.csv --models 500") == CommandResult { stdout, stderr }
   })
 }
@@ -432,7 +437,7 @@ test "a lone crest still counts, and so does a gauge that stops after its flow f
 
     """
   with_two_branches(() => {
-    write_storm("march", ",,88,,,,,", "0,0,15,62,70,41,,")
+    write_storm(march, ",,88,,,,,", "0,0,15,62,70,41,,")
     expect run_command("forecast w new.csv --models 500") == CommandResult { stdout, stderr }
   })
 }
@@ -442,14 +447,14 @@ test "a lost gauge's readings aren't a flood to fit" with scenarios {
   stderr = left_out("upper", "march")
     + "wadi: no gauge read a flood in any past storm, so there's nothing to test models against\n"
   with_two_branches(() => {
-    write_storm("march", "0,22,88,88,,,,", ",,,,,,,")
+    write_storm(march, "0,22,88,88,,,,", ",,,,,,,")
     expect run_command("{command} --models 500") == CommandResult { exit_code: 1, stderr }
   })
 }
 
 test "a lost gauge's bad cell is still refused" with scenarios {
   with_two_branches(() => {
-    write_storm("march", upper_flows, "0,-999,15,,,,,")
+    write_storm(march, upper_flows, "0,-999,15,,,,,")
     expect run_command("calibrate w") == refused(
       2,
       "w/storms/march/flow.csv:3: lower must be a number from 0 to 10000000, not \"-999\"",
@@ -492,7 +497,7 @@ test "whatever the gaps, each lost gauge is named, and only the others rule mode
     var kept = samples.first_models(40), notices = "", rows = List<Text>(), has_flood = false
     for name in ["april", "march"] {
       (upper, lower) = (any_cells(upper_flows), any_cells(lower_flows))
-      write_storm(name, written(upper), written(lower))
+      write_storm(Shower { ..march, name }, written(upper), written(lower))
 
       var storm = fit.Storm { name, rain: rainfall, gauges: [] }
       for (branch, cells) in [(1, lower), (0, upper)] {
@@ -585,7 +590,7 @@ test "--from may be as early as the rain file's start, or any time later" with s
 test "a --from that's too early or given to calibrate is refused, before any model is tried"
     with scenarios {
   with_two_branches(() => {
-    write_storm("march", "0,22,,,,,,", ",,,,,,,")
+    write_storm(march, "0,22,,,,,,", ",,,,,,,")
     expect run_command("forecast w new.csv --models 500 --from 2027-01-07T18:59:00+04:00")
       == refused(2, "--from is before the rain file starts, at 2027-01-07T19:00:00+04:00")
     expect run_command("calibrate w --from 2027-01-07T19:00:00+04:00")
@@ -666,23 +671,6 @@ test "whatever its rows, new rain is never spread over more than an hour without
   })
 }
 
-// April's storm has 14 mm in half an hour, and May's has 40. Each gauge has twelve cells, which are
-// 15 minutes apart.
-fn write_season(month: Str, upper: Str, lower: Str) {
-  depth_mm = if month == "april" { 14 } else { 40 }
-  var text = "time,upper,lower\n"
-  lower_cells = lower.split(',').list()
-  for row, cell in upper.split(',').list() {
-    text.add("{at(15 * row + 15)},{cell},{lower_cells[row]}\n")
-  }
-
-  write_file(
-    "w/storms/{month}/rain.csv",
-    "start,end,hill\n{at(0)},{at(30)},{depth_mm}\n{at(30)},{at(180)},0",
-  )
-  write_file("w/storms/{month}/flow.csv", text)
-}
-
 const unread = ",,,,,,,,,,,"
 
 fn write_widths(upper_m: Int, lower_m: Int) {
@@ -705,8 +693,8 @@ fn with_small_and_large_floods(scene: fn()) {
     write_widths(15, 40)
     write_file("w/crossings.csv", "name,branch,arrival_m3_s\nFord,upper,2\nHighway,lower,5\n")
     write_file("w/ranges.csv", hill_ranges)
-    write_season("april", "0,14,36,22,12,6,4,2,1,1,0,0", "0,0,0,0,0,3,13,13,10,8,5,4")
-    write_season("may", "39,283,175,79,37,18,9,5,3,2,1,1", "0,0,56,197,122,74,46,30,20,14,10,7")
+    write_storm(april, "0,14,36,22,12,6,4,2,1,1,0,0", "0,0,0,0,0,3,13,13,10,8,5,4")
+    write_storm(may, "39,283,175,79,37,18,9,5,3,2,1,1", "0,0,56,197,122,74,46,30,20,14,10,7")
     write_file("new.csv", "{tonight},60")
     scene()
   })
@@ -714,8 +702,8 @@ fn with_small_and_large_floods(scene: fn()) {
 
 fn with_floods_of_one_speed(scene: fn()) {
   with_small_and_large_floods(() => {
-    write_season("april", "0,16,31,27,16,7,3,1,0,0,0,0", "0,0,0,1,8,16,20,17,11,6,2,0")
-    write_season("may", "29,144,193,146,81,38,16,6,2,0,0,0", "0,0,4,31,82,127,135,109,72,40,19,7")
+    write_storm(april, "0,16,31,27,16,7,3,1,0,0,0,0", "0,0,0,1,8,16,20,17,11,6,2,0")
+    write_storm(may, "29,144,193,146,81,38,16,6,2,0,0,0", "0,0,4,31,82,127,135,109,72,40,19,7")
     scene()
   })
 }
@@ -769,8 +757,8 @@ test "a range for speed_power makes speed go by depth, without the option" with 
     """
   with_small_and_large_floods(() => {
     write_widths(2, 150)
-    write_season("april", "0,35,35,16,8,4,2,1,1,1,0,0", "0,0,0,0,0,0,0,0,0,0,0,0")
-    write_season("may", "90,279,181,64,26,12,6,3,2,1,1,1", "0,0,0,0,0,0,5,40,57,52,43,35")
+    write_storm(april, "0,35,35,16,8,4,2,1,1,1,0,0", "0,0,0,0,0,0,0,0,0,0,0,0")
+    write_storm(may, "90,279,181,64,26,12,6,3,2,1,1,1", "0,0,0,0,0,0,5,40,57,52,43,35")
     write_file(
       "w/ranges.csv",
       """
@@ -837,7 +825,7 @@ test "by depth, --from, a lost gauge and a long row of rain work as before" with
 
     """
   with_small_and_large_floods(() => {
-    write_season("may", "39,283,175,79,37,18,9,5,3,2,1,1", "0,0,,,,,,,,,,")
+    write_storm(may, "39,283,175,79,37,18,9,5,3,2,1,1", "0,0,,,,,,,,,,")
     write_file(
       "new.csv",
       """
@@ -1113,8 +1101,8 @@ test "a blank flows_into that shows the highway as dry has the outlets named" wi
       "w/branches.csv",
       "name,flows_into,area_km2,length_km,width_m,rain_gauge\nupper,,20,3,15,hill\nlower,,0,5,40,hill",
     )
-    write_season("april", "0,16,31,27,16,7,3,1,0,0,0,0", unread)
-    write_season("may", "29,144,193,146,81,38,16,6,2,0,0,0", unread)
+    write_storm(april, "0,16,31,27,16,7,3,1,0,0,0,0", unread)
+    write_storm(may, "29,144,193,146,81,38,16,6,2,0,0,0", unread)
     write_file("new.csv", "{tonight},50")
     ran = run_command("forecast w new.csv --models 300")
     expect (ran.exit_code, ran.stdout) == (0, stdout)
@@ -1135,7 +1123,7 @@ test "outlets are named before lost gauges, even if no model fits or there's no 
   )
   with_two_branches(() => {
     write_file("w/branches.csv", two_outlets)
-    write_storm("march", upper, "0,0,15,,,,,")
+    write_storm(march, upper, "0,0,15,,,,,")
     ran = run_command("{command} --models 50 --min-fit {min_fit}")
     expect Int(ran.exit_code) == exit_code
     expect ran.stderr.starts_with(outlets_notice("lower, side") + left_out("lower", "march") + next)
@@ -1195,7 +1183,7 @@ test "outlets come first, then lost gauges, then storms with a lull, though no m
     expect ran.stderr.starts_with("{lull_notice("may")}wadi: no model fits")
 
     write_file("w/branches.csv", two_outlets)
-    write_season("october", "0,16,,,,,,,,,,", unread)
+    write_storm(Shower { ..may, name: "october" }, "0,16,,,,,,,,,,", unread)
     expect run_command("{command} --models 3").stderr.starts_with(
       outlets_notice("lower, side")
         + left_out("upper", "october")
@@ -1267,8 +1255,8 @@ test "a file or an option that's refused gets its one line, and no warnings" wit
   )
   with_two_branches(() => {
     write_file("w/branches.csv", two_outlets)
-    write_storm("march", upper_flows, "0,0,15,,,,,")
-    write_season("may", unread, unread)
+    write_storm(march, upper_flows, "0,0,15,,,,,")
+    write_storm(may, unread, unread)
     write_early_shower(30 * 1440)
     write_file(broken, "nonsense\n")
     ran = run_command(command)
@@ -1350,7 +1338,7 @@ test "by depth, a first storm with no readings keeps its row, and every model" w
     """
   (upper, notice) = each((unread, ""), ("0,14,,,,,,,,,,", left_out("upper", "april")))
   with_small_and_large_floods(() => {
-    write_season("april", upper, unread)
+    write_storm(april, upper, unread)
     write_file("new.csv", "{tonight},45")
     expect run_command("forecast w new.csv --models 300 --by-depth")
       == CommandResult { stdout, stderr: notice + counts }
