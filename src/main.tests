@@ -183,7 +183,7 @@ fn minutes_in(clock: Str) -> Int {
 
 // Writes the wadi to g/, with a crossing on every branch and one more branch that's gauged. Its one
 // reading is so large that any flow at all is a fit above 0.
-fn write_wadi(valley: wadi.Wadi, arrival_m3_s: F64, gauged_width_m: Int = 0) {
+fn write_wadi(valley: wadi.Wadi, arrival_m3_s: F64, gauged_width_m: Int) {
   var text = "name,flows_into,area_km2,length_km,width_m,rain_gauge\ngauged,,100,0.01,{gauged_width_m},hill\n"
   var roads = "name,branch,arrival_m3_s\n"
   for index, branch in valley.branches {
@@ -229,18 +229,17 @@ fn expect_ranges(
   }
 }
 
-// Runs `command` with --clear. `rows` are those that it printed without, and the rest is as above.
+// `rows` were printed with --clear and `rows_without` without it. The rest is as above.
 fn expect_clear_times(
-  command: Str,
   rows: [Str],
+  rows_without: [Str],
   flows: [List<List<F32>>],
   arrival_m3_s: F64,
   begins: Int,
 ) {
-  lines = run_command("{command} --clear").stdout.lines()
   for branch in 0..flows[0].size {
-    cells = lines.last_items(rows.size)[branch].words().list()
-    expect cells[..7] + cells[10..] == rows[branch].words().list()
+    cells = rows[branch].words().list()
+    expect cells[..7] + cells[10..] == rows_without[branch].words().list()
 
     clears = flows.filter_map(all => plain.clear_minute(all[branch], arrival_m3_s)).sorted()
     if clears.is_empty() {
@@ -288,63 +287,109 @@ fn expect_earlier_floods(
   expect named == expected
 }
 
+// A forecast's lines from its first crossing's on.
+fn from_first_row(stdout: Str) -> List<Str> {
+  lines = stdout.lines()
+  headings = lines.find_where(line => line.starts_with("Crossing ")) else panic("there's no table")
+  copy lines[headings + 1..]
+}
+
+// New rain on some wadi, with every model that's tried kept.
+data Trial {
+  valley: wadi.Wadi,
+  periods: List<(Int, F64, F64)>,  // As `samples.rain_file` takes them.
+  model_count: Size,
+  arrival_m3_s: F64,
+  begins: Int = 0,  // When the rain starts, in minutes after midnight.
+  is_by_depth: Bool = false,
+}
+
+// Each model's flow at each branch, in each minute from the start of the rain until it's all gone.
+fn Trial.plain_flows(self) -> List<List<List<F32>>> {
+  power = if @is_by_depth { "speed_power,0,0.8" } else { "" }
+  tried = models.read_ranges("parameter,low,high\n{power}")
+  rainfall = samples.rain_of(@valley, @periods)
+  List.filled_by(
+    @model_count,
+    index => plain.flows(@valley, rainfall, tried.model(index + 1), 1500),
+  )
+}
+
+// Runs the forecast with and without --clear. `from` counts from the start of the rain.
+fn Trial.expect_printed(self, flows: [List<List<F32>>], from: Int?) {
+  var command = "forecast g new.csv --models {@model_count} --min-fit 1e-9"
+  if @is_by_depth { command.add(" --by-depth") }
+  if from is some(minute) { command.add(" --from {at(@begins + minute)}") }
+
+  skipped = from else 0
+  later = flows.map(all => all.map(flow => copy flow[skipped..]))
+  scenarios.run(main, autostart: false, () => {
+    write_wadi(@valley, @arrival_m3_s, gauged_width_m: Int(@is_by_depth))
+    write_file("new.csv", samples.rain_file(@periods, @begins))
+    (ran, cleared) = (run_command(command), run_command("{command} --clear"))
+    expect (ran.exit_code, cleared.exit_code) == (0, 0)
+
+    // Each option adds a line above the table, and --clear adds none anywhere.
+    above = ran.stdout.cut_text("\n\n").0
+    expect above.lines().size == 2 + Int(from is not none) + Int(@is_by_depth)
+    expect cleared.stdout.lines().size == ran.stdout.lines().size
+
+    (rows, clear_rows) = (from_first_row(ran.stdout), from_first_row(cleared.stdout))
+    expect_ranges(rows, @valley, later, @arrival_m3_s, @begins + skipped)
+    expect_clear_times(clear_rows, rows, later, @arrival_m3_s, @begins + skipped)
+    expect_earlier_floods(rows, @valley, flows, @arrival_m3_s, skipped)
+  })
+}
+
+fn any_arrival_m3_s() -> F64 { sim.one_of([1.0, 0.1, 100.0]) }
+
+fn any_burst() -> List<(Int, F64, F64)> {
+  [(25, sim.one_of([45.0, 0.0, 17.0]), sim.one_of([30.0, 0.0, 90.0]))]
+}
+
 test "on any wadi, the printed ranges are those of the plain version's floods" (count: u8)
     with scenarios {
-  valley = any_wadi()
-  (hill_mm, coast_mm) = (sim.one_of([45.0, 0.0, 17.0]), sim.one_of([30.0, 0.0, 90.0]))
-  begins = sim.one_of([0, 1430])
-  arrival_m3_s = sim.one_of([1.0, 0.1, 100.0])
-  tried = samples.first_models(1 + count % 40)
-  storm = samples.rain_of(valley, [(25, hill_mm, coast_mm)])
-  flows = tried.map(model => plain.flows(valley, storm, model, 1200))
-  scenarios.run(main, autostart: false, () => {
-    write_wadi(valley, arrival_m3_s)
-    write_file(
-      "new.csv",
-      "start,end,hill,coast\n{at(begins)},{at(begins + 25)},{hill_mm},{coast_mm}",
-    )
-    command = "forecast g new.csv --models {tried.size} --min-fit 1e-9"
-    lines = run_command(command).stdout.lines()
-    expect_ranges(lines[5..], valley, flows, arrival_m3_s, begins)
-    expect_clear_times(command, lines[5..], flows, arrival_m3_s, begins)
-    expect_earlier_floods(lines[5..], valley, flows, arrival_m3_s, from: 0)
-  })
+  trial = Trial {
+    valley: any_wadi(),
+    periods: any_burst(),
+    model_count: 1 + count % 40,
+    arrival_m3_s: any_arrival_m3_s(),
+    begins: sim.one_of([0, 1430]),
+  }
+
+  trial.expect_printed(trial.plain_flows(), from: none)
 }
 
 test "from any minute on, the printed ranges are those of the plain version's floods" (count: u8)
     with scenarios {
-  valley = any_wadi()
   (first_mm, second_mm) = (sim.one_of([45.0, 17.0, 0.0]), sim.one_of([17.0, 45.0, 0.0]))
-  second = sim.one_of([300, 26, 90])
-  arrival_m3_s = sim.one_of([1.0, 0.1, 100.0])
-  tried = samples.first_models(1 + count % 20)
-  storm =
-    samples.rain_of(valley, [(25, first_mm, 30.0), (second - 25, 0.0, 0.0), (25, second_mm, 9.0)])
-  flows = tried.map(model => plain.flows(valley, storm, model, 1500))
+  dry_minutes = sim.one_of([275, 1, 65])
+  trial = Trial {
+    valley: any_wadi(),
+    periods: [(25, first_mm, 30.0), (dry_minutes, 0.0, 0.0), (25, second_mm, 9.0)],
+    model_count: 1 + count % 20,
+    arrival_m3_s: any_arrival_m3_s(),
+  }
 
   // Some of these are the first or the last minute of a flood, or are next to it.
-  rises = flows[0][0].find_where(flow => F64(flow) >= arrival_m3_s) else 0
-  falls = flows[0][0].find_last_where(flow => F64(flow) >= arrival_m3_s) else 0
+  flows = trial.plain_flows()
+  rises = flows[0][0].find_where(flow => F64(flow) >= trial.arrival_m3_s) else 0
+  falls = flows[0][0].find_last_where(flow => F64(flow) >= trial.arrival_m3_s) else 0
   from = sim.one_of([Sim.below(500), rises, falls, 0, 59, 1440]) + Sim.below(2)
-  later = flows.map(all => all.map(flow => copy flow[from..]))
-  scenarios.run(main, autostart: false, () => {
-    write_wadi(valley, arrival_m3_s)
-    write_file(
-      "new.csv",
-      """
-        start,end,hill,coast
-        {at(0)},{at(25)},{first_mm},30
-        {at(25)},{at(second)},0,0
-        {at(second)},{at(second + 25)},{second_mm},9
-        """,
-    )
-    command = "forecast g new.csv --models {tried.size} --min-fit 1e-9 --from {at(from)}"
-    ran = run_command(command)
-    expect ran.exit_code == 0
-    expect_ranges(ran.stdout.lines()[6..], valley, later, arrival_m3_s, from)
-    expect_clear_times(command, ran.stdout.lines()[6..], later, arrival_m3_s, from)
-    expect_earlier_floods(ran.stdout.lines()[6..], valley, flows, arrival_m3_s, from)
-  })
+  trial.expect_printed(flows, from)
+}
+
+test "by depth, the printed ranges on any wadi are those of the plain version's floods" (count: u8)
+    with scenarios {
+  trial = Trial {
+    valley: samples.any_wadi_with_widths(),
+    periods: any_burst(),
+    model_count: 1 + count % 20,
+    arrival_m3_s: any_arrival_m3_s(),
+    is_by_depth: true,
+  }
+
+  trial.expect_printed(trial.plain_flows(), from: sim.one_of([0, Sim.below(200)]))
 }
 
 const upper_flows = "0,22,88,81,42,18,7,2"
@@ -874,29 +919,6 @@ test "a power above 1 is refused" with scenarios {
     write_file("w/ranges.csv", "parameter,low,high\nspeed_power,0.5,1.1\n")
     expect run_command("calibrate w --models 200")
       == refused(2, "w/ranges.csv:2: high must be a number from 0.5 to 1, not \"1.1\"")
-  })
-}
-
-test "by depth, the printed ranges on any wadi are those of the plain version's floods" (count: u8)
-    with scenarios {
-  valley = samples.any_wadi_with_widths()
-  (hill_mm, coast_mm) = (sim.one_of([45.0, 0.0, 17.0]), sim.one_of([30.0, 0.0, 90.0]))
-  arrival_m3_s = sim.one_of([1.0, 0.1, 100.0])
-  from = sim.one_of([0, Sim.below(200)])
-  deep = models.read_ranges("parameter,low,high\nspeed_power,0,0.8")
-  tried = List.filled_by(1 + count % 20, index => deep.model(index + 1))
-  storm = samples.rain_of(valley, [(25, hill_mm, coast_mm)])
-  flows = tried.map(model => plain.flows(valley, storm, model, 1500))
-  later = flows.map(all => all.map(flow => copy flow[from..]))
-  scenarios.run(main, autostart: false, () => {
-    write_wadi(valley, arrival_m3_s, gauged_width_m: 1)
-    write_file("new.csv", "start,end,hill,coast\n{at(0)},{at(25)},{hill_mm},{coast_mm}")
-    command = "forecast g new.csv --by-depth --models {tried.size} --min-fit 1e-9 --from {at(from)}"
-    ran = run_command(command)
-    expect ran.exit_code == 0
-    expect_ranges(ran.stdout.lines()[7..], valley, later, arrival_m3_s, from)
-    expect_clear_times(command, ran.stdout.lines()[7..], later, arrival_m3_s, from)
-    expect_earlier_floods(ran.stdout.lines()[7..], valley, flows, arrival_m3_s, from)
   })
 }
 

@@ -16,14 +16,18 @@ pub fn wadi_of(rows: Str) -> Wadi {
 pub fn at(minute: Int) -> Text { time.format(Moment.epoch() + 1m * minute) }
 
 // Each period has its length in minutes, and the depths at the gauges named "hill" and "coast".
-pub fn rain_of(valley: Wadi, periods: [(Int, F64, F64)]) -> Rain {
-  var text = "start,end,hill,coast\n", start = 0
+pub fn rain_file(periods: [(Int, F64, F64)], begins: Int = 0) -> Text {
+  var text = "start,end,hill,coast\n", start = begins
   for (minutes, hill, coast) in periods {
     text.add("{at(start)},{at(start + minutes)},{hill},{coast}\n")
     start += minutes
   }
 
-  rain.read(text, valley.rain_gauges)
+  text
+}
+
+pub fn rain_of(valley: Wadi, periods: [(Int, F64, F64)]) -> Rain {
+  rain.read(rain_file(periods), valley.rain_gauges)
 }
 
 // Up to five branches, named b0 onward, with forks, several outlets, bare channels and lined ones.
