@@ -1,15 +1,12 @@
 // These tests run the real main on a simulated machine.
 import sim
 import server/scenarios { CommandResult, run_command, start_command, write_file }
-import ./gauges { Gauge, Reading }
-import ./plain
 import ./samples { any_wadi, at }
-import ./wadi
 
 // 36 mm/h on 10 km² is 100 m³/s, once the flow is steady.
 const branches = "name,flows_into,area_km2,length_km,width_m,rain_gauge\nmouth,,10,1,10,hill\n"
 const past_rain = "start,end,hill\n2026-03-01T10:00:00+04:00,2026-03-01T12:00:00+04:00,72\n"
-const new_period = "2027-01-07T23:50:00-03:30,2027-01-08T01:50:00-03:30"
+pub const new_period = "2027-01-07T23:50:00-03:30,2027-01-08T01:50:00-03:30"
 
 // Only the soil's steady rate varies. The first three models have 18, 36 and 6 mm/h.
 const ranges = """
@@ -21,13 +18,13 @@ const ranges = """
   bed_mm_h,0,0
   """
 
-fn flow_file(first: Str, second: Str) -> Text {
+pub fn flow_file(first: Str, second: Str) -> Text {
   "time,mouth\n2026-03-01T11:30:00+04:00,{first}\n2026-03-01T12:00:00+04:00,{second}\n"
 }
 
 pub fn with_empty_disk(scene: fn()) { scenarios.run(main, autostart: false, scene) }
 
-fn with_wadi(scene: fn()) {
+pub fn with_wadi(scene: fn()) {
   with_empty_disk(() => {
     write_file("w/branches.csv", branches)
     write_file("w/ranges.csv", ranges)
@@ -43,31 +40,8 @@ fn with_wadi(scene: fn()) {
   })
 }
 
-fn refused(exit_code: u8, message: Str) -> CommandResult {
+pub fn refused(exit_code: u8, message: Str) -> CommandResult {
   CommandResult { exit_code, stderr: "wadi: {message}\n" }
-}
-
-const advice = "If large floods travel faster than small ones here, try --by-depth."
-
-test "calibrate lists the models that fit" with scenarios {
-  stdout = """
-    model,soil_mm,soak_mm_h,hill_minutes,speed_m_s,bed_mm_h,fit
-    1,0,18,0,2,0,0.949
-    3,0,6,0,2,0,0.924
-
-    """
-  stderr = """
-    Past storm  Readings  Models left
-    march              1            2
-
-    Kept 2 of 3 models.
-
-    """
-  with_wadi(() => {
-    expect run_command("calibrate w --models 3") == CommandResult { stdout, stderr }
-    expect run_command("calibrate w --models 3 --min-fit 0.94").stderr.contains("Kept 1 of 3")
-    expect run_command("calibrate w --models 3 --min-fit 1 --gauge-error 20").exit_code == 0
-  })
 }
 
 test "forecast gives ranges at each crossing, in the rain file's local time" with scenarios {
@@ -89,63 +63,6 @@ test "forecast gives ranges at each crossing, in the rain file's local time" wit
     """
   with_wadi(() => {
     expect run_command("forecast w new.csv --models 3").stdout == stdout
-  })
-}
-
-test "missing rain gives no forecast" with scenarios {
-  with_wadi(() => {
-    write_file("new.csv", "start,end,hill\n{new_period},\n")
-    expect run_command("forecast w new.csv")
-      == refused(2, "new.csv:2: the rain at hill is missing: give an estimate, or 0 if it was dry")
-  })
-}
-
-test "with no model that fits, or no flood to fit, there's no list and no forecast" with scenarios {
-  command = each("calibrate w", "forecast w new.csv")
-  with_wadi(() => {
-    expect run_command("{command} --models 3 --min-fit 0.99") == refused(
-      1,
-      "no model fits: storm march ruled out the last 3, whose best fit was 0.949\n{advice}",
-    )
-
-    write_file("w/storms/march/flow.csv", flow_file("", each("", "0")))
-    expect run_command("{command} --models 3") == refused(
-      1,
-      "no gauge read a flood in any past storm, so there's nothing to test models against",
-    )
-  })
-}
-
-test "a best fit that only just misses the minimum isn't shown as reaching it" with scenarios {
-  // The first model is 15 m³/s below the reading, which is a fit of 0.9999.
-  with_wadi(() => {
-    expect run_command("calibrate w --models 3 --min-fit 1 --gauge-error 14.5") == refused(
-      1,
-      "no model fits: storm march ruled out the last 3, whose best fit was 0.999\n{advice}",
-    )
-  })
-}
-
-test "a mistake is reported with its file and line" with scenarios {
-  with_wadi(() => {
-    expect run_command("calibrate x") == refused(2, "x/branches.csv: no such file or folder")
-
-    write_file("w/storms/march/flow.csv", flow_file("65", "-999"))
-    expect run_command("calibrate w") == refused(
-      2,
-      "w/storms/march/flow.csv:3: mouth must be a number from 0 to 10000000, not \"-999\"",
-    )
-  })
-}
-
-test "of several mistakes in the storms, the first is reported" with scenarios {
-  with_wadi(() => {
-    write_file("w/storms/may/flow.csv", "")
-    expect run_command("calibrate w") == refused(2, "w/storms/may/rain.csv: no such file or folder")
-
-    write_file("w/storms/march/flow.csv", "mouth\n")
-    expect run_command("calibrate w")
-      == refused(2, "w/storms/march/flow.csv: there's no column named time")
   })
 }
 
@@ -182,19 +99,19 @@ pub fn minutes_in(clock: Str) -> Int {
   (days?.to_int() else 0) * 1440 + hour * 60 + minute
 }
 
-const upper_flows = "0,22,88,81,42,18,7,2"
-const lower_flows = "0,0,15,62,70,41,16,4"
+pub const upper_flows = "0,22,88,81,42,18,7,2"
+pub const lower_flows = "0,0,15,62,70,41,16,4"
 
 // A past storm whose rain all falls in its first half hour. Its gauges are read every `interval`
 // minutes, from `first_minute` on.
-data Shower { name: Text, depth_mm: Int, first_minute: Int, interval: Int }
+pub data Shower { name: Text, depth_mm: Int, first_minute: Int, interval: Int }
 
-const march = Shower { name: "march", depth_mm: 30, first_minute: 0, interval: 20 }
-const april = Shower { name: "april", depth_mm: 14, first_minute: 15, interval: 15 }
-const may = Shower { ..april, name: "may", depth_mm: 40 }
+pub const march = Shower { name: "march", depth_mm: 30, first_minute: 0, interval: 20 }
+pub const april = Shower { name: "april", depth_mm: 14, first_minute: 15, interval: 15 }
+pub const may = Shower { ..april, name: "may", depth_mm: 40 }
 
 // `upper` and `lower` are each gauge's cells. The columns aren't in the order of the branches.
-fn write_storm(shower: Shower, upper: Str, lower: Str) {
+pub fn write_storm(shower: Shower, upper: Str, lower: Str) {
   var flows = "time,lower,upper\n", minute = 0
   lower_cells = lower.split(',').list()
   for row, cell in upper.split(',').list() {
@@ -207,13 +124,13 @@ fn write_storm(shower: Shower, upper: Str, lower: Str) {
   write_file("w/storms/{shower.name}/flow.csv", flows)
 }
 
-const two_branches = """
+pub const two_branches = """
   name,flows_into,area_km2,length_km,width_m,rain_gauge
   upper,lower,20,3,15,hill
   lower,,0,3,40,hill
   """
 
-fn with_two_branches(scene: fn()) {
+pub fn with_two_branches(scene: fn()) {
   with_empty_disk(() => {
     write_file("w/branches.csv", two_branches)
     write_file("w/crossings.csv", "name,branch,arrival_m3_s\nFord,upper,2\nHighway,lower,5\n")
@@ -223,144 +140,8 @@ fn with_two_branches(scene: fn()) {
   })
 }
 
-fn left_out(gauge: Str, storm: Str) -> Text {
+pub fn left_out(gauge: Str, storm: Str) -> Text {
   "Left out {gauge} in {storm}: it was lost before its flow fell.\n"
-}
-
-test "a gauge that's lost as the flood rises doesn't narrow the forecast" with scenarios {
-  stdout = """
-    Rain from 19:00 on 2027-01-07 (UTC+04:00) to 19:30, and none after that.
-    The soil is taken as dry at 19:00. Any earlier rain belongs in the file.
-
-              Reached in  Arrival                   Peak m³/s
-    Crossing      models  earliest  median  latest     lowest  median  highest
-    Ford      160 of 160  19:03     19:13   19:26        36.0    62.5    111.6
-    Highway   160 of 160  19:17     19:34   20:12        25.0    50.7    100.5
-
-    """
-  stderr = """
-    Left out lower in march: it was lost before its flow fell.
-    Past storm  Readings  Models left
-    march              8          160
-
-    Kept 160 of 500 models.
-
-    """
-  with_two_branches(() => {
-    write_storm(march, upper_flows, each("0,0,15,,,,,", "0,0,NA,NA,NA,NA,NA,NA"))
-    expect run_command("forecast w new.csv --models 500") == CommandResult { stdout, stderr }
-  })
-}
-
-test "a lone crest still counts, and so does a gauge that stops after its flow fell"
-    with scenarios {
-  stdout = """
-    Rain from 19:00 on 2027-01-07 (UTC+04:00) to 19:30, and none after that.
-    The soil is taken as dry at 19:00. Any earlier rain belongs in the file.
-
-              Reached in  Arrival                   Peak m³/s
-    Crossing      models  earliest  median  latest     lowest  median  highest
-    Ford      105 of 105  19:04     19:13   19:26        32.7    54.9     98.5
-    Highway   105 of 105  19:22     19:35   19:50        27.9    46.8     75.7
-
-    """
-  stderr = """
-    Past storm  Readings  Models left
-    march              7          105
-
-    Kept 105 of 500 models.
-
-    """
-  with_two_branches(() => {
-    write_storm(march, ",,88,,,,,", "0,0,15,62,70,41,,")
-    expect run_command("forecast w new.csv --models 500") == CommandResult { stdout, stderr }
-  })
-}
-
-test "a lost gauge's readings aren't a flood to fit" with scenarios {
-  command = each("calibrate w", "forecast w new.csv")
-  stderr = left_out("upper", "march")
-    + "wadi: no gauge read a flood in any past storm, so there's nothing to test models against\n"
-  with_two_branches(() => {
-    write_storm(march, "0,22,88,88,,,,", ",,,,,,,")
-    expect run_command("{command} --models 500") == CommandResult { exit_code: 1, stderr }
-  })
-}
-
-test "a lost gauge's bad cell is still refused" with scenarios {
-  with_two_branches(() => {
-    write_storm(march, upper_flows, "0,-999,15,,,,,")
-    expect run_command("calibrate w") == refused(
-      2,
-      "w/storms/march/flow.csv:3: lower must be a number from 0 to 10000000, not \"-999\"",
-    )
-  })
-}
-
-// A gauge that read these flows, or stuck at some level, with any gaps at its start, middle and
-// end.
-fn any_cells(flows: Str) -> List<F64?> {
-  most = sim.one_of([100.0, 100.0, 100.0, 60.0, 0.5, 0.0])
-  (first, end) = (sim.one_of([0, 0, 1, 2]), sim.one_of([8, 7, 5, 4, 3, 3, 2, 1]))
-  var cells = List<F64?>()
-  for row, flow in flows.split(',').filter_map(cell => cell.to_float()) {
-    cells.push(if first <= row < end and Sim.below(6) < 5 { min(flow, most) } else { none })
-  }
-
-  cells
-}
-
-fn written(cells: [F64?]) -> Text {
-  cells.map(cell => if cell is some(flow) { "{flow}" } else { sim.one_of(["", "NA"]) }).join(",")
-}
-
-fn gauge_of(branch: Size, cells: [F64?]) -> Gauge {
-  var readings = List<Reading>()
-  for row, cell in cells {
-    if cell is some(flow_m3_s) { readings.push(Reading { minute: 20 * row, flow_m3_s }) }
-  }
-
-  Gauge { branch, readings }
-}
-
-test "whatever the gaps, each lost gauge is named, and only the others rule models out" (_seed: u32)
-    with scenarios {
-  valley = wadi.read(two_branches)
-  rainfall = samples.rain_of(valley, [(30, 30.0, 0.0), (110, 0.0, 0.0)])
-  gauge_error = sim.one_of([0.5, 15.0, 22.0, 0.0])
-  with_two_branches(() => {
-    var kept = samples.first_models(40), notices = "", rows = List<Text>(), has_flood = false
-    for name in ["april", "march"] {
-      (upper, lower) = (any_cells(upper_flows), any_cells(lower_flows))
-      write_storm(Shower { ..march, name }, written(upper), written(lower))
-
-      var storm = fit.Storm { name, rain: rainfall, gauges: [] }
-      for (branch, cells) in [(1, lower), (0, upper)] {
-        if plain.is_lost(cells, gauge_error) {
-          notices.add(left_out(valley.branches[branch].name, name))
-        } else {
-          storm.gauges.push(gauge_of(branch, cells))
-        }
-      }
-
-      readings = storm.gauges.flat_map(gauge => gauge.readings)
-      if readings.any(reading => reading.flow_m3_s > gauge_error) { has_flood = true }
-      kept.retain(model => plain.worst_fit(valley, storm, model, gauge_error) >= 0.8)
-      rows.push("{name} {readings.size} {kept.size}")
-    }
-
-    ran = run_command("calibrate w --models 40 --gauge-error {gauge_error}")
-    expect ran.stderr.starts_with(notices)
-    rest = ran.stderr.trim_prefix(notices).lines().map(line => line.words().list().join(" "))
-    if has_flood and kept.size > 0 {
-      expect rest[..3] == ["Past storm Readings Models left", rows[0], rows[1]]
-      expect ran.stdout.lines()[1..].map(line => "{line.cut(',').0}")
-        == kept.map(model => "{model.number}")
-    } else {
-      expect (ran.exit_code, ran.stdout) == (1, "")
-      expect rest[0].starts_with(if has_flood { "wadi: no model fits" } else { "wadi: no gauge" })
-    }
-  })
 }
 
 test "--from gives tonight's arrival, on the ground that this morning's flood left wet"
@@ -506,9 +287,9 @@ test "whatever its rows, new rain is never spread over more than an hour without
   })
 }
 
-const unread = ",,,,,,,,,,,"
+pub const unread = ",,,,,,,,,,,"
 
-fn write_widths(upper_m: Int, lower_m: Int) {
+pub fn write_widths(upper_m: Int, lower_m: Int) {
   write_file(
     "w/branches.csv",
     """
@@ -519,11 +300,11 @@ fn write_widths(upper_m: Int, lower_m: Int) {
   )
 }
 
-const hill_ranges = "parameter,low,high\nsoil_mm,6,10\nsoak_mm_h,4,8\nhill_minutes,10,25\n"
-const tonight = "start,end,hill\n2027-01-07T19:00:00+04:00,2027-01-07T19:30:00+04:00"
+pub const hill_ranges = "parameter,low,high\nsoil_mm,6,10\nsoak_mm_h,4,8\nhill_minutes,10,25\n"
+pub const tonight = "start,end,hill\n2027-01-07T19:00:00+04:00,2027-01-07T19:30:00+04:00"
 
 // No one speed fits both of these floods.
-fn with_small_and_large_floods(scene: fn()) {
+pub fn with_small_and_large_floods(scene: fn()) {
   with_empty_disk(() => {
     write_widths(15, 40)
     write_file("w/crossings.csv", "name,branch,arrival_m3_s\nFord,upper,2\nHighway,lower,5\n")
@@ -673,42 +454,6 @@ test "by depth, --from, a lost gauge and a long row of rain work as before" with
     ran = run_command("forecast w new.csv --models 500 --by-depth --from 2027-01-07T18:00:00+04:00")
     expect (ran.exit_code, ran.stdout) == (0, stdout)
     expect ran.stderr.starts_with(left_out("lower", "may"))
-  })
-}
-
-test "a branch with no width is refused, but only when speed goes by depth" with scenarios {
-  command = each("calibrate w --models 200", "forecast w new.csv --models 200")
-  refusal = refused(2, "w/branches.csv:3: width_m must be above 0 when speed goes by depth")
-  with_small_and_large_floods(() => {
-    write_widths(15, 0)
-    expect run_command("{command} --min-fit 0.1").exit_code == 0
-    expect run_command("{command} --by-depth") == refusal
-
-    write_file("w/ranges.csv", "{hill_ranges}speed_power,0,{each(0, 1)}")
-    expect run_command(command) == refusal
-  })
-}
-
-test "--by-depth is advised if no model fits, unless speed already goes by depth" with scenarios {
-  command = each("calibrate w --models 1000", "forecast w new.csv --models 1000")
-  with_small_and_large_floods(() => {
-    ran = run_command(command)
-    expect (ran.exit_code, ran.stdout) == (1, "")
-    expect ran.stderr.starts_with("wadi: no model fits") and ran.stderr.lines()[1..] == [advice]
-
-    option = each(" --by-depth", "")
-    if option == "" { write_file("w/ranges.csv", "{hill_ranges}speed_power,0,0") }
-    again = run_command("{command} --min-fit 1{option}")
-    expect (again.exit_code, again.stdout) == (1, "")
-    expect again.stderr.starts_with("wadi: no model fits") and again.stderr.lines().size == 1
-  })
-}
-
-test "a power above 1 is refused" with scenarios {
-  with_small_and_large_floods(() => {
-    write_file("w/ranges.csv", "parameter,low,high\nspeed_power,0.5,1.1\n")
-    expect run_command("calibrate w --models 200")
-      == refused(2, "w/ranges.csv:2: high must be a number from 0.5 to 1, not \"1.1\"")
   })
 }
 
@@ -923,7 +668,7 @@ test "a blank flows_into that shows the highway as dry has the outlets named" wi
 }
 
 // Upstream first, the outlets would be side and then lower.
-const two_outlets = "{two_branches}\nside, ,1,1,0,hill"
+pub const two_outlets = "{two_branches}\nside, ,1,1,0,hill"
 
 test "outlets are named before lost gauges, even if no model fits or there's no flood"
     with scenarios {
@@ -947,7 +692,7 @@ fn lull_notice(storm: Str) -> Text {
 }
 
 // Begins May's rain with 2 mm in an hour, and then so many dry minutes.
-fn write_early_shower(dry_minutes: Int) {
+pub fn write_early_shower(dry_minutes: Int) {
   write_file(
     "w/storms/may/rain.csv",
     """
@@ -1055,28 +800,6 @@ test "whatever its rows, a past storm is named once just if it has over 48 hours
   })
 }
 
-test "a file or an option that's refused gets its one line, and no warnings" with scenarios {
-  (command, broken) = each(
-    ("calibrate w", "w/ranges.csv"),
-    ("calibrate w", "w/storms/may/rain.csv"),
-    ("calibrate w --by-depth", "unused.csv"),
-    ("calibrate w --clear", "unused.csv"),
-    ("forecast w new.csv", "w/crossings.csv"),
-    ("forecast w new.csv", "new.csv"),
-    ("forecast w new.csv --from 2027-01-07T18:59:00+04:00", "unused.csv"),
-  )
-  with_two_branches(() => {
-    write_file("w/branches.csv", two_outlets)
-    write_storm(march, upper_flows, "0,0,15,,,,,")
-    write_storm(may, unread, unread)
-    write_early_shower(30 * 1440)
-    write_file(broken, "nonsense\n")
-    ran = run_command(command)
-    expect (ran.exit_code, ran.stdout) == (2, "")
-    expect ran.stderr.starts_with("wadi: ") and ran.stderr.lines().size == 1
-  })
-}
-
 test "a --from with its day and month swapped has the flooded roads named" with scenarios {
   stdout = """
     Rain from 19:00 on 2027-01-07 (UTC+04:00) to 19:30, and none after that.
@@ -1125,34 +848,5 @@ test "roads that flood only before --from come ahead of the other warnings" with
     write_file("new.csv", "start,end,hill\n2027-01-07T19:00:00+04:00,2027-01-07T20:30:00+04:00,10")
     ran = run_command("forecast w new.csv --models 100 --from 2027-01-07T23:00:00+04:00")
     expect (ran.exit_code, ran.stdout) == (0, stdout)
-  })
-}
-
-test "by depth, a first storm with no readings keeps its row, and every model" with scenarios {
-  stdout = """
-    Rain from 19:00 on 2027-01-07 (UTC+04:00) to 19:30, and none after that.
-    The soil is taken as dry at 19:00. Any earlier rain belongs in the file.
-    Speed goes by depth, with a power of 0.00 to 0.79.
-
-              Reached in  Arrival                   Peak m³/s
-    Crossing      models  earliest  median  latest     lowest  median  highest
-    Ford        90 of 90  19:05     19:07   19:10       232.0   282.4    381.3
-    Highway     90 of 90  19:23     19:36   19:47       187.8   224.4    281.5
-
-    """
-  counts = """
-    Past storm  Readings  Models left
-    april              0          300
-    may               24           90
-
-    Kept 90 of 300 models.
-
-    """
-  (upper, notice) = each((unread, ""), ("0,14,,,,,,,,,,", left_out("upper", "april")))
-  with_small_and_large_floods(() => {
-    write_storm(april, upper, unread)
-    write_file("new.csv", "{tonight},45")
-    expect run_command("forecast w new.csv --models 300 --by-depth")
-      == CommandResult { stdout, stderr: notice + counts }
   })
 }
