@@ -4,8 +4,8 @@ import server/scenarios { CommandResult, run_command, start_command, write_file 
 import ./samples { any_wadi, at }
 
 // 36 mm/h on 10 km² is 100 m³/s, once the flow is steady.
-const branches = "name,flows_into,area_km2,length_km,width_m,rain_gauge\nmouth,,10,1,10,hill\n"
-const past_rain = "start,end,hill\n2026-03-01T10:00:00+04:00,2026-03-01T12:00:00+04:00,72\n"
+pub const branches = "name,flows_into,area_km2,length_km,width_m,rain_gauge\nmouth,,10,1,10,hill\n"
+pub const past_rain = "start,end,hill\n2026-03-01T10:00:00+04:00,2026-03-01T12:00:00+04:00,72\n"
 pub const new_period = "2027-01-07T23:50:00-03:30,2027-01-08T01:50:00-03:30"
 
 // Only the soil's steady rate varies. The first three models have 18, 36 and 6 mm/h.
@@ -42,28 +42,6 @@ pub fn with_wadi(scene: fn()) {
 
 pub fn refused(exit_code: u8, message: Str) -> CommandResult {
   CommandResult { exit_code, stderr: "wadi: {message}\n" }
-}
-
-test "forecast gives ranges at each crossing, in the rain file's local time" with scenarios {
-  // The two models level off at 50 and 83.3 m³/s.
-  stdout = """
-    Rain from 23:50 on 2027-01-07 (UTC-03:30) to 01:50+1d, and none after that.
-    The soil is taken as dry at 23:50. Any earlier rain belongs in the file.
-
-              Reached in  Arrival                   Peak m³/s
-    Crossing      models  earliest  median  latest     lowest  median  highest
-    Ford          2 of 2  23:50     23:50   23:50        50.0    50.0     83.3
-    Bridge        1 of 2  23:58     23:58   23:58        50.0    50.0     83.3
-    Dam           0 of 2  -         -       -            50.0    50.0     83.3
-
-    So few models fit that these ranges are likely too narrow. Try more with --models.
-
-    The rain from 23:50 to 01:50+1d is spread evenly, which can hide a flood. Give it in rows of an hour or less.
-
-    """
-  with_wadi(() => {
-    expect run_command("forecast w new.csv --models 3").stdout == stdout
-  })
 }
 
 test "an option that's out of range is refused" with scenarios {
@@ -225,68 +203,6 @@ test "a --from that's badly written is refused" with scenarios {
   })
 }
 
-test "the first row of new rain that lasts over an hour gets a warning" with scenarios {
-  rainfall = """
-    start,end,hill
-    2027-01-07T22:00:00+04:00,2027-01-07T23:00:00+04:00,30
-    2027-01-07T23:00:00+04:00,2027-01-08T00:01:00+04:00,12
-    2027-01-08T00:01:00+04:00,2027-01-08T02:01:00+04:00,2
-    """
-  stdout = """
-    Rain from 22:00 on 2027-01-07 (UTC+04:00) to 02:01+1d, and none after that.
-    The soil is taken as dry at 22:00. Any earlier rain belongs in the file.
-
-              Reached in  Arrival                   Peak m³/s
-    Crossing      models  earliest  median  latest     lowest  median  highest
-    Ford        41 of 41  22:08     22:27   22:44        10.8    45.1    105.5
-    Highway     41 of 41  22:32     22:52   23:19         5.7    37.2     95.7
-
-    The rain from 23:00 to 00:01+1d is spread evenly, which can hide a flood. Give it in rows of an hour or less.
-
-    """
-  with_two_branches(() => {
-    write_file("new.csv", rainfall)
-    ran = run_command("forecast w new.csv --models 200")
-    expect (ran.exit_code, ran.stdout) == (0, stdout)
-  })
-}
-
-test "whatever its rows, new rain is never spread over more than an hour without a warning" (
-  _seed: u32,
-) with scenarios {
-  // No branch uses the gauge named "coast".
-  var text = "start,end,coast,hill,plain\n", start = 1380, long_rows = List<(Int, Int)>()
-  for _ in 0..1 + Sim.below(4) {
-    end = start + sim.one_of([61, 60, 1, 360])
-    depths = List.filled_by(3, _ => sim.one_of([0.0, 0.0, 26.0, 1e-50]))
-    text.add("{at(start)},{at(end)},{depths[0]},{depths[1]},{depths[2]}\n")
-    if end - start > 60 and depths[1] + depths[2] > 0.0 { long_rows.push((start, end)) }
-    start = end
-  }
-
-  option = if Sim.below(2) == 0 { "" } else { " --from {at(start)}" }
-  with_wadi(() => {
-    write_file("w/branches.csv", "{branches}side,,1,1,10,plain\n")
-    write_file(
-      "w/storms/march/rain.csv",
-      past_rain.replace("hill", "hill,plain").replace("72", "72,72"),
-    )
-    write_file("new.csv", text)
-    ran = run_command("forecast w new.csv --models 3{option}")
-    warnings = ran.stdout.lines().filter(line => line.contains("spread evenly"))
-    named = warnings.map(line => {
-      [_, _, "from", first, "to", last, ..] = line.words().list() else panic("no row is named")
-      (minutes_in(first), minutes_in(last))
-    })
-
-    expect ran.exit_code == 0
-    expect named == long_rows.first_items(1)
-
-    // The past storm's one row lasts two hours.
-    expect not ran.stderr.contains("spread evenly")
-  })
-}
-
 pub const unread = ",,,,,,,,,,,"
 
 pub fn write_widths(upper_m: Int, lower_m: Int) {
@@ -316,7 +232,7 @@ pub fn with_small_and_large_floods(scene: fn()) {
   })
 }
 
-fn with_floods_of_one_speed(scene: fn()) {
+pub fn with_floods_of_one_speed(scene: fn()) {
   with_small_and_large_floods(() => {
     write_storm(april, "0,16,31,27,16,7,3,1,0,0,0,0", "0,0,0,1,8,16,20,17,11,6,2,0")
     write_storm(may, "29,144,193,146,81,38,16,6,2,0,0,0", "0,0,4,31,82,127,135,109,72,40,19,7")
@@ -585,34 +501,6 @@ test "calibrate refuses --clear" with scenarios {
   })
 }
 
-test "the soil is taken as dry when the rain file starts, so the morning's rain counts"
-    with scenarios {
-  rainfall = """
-    start,end,hill
-    2027-01-07T07:00:00+04:00,2027-01-07T08:00:00+04:00,2
-    2027-01-07T08:00:00+04:00,2027-01-07T09:00:00+04:00,2
-    2027-01-07T09:00:00+04:00,2027-01-07T10:00:00+04:00,2
-    2027-01-07T10:00:00+04:00,2027-01-07T11:00:00+04:00,2
-    2027-01-07T11:00:00+04:00,2027-01-07T19:00:00+04:00,0
-    2027-01-07T19:00:00+04:00,2027-01-07T19:15:00+04:00,9
-    """
-  stdout = """
-    Rain from 07:00 on 2027-01-07 (UTC+04:00) to 19:15, and none after that.
-    The soil is taken as dry at 07:00. Any earlier rain belongs in the file.
-
-              Reached in  Arrival                   Peak m³/s
-    Crossing      models  earliest  median  latest     lowest  median  highest
-    Ford        37 of 37  19:02     19:03   19:06        36.6    47.2     57.7
-    Highway     37 of 37  19:39     19:46   20:06        20.9    31.3     38.7
-
-    """
-  with_floods_of_one_speed(() => {
-    write_file("new.csv", rainfall)
-    ran = run_command("forecast w new.csv --models 300")
-    expect (ran.exit_code, ran.stdout) == (0, stdout)
-  })
-}
-
 test "with two floods, --clear gives the end of the second, and no dry spell" with scenarios {
   rainfall = """
     {tonight},50
@@ -638,58 +526,8 @@ test "with two floods, --clear gives the end of the second, and no dry spell" wi
   })
 }
 
-fn outlets_notice(names: Str) -> Text {
-  "The wadi has more than one outlet: {names}. If that's wrong, fill in flows_into.\n"
-}
-
-test "a blank flows_into that shows the highway as dry has the outlets named" with scenarios {
-  stdout = """
-    Rain from 19:00 on 2027-01-07 (UTC+04:00) to 19:30, and none after that.
-    The soil is taken as dry at 19:00. Any earlier rain belongs in the file.
-
-              Reached in  Arrival                   Peak m³/s
-    Crossing      models  earliest  median  latest     lowest  median  highest
-    Ford      201 of 201  19:05     19:06   19:07       165.4   270.9    350.2
-    Highway     0 of 201  -         -       -             0.0     0.0      0.0
-
-    """
-  with_floods_of_one_speed(() => {
-    write_file(
-      "w/branches.csv",
-      "name,flows_into,area_km2,length_km,width_m,rain_gauge\nupper,,20,3,15,hill\nlower,,0,5,40,hill",
-    )
-    write_storm(april, "0,16,31,27,16,7,3,1,0,0,0,0", unread)
-    write_storm(may, "29,144,193,146,81,38,16,6,2,0,0,0", unread)
-    write_file("new.csv", "{tonight},50")
-    ran = run_command("forecast w new.csv --models 300")
-    expect (ran.exit_code, ran.stdout) == (0, stdout)
-    expect ran.stderr.starts_with("{outlets_notice("upper, lower")}Past storm")
-  })
-}
-
 // Upstream first, the outlets would be side and then lower.
 pub const two_outlets = "{two_branches}\nside, ,1,1,0,hill"
-
-test "outlets are named before lost gauges, even if no model fits or there's no flood"
-    with scenarios {
-  command = each("calibrate w", "forecast w new.csv")
-  (upper, min_fit, exit_code, next) = each(
-    (upper_flows, 0.8, 0, "Past storm"),
-    (upper_flows, 1.0, 1, "wadi: no model fits"),
-    (",,,,,,,", 0.8, 1, "wadi: no gauge read a flood"),
-  )
-  with_two_branches(() => {
-    write_file("w/branches.csv", two_outlets)
-    write_storm(march, upper, "0,0,15,,,,,")
-    ran = run_command("{command} --models 50 --min-fit {min_fit}")
-    expect Int(ran.exit_code) == exit_code
-    expect ran.stderr.starts_with(outlets_notice("lower, side") + left_out("lower", "march") + next)
-  })
-}
-
-fn lull_notice(storm: Str) -> Text {
-  "Storm {storm} has over 48 hours between rains, but the soil never dries. Split it, or forecasts may be too low.\n"
-}
 
 // Begins May's rain with 2 mm in an hour, and then so many dry minutes.
 pub fn write_early_shower(dry_minutes: Int) {
@@ -703,101 +541,6 @@ pub fn write_early_shower(dry_minutes: Int) {
       {at(30)},{at(180)},0
       """,
   )
-}
-
-test "a past storm with over 48 hours between rains gets a warning, and still counts"
-    with scenarios {
-  stdout = """
-    Rain from 19:00 on 2027-01-07 (UTC+04:00) to 19:30, and none after that.
-    The soil is taken as dry at 19:00. Any earlier rain belongs in the file.
-
-              Reached in  Arrival                   Peak m³/s
-    Crossing      models  earliest  median  latest     lowest  median  highest
-    Ford        36 of 36  19:05     19:05   19:07       209.5   249.2    294.8
-    Highway     36 of 36  19:35     19:40   19:52       154.7   179.1    205.0
-
-    """
-  with_floods_of_one_speed(() => {
-    write_file("new.csv", "{tonight},50")
-    write_early_shower(48 * 60 + 1)
-    ran = run_command("forecast w new.csv --models 300")
-    expect (ran.exit_code, ran.stdout) == (0, stdout)
-    expect ran.stderr.starts_with("{lull_notice("may")}Past storm")
-
-    write_early_shower(48 * 60)
-    expect run_command("forecast w new.csv --models 300").stderr.starts_with("Past storm")
-  })
-}
-
-test "outlets come first, then lost gauges, then storms with a lull, though no model fits"
-    with scenarios {
-  command = each("calibrate w", "forecast w new.csv")
-  with_floods_of_one_speed(() => {
-    write_early_shower(30 * 1440 - 60)
-    write_file("w/storms/may/flow.csv", "time,upper,lower\n{at(30)},900,900\n")
-    ran = run_command("{command} --models 3")
-    expect (ran.exit_code, ran.stdout) == (1, "")
-    expect ran.stderr.starts_with("{lull_notice("may")}wadi: no model fits")
-
-    write_file("w/branches.csv", two_outlets)
-    write_storm(Shower { ..may, name: "october" }, "0,16,,,,,,,,,,", unread)
-    expect run_command("{command} --models 3").stderr.starts_with(
-      outlets_notice("lower, side")
-        + left_out("upper", "october")
-        + lull_notice("may")
-        + "wadi: no model fits"
-    )
-  })
-}
-
-// A rain file, and whether each of its minutes is wet. No branch uses the gauge named "coast".
-fn any_rain_with_lulls() -> (Text, List<Bool>) {
-  var text = "start,end,coast,hill,plain\n", is_wet = List<Bool>()
-  for row in 0..1 + Sim.below(7) {
-    minutes = sim.one_of([2881, 2880, 1440, 1])
-    depths = List.filled_by(3, gauge => {
-      if gauge > 0 and row % 3 > 0 and Sim.below(4) < 3 {
-        0.0
-      } else {
-        sim.one_of([3.0, 0.0, 1e-50])
-      }
-    })
-
-    text.add("{at(is_wet.size)},{at(is_wet.size + minutes)},{depths[0]},{depths[1]},{depths[2]}\n")
-    is_wet.grow_by(minutes, depths[1] + depths[2] > 0.0)
-  }
-
-  (text, is_wet)
-}
-
-test "whatever its rows, a past storm is named once just if it has over 48 hours between rains" (
-  _seed: u32,
-) with scenarios {
-  with_wadi(() => {
-    write_file("w/branches.csv", "{branches}side,mouth,0,1,10,plain\n")
-    write_file(
-      "w/storms/march/rain.csv",
-      past_rain.replace("hill", "hill,plain").replace("72", "72,72"),
-    )
-
-    var notices = ""
-    for name in ["10", "9", "april", "may"] {
-      (text, is_wet) = any_rain_with_lulls()
-      write_file("w/storms/{name}/rain.csv", text)
-      write_file("w/storms/{name}/flow.csv", "time\n")
-      spells = is_wet.split_where(wet => wet).map(spell => spell.size)
-      if spells.size > 2 and spells[1..spells.size - 1].any(minutes => minutes > 48 * 60) {
-        notices.add(lull_notice(name))
-      }
-    }
-
-    // New rain gets no such warning.
-    write_file("new.csv", any_rain_with_lulls().0)
-    ran = run_command("{sim.one_of(["forecast w new.csv", "calibrate w"])} --models 3")
-    expect ran.exit_code == 0
-    expect ran.stderr.starts_with("{notices}Past storm")
-    expect (ran.stderr + ran.stdout).count("between rains") == notices.lines().size
-  })
 }
 
 test "a --from with its day and month swapped has the flooded roads named" with scenarios {

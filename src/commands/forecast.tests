@@ -1,0 +1,119 @@
+// A forecast with no options, and what it says of the new rain.
+import sim
+import server/scenarios { run_command, write_file }
+import /src/main {
+  branches, minutes_in, past_rain, with_floods_of_one_speed, with_two_branches, with_wadi,
+}
+import /src/samples { at }
+
+test "forecast gives ranges at each crossing, in the rain file's local time" with scenarios {
+  // The two models level off at 50 and 83.3 m³/s.
+  stdout = """
+    Rain from 23:50 on 2027-01-07 (UTC-03:30) to 01:50+1d, and none after that.
+    The soil is taken as dry at 23:50. Any earlier rain belongs in the file.
+
+              Reached in  Arrival                   Peak m³/s
+    Crossing      models  earliest  median  latest     lowest  median  highest
+    Ford          2 of 2  23:50     23:50   23:50        50.0    50.0     83.3
+    Bridge        1 of 2  23:58     23:58   23:58        50.0    50.0     83.3
+    Dam           0 of 2  -         -       -            50.0    50.0     83.3
+
+    So few models fit that these ranges are likely too narrow. Try more with --models.
+
+    The rain from 23:50 to 01:50+1d is spread evenly, which can hide a flood. Give it in rows of an hour or less.
+
+    """
+  with_wadi(() => {
+    expect run_command("forecast w new.csv --models 3").stdout == stdout
+  })
+}
+
+test "the soil is taken as dry when the rain file starts, so the morning's rain counts"
+    with scenarios {
+  rainfall = """
+    start,end,hill
+    2027-01-07T07:00:00+04:00,2027-01-07T08:00:00+04:00,2
+    2027-01-07T08:00:00+04:00,2027-01-07T09:00:00+04:00,2
+    2027-01-07T09:00:00+04:00,2027-01-07T10:00:00+04:00,2
+    2027-01-07T10:00:00+04:00,2027-01-07T11:00:00+04:00,2
+    2027-01-07T11:00:00+04:00,2027-01-07T19:00:00+04:00,0
+    2027-01-07T19:00:00+04:00,2027-01-07T19:15:00+04:00,9
+    """
+  stdout = """
+    Rain from 07:00 on 2027-01-07 (UTC+04:00) to 19:15, and none after that.
+    The soil is taken as dry at 07:00. Any earlier rain belongs in the file.
+
+              Reached in  Arrival                   Peak m³/s
+    Crossing      models  earliest  median  latest     lowest  median  highest
+    Ford        37 of 37  19:02     19:03   19:06        36.6    47.2     57.7
+    Highway     37 of 37  19:39     19:46   20:06        20.9    31.3     38.7
+
+    """
+  with_floods_of_one_speed(() => {
+    write_file("new.csv", rainfall)
+    ran = run_command("forecast w new.csv --models 300")
+    expect (ran.exit_code, ran.stdout) == (0, stdout)
+  })
+}
+
+test "the first row of new rain that lasts over an hour gets a warning" with scenarios {
+  rainfall = """
+    start,end,hill
+    2027-01-07T22:00:00+04:00,2027-01-07T23:00:00+04:00,30
+    2027-01-07T23:00:00+04:00,2027-01-08T00:01:00+04:00,12
+    2027-01-08T00:01:00+04:00,2027-01-08T02:01:00+04:00,2
+    """
+  stdout = """
+    Rain from 22:00 on 2027-01-07 (UTC+04:00) to 02:01+1d, and none after that.
+    The soil is taken as dry at 22:00. Any earlier rain belongs in the file.
+
+              Reached in  Arrival                   Peak m³/s
+    Crossing      models  earliest  median  latest     lowest  median  highest
+    Ford        41 of 41  22:08     22:27   22:44        10.8    45.1    105.5
+    Highway     41 of 41  22:32     22:52   23:19         5.7    37.2     95.7
+
+    The rain from 23:00 to 00:01+1d is spread evenly, which can hide a flood. Give it in rows of an hour or less.
+
+    """
+  with_two_branches(() => {
+    write_file("new.csv", rainfall)
+    ran = run_command("forecast w new.csv --models 200")
+    expect (ran.exit_code, ran.stdout) == (0, stdout)
+  })
+}
+
+test "whatever its rows, new rain is never spread over more than an hour without a warning" (
+  _seed: u32,
+) with scenarios {
+  // No branch uses the gauge named "coast".
+  var text = "start,end,coast,hill,plain\n", start = 1380, long_rows = List<(Int, Int)>()
+  for _ in 0..1 + Sim.below(4) {
+    end = start + sim.one_of([61, 60, 1, 360])
+    depths = List.filled_by(3, _ => sim.one_of([0.0, 0.0, 26.0, 1e-50]))
+    text.add("{at(start)},{at(end)},{depths[0]},{depths[1]},{depths[2]}\n")
+    if end - start > 60 and depths[1] + depths[2] > 0.0 { long_rows.push((start, end)) }
+    start = end
+  }
+
+  option = if Sim.below(2) == 0 { "" } else { " --from {at(start)}" }
+  with_wadi(() => {
+    write_file("w/branches.csv", "{branches}side,,1,1,10,plain\n")
+    write_file(
+      "w/storms/march/rain.csv",
+      past_rain.replace("hill", "hill,plain").replace("72", "72,72"),
+    )
+    write_file("new.csv", text)
+    ran = run_command("forecast w new.csv --models 3{option}")
+    warnings = ran.stdout.lines().filter(line => line.contains("spread evenly"))
+    named = warnings.map(line => {
+      [_, _, "from", first, "to", last, ..] = line.words().list() else panic("no row is named")
+      (minutes_in(first), minutes_in(last))
+    })
+
+    expect ran.exit_code == 0
+    expect named == long_rows.first_items(1)
+
+    // The past storm's one row lasts two hours.
+    expect not ran.stderr.contains("spread evenly")
+  })
+}
