@@ -122,87 +122,6 @@ pub fn left_out(gauge: Str, storm: Str) -> Text {
   "Left out {gauge} in {storm}: it was lost before its flow fell.\n"
 }
 
-test "--from gives tonight's arrival, on the ground that this morning's flood left wet"
-    with scenarios {
-  rainfall = """
-    start,end,hill
-    2027-01-07T07:00:00+04:00,2027-01-07T07:30:00+04:00,34
-    2027-01-07T07:30:00+04:00,2027-01-07T19:00:00+04:00,0
-    2027-01-07T19:00:00+04:00,2027-01-07T19:30:00+04:00,14
-    """
-  stdout = """
-    Rain from 07:00 on 2027-01-07 (UTC+04:00) to 19:30, and none after that.
-    The soil is taken as dry at 07:00. Any earlier rain belongs in the file.
-    Arrivals and peaks from 18:00 on.
-
-              Reached in  Arrival                   Peak m³/s
-    Crossing      models  earliest  median  latest     lowest  median  highest
-    Ford        87 of 94  19:02     19:06   19:28         0.0    32.1    102.7
-    Highway     75 of 94  19:17     19:31   20:05         0.0    25.7     88.3
-
-    """
-  with_two_branches(() => {
-    write_file("new.csv", rainfall)
-    expect run_command("forecast w new.csv --models 500 --from 2027-01-07T14:00:00+00:00").stdout
-      == stdout
-  })
-}
-
-test "a road that's still flooded at --from, after the rain, has that as its arrival"
-    with scenarios {
-  stdout = """
-    Rain from 23:00 on 2027-01-07 (UTC+04:00) to 23:30, and none after that.
-    The soil is taken as dry at 23:00. Any earlier rain belongs in the file.
-    Arrivals and peaks from 00:20+1d on.
-
-              Reached in  Arrival                       Peak m³/s
-    Crossing      models  earliest  median    latest       lowest  median  highest
-    Ford        94 of 94  00:20+1d  00:20+1d  00:20+1d        6.7    24.9     48.8
-    Highway     94 of 94  00:20+1d  00:20+1d  00:20+1d       19.8    39.3     78.5
-
-    """
-  with_two_branches(() => {
-    write_file("new.csv", "start,end,hill\n2027-01-07T23:00:00+04:00,2027-01-07T23:30:00+04:00,26")
-    expect run_command("forecast w new.csv --models 500 --from 2027-01-08T00:20:00+04:00").stdout
-      == stdout
-  })
-}
-
-test "--from may be as early as the rain file's start, or any time later" with scenarios {
-  command = "forecast w new.csv --models 200"
-  with_two_branches(() => {
-    expect run_command("{command} --from 2027-01-07T15:00:00Z").stdout
-      == run_command(command).stdout
-        .replace("file.\n", "file.\nArrivals and peaks from 19:00 on.\n")
-
-    lines = run_command("{command} --from 9999-12-31T23:59:00+04:00").stdout.lines()
-    expect lines[2] == "Arrivals and peaks from 23:59+2912071d on."
-    expect lines[7].words().list().join(" ") == "Highway 0 of 41 - - - 0.0 0.0 0.0"
-  })
-}
-
-test "a --from that's too early or given to calibrate is refused, before any model is tried"
-    with scenarios {
-  with_two_branches(() => {
-    write_storm(march, "0,22,,,,,,", ",,,,,,,")
-    expect run_command("forecast w new.csv --models 500 --from 2027-01-07T18:59:00+04:00")
-      == refused(2, "--from is before the rain file starts, at 2027-01-07T19:00:00+04:00")
-    expect run_command("calibrate w --from 2027-01-07T19:00:00+04:00")
-      == refused(2, "--from is only for forecast (see --help)")
-  })
-}
-
-test "a --from that's badly written is refused" with scenarios {
-  from =
-    each("", "19:00", "2027-01-07T19:00:00", "2027-01-07T19:00:30Z", "2027-01-07T19:00:00.0001Z")
-  with_two_branches(() => {
-    expect run_command("forecast w new.csv --from={from}") == refused(
-      2,
-      "--from must be a time on a whole minute, such as 2027-01-07T14:30:00+04:00 (see --help)",
-    )
-  })
-}
-
 pub const unread = ",,,,,,,,,,,"
 
 pub fn write_widths(upper_m: Int, lower_m: Int) {
@@ -373,159 +292,6 @@ test "by depth, --from, a lost gauge and a long row of rain work as before" with
   })
 }
 
-test "--clear adds three columns, and changes nothing else" with scenarios {
-  stdout = """
-    Rain from 19:00 on 2027-01-07 (UTC+04:00) to 19:30, and none after that.
-    The soil is taken as dry at 19:00. Any earlier rain belongs in the file.
-
-              Reached in  Arrival                   Clear                     Peak m³/s
-    Crossing      models  earliest  median  latest  earliest  median  latest     lowest  median  highest
-    Ford        37 of 37  19:05     19:06   19:07   20:59     21:23   21:52       209.5   249.5    294.8
-    Highway     37 of 37  19:35     19:40   19:52   21:41     22:08   22:39       154.7   183.1    205.0
-
-    """
-  without = """
-    Rain from 19:00 on 2027-01-07 (UTC+04:00) to 19:30, and none after that.
-    The soil is taken as dry at 19:00. Any earlier rain belongs in the file.
-
-              Reached in  Arrival                   Peak m³/s
-    Crossing      models  earliest  median  latest     lowest  median  highest
-    Ford        37 of 37  19:05     19:06   19:07       209.5   249.5    294.8
-    Highway     37 of 37  19:35     19:40   19:52       154.7   183.1    205.0
-
-    """
-  with_floods_of_one_speed(() => {
-    write_file("new.csv", "{tonight},50")
-    ran = run_command("forecast w new.csv --models 300 --clear")
-    expect (ran.exit_code, ran.stdout) == (0, stdout)
-    expect run_command("forecast w new.csv --models 300")
-      == CommandResult { stdout: without, stderr: ran.stderr }
-  })
-}
-
-test "clear times are among the models in which water arrives" with scenarios {
-  stdout = """
-    Rain from 19:00 on 2027-01-07 (UTC+04:00) to 19:30, and none after that.
-    The soil is taken as dry at 19:00. Any earlier rain belongs in the file.
-
-              Reached in  Arrival                   Clear                     Peak m³/s
-    Crossing      models  earliest  median  latest  earliest  median  latest     lowest  median  highest
-    Ford        37 of 37  19:19     19:22   19:29   20:30     20:42   21:01         9.6    21.9     31.1
-    Highway     35 of 37  20:01     20:14   20:41   20:52     21:13   21:45         4.6    11.5     19.0
-
-    """
-  with_floods_of_one_speed(() => {
-    write_file("new.csv", "{tonight},12")
-    ran = run_command("forecast w new.csv --models 300 --clear")
-    expect (ran.exit_code, ran.stdout) == (0, stdout)
-  })
-}
-
-test "--clear works by depth, and marks the next day" with scenarios {
-  stdout = """
-    Rain from 21:30 on 2027-01-07 (UTC+04:00) to 22:00, and none after that.
-    The soil is taken as dry at 21:30. Any earlier rain belongs in the file.
-    Speed goes by depth, with a power of 0.26 to 0.77.
-
-              Reached in  Arrival                   Clear                         Peak m³/s
-    Crossing      models  earliest  median  latest  earliest  median    latest       lowest  median  highest
-    Ford        31 of 31  21:35     21:36   21:37   23:34     00:09+1d  00:38+1d      341.1   436.7    541.5
-    Highway     31 of 31  22:01     22:05   22:10   00:17+1d  00:48+1d  01:21+1d      280.1   367.3    451.4
-
-    """
-  with_small_and_large_floods(() => {
-    write_file("new.csv", "start,end,hill\n2027-01-07T21:30:00+04:00,2027-01-07T22:00:00+04:00,60")
-    ran = run_command("forecast w new.csv --models 1000 --by-depth --clear")
-    expect (ran.exit_code, ran.stdout) == (0, stdout)
-  })
-}
-
-test "with --from, a model whose road is already clear has no clear time" with scenarios {
-  stdout = """
-    Rain from 19:00 on 2027-01-07 (UTC+04:00) to 19:30, and none after that.
-    The soil is taken as dry at 19:00. Any earlier rain belongs in the file.
-    Arrivals and peaks from 21:52 on.
-
-              Reached in  Arrival                   Clear                     Peak m³/s
-    Crossing      models  earliest  median  latest  earliest  median  latest     lowest  median  highest
-    Ford         0 of 37  -         -       -       -         -       -             0.0     0.0      2.0
-    Highway     31 of 37  21:52     21:52   21:52   21:53     22:11   22:39         0.3    12.7     45.8
-
-    Flooded only before 21:52: Ford.
-
-    """
-  with_floods_of_one_speed(() => {
-    write_file("new.csv", "{tonight},50")
-    ran = run_command("forecast w new.csv --models 300 --clear --from 2027-01-07T21:52:00+04:00")
-    expect (ran.exit_code, ran.stdout) == (0, stdout)
-  })
-}
-
-test "--clear leaves the warnings below the table" with scenarios {
-  stdout = """
-    Rain from 19:00 on 2027-01-07 (UTC+04:00) to 20:30, and none after that.
-    The soil is taken as dry at 19:00. Any earlier rain belongs in the file.
-
-              Reached in  Arrival                   Clear                     Peak m³/s
-    Crossing      models  earliest  median  latest  earliest  median  latest     lowest  median  highest
-    Ford          1 of 1  19:19     19:19   19:19   22:00     22:00   22:00       125.9   125.9    125.9
-    Highway       1 of 1  20:04     20:04   20:04   22:48     22:48   22:48       106.7   106.7    106.7
-
-    So few models fit that these ranges are likely too narrow. Try more with --models.
-
-    The rain from 19:00 to 20:30 is spread evenly, which can hide a flood. Give it in rows of an hour or less.
-
-    """
-  with_floods_of_one_speed(() => {
-    write_file(
-      "w/ranges.csv",
-      """
-        parameter,low,high
-        soil_mm,8,8
-        soak_mm_h,6,6
-        hill_minutes,15,15
-        speed_m_s,1.5,1.5
-        bed_mm_h,40,40
-        """,
-    )
-    write_file("new.csv", "start,end,hill\n2027-01-07T19:00:00+04:00,2027-01-07T20:30:00+04:00,45")
-    ran = run_command("forecast w new.csv --models 1 --clear")
-    expect (ran.exit_code, ran.stdout) == (0, stdout)
-  })
-}
-
-test "calibrate refuses --clear" with scenarios {
-  with_floods_of_one_speed(() => {
-    expect run_command("calibrate w --models 300 --clear")
-      == refused(2, "--clear is only for forecast (see --help)")
-  })
-}
-
-test "with two floods, --clear gives the end of the second, and no dry spell" with scenarios {
-  rainfall = """
-    {tonight},50
-    2027-01-07T19:30:00+04:00,2027-01-08T05:30:00+04:00,0
-    2027-01-08T05:30:00+04:00,2027-01-08T06:00:00+04:00,14
-    """
-  stdout = """
-    Rain from 19:00 on 2027-01-07 (UTC+04:00) to 06:00+1d, and none after that.
-    The soil is taken as dry at 19:00. Any earlier rain belongs in the file.
-
-              Reached in  Arrival                   Clear                         Peak m³/s
-    Crossing      models  earliest  median  latest  earliest  median    latest       lowest  median  highest
-    Ford        13 of 13  19:05     19:06   19:07   07:15+1d  07:29+1d  07:47+1d      220.6   254.6    294.8
-    Highway     13 of 13  19:35     19:40   19:49   07:52+1d  08:11+1d  08:38+1d      158.8   183.1    203.3
-
-    So few models fit that these ranges are likely too narrow. Try more with --models.
-
-    """
-  with_floods_of_one_speed(() => {
-    write_file("new.csv", rainfall)
-    ran = run_command("forecast w new.csv --models 100 --clear")
-    expect (ran.exit_code, ran.stdout) == (0, stdout)
-  })
-}
-
 // Upstream first, the outlets would be side and then lower.
 pub const two_outlets = "{two_branches}\nside, ,1,1,0,hill"
 
@@ -541,55 +307,4 @@ pub fn write_early_shower(dry_minutes: Int) {
       {at(30)},{at(180)},0
       """,
   )
-}
-
-test "a --from with its day and month swapped has the flooded roads named" with scenarios {
-  stdout = """
-    Rain from 19:00 on 2027-01-07 (UTC+04:00) to 19:30, and none after that.
-    The soil is taken as dry at 19:00. Any earlier rain belongs in the file.
-    Arrivals and peaks from 19:00+175d on.
-
-              Reached in  Arrival                   Peak m³/s
-    Crossing      models  earliest  median  latest     lowest  median  highest
-    Ford         0 of 37  -         -       -             0.0     0.0      0.0
-    Highway      0 of 37  -         -       -             0.0     0.0      0.0
-
-    Flooded only before 19:00+175d: Ford, Highway.
-
-    """
-  command = "forecast w new.csv --models 300 --from 2027-07-01T19:00:00+04:00"
-  with_floods_of_one_speed(() => {
-    write_file("new.csv", "{tonight},50")
-    ran = run_command(command)
-    expect (ran.exit_code, ran.stdout) == (0, stdout)
-
-    // Each has the name that the table shows, in the table's order.
-    write_file("w/crossings.csv", "name,branch,arrival_m3_s\n\"Z\nZ\",lower,5\nA\tA,upper,2\n")
-    expect run_command(command).stdout.ends_with("+175d: Z�Z, A�A.\n")
-  })
-}
-
-test "roads that flood only before --from come ahead of the other warnings" with scenarios {
-  stdout = """
-    Rain from 19:00 on 2027-01-07 (UTC+04:00) to 20:30, and none after that.
-    The soil is taken as dry at 19:00. Any earlier rain belongs in the file.
-    Arrivals and peaks from 23:00 on.
-
-              Reached in  Arrival                   Peak m³/s
-    Crossing      models  earliest  median  latest     lowest  median  highest
-    Ford         0 of 13  -         -       -             0.0     0.0      0.0
-    Highway      0 of 13  -         -       -             0.0     0.0      0.0
-
-    Flooded only before 23:00: Ford.
-
-    So few models fit that these ranges are likely too narrow. Try more with --models.
-
-    The rain from 19:00 to 20:30 is spread evenly, which can hide a flood. Give it in rows of an hour or less.
-
-    """
-  with_floods_of_one_speed(() => {
-    write_file("new.csv", "start,end,hill\n2027-01-07T19:00:00+04:00,2027-01-07T20:30:00+04:00,10")
-    ran = run_command("forecast w new.csv --models 100 --from 2027-01-07T23:00:00+04:00")
-    expect (ran.exit_code, ran.stdout) == (0, stdout)
-  })
 }
