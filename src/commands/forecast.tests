@@ -2,9 +2,10 @@
 import sim
 import server/scenarios { run_command, write_file }
 import /src/main {
-  branches, minutes_in, past_rain, with_floods_of_one_speed, with_two_branches, with_wadi,
+  branches, hill_ranges, minutes_in, past_rain, with_empty_disk, with_floods_of_one_speed,
+  with_two_branches, with_wadi,
 }
-import /src/samples { at }
+import /src/samples { at, rain_file }
 
 test "forecast gives ranges at each crossing, in the rain file's local time" with scenarios {
   // The two models level off at 50 and 83.3 m³/s.
@@ -25,6 +26,46 @@ test "forecast gives ranges at each crossing, in the rain file's local time" wit
     """
   with_wadi(() => {
     expect run_command("forecast w new.csv --models 3").stdout == stdout
+  })
+}
+
+test "each fork gets its own gauge's rain, whatever the order of the rows and columns"
+    with scenarios {
+  forks = """
+    name,flows_into,area_km2,length_km,width_m,rain_gauge
+    lower,,0,5,40,hill
+    east,lower,12,2.2,10,coast
+    upper,lower,20,3,15,hill
+    """
+  lower = "0,0,3,27,NA,123,131,105,67,37,17,6".split(',').list()
+  east = [5, 48, 62, 39, 18, 7, 3, 1, 0, 0, 0, 0]
+  readings = List.filled_by(12, row => "{at(15 * row + 15)},{lower[row]},{east[row]}\n")
+  stdout = """
+    Rain from 23:20 on 2027-01-07 (UTC-03:30) to 23:40, and none after that.
+    The soil is taken as dry at 23:20. Any earlier rain belongs in the file.
+
+                Reached in  Arrival                       Clear                         Peak m³/s
+    Crossing        models  earliest  median    latest    earliest  median    latest       lowest  median  highest
+    Highway     100 of 100  23:51     00:03+1d  00:19+1d  01:26+1d  01:51+1d  02:36+1d       52.3    73.6     91.5
+    Ford          0 of 100  -         -         -         -         -         -               0.0     0.0      0.0
+    East track  100 of 100  23:25     23:26     23:28     00:48+1d  01:17+1d  01:43+1d       87.7   113.7    150.4
+
+    """
+  with_empty_disk(() => {
+    write_file("w/branches.csv", forks)
+    write_file("w/ranges.csv", hill_ranges)
+    write_file(
+      "w/crossings.csv",
+      "name,branch,arrival_m3_s\nHighway,lower,5\nFord,upper,2\nEast track,east,2\n",
+    )
+    write_file("w/storms/april/rain.csv", rain_file([(30, 30.0, 24.0), (150, 0.0, 0.0)]))
+    write_file("w/storms/april/flow.csv", "time,lower,east\n{readings.join("")}")
+    write_file(
+      "new.csv",
+      "start,end,coast,hill\n2027-01-07T23:20:00-03:30,2027-01-07T23:40:00-03:30,35,0\n",
+    )
+    ran = run_command("forecast w new.csv --models 400 --clear")
+    expect (ran.exit_code, ran.stdout) == (0, stdout)
   })
 }
 

@@ -4,11 +4,11 @@ import server/scenarios { CommandResult, run_command, write_file }
 import /src/fit
 import /src/gauges { Gauge, Reading }
 import /src/main {
-  Shower, april, left_out, lower_flows, march, tonight, two_branches, unread, upper_flows,
-  with_small_and_large_floods, with_two_branches, write_storm,
+  Shower, april, left_out, lower_flows, march, may, refused, tonight, two_branches, unread,
+  upper_flows, with_small_and_large_floods, with_two_branches, write_storm,
 }
 import /src/plain
-import /src/samples
+import /src/samples { at }
 import /src/wadi
 
 test "a gauge that's lost as the flood rises doesn't narrow the forecast" with scenarios {
@@ -163,5 +163,38 @@ test "by depth, a first storm with no readings keeps its row, and every model" w
     write_file("new.csv", "{tonight},45")
     expect run_command("forecast w new.csv --models 300 --by-depth")
       == CommandResult { stdout, stderr: notice + counts }
+  })
+}
+
+test "by depth, a storm with no readings between two others changes no fit" with scenarios {
+  stdout = """
+    model,soil_mm,soak_mm_h,hill_minutes,speed_m_s,bed_mm_h,speed_power,fit
+    58,7.4375,5.876543,19.84,1.5816326,62.809917,0.38816568,0.890
+    114,7.21875,4.9547324,23.68,1.6632653,89.256195,0.65325445,0.966
+    190,7.953125,5.415638,12.064,1.4591837,64.613075,0.49740556,0.976
+
+    """
+  counts = """
+    Past storm  Readings  Models left
+    april             24            6
+    june               0            6
+    may               24            3
+
+    Kept 3 of 200 models.
+
+    """
+  with_small_and_large_floods(() => {
+    write_storm(Shower { ..may, name: "june" }, unread, unread)
+    expect run_command("calibrate w --models 200 --by-depth --min-fit 0.85")
+      == CommandResult { stdout, stderr: counts }
+  })
+}
+
+test "by depth, a storm with no readings isn't blamed when no model fits" with scenarios {
+  with_small_and_large_floods(() => {
+    write_storm(april, unread, unread)
+    write_file("w/storms/may/flow.csv", "time,upper,lower\n{at(30)},900,900\n")
+    expect run_command("calibrate w --models 200 --by-depth")
+      == refused(1, "no model fits: storm may ruled out the last 200, whose best fit was 0.518")
   })
 }

@@ -1,9 +1,9 @@
 // Mistakes in a wadi's files, and which of several is reported.
 import server/scenarios { run_command, write_file }
 import /src/main {
-  flow_file, hill_ranges, march, may, new_period, refused, two_outlets, unread, upper_flows,
-  with_small_and_large_floods, with_two_branches, with_wadi, write_early_shower, write_storm,
-  write_widths,
+  flow_file, hill_ranges, march, may, new_period, refused, tonight, two_outlets, unread,
+  upper_flows, with_floods_of_one_speed, with_small_and_large_floods, with_two_branches, with_wadi,
+  write_early_shower, write_storm, write_widths,
 }
 import /src/samples { at }
 
@@ -38,6 +38,14 @@ test "missing rain gives no forecast" with scenarios {
   })
 }
 
+test "rain that's missing from the last row isn't taken for dry weather" with scenarios {
+  with_floods_of_one_speed(() => {
+    write_file("new.csv", "{tonight},50\n2027-01-07T19:30:00+04:00,2027-01-07T20:00:00+04:00,\n")
+    expect run_command("forecast w new.csv --models 300")
+      == refused(2, "new.csv:3: the rain at hill is missing: give an estimate, or 0 if it was dry")
+  })
+}
+
 test "a lost gauge's bad cell is still refused" with scenarios {
   with_two_branches(() => {
     write_storm(march, upper_flows, "0,-999,15,,,,,")
@@ -66,6 +74,27 @@ test "a branch with no width is refused, but only when speed goes by depth" with
 
     write_file("w/ranges.csv", "{hill_ranges}speed_power,0,{each(0, 1)}")
     expect run_command(command) == refusal
+  })
+}
+
+test "the first branch in the file with no width is named, but only after a storm's mistake"
+    with scenarios {
+  downstream_first = """
+    name,flows_into,area_km2,length_km,width_m,rain_gauge
+    lower,,0,5,0,hill
+    upper,lower,20,3,0,hill
+    """
+  command = "calibrate w --models 200 --by-depth"
+  with_small_and_large_floods(() => {
+    write_file("w/branches.csv", downstream_first)
+    expect run_command(command)
+      == refused(2, "w/branches.csv:2: width_m must be above 0 when speed goes by depth")
+
+    write_storm(may, "-999,283,175,79,37,18,9,5,3,2,1,1", "0,0,56,197,122,74,46,30,20,14,10,7")
+    expect run_command(command) == refused(
+      2,
+      "w/storms/may/flow.csv:2: upper must be a number from 0 to 10000000, not \"-999\"",
+    )
   })
 }
 
