@@ -19,28 +19,53 @@ fn storm_of(depth_mm: F64, cell: fn(F64) -> Text) -> Storm {
   gauged_storm(forked_wadi(), rainfall, 10, (_, _, flow) => cell(flow))
 }
 
-// Runs every model on every storm, whether or not it has already failed one.
-fn plain_members(
+// The members in the order of their numbers, and how many models each storm left.
+fn plain_ensemble(
   valley: Wadi,
   storms: [Storm],
   models: [Model],
   standard: Standard,
-) -> List<Member> {
-  var members = List<Member>()
-  for model in models {
-    fits = storms.map(storm => plain.worst_fit(valley, storm, model, standard.gauge_error))
-    if fits.all(fit => fit >= standard.min_fit) {
-      members.push(Member { model, fit: fits.min() else 1.0 })
+) -> (List<Member>, List<Size>) {
+  var members = models.map(model => Member { model, fit: 1.0 }), kept_after = List<Size>()
+  for storm in storms {
+    for edit member in members {
+      member.fit =
+        min(member.fit, plain.worst_fit(valley, storm, member.model, standard.gauge_error))
     }
+
+    members.retain(member => member.fit >= standard.min_fit)
+    kept_after.push(members.size)
   }
 
-  members.sorted_by(member => member.model.number)
+  (members.sorted_by(member => member.model.number), kept_after)
+}
+
+fn expect_plain_ensemble(valley: Wadi, storms: [Storm], models: [Model], standard: Standard) {
+  (members, kept_after) = plain_ensemble(valley, storms, models, standard)
+  ensemble = calibrate(valley, storms, :given(models), standard) catch refusal {
+    match refusal {
+      :no_model_fits(last) => expect kept_after.find(0) is some(storm)
+        and last.tried == ([models.size] + kept_after)[storm]
+      :no_flood => {
+        expect storms.all(
+          storm => storm.gauges.all(gauge => fit.dry_error(gauge, standard.gauge_error) == 0.0)
+        )
+
+        sponge = Model { ..truth, soil_mm: 1000.0 }
+        expect plain_ensemble(valley, storms, [sponge], standard).0.size == 1
+      }
+    }
+
+    return
+  }
+
+  expect (ensemble.with_fits(), ensemble.kept_after) == (members, kept_after)
 }
 
 test "of a thousand models, those kept are the plain version's, whatever the storms' order" {
   var storms: List<Storm> = [storm_of(60.0, flow => "{flow}"), storm_of(25.0, flow => "{flow}")]
   models = first_models(1000)
-  expected = plain_members(forked_wadi(), storms, models, usual)
+  (expected, _) = plain_ensemble(forked_wadi(), storms, models, usual)
   ensemble = calibrate(forked_wadi(), storms, Ranges.defaults().first(1000), usual)
   expect ensemble.with_fits() == expected
   expect 1000 > ensemble.kept_after[0] > lanes
@@ -60,49 +85,7 @@ test "on any wadi, the models kept are the plain version's" (count: u8) {
     gauge_error: sim.one_of([0.5, 30.0]),
   }
 
-  expected = plain_members(valley, storms, models, standard)
-  ensemble = calibrate(valley, storms, :given(models), standard) catch refusal {
-    match refusal {
-      :no_model_fits(_) => expect expected.is_empty()
-      :no_flood => {
-        sponge = Model { ..truth, soil_mm: 1000.0 }
-        expect plain_members(valley, storms, [sponge], standard).size == 1
-      }
-    }
-
-    return
-  }
-
-  expect ensemble.with_fits() == expected
-}
-
-// Both the members and how many each storm left.
-fn expect_plain_ensemble(valley: Wadi, storms: [Storm], models: [Model], standard: Standard) {
-  var members = models.map(model => Member { model, fit: 1.0 }), kept_after = List<Size>()
-  for storm in storms {
-    for edit member in members {
-      member.fit =
-        min(member.fit, plain.worst_fit(valley, storm, member.model, standard.gauge_error))
-    }
-
-    members.retain(member => member.fit >= standard.min_fit)
-    kept_after.push(members.size)
-  }
-
-  ensemble = calibrate(valley, storms, :given(models), standard) catch refusal {
-    match refusal {
-      :no_model_fits(last) => expect kept_after.find(0) is some(storm)
-        and last.tried == ([models.size] + kept_after)[storm]
-      :no_flood => expect storms.all(
-        storm => storm.gauges.all(gauge => fit.dry_error(gauge, standard.gauge_error) == 0.0)
-      )
-    }
-
-    return
-  }
-
-  expect ensemble.with_fits() == members.sorted_by(member => member.model.number)
-  expect ensemble.kept_after == kept_after
+  expect_plain_ensemble(valley, storms, models, standard)
 }
 
 test "by depth, on any wadi, the models kept are the plain version's" (count: u8) {

@@ -31,14 +31,21 @@ fn batch_floods(valley: Wadi, road: Crossing, models: [Model], storm: Rain) -> L
   List.filled_by(models.size, lane => watches[0].flood(lane))
 }
 
-test "each model's arrival, clear time and peak are the plain version's" (count: u8) {
-  valley = any_wadi()
+// For any rain and any road. Every flood has to be over within `minutes`.
+fn expect_plain_floods(valley: Wadi, models: [Model], minutes: Size) {
   storm = any_rain(valley)
-  models = first_models(1 + count % lanes)
   branch = Sim.below(valley.branches.size)
   road = Crossing { name: "ford", branch, arrival_m3_s: sim.one_of([1.0, 0.1, 100.0]) }
   expect batch_floods(valley, road, models, storm)
-    == plain_floods(valley, road, models, storm, 1200)
+    == plain_floods(valley, road, models, storm, minutes)
+}
+
+test "each model's arrival, clear time and peak are the plain version's" (count: u8) {
+  expect_plain_floods(any_wadi(), first_models(1 + count % lanes), minutes: 1200)
+}
+
+test "by depth, each model's arrival, clear time and peak are the plain version's" (count: u8) {
+  expect_plain_floods(any_wadi_with_widths(), any_models_by_depth(1 + count % lanes), minutes: 1800)
 }
 
 test "a flood that arrives days after the rain has ended is still seen" {
@@ -49,16 +56,6 @@ test "a flood that arrives days after the rain has ended is still seen" {
   floods = batch_floods(valley, road, [slow], storm)
   expect floods == plain_floods(valley, road, [slow], storm, 7 * 1440)
   expect floods[0].arrival is some(minute) and minute > 2 * 1440
-}
-
-test "by depth, each model's arrival, clear time and peak are the plain version's" (count: u8) {
-  valley = any_wadi_with_widths()
-  storm = any_rain(valley)
-  models = any_models_by_depth(1 + count % lanes)
-  branch = Sim.below(valley.branches.size)
-  road = Crossing { name: "ford", branch, arrival_m3_s: sim.one_of([1.0, 0.1, 100.0]) }
-  expect batch_floods(valley, road, models, storm)
-    == plain_floods(valley, road, models, storm, 1800)
 }
 
 test "a shallow flood that creeps for weeks is still seen" {

@@ -5,9 +5,15 @@ import ./plain
 import ./samples { any_rain, any_wadi, first_models, rain_of, truth, wadi_of }
 import ./wadi { Wadi }
 
-// What passes each lookout in an audited batch, whose water has to balance after every span.
-fn audited_volumes(land: Catchment, storm: Rain, models: [Model]) -> List<List<Row>> {
-  var batch = Batch.new(land, models, true)
+// Routes a batch until it's spent, and returns it with what passed each lookout. If it's audited,
+// its water has to balance after every span.
+fn run_until_spent(
+  land: Catchment,
+  storm: Rain,
+  models: [Model],
+  is_audited: Bool,
+) -> (Batch, List<List<Row>>) {
+  var batch = Batch.new(land, models, is_audited)
   var volumes = List<List<Row>>.filled(land.lookouts.size, [])
   while not batch.is_spent(storm) {
     start = batch.minutes_done
@@ -19,7 +25,7 @@ fn audited_volumes(land: Catchment, storm: Rain, models: [Model]) -> List<List<R
     batch.check_balance(land, storm, models)
   }
 
-  volumes
+  (batch, volumes)
 }
 
 // Routes all that drains through the last of `stops` until it's spent. At each watched branch, each
@@ -33,17 +39,8 @@ fn compare(
   is_watched: fn(Size) -> Bool,
 ) -> F64 {
   land = catchment.of(valley, stops, is_watched)
-  var batch = Batch.new(land, models, false)
-  var volumes = List<List<Row>>.filled(land.lookouts.size, [])
-  while not batch.is_spent(storm) {
-    start = batch.minutes_done
-    batch.run_span(land, storm, (lookout, passed) => {
-      volumes[lookout].grow_to(start, zeros)
-      volumes[lookout].extend(passed)
-    })
-  }
-
-  expect audited_volumes(land, storm, models) == volumes
+  (batch, volumes) = run_until_spent(land, storm, models, is_audited: false)
+  expect run_until_spent(land, storm, models, is_audited: true).1 == volumes
 
   minutes = batch.minutes_done + 120
   var loosest = 0.0

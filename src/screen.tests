@@ -6,8 +6,9 @@ import ./samples {
   rain_of, truth, wadi_of,
 }
 
-test "the bounds hold the plain version's fit" (count: u8) {
-  valley = any_wadi()
+// Screens the models in any storm, at the gauges of any catchment. Returns the minimum fit that was
+// drawn, their bounds and the plain version's fits.
+fn screen_anywhere(valley: Wadi, models: [Model]) -> (F64, Bounds, List<F64>) {
   storm = any_storm(valley)
   standard = Standard {
     min_fit: sim.one_of([0.8, 0.01, 1.0]),
@@ -19,35 +20,24 @@ test "the bounds hold the plain version's fit" (count: u8) {
   above = stops[stops[foot].first..=foot]
   gauges = storm.gauges.filter(gauge => above.any(stop => stop.branch == gauge.branch))
 
-  models = first_models(count % lanes) + [truth]
-  bounds = Screen.new(valley, above, storm, standard).bounds(storm, models, false)
-  for lane, model in models {
-    exact = plain.worst_fit(valley, Storm { ..storm, gauges }, model, standard.gauge_error)
-    expect bounds.low[lane] <= exact <= bounds.high[lane]
-  }
-}
-
-test "by depth, the bounds are the plain version's fit, unless every model misses" (count: u8) {
-  valley = any_wadi_with_widths()
-  storm = any_storm(valley)
-  standard = Standard {
-    min_fit: sim.one_of([0.8, 0.01, 1.0]),
-    gauge_error: sim.one_of([0.5, 0.0, 20.0]),
-  }
-
-  stops = course.through(valley)
-  foot = Sim.below(stops.size)
-  above = stops[stops[foot].first..=foot]
-  gauges = storm.gauges.filter(gauge => above.any(stop => stop.branch == gauge.branch))
-
-  models = any_models_by_depth(count % lanes) + [Model { ..truth, speed_power: 0.05 }]
   bounds = Screen.new(valley, above, storm, standard).bounds(storm, models, false)
   fits = models.map(
     model => plain.worst_fit(valley, Storm { ..storm, gauges }, model, standard.gauge_error)
   )
+  (standard.min_fit, bounds, fits)
+}
+
+test "the bounds hold the plain version's fit" (count: u8) {
+  (_, bounds, fits) = screen_anywhere(any_wadi(), first_models(count % lanes) + [truth])
+  for lane, exact in fits { expect bounds.low[lane] <= exact <= bounds.high[lane] }
+}
+
+test "by depth, the bounds are the plain version's fit, unless every model misses" (count: u8) {
+  models = any_models_by_depth(count % lanes) + [Model { ..truth, speed_power: 0.05 }]
+  (min_fit, bounds, fits) = screen_anywhere(any_wadi_with_widths(), models)
   for lane, exact in fits {
-    if fits.all(other => other < standard.min_fit) {
-      expect bounds.low[lane] <= exact <= bounds.high[lane] < standard.min_fit
+    if fits.all(other => other < min_fit) {
+      expect bounds.low[lane] <= exact <= bounds.high[lane] < min_fit
     } else {
       expect bounds.low[lane] == exact == bounds.high[lane]
     }

@@ -1,4 +1,4 @@
-// A forecast with no options, and what it says of the new rain.
+// A forecast's table, and what it says of the new rain.
 import sim
 import server/scenarios { run_command, write_file }
 import /src/main {
