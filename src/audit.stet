@@ -70,14 +70,14 @@ pub inline fn Audit.allow(edit self, dropped_m3: F64) {
 pub fn Audit.check(
   self,
   land: Catchment,
-  storm: Rain,
+  rainfall: Rain,
   minutes: Size,
   models: [Model],
   stored: Totals,
 ) {
   var rain_m3 = 0.0
   for index, gauge in land.rain_gauges {
-    rain_m3 += storm.depth_mm(gauge, minutes) * land.m3_per_mm[index]
+    rain_m3 += rainfall.depth_mm(gauge, minutes) * land.m3_per_mm[index]
   }
 
   for lane, model in models {

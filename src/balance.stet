@@ -21,17 +21,17 @@ pub fn Gone.ledger(self, lane: Size, stored: Totals) -> Ledger {
 }
 
 // This comes from the depths in the rain file, and not from anything that the routing saw.
-pub fn rain_m3(valley: Wadi, storm: Rain) -> F64 {
+pub fn rain_m3(valley: Wadi, rainfall: Rain) -> F64 {
   valley.branches.sum(branch => {
-    storm.records[branch.rain_gauge].total_mm * branch.area_km2 * 1000.0
+    rainfall.records[branch.rain_gauge].total_mm * branch.area_km2 * 1000.0
   })
 }
 
 // The rain of the storm's first `hours`. Only once it's over can that come from the file's totals.
-pub fn rain_m3_by(valley: Wadi, storm: Rain, hours: Size) -> F64 {
-  if hours >= storm.wet_hours { return rain_m3(valley, storm) }
+pub fn rain_m3_by(valley: Wadi, rainfall: Rain, hours: Size) -> F64 {
+  if hours >= rainfall.wet_hours { return rain_m3(valley, rainfall) }
   valley.branches.sum(
-    branch => storm.depth_mm(branch.rain_gauge, hours * 60) * branch.area_km2 * 1000.0
+    branch => rainfall.depth_mm(branch.rain_gauge, hours * 60) * branch.area_km2 * 1000.0
   )
 }
 

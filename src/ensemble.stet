@@ -21,7 +21,7 @@ pub type Ensemble {
 pub type Refusal = no_flood | no_model_fits(Rejection)
 
 // The storm that ruled out the last models, how many of them there were, and how close they came.
-pub data Rejection { storm: Text, tried: Size, best_fit: F64 }
+pub data Rejection { storm_name: Text, tried: Size, best_fit: F64 }
 
 pub fn calibrate(
   valley: Wadi,
@@ -116,7 +116,7 @@ fn rejection(
   last = left_after.find(0) else panic("some storm ruled out the last model")
   tried = sieve.survivors(valley, storms[..last], candidates, standard).indexes
   best_fit = best_fit_of(valley, storms[last], standard.gauge_error, tried, candidates)
-  Rejection { storm: storms[last].name, tried: tried.size, best_fit }
+  Rejection { storm_name: storms[last].name, tried: tried.size, best_fit }
 }
 
 // Enough storms to keep the cores busy with a few models, without holding the fits in them all.

@@ -44,8 +44,8 @@ fn expect_plain_ensemble(valley: Wadi, storms: [Storm], models: [Model], standar
   (members, kept_after) = plain_ensemble(valley, storms, models, standard)
   ensemble = calibrate(valley, storms, :given(models), standard) catch refusal {
     match refusal {
-      :no_model_fits(last) => expect kept_after.find(0) is some(storm)
-        and last.tried == ([models.size] + kept_after)[storm]
+      :no_model_fits(last) => expect kept_after.find(0) is some(place)
+        and last.tried == ([models.size] + kept_after)[place]
       :no_flood => {
         expect storms.all(
           storm => storm.gauges.all(gauge => fit.dry_error(gauge, standard.gauge_error) == 0.0)
@@ -178,7 +178,7 @@ test "one storm that no model fits leaves no ensemble" {
     [storm_of(60.0, flow => "{flow}"), odd],
     :given([truth]),
     usual,
-  ) fails Refusal.no_model_fits(Rejection { storm: "odd", tried: 1, .. })
+  ) fails Refusal.no_model_fits(Rejection { storm_name: "odd", tried: 1, .. })
 }
 
 test "a refusal gives the best fit of all the models that were left" {
@@ -187,7 +187,7 @@ test "a refusal gives the best fit of all the models that were left" {
   best_fit = fit.measure(forked_wadi(), storm, models, 0.5).max() else panic("there are models")
   perfect = Standard { ..usual, min_fit: 1.0 }
   expect calibrate(forked_wadi(), [storm], :given(models), perfect) fails Refusal.no_model_fits(
-    Rejection { storm: "storm", tried: 2500, best_fit }
+    Rejection { storm_name: "storm", tried: 2500, best_fit }
   )
 }
 

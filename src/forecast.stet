@@ -35,7 +35,7 @@ pub fn run(
   valley: Wadi,
   roads: [Crossing],
   kept: Ensemble,
-  storm: Rain,
+  rainfall: Rain,
   from: Size,
 ) -> List<Outlook> {
   // No kept model is left out at any crossing.
@@ -43,15 +43,20 @@ pub fn run(
   claim every road, outlook in result {
     every model in 0..kept.members.size {
       outlook.covers(
-        run_batch(valley, roads, batch_of(kept.members, model / lanes), storm, from).watches[road]
-          .flood(model % lanes)
+        run_batch(
+          valley,
+          roads,
+          batch_of(kept.members, model / lanes),
+          rainfall,
+          from,
+        ).watches[road].flood(model % lanes)
       )
     }
   }
 
   // The rest of a patrol is as large as the wadi, so only its watches are kept.
   watches = parallel.filled_by(kept.members.size.ceil_div(lanes), batch => {
-    run_batch(valley, roads, batch_of(kept.members, batch), storm, from).watches
+    run_batch(valley, roads, batch_of(kept.members, batch), rainfall, from).watches
   })
 
   List.filled_by(roads.size, road => {
@@ -97,7 +102,13 @@ spec fn has_all_shown(found: Patrol) -> Bool {
   }
 }
 
-fn run_batch(valley: Wadi, roads: [Crossing], models: [Model], storm: Rain, from: Size) -> Patrol {
+fn run_batch(
+  valley: Wadi,
+  roads: [Crossing],
+  models: [Model],
+  rainfall: Rain,
+  from: Size,
+) -> Patrol {
   claim identical(result.roads, roads) and result.from == from
   claim result.seen.size == routing.show.calls.size
   claim has_all_shown(result)
@@ -107,15 +118,15 @@ fn run_batch(valley: Wadi, roads: [Crossing], models: [Model], storm: Rain, from
   var batch = Batch.new(valley, models), found = Patrol.new(valley, roads, from)
 
   // A fixed horizon could end while a flood was still on its way, and so show its road as dry.
-  while not batch.is_spent(storm) {
+  while not batch.is_spent(rainfall) {
     invariant found.seen.size == routing.show.calls.size
     invariant has_all_shown(found)  // No outflow so far has slipped past the patrol.
 
     hour = batch.hours_done
-    batch.run_hour(valley, storm, (branch, volumes) => found.add_hour(hour, branch, volumes))
+    batch.run_hour(valley, rainfall, (branch, volumes) => found.add_hour(hour, branch, volumes))
   }
 
-  if not batch.is_dry_for_good(storm) { panic("a forecast ended while water could still flow") }
-  batch.check_balance(valley, storm)
+  if not batch.is_dry_for_good(rainfall) { panic("a forecast ended while water could still flow") }
+  batch.check_balance(valley, rainfall)
   found
 }

@@ -60,44 +60,44 @@ fn any_models() -> List<Model> {
 }
 
 // What leaves each branch in each minute of the first day.
-fn exact_volumes(valley: Wadi, storm: Rain, models: [Model]) -> List<List<Row>> {
+fn exact_volumes(valley: Wadi, rainfall: Rain, models: [Model]) -> List<List<Row>> {
   var batch = routing.Batch.new(valley, models)
   var volumes = List.filled(valley.branches.size, List.filled(day, zeros))
   for hour in 0..day / 60 {
-    batch.run_hour(valley, storm, (branch, passed) => {
+    batch.run_hour(valley, rainfall, (branch, passed) => {
       volumes[branch][hour * 60..][..60].copy_from(passed)
     })
   }
 
-  batch.check_balance(valley, storm)
+  batch.check_balance(valley, rainfall)
   volumes
 }
 
 test "exact flows are the plain version's, and rough ones are within their slack" (_seed: u8) {
   set_time_limit(120s)
   valley = any_large_wadi()
-  storm = any_day_of_rain(valley)
+  rainfall = any_day_of_rain(valley)
   models = any_models()
-  exact = exact_volumes(valley, storm, models)
+  exact = exact_volumes(valley, rainfall, models)
   chosen = Sim.below(lanes)
   expect exact.map(volumes => volumes.map(volume => volume[chosen] / 60.0))
-    == plain.flows(valley, storm, models[chosen], day)
+    == plain.flows(valley, rainfall, models[chosen], day)
 
   is_watched = valley.branches.map(branch => branch.is_outlet or Sim.below(8) == 7)
   land = catchment.of(valley, course.through(valley), branch => is_watched[branch])
   var batch = rough.Batch.new(land, models, false), audited = rough.Batch.new(land, models, true)
   var volumes = List.filled(land.lookouts.size, List.filled(day, zeros))
   for start in 0..day by rough.span {
-    batch.run_span(land, storm, (lookout, passed) => {
+    batch.run_span(land, rainfall, (lookout, passed) => {
       volumes[lookout][start..][..rough.span].copy_from(passed)
     })
 
-    audited.run_span(land, storm, (lookout, passed) => {
+    audited.run_span(land, rainfall, (lookout, passed) => {
       expect passed == volumes[lookout][start..][..rough.span]
     })
   }
 
-  audited.check_balance(land, storm, models)
+  audited.check_balance(land, rainfall, models)
   for index, lookout in land.lookouts {
     gap = sim.one_of([1, 5, 60])
     slack = batch.slack(land, index, day / gap, gap)

@@ -24,9 +24,9 @@ pub spec fn Gauge.is_counted_to(self, end: Int, first: Int, next: Int) -> Bool {
 }
 
 // Reads flow.csv, which has a time and then a column for each branch that has a gauge.
-pub fn read(text: Str, valley: Wadi, storm: Rain, gauge_error: F64) -> List<Gauge> {
+pub fn read(text: Str, valley: Wadi, rainfall: Rain, gauge_error: F64) -> List<Gauge> {
   file = sheet.read(text)
-  minutes = read_minutes(file, storm)
+  minutes = read_minutes(file, rainfall)
   file.columns.filter(column => column.name != "time").map(column => {
     branch = valley.find_branch(column.name)
       else fail Mistake { line: none, message: "there's no branch named {column.name}" }
@@ -67,12 +67,12 @@ fn may_be_rising(readings: [Reading], gauge_error: F64) -> Bool {
   not is_crest and readings.all(reading => reading.flow_m3_s <= last.flow_m3_s)
 }
 
-fn read_minutes(file: sheet.Sheet, storm: Rain) -> List<Size> {
+fn read_minutes(file: sheet.Sheet, rainfall: Rain) -> List<Size> {
   column = file.column("time")
   var minutes = List<Size>()
   for row in file.rows {
-    minute = row.time(column).minutes_since(storm.start)
-    if minute < 0 or minute > storm.minutes {
+    minute = row.time(column).minutes_since(rainfall.start)
+    if minute < 0 or minute > rainfall.minutes {
       fail row.mistake("rain.csv doesn't cover this time: add rows to it, with 0 for dry weather")
     }
 

@@ -39,10 +39,10 @@ Options is cli.Cli {
 fn Options.standard(self) -> Standard { Standard { min_fit: @min_fit, gauge_error: @gauge_error } }
 
 // The minutes from the start of the rain's record to `--from`, if that was given.
-fn Options.from_minute(self, storm: Rain) -> Size? {
-  minute = (try @from).minutes_since(storm.start)
+fn Options.from_minute(self, rainfall: Rain) -> Size? {
+  minute = (try @from).minutes_since(rainfall.start)
   if minute < 0 {
-    fail BadInput { message: "--from is before the rain file starts, at {storm.start}" }
+    fail BadInput { message: "--from is before the rain file starts, at {rainfall.start}" }
   }
 
   minute
@@ -80,13 +80,13 @@ fn run(options: Options) {
     :forecast(folder, rain_file) => {
       survey = files.read_survey(folder.path(), options.gauge_error, options.by_depth)
       roads = files.read_crossings(folder.path(), survey.valley)
-      storm = files.read_rain(rain_file.path(), survey.valley)
-      from = options.from_minute(storm)
+      rainfall = files.read_rain(rain_file.path(), survey.valley)
+      from = options.from_minute(rainfall)
       kept = calibrate(survey, options)
-      outlooks = forecast.run(survey.valley, roads, kept, storm, from else 0)
+      outlooks = forecast.run(survey.valley, roads, kept, rainfall, from else 0)
       io.write_stdout(
         report.outlooks(
-          roads, outlooks, kept, storm, from, survey.ranges.is_by_depth, options.clear,
+          roads, outlooks, kept, rainfall, from, survey.ranges.is_by_depth, options.clear,
         )
       )
     }

@@ -141,8 +141,8 @@ pub fn refused(exit_code: u8, message: Str) -> CommandResult {
   CommandResult { exit_code, stderr: "wadi: {message}\n" }
 }
 
-pub fn left_out(gauge: Str, storm: Str) -> Text {
-  "Left out {gauge} in {storm}: it was lost before its flow fell.\n"
+pub fn left_out(gauge: Str, storm_name: Str) -> Text {
+  "Left out {gauge} in {storm_name}: it was lost before its flow fell.\n"
 }
 
 // Reads a time such as "01:30+1d" as the minutes since the first midnight.

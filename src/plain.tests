@@ -6,7 +6,7 @@ import ./rain { Rain }
 import ./wadi { Wadi }
 
 // For each branch, its flow in m³/s during each of the first `minutes` minutes.
-pub fn flows(valley: Wadi, storm: Rain, model: Model, minutes: Size) -> List<List<F32>> {
+pub fn flows(valley: Wadi, rainfall: Rain, model: Model, minutes: Size) -> List<List<F32>> {
   var volumes = List<List<F32>>()
   for branch in valley.branches {
     var count = 1
@@ -20,7 +20,7 @@ pub fn flows(valley: Wadi, storm: Rain, model: Model, minutes: Size) -> List<Lis
     var soil_room = model.soil_mm, hill = F32(0), cells = List.filled(count, F32(0))
     var outflow = List<F32>()
     for minute in 0..minutes {
-      hours = storm.records[branch.rain_gauge].hours
+      hours = rainfall.records[branch.rain_gauge].hours
       depth = if minute / 60 < hours.size { hours[minute / 60][minute % 60] } else { 0.0 }
       wetting = min(depth, soil_room)
       soil_room -= wetting

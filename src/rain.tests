@@ -8,20 +8,20 @@ fn Rain.during(self, hour: Size, gauge: Size) -> Hour {
 
 test "each row's depth is spread over its minutes" {
   valley = wadi_of("a,,1,1,1,coast\nb,,1,1,1,hill")
-  storm = rain_of(valley, [(50, 0.0, 25.0), (20, 40.0, 5.0)])
-  expect (storm.minutes, storm.hours()) == (70, 2)
-  expect storm.records.map(record => record.total_mm) == [30.0, 40.0]
-  expect storm.during(0, gauge: 0)[49..51] == [F32(0.5), 0.25]
-  expect storm.during(1, gauge: 1)[9..11] == [F32(2), 0.0]
-  expect storm.during(2, gauge: 1) == [F32(0); 60]
-  expect storm.wet_spell(49, 2, gauge: 1) == [F32(0), 2.0]
-  expect storm.wet_spell(each(0, 90, 120), 30, gauge: 1).is_empty()
+  rainfall = rain_of(valley, [(50, 0.0, 25.0), (20, 40.0, 5.0)])
+  expect (rainfall.minutes, rainfall.hours()) == (70, 2)
+  expect rainfall.records.map(record => record.total_mm) == [30.0, 40.0]
+  expect rainfall.during(0, gauge: 0)[49..51] == [F32(0.5), 0.25]
+  expect rainfall.during(1, gauge: 1)[9..11] == [F32(2), 0.0]
+  expect rainfall.during(2, gauge: 1) == [F32(0); 60]
+  expect rainfall.wet_spell(49, 2, gauge: 1) == [F32(0), 2.0]
+  expect rainfall.wet_spell(each(0, 90, 120), 30, gauge: 1).is_empty()
 }
 
 test "the dry hours at the end of a storm aren't counted as wet" {
   valley = wadi_of("a,,1,1,1,coast\nb,,1,1,1,hill")
-  storm = rain_of(valley, [(30, 0.0, 1.0), (90, 0.0, 0.0), (1, 1.0, 0.0), (200, 0.0, 0.0)])
-  expect (storm.wet_hours, storm.hours()) == (3, 6)
+  rainfall = rain_of(valley, [(30, 0.0, 1.0), (90, 0.0, 0.0), (1, 1.0, 0.0), (200, 0.0, 0.0)])
+  expect (rainfall.wet_hours, rainfall.hours()) == (3, 6)
   expect rain_of(valley, [(30, 0.0, 0.0)]).wet_hours == 0
 }
 

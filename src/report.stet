@@ -82,7 +82,7 @@ pub fn refusal(reason: Refusal) -> Text {
       "no gauge read a flood in any past storm, so there's nothing to test models against"
     :no_model_fits(last) => {
       best = if last.best_fit < 0.0 { "below 0" } else { rounded_down(last.best_fit).to_fixed(3) }
-      "no model fits: storm {last.storm} ruled out the last {last.tried.with_commas()}, whose best fit was {best}"
+      "no model fits: storm {last.storm_name} ruled out the last {last.tried.with_commas()}, whose best fit was {best}"
     }
   }
 }
@@ -104,15 +104,15 @@ pub fn outlooks(
   roads: [Crossing],
   results: [Outlook],
   kept: Ensemble,
-  storm: Rain,
+  rainfall: Rain,
   from: Size?,
   is_by_depth: Bool,
   shows_clear: Bool,
 ) -> Text {
-  start = storm.start
+  start = rainfall.start
   rows = crossing_rows(roads, results, kept.members.size, start, shows_clear)
   var text = "Rain from {clock(start, 0)} on {time.date(local(start))} ({zone(start.offset)})"
-  text.add(" to {clock(start, storm.minutes)}, and none after that.\n")
+  text.add(" to {clock(start, rainfall.minutes)}, and none after that.\n")
   text.add("The soil is taken as dry at {clock(start, 0)}. Any earlier rain belongs in the file.\n")
   if from is some(minute) {
     text.add("Arrivals and peaks from {clock(start, minute)} on.\n")
@@ -135,7 +135,7 @@ pub fn outlooks(
     )
   }
 
-  if storm.long_row is some(row) {
+  if rainfall.long_row is some(row) {
     text.add(
       "\nThe rain from {clock(start, row.start)} to {clock(start, row.end)} is spread evenly,"
     )

@@ -83,16 +83,16 @@ simd fn dry_channels(land: Catchment, speed_m_s: Row, bed_mm_h: Row) -> List<Row
 }
 
 // Whether no water will ever leave a branch again, as in routing.stet.
-pub fn Batch.is_spent(self, storm: Rain) -> Bool {
-  @minutes_done > storm.wet_hours * 60 and not @is_flowing
+pub fn Batch.is_spent(self, rainfall: Rain) -> Bool {
+  @minutes_done > rainfall.wet_hours * 60 and not @is_flowing
 }
 
 // If any model may have water pass a lookout, `watch` gets the lookout's index and the cubic meters
 // that passed in each minute.
-pub simd fn Batch.run_span(edit self, land: Catchment, storm: Rain, watch: fn(Size, [Row])) {
+pub simd fn Batch.run_span(edit self, land: Catchment, rainfall: Rain, watch: fn(Size, [Row])) {
   simd512.enable()
   for index, edit hillside in @hillsides {
-    depths = storm.wet_spell(@minutes_done, span, land.rain_gauges[index])
+    depths = rainfall.wet_spell(@minutes_done, span, land.rain_gauges[index])
     if edit @audit is some(account) {
       account.add_soil(depths, hillside.soil_room_mm, @soak_mm, land.m3_per_mm[index])
       account.allow(F64(trace_mm) * land.m3_per_mm[index])
@@ -122,9 +122,9 @@ pub simd fn Batch.run_span(edit self, land: Catchment, storm: Rain, watch: fn(Si
 }
 
 // If the batch is audited, this panics unless each model's water adds up to the rain so far.
-pub fn Batch.check_balance(self, land: Catchment, storm: Rain, models: [Model]) {
+pub fn Batch.check_balance(self, land: Catchment, rainfall: Rain, models: [Model]) {
   account = @audit else return
-  account.check(land, storm, @minutes_done, models, @stored(land))
+  account.check(land, rainfall, @minutes_done, models, @stored(land))
 }
 
 // What the hillsides and the cells will hold once they've passed on this minute's water.

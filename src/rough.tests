@@ -9,20 +9,20 @@ import ./wadi { Wadi }
 // its water has to balance after every span.
 fn run_until_spent(
   land: Catchment,
-  storm: Rain,
+  rainfall: Rain,
   models: [Model],
   is_audited: Bool,
 ) -> (Batch, List<List<Row>>) {
   var batch = Batch.new(land, models, is_audited)
   var volumes = List<List<Row>>.filled(land.lookouts.size, [])
-  while not batch.is_spent(storm) {
+  while not batch.is_spent(rainfall) {
     start = batch.minutes_done
-    batch.run_span(land, storm, (lookout, passed) => {
+    batch.run_span(land, rainfall, (lookout, passed) => {
       volumes[lookout].grow_to(start, zeros)
       volumes[lookout].extend(passed)
     })
 
-    batch.check_balance(land, storm, models)
+    batch.check_balance(land, rainfall, models)
   }
 
   (batch, volumes)
@@ -34,18 +34,18 @@ fn run_until_spent(
 fn compare(
   valley: Wadi,
   stops: [course.Stop],
-  storm: Rain,
+  rainfall: Rain,
   models: [Model],
   is_watched: fn(Size) -> Bool,
 ) -> F64 {
   land = catchment.of(valley, stops, is_watched)
-  (batch, volumes) = run_until_spent(land, storm, models, is_audited: false)
-  expect run_until_spent(land, storm, models, is_audited: true).1 == volumes
+  (batch, volumes) = run_until_spent(land, rainfall, models, is_audited: false)
+  expect run_until_spent(land, rainfall, models, is_audited: true).1 == volumes
 
   minutes = batch.minutes_done + 120
   var loosest = 0.0
   for lane, model in models {
-    flows = plain.flows(valley, storm, model, minutes)
+    flows = plain.flows(valley, rainfall, model, minutes)
     for index, lookout in land.lookouts {
       for gap in [1, 5, 60] {
         var misses = List.filled(gap, 0.0), size = 0.0
@@ -101,9 +101,9 @@ test "at the ends of the inputs' ranges, every lane is within its slack" (_seed:
 test "in a real flood, the slack is under a thousandth of the flow, for pieces of every size" {
   km = 0.5 * F64(each(1..=catchment.max_piece_cells + 1))
   valley = wadi_of("a,d,30,{km},9,hill\nb,d,9,1,9,coast\nc,d,9,1,9,hill\nd,,5,{km},20,coast")
-  storm = rain_of(valley, [(45, 60.0, 50.0), (50, 0.0, 0.0), (20, 5.0, 30.0)])
+  rainfall = rain_of(valley, [(45, 60.0, 50.0), (50, 0.0, 0.0), (20, 5.0, 30.0)])
   models = first_models(3)
-  expect compare(valley, course.through(valley), storm, models, branch => branch == 3) < 0.001
+  expect compare(valley, course.through(valley), rainfall, models, branch => branch == 3) < 0.001
 }
 
 type Fault = leak | spring | wrong_skip
@@ -112,18 +112,18 @@ test "an audit stops the run if water vanishes or appears, or a wet channel is s
   sim.allow_panics(1)
   valley = wadi_of("a,,10,2,10,hill")
   land = catchment.of(valley, course.through(valley), _ => true)
-  storm = rain_of(valley, [(30, 60.0, 0.0)])
+  rainfall = rain_of(valley, [(30, 60.0, 0.0)])
   models = [truth, truth]
   var batch = Batch.new(land, models, true)
-  batch.run_span(land, storm, (_, _) => {})
+  batch.run_span(land, rainfall, (_, _) => {})
   match each(Fault.all) {
     :leak => batch.channels[3][1] *= 0.99
     :spring => batch.hillsides[0].held_mm[span - 1][1] *= 1.01
     :wrong_skip => batch.holds_water[0] = false
   }
 
-  batch.run_span(land, storm, (_, _) => {})
-  expect tasks.isolated(() => batch.check_balance(land, storm, models)) fails tasks.StopReport {
+  batch.run_span(land, rainfall, (_, _) => {})
+  expect tasks.isolated(() => batch.check_balance(land, rainfall, models)) fails tasks.StopReport {
     ..,
   }
 }

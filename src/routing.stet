@@ -125,13 +125,13 @@ pub inline fn per_second(volume: Row) -> Row {
 
 // Whether no water will ever leave a branch again. Without rain, runoff only dwindles, so a bed
 // that took all of it for an hour will go on doing so.
-pub fn Batch.is_spent(self, storm: Rain) -> Bool {
-  @hours_done > storm.wet_hours and not @is_flowing
+pub fn Batch.is_spent(self, rainfall: Rain) -> Bool {
+  @hours_done > rainfall.wet_hours and not @is_flowing
 }
 
 // The same, but found from the water that's left, and proved by the claim on `run_hour`.
-pub fn Batch.is_dry_for_good(self, storm: Rain) -> Bool {
-  @hours_done >= storm.wet_hours
+pub fn Batch.is_dry_for_good(self, rainfall: Rain) -> Bool {
+  @hours_done >= rainfall.wet_hours
     and @cells.all(cell => cell.all(water => water == 0.0))
     and @stack.all(flow => not flow.is_wet)
     and @reaches.all(reach => reach.is_settled(@ground))
@@ -149,21 +149,21 @@ fn Reach.is_settled(self, ground: Ground) -> Bool {
 
 // Takes each branch through the whole hour in turn, which keeps its cells in the nearest cache.
 // If any model has water leave a branch, `watch` gets the branch and what left it in each minute.
-pub fn Batch.run_hour(edit self, valley: Wadi, storm: Rain, watch: fn(Size, [Row])) {
+pub fn Batch.run_hour(edit self, valley: Wadi, rainfall: Rain, watch: fn(Size, [Row])) {
   // Once it's dry for good, no water leaves any branch in the next hour, or in any after that.
-  spec was_dry = (old self).is_dry_for_good(storm)
+  spec was_dry = (old self).is_dry_for_good(rainfall)
   claim if was_dry { show never called }
-  claim if was_dry { @is_dry_for_good(storm) }
+  claim if was_dry { @is_dry_for_good(rainfall) }
 
   @is_flowing = false
   var first_cell: Size = 0
   for stop in @stops {
-    invariant if was_dry { show never called and @is_dry_for_good(storm) }
+    invariant if was_dry { show never called and @is_dry_for_good(rainfall) }
 
     branch = valley.branches[stop.branch]
     edit flow = @stack[stop.level]
     if branch.tributaries.is_empty() { flow.is_wet = false }
-    depths = storm.wet_spell(@hours_done * 60, 60, branch.rain_gauge)
+    depths = rainfall.wet_spell(@hours_done * 60, 60, branch.rain_gauge)
     edit reach = @reaches[stop.branch]
     edit water = @cells[first_cell..first_cell + reach.channel.cell_count]
     if reach.run_hour(edit water, edit flow, depths, @ground, edit @gone) { @is_flowing = true }
@@ -195,8 +195,8 @@ simd fn join(edit flow: Flow, edit tributary: Flow) {
 }
 
 // Panics if any model has gained or lost water, since only a bug could make it do so.
-pub fn Batch.check_balance(self, valley: Wadi, storm: Rain) {
-  rain_m3 = balance.rain_m3_by(valley, storm, @hours_done)
+pub fn Batch.check_balance(self, valley: Wadi, rainfall: Rain) {
+  rain_m3 = balance.rain_m3_by(valley, rainfall, @hours_done)
   for lane, ledger in @ledgers() {
     tolerance = balance.tolerance(valley.longest_run, @models[lane], @seen_minutes(lane, rain_m3))
     if not ledger.accounts_for(rain_m3, tolerance) {

@@ -16,11 +16,11 @@ const paved = Model {
 }
 
 // For each branch, its flow in each minute.
-fn run(valley: Wadi, storm: Rain, models: [Model], hours: Size) -> List<List<Row>> {
+fn run(valley: Wadi, rainfall: Rain, models: [Model], hours: Size) -> List<List<Row>> {
   var batch = Batch.new(valley, models)
   var flows = List.filled(valley.branches.size, List.filled(hours * 60, zeros))
   for hour in 0..hours {
-    batch.run_hour(valley, storm, (branch, volumes) => {
+    batch.run_hour(valley, rainfall, (branch, volumes) => {
       for minute, volume in volumes { flows[branch][hour * 60 + minute] = per_second(volume) }
     })
   }
@@ -28,11 +28,11 @@ fn run(valley: Wadi, storm: Rain, models: [Model], hours: Size) -> List<List<Row
   flows
 }
 
-fn expect_plain_flows(valley: Wadi, storm: Rain, models: [Model], hours: Size) {
-  flows = run(valley, storm, models, hours)
+fn expect_plain_flows(valley: Wadi, rainfall: Rain, models: [Model], hours: Size) {
+  flows = run(valley, rainfall, models, hours)
   for lane, model in models {
     actual = flows.map(rows => rows.map(row => row[lane]))
-    expect actual == plain.flows(valley, storm, model, hours * 60)
+    expect actual == plain.flows(valley, rainfall, model, hours * 60)
   }
 }
 
@@ -49,9 +49,9 @@ test "every lane has the plain version's flows" (count: u8) {
 test "a branch that dries out is woken by later rain, or by a flood from upstream" {
   valley = wadi_of("top,mouth,5,1,20,hill\nmouth,,5,1,20,coast")
   dry_spell = (200, 0.0, 0.0)
-  storm = rain_of(valley, [(9, 20.0, 0.0), dry_spell, (9, 20.0, 0.0), dry_spell, (9, 0.0, 20.0)])
+  rainfall = rain_of(valley, [(9, 20.0, 0.0), dry_spell, (9, 20.0, 0.0), dry_spell, (9, 0.0, 20.0)])
   model = Model { ..paved, soil_mm: 25.0, bed_mm_h: 50.0 }
-  expect_plain_flows(valley, storm, [each(paved, model)], 10)
+  expect_plain_flows(valley, rainfall, [each(paved, model)], 10)
 }
 
 test "steady rain gives the flow that's left after the soil and the bed" {
@@ -82,10 +82,10 @@ test "a small flood sinks into a long dry bed" {
   expect flow.all(each_minute => each_minute == 0.0)
 }
 
-fn after_storm(valley: Wadi, storm: Rain, models: [Model]) -> Batch {
+fn after_storm(valley: Wadi, rainfall: Rain, models: [Model]) -> Batch {
   var batch = Batch.new(valley, models)
-  for _ in 0..storm.hours() {
-    batch.run_hour(valley, storm, (_, _) => {})
+  for _ in 0..rainfall.hours() {
+    batch.run_hour(valley, rainfall, (_, _) => {})
   }
 
   batch
@@ -95,40 +95,40 @@ test "rain equals outflow plus losses plus stored water, at every hour until it'
   count: u8,
 ) {
   valley = any_wadi()
-  storm = any_rain(valley)
-  var batch = after_storm(valley, storm, first_models(1 + count % lanes))
+  rainfall = any_rain(valley)
+  var batch = after_storm(valley, rainfall, first_models(1 + count % lanes))
   loop {
     // On a wadi this small, the balance is far closer than the tolerance asks.
-    rain_m3 = balance.rain_m3(valley, storm)
+    rain_m3 = balance.rain_m3(valley, rainfall)
     expect batch.ledgers().all(ledger => ledger.accounts_for(rain_m3, 1e-5))
     if batch.ledgers().all(ledger => ledger.stored == 0.0) { break }
-    batch.run_hour(valley, storm, (_, _) => {})
+    batch.run_hour(valley, rainfall, (_, _) => {})
   }
 }
 
 test "once a batch is spent, nothing leaves a branch again" (count: u8) {
   valley = any_wadi()
-  storm = any_rain(valley)
+  rainfall = any_rain(valley)
   var batch = Batch.new(valley, first_models(1 + count % lanes))
-  while not batch.is_spent(storm) {
-    batch.run_hour(valley, storm, (_, _) => {})
+  while not batch.is_spent(rainfall) {
+    batch.run_hour(valley, rainfall, (_, _) => {})
   }
 
-  expect batch.is_dry_for_good(storm)
+  expect batch.is_dry_for_good(rainfall)
   while batch.ledgers().any(ledger => ledger.stored > 0.0) {
-    batch.run_hour(valley, storm, (_, _) => panic("a branch flowed"))
+    batch.run_hour(valley, rainfall, (_, _) => panic("a branch flowed"))
   }
 }
 
 test "a wadi isn't dry for good before its rain, or while its hillside or its channel can flood" {
   valley = wadi_of("a,,10,20,10,hill")
-  storm = rain_of(valley, [(60, 60.0, 0.0)])
-  expect not Batch.new(valley, [paved]).is_dry_for_good(storm)
+  rainfall = rain_of(valley, [(60, 60.0, 0.0)])
+  expect not Batch.new(valley, [paved]).is_dry_for_good(rainfall)
 
-  var batch = after_storm(valley, storm, [Model { ..paved, soil_mm: 1000.0 }])
-  expect batch.is_dry_for_good(storm)
+  var batch = after_storm(valley, rainfall, [Model { ..paved, soil_mm: 1000.0 }])
+  expect batch.is_dry_for_good(rainfall)
   if each(true, false) { batch.reaches[0].hillside.water[9] = 1.0 } else { batch.cells[7][9] = 1.0 }
-  expect not batch.is_dry_for_good(storm)
+  expect not batch.is_dry_for_good(rainfall)
 }
 
 test "each loss goes in its own column" {
@@ -144,11 +144,11 @@ test "each loss goes in its own column" {
 test "a leak stops the run" {
   sim.allow_panics(1)
   valley = wadi_of("a,,10,2,10,hill")
-  storm = rain_of(valley, [(60, 60.0, 0.0)])
-  var batch = after_storm(valley, storm, [paved, paved])
-  batch.check_balance(valley, storm)
+  rainfall = rain_of(valley, [(60, 60.0, 0.0)])
+  var batch = after_storm(valley, rainfall, [paved, paved])
+  batch.check_balance(valley, rainfall)
   batch.cells[1][1] = 0.0
-  expect tasks.isolated(() => batch.check_balance(valley, storm)) fails tasks.StopReport { .. }
+  expect tasks.isolated(() => batch.check_balance(valley, rainfall)) fails tasks.StopReport { .. }
 }
 
 test "by depth, every lane has the plain version's flows" (count: u8) {
@@ -164,10 +164,10 @@ test "by depth, a channel of over 60 cells has the plain version's flows" {
 
 test "a power of 0 gives the steady flows, whichever models share its batch" (count: u8) {
   valley = any_wadi_with_widths()
-  storm = any_rain(valley)
+  rainfall = any_rain(valley)
   models = first_models(1 + count % (lanes - 1))
-  steady = run(valley, storm, models, 4)
-  for branch, flows in run(valley, storm, models + [Model { ..paved, speed_power: 1.0 }], 4) {
+  steady = run(valley, rainfall, models, 4)
+  for branch, flows in run(valley, rainfall, models + [Model { ..paved, speed_power: 1.0 }], 4) {
     for minute, row in flows {
       expect row[..models.size] == steady[branch][minute][..models.size]
     }
@@ -186,51 +186,51 @@ test "a cell passes on the share that its depth gives, once its bed has had its 
 
 test "by depth, the water balances at every hour, and every flood ends for good" (count: u8) {
   valley = any_wadi_with_widths()
-  storm = any_rain(valley)
-  rain_m3 = balance.rain_m3(valley, storm)
-  var batch = after_storm(valley, storm, any_models_by_depth(1 + count % lanes))
-  while not batch.is_spent(storm) {
-    batch.run_hour(valley, storm, (_, _) => {})
+  rainfall = any_rain(valley)
+  rain_m3 = balance.rain_m3(valley, rainfall)
+  var batch = after_storm(valley, rainfall, any_models_by_depth(1 + count % lanes))
+  while not batch.is_spent(rainfall) {
+    batch.run_hour(valley, rainfall, (_, _) => {})
     expect batch.ledgers().all(ledger => ledger.accounts_for(rain_m3, 1e-5))
   }
 
-  expect batch.is_dry_for_good(storm)
-  batch.check_balance(valley, storm)
+  expect batch.is_dry_for_good(rainfall)
+  batch.check_balance(valley, rainfall)
 }
 
 test "while it's still raining, the water balances against the rain so far" {
   sim.allow_panics(1)
   valley = wadi_of("top,mouth,30,2,20,hill\nmouth,,5,3,40,coast")
-  storm = rain_of(valley, [(100, 60.0, 0.0), (100, 9.0, 50.0)])
+  rainfall = rain_of(valley, [(100, 60.0, 0.0), (100, 9.0, 50.0)])
   var batch = Batch.new(valley, [Model { ..paved, speed_power: 0.5 }])
   for _ in 0..each(1, 2, 3) {
-    batch.run_hour(valley, storm, (_, _) => {})
+    batch.run_hour(valley, rainfall, (_, _) => {})
   }
 
-  batch.check_balance(valley, storm)
+  batch.check_balance(valley, rainfall)
   batch.cells[1][0] = 0.0
-  expect tasks.isolated(() => batch.check_balance(valley, storm)) fails tasks.StopReport { .. }
+  expect tasks.isolated(() => batch.check_balance(valley, rainfall)) fails tasks.StopReport { .. }
 }
 
 test "a small leak stops the run, though the shallowest water would take years" {
   sim.allow_panics(1)
   valley = wadi_of("a,,1000,200,10,hill")
-  storm = rain_of(valley, [(60, 60.0, 0.0)])
-  var batch = after_storm(valley, storm, [Model { ..paved, speed_m_s: 0.5, speed_power: 1.0 }])
-  batch.check_balance(valley, storm)
+  rainfall = rain_of(valley, [(60, 60.0, 0.0)])
+  var batch = after_storm(valley, rainfall, [Model { ..paved, speed_m_s: 0.5, speed_power: 1.0 }])
+  batch.check_balance(valley, rainfall)
 
   // This is one of 400 cells.
   batch.cells[200][0] = 0.0
-  expect tasks.isolated(() => batch.check_balance(valley, storm)) fails tasks.StopReport { .. }
+  expect tasks.isolated(() => batch.check_balance(valley, rainfall)) fails tasks.StopReport { .. }
 }
 
 test "the time that water is seen to linger is at most two hours over its real time" {
   // It's never a centimeter deep, so it takes 5,000 minutes to run these 6 km.
   valley = wadi_of("top,mouth,100,0.01,100000,hill\nmouth,,0,5.99,100000,hill")
-  storm = rain_of(valley, [(1, 1.0, 0.0)])
+  rainfall = rain_of(valley, [(1, 1.0, 0.0)])
   var batch = Batch.new(valley, [Model { ..paved, speed_power: 1.0 }])
-  while not batch.is_spent(storm) {
-    batch.run_hour(valley, storm, (_, _) => {})
+  while not batch.is_spent(rainfall) {
+    batch.run_hour(valley, rainfall, (_, _) => {})
   }
 
   expect 5000.0 <= batch.seen_minutes(0, 100_000.0) <= 5120.0

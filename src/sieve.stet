@@ -145,17 +145,17 @@ pub fn survivors(
     rounds.push(Round { left: pool.size(), doubts, on_trial: pool.among(doubted) })
   }
 
-  failures = parallel.filled_by(storms.size, storm => {
-    failing(valley, storms[storm], rounds[storm].doubts, candidates, standard)
+  failures = parallel.filled_by(storms.size, place => {
+    failing(valley, storms[place], rounds[place].doubts, candidates, standard)
   })
 
   var failed = Set<u32>(), left_after = List<Size>()
-  for storm, round in rounds {
+  for place, round in rounds {
     invariant every index in failed {
       any past in storms { is_ruled_out(valley, past, candidates, standard, index) }
     }
 
-    failed.extend(failures[storm])
+    failed.extend(failures[place])
     left_after.push(round.left - round.on_trial.count(index => failed.has(index)))
   }
 

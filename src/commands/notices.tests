@@ -12,8 +12,8 @@ fn outlets_notice(names: Str) -> Text {
   "The wadi has more than one outlet: {names}. If that's wrong, fill in flows_into.\n"
 }
 
-fn lull_notice(storm: Str) -> Text {
-  "Storm {storm} has over 48 hours between rains, but the soil never dries. Split it, or forecasts may be too low.\n"
+fn lull_notice(storm_name: Str) -> Text {
+  "Storm {storm_name} has over 48 hours between rains, but the soil never dries. Split it, or forecasts may be too low.\n"
 }
 
 test "a blank flows_into that shows the highway as dry has the outlets named" with scenarios {
