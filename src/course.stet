@@ -9,9 +9,8 @@ pub data Stop {
   branch: Size,
   level: Size,  // Where its flow is on the stack, which is 0 at an outlet.
   joins: Size,  // How many times the top two flows are added together once it has been routed.
-  // The stops from this one on, up to the branch's own, are all that drain through it.
   is_side_branch: Bool = false,  // Whether another tributary of the same branch comes before it.
-  first: Size,
+  first: Size,  // The stops from `first` up to this one are all that drain through the branch.
 }
 
 // Each branch has one stop, which comes directly after those of all the branches above it.

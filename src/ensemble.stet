@@ -13,7 +13,7 @@ pub data Member { model: Model, fit: F64 }
 pub type Ensemble {
   pub readonly members: List<Model>,    // With like models side by side.
   pub readonly fits: List<F64>,         // Each member's worst, at any gauge in any storm.
-  pub readonly kept_after: List<Size>,  // How many models were left after each storm.
+  pub readonly left_after: List<Size>,  // How many models were left after each storm.
 }
   claim @members.size > 0
   claim @fits.size == @members.size
@@ -92,7 +92,7 @@ pub fn calibrate(
       )
     }
 
-    return Ensemble { members, fits: measured.worst_fits.values(), kept_after: measured.left_after }
+    return Ensemble { members, fits: measured.worst_fits.values(), left_after: measured.left_after }
   }
 
   var kept = sieve.survivors(valley, storms, candidates, standard)
@@ -100,7 +100,7 @@ pub fn calibrate(
     likeness.regroup(edit kept.indexes, candidates)
     members = kept.indexes.map(index => candidates.at(index))
     fits = confirm(valley, storms, members, standard)
-    return Ensemble { members, fits, kept_after: kept.left_after }
+    return Ensemble { members, fits, left_after: kept.left_after }
   }
 
   fail Refusal.no_model_fits(rejection(valley, storms, candidates, standard, kept.left_after))

@@ -26,7 +26,7 @@ fn plain_ensemble(
   models: [Model],
   standard: Standard,
 ) -> (List<Member>, List<Size>) {
-  var members = models.map(model => Member { model, fit: 1.0 }), kept_after = List<Size>()
+  var members = models.map(model => Member { model, fit: 1.0 }), left_after = List<Size>()
   for storm in storms {
     for edit member in members {
       member.fit =
@@ -34,18 +34,18 @@ fn plain_ensemble(
     }
 
     members.retain(member => member.fit >= standard.min_fit)
-    kept_after.push(members.size)
+    left_after.push(members.size)
   }
 
-  (members.sorted_by(member => member.model.number), kept_after)
+  (members.sorted_by(member => member.model.number), left_after)
 }
 
 fn expect_plain_ensemble(valley: Wadi, storms: [Storm], models: [Model], standard: Standard) {
-  (members, kept_after) = plain_ensemble(valley, storms, models, standard)
+  (members, left_after) = plain_ensemble(valley, storms, models, standard)
   ensemble = calibrate(valley, storms, :given(models), standard) catch refusal {
     match refusal {
-      :no_model_fits(last) => expect kept_after.find(0) is some(place)
-        and last.tried == ([models.size] + kept_after)[place]
+      :no_model_fits(last) => expect left_after.find(0) is some(place)
+        and last.tried == ([models.size] + left_after)[place]
       :no_flood => {
         expect storms.all(
           storm => storm.gauges.all(gauge => fit.dry_error(gauge, standard.gauge_error) == 0.0)
@@ -59,7 +59,7 @@ fn expect_plain_ensemble(valley: Wadi, storms: [Storm], models: [Model], standar
     return
   }
 
-  expect (ensemble.with_fits(), ensemble.kept_after) == (members, kept_after)
+  expect (ensemble.with_fits(), ensemble.left_after) == (members, left_after)
 }
 
 test "of a thousand models, those kept are the plain version's, whatever the storms' order" {
@@ -68,8 +68,8 @@ test "of a thousand models, those kept are the plain version's, whatever the sto
   (expected, _) = plain_ensemble(forked_wadi(), storms, models, usual)
   ensemble = calibrate(forked_wadi(), storms, Ranges.defaults().first(1000), usual)
   expect ensemble.with_fits() == expected
-  expect 1000 > ensemble.kept_after[0] > lanes
-  expect ensemble.kept_after[0] > ensemble.kept_after[1] == expected.size
+  expect 1000 > ensemble.left_after[0] > lanes
+  expect ensemble.left_after[0] > ensemble.left_after[1] == expected.size
 
   storms.reverse()
   expect calibrate(forked_wadi(), storms, :given(models), usual).with_fits() == expected
@@ -141,7 +141,7 @@ test "with a power of 0, going by depth gives the same ensemble" {
   ranges = models.read_ranges("parameter,low,high\nspeed_power,0,0")
   by_depth = calibrate(forked_wadi(), storms, ranges.first(count), usual)
   steady = calibrate(forked_wadi(), storms, Ranges.defaults().first(count), usual)
-  expect (by_depth.with_fits(), by_depth.kept_after) == (steady.with_fits(), steady.kept_after)
+  expect (by_depth.with_fits(), by_depth.left_after) == (steady.with_fits(), steady.left_after)
 }
 
 test "a fit that equals the minimum is enough" {

@@ -7,6 +7,9 @@ import ./rows { lanes, larger, smaller }
 const part_size = 128 * lanes
 
 // Where a model is on five axes. A step along any of them changes its floods about as much.
+//
+// `speed_power` isn't one of them. With one speed it's 0 in every model, and by depth, a sixth axis
+// for it made slow/load.py no faster.
 data Point { index: u32, place: [F32; 5] }
 
 // Reorders the models' indexes, which should already be roughly in order.

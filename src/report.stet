@@ -69,7 +69,7 @@ pub fn calibration(kept: Ensemble, storms: [Storm], tried: Size) -> Text {
   var rows: List<List<Text>> = [["Past storm", "Readings", "Models left"]]
   for index, storm in storms {
     readings = storm.gauges.sum(gauge => gauge.readings.size)
-    rows.push([storm.name, readings.with_commas(), kept.kept_after[index].with_commas()])
+    rows.push([storm.name, readings.with_commas(), kept.left_after[index].with_commas()])
   }
 
   summary = "Kept {kept.members.size.with_commas()} of {tried.with_commas()} models."

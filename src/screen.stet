@@ -97,7 +97,7 @@ pub fn Screen.bounds(self, storm: Storm, models: [Model], is_audited: Bool) -> B
       misses[lookout].add_dry_spell(batch.minutes_done, storm.gauges[target.gauge], gauge_error)
       allowed = target.dry_error * (1.0 - @standard.min_fit)
       if (misses[lookout].above(allowed) & hopeful) != 0 {
-        hopeful &= @narrow(edit bounds, batch, lookout, misses[lookout])
+        hopeful &= @tighten(edit bounds, batch, lookout, misses[lookout])
       }
     }
 
@@ -108,7 +108,7 @@ pub fn Screen.bounds(self, storm: Storm, models: [Model], is_audited: Bool) -> B
   for lookout, target in @targets {
     if hopeful == 0 { break }
     misses[lookout].add_dry_spell(@last_minute, storm.gauges[target.gauge], gauge_error)
-    hopeful &= @narrow(edit bounds, batch, lookout, misses[lookout])
+    hopeful &= @tighten(edit bounds, batch, lookout, misses[lookout])
   }
 
   if hopeful == 0 { bounds.low = [-F64.infinity(); lanes] }
@@ -147,7 +147,7 @@ fn Screen.exact_bounds(self, storm: Storm, models: [Model]) -> Bounds {
 const sum_rounding = 1e-9
 
 // Lowers the bounds to what one gauge allows so far, and returns the lanes that could still fit.
-simd fn Screen.narrow(
+simd fn Screen.tighten(
   self,
   edit bounds: Bounds,
   batch: Batch,

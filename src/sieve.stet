@@ -134,7 +134,7 @@ pub fn survivors(
       }
     }
 
-    var doubts = narrow(edit pool, valley, stops, storm, standard, candidates)
+    var doubts = screen_out(edit pool, valley, stops, storm, standard, candidates)
     if doubts.size >= many_doubts {
       failed = Set.of(failing(valley, storm, doubts, candidates, standard))
       pool = :listed(pool.filter(index => not failed.has(index)))
@@ -244,7 +244,7 @@ pub fn measure_in_turn(
 
     storm = storms[place]
     if storm.has_readings() and most_would_miss(valley, storm, pool, candidates, standard) {
-      _ = narrow(edit pool, valley, stops, storm, standard, candidates)
+      _ = screen_out(edit pool, valley, stops, storm, standard, candidates)
     }
 
     var indexes = pool.filter(_ => true)
@@ -403,7 +403,7 @@ data Round {
 }
 
 // Removes the models that are sure to miss the standard, and returns those left that are in doubt.
-fn narrow(
+fn screen_out(
   edit pool: Pool,
   valley: Wadi,
   stops: [Stop],
