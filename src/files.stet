@@ -16,12 +16,14 @@ pub data BadInput { message: Text }
 pub data Survey { valley: Wadi, storms: List<Storm>, ranges: Ranges }
 
 pub fn read_survey(folder: Path, gauge_error: F64, by_depth: Bool) -> Survey {
-  branches = fetch("{folder}/branches.csv")
-  valley = branches.parse(wadi.read)
+  branches: Path = "{folder}/branches.csv"
+  valley = load(branches, wadi.read)
   storms = read_storms(folder, valley, gauge_error)
-  var ranges = read_ranges(folder)
-  if by_depth { ranges.is_by_depth = true }
-  if ranges.is_by_depth { branches.parse(wadi.check_widths) }
+  ranges = read_ranges(folder, by_depth)
+  if ranges.is_by_depth {
+    valley.check_widths() catch mistake { fail mistake_in("{branches}", mistake) }
+  }
+
   Survey { valley, storms, ranges }
 }
 
@@ -53,9 +55,9 @@ fn read_storms(folder: Path, valley: Wadi, gauge_error: F64) -> List<Storm> {
   storms
 }
 
-fn read_ranges(folder: Path) -> Ranges {
-  if not list_visible(folder).has("ranges.csv") { return Ranges.defaults() }
-  load("{folder}/ranges.csv", models.read_ranges)
+fn read_ranges(folder: Path, by_depth: Bool) -> Ranges {
+  if not list_visible(folder).has("ranges.csv") { return Ranges.defaults(by_depth) }
+  load("{folder}/ranges.csv", text => models.read_ranges(text, by_depth))
 }
 
 fn list_visible(folder: Path) -> List<Text> {
@@ -77,9 +79,11 @@ fn fetch(path: Path) -> File {
 fn File.parse<T: Owned>(self, parse: fn(Str) -> T fails Mistake) -> T {
   match self {
     :unreadable(problem) => fail problem
-    :readable(path, text) => parse(text) catch mistake {
-      place = if mistake.line is some(line) { "{path}:{line}" } else { "{path}" }
-      fail BadInput { message: "{place}: {mistake.message}" }
-    }
+    :readable(path, text) => parse(text) catch mistake { fail mistake_in(path, mistake) }
   }
+}
+
+fn mistake_in(path: Str, mistake: Mistake) -> BadInput {
+  place = if mistake.line is some(line) { "{path}:{line}" } else { "{path}" }
+  BadInput { message: "{place}: {mistake.message}" }
 }

@@ -26,14 +26,15 @@ pub data Model {
 pub fn any_goes_by_depth(models: [Model]) -> Bool { models.any(model => model.speed_power > 0.0) }
 
 // The low and high ends for each Parameter. `speed_power`'s are only used if speed goes by depth.
-pub type Ranges { ends: List<(F64, F64)>, pub is_by_depth: Bool = false }
+pub type Ranges { ends: List<(F64, F64)>, pub readonly is_by_depth: Bool }
 
-pub fn Ranges.defaults() -> Ranges {
-  Ranges { ends: Parameter.all.map(parameter => (parameter.low, parameter.high)) }
+pub fn Ranges.defaults(is_by_depth: Bool = false) -> Ranges {
+  Ranges { ends: Parameter.all.map(parameter => (parameter.low, parameter.high)), is_by_depth }
 }
 
-// Reads ranges.csv. A parameter that it leaves out keeps its default range.
-pub fn read_ranges(text: Str) -> Ranges {
+// Reads ranges.csv. A parameter that it leaves out keeps its default range. Speed goes by depth if
+// the file has a row for `speed_power`, or if `by_depth` asks for that.
+pub fn read_ranges(text: Str, by_depth: Bool = false) -> Ranges {
   file = sheet.read(text)
   name_column = file.column("parameter")
   low_column = file.column("low")
@@ -52,7 +53,7 @@ pub fn read_ranges(text: Str) -> Ranges {
     ranges.ends[Int(parameter)] = (low, row.number(high_column, low, parameter.most))
   }
 
-  ranges.is_by_depth = given.has(:speed_power)
+  ranges.is_by_depth = by_depth or given.has(:speed_power)
   ranges
 }
 

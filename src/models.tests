@@ -81,7 +81,7 @@ test "only a row for speed_power makes speed go by depth, and it changes no othe
 }
 
 test "by default, the powers are spread from 0 to 0.8, in base 13" (number: u32) {
-  expect Ranges { ..Ranges.defaults(), is_by_depth: true }.model(number).speed_power
+  expect Ranges.defaults(is_by_depth: true).model(number).speed_power
     == F32(0.8 * plain_mirror(number, 13))
 }
 

@@ -39,8 +39,9 @@ pub fn notices(valley: Wadi, storms: [Storm]) -> List<Text> {
 
 // A `flows_into` that's left blank by mistake would show every road below it as dry.
 fn several_outlets(valley: Wadi) -> List<Text> {
-  if valley.outlets.size < 2 { return [] }
-  names = valley.outlets.join(", ")
+  outlets = valley.outlets()
+  if outlets.size < 2 { return [] }
+  names = outlets.join(", ")
   ["The wadi has more than one outlet: {names}. If that's wrong, fill in flows_into."]
 }
 

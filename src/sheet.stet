@@ -9,7 +9,7 @@ pub type Sheet { pub readonly columns: List<Column>, pub readonly rows: List<Row
 pub type Column { pub readonly name: Text, index: Size }
 
 // `cells` has them all run together, and `ends` says where each one stops.
-pub type Row { line: Int, cells: Text, ends: List<Size> }
+pub type Row { pub readonly line: Int, cells: Text, ends: List<Size> }
 
 pub fn read(text: Str) -> Sheet {
   read_csv(text) catch e { fail Mistake { line: none, message: "{e}" } }

@@ -5,6 +5,7 @@ import ./sheet { Mistake, Row }
 // A stretch of channel, with the land that drains directly into it.
 pub data Branch {
   name: Text,
+  line: Int,  // Where it is in branches.csv.
   area_km2: F64,
   length_km: F64,
   width_m: F64,
@@ -15,7 +16,6 @@ pub data Branch {
 
 pub type Wadi {
   pub readonly branches: List<Branch>,  // Upstream first.
-  pub readonly outlets: List<Text>,     // Their names, in the file's order.
   pub readonly rain_gauges: List<Text>,
   pub readonly longest_run: Run,
 }
@@ -25,6 +25,19 @@ pub data Run { km: F64 = 0.0, steps: Size = 0 }
 
 pub fn Wadi.find_branch(self, name: Str) -> Size? {
   @branches.find_where(branch => branch.name == name)
+}
+
+// The outlets' names, in the file's order.
+pub fn Wadi.outlets(self) -> List<Text> {
+  outlets = @branches.filter(branch => branch.is_outlet)
+  outlets.sorted_by(branch => branch.line).map(branch => branch.name)
+}
+
+// A channel with no width has no depth. This refuses the first such branch in the file.
+pub fn Wadi.check_widths(self) {
+  line =
+    @branches.filter(branch => branch.width_m == 0.0).map(branch => branch.line).min() else return
+  fail Mistake { line, message: "width_m must be above 0 when speed goes by depth" }
 }
 
 // The wadi that some branches make by themselves. They have to be upstream first, and be all those
@@ -40,8 +53,7 @@ pub fn Wadi.part(self, indexes: [Size]) -> Wadi {
     places[index] = place
   }
 
-  outlets = branches.last_items(1).map(branch => branch.name)
-  Wadi { branches, outlets, rain_gauges: @rain_gauges, longest_run: longest_run(branches) }
+  Wadi { branches, rain_gauges: @rain_gauges, longest_run: longest_run(branches) }
 }
 
 // Reads branches.csv, whose rows may be in any order.
@@ -68,6 +80,7 @@ pub fn read(text: Str) -> Wadi {
     rain_gauges.push_unique(gauge)
     branches.push(Branch {
       name: row.name(name),
+      line: row.line,
       area_km2: row.number(area, 0.0, 1e6),
       length_km: row.number(length, 0.01, 1000.0),
       width_m: row.number(width, 0.0, 1e5),
@@ -77,19 +90,7 @@ pub fn read(text: Str) -> Wadi {
     })
   }
 
-  outlets = file.rows.filter(row => row.text(flows_into).is_empty()).map(row => "{row.name(name)}")
-  Wadi { branches, outlets, rain_gauges, longest_run: longest_run(branches) }
-}
-
-// Refuses a branches.csv in which some channel has no width, and so no depth.
-pub fn check_widths(text: Str) {
-  file = sheet.read(text)
-  width = file.column("width_m")
-  for row in file.rows {
-    if row.text(width).to_float() == 0.0 {
-      fail row.mistake("width_m must be above 0 when speed goes by depth")
-    }
-  }
+  Wadi { branches, rain_gauges, longest_run: longest_run(branches) }
 }
 
 fn longest_run(branches: [Branch]) -> Run {

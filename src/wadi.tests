@@ -8,6 +8,7 @@ test "branches are put upstream first" {
   expect wadi.rain_gauges == ["hill", "coast"]
   expect wadi.branches[2] == Branch {
     name: "mouth",
+    line: 2,
     area_km2: 1.0,
     length_km: 2.0,
     width_m: 3.0,
@@ -33,7 +34,7 @@ test "any four branches either form a circle or are each drained once, from down
   }
 
   wadi = read_rows(rows)
-  expect wadi.outlets == [0, 1, 2, 3].filter(index => targets[index] == 4).map(index => "{index}")
+  expect wadi.outlets() == [0, 1, 2, 3].filter(index => targets[index] == 4).map(index => "{index}")
   for index, target in targets {
     at = wadi.find_branch("{index}") else panic("a branch was lost")
     drains = wadi.branches.filter(branch => branch.tributaries.has(at))
@@ -52,11 +53,8 @@ test "mistakes are refused with their line" {
 }
 
 test "of the branches that have no width, the first in the file is refused" {
-  header = "name,flows_into,area_km2,length_km,width_m,rain_gauge\n"
-  expect check_widths("{header}a,,1,1,1e-50,g") succeeds
+  expect read_rows("a,,1,1,1e-50,g").check_widths() succeeds
   width = each("0", " 0.0", "-0", "1e-999")
-  expect check_widths("{header}a,,1,1,1,g\nb,a,1,1,{width},g\nc,b,1,1,0,g") fails Mistake {
-    line: 3,
-    ..,
-  }
+  wadi = read_rows("a,,1,1,1,g\nb,a,1,1,{width},g\nc,b,1,1,0,g")
+  expect wadi.check_widths() fails Mistake { line: 3, .. }
 }
