@@ -24,8 +24,7 @@ pub data Lookout {
   branch: Size,
   branches: Size,
   m3_per_mm: List<F64>,  // For each of the catchment's `rain_gauges`.
-  longest_run_m: F64,
-  most_steps: Size,  // The most cells and tributaries that any water passes on its way here.
+  longest_run: Run,      // Down to this branch's foot.
 }
 
 pub type Catchment {
@@ -50,16 +49,9 @@ pub fn of(valley: Wadi, stops: [Stop], is_watched: fn(Size) -> Bool) -> Catchmen
   // routed.
   var level: Size = 0, height: Size = 0
   var pieces = List<Piece>(), lookouts = List<Lookout>()
-  var runs_m = List.filled(valley.branches.size, 0.0), steps = List.filled(valley.branches.size, 0)
   for at, stop in stops {
     branch = valley.branches[stop.branch]
     cell = cells.of(branch)
-    runs_m[stop.branch] =
-      branch.length_km * 1000.0 + (branch.tributaries.map(above => runs_m[above]).max() else 0.0)
-    steps[stop.branch] = cell.count
-      + branch.tributaries.size
-      + (branch.tributaries.map(above => steps[above]).max() else 0)
-
     var lookout: Size? = none
     if is_watched(stop.branch) {
       lookout = lookouts.size
@@ -68,8 +60,7 @@ pub fn of(valley: Wadi, stops: [Stop], is_watched: fn(Size) -> Bool) -> Catchmen
         branch: stop.branch,
         branches: own.size,
         m3_per_mm: areas_by_gauge(valley, own, rain_gauges),
-        longest_run_m: runs_m[stop.branch],
-        most_steps: steps[stop.branch],
+        longest_run: valley.runs[stop.branch],
       })
     }
 

@@ -17,8 +17,7 @@ test "a catchment has only what drains through its foot, with long channels cut 
       branch: stops[foot].branch,
       branches: 3,
       m3_per_mm: [2000.0, 5000.0],
-      longest_run_m: 14_500.0,
-      most_steps: 25 + 2 + 4,
+      longest_run: Run { km: 14.5, steps: 25 + 2 + 4 },
     },
   ]
 }

@@ -524,8 +524,8 @@ pub simd fn Batch.slack(self, land: Catchment, lookout: Size, count: Size, gap: 
   liters = 2.0 * F64(liter) * F64(above.branches) * F64(count).sqrt()
   var slack = [0.0; lanes]
   for k in 0..lanes {
-    delay = F64(@hill_minutes[k]) + above.longest_run_m / (F64(@speed_m_s[k]) * 60.0)
-    part = rounding * (7.0 * delay + 10.0 * F64(above.most_steps) + 20.0)
+    delay = F64(@hill_minutes[k]) + above.longest_run.km * 1000.0 / (F64(@speed_m_s[k]) * 60.0)
+    part = rounding * (7.0 * delay + 10.0 * F64(above.longest_run.steps) + 20.0)
     margin = if part < 0.25 { 1.01 + 2.0 * part } else { F64.infinity() }
     slack[k] = (part * runoff[k] + liters) * margin / 60.0
   }

@@ -17,11 +17,25 @@ pub data Branch {
 pub type Wadi {
   pub readonly branches: List<Branch>,  // Upstream first.
   pub readonly rain_gauges: List<Text>,
-  pub readonly longest_run: Run,
+  pub readonly runs: List<Run>,   // For each branch, the longest down to its foot.
+  pub readonly longest_run: Run,  // To any outlet.
 }
 
-// The most kilometers, and the most cells and tributaries, from any branch's head to its outlet.
+// The most kilometers, and the most cells and tributaries, that any water passes on its way.
 pub data Run { km: F64 = 0.0, steps: Size = 0 }
+
+// The branches have to be upstream first.
+fn Wadi.new(take branches: List<Branch>, take rain_gauges: List<Text>) -> Wadi {
+  var runs = List<Run>()
+  for branch in branches {
+    above = longest(branch.tributaries.map(index => runs[index]))
+    steps = cells.of(branch).count + branch.tributaries.size
+    runs.push(Run { km: branch.length_km + above.km, steps: steps + above.steps })
+  }
+
+  longest_run = longest(runs)
+  Wadi { branches, rain_gauges, runs, longest_run }
+}
 
 pub fn Wadi.find_branch(self, name: Str) -> Size? {
   @branches.find_where(branch => branch.name == name)
@@ -53,7 +67,7 @@ pub fn Wadi.part(self, indexes: [Size]) -> Wadi {
     places[index] = place
   }
 
-  Wadi { branches, rain_gauges: @rain_gauges, longest_run: longest_run(branches) }
+  Wadi.new(branches, @rain_gauges)
 }
 
 // Reads branches.csv, whose rows may be in any order.
@@ -90,18 +104,7 @@ pub fn read(text: Str) -> Wadi {
     })
   }
 
-  Wadi { branches, rain_gauges, longest_run: longest_run(branches) }
-}
-
-fn longest_run(branches: [Branch]) -> Run {
-  var runs = List<Run>()
-  for branch in branches {
-    above = longest(branch.tributaries.map(index => runs[index]))
-    steps = cells.of(branch).count + branch.tributaries.size
-    runs.push(Run { km: branch.length_km + above.km, steps: steps + above.steps })
-  }
-
-  longest(runs)
+  Wadi.new(branches, rain_gauges)
 }
 
 fn longest(runs: [Run]) -> Run {
