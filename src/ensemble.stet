@@ -14,6 +14,7 @@ pub type Ensemble {
   pub readonly members: List<Model>,    // With like models side by side.
   pub readonly fits: List<F64>,         // Each member's worst, at any gauge in any storm.
   pub readonly left_after: List<Size>,  // How many models were left after each storm.
+  pub readonly is_by_depth: Bool,
 }
   claim @members.size > 0
   claim @fits.size == @members.size
@@ -83,7 +84,8 @@ pub fn calibrate(
   // With no flood to reproduce, a model that never floods would pass every test.
   if not storms.any(storm => has_flood(storm, standard.gauge_error)) { fail Refusal.no_flood }
 
-  if candidates.is_by_depth() {
+  is_by_depth = candidates.is_by_depth()
+  if is_by_depth {
     measured = sieve.measure_in_turn(valley, storms, candidates, standard)
     members = measured.worst_fits.keys().map(index => candidates.at(index))
     if members.is_empty() {
@@ -92,7 +94,12 @@ pub fn calibrate(
       )
     }
 
-    return Ensemble { members, fits: measured.worst_fits.values(), left_after: measured.left_after }
+    return Ensemble {
+      members,
+      fits: measured.worst_fits.values(),
+      left_after: measured.left_after,
+      is_by_depth,
+    }
   }
 
   var kept = sieve.survivors(valley, storms, candidates, standard)
@@ -100,7 +107,7 @@ pub fn calibrate(
     likeness.regroup(edit kept.indexes, candidates)
     members = kept.indexes.map(index => candidates.at(index))
     fits = confirm(valley, storms, members, standard)
-    return Ensemble { members, fits, left_after: kept.left_after }
+    return Ensemble { members, fits, left_after: kept.left_after, is_by_depth }
   }
 
   fail Refusal.no_model_fits(rejection(valley, storms, candidates, standard, kept.left_after))

@@ -75,7 +75,7 @@ fn run(options: Options) {
     :calibrate(folder) => {
       survey = files.read_survey(folder.path(), options.gauge_error, options.by_depth)
       kept = calibrate(survey, options)
-      io.write_stdout(report.members(kept.with_fits(), survey.ranges.is_by_depth))
+      io.write_stdout(report.members(kept))
     }
     :forecast(folder, rain_file) => {
       survey = files.read_survey(folder.path(), options.gauge_error, options.by_depth)
@@ -84,11 +84,7 @@ fn run(options: Options) {
       from = options.from_minute(rainfall)
       kept = calibrate(survey, options)
       outlooks = forecast.run(survey.valley, roads, kept, rainfall, from else 0)
-      io.write_stdout(
-        report.outlooks(
-          roads, outlooks, kept, rainfall, from, survey.ranges.is_by_depth, options.clear,
-        )
-      )
+      io.write_stdout(report.outlooks(roads, outlooks, kept, rainfall, from, options.clear))
     }
   }
 }

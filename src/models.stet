@@ -23,6 +23,17 @@ pub data Model {
   speed_power: F32 = 0.0,  // At 0, its speed is the same at any depth.
 }
 
+pub fn Model.value(self, parameter: Parameter) -> F32 {
+  match parameter {
+    :soil_mm => @soil_mm
+    :soak_mm_h => @soak_mm_h
+    :hill_minutes => @hill_minutes
+    :speed_m_s => @speed_m_s
+    :bed_mm_h => @bed_mm_h
+    :speed_power => @speed_power
+  }
+}
+
 pub fn any_goes_by_depth(models: [Model]) -> Bool { models.any(model => model.speed_power > 0.0) }
 
 // The low and high ends for each Parameter. `speed_power`'s are only used if speed goes by depth.

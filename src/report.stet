@@ -2,7 +2,7 @@
 import time
 import unicode
 import ./crossings { Crossing }
-import ./ensemble { Ensemble, Member, Refusal }
+import ./ensemble { Ensemble, Refusal }
 import ./fit { Storm }
 import ./forecast { Outlook }
 import ./models { Parameter }
@@ -18,14 +18,12 @@ const enough_models = 20
 const max_lull_hours = 48
 
 // The kept models as CSV. Each value has enough digits to be read back exactly.
-pub fn members(kept: [Member], is_by_depth: Bool) -> Text {
-  shown = Parameter.all.filter(parameter => is_by_depth or parameter is not :speed_power)
+pub fn members(kept: Ensemble) -> Text {
+  shown = Parameter.all.filter(parameter => kept.is_by_depth or parameter is not :speed_power)
   var text = "model,{shown.map(parameter => parameter.name).join(",")},fit\n"
-  for member in kept {
-    model = member.model
-    text.add("{model.number},{model.soil_mm},{model.soak_mm_h},{model.hill_minutes},")
-    text.add("{model.speed_m_s},{model.bed_mm_h},")
-    if is_by_depth { text.add("{model.speed_power},") }
+  for member in kept.with_fits() {
+    text.add("{member.model.number},")
+    for parameter in shown { text.add("{member.model.value(parameter)},") }
     text.add("{member.fit.to_fixed(3)}\n")
   }
 
@@ -107,7 +105,6 @@ pub fn outlooks(
   kept: Ensemble,
   rainfall: Rain,
   from: Size?,
-  is_by_depth: Bool,
   shows_clear: Bool,
 ) -> Text {
   start = rainfall.start
@@ -119,7 +116,7 @@ pub fn outlooks(
     text.add("Arrivals and peaks from {clock(start, minute)} on.\n")
   }
 
-  if is_by_depth { text.add(power_range(kept)) }
+  if kept.is_by_depth { text.add(power_range(kept)) }
   text.add("\n")
   text.add(under_headings(rows, shows_clear))
   missed = flooded_without_arrival(roads, results)
