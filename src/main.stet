@@ -2,6 +2,7 @@
 import cli
 import io
 import system
+import ./bulletin { Bulletin }
 import ./ensemble { Ensemble }
 import ./files { BadInput, Survey }
 import ./fit { Standard }
@@ -84,7 +85,7 @@ fn run(options: Options) {
       from = options.from_minute(rainfall)
       kept = calibrate(survey, options)
       outlooks = forecast.run(survey.valley, roads, kept, rainfall, from else 0)
-      io.write_stdout(report.outlooks(roads, outlooks, kept, rainfall, from, options.clear))
+      io.write_stdout(Bulletin { rainfall, from, kept, roads, outlooks }.text(options.clear))
     }
   }
 }
