@@ -4,6 +4,7 @@ import ./fit { Standard, Storm }
 import ./likeness
 import ./models { Candidates, Model }
 import ./sieve
+import ./sieve/evidence
 import ./wadi { Wadi }
 
 // `fit` is the model's worst, at any gauge in any storm.
@@ -53,7 +54,7 @@ pub fn calibrate(
   // sieve made of it. By depth, that's done a storm at a time, among the models that were left.
   claim if succeeds and candidates.is_by_depth() {
     every storm in storms {
-      every member in result.members { sieve.is_measured_in(valley, storm, standard, member) }
+      every member in result.members { evidence.is_measured_in(valley, storm, standard, member) }
     }
   }
 
@@ -74,7 +75,7 @@ pub fn calibrate(
   claim every index: u32 {
     if index < candidates.size()
         and not (any storm in storms {
-          sieve.is_ruled_out(valley, storm, candidates, standard, index)
+          evidence.is_ruled_out(valley, storm, candidates, standard, index)
         }) {
       fails :no_flood
         or (succeeds and any member in result.members { identical(member, candidates.at(index)) })

@@ -2,15 +2,17 @@
 //
 // Only what drains to a gauge is routed, and roughly. The few models whose bounds leave it in doubt
 // are then routed exactly, so the answer is the one that `fit.measure` would give.
-import masks
 import parallel
 import ./cells
 import ./course { Stop }
 import ./fit { Standard, Storm }
 import ./likeness
 import ./models { Candidates, Model }
-import ./rows { Mask, lanes, lanes_where }
+import ./rows { lanes }
 import ./screen { Screen }
+import ./sieve/evidence { has_passed, is_index_screened_out, is_measured_in, is_ruled_out }
+import ./sieve/pool { Pool }
+import ./sieve/tally { marked, tallies }
 import ./wadi { Wadi }
 
 const sample_size = 8 * lanes
@@ -24,87 +26,6 @@ const regrouping_cost = 400
 // Fewer doubts than this wouldn't keep every core busy. So those models go on to the next storm as
 // if they had passed, and the doubts of all such storms are settled together at the end.
 const many_doubts = 16 * lanes
-
-// The first batch of each pass accounts for its water, and so does one in this many after it.
-const audit_interval = 64
-
-type Verdict = fits | misses | unsure
-
-fn verdict(low: F64, high: F64, min_fit: F64) -> Verdict {
-  // Whatever the fit is within its bounds, a verdict that's sure is right.
-  claim every exact: F64 {
-    if low <= exact <= high {
-      (result is not :fits or exact >= min_fit) and (result is not :misses or exact < min_fit)
-    }
-  }
-
-  if high < min_fit { :misses } else if low >= min_fit { :fits } else { :unsure }
-}
-
-// Whether the model at `index` is shown to miss the standard in this storm: by its exact fit, or by
-// its upper bound at the gauges of all that drains through some branch. Only a storm that has
-// readings can show that.
-pub spec fn is_ruled_out(
-  valley: Wadi,
-  storm: Storm,
-  candidates: Candidates,
-  standard: Standard,
-  index: u32,
-) -> Bool {
-  opaque
-  storm.has_readings()
-    and candidates.at(index) returns _
-    and (is_measured_out(valley, storm, standard, candidates.at(index))
-      or course.through(valley) returns _ and any foot in 0..course.through(valley).size {
-        is_screened_out_at(
-          valley,
-          course.through(valley),
-          foot,
-          storm,
-          standard,
-          candidates.at(index),
-        )
-      })
-}
-
-spec fn is_measured_out(valley: Wadi, storm: Storm, standard: Standard, model: Model) -> Bool {
-  any batch: List<Model> {
-    fit.measure(valley, storm, batch, standard.gauge_error) returns _
-      and any place, exact in fit.measure(valley, storm, batch, standard.gauge_error) {
-        place < batch.size and identical(batch[place], model) and exact < standard.min_fit
-      }
-  }
-}
-
-spec fn is_screened_out_at(
-  valley: Wadi,
-  stops: [Stop],
-  foot: Int,
-  storm: Storm,
-  standard: Standard,
-  model: Model,
-) -> Bool {
-  0 <= foot < stops.size
-    and stops[foot].first <= foot + 1
-    and Screen.new(valley, stops[stops[foot].first..=foot], storm, standard) returns _
-    and is_screened_out(
-      Screen.new(valley, stops[stops[foot].first..=foot], storm, standard),
-      storm,
-      model,
-    )
-}
-
-spec fn is_screened_out(screen: Screen, storm: Storm, model: Model) -> Bool {
-  opaque
-  any batch: List<Model> {
-    any is_audited: Bool {
-      screen.bounds(storm, batch, is_audited) returns _ and any lane in 0..min(batch.size, lanes) {
-        identical(batch[lane], model)
-          and screen.bounds(storm, batch, is_audited).high[lane] < screen.standard.min_fit
-      }
-    }
-  }
-}
 
 // The indexes of the models that fit every storm, in order, and how many were left after each.
 pub data Survivors { indexes: List<u32>, left_after: List<Size> }
@@ -160,27 +81,6 @@ pub fn survivors(
   }
 
   Survivors { indexes: pool.filter(index => not failed.has(index)).sorted(), left_after }
-}
-
-// Whether the model was routed exactly through the whole storm, and reached the standard.
-pub spec fn is_measured_in(valley: Wadi, storm: Storm, standard: Standard, model: Model) -> Bool {
-  opaque
-  any batch: List<Model> {
-    fit.measure(valley, storm, batch, standard.gauge_error) returns _
-      and any place, exact in fit.measure(valley, storm, batch, standard.gauge_error) {
-        place < batch.size and identical(batch[place], model) and exact >= standard.min_fit
-      }
-  }
-}
-
-pub spec fn has_passed(
-  valley: Wadi,
-  storm: Storm,
-  candidates: Candidates,
-  standard: Standard,
-  index: u32,
-) -> Bool {
-  candidates.at(index) returns _ and is_measured_in(valley, storm, standard, candidates.at(index))
 }
 
 // The worst fit of each model that fits every storm, by its index, with like models side by side.
@@ -350,51 +250,6 @@ fn failing(
   failed
 }
 
-// The indexes of the models that are left. Most go in the first pass, so until then there's no
-// list.
-type Pool = whole(count: Size) | listed(List<u32>)
-
-spec fn Pool.has(self, index: u32) -> Bool {
-  match self {
-    :whole(count) => index < count
-    :listed(indexes) => indexes.has(index)
-  }
-}
-
-fn Pool.size(self) -> Size {
-  match self {
-    :whole(count) => count
-    :listed(indexes) => indexes.size
-  }
-}
-
-fn Pool.at(self, place: Size) -> u32 {
-  if self is :listed(indexes) { indexes[place] } else { u32(place) }
-}
-
-fn Pool.filter(self, keep: fn(u32) -> Bool) -> List<u32> {
-  claim every index: u32 {
-    if @has(index) and keep(index) { result.has(index) }
-  }
-
-  claim every index in result { @has(index) }
-
-  var kept = List<u32>()
-  for place in 0..@size() {
-    invariant every done in 0..place {
-      if keep(@at(done)) { kept.has(@at(done)) }
-    }
-
-    if keep(@at(place)) { kept.push(@at(place)) }
-  }
-
-  kept
-}
-
-fn Pool.among(self, wanted: Set<u32>) -> List<u32> {
-  if wanted.is_empty() { [] } else { @filter(index => wanted.has(index)) }
-}
-
 // The models that a storm left, before any doubt is settled.
 data Round {
   left: Size,
@@ -509,82 +364,4 @@ fn gauged_catchments(valley: Wadi, stops: [Stop], storm: Storm) -> List<GaugedCa
   }
 
   found.sorted_by(land => land.cost)
-}
-
-// For a batch of models, a bit for each that has that verdict. A spare lane counts as a miss.
-data Tally { misses: Mask, unsure: Mask }
-
-spec fn is_set(mask: Mask, lane: Int) -> Bool { has_bit(u64(mask), lane) }
-
-spec fn is_index_screened_out(
-  screen: Screen,
-  storm: Storm,
-  candidates: Candidates,
-  index: u32,
-) -> Bool {
-  candidates.at(index) returns _ and is_screened_out(screen, storm, candidates.at(index))
-}
-
-fn tallies(screen: Screen, storm: Storm, pool: Pool, candidates: Candidates) -> List<Tally> {
-  claim result.size * lanes >= pool.size()
-  claim every place in 0..pool.size() {
-    if is_set(result[place / lanes].misses, place % lanes) {
-      is_index_screened_out(screen, storm, candidates, pool.at(place))
-    }
-  }
-
-  parallel.filled_by(pool.size().ceil_div(lanes), batch => {
-    first = batch * lanes
-    tried =
-      List.filled_by(min(lanes, pool.size() - first), lane => candidates.at(pool.at(first + lane)))
-    tally_of(screen, storm, tried, is_audited: batch % audit_interval == 0)
-  })
-}
-
-fn tally_of(screen: Screen, storm: Storm, tried: [Model], is_audited: Bool) -> Tally {
-  require tried.size <= lanes
-  claim every lane, model in tried {
-    if is_set(result.misses, lane) { is_screened_out(screen, storm, model) }
-  }
-
-  bounds = screen.bounds(storm, tried, is_audited)
-  found = List.filled_by(
-    tried.size,
-    lane => verdict(bounds.low[lane], bounds.high[lane], screen.standard.min_fit),
-  )
-  Tally {
-    misses: lanes_where(lane => lane >= tried.size or found[lane] is :misses),
-    unsure: lanes_where(lane => lane < tried.size and found[lane] is :unsure),
-  }
-}
-
-spec fn has_marked(chosen: [u32], pool: Pool, marks: [Mask]) -> Bool {
-  every place in 0..min(pool.size(), marks.size * lanes) {
-    if is_set(marks[place / lanes], place % lanes) { chosen.has(pool.at(place)) }
-  }
-}
-
-// Those of the pool whose bit is set.
-fn marked(pool: Pool, found: [Tally], bits: fn(Tally) -> Mask) -> List<u32> {
-  claim has_marked(result, pool, found.map(tally => bits(tally)))
-
-  var chosen = List<u32>()
-  chosen.reserve(found.sum(tally => Int(bits(tally).count_ones())))
-  for batch, tally in found {
-    var left = u64(bits(tally))
-    while left != 0 {
-      invariant every lane in 0..lanes {
-        if batch * lanes + lane < pool.size()
-            and is_set(bits(tally), lane)
-            and not has_bit(left, lane) {
-          chosen.has(pool.at(batch * lanes + lane))
-        }
-      }
-
-      chosen.push(pool.at(batch * lanes + masks.first_set_bit(left)))
-      left = masks.clear_first_set_bit(left)
-    }
-  }
-
-  chosen
 }
