@@ -3,6 +3,7 @@ import parallel
 import ./fit { Standard, Storm }
 import ./likeness
 import ./models { Candidates, Model }
+import ./rows { lanes }
 import ./sieve
 import ./sieve/evidence
 import ./wadi { Wadi }
@@ -167,6 +168,10 @@ pub fn Ensemble.with_fits(self) -> List<Member> {
     .sorted_by(member => member.model.number)
 }
 
+// The first part has no bar, and is measured whole, so parts should be small. But each sets up its
+// screens again, so it needs enough batches to be worth that and to keep the cores busy.
+const part_size = 128 * lanes
+
 // The best of each part of the pool sets a bar that few of the rest pass, and only those are
 // measured.
 fn best_fit_of(
@@ -178,7 +183,7 @@ fn best_fit_of(
 ) -> F64 {
   var best = -F64.infinity()
   alone = [storm]
-  for part in pool.chunks(2048) {
+  for part in pool.chunks(part_size) {
     var rivals = part.map(index => candidates.at(index))
     if fit.MinFit.of(best) is some(min_fit) {
       passed =

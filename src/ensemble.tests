@@ -2,7 +2,6 @@ import sim
 import tasks
 import ./models { Ranges }
 import ./plain
-import ./rows { lanes }
 import ./samples {
   any_models_by_depth, any_storm, any_wadi, any_wadi_with_widths, first_models, gauged_storm,
   rain_of, truth, wadi_of,

@@ -3,25 +3,15 @@
 // Only what drains to a gauge is routed, and roughly. The few models whose bounds leave it in doubt
 // are then routed exactly, so the answer is the one that `fit.measure` would give.
 import parallel
-import ./cells
-import ./course { Stop }
+import ./course
 import ./fit { Standard, Storm }
 import ./likeness
 import ./models { Candidates, Model }
 import ./rows { lanes }
-import ./screen { Screen }
-import ./sieve/evidence { has_passed, is_index_screened_out, is_measured_in, is_ruled_out }
+import ./sieve/evidence { has_passed, is_measured_in, is_ruled_out }
 import ./sieve/pool { Pool }
-import ./sieve/tally { marked, tallies }
+import ./sieve/thinning { screen_out }
 import ./wadi { Wadi }
-
-const sample_size = 8 * lanes
-
-// Any pass takes about this many cells' time, for its hillsides and readings.
-const setup_cost = 30
-
-// For a pass of this many cells, regrouping the models saves more time than it takes.
-const regrouping_cost = 400
 
 // Fewer doubts than this wouldn't keep every core busy. So those models go on to the next storm as
 // if they had passed, and the doubts of all such storms are settled together at the end.
@@ -176,6 +166,13 @@ pub fn measure_in_turn(
   Measured { worst_fits, left_after }
 }
 
+// An exact sample goes through the whole wadi, and only has to tell a majority from a minority. So
+// it's smaller than a screen's, with one batch for each of four cores.
+const exact_sample_size = 4 * lanes
+
+// From here on, a sample adds no more than a sixteenth to the work of measuring the whole pool.
+const least_sampled_pool = 16 * exact_sample_size
+
 // Going by a sample. A small pool isn't worth one.
 fn most_would_miss(
   valley: Wadi,
@@ -184,10 +181,9 @@ fn most_would_miss(
   candidates: Candidates,
   standard: Standard,
 ) -> Bool {
-  size = sample_size / 2
-  if pool.size() < 16 * size { return false }
-  sample = List.filled_by(size, n => pool.at(n * pool.size() / size))
-  2 * failing(valley, storm, sample, candidates, standard).size > size
+  if pool.size() < least_sampled_pool { return false }
+  sample = pool.sample(exact_sample_size)
+  2 * failing(valley, storm, sample, candidates, standard).size > sample.size
 }
 
 // Routes these models exactly, and returns the fit of each that reaches the standard.
@@ -255,113 +251,4 @@ data Round {
   left: Size,
   doubts: List<u32>,    // Those that are in doubt in this storm.
   on_trial: List<u32>,  // Those that are in doubt in this storm or an earlier one.
-}
-
-// Removes the models that are sure to miss the standard, and returns those left that are in doubt.
-fn screen_out(
-  edit pool: Pool,
-  valley: Wadi,
-  stops: [Stop],
-  storm: Storm,
-  standard: Standard,
-  candidates: Candidates,
-) -> List<u32> {
-  proved require course.through(valley) returns _ and course.through(valley) == stops
-  claim every index: u32 {
-    if (old pool).has(index) {
-      pool.has(index) or is_ruled_out(valley, storm, candidates, standard, index)
-    }
-  }
-
-  catchments = gauged_catchments(valley, stops, storm)
-  var cost_ahead = catchments.filter(land => land.is_outermost).sum(land => land.cost), sampled = 0
-  var doubted = Set<u32>()
-  for land in catchments {
-    invariant every index: u32 {
-      if (old pool).has(index) {
-        pool.has(index) or is_ruled_out(valley, storm, candidates, standard, index)
-      }
-    }
-
-    if pool.size() == 0 { break }
-
-    // A gauge further down will route this catchment again, so it's only worth a pass of its own if
-    // it rules out enough of a sample. The samples are kept to a small part of the work.
-    if not land.is_outermost {
-      if (sampled + land.cost) * sample_size * 25 > cost_ahead * pool.size() { continue }
-      sampled += land.cost
-    }
-
-    screen = Screen.new(valley, stops[land.first..=land.foot], storm, standard)
-    if not land.is_outermost {
-      sample = Pool.listed(List.filled_by(sample_size, n => pool.at(n * pool.size() / sample_size)))
-      missed =
-        tallies(screen, storm, sample, candidates).sum(tally => Int(tally.misses.count_ones()))
-      if missed * cost_ahead <= sample_size * land.cost { continue }
-    }
-
-    spec before = pool
-    if land.cost >= regrouping_cost {
-      if pool is :whole(_) { pool = :listed(pool.filter(_ => true)) }
-      if edit pool is :listed(indexes) { likeness.regroup(edit indexes, candidates) }
-    }
-
-    prove every index: u32 {
-      if before.has(index) { pool.has(index) }
-    }
-
-    found = tallies(screen, storm, pool, candidates)
-    if land.is_outermost {
-      doubted.extend(marked(pool, found, tally => tally.unsure))
-      cost_ahead -= land.cost
-    }
-
-    left = marked(pool, found, tally => ~tally.misses)
-    prove every place in 0..pool.size() {
-      left.has(pool.at(place)) or is_index_screened_out(screen, storm, candidates, pool.at(place))
-    }
-
-    prove every index: u32 {
-      if pool.has(index) {
-        left.has(index) or is_index_screened_out(screen, storm, candidates, index)
-      }
-    }
-
-    pool = :listed(left)
-  }
-
-  pool.among(doubted)
-}
-
-// What drains through a gauge, from the stop `first` to the stop `foot`.
-data GaugedCatchment {
-  first: Size,
-  foot: Size,
-  cost: Int,           // About how long it takes to route, in cells.
-  is_outermost: Bool,  // Whether there's no gauge below it.
-}
-
-// Cheapest first.
-fn gauged_catchments(valley: Wadi, stops: [Stop], storm: Storm) -> List<GaugedCatchment> {
-  claim every land in result {
-    land.foot < stops.size and land.first == stops[land.foot].first
-  }
-
-  claim storm.has_readings() or result.is_empty()
-
-  var is_gauged = List.filled(valley.branches.size, false), cost_before: List<Int> = [0]
-  for gauge in storm.gauges { is_gauged[gauge.branch] = not gauge.readings.is_empty() }
-  for at, stop in stops {
-    cost_before.push(cost_before[at] + cells.of(valley.branches[stop.branch]).count + 1)
-  }
-
-  var found = List<GaugedCatchment>(), covered_from = stops.size
-  for foot, stop in reverse stops {
-    if not is_gauged[stop.branch] { continue }
-    cost = setup_cost + cost_before[foot + 1] - cost_before[stop.first]
-    found.push(GaugedCatchment { first: stop.first, foot, cost, is_outermost: foot < covered_from })
-    covered_from = min(covered_from, stop.first)
-  }
-
-  found.sorted_by(land => land.cost)
 }

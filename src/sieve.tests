@@ -2,6 +2,7 @@ import sim
 import tasks
 import ./models { Model }
 import ./plain
+import ./screen { Screen }
 import ./samples {
   any_models_by_depth, any_rain, any_storm, any_wadi, any_wadi_with_widths, first_models,
   gauged_storm, rain_of, truth, wadi_of,

@@ -21,6 +21,11 @@ pub fn Pool.at(self, place: Size) -> u32 {
   if self is :listed(indexes) { indexes[place] } else { u32(place) }
 }
 
+// So many of them, evenly spaced.
+pub fn Pool.sample(self, count: Size) -> List<u32> {
+  List.filled_by(count, n => @at(n * @size() / count))
+}
+
 pub fn Pool.filter(self, keep: fn(u32) -> Bool) -> List<u32> {
   claim every index: u32 {
     if @has(index) and keep(index) { result.has(index) }
