@@ -6,6 +6,7 @@ import ./models { Candidates, Model }
 import ./rows { lanes }
 import ./sieve
 import ./sieve/evidence
+import ./sieve/shortlist
 import ./wadi { Wadi }
 
 // `fit` is the model's worst, at any gauge in any storm.
@@ -104,7 +105,7 @@ pub fn calibrate(
     }
   }
 
-  var kept = sieve.survivors(valley, storms, candidates, standard)
+  var kept = shortlist.of(valley, storms, candidates, standard)
   if kept.indexes.size > 0 {
     likeness.regroup(edit kept.indexes, candidates)
     members = kept.indexes.map(index => candidates.at(index))
@@ -123,7 +124,7 @@ fn rejection(
   left_after: [Size],
 ) -> Rejection {
   last = left_after.find(0) else panic("some storm ruled out the last model")
-  tried = sieve.survivors(valley, storms[..last], candidates, standard).indexes
+  tried = shortlist.of(valley, storms[..last], candidates, standard).indexes
   best_fit = best_fit_of(valley, storms[last], standard.gauge_error, tried, candidates)
   Rejection { storm_name: storms[last].name, tried: tried.size, best_fit }
 }
@@ -186,8 +187,7 @@ fn best_fit_of(
   for part in pool.chunks(part_size) {
     var rivals = part.map(index => candidates.at(index))
     if fit.MinFit.of(best) is some(min_fit) {
-      passed =
-        sieve.survivors(valley, alone, :given(copy rivals), Standard { min_fit, gauge_error })
+      passed = shortlist.of(valley, alone, :given(copy rivals), Standard { min_fit, gauge_error })
       rivals = passed.indexes.map(index => rivals[index])
     }
 

@@ -11,7 +11,7 @@ import ./routing
 import ./rows { Row, lanes, zeros }
 import ./samples { gauged_storm, rain_of, truth, wadi_of }
 import ./screen { Screen }
-import ./sieve { Survivors }
+import ./sieve/shortlist { Shortlist }
 import ./wadi { Wadi }
 
 const day = 1440
@@ -129,8 +129,8 @@ test "the bounds hold each exact fit, and the sieve keeps one that's just the mi
   for lane, exact in fits { expect bounds.low[lane] <= exact <= bounds.high[lane] }
 
   indexes = List.filled_by(lanes, lane => u32(lane)).filter(lane => fits[lane] >= standard.min_fit)
-  expect sieve.survivors(valley, [storm], :given(models), standard)
-    == Survivors { indexes, left_after: [indexes.size] }
+  expect shortlist.of(valley, [storm], :given(models), standard)
+    == Shortlist { indexes, left_after: [indexes.size] }
 }
 
 test "by depth, exact flows are the plain version's, and the sieve keeps a fit that's just the minimum" (
@@ -150,6 +150,6 @@ test "by depth, exact flows are the plain version's, and the sieve keeps a fit t
   passing = fits.filter_map(exact => fit.MinFit.of(exact))
   standard = Standard { min_fit: sim.one_of(passing + [0.8]), gauge_error: 0.5 }
   indexes = List.filled_by(lanes, lane => u32(lane)).filter(lane => fits[lane] >= standard.min_fit)
-  expect sieve.survivors(valley, [storm], :given(models), standard)
-    == Survivors { indexes, left_after: [indexes.size] }
+  expect shortlist.of(valley, [storm], :given(models), standard)
+    == Shortlist { indexes, left_after: [indexes.size] }
 }

@@ -1,12 +1,11 @@
 import sim
-import tasks
-import ./models { Model }
-import ./plain
-import ./screen { Screen }
-import ./samples {
+import /src/models { Model }
+import /src/plain
+import /src/samples {
   any_models_by_depth, any_rain, any_storm, any_wadi, any_wadi_with_widths, first_models,
   gauged_storm, rain_of, truth, wadi_of,
 }
+import /src/screen { Screen }
 
 fn expect_plain_answer(valley: Wadi, storms: [Storm], standard: Standard, models: [Model]) {
   var indexes = List.filled_by(models.size, index => u32(index)), left_after = List<Size>()
@@ -18,7 +17,7 @@ fn expect_plain_answer(valley: Wadi, storms: [Storm], standard: Standard, models
     left_after.push(indexes.size)
   }
 
-  expect survivors(valley, storms, :given(models), standard) == Survivors { indexes, left_after }
+  expect of(valley, storms, :given(models), standard) == Shortlist { indexes, left_after }
 }
 
 // A storm in which only some of the branches have gauges.
@@ -90,7 +89,7 @@ test "a model whose doubt goes against it isn't counted in any later storm" {
   count = each(1, many_doubts)
   for (min_fit, left) in [(exact, count), (exact + F64.epsilon(), 0)] {
     standard = Standard { min_fit, gauge_error: 0.5 }
-    found = survivors(valley, [easy, hard, easy, hard], :given(List.filled(count, truth)), standard)
+    found = of(valley, [easy, hard, easy, hard], :given(List.filled(count, truth)), standard)
     expect found.left_after == [count, left, left, left]
   }
 }
@@ -105,7 +104,7 @@ test "whichever readings are missing, the true model is kept, and both fits are 
 
   perfect = Standard { min_fit: 1.0, gauge_error: sim.one_of([0.5, 0.0]) }
   expect fit.measure(valley, storm, [truth], perfect.gauge_error) == [1.0]
-  expect survivors(valley, [storm], :given([truth]), perfect).indexes == [0]
+  expect of(valley, [storm], :given([truth]), perfect).indexes == [0]
 
   stops = course.through(valley)
   for foot, stop in stops {
