@@ -1,7 +1,5 @@
 // Keeps the models that reproduce every past storm.
-import parallel
 import ./fit { Standard, Storm }
-import ./likeness
 import ./models { Candidates, Model }
 import ./rows { lanes }
 import ./sieve
@@ -88,32 +86,22 @@ pub fn calibrate(
   if not storms.any(storm => has_flood(storm, standard.gauge_error)) { fail Refusal.no_flood }
 
   is_by_depth = candidates.is_by_depth()
-  if is_by_depth {
-    measured = sieve.measure_in_turn(valley, storms, candidates, standard)
-    members = measured.worst_fits.keys().map(index => candidates.at(index))
-    if members.is_empty() {
-      fail Refusal.no_model_fits(
-        rejection(valley, storms, candidates, standard, measured.left_after)
-      )
-    }
-
-    return Ensemble {
-      members,
-      fits: measured.worst_fits.values(),
-      left_after: measured.left_after,
-      is_by_depth,
-    }
+  found = if is_by_depth {
+    sieve.measure_in_turn(valley, storms, candidates, standard)
+  } else {
+    sieve.screen_and_confirm(valley, storms, candidates, standard)
   }
 
-  var kept = shortlist.of(valley, storms, candidates, standard)
-  if kept.indexes.size > 0 {
-    likeness.regroup(edit kept.indexes, candidates)
-    members = kept.indexes.map(index => candidates.at(index))
-    fits = confirm(valley, storms, members, standard)
-    return Ensemble { members, fits, left_after: kept.left_after, is_by_depth }
+  if found.models.is_empty() {
+    fail Refusal.no_model_fits(rejection(valley, storms, candidates, standard, found.left_after))
   }
 
-  fail Refusal.no_model_fits(rejection(valley, storms, candidates, standard, kept.left_after))
+  Ensemble {
+    members: found.models,
+    fits: found.worst_fits,
+    left_after: found.left_after,
+    is_by_depth,
+  }
 }
 
 fn rejection(
@@ -127,39 +115,6 @@ fn rejection(
   tried = shortlist.of(valley, storms[..last], candidates, standard).indexes
   best_fit = best_fit_of(valley, storms[last], standard.gauge_error, tried, candidates)
   Rejection { storm_name: storms[last].name, tried: tried.size, best_fit }
-}
-
-// Enough storms to keep the cores busy with a few models, without holding the fits in them all.
-const storms_at_once = 8
-
-// Routes these models exactly through every storm, and returns each one's worst fit. It panics if
-// one is below the minimum, since only a bug in the sieve could have kept that model.
-fn confirm(valley: Wadi, storms: [Storm], models: [Model], standard: Standard) -> List<F64> {
-  claim result.size == models.size
-  claim every worst in result { worst >= standard.min_fit }
-  claim every storm in storms {
-    every exact in fit.measure(valley, storm, models, standard.gauge_error) {
-      exact >= standard.min_fit
-    }
-  }
-
-  var worst = List.filled(models.size, 1.0)
-  for first in 0..storms.size by storms_at_once {
-    group = storms[first..min(first + storms_at_once, storms.size)]
-    by_storm =
-      parallel.map(group, storm => fit.measure(valley, storm, models, standard.gauge_error))
-    if not by_storm.all(fits => fits.all(exact => exact >= standard.min_fit)) {
-      panic("a model was kept that doesn't fit")
-    }
-
-    for fits in by_storm {
-      for index, edit least in worst {
-        if fits[index] < least { least = fits[index] }
-      }
-    }
-  }
-
-  worst
 }
 
 // The members in the order of their numbers.

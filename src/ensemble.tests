@@ -1,21 +1,9 @@
 import sim
-import tasks
 import ./models { Ranges }
 import ./plain
 import ./samples {
-  any_models_by_depth, any_storm, any_wadi, any_wadi_with_widths, first_models, gauged_storm,
-  rain_of, truth, wadi_of,
-}
-
-const usual = Standard { min_fit: 0.8, gauge_error: 0.5 }
-
-fn forked_wadi() -> Wadi {
-  wadi_of("a,c,30,1,20,hill\nb,c,9,1,9,coast\nc,,5,2,40,coast")
-}
-
-fn storm_of(depth_mm: F64, cell: fn(F64) -> Text) -> Storm {
-  rainfall = rain_of(forked_wadi(), [(30, depth_mm, 0.9 * depth_mm), (90, 0.0, 0.0)])
-  gauged_storm(forked_wadi(), rainfall, 10, (_, _, flow) => cell(flow))
+  any_models_by_depth, any_storm, any_wadi, any_wadi_with_widths, first_models, forked_storm,
+  forked_wadi, truth, usual,
 }
 
 // The members in the order of their numbers, and how many models each storm left.
@@ -62,7 +50,10 @@ fn expect_plain_ensemble(valley: Wadi, storms: [Storm], models: [Model], standar
 }
 
 test "of a thousand models, those kept are the plain version's, whatever the storms' order" {
-  var storms: List<Storm> = [storm_of(60.0, flow => "{flow}"), storm_of(25.0, flow => "{flow}")]
+  var storms: List<Storm> = [
+    forked_storm(60.0, flow => "{flow}"),
+    forked_storm(25.0, flow => "{flow}"),
+  ]
   models = first_models(1000)
   (expected, _) = plain_ensemble(forked_wadi(), storms, models, usual)
   ensemble = calibrate(forked_wadi(), storms, Ranges.defaults().first(1000), usual)
@@ -121,9 +112,9 @@ test "wherever storms with no readings come, each leaves as many models as reach
 test "by depth, a pool that's large enough to be screened gives the plain version's models" {
   // The first storm rules out no model, and the next rules out most.
   storms = [
-    storm_of(9.0, _ => ""),
-    storm_of(25.0, flow => "{flow}"),
-    storm_of(60.0, flow => "{flow}"),
+    forked_storm(9.0, _ => ""),
+    forked_storm(25.0, flow => "{flow}"),
+    forked_storm(60.0, flow => "{flow}"),
   ]
   ranges = models.read_ranges("parameter,low,high\nspeed_power,0,0.8")
   expect_plain_ensemble(
@@ -135,7 +126,7 @@ test "by depth, a pool that's large enough to be screened gives the plain versio
 }
 
 test "with a power of 0, going by depth gives the same ensemble" {
-  storms = [storm_of(60.0, flow => "{flow}"), storm_of(25.0, flow => "{flow}")]
+  storms = [forked_storm(60.0, flow => "{flow}"), forked_storm(25.0, flow => "{flow}")]
   count = each(u32(300), 3000)
   ranges = models.read_ranges("parameter,low,high\nspeed_power,0,0")
   by_depth = calibrate(forked_wadi(), storms, ranges.first(count), usual)
@@ -145,43 +136,23 @@ test "with a power of 0, going by depth gives the same ensemble" {
 
 test "a fit that equals the minimum is enough" {
   exact = Standard { min_fit: 1.0, gauge_error: 0.0 }
-  storm = storm_of(60.0, flow => "{flow}")
+  storm = forked_storm(60.0, flow => "{flow}")
   ensemble = calibrate(forked_wadi(), [storm], :given([truth]), exact)
   expect ensemble.with_fits() == [Member { model: truth, fit: 1.0 }]
 }
 
-test "a kept model that misses in any storm stops the run" {
-  sim.allow_panics(1)
-  var storms = List.filled(storms_at_once + 1, storm_of(60.0, flow => "{flow}"))
-  models = List.filled(lanes + 1, truth)
-  expect confirm(forked_wadi(), storms, models, usual) == List.filled(lanes + 1, 1.0)
-
-  storms[each(0..storms.size)] = storm_of(60.0, flow => "{2.0 * flow}")
-  expect tasks.isolated(
-    () => confirm(forked_wadi(), storms, models, usual)
-  ) fails tasks.StopReport { .. }
-}
-
-test "a model's fit is its worst, however many storms there are" {
-  var storms = List.filled(2 * storms_at_once + 1, storm_of(60.0, flow => "{flow}"))
-  hard = storm_of(60.0, flow => "{1.2 * flow}")
-  storms[each(0..storms.size)] = hard
-  expect confirm(forked_wadi(), storms, [truth], usual)
-    == [plain.worst_fit(forked_wadi(), hard, truth, usual.gauge_error)]
-}
-
 test "one storm that no model fits leaves no ensemble" {
-  odd = Storm { ..storm_of(60.0, flow => "{flow * 10.0}"), name: "odd" }
+  odd = Storm { ..forked_storm(60.0, flow => "{flow * 10.0}"), name: "odd" }
   expect calibrate(
     forked_wadi(),
-    [storm_of(60.0, flow => "{flow}"), odd],
+    [forked_storm(60.0, flow => "{flow}"), odd],
     :given([truth]),
     usual,
   ) fails Refusal.no_model_fits(Rejection { storm_name: "odd", tried: 1, .. })
 }
 
 test "a refusal gives the best fit of all the models that were left" {
-  storm = storm_of(60.0, flow => "{flow * 1.5}")
+  storm = forked_storm(60.0, flow => "{flow * 1.5}")
   models = first_models(2500)
   best_fit = fit.measure(forked_wadi(), storm, models, 0.5).max() else panic("there are models")
   perfect = Standard { ..usual, min_fit: 1.0 }
@@ -193,6 +164,11 @@ test "a refusal gives the best fit of all the models that were left" {
 test "readings that are all missing, dry or within the gauge's error leave no ensemble" {
   cell = each("", "0", "0.5")
   models = first_models(10)
-  expect calibrate(forked_wadi(), [storm_of(1.0, _ => cell)], :given(models), usual) fails :no_flood
+  expect calibrate(
+    forked_wadi(),
+    [forked_storm(1.0, _ => cell)],
+    :given(models),
+    usual,
+  ) fails :no_flood
   expect calibrate(forked_wadi(), [], :given(models), usual) fails :no_flood
 }

@@ -1,7 +1,7 @@
 // Builds inputs for the tests, by way of the real readers.
 import sim
 import time
-import ./fit { Storm }
+import ./fit { Standard, Storm }
 import ./gauges
 import ./models { Model, Ranges }
 import ./plain
@@ -108,4 +108,17 @@ pub fn any_storm(valley: Wadi) -> Storm {
   gauged_storm(valley, any_rain(valley), sim.one_of([10, 1, 61]), (_, _, flow) => {
     if Sim.below(5) == 4 { "" } else { "{flow * sim.one_of([1.0, 0.9, 1.1])}" }
   })
+}
+
+// The options' defaults.
+pub const usual = Standard { min_fit: 0.8, gauge_error: 0.5 }
+
+pub fn forked_wadi() -> Wadi {
+  wadi_of("a,c,30,1,20,hill\nb,c,9,1,9,coast\nc,,5,2,40,coast")
+}
+
+// A storm on that wadi. `cell` writes the reading for a true flow.
+pub fn forked_storm(depth_mm: F64, cell: fn(F64) -> Text) -> Storm {
+  rainfall = rain_of(forked_wadi(), [(30, depth_mm, 0.9 * depth_mm), (90, 0.0, 0.0)])
+  gauged_storm(forked_wadi(), rainfall, 10, (_, _, flow) => cell(flow))
 }

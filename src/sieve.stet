@@ -1,39 +1,92 @@
-// Finds the models that reproduce past storms, with as little routing as it can.
-//
-// Only what drains to a gauge is routed, and roughly. The few models whose bounds leave it in doubt
-// are then routed exactly, so the answer is the one that `fit.measure` would give.
+// Finds the models that reproduce past storms, and their exact fits, with as little routing as it
+// can. There are two ways, which give the same answer. Which is faster depends on whether speed
+// goes by depth.
+import parallel
 import ./course
 import ./fit { Standard, Storm }
 import ./likeness
 import ./models { Candidates, Model }
 import ./sieve/evidence { has_passed, is_measured_in, is_ruled_out }
 import ./sieve/pool { Pool }
+import ./sieve/shortlist
 import ./sieve/thinning { screen_out }
 import ./sieve/trial { most_would_miss, passing }
 import ./wadi { Wadi }
 
-// The worst fit of each model that fits every storm, by its index, with like models side by side.
-pub data Measured { worst_fits: Map<u32, F64>, left_after: List<Size> }
+pub data Survivors {
+  models: List<Model>,     // Those that fit every storm, with like ones side by side.
+  worst_fits: List<F64>,   // Each one's, at any gauge in any storm.
+  left_after: List<Size>,  // How many models were left after each storm.
+}
 
-// Finds the same models as `shortlist.of`, and their exact fits too, so they needn't be confirmed.
-// When speed goes by depth, a screen takes as long as a measurement for each model that passes it.
+// With one speed, a screen routes roughly, which is much cheaper than measuring. So the models are
+// screened through all the storms first, and only those that are left are measured.
+pub fn screen_and_confirm(
+  valley: Wadi,
+  storms: [Storm],
+  candidates: Candidates,
+  standard: Standard,
+) -> Survivors {
+  var found = shortlist.of(valley, storms, candidates, standard)
+  likeness.regroup(edit found.indexes, candidates)
+  models = found.indexes.map(index => candidates.at(index))
+  worst_fits = confirm(valley, storms, models, standard)
+  Survivors { models, worst_fits, left_after: found.left_after }
+}
+
+// Enough storms to keep the cores busy with a few models, without holding the fits in them all.
+const storms_at_once = 8
+
+// Routes these models exactly through every storm, and returns each one's worst fit. It panics if
+// one is below the minimum, since only a bug in the sieve could have kept that model.
+fn confirm(valley: Wadi, storms: [Storm], models: [Model], standard: Standard) -> List<F64> {
+  claim result.size == models.size
+  claim every worst in result { worst >= standard.min_fit }
+  claim every storm in storms {
+    every exact in fit.measure(valley, storm, models, standard.gauge_error) {
+      exact >= standard.min_fit
+    }
+  }
+
+  var worst = List.filled(models.size, 1.0)
+  for first in 0..storms.size by storms_at_once {
+    group = storms[first..min(first + storms_at_once, storms.size)]
+    by_storm =
+      parallel.map(group, storm => fit.measure(valley, storm, models, standard.gauge_error))
+    if not by_storm.all(fits => fits.all(exact => exact >= standard.min_fit)) {
+      panic("a model was kept that doesn't fit")
+    }
+
+    for fits in by_storm {
+      for index, edit least in worst {
+        if fits[index] < least { least = fits[index] }
+      }
+    }
+  }
+
+  worst
+}
+
+// By depth, a screen takes as long as a measurement for each model that passes it. So each storm
+// measures the models that reach it, and they needn't be confirmed.
 pub fn measure_in_turn(
   valley: Wadi,
   storms: [Storm],
   candidates: Candidates,
   standard: Standard,
-) -> Measured {
-  require storms.size > 0
+) -> Survivors {
+  require storms.any(storm => storm.has_readings())
   claim every index: u32 {
     if index < candidates.size() {
-      result.worst_fits.has(index)
+      (any model in result.models { identical(model, candidates.at(index)) })
         or any storm in storms { is_ruled_out(valley, storm, candidates, standard, index) }
     }
   }
 
-  claim every index, worst in result.worst_fits {
-    worst >= standard.min_fit
-      and every storm in storms { has_passed(valley, storm, candidates, standard, index) }
+  claim result.worst_fits.size == result.models.size
+  claim every worst in result.worst_fits { worst >= standard.min_fit }
+  claim every storm in storms {
+    every model in result.models { is_measured_in(valley, storm, standard, model) }
   }
 
   // A storm with no readings can't thin the pool, so it's never routed for a model that another
@@ -46,14 +99,10 @@ pub fn measure_in_turn(
     }
   }
 
-  // So those storms go last, where they only check the kept models' water balance.
-  places = List.filled_by(storms.size, place => place)
-  turns = places.sorted_by(place => not storms[place].has_readings())
-
   stops = course.through(valley)
   var pool = Pool.whole(candidates.size()), worst_fits = Map<u32, F64>()
-  var left_after = List.filled(storms.size, Size(0))
-  for round, place in turns {
+  var is_first = true, left_after = List<Size>()
+  for place, storm in storms {
     invariant every index: u32 {
       if index < candidates.size() {
         pool.has(index)
@@ -61,48 +110,41 @@ pub fn measure_in_turn(
       }
     }
 
+    invariant is_first == every past in 0..place { not storms[past].has_readings() }
     invariant every index: u32 {
-      if round > 0 and pool.has(index) { worst_fits.has(index) }
+      if not is_first and pool.has(index) { worst_fits.has(index) }
     }
 
     invariant every index, worst in worst_fits {
-      worst >= standard.min_fit and every past in 0..round {
-        has_passed(valley, storms[turns[past]], candidates, standard, index)
-      }
-    }
-
-    storm = storms[place]
-    if storm.has_readings() and most_would_miss(valley, storm, pool, candidates, standard) {
-      _ = screen_out(edit pool, valley, stops, storm, standard, candidates)
-    }
-
-    var indexes = pool.filter(_ => true)
-    likeness.regroup(edit indexes, candidates)
-
-    // By the turn of a storm with no readings, all those that have some have had theirs.
-    prove if not storm.has_readings() {
-      every index in indexes {
-        every other in storms {
-          if other.has_readings() { has_passed(valley, other, candidates, standard, index) }
+      worst >= standard.min_fit and every past in 0..place {
+        if storms[past].has_readings() {
+          has_passed(valley, storms[past], candidates, standard, index)
         }
       }
     }
 
-    var passed = passing(valley, storm, indexes, candidates, standard)
-    if round > 0 { lower(edit passed, worst_fits) }
+    if storm.has_readings() {
+      // A screen still pays if it stops most models early. Its doubts need no settling, since every
+      // model that it leaves is about to be measured.
+      if most_would_miss(valley, storm, pool, candidates, standard) {
+        _ = screen_out(edit pool, valley, stops, storm, standard, candidates)
+      }
 
-    worst_fits = passed
-    pool = :listed(worst_fits.keys())
-    left_after[place] = pool.size()
+      var indexes = pool.filter(_ => true)
+      likeness.regroup(edit indexes, candidates)
+      var passed = passing(valley, storm, indexes, candidates, standard)
+      if not is_first { lower(edit passed, worst_fits) }
+
+      (worst_fits, is_first) = (passed, false)
+      pool = :listed(worst_fits.keys())
+    }
+
+    left_after.push(pool.size())
   }
 
-  // In its own place, a storm with no readings leaves every model that reached it.
-  for place, storm in storms {
-    if storm.has_readings() { continue }
-    left_after[place] = if place == 0 { candidates.size() } else { left_after[place - 1] }
-  }
-
-  Measured { worst_fits, left_after }
+  models = worst_fits.keys().map(index => candidates.at(index))
+  check_unread_storms(valley, storms, models, standard)
+  Survivors { models, worst_fits: worst_fits.values(), left_after }
 }
 
 // Lowers each model's fit to its worst in the earlier storms, which it has to have passed.
@@ -117,5 +159,17 @@ fn lower(edit fits: Map<u32, F64>, earlier: Map<u32, F64>) {
   for index, edit least in fits {
     worst = earlier.get(index) else panic("a model came back after it was ruled out")
     if worst < least { least = worst }
+  }
+}
+
+// Routes the models through each storm that has no readings. They all fit it perfectly, so that's
+// only done to check their water balance.
+fn check_unread_storms(valley: Wadi, storms: [Storm], models: [Model], standard: Standard) {
+  claim every storm in storms {
+    storm.has_readings() or every model in models { is_measured_in(valley, storm, standard, model) }
+  }
+
+  for storm in storms {
+    if not storm.has_readings() { _ = fit.measure(valley, storm, models, standard.gauge_error) }
   }
 }
