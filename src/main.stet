@@ -76,7 +76,7 @@ fn run(options: Options) {
     :calibrate(folder) => {
       survey = files.read_survey(folder.path(), options.gauge_error, options.by_depth)
       kept = calibrate(survey, options)
-      io.write_stdout(report.members(kept))
+      io.write_stdout(report.members(kept.with_fits(), survey.ranges.is_by_depth))
     }
     :forecast(folder, rain_file) => {
       survey = files.read_survey(folder.path(), options.gauge_error, options.by_depth)

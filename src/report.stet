@@ -1,6 +1,6 @@
 // Puts the results of calibration into words and tables. A forecast's are in bulletin.stet.
 import unicode
-import ./ensemble { Ensemble, Refusal }
+import ./ensemble { Ensemble, Member, Refusal }
 import ./fit { Storm }
 import ./models { Parameter }
 import ./wadi { Wadi }
@@ -9,10 +9,10 @@ import ./wadi { Wadi }
 const max_lull_hours = 48
 
 // The kept models as CSV. Each value has enough digits to be read back exactly.
-pub fn members(kept: Ensemble) -> Text {
-  shown = Parameter.all.filter(parameter => kept.is_by_depth or parameter is not :speed_power)
+pub fn members(kept: [Member], is_by_depth: Bool) -> Text {
+  shown = Parameter.all.filter(parameter => is_by_depth or parameter is not :speed_power)
   var text = "model,{shown.map(parameter => parameter.name).join(",")},fit\n"
-  for member in kept.with_fits() {
+  for member in kept {
     text.add("{member.model.number},")
     for parameter in shown { text.add("{member.model.value(parameter)},") }
     text.add("{member.fit.to_fixed(3)}\n")
