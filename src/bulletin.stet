@@ -95,8 +95,13 @@ fn Column.cell(self, road: Crossing, outlook: Outlook, models: Size, start: Loca
   claim if self is :crossing { result == road.name }
 
   // A crossing is only shown as dry if water arrives in no model.
-  claim if self is :earliest_arrival { (result == "-") == (outlook.arrival is none) }
-  claim if self is :earliest_clear { (result == "-") == (outlook.clear is none) }
+  claim if self is :earliest_arrival | :median_arrival | :latest_arrival {
+    (result == "-") == (outlook.arrival is none)
+  }
+
+  claim if self is :earliest_clear | :median_clear | :latest_clear {
+    (result == "-") == (outlook.clear is none)
+  }
 
   // The ends of the ranges are shown, each in its own column.
   claim if outlook.arrival is some(arrival) {
