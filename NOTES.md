@@ -24,7 +24,7 @@ These are the ones that neither SPEC.md nor README.md gives.
 - A link that leads out of the wadi's folder is refused. So is a link that leads out of storms/, even if it stays in the wadi's folder.
 
 ### The model
-- Each model uses the same soil, speed and bed in every branch. Unless speed goes by depth, a forecast for rain far heavier than any past storm may be late.
+- Each model uses the same soil, speed and bed in every branch.
 - Every storm starts on a dry bed.
 - Every cell's bed takes at least a liter a minute, and a hillside gives up its last liter at once, so that every flood ends.
 - A flow reading is compared with the model's mean flow in the minute before it. An arrival is timed at the start of the first minute whose mean flow is at least the crossing's `arrival_m3_s`.
